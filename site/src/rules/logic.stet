@@ -1,0 +1,68 @@
+// Statements, and what it means for one to follow from others. As far as logic is concerned, an
+// object is just the set of properties that it has.
+import ./properties { Property, PropertySet }
+
+pub type Conclusion = has(Property) | impossible
+
+// "Whatever has all these premises has that property", or "nothing has all these premises".
+pub data Statement { premises: PropertySet, conclusion: Conclusion }
+
+pub fn meets(object: PropertySet, conclusion: Conclusion) -> Bool {
+  conclusion is :has(property) and object.has(property)
+}
+
+pub fn breaks(object: PropertySet, statement: Statement) -> Bool {
+  object.includes(statement.premises) and not meets(object, statement.conclusion)
+}
+
+pub spec fn obeys_all(object: PropertySet, rules: [Statement]) -> Bool {
+  every rule in rules { not breaks(object, rule) }
+}
+
+// This is the definition, with no algorithm in it: no conceivable object obeys the rules and breaks
+// the statement.
+pub spec fn is_consequence(rules: [Statement], statement: Statement) -> Bool {
+  every object: PropertySet { not (obeys_all(object, rules) and breaks(object, statement)) }
+}
+
+// Whatever has `start` and obeys the rules has `forced` too.
+spec fn forces(rules: [Statement], start: PropertySet, forced: PropertySet) -> Bool {
+  every object: PropertySet {
+    if object.includes(start) and obeys_all(object, rules) { object.includes(forced) }
+  }
+}
+
+// All that the rules force on an object that has `start`, or none if they rule such an object out.
+pub fn closure(rules: [Statement], start: PropertySet) -> PropertySet? {
+  claim match result {
+    some(all) => all.includes(start) and obeys_all(all, rules) and forces(rules, start, all)
+    none => is_consequence(rules, Statement { premises: start, conclusion: :impossible })
+  }
+
+  claim terminates
+
+  var all = start
+  loop {
+    invariant all.includes(start) and forces(rules, start, all)
+    decreases u16.max_value() - all.bits
+
+    before = all
+    for at, rule in rules {
+      invariant all.includes(before) and forces(rules, start, all)
+      invariant if all == before { obeys_all(all, rules[..at]) }
+
+      if not all.includes(rule.premises) { continue }
+      :has(property) = rule.conclusion else return none
+      all = all.plus(property)
+    }
+
+    if all == before { return all }
+  }
+}
+
+pub fn follows(rules: [Statement], statement: Statement) -> Bool {
+  claim result == is_consequence(rules, statement)
+
+  all = closure(rules, statement.premises) else return true
+  meets(all, statement.conclusion)
+}

@@ -1,0 +1,50 @@
+// Properties, and sets of them. Their names are kept in the Exploration.
+
+// The search for conjectures tries every set of properties, so each one more doubles its time.
+pub const max_properties = 16
+
+pub type Property = Int where 0 <= it < max_properties
+
+// Bit p is set if property p is in the set.
+pub data PropertySet { bits: u16 = 0 }
+
+pub const no_properties = PropertySet {}
+
+pub fn set_of(members: [Property]) -> PropertySet {
+  var set = no_properties
+  for property in members { set = set.plus(property) }
+  set
+}
+
+pub fn PropertySet.has(self, property: Property) -> Bool { @bits & (u16(1) << property) != 0 }
+pub fn PropertySet.includes(self, part: PropertySet) -> Bool { @bits & part.bits == part.bits }
+pub fn PropertySet.is_empty(self) -> Bool { @bits == 0 }
+pub fn PropertySet.size(self) -> Int { @bits.count_ones() }
+
+pub fn PropertySet.plus(self, property: Property) -> PropertySet {
+  PropertySet { bits: @bits | (u16(1) << property) }
+}
+
+pub fn PropertySet.minus(self, property: Property) -> PropertySet {
+  PropertySet { bits: @bits & ~(u16(1) << property) }
+}
+
+pub fn PropertySet.members(self) -> List<Property> {
+  var members = List<Property>()
+  for property in 0..max_properties {
+    if @has(property) { members.push(property) }
+  }
+
+  members
+}
+
+// Every other claim is worded in terms of these operations, so this one says what they mean.
+pub proof fn sets_behave_as_sets(set: PropertySet, part: PropertySet, p: Property, q: Property) {
+  claim not no_properties.has(p)
+  claim set.plus(p).has(q) == (q == p or set.has(q))
+  claim set.minus(p).has(q) == (q != p and set.has(q))
+  claim set.includes(part) == (every r in 0..max_properties { set.has(r) or not part.has(r) })
+}
+
+expect set_of([15, 0, 3, 3]).members() == [0, 3, 15]
+expect set_of([15, 0, 3, 3]).size() == 3

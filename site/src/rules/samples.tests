@@ -1,0 +1,24 @@
+// Short ways to write sets and statements in tests, with a letter for each property.
+import ./logic { Statement }
+import ./properties { Property, PropertySet, set_of }
+
+pub fn letter(name: Char) -> Property { Int(name) - Int('a') }
+
+// For example, "ac" is the set of the first and third properties.
+pub fn letters(text: Str) -> PropertySet {
+  var members = List<Property>()
+  for name in text.chars { members.push(letter(name)) }
+  set_of(members)
+}
+
+// Reads "ab>c" as "a and b force c", and "ab>" as "nothing has both a and b".
+pub fn rule(text: Str) -> Statement {
+  (premises, some(conclusion)) = text.cut('>') else panic("a rule needs a >")
+  property = letters(conclusion).members().first()
+  Statement {
+    premises: letters(premises),
+    conclusion: if property is some(p) { :has(p) } else { :impossible },
+  }
+}
+
+pub fn rules(text: Str) -> List<Statement> { text.words().list().map(word => rule(word)) }
