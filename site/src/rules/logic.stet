@@ -66,3 +66,21 @@ pub fn follows(rules: [Statement], statement: Statement) -> Bool {
   all = closure(rules, statement.premises) else return true
   meets(all, statement.conclusion)
 }
+
+pub fn Statement.without(self, premise: Property) -> Statement {
+  Statement { premises: @premises.minus(premise), conclusion: @conclusion }
+}
+
+// Whether it mentions nothing but these properties.
+pub fn Statement.is_about(self, known: PropertySet) -> Bool {
+  known.includes(@premises) and (@conclusion == :impossible or meets(known, @conclusion))
+}
+
+// Whether its conclusion is one of its own premises.
+pub fn Statement.is_trivial(self) -> Bool { meets(@premises, @conclusion) }
+
+// Whether it's `general` itself, or comes from that by assuming more or concluding less.
+pub fn Statement.is_case_of(self, general: Statement) -> Bool {
+  @premises.includes(general.premises)
+    and (general.conclusion == @conclusion or general.conclusion == :impossible)
+}

@@ -1,4 +1,5 @@
 // Short ways to write sets and statements in tests, with a letter for each property.
+import ./conjectures { Example }
 import ./logic { Statement }
 import ./properties { Property, PropertySet, set_of }
 
@@ -22,3 +23,10 @@ pub fn rule(text: Str) -> Statement {
 }
 
 pub fn rules(text: Str) -> List<Statement> { text.words().list().map(word => rule(word)) }
+
+// Each example is named by the properties that it has, and "-" has none.
+pub fn example(name: Str) -> Example {
+  Example { name, properties: letters(name.replace("-", "")) }
+}
+
+pub fn examples(text: Str) -> List<Example> { text.words().list().map(word => example(word)) }
