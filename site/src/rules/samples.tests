@@ -1,7 +1,9 @@
 // Short ways to write sets and statements in tests, with a letter for each property.
 import ./conjectures { Example }
+import ./exploration { Exploration }
 import ./logic { Statement }
 import ./properties { Property, PropertySet, set_of }
+import ./vocabulary { Vocabulary }
 
 pub fn letter(name: Char) -> Property { Int(name) - Int('a') }
 
@@ -30,3 +32,13 @@ pub fn example(name: Str) -> Example {
 }
 
 pub fn examples(text: Str) -> List<Example> { text.words().list().map(word => example(word)) }
+
+// The properties are named "a", "b" and so on, and the objects are things.
+pub fn explore(count: Int, table: Str, accepted: Str = "", left_open: Str = "") -> Exploration {
+  names = List.filled_by(count, i => "{Char(u8(Int('a') + i))}")
+  var exploration = Exploration(Vocabulary("thing", names))
+  for each in examples(table) { exploration.add_example(each) }
+  for each in rules(left_open) { exploration.leave_open(each) }
+  for each in rules(accepted) { exploration.accept(each) }
+  exploration
+}

@@ -1,0 +1,104 @@
+// An exploration is the table of examples and the researcher's answers. Only this module can change
+// one, so no part of the page can break the claims on its type.
+import ./conjectures { Example, is_refuted }
+import ./logic { Statement, breaks, follows, is_consequence, obeys_all }
+import ./vocabulary { Vocabulary }
+
+pub type Exploration {
+  pub readonly vocabulary: Vocabulary,
+  pub readonly examples: List<Example> = [],
+  pub readonly accepted: List<Statement> = [],
+  // A statement stays here once it's settled, so that it's open again if that is taken back.
+  pub readonly left_open: List<Statement> = [],
+  // A proof, a reference or a thought about a statement that was accepted or left open.
+  pub readonly notes: Map<Statement, Text> = Map(),
+}
+  // No example ever breaks an accepted statement.
+  claim @accepted.all(statement => not is_refuted(@examples, statement))
+  claim @accepted.all(statement => statement.is_about(@vocabulary.known()))
+  claim @left_open.all(statement => statement.is_about(@vocabulary.known()))
+
+pub type Refusal =
+  | not_in_question
+  | obeys_the_statement
+  | breaks_accepted(Statement)
+  | no_name
+  | name_taken
+
+pub type Verdict = proved | refuted | unsettled
+
+pub fn Exploration.new(take vocabulary: Vocabulary) -> Exploration { Exploration { vocabulary } }
+
+// Open questions have no part in a verdict.
+pub fn Exploration.verdict(self, statement: Statement) -> Verdict {
+  claim (result == :proved) == is_consequence(@accepted, statement)
+  claim (result == :refuted) == is_refuted(@examples, statement)
+
+  if is_refuted(@examples, statement) { return :refuted }
+  if follows(@accepted, statement) { :proved } else { :unsettled }
+}
+
+pub fn Exploration.is_in_question(self, statement: Statement) -> Bool {
+  statement.is_about(@vocabulary.known()) and @verdict(statement) == :unsettled
+}
+
+pub fn Exploration.accept(edit self, statement: Statement, note: Str = "") {
+  claim succeeds == old @is_in_question(statement)
+  claim if fails { identical(self, old self) }
+  claim if succeeds {
+    @accepted == old @accepted + [statement] and @examples == old @examples
+  }
+
+  if not @is_in_question(statement) { fail Refusal.not_in_question }
+  @accepted.push(statement)
+  @notes[statement] = note
+}
+
+pub fn Exploration.leave_open(edit self, statement: Statement, note: Str = "") {
+  claim succeeds == old @is_in_question(statement)
+  claim every other: Statement {
+    @left_open.has(other) == ((old @left_open).has(other) or (succeeds and other == statement))
+  }
+
+  // Leaving a question open settles nothing.
+  claim every other: Statement { @verdict(other) == old @verdict(other) }
+
+  if not @is_in_question(statement) { fail Refusal.not_in_question }
+  if not @left_open.has(statement) { @left_open.push(statement) }
+  @notes[statement] = note
+}
+
+spec fn Exploration.admits(self, example: Example) -> Bool {
+  obeys_all(example.properties, @accepted)
+    and not example.name.is_blank()
+    and not @examples.any(other => other.name == example.name)
+}
+
+pub fn Exploration.add_example(edit self, example: Example) {
+  claim succeeds == old @admits(example)
+  claim if fails { identical(self, old self) }
+  claim if succeeds {
+    identical(self, Exploration { ..old self, examples: old @examples + [example] })
+  }
+
+  if @accepted.first_where(rule => breaks(example.properties, rule)) is some(rule) {
+    fail Refusal.breaks_accepted(rule)
+  }
+
+  if example.name.is_blank() { fail Refusal.no_name }
+  if @examples.any(other => other.name == example.name) { fail Refusal.name_taken }
+  @examples.push(example)
+}
+
+pub fn Exploration.refute(edit self, statement: Statement, counterexample: Example) {
+  claim succeeds == (breaks(counterexample.properties, statement) and old @admits(counterexample))
+  claim if fails { identical(self, old self) }
+  claim if succeeds {
+    @verdict(statement) == :refuted and @accepted == old @accepted
+  }
+
+  claim if succeeds { @examples == old @examples + [counterexample] }
+
+  if not breaks(counterexample.properties, statement) { fail Refusal.obeys_the_statement }
+  @add_example(counterexample)
+}

@@ -1,0 +1,28 @@
+// What an exploration's objects and properties are called.
+import ./properties { Property, PropertySet, max_properties, no_properties }
+
+// The noun is singular, as in "finite group". The names are in the order of the table's columns.
+pub data Vocabulary { noun: Text, names: Map<Property, Text> }
+
+pub fn Vocabulary.new(noun: Str, names: [Text]) -> Vocabulary {
+  require names.size <= max_properties
+
+  var vocabulary = Vocabulary { noun, names: Map() }
+  for property, name in names { vocabulary.names[property] = name }
+  vocabulary
+}
+
+pub fn Vocabulary.known(self) -> PropertySet {
+  claim every property in 0..max_properties { result.has(property) == @names.has(property) }
+
+  var known = no_properties
+  for property in 0..max_properties {
+    if @names.has(property) { known = known.plus(property) }
+  }
+
+  known
+}
+
+pub fn Vocabulary.name(self, property: Property) -> Str {
+  @names.get(property) else panic("the property has no name")
+}
