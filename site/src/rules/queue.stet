@@ -1,0 +1,59 @@
+// The questions that are still to be asked, in order.
+import ./conjectures { Example, conjectures, conjectures_cover, is_conjecture, is_refuted }
+import ./exploration { Exploration }
+import ./logic { Statement, is_consequence, meets }
+
+// The examples that meet a statement's premises.
+pub fn evidence(examples: [Example], statement: Statement) -> List<Example> {
+  examples.filter(example => example.properties.includes(statement.premises))
+}
+
+// The best-supported statement is the most general, so its proof does the most for the others.
+// Among equals, the one with the fewest premises and the rarest conclusion says the most.
+fn rank(examples: [Example], statement: Statement) -> (Int, Int, Int) {
+  support = examples.count(example => example.properties.includes(statement.premises))
+  commonness = examples.count(example => meets(example.properties, statement.conclusion))
+  (-support, statement.premises.size(), commonness)
+}
+
+pub fn questions(exploration: Exploration) -> List<Statement> {
+  // A statement is never asked if it follows from accepted ones or is refuted by a known example.
+  claim every statement in result {
+    not is_consequence(exploration.accepted, statement)
+      and not is_refuted(exploration.examples, statement)
+  }
+
+  // Every other conjecture is asked, unless that very statement was left open.
+  claim every statement: Statement {
+    result.has(statement)
+      == (is_conjecture(exploration.examples, statement)
+        and exploration.is_in_question(statement)
+        and not exploration.left_open.has(statement))
+  }
+
+  var queue = conjectures(exploration.examples, exploration.vocabulary.known())
+  queue.retain(
+    statement => exploration.is_in_question(statement) and not exploration.left_open.has(statement)
+  )
+  queue.sort_by(statement => rank(exploration.examples, statement))
+  queue
+}
+
+// The questions that were left open, and that nothing has settled since.
+pub fn open_questions(exploration: Exploration) -> List<Statement> {
+  claim every statement: Statement {
+    result.has(statement)
+      == (exploration.left_open.has(statement) and exploration.verdict(statement) == :unsettled)
+  }
+
+  exploration.left_open.filter(statement => exploration.verdict(statement) == :unsettled)
+}
+
+// An exploration never ends early. Once the queue is empty, whatever is still unsettled is an open
+// question or a case of one.
+pub proof fn nothing_is_overlooked(exploration: Exploration, statement: Statement) {
+  require questions(exploration).is_empty() and exploration.is_in_question(statement)
+  claim any question in open_questions(exploration) { statement.is_case_of(question) }
+
+  conjectures_cover(exploration.examples, statement)
+}

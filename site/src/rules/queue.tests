@@ -1,0 +1,57 @@
+import ./properties { PropertySet }
+import ./samples { example, explore, rule, rules }
+
+test "the most general question comes first, and then the one that concludes the most" {
+  expect questions(explore(3, "abc bc c -")) == rules("b>c a>b a>c")
+}
+
+test "proofs take their consequences off the queue" {
+  expect questions(explore(3, "abc bc c -", accepted: "b>c a>b")).is_empty()
+}
+
+test "what would follow from an open question is still asked" {
+  exploration = explore(3, "abc bc c -", accepted: "a>b", left_open: "b>c")
+  expect questions(exploration) == rules("a>c")
+  expect open_questions(exploration) == rules("b>c")
+}
+
+test "a counterexample replaces a question with weaker ones" {
+  var exploration = explore(3, "abc bc c -")
+  exploration.refute(rule("a>b"), example("a"))
+  expect questions(exploration) == rules("b>c ac>b")
+}
+
+test "an open question that gets settled is no longer open" {
+  var exploration = explore(3, "abc bc c -", accepted: "a>b b>c", left_open: "a>c")
+  expect open_questions(exploration).is_empty()
+}
+
+// The model of the next test knows every object that there is, as a bit mask of five properties.
+type Object = u16 where it < 32
+
+fn is_counterexample(object: u16, statement: Statement) -> Bool {
+  has_premises = statement.premises.bits & ~object == 0
+  match statement.conclusion {
+    :has(property) => has_premises and (object >> property) & 1 == 0
+    :impossible => has_premises
+  }
+}
+
+test "a researcher who knows the truth ends with all of it" (world: List<Object>) {
+  var exploration = explore(5, "")
+  while questions(exploration).first() is some(question) {
+    if world.first_where(object => is_counterexample(object, question)) is some(bits) {
+      exploration.refute(question, Example { name: "{bits}", properties: PropertySet { bits } })
+    } else {
+      exploration.accept(question)
+    }
+  }
+
+  for bits in 0..32 {
+    for conclusion in rules(">a >b >c >d >e >").map(each => each.conclusion) {
+      statement = Statement { premises: PropertySet { bits: u16(bits) }, conclusion }
+      is_false = world.any(object => is_counterexample(object, statement))
+      expect exploration.verdict(statement) == if is_false { :refuted } else { :proved }
+    }
+  }
+}
