@@ -26,3 +26,8 @@ pub fn Vocabulary.known(self) -> PropertySet {
 pub fn Vocabulary.name(self, property: Property) -> Str {
   @names.get(property) else panic("the property has no name")
 }
+
+// The members of a set, in the order of the table's columns.
+pub fn Vocabulary.in_order(self, set: PropertySet) -> List<Property> {
+  @names.keys().filter(property => set.has(property))
+}

@@ -1,0 +1,26 @@
+import ./samples { rule }
+
+const rings = Vocabulary("ring", ["local", "a domain", "has a unit", "an algebra"])
+
+test "a statement reads as a sentence" {
+  expect sentence(rings, rule("a>b")) == "Every ring that is local is a domain."
+  expect sentence(rings, rule("abd>c"))
+    == "Every ring that is local, a domain and an algebra has a unit."
+  expect sentence(rings, rule("cd>a")) == "Every ring that has a unit and is an algebra is local."
+  expect sentence(rings, rule(">a")) == "Every ring is local."
+  expect sentence(rings, rule("ab>")) == "No ring is local and a domain."
+  expect sentence(rings, rule(">")) == "There is no ring at all."
+}
+
+test "a formula leaves out the articles" {
+  expect formula(rings, rule("ab>d")) == "local + domain ⇒ algebra"
+  expect formula(rings, rule(">c")) == "any ring ⇒ has a unit"
+  expect formula(rings, rule("a>")) == "local ⇒ impossible"
+}
+
+test "a counterexample is described by what it has and what it lacks" {
+  expect counterexample_predicate(rings, rule("a>b")) == "is local, but is not a domain"
+  expect counterexample_predicate(rings, rule(">c")) == "does not have a unit"
+  expect counterexample_predicate(rings, rule("ab>")) == "is local and a domain"
+  expect counterexample_predicate(rings, rule(">")) == "exists"
+}
