@@ -2,18 +2,25 @@
 import ./conjectures { Example, conjectures, conjectures_cover, is_conjecture, is_refuted }
 import ./exploration { Exploration }
 import ./logic { Statement, is_consequence, meets }
+import ./properties { Property }
 
 // The examples that meet a statement's premises.
 pub fn evidence(examples: [Example], statement: Statement) -> List<Example> {
   examples.filter(example => example.properties.includes(statement.premises))
 }
 
+fn count_having(examples: [Example], property: Property) -> Int {
+  examples.count(example => example.properties.has(property))
+}
+
 // The best-supported statement is the most general, so its proof does the most for the others.
-// Among equals, the one with the fewest premises and the rarest conclusion says the most.
-fn rank(examples: [Example], statement: Statement) -> (Int, Int, Int) {
-  support = examples.count(example => example.properties.includes(statement.premises))
-  commonness = examples.count(example => meets(example.properties, statement.conclusion))
-  (-support, statement.premises.size(), commonness)
+// Among equals, the one that says the most has few premises, common ones, and a rare conclusion.
+fn rank(examples: [Example], statement: Statement) -> (Int, Int, Int, Int) {
+  premises = statement.premises
+  support = examples.count(example => example.properties.includes(premises))
+  with_premises = premises.members().sum(property => count_having(examples, property))
+  with_conclusion = examples.count(example => meets(example.properties, statement.conclusion))
+  (-support, premises.size(), -with_premises, with_conclusion)
 }
 
 pub fn questions(exploration: Exploration) -> List<Statement> {
