@@ -9,6 +9,11 @@ pub type Role = plain | premise | conclusion
 // A piece of a sentence. Its role lets the page color the properties.
 pub data Phrase { text: Text, role: Role = :plain }
 
+pub fn role_in(statement: Statement, property: Property) -> Role {
+  if statement.premises.has(property) { return :premise }
+  if statement.conclusion == :has(property) { :conclusion } else { :plain }
+}
+
 fn plain(text: Str) -> Phrase { Phrase { text } }
 
 fn has_own_verb(name: Str) -> Bool { name.starts_with("has ") }

@@ -1,0 +1,32 @@
+.examples { max-height: 36rem; border: 0; --row-background: var(--card) }
+
+/* A column of marks needs far less room than the table would give it. */
+.examples :global(table.table-fixed) { table-layout: auto; width: 100%; min-width: 0 }
+.examples :global(td) { position: relative; height: 2.25rem; padding-block: 0 }
+.examples :global(th) { vertical-align: bottom; background: var(--card) }
+
+.property { width: 2.5rem; min-width: 1.75rem; padding: 0.5rem 0; text-align: center }
+
+.property span {
+  display: inline-block;
+  max-height: 9rem;
+  overflow: hidden;
+  text-overflow: ellipsis;
+  writing-mode: vertical-rl;
+  rotate: 180deg;
+  font-size: 0.875rem;
+  color: var(--ink, var(--foreground));
+}
+
+.as-premise { --ink: var(--premise); --wash: var(--premise-soft) }
+.as-conclusion { --ink: var(--conclusion); --wash: var(--conclusion-soft) }
+.examples th.property { background: var(--wash, var(--card)) }
+
+.mark { position: absolute; inset: 0; display: grid; place-items: center }
+.mark.evidence { background: var(--wash) }
+.mark::before { content: ""; width: 3px; height: 3px; border-radius: 50%; background: var(--input) }
+.mark.has::before { width: 0.75rem; height: 0.75rem; background: var(--ink, var(--muted-foreground)) }
+
+@media (forced-colors: active), print {
+  .mark.has::before { border: 0.375rem solid }
+}

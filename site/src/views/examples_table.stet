@@ -1,0 +1,71 @@
+// The table of examples, with the current conjecture picked out.
+import fields
+import extra/data_table
+import ../rules/conjectures { Example }
+import ../rules/logic { Statement }
+import ../rules/properties { Property, PropertySet }
+import ../rules/wording { Role, label, role_in }
+import ../session
+
+data Row { name: Text, note: Text, bits: u16 }
+Row is fields.Fields
+
+fn row_of(example: Example) -> Row {
+  Row { name: example.name, note: example.note, bits: example.properties.bits }
+}
+
+// A property's column is known by the property's number.
+fn property_of(field: Str) -> Property? { Property.of(try field.to_int()) }
+
+fn role(property: Property) -> Role { role_in(session.current else return :plain, property) }
+
+pub view ExamplesTable() {
+  live rows = session.exploration.examples.map(row_of)
+  live columns = [data_table.column("name", "Example")] + session.vocabulary.names.keys().map(
+    property => data_table.column(
+      "{property}",
+      label(session.vocabulary, property),
+      has_data: false,
+    )
+  )
+  live table = data_table.table(@rows, row => row.name, @columns, is_paged: false)
+
+  <section class="panel" aria-label="Examples">
+    <header>
+      <h2 class="eyebrow">{@rows.size.with_noun("example", "examples")}</h2>
+    </header>
+    <data_table.Table
+      table={@table}
+      label="Examples"
+      empty="There are no examples yet."
+      cards={false}
+      class="examples pin-first"
+    >
+      view header(index, column) {
+        if property_of(column.field) is some(property) {
+          <th scope="col" class="property as-{role(property).name}"><span>{column.label}</span></th>
+        } else {
+          <data_table.Header table={@table} index={index} column={column}/>
+        }
+      }
+      view cell(row, field) {
+        if property_of(field) is some(property) {
+          <Mark properties={PropertySet { bits: row.bits }} property={property}/>
+        } else {
+          <span class="name math">{row.name}</span>
+        }
+      }
+    </data_table.Table>
+  </section>
+}
+
+view Mark(properties: PropertySet, property: Property) {
+  has = properties.has(property)
+  is_evidence = session.current is some(statement) and properties.includes(statement.premises)
+
+  <span class="mark as-{role(property).name}" class.has={has} class.evidence={is_evidence}>
+    <span class="sr-only">
+      if has { "yes" } else { "no" }
+    </span>
+  </span>
+}

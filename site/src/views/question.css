@@ -1,0 +1,38 @@
+.question {
+  gap: 1rem;
+  padding: clamp(1rem, 3vw, 1.75rem);
+  border-top: 4px solid var(--primary);
+  box-shadow: 0 8px 28px -18px rgb(0 0 0 / 0.35);
+}
+
+/* The least heights keep the buttons in one place from one conjecture to the next. */
+.statement {
+  min-height: 2.5em;
+  font: 400 clamp(1.625rem, 3vw, 2.25rem) / 1.25 var(--font-serif);
+  overflow-wrap: anywhere;
+  animation: arrive 350ms ease-out;
+}
+
+.grounds { min-height: 2lh; color: var(--muted-foreground) }
+
+.answers { display: flex; flex-wrap: wrap; gap: 0.5rem }
+
+.answers button {
+  flex: 1 1 auto;
+  min-height: 3rem;
+  border: 1px solid color-mix(in srgb, currentColor 35%, transparent);
+  font-size: 1rem;
+  font-weight: 600;
+}
+
+.answers button:hover { border-color: currentColor }
+.proved { color: var(--success); background: var(--success-soft) }
+.open { color: var(--warning); background: var(--warning-soft) }
+
+@keyframes arrive {
+  from { opacity: 0; translate: 0 0.5rem }
+}
+
+@media (prefers-reduced-motion: reduce) {
+  .statement { animation: none }
+}

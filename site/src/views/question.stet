@@ -1,0 +1,50 @@
+// The current conjecture, and the ways to answer it.
+import icons { Icon }
+import ../rules/logic { Statement }
+import ../rules/queue { evidence }
+import ../rules/wording { in_prose }
+import ../session
+import ./sentence { Sentence }
+
+const most_named = 6
+
+// Why the examples suggest the statement.
+fn grounds(statement: Statement) -> Text {
+  examples = session.exploration.examples
+  names = evidence(examples, statement).map(example => example.name)
+  if examples.is_empty() {
+    return "The table is empty, so any example will refute this."
+  }
+
+  if names.is_empty() { return "Nothing in the table fits that description." }
+  if names.size == 1 {
+    return "Only one example puts it to the test, and it holds there: {names[0]}."
+  }
+
+  rest = names.size - most_named
+  named = if rest > 1 { names[..most_named] + ["{rest} others"] } else { names }
+  "It holds for all {names.size} examples that put it to the test: {in_prose(named)}."
+}
+
+pub view QuestionCard(statement: Statement) {
+  var note = session.exploration.notes.get(statement) else ""
+
+  <section class="panel question" aria-label="Conjecture">
+    <h2 class="eyebrow">"True, or give a counterexample"</h2>
+    <p class="statement"><Sentence statement={statement}/></p>
+    <p class="grounds">{grounds(statement)}</p>
+    <input
+      aria-label="Note"
+      placeholder="A proof, a reference or a thought (optional)"
+      value={edit @note}
+    />
+    <div class="answers">
+      <button class="proved" on.click={session.accept(statement, @note.trim())}>
+        <Icon name={icons.check}/>"Proved"
+      </button>
+      <button class="open" on.click={session.leave_open(statement, @note.trim())}>
+        <Icon name={icons.circle_dashed}/>"Leave open"
+      </button>
+    </div>
+  </section>
+}
