@@ -18,6 +18,7 @@ pub fn set_of(members: [Property]) -> PropertySet {
 
 pub fn PropertySet.has(self, property: Property) -> Bool { @bits & (u16(1) << property) != 0 }
 pub fn PropertySet.includes(self, part: PropertySet) -> Bool { @bits & part.bits == part.bits }
+pub fn PropertySet.overlaps(self, other: PropertySet) -> Bool { @bits & other.bits != 0 }
 pub fn PropertySet.is_empty(self) -> Bool { @bits == 0 }
 pub fn PropertySet.size(self) -> Int { @bits.count_ones() }
 
@@ -44,6 +45,7 @@ pub proof fn sets_behave_as_sets(set: PropertySet, part: PropertySet, p: Propert
   claim set.plus(p).has(q) == (q == p or set.has(q))
   claim set.minus(p).has(q) == (q != p and set.has(q))
   claim set.includes(part) == (every r in 0..max_properties { set.has(r) or not part.has(r) })
+  claim set.overlaps(part) == (any r in 0..max_properties { set.has(r) and part.has(r) })
 }
 
 expect set_of([15, 0, 3, 3]).members() == [0, 3, 15]

@@ -1,0 +1,36 @@
+import ./samples { letter, letters, rule, rules }
+
+// A letter for each of the first five properties: y for yes, n for no, and ? for undecided.
+fn answers(draft: Draft, accepted: Str) -> Text {
+  var text = ""
+  for property in 0..5 {
+    text.add(match draft.answer(rules(accepted), property) {
+      some(has) => if has { "y" } else { "n" }
+      none => "?"
+    })
+  }
+
+  text
+}
+
+test "rules decide properties both forward and backward" {
+  expect answers(Draft.breaking(rule("a>d")), "a>b bc>d") == "yynn?"
+}
+
+test "a property that would be impossible is ruled out" {
+  expect answers(Draft { has: letters("a") }, "a>b be>") == "yy??n"
+}
+
+test "an impossible draft decides nothing more" {
+  expect answers(Draft.breaking(rule("a>b")), "a>b a>c") == "yn???"
+}
+
+test "a choice can be changed or taken back" {
+  draft = Draft {}.choosing(letter('a'), true).choosing(letter('b'), true)
+  expect answers(draft.choosing(letter('a'), false).choosing(letter('b'), none), "") == "n????"
+}
+
+test "the objections are just the rules that are needed" {
+  expect Draft.breaking(rule("a>c")).objections(rules("a>d a>b e>c b>c")) == rules("a>b b>c")
+  expect Draft.breaking(rule("a>e")).objections(rules("a>b b>c")).is_empty()
+}
