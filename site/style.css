@@ -47,6 +47,17 @@ html, body { background: var(--paper) }
 
 .panel p { margin: 0 }
 
+/* Its top stays put, so that the controls don't move when a message appears under them. */
+.form-dialog {
+  width: min(36rem, 100% - 1.5rem);
+  max-width: none;
+  max-height: 94dvh;
+  margin: 3dvh auto auto;
+  border-radius: 12px;
+}
+
+.form-dialog h2 { margin: 0; font: 600 1.5rem/1.2 var(--font-serif) }
+
 @media (max-width: 40rem) {
   .panel { padding: 1rem }
 }

@@ -1,4 +1,5 @@
 import ./session
+import ./views/example_form { ExampleDialog }
 import ./views/examples_table { ExamplesTable }
 import ./views/question { QuestionCard }
 
@@ -15,5 +16,6 @@ view Page() {
       </div>
       <div class="lane"><ExamplesTable/></div>
     </main>
+    <ExampleDialog/>
   </div>
 }

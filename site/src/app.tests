@@ -6,7 +6,7 @@ test "the first conjecture comes with its evidence" {
   tab = open_tab("/")
   expect tab.texts(css(".statement")) == ["Every group that is solvable is metabelian."]
   expect tab.texts(css(".grounds"))
-    == ["It holds for all 6 examples that put it to the test: C₂, C₆, C₂ × C₂, S₃, Q₈ and A₄."]
+    == ["It holds for the 6 examples that put it to the test: C₂, C₆, C₂ × C₂, S₃, Q₈ and A₄."]
 }
 
 test "the table shows each example's properties" {

@@ -4,6 +4,8 @@ import ./logic { Statement }
 import ./properties { Property, PropertySet }
 import ./vocabulary { Vocabulary }
 
+const most_listed = 6
+
 pub type Role = plain | premise | conclusion
 
 // A piece of a sentence. Its role lets the page color the properties.
@@ -33,6 +35,12 @@ pub fn in_prose(items: [Text]) -> Text {
   var text = ""
   for at, item in items { text.add("{separator(at, items.size)}{item}") }
   text
+}
+
+// The same, but a long list ends with "and 12 others".
+pub fn in_brief(items: [Text]) -> Text {
+  if items.size <= most_listed + 1 { return in_prose(items) }
+  in_prose(items[..most_listed] + ["{items.size - most_listed} others"])
 }
 
 // Such as "is local and a domain", or "has a unit and is finite".
@@ -97,4 +105,10 @@ pub fn counterexample_predicate(vocabulary: Vocabulary, statement: Statement) ->
   }
 
   if has.is_empty() { lacks } else { "{has}, but {lacks}" }
+}
+
+// Names some of the accepted statements by their numbers, as in "Theorems 1 and 3".
+pub fn citation(accepted: [Statement], cited: [Statement]) -> Text {
+  numbers = cited.filter_map(statement => accepted.find(statement)).map(at => "{at + 1}")
+  if numbers.size == 1 { "Theorem {numbers[0]}" } else { "Theorems {in_prose(numbers)}" }
 }

@@ -1,11 +1,13 @@
 // The table of examples, with the current conjecture picked out.
 import fields
+import icons { Icon }
 import extra/data_table
 import ../rules/conjectures { Example }
 import ../rules/logic { Statement }
 import ../rules/properties { Property, PropertySet }
 import ../rules/wording { Role, label, role_in }
 import ../session
+import ./example_form { enter_example }
 
 data Row { name: Text, note: Text, bits: u16 }
 Row is fields.Fields
@@ -33,6 +35,9 @@ pub view ExamplesTable() {
   <section class="panel" aria-label="Examples">
     <header>
       <h2 class="eyebrow">{@rows.size.with_noun("example", "examples")}</h2>
+      <button class="ghost small" on.click={enter_example()}>
+        <Icon name={icons.plus}/>"Add example"
+      </button>
     </header>
     <data_table.Table
       table={@table}

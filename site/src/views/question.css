@@ -27,6 +27,7 @@
 
 .answers button:hover { border-color: currentColor }
 .proved { color: var(--success); background: var(--success-soft) }
+.refuted { color: var(--destructive); background: var(--destructive-soft) }
 .open { color: var(--warning); background: var(--warning-soft) }
 
 @keyframes arrive {

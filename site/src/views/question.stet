@@ -2,11 +2,10 @@
 import icons { Icon }
 import ../rules/logic { Statement }
 import ../rules/queue { evidence }
-import ../rules/wording { in_prose }
+import ../rules/wording { in_brief }
 import ../session
+import ./example_form { enter_counterexample }
 import ./sentence { Sentence }
-
-const most_named = 6
 
 // Why the examples suggest the statement.
 fn grounds(statement: Statement) -> Text {
@@ -21,9 +20,7 @@ fn grounds(statement: Statement) -> Text {
     return "Only one example puts it to the test, and it holds there: {names[0]}."
   }
 
-  rest = names.size - most_named
-  named = if rest > 1 { names[..most_named] + ["{rest} others"] } else { names }
-  "It holds for all {names.size} examples that put it to the test: {in_prose(named)}."
+  "It holds for the {names.size} examples that put it to the test: {in_brief(names)}."
 }
 
 pub view QuestionCard(statement: Statement) {
@@ -41,6 +38,9 @@ pub view QuestionCard(statement: Statement) {
     <div class="answers">
       <button class="proved" on.click={session.accept(statement, @note.trim())}>
         <Icon name={icons.check}/>"Proved"
+      </button>
+      <button class="refuted" on.click={enter_counterexample(statement)}>
+        <Icon name={icons.x}/>"Counterexample"
       </button>
       <button class="open" on.click={session.leave_open(statement, @note.trim())}>
         <Icon name={icons.circle_dashed}/>"Leave open"

@@ -1,0 +1,165 @@
+// The dialog in which an example is entered. The accepted theorems fill in what they can.
+import unicode
+import widgets/dialog
+import ../rules/conjectures { Example }
+import ../rules/draft { Draft }
+import ../rules/logic { Statement }
+import ../rules/properties { Property }
+import ../rules/wording { citation, counterexample_predicate, label, sentence }
+import ../session
+import ./refusals { explain }
+
+pub type Purpose = refute(Statement) | add
+
+// What the form is for, and what it has in it to begin with.
+data Opening { purpose: Purpose, name: Text = "", note: Text = "", draft: Draft = Draft {} }
+
+var opening: Opening? = none
+
+pub fn enter_counterexample(statement: Statement) {
+  @opening = Opening { purpose: :refute(statement), draft: Draft.breaking(statement) }
+}
+
+pub fn enter_example() { @opening = Opening { purpose: :add } }
+
+pub view ExampleDialog() {
+  if @opening is some(start) {
+    // A stray click outside an AlertDialog doesn't throw away what was entered.
+    <dialog.AlertDialog
+      aria-labelledby="example-title"
+      class="form-dialog"
+      on.close={@opening = none}
+    >
+      <ExampleForm start={start} on.close={@opening = none}/>
+    </dialog.AlertDialog>
+  }
+}
+
+table Purpose.title(self) -> Str {
+  :refute(_) => "Give a counterexample"
+  :add       => "Add an example"
+}
+
+view ExampleForm(start: Opening, on.close) {
+  var name = start.name
+  var note = start.note
+  var draft = start.draft
+  var problem: Text? = none
+
+  live rules = session.exploration.accepted
+  live columns = session.vocabulary.names.keys()
+  live undecided = @columns.filter(property => @draft.answer(@rules, property) is none)
+  live objections = @draft.objections(@rules)
+  live fixed = if start.purpose is :refute(statement) {
+    Draft.breaking(statement)
+  } else {
+    Draft {}
+  }
+
+  fn choose(property: Property, choice: Bool?) {
+    @draft = @draft.choosing(property, choice)
+    @problem = none
+  }
+
+  fn save() {
+    // If the theorems object, the form is already saying so.
+    properties = @draft.least_object(@rules) else return
+    if @undecided.first() is some(property) {
+      @problem = "Answer yes or no for “{label(session.vocabulary, property)}”."
+      return
+    }
+
+    example = Example { name: unicode.trim(@name), properties, note: unicode.trim(@note) }
+    match start.purpose {
+      :refute(statement) => session.refute(statement, example)
+      :add => session.add_example(example)
+    }
+
+    on.close()
+  }
+
+  <form on.submit={save() catch refusal { @problem = explain(refusal) }} on.input={@problem = none}>
+    <h2 id="example-title">{start.purpose.title()}</h2>
+    if start.purpose is :refute(statement) {
+      <p class="wanted math">
+        "Wanted: any {session.vocabulary.noun} that {counterexample_predicate(session.vocabulary, statement)}."
+      </p>
+    }
+    <div class="fields">
+      <label>"Name" <input autofocus autocomplete="off" value={edit @name}/></label>
+      <label>"Description (optional)" <input autocomplete="off" value={edit @note}/></label>
+    </div>
+    <ul class="choices">
+      for property in @columns {
+        <Choice
+          draft={@draft}
+          property={property}
+          is_fixed={@fixed.choice(property) is not none}
+          on.choose={choose(property, value)}
+        />
+      }
+    </ul>
+    if not @objections.is_empty() {
+      <Objections objections={@objections}/>
+    } else if @problem is some(message) {
+      <p class="alert danger" role="alert">{message}</p>
+    }
+    <footer>
+      if not @undecided.is_empty() and @objections.is_empty() {
+        <button
+          type="button"
+          class="ghost rest"
+          on.click={for property in copy @undecided { choose(property, false) }}
+        >
+          "No to the rest"
+        </button>
+      }
+      <button type="button" on.click={on.close()}>"Cancel"</button>
+      <button class="primary" disabled={not @objections.is_empty()}>"Save to the table"</button>
+    </footer>
+  </form>
+}
+
+// Pressing the chosen answer again takes it back.
+view Choice(draft: Draft, property: Property, is_fixed: Bool, on.choose: Bool?) {
+  rules = session.exploration.accepted
+  name = label(session.vocabulary, property)
+  answer = draft.answer(rules, property)
+
+  <li class.undecided={answer is none}>
+    <span class="math">{name}</span>
+    <small class="muted">
+      if is_fixed {
+        "to refute it"
+      } else if draft.choice(property) is none and answer is some(forced) {
+        "by {citation(rules, draft.choosing(property, not forced).objections(rules))}"
+      }
+    </small>
+    <div class="segmented" role="group" aria-label={name}>
+      for option in [true, false] {
+        word = if option { "Yes" } else { "No" }
+        <button
+          type="button"
+          class={if option { "yes" } else { "no" }}
+          aria-label="{name}: {word}"
+          aria-pressed={answer == option}
+          disabled={is_fixed}
+          on.click={on.choose(if draft.choice(property) == option { none } else { option })}
+        >
+          {word}
+        </button>
+      }
+    </div>
+  </li>
+}
+
+view Objections(objections: [Statement]) {
+  accepted = session.exploration.accepted
+
+  <div class="alert danger objections" role="alert">
+    <p>"No {session.vocabulary.noun} can be like that, given what you have proved."</p>
+    for rule in objections key rule {
+      <p><b>"{citation(accepted, [rule])}. "</b>{sentence(session.vocabulary, rule)}</p>
+    }
+  </div>
+}

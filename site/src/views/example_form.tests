@@ -1,0 +1,65 @@
+import test_tabs { css, open_tab }
+import ../steps { alert, conjecture, enter_s4, marks, open_midway, press_each, table_names }
+
+with test_tabs
+
+test "a counterexample joins the table, and the next conjecture appears" {
+  tab = open_tab("/")
+  enter_s4(tab)
+  expect marks(tab, "S₄") == ".....x..."
+  expect conjecture(tab) == "Every group that is metabelian is solvable."
+  expect tab.count(css("dialog")) == 0
+}
+
+test "the form can't describe something that obeys the conjecture" {
+  tab = open_tab("/")
+  tab.click("Counterexample")
+  expect tab.texts(css(".wanted")) == ["Wanted: any group that is solvable, but is not metabelian."]
+  expect tab.is_disabled("solvable: No") and tab.is_disabled("metabelian: Yes")
+  expect tab.is_enabled("cyclic: Yes")
+}
+
+test "a form that's half filled isn't saved, and says what's missing" {
+  tab = open_tab("/")
+  press_each(tab, ["Counterexample", "cyclic: No", "Save to the table"])
+  expect alert(tab) == "Answer yes or no for “abelian”."
+  press_each(tab, ["No to the rest", "Save to the table"])
+  expect alert(tab) == "Give it a name."
+  tab.type("Name", " S₃ ")
+  expect alert(tab) == ""
+  press_each(tab, ["Save to the table"])
+  expect alert(tab) == "The table already has that name."
+  tab.press("escape")
+  expect table_names(tab).size == 7
+  expect conjecture(tab) == "Every group that is solvable is metabelian."
+}
+
+test "theorems fill in what they force, and are cited" {
+  tab = open_midway()
+  press_each(tab, ["Counterexample"])
+  expect tab.attribute("solvable: Yes", "aria-pressed") == "true"
+  expect tab.texts(css(".choices small", text: "by Theorem 2")).size == 1
+  tab.type("Name", "W")
+  press_each(tab, ["p-group: Yes", "nilpotent: Yes", "No to the rest", "Save to the table"])
+  expect marks(tab, "W") == "..xxxx..."
+}
+
+test "a counterexample that breaks a theorem is refused until it's put right" {
+  tab = open_midway()
+  press_each(tab, ["Counterexample", "No to the rest", "solvable: No"])
+  expect alert(tab).contains("Theorem 2. Every group that is supersolvable is solvable.")
+  expect not alert(tab).contains("Theorem 1")
+  tab.type("Name", "W")
+  tab.press("enter")
+  expect tab.is_disabled("Save to the table") and not table_names(tab).has("W")
+  press_each(tab, ["solvable: No", "Save to the table"])
+  expect marks(tab, "W") == "....xx..."
+}
+
+test "an example can be added at any time, and refutes what it can" {
+  tab = open_tab("/")
+  press_each(tab, ["Add example", "solvable: Yes", "No to the rest"])
+  tab.type("Name", "S₄")
+  press_each(tab, ["Save to the table"])
+  expect conjecture(tab) == "Every group that is metabelian is solvable."
+}

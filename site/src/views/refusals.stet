@@ -1,0 +1,13 @@
+import ../rules/exploration { Refusal }
+import ../rules/wording { citation }
+import ../session
+
+pub fn explain(refusal: Refusal) -> Text {
+  match refusal {
+    :not_in_question => "That statement is already settled."
+    :obeys_the_statement => "That example obeys the conjecture, so it isn't a counterexample."
+    :breaks_accepted(rule) => "That would break {citation(session.exploration.accepted, [rule])}."
+    :no_name => "Give it a name."
+    :name_taken => "The table already has that name."
+  }
+}
