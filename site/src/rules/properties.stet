@@ -30,6 +30,10 @@ pub fn PropertySet.minus(self, property: Property) -> PropertySet {
   PropertySet { bits: @bits & ~(u16(1) << property) }
 }
 
+pub fn PropertySet.within(self, other: PropertySet) -> PropertySet {
+  PropertySet { bits: @bits & other.bits }
+}
+
 pub fn PropertySet.members(self) -> List<Property> {
   var members = List<Property>()
   for property in 0..max_properties {
@@ -44,6 +48,7 @@ pub proof fn sets_behave_as_sets(set: PropertySet, part: PropertySet, p: Propert
   claim not no_properties.has(p)
   claim set.plus(p).has(q) == (q == p or set.has(q))
   claim set.minus(p).has(q) == (q != p and set.has(q))
+  claim set.within(part).has(q) == (set.has(q) and part.has(q))
   claim set.includes(part) == (every r in 0..max_properties { set.has(r) or not part.has(r) })
   claim set.overlaps(part) == (any r in 0..max_properties { set.has(r) and part.has(r) })
 }

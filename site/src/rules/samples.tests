@@ -42,3 +42,40 @@ pub fn explore(count: Int, table: Str, accepted: Str = "", left_open: Str = "") 
   for each in rules(accepted) { exploration.accept(each) }
   exploration
 }
+
+// Every statement about the first five properties, apart from the trivial ones.
+pub fn small_statements() -> List<Statement> {
+  var all = List<Statement>()
+  for bits in 0..32 {
+    for each in rules(">a >b >c >d >e >") {
+      all.push(Statement { ..each, premises: PropertySet { bits: u16(bits) } })
+    }
+  }
+
+  all.filter(statement => not statement.is_trivial())
+}
+
+type Bits = u16 where it < 32
+type StatementNumber = Int where 0 <= it < 112
+
+pub type Move = add(Bits) | accept(StatementNumber) | leave_open(StatementNumber)
+
+// An exploration of five properties, made by those of the moves that are allowed.
+pub fn after(moves: [Move]) -> Exploration {
+  statements = small_statements()
+  var exploration = explore(5, "")
+  for at, move in moves {
+    {
+      match move {
+        :add(bits) =>
+          exploration.add_example(Example { name: "{at}", properties: PropertySet { bits } })
+        :accept(number) => exploration.accept(statements[number])
+        :leave_open(number) => exploration.leave_open(statements[number])
+      }
+    } catch _ {
+      continue
+    }
+  }
+
+  exploration
+}
