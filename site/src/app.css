@@ -18,3 +18,5 @@
 }
 
 .lane { display: grid; grid-template-columns: minmax(0, 1fr); gap: 1rem }
+
+#question { outline: 0; scroll-margin-top: 1rem }

@@ -3,6 +3,7 @@ import ./views/example_form { ExampleDialog }
 import ./views/examples_table { ExamplesTable }
 import ./views/progress { LatestOutcome, Progress }
 import ./views/question { QuestionCard }
+import ./views/up_next { UpNext }
 
 view Page() {
   <div class="page">
@@ -12,10 +13,14 @@ view Page() {
     <Progress/>
     <main class="workspace">
       <div class="lane">
-        if session.current is some(statement) {
-          <QuestionCard key={statement} statement={statement}/>
-        }
+        // The focus comes here when an answer replaces the button that gave it.
+        <div id="question" tabindex="-1">
+          if session.current is some(statement) {
+            <QuestionCard key={statement} statement={statement}/>
+          }
+        </div>
         <LatestOutcome/>
+        <UpNext/>
       </div>
       <div class="lane"><ExamplesTable/></div>
     </main>

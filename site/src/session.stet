@@ -2,7 +2,7 @@
 import ./rules/conjectures { Example }
 import ./rules/exploration { Exploration, Refusal }
 import ./rules/logic { Statement }
-import ./rules/queue { questions }
+import ./rules/queue { agenda }
 import ./rules/tally { tally }
 import ./starters/starter { Starter }
 
@@ -18,9 +18,10 @@ pub data Outcome {
 
 pub var exploration = Starter.groups.exploration()
 pub var outcome: Outcome? = none
+var taken_up: Statement? = none
 
 pub live vocabulary = @exploration.vocabulary
-pub live queue = questions(@exploration)
+pub live queue = agenda(@exploration, @taken_up)
 pub live current = @queue.first()
 pub live counts = tally(@exploration)
 
@@ -34,6 +35,7 @@ fn answer_with(answer: Answer, make_change: fn(edit Exploration) fails Refusal) 
 
   make_change(edit @exploration)
   @outcome = before
+  @taken_up = none
 }
 
 pub fn accept(statement: Statement, note: Str) {
@@ -50,4 +52,10 @@ pub fn refute(statement: Statement, example: Example) {
 
 pub fn add_example(example: Example) {
   answer_with(:example(example.name), it => it.add_example(example))
+}
+
+// Makes a statement the current conjecture, ahead of its turn.
+pub fn take_up(statement: Statement) {
+  @taken_up = statement
+  @outcome = none
 }

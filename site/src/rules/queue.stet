@@ -46,6 +46,23 @@ pub fn questions(exploration: Exploration) -> List<Statement> {
   queue
 }
 
+// The same questions, led by one that the researcher has taken up, for as long as that's unsettled.
+pub fn agenda(exploration: Exploration, taken_up: Statement?) -> List<Statement> {
+  claim every statement in result {
+    not is_consequence(exploration.accepted, statement)
+      and not is_refuted(exploration.examples, statement)
+  }
+
+  claim every statement in questions(exploration) { result.has(statement) }
+
+  queue = questions(exploration)
+  if taken_up is some(first) and exploration.is_in_question(first) {
+    return [first] + queue.filter(statement => statement != first)
+  }
+
+  queue
+}
+
 // The questions that were left open, and that nothing has settled since.
 pub fn open_questions(exploration: Exploration) -> List<Statement> {
   claim every statement: Statement {

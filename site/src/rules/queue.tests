@@ -55,3 +55,10 @@ test "a researcher who knows the truth ends with all of it" (world: List<Object>
     }
   }
 }
+
+test "a question that's taken up goes first, unless it's settled" {
+  exploration = explore(3, "abc bc c -")
+  expect agenda(exploration, rule("a>c")) == rules("a>c b>c a>b")
+  expect agenda(exploration, rule("ab>c")) == rules("ab>c b>c a>b a>c")
+  expect agenda(exploration, rule("c>a")) == rules("b>c a>b a>c")
+}
