@@ -7,9 +7,6 @@
   padding: 1.25rem clamp(0.75rem, 3vw, 2rem) 4rem;
 }
 
-.masthead h1 { margin: 0; font-size: 1.625rem; font-weight: 600; letter-spacing: -0.01em }
-.masthead i { font-weight: 400; color: var(--muted-foreground) }
-
 .workspace {
   display: grid;
   grid-template-columns: repeat(auto-fit, minmax(min(100%, 30rem), 1fr));

@@ -1,22 +1,23 @@
+import widgets/tooltips
+import ./projects
 import ./session
 import ./views/example_form { ExampleDialog }
 import ./views/examples_table { ExamplesTable }
+import ./views/masthead { Masthead }
 import ./views/progress { LatestOutcome, Progress }
 import ./views/question { QuestionCard }
 import ./views/up_next { UpNext }
 
 view Page() {
   <div class="page">
-    <header class="masthead">
-      <h1>"True " <i>"or"</i> " Give a Counterexample"</h1>
-    </header>
+    <Masthead/>
     <Progress/>
     <main class="workspace">
       <div class="lane">
         // The focus comes here when an answer replaces the button that gave it.
         <div id="question" tabindex="-1">
           if session.current is some(statement) {
-            <QuestionCard key={statement} statement={statement}/>
+            <QuestionCard key={(projects.shown.id, statement)} statement={statement}/>
           }
         </div>
         <LatestOutcome/>
@@ -25,5 +26,6 @@ view Page() {
       <div class="lane"><ExamplesTable/></div>
     </main>
     <ExampleDialog/>
+    <tooltips.Tooltips/>
   </div>
 }

@@ -1,10 +1,10 @@
 // The exploration that's on the screen, and all that the researcher can do to it.
+import ./projects
 import ./rules/conjectures { Example }
 import ./rules/exploration { Exploration, Refusal }
 import ./rules/logic { Statement }
 import ./rules/queue { agenda }
 import ./rules/tally { tally }
-import ./starters/starter { Starter }
 
 pub type Answer = proved(Statement) | left_open(Statement) | example(Text)
 
@@ -16,16 +16,24 @@ pub data Outcome {
   unsettled_before: Int,
 }
 
-pub var exploration = Starter.groups.exploration()
-pub var outcome: Outcome? = none
-var taken_up: Statement? = none
+// Each of these lasts only until the next change, so it's kept with the revision that it's for.
+var latest_outcome: (Int, Outcome)? = none
+var latest_pick: (Int, Statement)? = none
 
+fn if_fresh<T: Copy>(kept: (Int, T)?) -> T? {
+  (revision, value) = try kept
+  if revision == projects.revision { value } else { none }
+}
+
+pub live exploration = projects.shown.exploration
 pub live vocabulary = @exploration.vocabulary
+pub live outcome = if_fresh(@latest_outcome)
+live taken_up = if_fresh(@latest_pick)
 pub live queue = agenda(@exploration, @taken_up)
 pub live current = @queue.first()
 pub live counts = tally(@exploration)
 
-fn answer_with(answer: Answer, make_change: fn(edit Exploration) fails Refusal) {
+fn answer_with(answer: Answer, make_change: pure fn(edit Exploration) fails Refusal) {
   before = Outcome {
     answer,
     asked: @current,
@@ -33,9 +41,8 @@ fn answer_with(answer: Answer, make_change: fn(edit Exploration) fails Refusal) 
     unsettled_before: @counts.unsettled,
   }
 
-  make_change(edit @exploration)
-  @outcome = before
-  @taken_up = none
+  projects.change(make_change)
+  @latest_outcome = (projects.revision, before)
 }
 
 pub fn accept(statement: Statement, note: Str) {
@@ -56,6 +63,6 @@ pub fn add_example(example: Example) {
 
 // Makes a statement the current conjecture, ahead of its turn.
 pub fn take_up(statement: Statement) {
-  @taken_up = statement
-  @outcome = none
+  @latest_pick = (projects.revision, statement)
+  @latest_outcome = none
 }

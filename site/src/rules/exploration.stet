@@ -1,5 +1,6 @@
 // An exploration is the table of examples and the researcher's answers. Only this module can change
 // one, so no part of the page can break the claims on its type.
+import json { Json }
 import ./conjectures { Example, is_refuted }
 import ./logic { Statement, breaks, follows, is_consequence, obeys_all }
 import ./vocabulary { Vocabulary }
@@ -17,6 +18,9 @@ pub type Exploration {
   claim @accepted.all(statement => not is_refuted(@examples, statement))
   claim @accepted.all(statement => statement.is_about(@vocabulary.known()))
   claim @left_open.all(statement => statement.is_about(@vocabulary.known()))
+
+// Reading one back checks those claims, so a damaged file can't break them either.
+pub Exploration is Json
 
 pub type Refusal =
   | not_in_question

@@ -5,6 +5,7 @@ import ../rules/conjectures { Example }
 import ../rules/draft { Draft }
 import ../rules/logic { Statement }
 import ../rules/properties { Property }
+import ../rules/vocabulary { Vocabulary }
 import ../rules/wording { citation, counterexample_predicate, label, sentence }
 import ../session
 import ./refusals { explain }
@@ -14,13 +15,22 @@ pub type Purpose = refute(Statement) | add
 // What the form is for, and what it has in it to begin with.
 data Opening { purpose: Purpose, name: Text = "", note: Text = "", draft: Draft = Draft {} }
 
-var opening: Opening? = none
+var opened: (Vocabulary, Opening)? = none
 
-pub fn enter_counterexample(statement: Statement) {
-  @opening = Opening { purpose: :refute(statement), draft: Draft.breaking(statement) }
+// The form goes if another tab changes the properties that it asks about.
+live opening = if @opened is some((vocabulary, start)) and vocabulary == session.vocabulary {
+  start
+} else {
+  none
 }
 
-pub fn enter_example() { @opening = Opening { purpose: :add } }
+fn open(start: Opening) { @opened = (session.vocabulary, start) }
+
+pub fn enter_counterexample(statement: Statement) {
+  open(Opening { purpose: :refute(statement), draft: Draft.breaking(statement) })
+}
+
+pub fn enter_example() { open(Opening { purpose: :add }) }
 
 pub view ExampleDialog() {
   if @opening is some(start) {
@@ -28,9 +38,9 @@ pub view ExampleDialog() {
     <dialog.AlertDialog
       aria-labelledby="example-title"
       class="form-dialog"
-      on.close={@opening = none}
+      on.close={@opened = none}
     >
-      <ExampleForm start={start} on.close={@opening = none}/>
+      <ExampleForm start={start} on.close={@opened = none}/>
     </dialog.AlertDialog>
   }
 }

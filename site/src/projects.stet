@@ -1,0 +1,85 @@
+// The explorations that are saved in this browser, which of them is shown, and Undo.
+import json { Json }
+import storage
+import extra/undo
+import ./rules/exploration { Exploration, Refusal }
+import ./starters/starter { Starter }
+
+pub data Project { key id: Int, title: Text, starter: Starter? = none, exploration: Exploration }
+
+data Saved { projects: List<Project>, next_id: Int } where projects.size >= 1
+Saved is Json
+
+fn first_visit() -> Saved {
+  var projects = List<Project>()
+  for id, starter in Starter.all {
+    projects.push(Project {
+      id,
+      title: starter.subject().title,
+      starter,
+      exploration: starter.exploration(),
+    })
+  }
+
+  Saved { projects, next_id: projects.size }
+}
+
+live store = storage.slot("explorations", first_visit(), on.outside_change: forget_history())
+
+// Each tab has its own choice, which starts as the latest that any tab made.
+var shown_id = Storage.get(:local, "shown")?.to_int() else 0
+var history = undo.History<Exploration>.new(max_steps: 200)
+
+// This goes up whenever the shown exploration may have changed, for whatever reason.
+pub var revision = 0
+
+pub live all = @store.value.projects
+pub live shown = @all.first_where(project => project.id == @shown_id) else @all[0]
+pub live is_unreadable = @store.is_unreadable
+pub live can_undo = @history.can_undo()
+pub live can_redo = @history.can_redo()
+
+fn forget_history() {
+  @history.clear()
+  @revision += 1
+}
+
+pub fn show(id: Int) {
+  if id == @shown_id { return }
+  @shown_id = id
+  _ = Storage.set(:local, "shown", "{id}")
+  forget_history()
+}
+
+fn save(make_change: pure fn(edit Exploration) fails Refusal) {
+  id = @shown.id
+  @store.change(saved => {
+    for edit project in saved.projects {
+      if project.id == id { make_change(edit project.exploration) }
+    }
+  })
+
+  @revision += 1
+}
+
+// Changes the shown exploration, as one step for Undo.
+pub fn change(make_change: pure fn(edit Exploration) fails Refusal) {
+  before = copy @shown.exploration
+  save(make_change)
+  if @shown.exploration != before { @history.record(before) }
+}
+
+pub fn undo() {
+  var exploration = copy @shown.exploration
+  if @history.undo(edit exploration) { save(it => it = copy exploration) }
+}
+
+pub fn redo() {
+  var exploration = copy @shown.exploration
+  if @history.redo(edit exploration) { save(it => it = copy exploration) }
+}
+
+pub fn start_over() {
+  starter = @shown.starter else return
+  change(it => it = starter.exploration())
+}

@@ -1,0 +1,66 @@
+import test_tabs { css, open_blank_tab, open_tab, role, wait }
+import ./steps { conjecture, enter_s4, open_midway, press_each, table_names }
+
+with test_tabs
+
+const first = "Every group that is solvable is metabelian."
+const second = "Every group that is metabelian is solvable."
+const midway = "Every group that is supersolvable is metabelian."
+
+test "each exploration keeps its own answers, through a reload" {
+  tab = open_midway()
+  press_each(tab, ["Finite groups", "Commutative rings"])
+  expect conjecture(tab) == "Every ring is Noetherian."
+  expect tab.is_disabled("Undo") and tab.count(css(".outcome")) == 0
+  tab.reload()
+  expect table_names(tab) == ["ℚ", "ℤ", "ℤ[x]", "ℤ/4", "ℤ/6"]
+  press_each(tab, ["Commutative rings", "Finite groups"])
+  expect conjecture(tab) == midway
+}
+
+test "Undo takes back an answer, and Redo gives it again" {
+  tab = open_tab("/")
+  expect tab.is_disabled("Undo")
+  enter_s4(tab)
+  expect tab.count(css(".outcome")) == 1
+  press_each(tab, ["Undo"])
+  expect conjecture(tab) == first and not table_names(tab).has("S₄")
+  expect tab.count(css(".outcome")) == 0 and tab.is_disabled("Undo")
+  press_each(tab, ["Redo"])
+  expect conjecture(tab) == second and table_names(tab).has("S₄")
+}
+
+test "starting over can be undone" {
+  tab = open_midway()
+  press_each(tab, ["Finite groups", "Start this one over"])
+  expect conjecture(tab) == first
+  press_each(tab, ["Undo"])
+  expect conjecture(tab) == midway
+}
+
+test "two tabs work on one exploration, and neither can undo the other's answer" {
+  (one, other) = (open_tab("/"), open_tab("/"))
+  press_each(one, ["Leave open"])
+  expect conjecture(other) == second
+  press_each(other, ["Proved"])
+  expect one.texts(css(".progress b"))[0] == "128" and one.is_disabled("Undo")
+}
+
+test "a counterexample is refused if another tab has just proved the conjecture" {
+  (one, other) = (open_tab("/"), open_tab("/"))
+  press_each(one, ["Counterexample", "No to the rest"])
+  one.type("Name", "S₄")
+  press_each(other, ["Proved"])
+  expect one.is_disabled("Save to the table")
+}
+
+test "saved work in which an example breaks a theorem isn't loaded" {
+  tab = open_midway()
+  saved = tab.stored(:local, "explorations") else panic("the answers were saved")
+
+  // This makes A₄ metabelian but not solvable.
+  tab.store(:local, "explorations", saved.replace(`"bits":96`, `"bits":64`))
+  tab.reload()
+  expect conjecture(tab) == first
+  expect tab.has_text(role(:alert), "can't be read")
+}
