@@ -1,7 +1,9 @@
 // The explorations that the page comes with. Each has a reference shelf of objects. The first few
 // are in the table from the start, and the rest are for hints.
 import ../rules/conjectures { Example }
+import ../rules/draft { Draft }
 import ../rules/exploration { Exploration }
+import ../rules/logic { Statement }
 import ../rules/properties { Property, set_of }
 import ../rules/vocabulary { Vocabulary }
 import ./groups
@@ -49,4 +51,25 @@ pub fn Starter.exploration(self) -> Exploration {
   }
 
   exploration
+}
+
+pub data Hint { name: Text, note: Text, draft: Draft }
+
+// An object from the shelf that breaks the statement. Properties are matched by name, so the hint
+// says nothing about one that the researcher has added or renamed.
+pub fn Starter.hint(self, vocabulary: Vocabulary, statement: Statement) -> Hint? {
+  subject = @subject()
+  wanted = Draft.breaking(statement)
+  for entry in subject.in_table + subject.on_shelf {
+    var draft = Draft {}
+    for property, name in vocabulary.names {
+      draft = draft.choosing(property, subject.names.find(name).map(at => entry.marks[at] == 'x'))
+    }
+
+    if draft.has.includes(wanted.has) and draft.lacks.includes(wanted.lacks) {
+      return Hint { name: entry.name, note: entry.note, draft }
+    }
+  }
+
+  none
 }

@@ -1,5 +1,6 @@
 import ../rules/logic { breaks }
 import ../rules/queue { questions }
+import ../rules/samples { letters, rule }
 import ../rules/wording { formula }
 
 // Refutes what the shelf can, accepts the rest, and returns what was accepted.
@@ -94,4 +95,11 @@ test "the marks of the numbers agree with arithmetic" {
   for entry in numbers.subject.in_table + numbers.subject.on_shelf {
     expect entry.marks == marks_of(entry.name.to_int() else panic("it's a number"))
   }
+}
+
+test "a hint says nothing about a property that the shelf doesn't know" {
+  vocabulary = Vocabulary("group", ["solvable", "Hamiltonian", "metabelian"])
+  hint = Starter.groups.hint(vocabulary, rule("a>c")) else panic("S₄ is on the shelf")
+  expect hint.name == "S₄" and hint.draft == Draft { has: letters("a"), lacks: letters("c") }
+  expect Starter.groups.hint(vocabulary, rule("a>b")) is none
 }

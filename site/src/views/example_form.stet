@@ -8,6 +8,7 @@ import ../rules/properties { Property }
 import ../rules/vocabulary { Vocabulary }
 import ../rules/wording { citation, counterexample_predicate, label, sentence }
 import ../session
+import ../starters/starter { Hint }
 import ./refusals { explain }
 
 pub type Purpose = refute(Statement) | add
@@ -28,6 +29,10 @@ fn open(start: Opening) { @opened = (session.vocabulary, start) }
 
 pub fn enter_counterexample(statement: Statement) {
   open(Opening { purpose: :refute(statement), draft: Draft.breaking(statement) })
+}
+
+pub fn enter_hint(statement: Statement, hint: Hint) {
+  open(Opening { purpose: :refute(statement), name: hint.name, note: hint.note, draft: hint.draft })
 }
 
 pub fn enter_example() { open(Opening { purpose: :add }) }

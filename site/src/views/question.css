@@ -30,6 +30,19 @@
 .refuted { color: var(--destructive); background: var(--destructive-soft) }
 .open { color: var(--warning); background: var(--warning-soft) }
 
+.hint {
+  display: flex;
+  gap: 1rem;
+  align-items: baseline;
+  justify-content: space-between;
+  min-height: 1.75rem;
+  font-size: 0.875rem;
+  color: var(--muted-foreground);
+}
+
+.hint b { color: var(--foreground) }
+.hint button { flex: none; font-size: inherit }
+
 @keyframes arrive {
   from { opacity: 0; translate: 0 0.5rem }
 }

@@ -1,10 +1,12 @@
 // The current conjecture, and the ways to answer it.
 import icons { Icon }
+import ../projects
 import ../rules/logic { Statement }
 import ../rules/queue { evidence }
 import ../rules/wording { in_brief }
 import ../session
-import ./example_form { enter_counterexample }
+import ../starters/starter { Starter }
+import ./example_form { enter_counterexample, enter_hint }
 import ./sentence { Sentence }
 
 // Why the examples suggest the statement.
@@ -46,5 +48,24 @@ pub view QuestionCard(statement: Statement) {
         <Icon name={icons.circle_dashed}/>"Leave open"
       </button>
     </div>
+    if projects.shown.starter is some(starter) {
+      <HintLine starter={starter} statement={statement}/>
+    }
   </section>
+}
+
+view HintLine(starter: Starter, statement: Statement) {
+  var is_asked = false
+
+  <p class="hint" aria-live="polite">
+    if not @is_asked {
+      <span>{starter.subject().about}</span>
+      <button class="link" on.click={@is_asked = true}>"Give me a hint"</button>
+    } else if starter.hint(session.vocabulary, statement) is some(hint) {
+      <span>"Think about " <b class="math">{hint.name}</b> " · {hint.note}"</span>
+      <button class="link" autofocus on.click={enter_hint(statement, hint)}>"Enter it"</button>
+    } else {
+      <span>"Nothing on the reference shelf refutes this, though that is no proof."</span>
+    }
+  </p>
 }
