@@ -16,6 +16,12 @@ pub type Exploration {
 }
   // No example ever breaks an accepted statement.
   claim @accepted.all(statement => not is_refuted(@examples, statement))
+  // Everything is about the named properties, and each example is known by its name.
+  claim @examples.all(example => @vocabulary.known().includes(example.properties))
+  // allow(slow-guard): A table has a few hundred examples at most.
+  claim every later in 0..@examples.size {
+    every earlier in 0..later { @examples[earlier].name != @examples[later].name }
+  }
   claim @accepted.all(statement => statement.is_about(@vocabulary.known()))
   claim @left_open.all(statement => statement.is_about(@vocabulary.known()))
 
@@ -26,6 +32,7 @@ pub type Refusal =
   | not_in_question
   | obeys_the_statement
   | breaks_accepted(Statement)
+  | unknown_property
   | no_name
   | name_taken
 
@@ -74,6 +81,7 @@ pub fn Exploration.leave_open(edit self, statement: Statement, note: Str = "") {
 
 spec fn Exploration.admits(self, example: Example) -> Bool {
   obeys_all(example.properties, @accepted)
+    and @vocabulary.known().includes(example.properties)
     and not example.name.is_blank()
     and not @examples.any(other => other.name == example.name)
 }
@@ -89,6 +97,7 @@ pub fn Exploration.add_example(edit self, example: Example) {
     fail Refusal.breaks_accepted(rule)
   }
 
+  if not @vocabulary.known().includes(example.properties) { fail Refusal.unknown_property }
   if example.name.is_blank() { fail Refusal.no_name }
   if @examples.any(other => other.name == example.name) { fail Refusal.name_taken }
   @examples.push(example)

@@ -7,6 +7,7 @@ pub fn explain(refusal: Refusal) -> Text {
     :not_in_question => "That statement is already settled."
     :obeys_the_statement => "That example obeys the conjecture, so it isn't a counterexample."
     :breaks_accepted(rule) => "That would break {citation(session.exploration.accepted, [rule])}."
+    :unknown_property => "One of those properties has been removed."
     :no_name => "Give it a name."
     :name_taken => "The table already has that name."
   }

@@ -1,0 +1,26 @@
+import ./samples { Move, after, examples, letters, rule, rules }
+
+test "a theorem that later ones imply is left out" {
+  expect essential_theorems(rules("a>c ad>b a>b b>c")) == rules("a>b b>c")
+}
+
+test "an example is left out if it's a repeat, or just what others have in common" {
+  expect essential_examples(examples("a ab ac ba abc")) == examples("ab ac abc")
+}
+
+test "each separating example comes with what it separates" {
+  found = separations(examples("a ab ac abc"), letters("abc"))
+  expect found.map(each => each.example.name) == ["ab", "ac", "abc"]
+  expect found.map(each => each.refutes) == rules(">c >b bc>")
+}
+
+test "a separating example is the only one listed that refutes its statement" (moves: List<Move>) {
+  found = separations(after(moves).examples, letters("abcde"))
+  for each in found {
+    expect found.filter(other => breaks(other.example.properties, each.refutes)) == [each]
+  }
+}
+
+test "statements are grouped by their premises" {
+  expect by_premises(rules("a>b c>d a>c")).values() == [rules("a>b a>c"), [rule("c>d")]]
+}
