@@ -1,31 +1,59 @@
+import widgets/tabs
+import widgets/toasts
 import widgets/tooltips
 import ./projects
-import ./session
+import ./session { Screen }
 import ./views/example_form { ExampleDialog }
 import ./views/examples_table { ExamplesTable }
 import ./views/masthead { Masthead }
 import ./views/progress { LatestOutcome, Progress }
-import ./views/question { QuestionCard }
+import ./views/question { Finished, QuestionCard }
+import ./views/results { Results }
 import ./views/up_next { UpNext }
 
 view Page() {
   <div class="page">
     <Masthead/>
-    <Progress/>
-    <main class="workspace">
-      <div class="lane">
-        // The focus comes here when an answer replaces the button that gave it.
-        <div id="question" tabindex="-1">
-          if session.current is some(statement) {
-            <QuestionCard key={(projects.shown.id, statement)} statement={statement}/>
-          }
-        </div>
-        <LatestOutcome/>
-        <UpNext/>
-      </div>
-      <div class="lane"><ExamplesTable/></div>
+    <div class="status-bar">
+      <tabs.Tabs
+        id="screens"
+        aria-label="Screens"
+        items={Screen.all}
+        selected={session.screen}
+        on.select={session.show(value)}
+      >
+        view label(screen) { {screen.title} }
+      </tabs.Tabs>
+      <Progress/>
+    </div>
+    <main>
+      <tabs.Panel id="screens" class="screen" key={projects.shown.id}>
+        match session.screen {
+          :explore => <Explore/>
+          :results => <Results/>
+        }
+      </tabs.Panel>
     </main>
     <ExampleDialog/>
+    <toasts.ToastList/>
     <tooltips.Tooltips/>
+  </div>
+}
+
+view Explore() {
+  <div class="workspace">
+    <div class="lane">
+      // The focus comes here when an answer replaces the button that gave it.
+      <div id="question" tabindex="-1">
+        if session.current is some(statement) {
+          <QuestionCard key={statement} statement={statement}/>
+        } else {
+          <Finished/>
+        }
+      </div>
+      <LatestOutcome/>
+      <UpNext/>
+    </div>
+    <div class="lane"><ExamplesTable/></div>
   </div>
 }

@@ -6,6 +6,11 @@ import ./rules/logic { Statement }
 import ./rules/queue { agenda }
 import ./rules/tally { tally }
 
+pub table Screen | title: Str {
+  explore        | "Explore"
+  results        | "Results"
+}
+
 pub type Answer = proved(Statement) | left_open(Statement) | example(Text)
 
 // An answer and how things stood before it, from which the page says what it settled.
@@ -15,6 +20,8 @@ pub data Outcome {
   queue_before: List<Statement>,
   unsettled_before: Int,
 }
+
+pub var screen = Screen.explore
 
 // Each of these lasts only until the next change, so it's kept with the revision that it's for.
 var latest_outcome: (Int, Outcome)? = none
@@ -43,6 +50,7 @@ fn answer_with(answer: Answer, make_change: pure fn(edit Exploration) fails Refu
 
   projects.change(make_change)
   @latest_outcome = (projects.revision, before)
+  if @queue.is_empty() { @screen = :results }
 }
 
 pub fn accept(statement: Statement, note: Str) {
@@ -65,4 +73,8 @@ pub fn add_example(example: Example) {
 pub fn take_up(statement: Statement) {
   @latest_pick = (projects.revision, statement)
   @latest_outcome = none
+  @screen = :explore
+  Window.focus("question")
 }
+
+pub fn show(screen: Screen) { @screen = screen }

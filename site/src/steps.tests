@@ -35,3 +35,18 @@ pub fn open_midway() -> BrowserTab {
   press_each(tab, ["Leave open", "Proved", "Proved"])
   tab
 }
+
+// Enters each counterexample that the hints offer, and answers the rest with "Proved", except for
+// those that contain `doubtful`, which are left open.
+pub fn play_out(tab: BrowserTab, doubtful: Str? = none) {
+  while tab.is_visible("Give me a hint") {
+    press_each(tab, ["Give me a hint"])
+    if tab.is_visible("Enter it") {
+      press_each(tab, ["Enter it", "Save to the table"])
+    } else if doubtful is some(words) and conjecture(tab).contains(words) {
+      press_each(tab, ["Leave open"])
+    } else {
+      press_each(tab, ["Proved"])
+    }
+  }
+}

@@ -12,7 +12,7 @@ pub type Exploration {
   // A statement stays here once it's settled, so that it's open again if that is taken back.
   pub readonly left_open: List<Statement> = [],
   // A proof, a reference or a thought about a statement that was accepted or left open.
-  pub readonly notes: Map<Statement, Text> = Map(),
+  notes: Map<Statement, Text> = Map(),
 }
   // No example ever breaks an accepted statement.
   claim @accepted.all(statement => not is_refuted(@examples, statement))
@@ -115,3 +115,5 @@ pub fn Exploration.refute(edit self, statement: Statement, counterexample: Examp
   if not breaks(counterexample.properties, statement) { fail Refusal.obeys_the_statement }
   @add_example(counterexample)
 }
+
+pub fn Exploration.note(self, statement: Statement) -> Text { @notes.get(statement) else "" }

@@ -1,6 +1,6 @@
 // Puts statements into English, and into symbols. A property's name completes "it is …", as
 // "abelian" and "a field" do, unless it begins with "has".
-import ./logic { Statement }
+import ./logic { Conclusion, Statement }
 import ./properties { Property, PropertySet }
 import ./vocabulary { Vocabulary }
 
@@ -82,14 +82,16 @@ pub fn premises_formula(vocabulary: Vocabulary, premises: PropertySet) -> Text {
   labels(vocabulary, premises).join(" + ")
 }
 
-// Such as "simple + solvable ⇒ cyclic".
-pub fn formula(vocabulary: Vocabulary, statement: Statement) -> Text {
-  conclusion = match statement.conclusion {
+pub fn conclusion_label(vocabulary: Vocabulary, conclusion: Conclusion) -> Text {
+  match conclusion {
     :has(property) => label(vocabulary, property)
     :impossible => "impossible"
   }
+}
 
-  "{premises_formula(vocabulary, statement.premises)} ⇒ {conclusion}"
+// Such as "simple + solvable ⇒ cyclic".
+pub fn formula(vocabulary: Vocabulary, statement: Statement) -> Text {
+  "{premises_formula(vocabulary, statement.premises)} ⇒ {conclusion_label(vocabulary, statement.conclusion)}"
 }
 
 // What a counterexample to the statement is like, as in "is solvable, but is not abelian".

@@ -26,7 +26,7 @@ fn grounds(statement: Statement) -> Text {
 }
 
 pub view QuestionCard(statement: Statement) {
-  var note = session.exploration.notes.get(statement) else ""
+  var note = session.exploration.note(statement)
 
   <section class="panel question" aria-label="Conjecture">
     <h2 class="eyebrow">"True, or give a counterexample"</h2>
@@ -68,4 +68,13 @@ view HintLine(starter: Starter, statement: Statement) {
       <span>"Nothing on the reference shelf refutes this, though that is no proof."</span>
     }
   </p>
+}
+
+pub view Finished() {
+  <section class="panel question" aria-label="Finished">
+    <h2 class="eyebrow">"The queue is empty"</h2>
+    <p class="statement">"Every conjecture has been answered."</p>
+    <p class="grounds">"To go further, add a property, or take up an open question."</p>
+    <button class="primary" on.click={session.show(:results)}>"See the results"</button>
+  </section>
 }

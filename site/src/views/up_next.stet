@@ -19,13 +19,7 @@ pub view UpNext() {
     <ol class="up-next">
       for statement in session.queue[1..=min(waiting, @shown)] key statement {
         <li>
-          <button
-            class="plain math"
-            on.click={
-              session.take_up(statement)
-              Window.focus("question")
-            }
-          >
+          <button class="plain math" on.click={session.take_up(statement)}>
             {formula(session.vocabulary, statement)}
           </button>
         </li>

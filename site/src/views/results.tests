@@ -1,0 +1,73 @@
+import test_tabs { css, open_tab }
+import ../steps { conjecture, open_midway, play_out, press_each }
+
+with test_tabs
+
+test "a whole session ends with the implications and the examples that separate them" {
+  set_time_limit(120s)
+  tab = open_tab("/")
+  play_out(tab)
+  expect tab.texts(css(".standing"))
+    == ["Every statement follows from these implications or is refuted by one of these examples."]
+  expect tab.texts(css(".implications .math")) == [
+    "metabelian ⇒ solvable",
+    "supersolvable ⇒ solvable",
+    "nilpotent ⇒ supersolvable",
+    "p-group ⇒ nilpotent",
+    "abelian ⇒ nilpotent + metabelian",
+    "cyclic ⇒ abelian",
+    "solvable + simple ⇒ cyclic + p-group",
+    "solvable + perfect ⇒ impossible",
+  ]
+
+  // S₄ was needed along the way, but A₄ and the wreath product refute all that it does.
+  expect tab.texts(css(".witnesses .math")) == [
+    "C₂ is simple, but is not perfect",
+    "C₆ is nilpotent, but is not a p-group",
+    "C₂ × C₂ is abelian, but is not cyclic",
+    "S₃ is supersolvable, but is not nilpotent",
+    "Q₈ is nilpotent and metabelian, but is not abelian",
+    "A₄ is metabelian, but is not supersolvable",
+    "A₅ is simple, but is not cyclic",
+    "C₂ ≀ C₂ ≀ C₂ is solvable, but is not metabelian",
+    "SL(2, 5) is perfect, but is not simple",
+    "C₄ is cyclic and a p-group, but is not simple",
+  ]
+  expect tab.is_visible("No question is open.")
+  expect tab.texts(css(".progress b"))[2] == "0"
+  press_each(tab, ["Explore"])
+  expect conjecture(tab) == "Every conjecture has been answered."
+}
+
+test "a session can end with open questions, which are not among the implications" {
+  set_time_limit(120s)
+  tab = open_tab("/")
+  press_each(tab, ["Finite groups", "Whole numbers"])
+  play_out(tab, doubtful: "that is perfect is")
+  expect tab.texts(css(".open .math")) == ["perfect ⇒ triangular?", "perfect ⇒ even?"]
+  expect not tab.texts(css(".implications .math")).any(text => text.starts_with("perfect ⇒"))
+  expect tab.texts(css(".standing"))[0].ends_with("an open question or a special case of one.")
+}
+
+test "an open question keeps its note, and can be taken up again" {
+  tab = open_tab("/")
+  tab.type("Note", "Ask Emmy.")
+  press_each(tab, ["Leave open", "Results"])
+  expect tab.texts(css(".open small")) == ["Ask Emmy."]
+  press_each(tab, ["Take up solvable ⇒ metabelian"])
+  expect conjecture(tab) == "Every group that is solvable is metabelian."
+  expect tab.value("Note") == "Ask Emmy."
+  tab.type("Note", "Emmy says so.")
+  press_each(tab, ["Proved", "Results"])
+  expect tab.texts(css(".implications small")) == ["Theorem 1 · Emmy says so."]
+  expect tab.is_visible("No question is open.")
+}
+
+test "the results so far can be copied or downloaded, and say that they're unfinished" {
+  tab = open_midway()
+  press_each(tab, ["Results", "Copy", "Download"])
+  copied = tab.copied() else ""
+  expect copied.starts_with("# Finite groups\n\nSo far, with ")
+  expect copied.contains("- metabelian ⇒ solvable\n- supersolvable ⇒ solvable\n")
+  expect tab.downloads().map(file => (file.name, file.text())) == [("Finite groups.md", copied)]
+}
