@@ -5,6 +5,7 @@ import ./projects
 import ./session { Screen }
 import ./views/example_form { ExampleDialog }
 import ./views/examples_table { ExamplesTable }
+import ./views/ledger { Ledger }
 import ./views/masthead { Masthead }
 import ./views/progress { LatestOutcome, Progress }
 import ./views/question { Finished, QuestionCard }
@@ -53,6 +54,7 @@ view Explore() {
       </div>
       <LatestOutcome/>
       <UpNext/>
+      <Ledger/>
     </div>
     <div class="lane"><ExamplesTable/></div>
   </div>

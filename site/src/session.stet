@@ -78,3 +78,10 @@ pub fn take_up(statement: Statement) {
 }
 
 pub fn show(screen: Screen) { @screen = screen }
+
+pub fn withdraw(statement: Statement) { projects.change(it => it.withdraw(statement)) }
+pub fn remove_example(name: Str) { projects.change(it => it.remove_example(name)) }
+
+pub fn correct_example(name: Str, example: Example) {
+  projects.change(it => it.correct_example(name, example))
+}

@@ -1,6 +1,6 @@
 // An object that is only partly described, and what the accepted statements say about the rest.
 import ./logic { Statement, breaks, closure, obeys_all }
-import ./properties { Property, PropertySet, no_properties }
+import ./properties { Property, PropertySet, no_properties, set_of }
 
 pub data Draft { has: PropertySet = no_properties, lacks: PropertySet = no_properties }
 
@@ -11,6 +11,10 @@ pub fn Draft.breaking(statement: Statement) -> Draft {
   draft = Draft { has: statement.premises }
   :has(property) = statement.conclusion else return draft
   Draft { ..draft, lacks: no_properties.plus(property) }
+}
+
+pub fn Draft.describing(object: PropertySet, known: PropertySet) -> Draft {
+  Draft { has: object, lacks: set_of(known.members().filter(property => not object.has(property))) }
 }
 
 spec fn Draft.fits(self, object: PropertySet) -> Bool {

@@ -117,3 +117,26 @@ pub fn Exploration.refute(edit self, statement: Statement, counterexample: Examp
 }
 
 pub fn Exploration.note(self, statement: Statement) -> Text { @notes.get(statement) else "" }
+
+pub fn Exploration.withdraw(edit self, statement: Statement) {
+  claim every other: Statement {
+    @accepted.has(other) == ((old @accepted).has(other) and other != statement)
+  }
+
+  @accepted.retain(other => other != statement)
+}
+
+pub fn Exploration.remove_example(edit self, name: Str) {
+  if @examples.find_where(example => example.name == name) is some(at) { @examples.remove(at) }
+}
+
+// Puts `example` in the place of the one that's called `name`.
+pub fn Exploration.correct_example(edit self, name: Str, example: Example) {
+  claim if fails { identical(self, old self) } else { @examples.has(example) }
+
+  at = @examples.find_where(other => other.name == name) else return @add_example(example)
+  var others = copy self
+  others.examples.remove(at)
+  others.add_example(example)
+  @examples[at] = example
+}

@@ -41,3 +41,20 @@ test "each example needs a name of its own" {
   expect exploration.add_example(Example { ..example("a"), name: " " }) fails :no_name
   expect exploration.add_example(Example { ..example("a"), name: "ab" }) fails :name_taken
 }
+
+test "withdrawing a theorem unsettles what followed from it" {
+  var exploration = explore(3, "abc", accepted: "a>b b>c")
+  exploration.withdraw(rule("a>b"))
+  expect exploration.verdict(rule("a>c")) == :unsettled
+  expect exploration.verdict(rule("b>c")) == :proved
+}
+
+test "a corrected example keeps its place, and has to obey what's accepted" {
+  var exploration = explore(3, "ab c", accepted: "a>b")
+  expect exploration.correct_example("ab", example("a")) fails :breaks_accepted(_)
+  expect exploration.correct_example("ab", example("c")) fails :name_taken
+  exploration.correct_example("ab", Example { ..example("abc"), name: "ab" })
+  expect exploration.examples == [Example { ..example("abc"), name: "ab" }, example("c")]
+  exploration.remove_example("ab")
+  expect exploration.examples == [example("c")]
+}

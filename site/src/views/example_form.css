@@ -25,4 +25,5 @@ form { gap: 0.875rem }
 .alert { margin: 0 }
 .objections { display: grid; gap: 0.25rem }
 .objections p { margin: 0 }
-.rest { margin-inline-end: auto }
+.objections .link { font-size: inherit }
+.aside { margin-inline-end: auto }

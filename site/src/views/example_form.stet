@@ -11,7 +11,7 @@ import ../session
 import ../starters/starter { Hint }
 import ./refusals { explain }
 
-pub type Purpose = refute(Statement) | add
+pub type Purpose = refute(Statement) | add | correct(name: Text)
 
 // What the form is for, and what it has in it to begin with.
 data Opening { purpose: Purpose, name: Text = "", note: Text = "", draft: Draft = Draft {} }
@@ -37,6 +37,11 @@ pub fn enter_hint(statement: Statement, hint: Hint) {
 
 pub fn enter_example() { open(Opening { purpose: :add }) }
 
+pub fn correct_example(example: Example) {
+  draft = Draft.describing(example.properties, session.vocabulary.known())
+  open(Opening { purpose: :correct(example.name), name: example.name, note: example.note, draft })
+}
+
 pub view ExampleDialog() {
   if @opening is some(start) {
     // A stray click outside an AlertDialog doesn't throw away what was entered.
@@ -51,8 +56,9 @@ pub view ExampleDialog() {
 }
 
 table Purpose.title(self) -> Str {
-  :refute(_) => "Give a counterexample"
-  :add       => "Add an example"
+  :refute(_)  => "Give a counterexample"
+  :add        => "Add an example"
+  :correct(_) => "Correct an example"
 }
 
 view ExampleForm(start: Opening, on.close) {
@@ -88,6 +94,7 @@ view ExampleForm(start: Opening, on.close) {
     match start.purpose {
       :refute(statement) => session.refute(statement, example)
       :add => session.add_example(example)
+      :correct(old_name) => session.correct_example(old_name, example)
     }
 
     on.close()
@@ -120,10 +127,22 @@ view ExampleForm(start: Opening, on.close) {
       <p class="alert danger" role="alert">{message}</p>
     }
     <footer>
+      if start.purpose is :correct(old_name) {
+        <button
+          type="button"
+          class="ghost danger aside"
+          on.click={
+            session.remove_example(old_name)
+            on.close()
+          }
+        >
+          "Remove"
+        </button>
+      }
       if not @undecided.is_empty() and @objections.is_empty() {
         <button
           type="button"
-          class="ghost rest"
+          class="ghost aside"
           on.click={for property in copy @undecided { choose(property, false) }}
         >
           "No to the rest"
@@ -174,7 +193,18 @@ view Objections(objections: [Statement]) {
   <div class="alert danger objections" role="alert">
     <p>"No {session.vocabulary.noun} can be like that, given what you have proved."</p>
     for rule in objections key rule {
-      <p><b>"{citation(accepted, [rule])}. "</b>{sentence(session.vocabulary, rule)}</p>
+      name = citation(accepted, [rule])
+      <p>
+        <b>"{name}. "</b>"{sentence(session.vocabulary, rule)} "
+        <button
+          type="button"
+          class="link"
+          aria-label="{name} is wrong"
+          on.click={session.withdraw(rule)}
+        >
+          "It's wrong, so withdraw it"
+        </button>
+      </p>
     }
   </div>
 }

@@ -63,3 +63,27 @@ test "an example can be added at any time, and refutes what it can" {
   press_each(tab, ["Save to the table"])
   expect conjecture(tab) == "Every group that is metabelian is solvable."
 }
+
+test "a mistaken theorem can be withdrawn without leaving the form" {
+  tab = open_tab("/")
+  press_each(tab, ["Proved", "Add example", "solvable: Yes", "metabelian: No"])
+  tab.type("Name", "S₄")
+  press_each(tab, ["Theorem 1 is wrong", "No to the rest", "Save to the table"])
+  expect marks(tab, "S₄") == ".....x..." and tab.texts(css(".progress b"))[0] == "0"
+}
+
+test "an example can be corrected, but not so that it breaks a theorem" {
+  tab = open_midway()
+  press_each(tab, ["Correct A₄", "solvable: No"])
+  expect alert(tab).contains("Theorem 1.") and tab.is_disabled("Save to the table")
+  press_each(tab, ["solvable: Yes", "metabelian: No"])
+  tab.type("Name", "S₄")
+  press_each(tab, ["Save to the table"])
+  expect table_names(tab)[5..] == ["S₄", "A₅"] and marks(tab, "S₄") == ".....x..."
+}
+
+test "removing an example brings back what only it refuted" {
+  tab = open_tab("/")
+  press_each(tab, ["Correct A₅", "Remove"])
+  expect table_names(tab).size == 6 and conjecture(tab) == "Every group is solvable."
+}

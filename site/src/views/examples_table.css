@@ -22,6 +22,12 @@
 .as-conclusion { --ink: var(--conclusion); --wash: var(--conclusion-soft) }
 .examples th.property { background: var(--wash, var(--card)) }
 
+/* The description gives way, so that it never pushes the marks out of sight. */
+.example { display: flex; gap: 0.5rem; align-items: center; width: 100%; text-align: start }
+.example .name { max-width: 12rem; overflow: hidden; text-overflow: ellipsis }
+.example small { flex: 1; contain: inline-size; overflow: hidden; text-overflow: ellipsis; font-size: 0.75rem }
+.example:is(:hover, :focus-visible) .name { text-decoration: underline }
+
 .mark { position: absolute; inset: 0; display: grid; place-items: center }
 .mark.evidence { background: var(--wash) }
 .mark::before { content: ""; width: 3px; height: 3px; border-radius: 50%; background: var(--input) }

@@ -7,13 +7,17 @@ import ../rules/logic { Statement }
 import ../rules/properties { Property, PropertySet }
 import ../rules/wording { Role, label, role_in }
 import ../session
-import ./example_form { enter_example }
+import ./example_form { correct_example, enter_example }
 
 data Row { name: Text, note: Text, bits: u16 }
 Row is fields.Fields
 
 fn row_of(example: Example) -> Row {
   Row { name: example.name, note: example.note, bits: example.properties.bits }
+}
+
+fn example_of(row: Row) -> Example {
+  Example { name: row.name, note: row.note, properties: PropertySet { bits: row.bits } }
 }
 
 // A property's column is known by the property's number.
@@ -55,12 +59,22 @@ pub view ExamplesTable() {
       }
       view cell(row, field) {
         if property_of(field) is some(property) {
-          <Mark properties={PropertySet { bits: row.bits }} property={property}/>
+          <Mark properties={example_of(row).properties} property={property}/>
         } else {
-          <span class="name math">{row.name}</span>
+          <button
+            class="plain example"
+            aria-label="Correct {row.name}"
+            on.click={correct_example(example_of(row))}
+          >
+            <span class="name math">{row.name}</span>
+            <small class="muted">{row.note}</small>
+          </button>
         }
       }
     </data_table.Table>
+    if not @rows.is_empty() {
+      <small class="muted">"Click an example's name to correct or remove it."</small>
+    }
   </section>
 }
 
