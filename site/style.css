@@ -57,6 +57,7 @@ html, body { background: var(--paper) }
 }
 
 .form-dialog h2 { margin: 0; font: 600 1.5rem/1.2 var(--font-serif) }
+.form-dialog .aside { margin-inline-end: auto }
 
 @media (max-width: 40rem) {
   .panel { padding: 1rem }

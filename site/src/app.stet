@@ -8,6 +8,7 @@ import ./views/examples_table { ExamplesTable }
 import ./views/ledger { Ledger }
 import ./views/masthead { Masthead }
 import ./views/progress { LatestOutcome, Progress }
+import ./views/property_form { PropertyDialog }
 import ./views/question { Finished, QuestionCard }
 import ./views/results { Results }
 import ./views/up_next { UpNext }
@@ -36,6 +37,7 @@ view Page() {
       </tabs.Panel>
     </main>
     <ExampleDialog/>
+    <PropertyDialog/>
     <toasts.ToastList/>
     <tooltips.Tooltips/>
   </div>

@@ -3,6 +3,7 @@ import ./projects
 import ./rules/conjectures { Example }
 import ./rules/exploration { Exploration, Refusal }
 import ./rules/logic { Statement }
+import ./rules/properties { Property }
 import ./rules/queue { agenda }
 import ./rules/tally { tally }
 
@@ -84,4 +85,14 @@ pub fn remove_example(name: Str) { projects.change(it => it.remove_example(name)
 
 pub fn correct_example(name: Str, example: Example) {
   projects.change(it => it.correct_example(name, example))
+}
+
+pub fn add_property(name: Str, holders: [Text]) {
+  projects.change(it => it.add_property(name, holders))
+}
+
+pub fn remove_property(property: Property) { projects.change(it => it.remove_property(property)) }
+
+pub fn rename_property(property: Property, name: Str) {
+  projects.change(it => it.rename_property(property, name))
 }

@@ -3,6 +3,7 @@
 import json { Json }
 import ./conjectures { Example, is_refuted }
 import ./logic { Statement, breaks, follows, is_consequence, obeys_all }
+import ./properties { Property, max_properties }
 import ./vocabulary { Vocabulary }
 
 pub type Exploration {
@@ -35,6 +36,7 @@ pub type Refusal =
   | unknown_property
   | no_name
   | name_taken
+  | too_many_properties
 
 pub type Verdict = proved | refuted | unsettled
 
@@ -139,4 +141,49 @@ pub fn Exploration.correct_example(edit self, name: Str, example: Example) {
   others.examples.remove(at)
   others.add_example(example)
   @examples[at] = example
+}
+
+fn check_name(vocabulary: Vocabulary, property: Property, name: Str) {
+  if name.is_blank() { fail Refusal.no_name }
+  if vocabulary.find(name) is some(other) and other != property { fail Refusal.name_taken }
+}
+
+fn unused_property(vocabulary: Vocabulary) -> Property? {
+  for property in 0..max_properties {
+    if not vocabulary.names.has(property) { return property }
+  }
+
+  none
+}
+
+// `holders` names the examples that have the new property.
+pub fn Exploration.add_property(edit self, name: Str, holders: [Text]) {
+  claim @accepted == old @accepted
+
+  property = unused_property(@vocabulary) else fail Refusal.too_many_properties
+  check_name(@vocabulary, property, name)
+  @vocabulary.names[property] = name
+  @examples = @examples.map(example => {
+    if not holders.has(example.name) { return example }
+    Example { ..example, properties: example.properties.plus(property) }
+  })
+}
+
+pub fn Exploration.rename_property(edit self, property: Property, name: Str) {
+  if not @vocabulary.names.has(property) { fail Refusal.unknown_property }
+  check_name(@vocabulary, property, name)
+  @vocabulary.names[property] = name
+}
+
+// Every statement that mentions the property goes with it.
+pub fn Exploration.remove_property(edit self, property: Property) {
+  claim @accepted == (old @accepted).filter(statement => not statement.mentions(property))
+
+  @vocabulary.names.retain((other, _) => other != property)
+  prove @vocabulary.known() == (old @vocabulary).known().minus(property)
+  @examples =
+    @examples.map(example => Example { ..example, properties: example.properties.minus(property) })
+  @accepted.retain(statement => not statement.mentions(property))
+  @left_open.retain(statement => not statement.mentions(property))
+  @notes.retain((statement, _) => not statement.mentions(property))
 }

@@ -1,4 +1,4 @@
-import ./samples { example, explore, rule }
+import ./samples { example, explore, letters, rule }
 
 test "a statement is proved, refuted or unsettled" {
   exploration = explore(4, "abcd c", accepted: "a>b b>c")
@@ -57,4 +57,23 @@ test "a corrected example keeps its place, and has to obey what's accepted" {
   expect exploration.examples == [Example { ..example("abc"), name: "ab" }, example("c")]
   exploration.remove_example("ab")
   expect exploration.examples == [example("c")]
+}
+
+test "a new property starts with nothing said about it, even in a removed one's place" {
+  var exploration = explore(3, "abc c", accepted: "a>b a>c", left_open: "b>a")
+  exploration.remove_property(1)
+  expect exploration.accepted == [rule("a>c")] and exploration.left_open.is_empty()
+  exploration.add_property("new", ["c"])
+  expect exploration.vocabulary.names.values() == ["a", "c", "new"]
+  expect exploration.examples.map(each => each.properties) == [letters("ac"), letters("bc")]
+}
+
+test "each property needs a heading of its own, and there's room for sixteen" {
+  var exploration = explore(15, "")
+  expect exploration.add_property(" ", []) fails :no_name
+  expect exploration.add_property("a b", []) fails :name_taken
+  expect exploration.rename_property(0, "b") fails :name_taken
+  exploration.rename_property(0, "an a")
+  exploration.add_property("last", [])
+  expect exploration.add_property("extra", []) fails :too_many_properties
 }

@@ -84,3 +84,7 @@ pub fn Statement.is_case_of(self, general: Statement) -> Bool {
   @premises.includes(general.premises)
     and (general.conclusion == @conclusion or general.conclusion == :impossible)
 }
+
+pub fn Statement.mentions(self, property: Property) -> Bool {
+  @premises.has(property) or @conclusion == :has(property)
+}

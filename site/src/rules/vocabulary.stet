@@ -1,4 +1,5 @@
 // What an exploration's objects and properties are called.
+import unicode
 import ./properties { Property, PropertySet, max_properties, no_properties }
 
 // The noun is singular, as in "finite group". The names are in the order of the table's columns.
@@ -30,4 +31,20 @@ pub fn Vocabulary.name(self, property: Property) -> Str {
 // The members of a set, in the order of the table's columns.
 pub fn Vocabulary.in_order(self, set: PropertySet) -> List<Property> {
   @names.keys().filter(property => set.has(property))
+}
+
+// A property's name as it heads a column.
+pub fn without_article(name: Str) -> Str {
+  name.strip_prefix("a ") else name.strip_prefix("an ") else name
+}
+
+// A property's name as someone typed it, without the "is" that sentences supply.
+pub fn tidy_name(typed: Str) -> Text {
+  name = unicode.trim(typed)
+  unicode.trim(name.strip_prefix("is ") else name)
+}
+
+// The property whose column has the same heading as this name would.
+pub fn Vocabulary.find(self, name: Str) -> Property? {
+  @names.keys().first_where(property => without_article(@name(property)) == without_article(name))
 }

@@ -2,7 +2,7 @@
 // "abelian" and "a field" do, unless it begins with "has".
 import ./logic { Conclusion, Statement }
 import ./properties { Property, PropertySet }
-import ./vocabulary { Vocabulary }
+import ./vocabulary { Vocabulary, without_article }
 
 const most_listed = 6
 
@@ -20,10 +20,8 @@ fn plain(text: Str) -> Phrase { Phrase { text } }
 
 fn has_own_verb(name: Str) -> Bool { name.starts_with("has ") }
 
-// A property's name without its article, as it heads a column.
 pub fn label(vocabulary: Vocabulary, property: Property) -> Text {
-  name = vocabulary.name(property)
-  name.strip_prefix("a ") else name.strip_prefix("an ") else name
+  without_article(vocabulary.name(property))
 }
 
 // What goes before an item in a list such as "a, b and c".

@@ -22,8 +22,6 @@ form { gap: 0.875rem }
 .segmented [aria-pressed="true"] { opacity: 1; color: var(--primary-foreground); background: var(--primary) }
 .segmented .no[aria-pressed="true"] { color: var(--background); background: var(--muted-foreground) }
 
-.alert { margin: 0 }
 .objections { display: grid; gap: 0.25rem }
 .objections p { margin: 0 }
 .objections .link { font-size: inherit }
-.aside { margin-inline-end: auto }

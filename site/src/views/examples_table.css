@@ -18,6 +18,9 @@
   color: var(--ink, var(--foreground));
 }
 
+.property button { display: inline-block; width: 100%; text-align: center; vertical-align: bottom }
+.property button:hover span { text-decoration: underline }
+
 .as-premise { --ink: var(--premise); --wash: var(--premise-soft) }
 .as-conclusion { --ink: var(--conclusion); --wash: var(--conclusion-soft) }
 .examples th.property { background: var(--wash, var(--card)) }

@@ -8,6 +8,7 @@ import ../rules/properties { Property, PropertySet }
 import ../rules/wording { Role, label, role_in }
 import ../session
 import ./example_form { correct_example, enter_example }
+import ./property_form { change_property, enter_property }
 
 data Row { name: Text, note: Text, bits: u16 }
 Row is fields.Fields
@@ -39,9 +40,14 @@ pub view ExamplesTable() {
   <section class="panel" aria-label="Examples">
     <header>
       <h2 class="eyebrow">{@rows.size.with_noun("example", "examples")}</h2>
-      <button class="ghost small" on.click={enter_example()}>
-        <Icon name={icons.plus}/>"Add example"
-      </button>
+      <div>
+        <button class="ghost small" on.click={enter_example()}>
+          <Icon name={icons.plus}/>"Add example"
+        </button>
+        <button class="ghost small" on.click={enter_property()}>
+          <Icon name={icons.plus}/>"Add property"
+        </button>
+      </div>
     </header>
     <data_table.Table
       table={@table}
@@ -52,7 +58,15 @@ pub view ExamplesTable() {
     >
       view header(index, column) {
         if property_of(column.field) is some(property) {
-          <th scope="col" class="property as-{role(property).name}"><span>{column.label}</span></th>
+          <th scope="col" class="property as-{role(property).name}">
+            <button
+              class="plain"
+              aria-label="Change {column.label}"
+              on.click={change_property(property)}
+            >
+              <span>{column.label}</span>
+            </button>
+          </th>
         } else {
           <data_table.Header table={@table} index={index} column={column}/>
         }
@@ -73,7 +87,9 @@ pub view ExamplesTable() {
       }
     </data_table.Table>
     if not @rows.is_empty() {
-      <small class="muted">"Click an example's name to correct or remove it."</small>
+      <small class="muted">
+        "Click the name of an example or a property to change or remove it."
+      </small>
     }
   </section>
 }

@@ -1,4 +1,5 @@
 import ../rules/exploration { Refusal }
+import ../rules/properties { max_properties }
 import ../rules/wording { citation }
 import ../session
 
@@ -8,6 +9,7 @@ pub fn explain(refusal: Refusal) -> Text {
     :obeys_the_statement => "That example obeys the conjecture, so it isn't a counterexample."
     :breaks_accepted(rule) => "That would break {citation(session.exploration.accepted, [rule])}."
     :unknown_property => "One of those properties has been removed."
+    :too_many_properties => "There is room for {max_properties} properties. Remove one first."
     :no_name => "Give it a name."
     :name_taken => "The table already has that name."
   }

@@ -1,0 +1,2 @@
+.holders { display: grid; grid-template-columns: repeat(auto-fill, minmax(9rem, 1fr)); gap: 0.375rem 1rem }
+.holders label { align-items: center; overflow-wrap: anywhere }

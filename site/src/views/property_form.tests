@@ -1,0 +1,36 @@
+import test_tabs { css, open_tab }
+import ../steps { alert, conjecture, marks, open_midway, press_each }
+
+with test_tabs
+
+test "a new property gets a column, and brings new conjectures" {
+  tab = open_tab("/")
+  press_each(tab, ["Add property", "Add to the table"])
+  expect alert(tab) == "Give it a name."
+  tab.type("Name", " is of even order ")
+  press_each(tab, ["C₂", "C₆", "C₂ × C₂", "S₃", "Q₈", "A₄", "A₅", "Add to the table"])
+  expect marks(tab, "A₅") == ".......xxx"
+  expect conjecture(tab) == "Every group is of even order."
+}
+
+test "a property can be renamed, but not to another's name" {
+  tab = open_tab("/")
+  press_each(tab, ["Change solvable"])
+  tab.type("Name", "p-group")
+  press_each(tab, ["Rename"])
+  expect alert(tab) == "The table already has that name."
+  tab.type("Name", "soluble")
+  press_each(tab, ["Rename"])
+  expect conjecture(tab) == "Every group that is soluble is metabelian."
+}
+
+test "removing a property withdraws the theorems that it says it will" {
+  tab = open_midway()
+  press_each(tab, ["Change metabelian"])
+  expect tab.is_visible("Removing it also withdraws Theorem 1.")
+  press_each(tab, ["Remove"])
+  expect tab.texts(css(".ledger .math")) == ["supersolvable ⇒ solvable"]
+  expect marks(tab, "A₄") == ".....x.."
+  press_each(tab, ["Undo"])
+  expect tab.count(css(".ledger li")) == 3 and marks(tab, "A₄") == ".....xx.."
+}
