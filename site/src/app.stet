@@ -9,6 +9,7 @@ import ./views/ledger { Ledger }
 import ./views/masthead { Masthead }
 import ./views/progress { LatestOutcome, Progress }
 import ./views/property_form { PropertyDialog }
+import ./views/property_map { PropertyMap, conjecture_tones }
 import ./views/question { Finished, QuestionCard }
 import ./views/results { Results }
 import ./views/up_next { UpNext }
@@ -58,6 +59,9 @@ view Explore() {
       <UpNext/>
       <Ledger/>
     </div>
-    <div class="lane"><ExamplesTable/></div>
+    <div class="lane">
+      <ExamplesTable/>
+      <PropertyMap tones={conjecture_tones()}/>
+    </div>
   </div>
 }

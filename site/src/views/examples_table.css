@@ -26,7 +26,7 @@
 .examples th.property { background: var(--wash, var(--card)) }
 
 /* The description gives way, so that it never pushes the marks out of sight. */
-.example { display: flex; gap: 0.5rem; align-items: center; width: 100%; text-align: start }
+.example { display: flex; gap: 0.5rem; align-items: center; width: 100%; text-align: start; white-space: nowrap }
 .example .name { max-width: 12rem; overflow: hidden; text-overflow: ellipsis }
 .example small { flex: 1; contain: inline-size; overflow: hidden; text-overflow: ellipsis; font-size: 0.75rem }
 .example:is(:hover, :focus-visible) .name { text-decoration: underline }
