@@ -19,12 +19,26 @@ html, body { background: var(--paper) }
 
 .math { font-family: var(--font-serif); font-size: 1.125rem }
 
+/* A property's part in a statement, or its verdict, has the same colors wherever it's shown. */
+.as-premise { --ink: var(--premise); --wash: var(--premise-soft) }
+.as-conclusion { --ink: var(--conclusion); --wash: var(--conclusion-soft) }
+.as-proved { --ink: var(--success); --wash: var(--success-soft) }
+.as-refuted { --ink: var(--muted-foreground); --wash: var(--secondary) }
+.as-unsettled { --ink: var(--warning); --wash: var(--warning-soft) }
+
 .eyebrow {
   margin: 0;
   font: 600 0.75rem/1.4 var(--font-sans);
   letter-spacing: 0.08em;
   text-transform: uppercase;
   color: var(--muted-foreground);
+}
+
+.workspace {
+  display: grid;
+  grid-template-columns: repeat(auto-fit, minmax(min(100%, 30rem), 1fr));
+  gap: 1rem;
+  align-items: start;
 }
 
 .panel {

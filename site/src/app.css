@@ -7,13 +7,6 @@
   padding: 1.25rem clamp(0.75rem, 3vw, 2rem) 4rem;
 }
 
-.workspace {
-  display: grid;
-  grid-template-columns: repeat(auto-fit, minmax(min(100%, 30rem), 1fr));
-  gap: 1rem;
-  align-items: start;
-}
-
 .lane { display: grid; grid-template-columns: minmax(0, 1fr); gap: 1rem }
 
 #question { outline: 0; scroll-margin-top: 1rem }

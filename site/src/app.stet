@@ -6,6 +6,7 @@ import ./session { Screen }
 import ./views/example_form { ExampleDialog }
 import ./views/examples_table { ExamplesTable }
 import ./views/ledger { Ledger }
+import ./views/lookup { Lookup }
 import ./views/masthead { Masthead }
 import ./views/progress { LatestOutcome, Progress }
 import ./views/property_form { PropertyDialog }
@@ -33,6 +34,7 @@ view Page() {
       <tabs.Panel id="screens" class="screen" key={projects.shown.id}>
         match session.screen {
           :explore => <Explore/>
+          :lookup => <Lookup/>
           :results => <Results/>
         }
       </tabs.Panel>

@@ -51,6 +51,11 @@ pub fn Exploration.verdict(self, statement: Statement) -> Verdict {
   if follows(@accepted, statement) { :proved } else { :unsettled }
 }
 
+// The names of the examples that break a statement.
+pub fn Exploration.counterexamples(self, statement: Statement) -> List<Text> {
+  @examples.filter(example => breaks(example.properties, statement)).map(example => example.name)
+}
+
 pub fn Exploration.is_in_question(self, statement: Statement) -> Bool {
   statement.is_about(@vocabulary.known()) and @verdict(statement) == :unsettled
 }

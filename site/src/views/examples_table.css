@@ -21,8 +21,6 @@
 .property button { display: inline-block; width: 100%; text-align: center; vertical-align: bottom }
 .property button:hover span { text-decoration: underline }
 
-.as-premise { --ink: var(--premise); --wash: var(--premise-soft) }
-.as-conclusion { --ink: var(--conclusion); --wash: var(--conclusion-soft) }
 .examples th.property { background: var(--wash, var(--card)) }
 
 /* The description gives way, so that it never pushes the marks out of sight. */

@@ -11,8 +11,6 @@
 
 .node rect { fill: var(--wash, var(--muted)); stroke: var(--ink, var(--input)); transition: fill 300ms, stroke 300ms }
 .node text { fill: var(--ink, var(--foreground)); font: 1rem var(--font-serif); font-size: 16px }
-.as-premise { --ink: var(--premise); --wash: var(--premise-soft) }
-.as-conclusion { --ink: var(--conclusion); --wash: var(--conclusion-soft) }
 
 .legend { display: flex; gap: 0.875rem; margin: 0; padding: 0; list-style: none; font-size: 0.8125rem; color: var(--muted-foreground) }
 .legend li { display: flex; gap: 0.35rem; align-items: center; margin: 0 }

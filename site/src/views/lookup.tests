@@ -1,0 +1,59 @@
+import test_tabs { BrowserTab, css }
+import ../steps { conjecture, open_midway, press_each }
+
+with test_tabs
+
+fn findings(tab: BrowserTab) -> List<Text> {
+  reasons = tab.texts(css(".findings small"))
+  var lines = List<Text>()
+  for at, verdict in tab.texts(css(".verdict")) { lines.push("{verdict} {reasons[at]}".trim()) }
+  lines
+}
+
+test "each property gets a verdict and a reason, and an open question forces nothing" {
+  tab = open_midway()
+  press_each(tab, ["Look up"])
+  expect tab.is_checked("supersolvable")
+  expect findings(tab) == [
+    "not forced see C₂ × C₂, S₃ and Q₈",
+    "not forced see S₃ and Q₈",
+    "not forced see C₆ and S₃",
+    "not forced see S₃",
+    "assumed",
+    "forced by Theorem 2",
+    "unsettled Take it up",
+    "not forced see C₆, C₂ × C₂, S₃ and Q₈",
+    "not forced see C₂, C₆, C₂ × C₂, S₃ and Q₈",
+    "yes see C₂, C₆, C₂ × C₂, S₃ and Q₈",
+  ]
+  expect tab.texts(css(".node.as-proved")) == ["solvable"]
+  expect tab.texts(css(".node.as-unsettled")) == ["metabelian"]
+}
+
+test "any unsettled statement can be taken up, and a chain of theorems is cited" {
+  tab = open_midway()
+  press_each(tab, [
+    "Look up",
+    "supersolvable",
+    "solvable",
+    "perfect",
+    "Take up solvable + perfect ⇒ impossible",
+  ])
+  expect conjecture(tab) == "No group is solvable and perfect."
+  press_each(tab, ["Proved", "Look up", "perfect"])
+  expect findings(tab).last() == "impossible by Theorems 2 and 3"
+}
+
+test "a special case of an open question can be proved, and the question stays open" {
+  tab = open_midway()
+  press_each(tab, [
+    "Look up",
+    "supersolvable",
+    "solvable",
+    "simple",
+    "Take up solvable + simple ⇒ metabelian",
+    "Proved",
+  ])
+  expect tab.texts(css(".ledger .math"))[2..]
+    == ["solvable + simple ⇒ metabelian", "solvable ⇒ metabelian"]
+}
