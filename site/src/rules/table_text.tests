@@ -1,0 +1,42 @@
+import ./samples { examples }
+
+fn problem(text: Str) -> Text {
+  _ = from_table("thing", text) catch bad { return bad.message }
+  "none"
+}
+
+test "a table can come from a spreadsheet or a CSV file" {
+  for text in [
+    "\ta\tb\tc\nac\tx\t\tX\nb\t\tx\n",
+    "name, a, b, c,\r\nac, 1, 0, 1,\r\n\r\n,,,,\r\nb, no, yes, no",
+    "name;a;is b;c\n\"ac\";✓;✗;✓\nb;;✓;",
+  ] {
+    exploration = from_table("thing", text)
+    expect exploration.vocabulary.names.values() == ["a", "b", "c"]
+    expect exploration.examples == examples("ac b")
+  }
+}
+
+test "a table that could be misread is refused" {
+  expect problem(",a,b\nS,x,?") == "In the row of “S”, “?” is neither yes nor no."
+  expect problem(",a,b\nS,x,,x") == "The row of “S” is longer than the first row."
+  expect problem(",a,b\nS,x,✓").starts_with("It has both ✓ and x.")
+  expect problem(",a,b\nS,x\nS,,x") == "Two examples are called “S”."
+  expect problem(",a,b\n,x,x") == "One of the examples has no name."
+  expect problem(",a,a") == "Two properties are called “a”."
+  expect problem(",a,,b") == "One of the properties has no name."
+  expect problem("name") == "It needs at least one property."
+  expect problem(" \n") == "The table is empty."
+  expect problem(",a\n\"S,x").starts_with("It can't be read as a table")
+}
+
+test "a table can have sixteen properties, and no more" {
+  header = List.filled_by(16, at => ",p{at}").join("")
+  expect from_table("thing", "{header}\nall{",x".repeat(16)}").examples[0].properties.size() == 16
+  expect problem("{header},p16") == "That is 17 properties, and there is room for 16."
+}
+
+test "no text makes the reader panic" (pieces: List<u8>) {
+  parts = [",", ",", "\n", "\t", "x", "a", "\"", " ", "✓", "\u{a0}"]
+  _ = problem(pieces.map(piece => parts[piece % 10]).join(""))
+}
