@@ -1,3 +1,4 @@
+import widgets/dialog
 import widgets/tabs
 import widgets/toasts
 import widgets/tooltips
@@ -8,12 +9,16 @@ import ./views/examples_table { ExamplesTable }
 import ./views/ledger { Ledger }
 import ./views/lookup { Lookup }
 import ./views/masthead { Masthead }
+import ./views/new_project { NewProjectDialog }
 import ./views/progress { LatestOutcome, Progress }
 import ./views/property_form { PropertyDialog }
 import ./views/property_map { PropertyMap, conjecture_tones }
 import ./views/question { Finished, QuestionCard }
 import ./views/results { Results }
 import ./views/up_next { UpNext }
+
+// Undo can't bring back a deleted exploration.
+claim before projects.delete(_) { dialog.confirm returned true }
 
 view Page() {
   <div class="page">
@@ -41,6 +46,8 @@ view Page() {
     </main>
     <ExampleDialog/>
     <PropertyDialog/>
+    <NewProjectDialog/>
+    <dialog.ConfirmDialog/>
     <toasts.ToastList/>
     <tooltips.Tooltips/>
   </div>

@@ -45,7 +45,6 @@ fn forget_history() {
 }
 
 pub fn show(id: Int) {
-  if id == @shown_id { return }
   @shown_id = id
   _ = Storage.set(:local, "shown", "{id}")
   forget_history()
@@ -83,3 +82,30 @@ pub fn start_over() {
   starter = @shown.starter else return
   change(it => it = starter.exploration())
 }
+
+pub fn create(title: Str, exploration: Exploration) {
+  show(@store.change(saved => {
+    saved.projects.push(Project { id: saved.next_id, title, exploration })
+    saved.next_id += 1
+    saved.next_id - 1
+  }))
+}
+
+// The starters can't be deleted, so there's always something to show.
+pub fn delete(id: Int) {
+  @store.change(
+    saved => saved.projects =
+      saved.projects.filter(project => project.id != id or project.starter is not none)
+  )
+  show(@shown.id)
+}
+
+// What goes in a file, for a backup or for a colleague.
+pub data ProjectFile { title: Text, exploration: Exploration }
+ProjectFile is Json { is_saved = true }
+
+pub fn as_file() -> Text {
+  json.encode(ProjectFile { title: @shown.title, exploration: @shown.exploration })
+}
+
+pub fn read_file(text: Str) -> ProjectFile? { json.try_decode<ProjectFile>(text) }

@@ -9,7 +9,7 @@ import ./rules/tally { tally }
 
 pub table Screen | title: Str {
   explore        | "Explore"
-  lookup | "Look up"
+  lookup         | "Look up"
   results        | "Results"
 }
 

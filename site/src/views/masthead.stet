@@ -1,7 +1,10 @@
 // The page's title, the menu of explorations, and Undo.
+import browser
 import icons { Icon }
+import widgets/dialog
 import widgets/menus
 import ../projects
+import ./new_project { enter_project }
 
 pub view Masthead() {
   <header class="masthead">
@@ -11,6 +14,7 @@ pub view Masthead() {
     </hgroup>
     <div class="tools">
       <ProjectMenu/>
+      <button class="ghost" on.click={enter_project()}><Icon name={icons.plus}/>"New"</button>
       <button
         class="ghost icon"
         aria-label="Undo"
@@ -46,14 +50,37 @@ view ProjectMenu() {
     for project in projects.all {
       <menus.RadioItem
         checked={project.id == projects.shown.id}
-        on.click={projects.show(project.id)}
+        on.click={if project.id != projects.shown.id { projects.show(project.id) }}
       >
         {project.title}
       </menus.RadioItem>
     }
     <hr/>
+    <menus.MenuItem
+      on.click={Files.download(File([projects.as_file()], "{projects.shown.title}.json"))}
+    >
+      "Save to a file"
+    </menus.MenuItem>
     if projects.shown.starter is not none {
       <menus.MenuItem on.click={projects.start_over()}>"Start this one over"</menus.MenuItem>
+    } else {
+      <menus.MenuItem on.click={ask_to_delete(projects.shown.id, projects.shown.title)}>
+        "Delete this one…"
+      </menus.MenuItem>
     }
   </menus.Menu>
+}
+
+action ask_to_delete(id: Int, title: Text) {
+  skip if running
+
+  detail = "Its examples and answers will be gone for good."
+  if await dialog.confirm(
+    "Delete “{title}”?",
+    detail: detail,
+    accept: "Delete",
+    is_destructive: true,
+  ) {
+    projects.delete(id)
+  }
 }
