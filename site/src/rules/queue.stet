@@ -1,5 +1,6 @@
 // The questions that are still to be asked, in order.
 import ./conjectures { Example, conjectures, conjectures_cover, is_conjecture, is_refuted }
+import ./draft { Draft }
 import ./exploration { Exploration }
 import ./logic { Statement, is_consequence, meets }
 import ./properties { Property }
@@ -71,6 +72,13 @@ pub fn open_questions(exploration: Exploration) -> List<Statement> {
   }
 
   exploration.left_open.filter(statement => exploration.verdict(statement) == :unsettled)
+}
+
+// Other open questions that would settle this statement if they were proved. It's only ever shown,
+// to explain why the statement is asked all the same.
+pub fn would_follow_from(exploration: Exploration, statement: Statement) -> List<Statement> {
+  open = open_questions(exploration).filter(question => question != statement)
+  Draft.breaking(statement).objections(open + exploration.accepted).filter(rule => open.has(rule))
 }
 
 // An exploration never ends early. Once the queue is empty, whatever is still unsettled is an open

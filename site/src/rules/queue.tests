@@ -13,6 +13,8 @@ test "what would follow from an open question is still asked" {
   exploration = explore(3, "abc bc c -", accepted: "a>b", left_open: "b>c")
   expect questions(exploration) == rules("a>c")
   expect open_questions(exploration) == rules("b>c")
+  expect would_follow_from(exploration, rule("a>c")) == rules("b>c")
+  expect would_follow_from(exploration, rule("b>c")).is_empty()
 }
 
 test "a counterexample replaces a question with weaker ones" {

@@ -53,6 +53,12 @@ pub fn Starter.exploration(self) -> Exploration {
   exploration
 }
 
+// Whether the shelf has every property that the statement mentions.
+pub fn Starter.knows(self, vocabulary: Vocabulary, statement: Statement) -> Bool {
+  names = @subject().names
+  vocabulary.names.all((property, name) => names.has(name) or not statement.mentions(property))
+}
+
 pub data Hint { name: Text, note: Text, draft: Draft }
 
 // An object from the shelf that breaks the statement. Properties are matched by name, so the hint

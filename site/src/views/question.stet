@@ -2,8 +2,8 @@
 import icons { Icon }
 import ../projects
 import ../rules/logic { Statement }
-import ../rules/queue { evidence }
-import ../rules/wording { in_brief }
+import ../rules/queue { evidence, would_follow_from }
+import ../rules/wording { formula, in_brief, in_prose }
 import ../session
 import ../starters/starter { Starter }
 import ./example_form { enter_counterexample, enter_hint }
@@ -25,13 +25,20 @@ fn grounds(statement: Statement) -> Text {
   "It holds for the {names.size} examples that put it to the test: {in_brief(names)}."
 }
 
+fn caveat(statement: Statement) -> Text {
+  open = would_follow_from(session.exploration, statement)
+  if open.is_empty() { return "" }
+  formulas = in_prose(open.map(question => "“{formula(session.vocabulary, question)}”"))
+  " It would follow from {formulas}, but an open question proves nothing."
+}
+
 pub view QuestionCard(statement: Statement) {
   var note = session.exploration.note(statement)
 
   <section class="panel question" aria-label="Conjecture">
     <h2 class="eyebrow">"True, or give a counterexample"</h2>
     <p class="statement"><Sentence statement={statement}/></p>
-    <p class="grounds">{grounds(statement)}</p>
+    <p class="grounds">{grounds(statement)}<span class="warning">{caveat(statement)}</span></p>
     <input
       aria-label="Note"
       placeholder="A proof, a reference or a thought (optional)"
@@ -64,6 +71,8 @@ view HintLine(starter: Starter, statement: Statement) {
     } else if starter.hint(session.vocabulary, statement) is some(hint) {
       <span>"Think about " <b class="math">{hint.name}</b> " · {hint.note}"</span>
       <button class="link" autofocus on.click={enter_hint(statement, hint)}>"Enter it"</button>
+    } else if not starter.knows(session.vocabulary, statement) {
+      <span>"The reference shelf knows nothing about the properties that you named."</span>
     } else {
       <span>"Nothing on the reference shelf refutes this, though that is no proof."</span>
     }

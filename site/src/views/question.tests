@@ -1,5 +1,5 @@
 import test_tabs { css, open_tab }
-import ../steps { marks, press_each }
+import ../steps { marks, open_midway, press_each }
 
 with test_tabs
 
@@ -13,4 +13,20 @@ test "a hint names a counterexample, and fills in the form" {
   // The next conjecture's hint waits to be asked for.
   press_each(tab, ["Give me a hint"])
   expect tab.is_visible("Nothing on the reference shelf refutes this, though that is no proof.")
+}
+
+test "a hint doesn't vouch for a property that the shelf doesn't know" {
+  tab = open_tab("/")
+  press_each(tab, ["Change solvable"])
+  tab.type("Name", "soluble")
+  press_each(tab, ["Rename", "Give me a hint"])
+  expect tab.is_visible("The reference shelf knows nothing about the properties that you named.")
+}
+
+test "what would follow from an open question is asked, and the card says why" {
+  tab = open_midway()
+  expect tab.texts(css(".grounds .warning"))
+    == ["It would follow from “solvable ⇒ metabelian”, but an open question proves nothing."]
+  press_each(tab, ["Withdraw Theorem 2"])
+  expect not tab.has_text(css(".grounds"), "open question")
 }
