@@ -4,6 +4,7 @@ import widgets/toasts
 import widgets/tooltips
 import ./projects
 import ./session { Screen }
+import ./views/commands
 import ./views/example_form { ExampleDialog }
 import ./views/examples_table { ExamplesTable }
 import ./views/ledger { Ledger }
@@ -21,7 +22,7 @@ import ./views/up_next { UpNext }
 claim before projects.delete(_) { dialog.confirm returned true }
 
 view Page() {
-  <div class="page">
+  <div class="page" on.keydown={commands.press(event)}>
     <Masthead/>
     <div class="status-bar">
       <tabs.Tabs
@@ -47,6 +48,7 @@ view Page() {
     <ExampleDialog/>
     <PropertyDialog/>
     <NewProjectDialog/>
+    <commands.HelpDialog/>
     <dialog.ConfirmDialog/>
     <toasts.ToastList/>
     <tooltips.Tooltips/>

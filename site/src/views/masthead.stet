@@ -4,6 +4,7 @@ import icons { Icon }
 import widgets/dialog
 import widgets/menus
 import ../projects
+import ./commands { show_help }
 import ./new_project { enter_project }
 
 pub view Masthead() {
@@ -33,6 +34,7 @@ pub view Masthead() {
       >
         <Icon name={icons.redo_2}/>
       </button>
+      <button class="ghost icon" aria-label="How it works" data-tip="How it works" on.click={show_help()}><Icon name={icons.circle_question_mark}/></button>
     </div>
   </header>
   if projects.is_unreadable {

@@ -1,6 +1,6 @@
 // How much is settled, and what the latest answer did for that.
 import ../rules/logic { Statement }
-import ../rules/wording { citation, formula }
+import ../rules/wording { citation, formula, sentence }
 import ../session { Outcome }
 
 const most_shown = 6
@@ -62,6 +62,7 @@ pub view LatestOutcome() {
           if not struck.is_empty() { " It also took {struck.size} off the queue:" }
         </p>
         if not struck.is_empty() { <Struck statements={struck}/> }
+        if session.current is some(next) { <span class="sr-only">"Next: {sentence(session.vocabulary, next)}"</span> }
       </div>
     }
   </div>

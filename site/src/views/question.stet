@@ -9,6 +9,16 @@ import ../starters/starter { Starter }
 import ./example_form { enter_counterexample, enter_hint }
 import ./sentence { Sentence }
 
+// Notes that are being written, by exploration and statement. They outlast a look at something else.
+var unsaved_notes = Map<(Int, Statement), Text>()
+
+fn note_for(statement: Statement) -> Text {
+  @unsaved_notes.get((projects.shown.id, statement)) else session.exploration.note(statement)
+}
+
+pub fn accept(statement: Statement) { session.accept(statement, note_for(statement).trim()) }
+pub fn leave_open(statement: Statement) { session.leave_open(statement, note_for(statement).trim()) }
+
 // Why the examples suggest the statement.
 fn grounds(statement: Statement) -> Text {
   examples = session.exploration.examples
@@ -33,8 +43,6 @@ fn caveat(statement: Statement) -> Text {
 }
 
 pub view QuestionCard(statement: Statement) {
-  var note = session.exploration.note(statement)
-
   <section class="panel question" aria-label="Conjecture">
     <h2 class="eyebrow">"True, or give a counterexample"</h2>
     <p class="statement"><Sentence statement={statement}/></p>
@@ -42,16 +50,17 @@ pub view QuestionCard(statement: Statement) {
     <input
       aria-label="Note"
       placeholder="A proof, a reference or a thought (optional)"
-      value={edit @note}
+      value={note_for(statement)}
+      on.input={@unsaved_notes[(projects.shown.id, statement)] = value}
     />
     <div class="answers">
-      <button class="proved" on.click={session.accept(statement, @note.trim())}>
+      <button class="proved" data-tip="Accept it as a theorem" data-tip-keys="P" on.click={accept(statement)}>
         <Icon name={icons.check}/>"Proved"
       </button>
-      <button class="refuted" on.click={enter_counterexample(statement)}>
+      <button class="refuted" data-tip="Enter something that breaks it" data-tip-keys="C" on.click={enter_counterexample(statement)}>
         <Icon name={icons.x}/>"Counterexample"
       </button>
-      <button class="open" on.click={session.leave_open(statement, @note.trim())}>
+      <button class="open" data-tip="Set it aside" data-tip-keys="O" on.click={leave_open(statement)}>
         <Icon name={icons.circle_dashed}/>"Leave open"
       </button>
     </div>
