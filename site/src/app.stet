@@ -1,3 +1,4 @@
+import site
 import widgets/dialog
 import widgets/tabs
 import widgets/toasts
@@ -17,6 +18,9 @@ import ./views/property_map { PropertyMap, conjecture_tones }
 import ./views/question { Finished, QuestionCard }
 import ./views/results { Results }
 import ./views/up_next { UpNext }
+
+// The built page works from any folder of a site.
+const config = site.Config { base: "./" }
 
 // Undo can't bring back a deleted exploration.
 claim before projects.delete(_) { dialog.confirm returned true }

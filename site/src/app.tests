@@ -1,4 +1,5 @@
 import test_tabs { css, open_tab }
+import ./steps { open_midway, press_each }
 
 with test_tabs
 
@@ -33,4 +34,41 @@ test "a double click answers only one conjecture" {
   tab = open_tab("/")
   tab.double_click("Leave open")
   expect tab.texts(css(".statement")) == ["Every group that is metabelian is solvable."]
+}
+
+test "every screen fits a phone, even with the largest table and long names" {
+  set_time_limit(120s)
+  var table = List.filled_by(16, at => ",a rather long name for property {at}").join("")
+  for row in 0..60 {
+    marks = List.filled_by(16, at => if (row * 7919 + 13) * (at + 3) % 11 < 6 { ",x" } else { "," })
+    table.add("\nan example with a rather long name {row}{marks.join("")}")
+  }
+
+  tab = open_tab("/")
+  tab.resize(390, 800)
+  press_each(tab, ["New", "From a table"])
+  tab.type("Title", "A title that goes on for much longer than there is room for")
+  tab.type("Table", table)
+  for button in ["Start exploring", "Proved", "Leave open", "Look up", "Results"] {
+    press_each(tab, [button])
+    expect not tab.overflows_horizontally(css("html"))
+  }
+
+  // That is 16 × 2¹⁵ implications, and 2¹⁶ statements that something is impossible.
+  expect tab.is_visible("Of 589,824 possible statements:")
+}
+
+test "nothing breaks when every property and example has been removed" {
+  tab = open_tab("/")
+  press_each(tab, ["New", "From a table"])
+  tab.type("Table", "name,red\nball,x")
+  press_each(tab, ["Start exploring", "Change red", "Remove", "Look up", "Results"])
+  expect tab.texts(css(".witnesses .math")) == ["ball exists"]
+  press_each(tab, ["Explore", "Correct ball", "Remove", "Proved"])
+  expect tab.texts(css(".implications .math")) == ["any object ⇒ impossible"]
+}
+
+test "clicking and typing at random never breaks the page" {
+  set_time_limit(120s)
+  open_midway().run_random_steps(70)
 }

@@ -14,8 +14,8 @@ pub const subject = Subject {
     Entry(".xxxxxx..", "C₂ × C₂", "The Klein four-group"),
     Entry("....xxx..", "S₃", "The symmetries of a triangle"),
     Entry("..xxxxx..", "Q₈", "The quaternion group"),
-    Entry(".....xx..", "A₄", "The rotations of a tetrahedron"),
-    Entry(".......xx", "A₅", "The rotations of an icosahedron"),
+    Entry(".....xx..", "A₄", "Rotations of a tetrahedron"),
+    Entry(".......xx", "A₅", "Rotations of an icosahedron"),
   ],
   on_shelf: [
     Entry("xxxxxxx..", "C₄", "The cyclic group of order 4"),

@@ -63,7 +63,7 @@ pub view HelpDialog() {
         " sets the statement aside, along with its special cases, which you can still take up under Look up. Nothing is deduced from it."
       </p>
       <p>
-        "When the queue is empty, you have the whole picture. Your work is saved in this browser as you go."
+        "When the queue is empty, only your open questions are left. Your work is saved in this browser as you go."
       </p>
       <shortcuts.Sheet commands={all_commands}/>
       <button class="primary" on.click={@shows_help = false}>"Got it"</button>

@@ -1,8 +1,9 @@
-form { gap: 0.875rem }
+/* Only the properties scroll, so that a complaint and the buttons are always in sight. */
+form { display: flex; flex-direction: column; gap: 0.875rem; max-height: calc(94dvh - 3.25rem) }
 .wanted { margin: -0.5rem 0 0 }
 .fields { display: grid; grid-template-columns: 2fr 3fr; gap: 0.75rem; align-items: end }
 
-.choices { margin: 0; padding: 0; list-style: none }
+.choices { min-height: 8rem; overflow-y: auto; margin: 0; padding: 0; list-style: none }
 
 .choices li {
   display: flex;

@@ -1,4 +1,4 @@
-.examples { max-height: 36rem; border: 0; --row-background: var(--card) }
+.examples { max-height: 44rem; border: 0; --row-background: var(--card) }
 
 /* A column of marks needs far less room than the table would give it. */
 .examples :global(table.table-fixed) { table-layout: auto; width: 100%; min-width: 0 }
@@ -33,6 +33,11 @@
 .mark.evidence { background: var(--wash) }
 .mark::before { content: ""; width: 3px; height: 3px; border-radius: 50%; background: var(--input) }
 .mark.has::before { width: 0.75rem; height: 0.75rem; background: var(--ink, var(--muted-foreground)) }
+
+@media (max-width: 40rem) {
+  .example small { display: none }
+  .example .name { max-width: 8rem }
+}
 
 @media (forced-colors: active), print {
   .mark.has::before { border: 0.375rem solid }

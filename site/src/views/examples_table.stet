@@ -78,6 +78,7 @@ pub view ExamplesTable() {
           <button
             class="plain example"
             aria-label="Correct {row.name}"
+            data-tip={if row.note.is_empty() { none } else { some(row.note) }}
             on.click={correct_example(example_of(row))}
           >
             <span class="name math">{row.name}</span>

@@ -34,7 +34,14 @@ pub view Masthead() {
       >
         <Icon name={icons.redo_2}/>
       </button>
-      <button class="ghost icon" aria-label="How it works" data-tip="How it works" on.click={show_help()}><Icon name={icons.circle_question_mark}/></button>
+      <button
+        class="ghost icon"
+        aria-label="How it works"
+        data-tip="How it works"
+        on.click={show_help()}
+      >
+        <Icon name={icons.circle_question_mark}/>
+      </button>
     </div>
   </header>
   if projects.is_unreadable {

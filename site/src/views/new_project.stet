@@ -10,7 +10,7 @@ import ../rules/table_text { from_properties, from_table }
 import ../session
 
 const sample_table =
-  "name, commutative, associative, has an identity\naddition, x, x, x\nsubtraction, , , "
+  "name, commutative, associative, has an identity\naddition, 1, 1, 1\nsubtraction, 0, 0, 0"
 
 table Source | title: Str {
   properties | "From properties"
@@ -93,11 +93,12 @@ view NewProjectForm() {
       if @source != :file {
         <div class="fields">
           <label>
-            "Title" <input autocomplete="off" placeholder="Binary operations" value={edit @title}/>
+            "Title"
+            <input autocomplete="off" placeholder="such as Binary operations" value={edit @title}/>
           </label>
           <label>
             "Each example is a…"
-            <input autocomplete="off" placeholder="operation" value={edit @noun}/>
+            <input autocomplete="off" placeholder="such as operation" value={edit @noun}/>
           </label>
         </div>
       }
@@ -106,7 +107,7 @@ view NewProjectForm() {
           <label for="names">"Properties, with commas between them"</label>
           <combobox.MultiSelect
             id="names"
-            placeholder="commutative, associative, has an identity"
+            placeholder="such as commutative, associative, has an identity"
             allows_custom={true}
             options={[]}
             chosen={@names}

@@ -62,7 +62,9 @@ pub view LatestOutcome() {
           if not struck.is_empty() { " It also took {struck.size} off the queue:" }
         </p>
         if not struck.is_empty() { <Struck statements={struck}/> }
-        if session.current is some(next) { <span class="sr-only">"Next: {sentence(session.vocabulary, next)}"</span> }
+        if session.current is some(next) {
+          <span class="sr-only">"Next: {sentence(session.vocabulary, next)}"</span>
+        }
       </div>
     }
   </div>

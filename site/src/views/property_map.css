@@ -1,5 +1,8 @@
 .frame, .frame :global(.zoomable-frame) { background: none }
-.map { display: block; width: 100% }
+
+/* The padding leaves room for the zoom buttons. */
+.canvas { width: 100%; padding-bottom: 2.5rem }
+.map { display: block; max-width: 100%; margin-inline: auto }
 
 .is-proved { --line: var(--success-mark); --dashes: none; --style: solid }
 .is-open { --line: var(--warning-mark); --dashes: 0.1 5; --style: dotted }
@@ -10,7 +13,7 @@
 .head { fill: var(--line) }
 
 .node rect { fill: var(--wash, var(--muted)); stroke: var(--ink, var(--input)); transition: fill 300ms, stroke 300ms }
-.node text { fill: var(--ink, var(--foreground)); font: 1rem var(--font-serif); font-size: 16px }
+.node text { fill: var(--ink, var(--foreground)); font: 16px var(--font-serif) }
 
 .legend { display: flex; gap: 0.875rem; margin: 0; padding: 0; list-style: none; font-size: 0.8125rem; color: var(--muted-foreground) }
 .legend li { display: flex; gap: 0.35rem; align-items: center; margin: 0 }

@@ -6,8 +6,6 @@ import ../map/links { Standing }
 import ../rules/properties { Property }
 import ../session
 
-// A small map is centered in this width, so that it isn't blown up to fill the panel.
-const least_width = 560.0
 const margin = 12.0
 
 // Picks out the current conjecture.
@@ -23,7 +21,7 @@ pub fn conjecture_tones() -> Map<Property, Literal> {
 pub view PropertyMap(tones: Map<Property, Literal>) {
   live drawing = draw(session.exploration)
 
-  width = max(least_width, @drawing.width + 2.0 * margin)
+  (width, height) = (@drawing.width + 2.0 * margin, @drawing.height + 2.0 * margin)
 
   <section class="panel" aria-label="Map">
     <header>
@@ -33,16 +31,14 @@ pub view PropertyMap(tones: Map<Property, Literal>) {
       </ul>
     </header>
     <Zoomable label="Map of the properties" class="frame">
-      <svg
-        class="map"
-        role="group"
-        viewBox="{(@drawing.width - width) / 2.0} {-margin} {width} {@drawing.height + 2.0 * margin}"
-      >
-        for at, arrow in @drawing.arrows key at { <ArrowShape arrow={arrow}/> }
-        for node in @drawing.nodes {
-          <NodeShape node={node} tone={tones.get(node.property) else "as-plain"}/>
-        }
-      </svg>
+      <div class="canvas">
+        <svg class="map" role="group" width={width} viewBox="{-margin} {-margin} {width} {height}">
+          for at, arrow in @drawing.arrows key at { <ArrowShape arrow={arrow}/> }
+          for node in @drawing.nodes {
+            <NodeShape node={node} tone={tones.get(node.property) else "as-plain"}/>
+          }
+        </svg>
+      </div>
     </Zoomable>
   </section>
 }

@@ -9,7 +9,8 @@ import ../starters/starter { Starter }
 import ./example_form { enter_counterexample, enter_hint }
 import ./sentence { Sentence }
 
-// Notes that are being written, by exploration and statement. They outlast a look at something else.
+// Notes that are being written, by exploration and statement. They outlast a look at something
+// else.
 var unsaved_notes = Map<(Int, Statement), Text>()
 
 fn note_for(statement: Statement) -> Text {
@@ -17,7 +18,10 @@ fn note_for(statement: Statement) -> Text {
 }
 
 pub fn accept(statement: Statement) { session.accept(statement, note_for(statement).trim()) }
-pub fn leave_open(statement: Statement) { session.leave_open(statement, note_for(statement).trim()) }
+
+pub fn leave_open(statement: Statement) {
+  session.leave_open(statement, note_for(statement).trim())
+}
 
 // Why the examples suggest the statement.
 fn grounds(statement: Statement) -> Text {
@@ -54,13 +58,28 @@ pub view QuestionCard(statement: Statement) {
       on.input={@unsaved_notes[(projects.shown.id, statement)] = value}
     />
     <div class="answers">
-      <button class="proved" data-tip="Accept it as a theorem" data-tip-keys="P" on.click={accept(statement)}>
+      <button
+        class="proved"
+        data-tip="Accept it as a theorem"
+        data-tip-keys="P"
+        on.click={accept(statement)}
+      >
         <Icon name={icons.check}/>"Proved"
       </button>
-      <button class="refuted" data-tip="Enter something that breaks it" data-tip-keys="C" on.click={enter_counterexample(statement)}>
+      <button
+        class="refuted"
+        data-tip="Enter something that breaks it"
+        data-tip-keys="C"
+        on.click={enter_counterexample(statement)}
+      >
         <Icon name={icons.x}/>"Counterexample"
       </button>
-      <button class="open" data-tip="Set it aside" data-tip-keys="O" on.click={leave_open(statement)}>
+      <button
+        class="open"
+        data-tip="Set it aside"
+        data-tip-keys="O"
+        on.click={leave_open(statement)}
+      >
         <Icon name={icons.circle_dashed}/>"Leave open"
       </button>
     </div>

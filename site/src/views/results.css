@@ -5,6 +5,7 @@ h2 { margin: 0.125rem 0 0.25rem; font: 600 2.25rem/1.15 var(--font-serif); overf
 .standing { max-width: 44rem; color: var(--muted-foreground) }
 
 .lists { display: grid; grid-template-columns: repeat(auto-fit, minmax(min(100%, 17rem), 1fr)); gap: 2rem }
+.last { display: grid; grid-template-columns: minmax(0, 1fr); gap: 2rem; align-content: start }
 section { padding-top: 0.75rem; border-top: 3px solid var(--tone) }
 .implications { --tone: var(--success-mark) }
 .witnesses { --tone: var(--refuted) }

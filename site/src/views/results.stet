@@ -5,6 +5,7 @@ import widgets/toasts
 import ../projects
 import ../rules/report { Implication, OpenQuestion, Witness, report, standing }
 import ../session
+import ./property_map { PropertyMap }
 
 action copy_text(text: Text) {
   skip if running
@@ -44,7 +45,10 @@ pub view Results() {
     <div class="lists">
       <Implications implications={@found.implications}/>
       <Witnesses witnesses={@found.witnesses}/>
-      <OpenQuestions questions={@found.open}/>
+      <div class="last">
+        <OpenQuestions questions={@found.open}/>
+        <PropertyMap tones={Map()}/>
+      </div>
     </div>
   </article>
 }
