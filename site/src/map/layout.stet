@@ -3,8 +3,8 @@
 pub const row_height = 58.0
 pub const box_height = 30.0
 const gap = 18.0
-const loose_boxes_per_row = 4
-const sweeps = 12
+const row_width = 520.0
+const sweeps = 24
 
 // Boxes are known by their positions in the list of widths.
 pub data Edge { upper: Size, lower: Size }
@@ -17,8 +17,8 @@ pub data Layout { centers: List<Point>, routes: List<List<Point>>, width: F64, h
 data Slot { row: Int, width: F64, x: F64 = 0.0, neighbors: List<Size> = [] }
 
 // Each box goes just below the lowest one that points to it. One that nothing points to then sinks
-// as far as it can, and those with no edges fill some rows at the bottom.
-fn assign_rows(count: Size, edges: [Edge]) -> List<Int> {
+// as far as it can.
+fn ideal_rows(count: Size, edges: [Edge]) -> List<Int> {
   var rows = List.filled(count, 0)
   for _ in 0..count {
     for edge in edges {
@@ -26,16 +26,30 @@ fn assign_rows(count: Size, edges: [Edge]) -> List<Int> {
     }
   }
 
-  first_free_row = if edges.is_empty() { 0 } else { (rows.max() else 0) + 1 }
-  var loose = 0
   for box in 0..count {
     if edges.any(edge => edge.lower == box) { continue }
-    if edges.filter(edge => edge.upper == box).map(edge => rows[edge.lower]).min() is some(below) {
-      rows[box] = below - 1
-    } else {
-      rows[box] = first_free_row + loose / loose_boxes_per_row
-      loose += 1
+    below =
+      edges.filter(edge => edge.upper == box).map(edge => rows[edge.lower]).min() else continue
+    rows[box] = below - 1
+  }
+
+  rows
+}
+
+// A box whose row is full goes further down. Those with no edges are placed last, where they fit.
+fn assign_rows(widths: [F64], edges: [Edge]) -> List<Int> {
+  var rows = ideal_rows(widths.size, edges)
+  var filled = Map<Int, F64>()
+  order = List
+    .filled_by(widths.size, box => box)
+    .sorted_by(box => (not edges.any(edge => edge.upper == box or edge.lower == box), rows[box]))
+  for box in order {
+    for edge in edges {
+      if edge.lower == box { rows[box] = max(rows[box], rows[edge.upper] + 1) }
     }
+
+    while filled.get(rows[box]) is some(used) and used + widths[box] > row_width { rows[box] += 1 }
+    filled.get_or_insert(rows[box], 0.0) += widths[box] + gap
   }
 
   rows
@@ -62,36 +76,60 @@ fn mean(values: [F64]) -> F64 {
   if values.is_empty() { 0.0 } else { values.sum() / F64(values.size) }
 }
 
-// Moves a row's slots toward their neighbors, and then apart until none overlap.
-fn settle_row(edit slots: List<Slot>, row: Int) {
+// Slots that touch and so move as one. Each member has the place where it would like the run to
+// begin.
+data Run { members: List<Size>, wishes: List<F64>, width: F64 }
+
+fn Run.start(self) -> F64 { mean(@wishes) }
+
+fn Run.join(edit self, next: Run) {
+  @members.extend(next.members)
+  for wish in next.wishes { @wishes.push(wish - @width) }
+  @width += next.width
+}
+
+// Moves a row's slots as near to their neighbors as they can get without overlapping. `pull` is the
+// share of the way that they're drawn to the middle, which keeps unconnected parts together.
+fn settle_row(edit slots: List<Slot>, row: Int, pull: F64) {
   var wishes = List<(Size, F64)>()
   for at, slot in slots {
     if slot.row == row {
-      wishes.push((at, mean(slot.neighbors.map(other => slots[other].x))))
+      wishes.push((at, mean(slot.neighbors.map(other => slots[other].x)) * (1.0 - pull)))
     }
   }
 
   wishes.sort_with((a, b) => a.1 < b.1)
-  var left_edge = -1.0e9
+  var runs = List<Run>()
   for (at, wish) in wishes {
-    slots[at].x = max(wish, left_edge + slots[at].width / 2.0)
-    left_edge = slots[at].x + slots[at].width / 2.0 + gap
+    width = slots[at].width + gap
+    runs.push(Run { members: [at], wishes: [wish - width / 2.0], width })
+    while runs is [.., before, last] and before.start() + before.width > last.start() {
+      joining = runs.remove(runs.size - 1)
+      runs[runs.size - 1].join(joining)
+    }
   }
 
-  drift = mean(wishes.map(((at, wish)) => slots[at].x - wish))
-  for (at, _) in wishes { slots[at].x -= drift }
+  for run in runs {
+    var left = run.start()
+    for at in run.members {
+      slots[at].x = left + (slots[at].width + gap) / 2.0
+      left += slots[at].width + gap
+    }
+  }
 }
 
 pub fn lay_out(widths: [F64], edges: [Edge]) -> Layout {
-  rows = assign_rows(widths.size, edges)
+  rows = assign_rows(widths, edges)
   row_count = (rows.max() else 0) + 1
   var slots = List.filled_by(widths.size, box => Slot { row: rows[box], width: widths[box] })
   var paths = List<List<Size>>()
   for edge in edges { paths.push(thread(edit slots, edge)) }
 
   for sweep in 0..sweeps {
+    // The last sweeps have no pull, so that chains straighten.
+    pull = if sweep < sweeps - 6 { 0.15 } else { 0.0 }
     for step in 0..row_count {
-      settle_row(edit slots, if sweep % 2 == 0 { row_count - 1 - step } else { step })
+      settle_row(edit slots, if sweep % 2 == 0 { row_count - 1 - step } else { step }, pull)
     }
   }
 

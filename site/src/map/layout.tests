@@ -33,3 +33,19 @@ test "a chain is a straight column" {
 }
 
 expect lay_out([], []).centers.is_empty()
+
+test "a row that would be too wide is split" {
+  edges = List.filled_by(8, box => Edge { upper: box, lower: 8 })
+  rows = lay_out(List.filled(9, 100.0), edges).centers.map(center => center.y)
+  expect rows == [15.0, 15.0, 15.0, 15.0, 73.0, 73.0, 73.0, 73.0, 131.0]
+}
+
+test "unconnected parts stay together" {
+  edges = [
+    Edge { upper: 0, lower: 1 },
+    Edge { upper: 2, lower: 3 },
+    Edge { upper: 2, lower: 4 },
+    Edge { upper: 5, lower: 6 },
+  ]
+  expect lay_out([60.0, 100.0, 80.0, 56.0, 100.0, 70.0, 160.0], edges).width < 480.0
+}

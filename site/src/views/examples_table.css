@@ -1,4 +1,4 @@
-.examples { max-height: 44rem; border: 0; --row-background: var(--card) }
+.examples { max-height: 43rem; border: 0; --row-background: var(--card) }
 
 /* A column of marks needs far less room than the table would give it. */
 .examples :global(table.table-fixed) { table-layout: auto; width: 100%; min-width: 0 }
