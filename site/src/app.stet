@@ -11,6 +11,7 @@ import ./views/examples_table { ExamplesTable }
 import ./views/ledger { Ledger }
 import ./views/lookup { Lookup }
 import ./views/masthead { Masthead }
+import ./views/naming { RenameDialog }
 import ./views/new_project { NewProjectDialog }
 import ./views/progress { LatestOutcome, Progress }
 import ./views/property_form { PropertyDialog }
@@ -52,6 +53,7 @@ view Page() {
     <ExampleDialog/>
     <PropertyDialog/>
     <NewProjectDialog/>
+    <RenameDialog/>
     <commands.HelpDialog/>
     <dialog.ConfirmDialog/>
     <toasts.ToastList/>

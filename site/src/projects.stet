@@ -91,6 +91,16 @@ pub fn create(title: Str, exploration: Exploration) {
   }))
 }
 
+pub fn rename(title: Str, noun: Str) {
+  id = @shown.id
+  change(it => it.rename_objects(noun))
+  @store.change(saved => {
+    for edit project in saved.projects {
+      if project.id == id { project.title = title }
+    }
+  })
+}
+
 // The starters can't be deleted, so there's always something to show.
 pub fn delete(id: Int) {
   @store.change(

@@ -192,3 +192,5 @@ pub fn Exploration.remove_property(edit self, property: Property) {
   @left_open.retain(statement => not statement.mentions(property))
   @notes.retain((statement, _) => not statement.mentions(property))
 }
+
+pub fn Exploration.rename_objects(edit self, noun: Str) { @vocabulary.noun = noun }

@@ -48,3 +48,9 @@ pub fn tidy_name(typed: Str) -> Text {
 pub fn Vocabulary.find(self, name: Str) -> Property? {
   @names.keys().first_where(property => without_article(@name(property)) == without_article(name))
 }
+
+// What the objects are called, from what someone typed.
+pub fn tidy_noun(typed: Str) -> Text {
+  noun = without_article(unicode.trim(typed))
+  if noun.is_empty() { "object" } else { noun }
+}

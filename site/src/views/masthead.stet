@@ -5,6 +5,7 @@ import widgets/dialog
 import widgets/menus
 import ../projects
 import ./commands { show_help }
+import ./naming { rename_project }
 import ./new_project { enter_project }
 
 pub view Masthead() {
@@ -65,6 +66,7 @@ view ProjectMenu() {
       </menus.RadioItem>
     }
     <hr/>
+    <menus.MenuItem on.click={rename_project()}>"Rename…"</menus.MenuItem>
     <menus.MenuItem
       on.click={Files.download(File([projects.as_file()], "{projects.shown.title}.json"))}
     >

@@ -1,5 +1,4 @@
 // The dialog that starts an exploration from a list of properties, a table or a saved file.
-import unicode
 import uploads
 import widgets/combobox
 import widgets/dialog
@@ -7,7 +6,9 @@ import widgets/tabs
 import ../projects
 import ../rules/exploration { Exploration }
 import ../rules/table_text { from_properties, from_table }
+import ../rules/vocabulary { tidy_noun }
 import ../session
+import ./naming { NameFields, tidy_title }
 
 const sample_table =
   "name, commutative, associative, has an identity\naddition, 1, 1, 1\nsubtraction, 0, 0, 0"
@@ -49,14 +50,14 @@ view NewProjectForm() {
   var problem: Text? = none
 
   fn submit() {
-    kind = if @noun.is_blank() { "object" } else { unicode.trim(@noun) }
+    kind = tidy_noun(@noun)
     exploration = if @source == :table {
       from_table(kind, @pasted)
     } else {
       from_properties(kind, @names.map(name => name.label))
     }
 
-    start(if @title.is_blank() { "Untitled" } else { unicode.trim(@title) }, exploration)
+    start(tidy_title(@title), exploration)
   }
 
   action load_table(file: File) {
@@ -91,16 +92,7 @@ view NewProjectForm() {
     </tabs.Tabs>
     <tabs.Panel id="sources" class="stack source">
       if @source != :file {
-        <div class="fields">
-          <label>
-            "Title"
-            <input autocomplete="off" placeholder="such as Binary operations" value={edit @title}/>
-          </label>
-          <label>
-            "Each example is a…"
-            <input autocomplete="off" placeholder="such as operation" value={edit @noun}/>
-          </label>
-        </div>
+        <NameFields title={edit @title} noun={edit @noun}/>
       }
       match @source {
         :properties => {
