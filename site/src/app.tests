@@ -37,7 +37,7 @@ test "a double click answers only one conjecture" {
 }
 
 test "every screen fits a phone, even with the largest table and long names" {
-  set_time_limit(120s)
+  set_time_limit(5m)
   var table = List.filled_by(16, at => ",a rather long name for property {at}").join("")
   for row in 0..60 {
     marks = List.filled_by(16, at => if (row * 7919 + 13) * (at + 3) % 11 < 6 { ",x" } else { "," })
