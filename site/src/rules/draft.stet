@@ -62,6 +62,9 @@ pub fn Draft.answer(self, rules: [Statement], property: Property) -> Bool? {
 
 // Some of the rules that are enough to make the draft impossible, with none to spare.
 pub fn Draft.objections(self, rules: [Statement]) -> List<Statement> {
+  claim every rule in result { rules.has(rule) }
+  claim if not @is_possible(rules) { not @is_possible(result) }
+
   if @is_possible(rules) { return [] }
   var needed: List<Statement> = rules
   for rule in rules {

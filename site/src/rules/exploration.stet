@@ -67,6 +67,11 @@ pub fn Exploration.accept(edit self, statement: Statement, note: Str = "") {
     @accepted == old @accepted + [statement] and @examples == old @examples
   }
 
+  // An answer never unsettles or reverses anything.
+  claim every other: Statement {
+    old @verdict(other) == :unsettled or @verdict(other) == old @verdict(other)
+  }
+
   if not @is_in_question(statement) { fail Refusal.not_in_question }
   @accepted.push(statement)
   @notes[statement] = note
@@ -118,6 +123,10 @@ pub fn Exploration.refute(edit self, statement: Statement, counterexample: Examp
   }
 
   claim if succeeds { @examples == old @examples + [counterexample] }
+
+  claim every other: Statement {
+    old @verdict(other) == :unsettled or @verdict(other) == old @verdict(other)
+  }
 
   if not breaks(counterexample.properties, statement) { fail Refusal.obeys_the_statement }
   @add_example(counterexample)

@@ -1,6 +1,6 @@
 // Statements, and what it means for one to follow from others. As far as logic is concerned, an
 // object is just the set of properties that it has.
-import ./properties { Property, PropertySet }
+import ./properties { Property, PropertySet, max_properties }
 
 pub type Conclusion = has(Property) | impossible
 
@@ -12,6 +12,16 @@ pub fn meets(object: PropertySet, conclusion: Conclusion) -> Bool {
 }
 
 pub fn breaks(object: PropertySet, statement: Statement) -> Bool {
+  spec has_premises = every p in 0..max_properties {
+    object.has(p) or not statement.premises.has(p)
+  }
+
+  spec has_conclusion = any p in 0..max_properties {
+    statement.conclusion == :has(p) and object.has(p)
+  }
+
+  claim result == (has_premises and not has_conclusion)
+
   object.includes(statement.premises) and not meets(object, statement.conclusion)
 }
 
@@ -81,6 +91,10 @@ pub fn Statement.is_trivial(self) -> Bool { meets(@premises, @conclusion) }
 
 // Whether it's `general` itself, or comes from that by assuming more or concluding less.
 pub fn Statement.is_case_of(self, general: Statement) -> Bool {
+  claim every object: PropertySet {
+    if result and breaks(object, self) { breaks(object, general) }
+  }
+
   @premises.includes(general.premises)
     and (general.conclusion == @conclusion or general.conclusion == :impossible)
 }
