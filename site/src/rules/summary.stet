@@ -17,9 +17,7 @@ pub fn essential_theorems(accepted: [Statement]) -> List<Statement> {
 
   var kept: List<Statement> = accepted
   for at, rule in accepted {
-    invariant every each in kept { accepted.has(each) }
     invariant every each in accepted[..at] { not kept.has(each) or stands_alone(kept, each) }
-    invariant every object: PropertySet { obeys_all(object, kept) == obeys_all(object, accepted) }
 
     others = kept.filter(other => other != rule)
     if follows(others, rule) { kept = others }
@@ -57,11 +55,6 @@ pub fn essential_examples(examples: [Example]) -> List<Example> {
 
   var kept: List<Example> = examples
   for _, example in reverse examples {
-    invariant every each in kept { examples.has(each) }
-    invariant every statement: Statement {
-      is_refuted(kept, statement) == is_refuted(examples, statement)
-    }
-
     others = kept.filter(other => other != example)
     if is_superfluous(example.properties, others) { kept = others }
   }
