@@ -20,6 +20,9 @@ test "the table shows each example's properties" {
   expect tab.texts(css("th.as-conclusion")) == ["metabelian"]
   expect tab.texts(css(".examples .name")) == ["C₂", "C₆", "C₂ × C₂", "S₃", "Q₈", "A₄", "A₅"]
   expect tab.texts(css(".examples .mark"))[9..18].join(" ") == "yes yes no yes yes yes yes no no"
+
+  // The conclusion is highlighted in the six solvable groups, which leaves out A₅.
+  expect tab.texts(css(".mark.evidence.as-conclusion")) == List.filled(6, "yes")
 }
 
 test "each answer brings the next conjecture" {

@@ -32,3 +32,11 @@ test "a counterexample says what it refuted" {
   // The new one is "solvable + simple ⇒ metabelian".
   expect tab.texts(css(".outcome p")) == ["S₄ refuted 1 statement. It raised 1 new conjecture."]
 }
+
+test "an example that's like one in the table refutes nothing new" {
+  tab = open_tab("/")
+  press_each(tab, ["Add example", "simple: Yes", "perfect: Yes", "No to the rest"])
+  tab.type("Name", "A₆")
+  press_each(tab, ["Save to the table"])
+  expect tab.texts(css(".outcome p")) == ["A₆ is in the table, but refutes nothing new."]
+}

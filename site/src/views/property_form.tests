@@ -34,3 +34,11 @@ test "removing a property withdraws the theorems that it says it will" {
   press_each(tab, ["Undo"])
   expect tab.count(css(".ledger li")) == 3 and marks(tab, "A₄") == ".....xx.."
 }
+
+test "an example that's ticked and then unticked lacks the new property" {
+  tab = open_tab("/")
+  press_each(tab, ["Add property", "C₂", "C₆", "C₂"])
+  tab.type("Name", "of order 6")
+  press_each(tab, ["Add to the table"])
+  expect marks(tab, "C₂").ends_with(".") and marks(tab, "C₆").ends_with("x")
+}

@@ -30,3 +30,12 @@ test "what would follow from an open question is asked, and the card says why" {
   press_each(tab, ["Withdraw Theorem 2"])
   expect not tab.has_text(css(".grounds"), "open question")
 }
+
+test "the card says when there's little evidence, or none" {
+  tab = open_tab("/")
+  press_each(tab, ["Look up", "simple", "Take up solvable + simple ⇒ cyclic"])
+  expect tab.texts(css(".grounds"))
+    == ["Only one example puts it to the test, and it holds there: C₂."]
+  press_each(tab, ["Look up", "perfect", "Take up solvable + simple + perfect ⇒ impossible"])
+  expect tab.texts(css(".grounds")) == ["Nothing in the table fits that description."]
+}

@@ -67,7 +67,9 @@ test "the results so far can be copied or downloaded, and say that they're unfin
   tab = open_midway()
   press_each(tab, ["Results", "Copy", "Download"])
   copied = tab.copied() else ""
-  expect copied.starts_with("# Finite groups\n\nSo far, with ")
+
+  // That is the 47 that are waiting, and the current one.
+  expect copied.starts_with("# Finite groups\n\nSo far, with 48 conjectures still in the queue.")
   expect copied.contains("- metabelian ⇒ solvable\n- supersolvable ⇒ solvable\n")
   expect tab.downloads().map(file => (file.name, file.text())) == [("Finite groups.md", copied)]
 }
