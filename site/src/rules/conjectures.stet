@@ -5,6 +5,8 @@ import ./properties { PropertySet, max_properties }
 pub data Example { key name: Text, properties: PropertySet, note: Text = "" }
 
 pub fn is_refuted(examples: [Example], statement: Statement) -> Bool {
+  claim result == (any example in examples { breaks(example.properties, statement) })
+
   examples.any(example => breaks(example.properties, statement))
 }
 

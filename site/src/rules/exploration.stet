@@ -53,10 +53,25 @@ pub fn Exploration.verdict(self, statement: Statement) -> Verdict {
 
 // The names of the examples that break a statement.
 pub fn Exploration.counterexamples(self, statement: Statement) -> List<Text> {
+  claim every example in @examples {
+    result.has(example.name) == breaks(example.properties, statement)
+  }
+
+  claim every name in result { @examples.any(example => example.name == name) }
+
   @examples.filter(example => breaks(example.properties, statement)).map(example => example.name)
 }
 
 pub fn Exploration.is_in_question(self, statement: Statement) -> Bool {
+  spec is_named = every p in 0..max_properties {
+    @vocabulary.names.has(p) or not statement.mentions(p)
+  }
+
+  claim result
+    == (is_named
+      and not is_consequence(@accepted, statement)
+      and not is_refuted(@examples, statement))
+
   statement.is_about(@vocabulary.known()) and @verdict(statement) == :unsettled
 }
 

@@ -83,11 +83,17 @@ pub fn Statement.without(self, premise: Property) -> Statement {
 
 // Whether it mentions nothing but these properties.
 pub fn Statement.is_about(self, known: PropertySet) -> Bool {
+  claim result == (every p in 0..max_properties { known.has(p) or not @mentions(p) })
+
   known.includes(@premises) and (@conclusion == :impossible or meets(known, @conclusion))
 }
 
 // Whether its conclusion is one of its own premises.
-pub fn Statement.is_trivial(self) -> Bool { meets(@premises, @conclusion) }
+pub fn Statement.is_trivial(self) -> Bool {
+  claim result == (every object: PropertySet { not breaks(object, self) })
+
+  meets(@premises, @conclusion)
+}
 
 // Whether it's `general` itself, or comes from that by assuming more or concluding less.
 pub fn Statement.is_case_of(self, general: Statement) -> Bool {
@@ -100,5 +106,12 @@ pub fn Statement.is_case_of(self, general: Statement) -> Bool {
 }
 
 pub fn Statement.mentions(self, property: Property) -> Bool {
+  // A statement that doesn't mention a property says the same of objects with it and without it.
+  claim every object: PropertySet {
+    result or breaks(object.plus(property), self) == breaks(object.minus(property), self)
+  }
+
+  claim if result { @premises.has(property) or @conclusion == :has(property) }
+
   @premises.has(property) or @conclusion == :has(property)
 }

@@ -11,6 +11,8 @@ pub data PropertySet { bits: u16 = 0 }
 pub const no_properties = PropertySet {}
 
 pub fn set_of(members: [Property]) -> PropertySet {
+  claim every property in 0..max_properties { result.has(property) == members.has(property) }
+
   var set = no_properties
   for property in members { set = set.plus(property) }
   set
@@ -35,6 +37,8 @@ pub fn PropertySet.within(self, other: PropertySet) -> PropertySet {
 }
 
 pub fn PropertySet.members(self) -> List<Property> {
+  claim every property in 0..max_properties { result.has(property) == @has(property) }
+
   var members = List<Property>()
   for property in 0..max_properties {
     if @has(property) { members.push(property) }
