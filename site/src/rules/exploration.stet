@@ -75,11 +75,22 @@ pub fn Exploration.is_in_question(self, statement: Statement) -> Bool {
   statement.is_about(@vocabulary.known()) and @verdict(statement) == :unsettled
 }
 
+// Whether this statement has this note, and every other has the one that it had before.
+spec fn Exploration.has_noted(self, before: Exploration, statement: Statement, note: Str) -> Bool {
+  every other: Statement {
+    @note(other) == if other == statement { note } else { before.note(other) }
+  }
+}
+
 pub fn Exploration.accept(edit self, statement: Statement, note: Str = "") {
   claim succeeds == old @is_in_question(statement)
   claim if fails { identical(self, old self) }
   claim if succeeds {
-    @accepted == old @accepted + [statement] and @examples == old @examples
+    identical(self, Exploration {
+      ..old self,
+      accepted: old @accepted + [statement],
+      notes: @notes,
+    }) and @has_noted(old self, statement, note)
   }
 
   // An answer never unsettles or reverses anything.
@@ -94,6 +105,12 @@ pub fn Exploration.accept(edit self, statement: Statement, note: Str = "") {
 
 pub fn Exploration.leave_open(edit self, statement: Statement, note: Str = "") {
   claim succeeds == old @is_in_question(statement)
+  claim if fails { identical(self, old self) }
+  claim if succeeds {
+    identical(self, Exploration { ..old self, left_open: @left_open, notes: @notes })
+      and @has_noted(old self, statement, note)
+  }
+
   claim every other: Statement {
     @left_open.has(other) == ((old @left_open).has(other) or (succeeds and other == statement))
   }
@@ -133,11 +150,10 @@ pub fn Exploration.add_example(edit self, example: Example) {
 pub fn Exploration.refute(edit self, statement: Statement, counterexample: Example) {
   claim succeeds == (breaks(counterexample.properties, statement) and old @admits(counterexample))
   claim if fails { identical(self, old self) }
+  claim if succeeds { @verdict(statement) == :refuted }
   claim if succeeds {
-    @verdict(statement) == :refuted and @accepted == old @accepted
+    identical(self, Exploration { ..old self, examples: old @examples + [counterexample] })
   }
-
-  claim if succeeds { @examples == old @examples + [counterexample] }
 
   claim every other: Statement {
     old @verdict(other) == :unsettled or @verdict(other) == old @verdict(other)
@@ -153,6 +169,11 @@ pub fn Exploration.withdraw(edit self, statement: Statement) {
   claim every other: Statement {
     @accepted.has(other) == ((old @accepted).has(other) and other != statement)
   }
+
+  claim identical(self, Exploration {
+    ..old self,
+    accepted: (old @accepted).filter(other => other != statement),
+  })
 
   @accepted.retain(other => other != statement)
 }

@@ -77,3 +77,16 @@ test "each property needs a heading of its own, and there's room for sixteen" {
   exploration.add_property("last", [])
   expect exploration.add_property("extra", []) fails :too_many_properties
 }
+
+test "an answer keeps the open questions and the notes of the others" {
+  var exploration = explore(4, "abcd")
+  exploration.leave_open(rule("a>b"), "Ask Emmy.")
+  exploration.accept(rule("b>c"), "See Lang.")
+  exploration.refute(rule("c>d"), example("c"))
+  exploration.accept(rule("d>c"), "By induction.")
+  exploration.withdraw(rule("d>c"))
+  expect exploration.left_open == [rule("a>b")] and exploration.accepted == [rule("b>c")]
+  expect exploration.note(rule("a>b")) == "Ask Emmy."
+  expect exploration.note(rule("b>c")) == "See Lang."
+  expect exploration.note(rule("c>d")) == ""
+}
