@@ -89,7 +89,7 @@ pub fn correct_example(name: Str, example: Example) {
 }
 
 pub fn add_property(name: Str, holders: [Text]) {
-  projects.change(it => it.add_property(name, holders))
+  projects.change(it => _ = it.add_property(name, holders))
 }
 
 pub fn remove_property(property: Property) { projects.change(it => it.remove_property(property)) }

@@ -179,12 +179,29 @@ pub fn Exploration.withdraw(edit self, statement: Statement) {
 }
 
 pub fn Exploration.remove_example(edit self, name: Str) {
+  claim identical(self, Exploration { ..old self, examples: @examples })
+  claim @examples == (old @examples).filter(example => example.name != name)
+
   if @examples.find_where(example => example.name == name) is some(at) { @examples.remove(at) }
 }
 
-// Puts `example` in the place of the one that's called `name`.
+// Puts `example` in the place of the one that's called `name`, or at the end if that has gone.
 pub fn Exploration.correct_example(edit self, name: Str, example: Example) {
-  claim if fails { identical(self, old self) } else { @examples.has(example) }
+  claim succeeds
+    == (obeys_all(example.properties, old @accepted)
+      and (old @vocabulary).known().includes(example.properties)
+      and not example.name.is_blank()
+      and (example.name == name or not (old @examples).any(other => other.name == example.name)))
+
+  claim if fails { identical(self, old self) }
+  claim identical(self, Exploration { ..old self, examples: @examples })
+  claim if succeeds {
+    if (old @examples).any(other => other.name == name) {
+      @examples == (old @examples).map(other => if other.name == name { example } else { other })
+    } else {
+      @examples == old @examples + [example]
+    }
+  }
 
   at = @examples.find_where(other => other.name == name) else return @add_example(example)
   var others = copy self
@@ -206,9 +223,42 @@ fn unused_property(vocabulary: Vocabulary) -> Property? {
   none
 }
 
+// Whether the tables have the same rows, with the same cells outside one property's column.
+spec fn differ_only_in(property: Property, before: [Example], after: [Example]) -> Bool {
+  after.size == before.size
+    and (every row in 0..before.size {
+      after[row].name == before[row].name
+        and after[row].note == before[row].note
+        and (every other in 0..max_properties {
+          other == property or after[row].properties.has(other) == before[row].properties.has(other)
+        })
+    })
+}
+
 // `holders` names the examples that have the new property.
-pub fn Exploration.add_property(edit self, name: Str, holders: [Text]) {
-  claim @accepted == old @accepted
+pub fn Exploration.add_property(edit self, name: Str, holders: [Text]) -> Property {
+  claim succeeds
+    == ((any free in 0..max_properties { not (old @vocabulary).names.has(free) })
+      and not name.is_blank()
+      and (old @vocabulary).find(name) is none)
+
+  claim if fails { identical(self, old self) }
+  claim identical(self, Exploration { ..old self, vocabulary: @vocabulary, examples: @examples })
+  claim if succeeds {
+    not (old @vocabulary).names.has(result)
+      and @vocabulary.is_relabeling(old @vocabulary, result, name)
+      and differ_only_in(result, old @examples, @examples)
+      and (every example in @examples {
+        example.properties.has(result) == holders.has(example.name)
+      })
+  }
+
+  // Whatever could be said before is as proved, refuted or unsettled as it was.
+  claim every statement: Statement {
+    if statement.is_about((old @vocabulary).known()) {
+      @verdict(statement) == old @verdict(statement)
+    }
+  }
 
   property = unused_property(@vocabulary) else fail Refusal.too_many_properties
   check_name(@vocabulary, property, name)
@@ -217,9 +267,20 @@ pub fn Exploration.add_property(edit self, name: Str, holders: [Text]) {
     if not holders.has(example.name) { return example }
     Example { ..example, properties: example.properties.plus(property) }
   })
+
+  property
 }
 
 pub fn Exploration.rename_property(edit self, property: Property, name: Str) {
+  claim succeeds
+    == ((old @vocabulary).names.has(property)
+      and not name.is_blank()
+      and ((old @vocabulary).find(name) else property) == property)
+
+  claim if fails { identical(self, old self) }
+  claim identical(self, Exploration { ..old self, vocabulary: @vocabulary })
+  claim if succeeds { @vocabulary.is_relabeling(old @vocabulary, property, name) }
+
   if not @vocabulary.names.has(property) { fail Refusal.unknown_property }
   check_name(@vocabulary, property, name)
   @vocabulary.names[property] = name
@@ -228,6 +289,18 @@ pub fn Exploration.rename_property(edit self, property: Property, name: Str) {
 // Every statement that mentions the property goes with it.
 pub fn Exploration.remove_property(edit self, property: Property) {
   claim @accepted == (old @accepted).filter(statement => not statement.mentions(property))
+  claim @left_open == (old @left_open).filter(statement => not statement.mentions(property))
+  claim @vocabulary.is_relabeling(old @vocabulary, property, none)
+  claim differ_only_in(property, old @examples, @examples)
+  claim every statement: Statement {
+    @note(statement) == if statement.mentions(property) { "" } else { old @note(statement) }
+  }
+
+  // The table says just what it did about the other properties.
+  claim every statement: Statement {
+    statement.mentions(property)
+      or is_refuted(@examples, statement) == is_refuted(old @examples, statement)
+  }
 
   @vocabulary.names.retain((other, _) => other != property)
   prove @vocabulary.known() == (old @vocabulary).known().minus(property)
@@ -238,4 +311,11 @@ pub fn Exploration.remove_property(edit self, property: Property) {
   @notes.retain((statement, _) => not statement.mentions(property))
 }
 
-pub fn Exploration.rename_objects(edit self, noun: Str) { @vocabulary.noun = noun }
+pub fn Exploration.rename_objects(edit self, noun: Str) {
+  claim identical(self, Exploration {
+    ..old self,
+    vocabulary: Vocabulary { ..old @vocabulary, noun },
+  })
+
+  @vocabulary.noun = noun
+}

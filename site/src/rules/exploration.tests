@@ -63,7 +63,7 @@ test "a new property starts with nothing said about it, even in a removed one's 
   var exploration = explore(3, "abc c", accepted: "a>b a>c", left_open: "b>a")
   exploration.remove_property(1)
   expect exploration.accepted == [rule("a>c")] and exploration.left_open.is_empty()
-  exploration.add_property("new", ["c"])
+  expect exploration.add_property("new", ["c"]) == 1
   expect exploration.vocabulary.names.values() == ["a", "c", "new"]
   expect exploration.examples.map(each => each.properties) == [letters("ac"), letters("bc")]
 }
@@ -74,7 +74,7 @@ test "each property needs a heading of its own, and there's room for sixteen" {
   expect exploration.add_property("a b", []) fails :name_taken
   expect exploration.rename_property(0, "b") fails :name_taken
   exploration.rename_property(0, "an a")
-  exploration.add_property("last", [])
+  expect exploration.add_property("last", []) == 15
   expect exploration.add_property("extra", []) fails :too_many_properties
 }
 

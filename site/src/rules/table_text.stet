@@ -38,7 +38,7 @@ pub fn from_properties(noun: Str, names: [Text]) -> Exploration {
       fail BadTable { message: "One of the properties has no name." }
     }
 
-    exploration.add_property(name, []) catch _ {
+    _ = exploration.add_property(name, []) catch _ {
       fail BadTable { message: "Two properties are called “{name}”." }
     }
   }

@@ -28,6 +28,20 @@ pub fn Vocabulary.name(self, property: Property) -> Str {
   @names.get(property) else panic("the property has no name")
 }
 
+// Whether this is `before`, except that one property now has this name, or none.
+pub spec fn Vocabulary.is_relabeling(
+  self,
+  before: Vocabulary,
+  property: Property,
+  name: Str?,
+) -> Bool {
+  @noun == before.noun
+    and @names.get(property) == name
+    and (every other in 0..max_properties {
+      other == property or @names.get(other) == before.names.get(other)
+    })
+}
+
 // The members of a set, in the order of the table's columns.
 pub fn Vocabulary.in_order(self, set: PropertySet) -> List<Property> {
   @names.keys().filter(property => set.has(property))
@@ -46,6 +60,11 @@ pub fn tidy_name(typed: Str) -> Text {
 
 // The property whose column has the same heading as this name would.
 pub fn Vocabulary.find(self, name: Str) -> Property? {
+  claim match result {
+    some(found) => @names.get(found) is some(its) and without_article(its) == without_article(name)
+    none => every _, other in @names { without_article(other) != without_article(name) }
+  }
+
   @names.keys().first_where(property => without_article(@name(property)) == without_article(name))
 }
 
