@@ -54,7 +54,22 @@ pub fn agenda(exploration: Exploration, taken_up: Statement?) -> List<Statement>
       and not is_refuted(exploration.examples, statement)
   }
 
-  claim every statement in questions(exploration) { result.has(statement) }
+  // A question that was left open is only asked again if it's taken up.
+  claim every statement in result {
+    statement == taken_up or not exploration.left_open.has(statement)
+  }
+
+  claim every statement: Statement {
+    result.has(statement)
+      == (questions(exploration).has(statement)
+        or (statement == taken_up and exploration.is_in_question(statement)))
+  }
+
+  claim if taken_up is some(first) and exploration.is_in_question(first) {
+    result.first() == first
+  } else {
+    result == questions(exploration)
+  }
 
   queue = questions(exploration)
   if taken_up is some(first) and exploration.is_in_question(first) {

@@ -64,3 +64,9 @@ test "a question that's taken up goes first, unless it's settled" {
   expect agenda(exploration, rule("ab>c")) == rules("ab>c b>c a>b a>c")
   expect agenda(exploration, rule("c>a")) == rules("b>c a>b a>c")
 }
+
+test "an open question is only asked again while it's taken up" {
+  exploration = explore(3, "abc bc c -", left_open: "b>c a>c")
+  expect agenda(exploration, none) == rules("a>b")
+  expect agenda(exploration, rule("a>c")) == rules("a>c a>b")
+}
