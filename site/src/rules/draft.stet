@@ -1,6 +1,6 @@
 // An object that is only partly described, and what the accepted statements say about the rest.
 import ./logic { Statement, breaks, closure, obeys_all }
-import ./properties { Property, PropertySet, no_properties, set_of }
+import ./properties { Property, PropertySet, max_properties, no_properties, set_of }
 
 pub data Draft { has: PropertySet = no_properties, lacks: PropertySet = no_properties }
 
@@ -14,11 +14,22 @@ pub fn Draft.breaking(statement: Statement) -> Draft {
 }
 
 pub fn Draft.describing(object: PropertySet, known: PropertySet) -> Draft {
+  claim every property in 0..max_properties {
+    if known.has(property) { result.choice(property) == object.has(property) }
+  }
+
+  claim result.fits(object)
+
   Draft { has: object, lacks: set_of(known.members().filter(property => not object.has(property))) }
 }
 
 spec fn Draft.fits(self, object: PropertySet) -> Bool {
   object.includes(@has) and not object.overlaps(@lacks)
+}
+
+// Whether the object fits the draft and obeys the rules.
+spec fn Draft.allows(self, rules: [Statement], object: PropertySet) -> Bool {
+  @fits(object) and obeys_all(object, rules)
 }
 
 pub fn Draft.choice(self, property: Property) -> Bool? {
@@ -27,6 +38,16 @@ pub fn Draft.choice(self, property: Property) -> Bool? {
 }
 
 pub fn Draft.choosing(self, property: Property, choice: Bool?) -> Draft {
+  claim every other in 0..max_properties {
+    result.choice(other) == if other == property { choice } else { @choice(other) }
+  }
+
+  claim every object: PropertySet {
+    if @choice(property) is none and choice is some(answer) {
+      result.fits(object) == (@fits(object) and object.has(property) == answer)
+    }
+  }
+
   Draft {
     has: if choice == true { @has.plus(property) } else { @has.minus(property) },
     lacks: if choice == false { @lacks.plus(property) } else { @lacks.minus(property) },
@@ -35,23 +56,32 @@ pub fn Draft.choosing(self, property: Property, choice: Bool?) -> Draft {
 
 // The object with the fewest properties that fits the draft and obeys the rules.
 pub fn Draft.least_object(self, rules: [Statement]) -> PropertySet? {
-  claim if result is some(object) { @fits(object) and obeys_all(object, rules) }
+  claim if result is some(object) { @allows(rules, object) }
   claim every object: PropertySet {
-    if @fits(object) and obeys_all(object, rules) { result is not none }
+    if @allows(rules, object) { result is some(least) and object.includes(least) }
   }
 
   all = try closure(rules, @has)
   if all.overlaps(@lacks) { none } else { all }
 }
 
-pub fn Draft.is_possible(self, rules: [Statement]) -> Bool { @least_object(rules) is not none }
+pub fn Draft.is_possible(self, rules: [Statement]) -> Bool {
+  claim result == (any object: PropertySet { @allows(rules, object) })
+
+  @least_object(rules) is not none
+}
 
 // Whether the object has the property, if that was chosen or the rules leave no choice.
 pub fn Draft.answer(self, rules: [Statement], property: Property) -> Bool? {
   claim every object: PropertySet {
-    if result is some(answer) and @fits(object) and obeys_all(object, rules) {
-      object.has(property) == answer
-    }
+    if result is some(answer) and @allows(rules, object) { object.has(property) == answer }
+  }
+
+  // A choice is always shown, and a blank is left only where either answer could be right.
+  claim @choice(property) is none or result == @choice(property)
+  claim if result is none and @is_possible(rules) {
+    (any object: PropertySet { @allows(rules, object) and object.has(property) })
+      and (any object: PropertySet { @allows(rules, object) and not object.has(property) })
   }
 
   if @choice(property) is some(chosen) { return chosen }
@@ -60,14 +90,26 @@ pub fn Draft.answer(self, rules: [Statement], property: Property) -> Bool? {
   if may_have == may_lack { none } else { may_have }
 }
 
+// Whether some object fits the draft and breaks no rule but this one.
+spec fn Draft.is_possible_without(self, rule: Statement, rules: [Statement]) -> Bool {
+  any object: PropertySet {
+    @fits(object) and (every other in rules { other == rule or not breaks(object, other) })
+  }
+}
+
 // Some of the rules that are enough to make the draft impossible, with none to spare.
 pub fn Draft.objections(self, rules: [Statement]) -> List<Statement> {
   claim every rule in result { rules.has(rule) }
-  claim if not @is_possible(rules) { not @is_possible(result) }
+  claim if @is_possible(rules) { result.is_empty() } else { not @is_possible(result) }
+  claim every rule in result { @is_possible_without(rule, result) }
 
   if @is_possible(rules) { return [] }
   var needed: List<Statement> = rules
-  for rule in rules {
+  for at, rule in rules {
+    invariant every each in rules[..at] {
+      not needed.has(each) or @is_possible_without(each, needed)
+    }
+
     others = needed.filter(other => other != rule)
     if not @is_possible(others) { needed = others }
   }

@@ -92,6 +92,12 @@ pub fn open_questions(exploration: Exploration) -> List<Statement> {
 // Other open questions that would settle this statement if they were proved. It's only ever shown,
 // to explain why the statement is asked all the same.
 pub fn would_follow_from(exploration: Exploration, statement: Statement) -> List<Statement> {
+  claim every question in result {
+    open_questions(exploration).has(question) and question != statement
+  }
+
+  claim result.is_empty() or is_consequence(result + exploration.accepted, statement)
+
   open = open_questions(exploration).filter(question => question != statement)
   Draft.breaking(statement).objections(open + exploration.accepted).filter(rule => open.has(rule))
 }
