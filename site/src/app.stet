@@ -4,7 +4,12 @@ import widgets/tabs
 import widgets/toasts
 import widgets/tooltips
 import ./projects
+import ./rules/conjectures { Example }
+import ./rules/draft { Draft }
+import ./rules/exploration { Exploration }
+import ./rules/table_text
 import ./session { Screen }
+import ./starters/starter { Starter }
 import ./views/commands
 import ./views/example_form { ExampleDialog }
 import ./views/examples_table { ExamplesTable }
@@ -25,6 +30,24 @@ const config = site.Config { base: "./" }
 
 // Undo can't bring back a deleted exploration.
 claim before projects.delete(_) { dialog.confirm returned true }
+
+// Apart from those of a starter or a pasted table, an example is only ever saved with the answers
+// of a form that was finished.
+spec fn is_from_form(example: Example) -> Bool {
+  any Draft.finished returned some(object) { object == example.properties }
+}
+
+claim before session.refute(_, example) { is_from_form(example) }
+claim before session.add_example(example) { is_from_form(example) }
+claim before session.correct_example(_, example) { is_from_form(example) }
+
+claim never uses Exploration.add_example except [
+  session.refute,
+  session.add_example,
+  session.correct_example,
+  table_text.from_table,
+  Starter.exploration,
+]
 
 view Page() {
   <div class="page" on.keydown={commands.press(event)}>

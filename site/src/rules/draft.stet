@@ -90,6 +90,48 @@ pub fn Draft.answer(self, rules: [Statement], property: Property) -> Bool? {
   if may_have == may_lack { none } else { may_have }
 }
 
+// The columns that still have no answer.
+pub fn Draft.undecided(self, rules: [Statement], columns: [Property]) -> List<Property> {
+  columns.filter(property => @answer(rules, property) is none)
+}
+
+// Answers no wherever there's no answer yet. That changes no other answer, and breaks no rule.
+pub fn Draft.denying_the_rest(self, rules: [Statement], columns: [Property]) -> Draft {
+  claim if @is_possible(rules) {
+    result.is_possible(rules)
+      and (every property in columns {
+        result.answer(rules, property) == (@answer(rules, property) else false)
+      })
+  }
+
+  blanks = @undecided(rules, columns)
+  draft = Draft { has: @has, lacks: @lacks.union(set_of(blanks)) }
+  prove every object: PropertySet {
+    draft.fits(object)
+      == (@fits(object) and (every property in blanks { not object.has(property) }))
+  }
+
+  prove if @least_object(rules) is some(least) {
+    every property in blanks { not least.has(property) }
+  }
+
+  prove if @least_object(rules) is some(least) { draft.allows(rules, least) }
+  draft
+}
+
+// The object that the answers describe, once every column has one and no rule objects.
+pub fn Draft.finished(self, rules: [Statement], columns: [Property]) -> PropertySet? {
+  claim (result is not none)
+    == (@is_possible(rules)
+      and (every property in columns { @answer(rules, property) is not none }))
+  claim if result is some(object) {
+    @allows(rules, object)
+      and (every property in columns { @answer(rules, property) == object.has(property) })
+  }
+
+  if @undecided(rules, columns).is_empty() { @least_object(rules) } else { none }
+}
+
 // Whether some object fits the draft and breaks no rule but this one.
 spec fn Draft.is_possible_without(self, rule: Statement, rules: [Statement]) -> Bool {
   any object: PropertySet {

@@ -34,3 +34,15 @@ test "the objections are just the rules that are needed" {
   expect Draft.breaking(rule("a>c")).objections(rules("a>d a>b e>c b>c")) == rules("a>b b>c")
   expect Draft.breaking(rule("a>e")).objections(rules("a>b b>c")).is_empty()
 }
+
+test "a draft is finished once every column has an answer and no rule objects" {
+  (accepted, columns) = (rules("a>b cd>"), letters("abcd").members())
+  draft = Draft { has: letters("a") }
+  expect draft.undecided(accepted, columns) == letters("cd").members()
+  expect draft.finished(accepted, columns) is none
+  expect draft.choosing(letter('c'), true).finished(accepted, columns) == letters("abc")
+
+  denied = draft.denying_the_rest(accepted, columns)
+  expect denied.finished(accepted, columns) == letters("ab")
+  expect denied.choosing(letter('b'), false).finished(accepted, columns) is none
+}

@@ -69,7 +69,7 @@ view ExampleForm(start: Opening, on.close) {
 
   live rules = session.exploration.accepted
   live columns = session.vocabulary.names.keys()
-  live undecided = @columns.filter(property => @draft.answer(@rules, property) is none)
+  live undecided = @draft.undecided(@rules, @columns)
   live objections = @draft.objections(@rules)
   live fixed = if start.purpose is :refute(statement) {
     Draft.breaking(statement)
@@ -83,10 +83,12 @@ view ExampleForm(start: Opening, on.close) {
   }
 
   fn save() {
-    // If the theorems object, the form is already saying so.
-    properties = @draft.least_object(@rules) else return
-    if @undecided.first() is some(property) {
-      @problem = "Answer yes or no for “{label(session.vocabulary, property)}”."
+    properties = @draft.finished(@rules, @columns) else {
+      // If the theorems object, the form is already saying so.
+      if @objections.is_empty() and @undecided.first() is some(property) {
+        @problem = "Answer yes or no for “{label(session.vocabulary, property)}”."
+      }
+
       return
     }
 
@@ -143,7 +145,7 @@ view ExampleForm(start: Opening, on.close) {
         <button
           type="button"
           class="ghost aside"
-          on.click={for property in copy @undecided { choose(property, false) }}
+          on.click={(@draft, @problem) = (@draft.denying_the_rest(@rules, @columns), none)}
         >
           "No to the rest"
         </button>
