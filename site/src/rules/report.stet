@@ -1,12 +1,17 @@
 // The results in words, for the page to show and for the researcher to take away.
+import ./conjectures { Example, is_refuted }
 import ./exploration { Exploration }
-import ./logic { Statement }
-import ./queue { open_questions }
-import ./summary { by_premises, essential_theorems, separations }
+import ./logic { Statement, is_consequence }
+import ./queue { nothing_is_overlooked, open_questions, questions }
+import ./summary {
+  alone_refutes, by_premises, essential_theorems, same_rules_say_the_same, separations,
+  stands_alone,
+}
 import ./wording { citation, conclusion_label, counterexample_predicate, formula, premises_formula }
 
-pub data Implication { formula: Text, citation: Text, notes: List<Text> }
-pub data Witness { key name: Text, shows: Text, note: Text }
+// Each line keeps the statements that it puts into words, so that claims can be made of a report.
+pub data Implication { theorems: List<Statement>, formula: Text, citation: Text, notes: List<Text> }
+pub data Witness { example: Example, refutes: Statement, shows: Text }
 pub data OpenQuestion { statement: Statement, formula: Text, note: Text }
 
 pub data Report {
@@ -15,11 +20,18 @@ pub data Report {
   open: List<OpenQuestion>,
 }
 
+spec fn Report.theorems(self) -> [Statement] { @implications.flat_map(each => each.theorems) }
+spec fn Report.examples(self) -> [Example] { @witnesses.map(each => each.example) }
+
 fn implications(exploration: Exploration) -> List<Implication> {
+  claim result.map(each => each.theorems)
+    == by_premises(essential_theorems(exploration.accepted)).values()
+
   vocabulary = exploration.vocabulary
   by_premises(essential_theorems(exploration.accepted)).map((premises, theorems) => {
     conclusions = theorems.map(theorem => conclusion_label(vocabulary, theorem.conclusion))
     Implication {
+      theorems,
       formula: "{premises_formula(vocabulary, premises)} ⇒ {conclusions.join(" + ")}",
       citation: citation(exploration.accepted, theorems),
       notes: theorems.map(theorem => exploration.note(theorem)).filter(note => not note.is_empty()),
@@ -28,13 +40,52 @@ fn implications(exploration: Exploration) -> List<Implication> {
 }
 
 pub fn report(exploration: Exploration) -> Report {
+  // The implications are accepted statements, say all that those do, and have none to spare.
+  claim every theorem in result.theorems() {
+    exploration.accepted.has(theorem) and stands_alone(result.theorems(), theorem)
+  }
+
+  claim every statement: Statement {
+    is_consequence(result.theorems(), statement) == is_consequence(exploration.accepted, statement)
+  }
+
+  // A line is worded with one set of premises, so its theorems have to share them.
+  claim every each in result.implications {
+    not each.theorems.is_empty()
+      and each.theorems.all(theorem => theorem.premises == each.theorems[0].premises)
+  }
+
+  // The examples are from the table, refute all that it does, and each shows what no other does.
+  claim every each in result.witnesses {
+    exploration.examples.has(each.example)
+      and alone_refutes(result.examples(), each.example, each.refutes)
+  }
+
+  claim every statement: Statement {
+    is_refuted(result.examples(), statement) == is_refuted(exploration.examples, statement)
+  }
+
+  claim result.open.map(each => each.statement) == open_questions(exploration)
+  claim never panics
+
   vocabulary = exploration.vocabulary
+  lines = implications(exploration)
+  spec essential = essential_theorems(exploration.accepted)
+  spec listed = lines.flat_map(each => each.theorems)
+  prove every group in by_premises(essential).values() { lines.any(each => each.theorems == group) }
+  prove every theorem in essential {
+    by_premises(essential).values().any(group => group.has(theorem))
+  }
+
+  prove every theorem in essential { listed.has(theorem) }
+  prove every theorem in listed { essential.has(theorem) }
+  proof same_rules_say_the_same(essential, listed)
   Report {
-    implications: implications(exploration),
+    implications: lines,
     witnesses: separations(exploration.examples, vocabulary.known()).map(each => Witness {
-      name: each.example.name,
+      example: each.example,
+      refutes: each.refutes,
       shows: counterexample_predicate(vocabulary, each.refutes),
-      note: each.example.note,
     }),
     open: open_questions(exploration).map(statement => OpenQuestion {
       statement,
@@ -42,6 +93,21 @@ pub fn report(exploration: Exploration) -> Report {
       note: exploration.note(statement),
     }),
   }
+}
+
+// What `standing` tells the researcher once the queue is empty is true of the report's own lists.
+pub proof fn report_covers_everything(exploration: Exploration, statement: Statement) {
+  require questions(exploration).is_empty() and statement.is_about(exploration.vocabulary.known())
+
+  spec found = report(exploration)
+  claim is_consequence(found.theorems(), statement)
+    or is_refuted(found.examples(), statement)
+    or found.open.any(each => statement.is_case_of(each.statement))
+
+  prove is_consequence(found.theorems(), statement)
+    == is_consequence(exploration.accepted, statement)
+  prove is_refuted(found.examples(), statement) == is_refuted(exploration.examples, statement)
+  if exploration.is_in_question(statement) { nothing_is_overlooked(exploration, statement) }
 }
 
 // Says how much the results can be relied on to cover.
@@ -69,8 +135,9 @@ fn section(heading: Str, bullets: [Text]) -> Text {
 pub fn Report.markdown(self, title: Str, unanswered: Int) -> Text {
   "# {title}\n\n{standing(unanswered, @open.size)}\n"
     + section("Implications", @implications.map(each => bullet(each.formula, each.notes)))
-    + section("Separating examples", @witnesses.map(each => bullet("{each.name} {each.shows}", [
-      each.note,
-    ])))
+    + section(
+      "Separating examples",
+      @witnesses.map(each => bullet("{each.example.name} {each.shows}", [each.example.note])),
+    )
     + section("Open questions", @open.map(each => bullet("{each.formula}?", [each.note])))
 }

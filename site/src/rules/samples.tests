@@ -26,6 +26,23 @@ pub fn rule(text: Str) -> Statement {
 
 pub fn rules(text: Str) -> List<Statement> { text.words().list().map(word => rule(word)) }
 
+// The properties that some wording names, which are its words of one letter.
+fn named_in(text: Str) -> Text {
+  text.replace(",", " ").words().list().filter(word => word.size == 1 and word[0] is 'a'..='p').join("")
+}
+
+// Reads "a + b ⇒ c + d" back as "ab>c" and "ab>d".
+pub fn read_formula(formula: Str) -> List<Statement> {
+  (premises, some(conclusions)) = formula.cut_text(" ⇒ ") else panic("a formula needs a ⇒")
+  conclusions.split_text(" + ").list().map(each => rule("{named_in(premises)}>{named_in(each)}"))
+}
+
+// Reads "is a and b, but is not c" back as "ab>c", which is what such an object refutes.
+pub fn read_predicate(predicate: Str) -> Statement {
+  (has, lacks) = predicate.cut_text("is not ")
+  rule("{named_in(has)}>{named_in(lacks else "")}")
+}
+
 // Each example is named by the properties that it has, and "-" has none.
 pub fn example(name: Str) -> Example {
   Example { name, properties: letters(name.replace("-", "")) }

@@ -85,10 +85,10 @@ view Witnesses(witnesses: [Witness]) {
       }
     </p>
     <ul>
-      for each in witnesses {
+      for each in witnesses key each.example.name {
         <li>
-          <span class="math"><b>{each.name}</b>" {each.shows}"</span>
-          if not each.note.is_empty() { <small>{each.note}</small> }
+          <span class="math"><b>{each.example.name}</b>" {each.shows}"</span>
+          if not each.example.note.is_empty() { <small>{each.example.note}</small> }
         </li>
       }
     </ul>
