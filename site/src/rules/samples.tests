@@ -28,7 +28,11 @@ pub fn rules(text: Str) -> List<Statement> { text.words().list().map(word => rul
 
 // The properties that some wording names, which are its words of one letter.
 fn named_in(text: Str) -> Text {
-  text.replace(",", " ").words().list().filter(word => word.size == 1 and word[0] is 'a'..='p').join("")
+  text.replace(",", " ")
+    .words()
+    .list()
+    .filter(word => word.size == 1 and word[0] is 'a'..='p')
+    .join("")
 }
 
 // Reads "a + b ⇒ c + d" back as "ab>c" and "ab>d".

@@ -1,0 +1,44 @@
+import ./logic { breaks }
+import ./queue { open_questions }
+import ./samples { example, explore, rule, rules, small_statements }
+
+type Object = u16 where it < 32
+
+// This researcher knows every object that there is, but leaves open whatever has a doubted premise.
+fn reply(world: [Object], doubted: PropertySet, question: Statement) -> Reply {
+  if question.premises.overlaps(doubted) { return :left_open }
+  bits = world.first_where(bits => breaks(PropertySet { bits }, question)) else return :proved
+  :counterexample(Example { name: "{bits}", properties: PropertySet { bits } })
+}
+
+test "a session with open questions ends, and gets nothing wrong" (
+  world: List<Object>,
+  doubts: Object,
+) {
+  doubted = PropertySet { bits: doubts }
+  var exploration = explore(5, "")
+  answer_all(edit exploration, question => reply(world, doubted, question))
+  for statement in small_statements() {
+    is_false = world.any(bits => breaks(PropertySet { bits }, statement))
+    match exploration.verdict(statement) {
+      :proved => expect not is_false
+      :refuted => expect is_false
+      :unsettled => expect statement.premises.overlaps(doubted)
+    }
+  }
+}
+
+test "a session ends even if every question is left open" {
+  var exploration = explore(3, "abc bc c -")
+  answer_all(edit exploration, _ => :left_open)
+  expect open_questions(exploration) == rules("b>c a>b a>c") and exploration.accepted.is_empty()
+}
+
+test "a counterexample that's refused leaves its question in the queue" {
+  var exploration = explore(3, "abc bc c -")
+  expect answer_all(
+    edit exploration,
+    _ => :counterexample(example("ac")),
+  ) fails :obeys_the_statement
+  expect questions(exploration).first() == rule("b>c")
+}
