@@ -9,12 +9,18 @@ import ../starters/starter { Starter }
 import ./example_form { enter_counterexample, enter_hint }
 import ./sentence { Sentence }
 
-// Notes that are being written, by exploration and statement. They outlast a look at something
-// else.
-var unsaved_notes = Map<(Int, Statement), Text>()
+// A new property may take a removed one's number, so a statement is also known by its wording.
+data NoteKey { project: Int, statement: Statement, formula: Text }
+
+// Notes that are being written. They outlast a look at something else.
+var unsaved_notes = Map<NoteKey, Text>()
+
+fn note_key(statement: Statement) -> NoteKey {
+  NoteKey { project: projects.shown.id, statement, formula: formula(session.vocabulary, statement) }
+}
 
 fn note_for(statement: Statement) -> Text {
-  @unsaved_notes.get((projects.shown.id, statement)) else session.exploration.note(statement)
+  @unsaved_notes.get(note_key(statement)) else session.exploration.note(statement)
 }
 
 pub fn accept(statement: Statement) { session.accept(statement, note_for(statement).trim()) }
@@ -55,7 +61,7 @@ pub view QuestionCard(statement: Statement) {
       aria-label="Note"
       placeholder="A proof, a reference or a thought (optional)"
       value={note_for(statement)}
-      on.input={@unsaved_notes[(projects.shown.id, statement)] = value}
+      on.input={@unsaved_notes[note_key(statement)] = value}
     />
     <div class="answers">
       <button

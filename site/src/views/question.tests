@@ -1,5 +1,5 @@
 import test_tabs { css, open_tab }
-import ../steps { marks, open_midway, press_each }
+import ../steps { conjecture, marks, open_midway, press_each }
 
 with test_tabs
 
@@ -38,4 +38,16 @@ test "the card says when there's little evidence, or none" {
     == ["Only one example puts it to the test, and it holds there: C₂."]
   press_each(tab, ["Look up", "perfect", "Take up solvable + simple + perfect ⇒ impossible"])
   expect tab.texts(css(".grounds")) == ["Nothing in the table fits that description."]
+}
+
+test "a note isn't offered for a new property that takes a removed one's place" {
+  tab = open_tab("/")
+  press_each(tab, ["New", "From a table"])
+  tab.type("Table", "name,red\nball,x")
+  press_each(tab, ["Start exploring"])
+  tab.type("Note", "See Lang.")
+  press_each(tab, ["Proved", "Explore", "Change red", "Remove", "Add property", "ball"])
+  tab.type("Name", "round")
+  press_each(tab, ["Add to the table"])
+  expect conjecture(tab) == "Every object is round." and tab.value("Note") == ""
 }
