@@ -21,6 +21,14 @@ pub fn press_each(tab: BrowserTab, buttons: [Str]) {
   }
 }
 
+// Starts an exploration from a pasted table.
+pub fn start_from(tab: BrowserTab, title: Str, table: Str) {
+  press_each(tab, ["New", "From a table"])
+  tab.type("Title", title)
+  tab.type("Table", table)
+  press_each(tab, ["Start exploring"])
+}
+
 // Refutes the first conjecture about groups with S₄.
 pub fn enter_s4(tab: BrowserTab) {
   press_each(tab, ["Counterexample"])

@@ -1,6 +1,7 @@
 // The dialog in which an example is entered. The accepted theorems fill in what they can.
 import unicode
 import widgets/dialog
+import ../projects
 import ../rules/conjectures { Example }
 import ../rules/draft { Draft }
 import ../rules/logic { Statement }
@@ -16,16 +17,19 @@ pub type Purpose = refute(Statement) | add | correct(name: Text)
 // What the form is for, and what it has in it to begin with.
 data Opening { purpose: Purpose, name: Text = "", note: Text = "", draft: Draft = Draft {} }
 
-var opened: (Vocabulary, Opening)? = none
+var opened: (Int, Vocabulary, Opening)? = none
 
-// The form goes if another tab changes the properties that it asks about.
-live opening = if @opened is some((vocabulary, start)) and vocabulary == session.vocabulary {
+// The form goes if another tab deletes its exploration, or changes the properties that it asks
+// about.
+live opening = if @opened is some((project, vocabulary, start))
+    and project == projects.shown.id
+    and vocabulary == session.vocabulary {
   start
 } else {
   none
 }
 
-fn open(start: Opening) { @opened = (session.vocabulary, start) }
+fn open(start: Opening) { @opened = (projects.shown.id, session.vocabulary, start) }
 
 pub fn enter_counterexample(statement: Statement) {
   open(Opening { purpose: :refute(statement), draft: Draft.breaking(statement) })

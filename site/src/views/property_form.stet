@@ -1,25 +1,45 @@
 // The dialogs that add, rename and remove a property.
 import widgets/dialog
+import ../projects
 import ../rules/properties { Property }
 import ../rules/vocabulary { tidy_name }
 import ../rules/wording { citation }
 import ../session
 import ./refusals { explain }
 
-type Purpose = add | change(Property)
+type Purpose = add | change(property: Property, name: Text)
 
-var purpose: Purpose? = none
+var opened: (Int, Purpose)? = none
 
-pub fn enter_property() { @purpose = :add }
-pub fn change_property(property: Property) { @purpose = :change(property) }
-fn close() { @purpose = none }
+// The dialog goes if another tab takes away the exploration or the property that it was opened for.
+live purpose = if @opened is some((project, wanted))
+    and project == projects.shown.id
+    and still_applies(wanted) {
+  wanted
+} else {
+  none
+}
+
+fn still_applies(wanted: Purpose) -> Bool {
+  :change(property, name) = wanted else return true
+  session.vocabulary.names.get(property) == name
+}
+
+fn open(wanted: Purpose) { @opened = (projects.shown.id, wanted) }
+fn close() { @opened = none }
+
+pub fn enter_property() { open(:add) }
+
+pub fn change_property(property: Property) {
+  open(:change(property, session.vocabulary.name(property)))
+}
 
 pub view PropertyDialog() {
   if @purpose is some(shown) {
     <dialog.AlertDialog aria-labelledby="property-title" class="form-dialog" on.close={close()}>
       match shown {
         :add => <AddForm/>
-        :change(property) => <ChangeForm property={property}/>
+        :change(property, _) => <ChangeForm property={property}/>
       }
     </dialog.AlertDialog>
   }

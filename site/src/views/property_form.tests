@@ -1,5 +1,5 @@
 import test_tabs { css, open_tab }
-import ../steps { alert, conjecture, marks, open_midway, press_each }
+import ../steps { alert, conjecture, marks, open_midway, press_each, start_from }
 
 with test_tabs
 
@@ -41,4 +41,29 @@ test "an example that's ticked and then unticked lacks the new property" {
   tab.type("Name", "of order 6")
   press_each(tab, ["Add to the table"])
   expect marks(tab, "C₂").ends_with(".") and marks(tab, "C₆").ends_with("x")
+}
+
+test "the dialog goes if another tab deletes its exploration" {
+  for button in ["Change cyclic", "Add property"] {
+    one = open_tab("/")
+    start_from(one, "Mine", "name,cyclic\nC₃,x")
+    other = open_tab("/")
+    press_each(one, [button])
+    expect one.count(css("dialog")) == 1
+    press_each(other, ["Mine", "Delete this one…", "Delete"])
+
+    // The groups are shown now, and the dialog would have changed their columns.
+    expect one.count(css("dialog")) == 0 and one.count(css("th.property")) == 9
+  }
+}
+
+test "the dialog goes if another tab replaces its property, but not for any other change" {
+  (one, other) = (open_tab("/"), open_tab("/"))
+  press_each(one, ["Change cyclic"])
+  press_each(other, ["Proved", "Change simple", "Remove"])
+  expect one.count(css("dialog")) == 1
+  press_each(other, ["Change cyclic", "Remove", "Add property"])
+  other.type("Name", "finite")
+  press_each(other, ["Add to the table"])
+  expect one.count(css("dialog")) == 0 and one.texts(css("th.property")).last() == "finite"
 }

@@ -1,5 +1,5 @@
 import test_tabs { css, open_tab }
-import ../steps { conjecture, marks, open_midway, press_each }
+import ../steps { conjecture, marks, open_midway, press_each, start_from }
 
 with test_tabs
 
@@ -42,9 +42,7 @@ test "the card says when there's little evidence, or none" {
 
 test "a note isn't offered for a new property that takes a removed one's place" {
   tab = open_tab("/")
-  press_each(tab, ["New", "From a table"])
-  tab.type("Table", "name,red\nball,x")
-  press_each(tab, ["Start exploring"])
+  start_from(tab, "Toys", "name,red\nball,x")
   tab.type("Note", "See Lang.")
   press_each(tab, ["Proved", "Explore", "Change red", "Remove", "Add property", "ball"])
   tab.type("Name", "round")
