@@ -50,12 +50,15 @@ pub fn report(exploration: Exploration) -> Report {
   }
 
   // A line is worded with one set of premises, so its theorems have to share them.
+  claim result.implications.all_distinct(each => each.theorems[0].premises)
   claim every each in result.implications {
     not each.theorems.is_empty()
+      and each.theorems.all_distinct(theorem => theorem)
       and each.theorems.all(theorem => theorem.premises == each.theorems[0].premises)
   }
 
   // The examples are from the table, refute all that it does, and each shows what no other does.
+  claim result.examples().all_distinct(example => example.name)
   claim every each in result.witnesses {
     exploration.examples.has(each.example)
       and alone_refutes(result.examples(), each.example, each.refutes)

@@ -19,12 +19,26 @@ pub proof fn same_rules_say_the_same(rules: [Statement], others: [Statement]) {
   }
 }
 
+// The page never accepts a statement twice, but a file that was edited by hand may have it twice.
+fn without_repeats(rules: [Statement]) -> List<Statement> {
+  claim result.all_distinct(rule => rule)
+  claim every rule: Statement { result.has(rule) == rules.has(rule) }
+
+  var once = List<Statement>()
+  for rule in rules {
+    if not once.has(rule) { once.push(rule) }
+  }
+
+  once
+}
+
 // The accepted statements, without those that have since come to follow from the rest.
 pub fn essential_theorems(accepted: [Statement]) -> List<Statement> {
   claim every rule in result { accepted.has(rule) and stands_alone(result, rule) }
   claim every object: PropertySet { obeys_all(object, result) == obeys_all(object, accepted) }
+  claim result.all_distinct(rule => rule)
 
-  var kept: List<Statement> = accepted
+  var kept = without_repeats(accepted)
   for at, rule in accepted {
     invariant every each in accepted[..at] { not kept.has(each) or stands_alone(kept, each) }
 
@@ -68,6 +82,7 @@ spec fn is_needed(examples: [Example], example: Example) -> Bool {
 // earlier is kept.
 pub fn essential_examples(examples: [Example]) -> List<Example> {
   claim every example in result { examples.has(example) and is_needed(result, example) }
+  claim if examples.all_distinct(each => each.name) { result.all_distinct(each => each.name) }
   claim every statement: Statement {
     is_refuted(result, statement) == is_refuted(examples, statement)
   }

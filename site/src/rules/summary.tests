@@ -24,3 +24,7 @@ test "a separating example is the only one listed that refutes its statement" (m
 test "statements are grouped by their premises" {
   expect by_premises(rules("a>b c>d a>c")).values() == [rules("a>b a>c"), [rule("c>d")]]
 }
+
+test "a theorem that a file has twice is listed once" {
+  expect essential_theorems(rules("a>b b>c a>b")) == rules("a>b b>c")
+}
