@@ -1,0 +1,82 @@
+// A slow, plain model of an exploration, written from the spec. It calls none of the rules, so
+// that it can't share their mistakes. A property is a letter, and a set of them is a word.
+
+pub const alphabet: List<Text> = ["a", "b", "c", "d"]
+
+// `premises` is in alphabetical order, and an empty conclusion means "impossible".
+pub data Assertion { premises: Text, conclusion: Text }
+pub data Row { name: Text, has: Text }
+
+pub data Model {
+  columns: List<Text>,
+  rows: List<Row> = [],
+  theorems: List<Assertion> = [],
+  left_open: List<Assertion> = [],
+}
+
+pub fn has_all(object: Str, premises: Str) -> Bool {
+  alphabet.all(letter => object.contains(letter) or not premises.contains(letter))
+}
+
+pub fn Assertion.is_broken_by(self, object: Str) -> Bool {
+  has_all(object, @premises) and (@conclusion.is_empty() or not object.contains(@conclusion))
+}
+
+// Every object that could be described with the columns.
+pub fn Model.objects(self) -> List<Text> {
+  var objects: List<Text> = [""]
+  for letter in @columns.sorted() { objects = objects + objects.map(object => object + letter) }
+  objects
+}
+
+// Every statement that some such object could break.
+pub fn Model.statements(self) -> List<Assertion> {
+  @objects()
+    .flat_map(premises => (@columns + [""]).map(conclusion => Assertion { premises, conclusion }))
+    .filter(each => each.is_broken_by(each.premises))
+}
+
+pub fn Model.allows(self, object: Str) -> Bool {
+  not @theorems.any(theorem => theorem.is_broken_by(object))
+}
+
+pub fn Model.is_proved(self, statement: Assertion) -> Bool {
+  not @objects().any(object => @allows(object) and statement.is_broken_by(object))
+}
+
+pub fn Model.is_refuted(self, statement: Assertion) -> Bool {
+  @rows.any(row => statement.is_broken_by(row.has))
+}
+
+pub fn Model.is_unsettled(self, statement: Assertion) -> Bool {
+  not @is_proved(statement) and not @is_refuted(statement)
+}
+
+pub fn Model.open_questions(self) -> List<Assertion> {
+  @left_open.filter(each => @is_unsettled(each))
+}
+
+// Whether all that's unsettled is an open question, or would be settled by one of them alone.
+pub fn Model.is_complete(self) -> Bool {
+  @statements().all(
+    statement => not @is_unsettled(statement)
+      or @open_questions()
+        .any(question => Model { columns: @columns, theorems: [question] }.is_proved(statement))
+  )
+}
+
+pub fn Model.remove_column(edit self, letter: Str) {
+  @columns.retain(other => other != letter)
+  for edit row in @rows { row.has = row.has.replace(letter, "") }
+  @theorems.retain(each => not (each.premises + each.conclusion).contains(letter))
+  @left_open.retain(each => not (each.premises + each.conclusion).contains(letter))
+}
+
+test "the model chains theorems, and deduces nothing from an open question" {
+  (a_b, b_c) =
+    (Assertion { premises: "a", conclusion: "b" }, Assertion { premises: "b", conclusion: "c" })
+  a_c = Assertion { premises: "a", conclusion: "c" }
+  expect Model { columns: alphabet, theorems: [b_c, a_b] }.is_proved(a_c)
+  expect Model { columns: alphabet, theorems: [b_c], left_open: [a_b] }.is_unsettled(a_c)
+  expect Model { columns: alphabet }.statements().size == 4 * 8 + 16
+}

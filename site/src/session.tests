@@ -1,0 +1,219 @@
+// Plays long random sessions on the page, and compares all that it shows with the plain model.
+import random
+import test_tabs { BrowserTab, css, open_tab }
+import ./model { Assertion, Model, Row, alphabet }
+import ./steps { conjecture, press_each, start_from, table_names }
+
+with test_tabs
+
+type Step =
+  | prove
+  | leave_open
+  | refute
+  | take_up
+  | add_example
+  | correct_example
+  | remove_example
+  | withdraw
+  | add_property
+  | remove_property
+  | undo
+  | reload
+
+// Answers are the commonest steps, so that the queue gets emptied.
+const step_choices: List<Step> =
+  Step.all + [:prove, :prove, :leave_open, :refute, :refute, :add_property]
+
+// The page, the model, and what the model was before each change that Undo can take back.
+type Play {
+  tab: BrowserTab,
+  rng: random.Rng,
+  model: Model,
+  history: List<Model> = [],
+  taken_up: Assertion? = none,
+}
+
+fn letters_in(text: Str) -> List<Text> {
+  text
+    .replace(",", " ")
+    .replace(".", " ")
+    .words()
+    .list()
+    .map(word => Text(word))
+    .filter(word => alphabet.has(word))
+}
+
+fn read_formula(formula: Str) -> Assertion {
+  (premises, conclusion) = formula.cut_text("⇒")
+  Assertion {
+    premises: letters_in(premises).sorted().join(""),
+    conclusion: letters_in(conclusion else "").join(""),
+  }
+}
+
+// The statement on the card, if there is one.
+fn asked(tab: BrowserTab) -> Assertion? {
+  if not tab.is_visible("Proved") { return none }
+  sentence = conjecture(tab)
+  var letters = letters_in(sentence)
+  conclusion = if sentence.starts_with("Every") { letters.pop() else "" } else { "" }
+  Assertion { premises: letters.sorted().join(""), conclusion }
+}
+
+fn Play.pick<T: Copy>(edit self, choices: [T]) -> T? {
+  if choices.is_empty() { none } else { choices[@rng.below(choices.size)] }
+}
+
+// Describes the object in the open form, pressing only what isn't filled in, and tries to save it.
+fn Play.save_as(self, name: Str, object: Str) -> Bool {
+  for letter in @model.columns {
+    button = "{letter}: {if object.contains(letter) { "Yes" } else { "No" }}"
+    if @tab.attribute(button, "aria-pressed") != "true" { press_each(@tab, [button]) }
+  }
+
+  @tab.type("Name", name)
+  is_allowed = @model.allows(object)
+  expect @tab.is_enabled("Save to the table") == is_allowed
+  press_each(@tab, [if is_allowed { "Save to the table" } else { "Cancel" }])
+  is_allowed
+}
+
+// Takes up any unsettled statement under Look up.
+fn Play.take_up(edit self) {
+  statement = @pick(@model.statements().filter(each => @model.is_unsettled(each))) else return
+  press_each(@tab, ["Look up"])
+  for letter in @model.columns {
+    if @tab.is_checked(letter) != statement.premises.contains(letter) { press_each(@tab, [letter]) }
+  }
+
+  premises = @model.columns.filter(letter => statement.premises.contains(letter))
+  subject = if premises.is_empty() { "any object" } else { premises.join(" + ") }
+  conclusion = if statement.conclusion.is_empty() { "impossible" } else { statement.conclusion }
+  press_each(@tab, ["Take up {subject} ⇒ {conclusion}"])
+  @taken_up = statement
+}
+
+// The new property takes the number of any that was removed.
+fn Play.add_property(edit self) {
+  letter = @pick(alphabet.filter(each => not @model.columns.has(each))) else return
+  press_each(@tab, ["Add property"])
+  @tab.type("Name", letter)
+  for at in 0..@model.rows.size {
+    if @rng.below(2) == 0 { continue }
+    press_each(@tab, [@model.rows[at].name])
+    @model.rows[at].has += letter
+  }
+
+  press_each(@tab, ["Add to the table"])
+  @model.columns.push(letter)
+}
+
+// Takes a step on the page and in the model. `name` is for any example that it enters.
+fn Play.perform(edit self, step: Step, name: Str) {
+  match step {
+    :prove => {
+      @model.theorems.push(asked(@tab) else return)
+      press_each(@tab, ["Proved"])
+    }
+    :leave_open => {
+      statement = asked(@tab) else return
+      if not @model.left_open.has(statement) { @model.left_open.push(statement) }
+      press_each(@tab, ["Leave open"])
+    }
+    :refute => {
+      statement = asked(@tab) else return
+      has = @pick(@model.objects().filter(object => statement.is_broken_by(object))) else return
+      press_each(@tab, ["Counterexample"])
+      if @save_as(name, has) { @model.rows.push(Row { name, has }) }
+    }
+    :take_up => @take_up()
+    :add_example => {
+      has = @pick(@model.objects()) else return
+      press_each(@tab, ["Add example"])
+      if @save_as(name, has) { @model.rows.push(Row { name, has }) }
+    }
+    :correct_example => {
+      at = @model.rows.find(@pick(copy @model.rows) else return) else return
+      has = @pick(@model.objects()) else return
+      press_each(@tab, ["Correct {@model.rows[at].name}"])
+      if @save_as(name, has) { @model.rows[at] = Row { name, has } }
+    }
+    :remove_example => {
+      row = @pick(copy @model.rows) else return
+      press_each(@tab, ["Correct {row.name}", "Remove"])
+      @model.rows.retain(other => other != row)
+    }
+    :withdraw => {
+      at = @model.theorems.find(@pick(copy @model.theorems) else return) else return
+      press_each(@tab, ["Withdraw Theorem {at + 1}"])
+      @model.theorems.remove(at)
+    }
+    :add_property => @add_property()
+    :remove_property => {
+      letter = @pick(copy @model.columns) else return
+      press_each(@tab, ["Change {letter}", "Remove"])
+      @model.remove_column(letter)
+    }
+    :undo => {
+      @model = @history.pop() else return
+      press_each(@tab, ["Undo"])
+    }
+    :reload => {
+      @tab.reload()
+      @history.clear()
+    }
+  }
+}
+
+fn expect_to_match(tab: BrowserTab, model: Model, taken_up: Assertion?) {
+  expect tab.texts(css("th.property")) == model.columns
+  expect table_names(tab) == model.rows.map(row => row.name)
+  expect tab.texts(css(".examples .mark")) == model.rows.flat_map(
+    row => model.columns.map(letter => Text(if row.has.contains(letter) { "yes" } else { "no" }))
+  )
+  expect tab.texts(css(".ledger .math")).map(read_formula)
+    == model.theorems + model.open_questions()
+  expect tab.count(css(".ledger .tag.success")) == model.theorems.size
+
+  statements = model.statements()
+  expect tab.texts(css(".progress b")) == [
+    "{statements.count(each => model.is_proved(each))}",
+    "{statements.count(each => model.is_refuted(each))}",
+    "{statements.count(each => model.is_unsettled(each))}",
+  ]
+
+  expect taken_up is none or asked(tab) == taken_up
+  statement = asked(tab) else {
+    expect model.is_complete()
+    return
+  }
+
+  for each in [statement] + tab.texts(css(".up-next li")).map(read_formula) {
+    expect model.is_unsettled(each) and (each == taken_up or not model.left_open.has(each))
+  }
+}
+
+test "the page agrees with the plain model after every step" {
+  set_time_limit(5m)
+  tab = open_tab("/")
+  start_from(tab, "Letters", "name,a,b,c\nall,x,x,x\nsome,,x,x")
+  rows: List<Row> = [Row { name: "all", has: "abc" }, Row { name: "some", has: "bc" }]
+  var play = Play {
+    tab,
+    rng: random.new(each(1, 2, 3)),
+    model: Model { columns: ["a", "b", "c"], rows },
+  }
+
+  for number in 0..60 {
+    step = play.pick(step_choices) else panic("there are steps")
+    before = copy play.model
+    play.perform(step, "example {number}")
+    if step is :leave_open | :reload or play.model != before { play.taken_up = none }
+    if step != :undo and play.model != before { play.history.push(before) }
+
+    // The last answer leads to the results.
+    press_each(play.tab, ["Explore"])
+    expect_to_match(play.tab, play.model, play.taken_up)
+    expect play.tab.is_enabled("Undo") == not play.history.is_empty()
+  }
+}
