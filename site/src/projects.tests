@@ -1,5 +1,5 @@
 import test_tabs { css, open_blank_tab, open_tab, role, wait }
-import ./steps { conjecture, enter_s4, open_midway, press_each, table_names }
+import ./steps { conjecture, enter_s4, open_midway, press_each, start_from, table_names }
 
 with test_tabs
 
@@ -63,4 +63,27 @@ test "saved work in which an example breaks a theorem isn't loaded" {
   tab.reload()
   expect conjecture(tab) == first
   expect tab.has_text(role(:alert), "can't be read")
+}
+
+test "changing or deleting one exploration leaves the others as they were" {
+  tab = open_midway()
+  start_from(tab, "First", "name,red\nball,x")
+  start_from(tab, "Second", "name,red\ncube,x")
+  start_from(tab, "Third", "name,red\ncone,x")
+  press_each(tab, ["Third", "Second", "Proved", "Second", "Delete this one…", "Delete"])
+  tab.reload()
+  expect conjecture(tab) == midway
+  press_each(tab, ["Finite groups", "First"])
+  expect table_names(tab) == ["ball"] and conjecture(tab) == "Every object is red."
+  press_each(tab, ["First", "Third"])
+  expect table_names(tab) == ["cone"] and conjecture(tab) == "Every object is red."
+  press_each(tab, ["Third"])
+  expect tab.texts(css("[role=menuitemradio]"))[3..] == ["First", "Third"]
+}
+
+test "the page says so if an answer couldn't be saved" {
+  tab = open_tab("/")
+  tab.set_storage_full(true)
+  press_each(tab, ["Proved"])
+  expect tab.has_text(role(:alert), "couldn't be saved") and conjecture(tab) == second
 }

@@ -40,3 +40,34 @@ test "no text makes the reader panic" (pieces: List<u8>) {
   parts = [",", ",", "\n", "\t", "x", "a", "\"", " ", "✓", "\u{a0}"]
   _ = problem(pieces.map(piece => parts[piece % 10]).join(""))
 }
+
+type Width = Int where 1 <= it <= 16
+
+const separators: List<Text> = [",", "\t", ";"]
+
+const yes_and_no: List<(Text, Text)> = [
+  ("x", ""), ("1", "0"), ("Yes", "NO"), ("✓", "✗"), ("×", "."),
+]
+
+test "every cell of a table is read as it was written" (width: Width, rows: List<u16>, style: u8) {
+  separator = separators[style % 3]
+  (yes, no) = yes_and_no[style / 3 % 5]
+  names = List.filled_by(width, at => "p{at}")
+
+  // A spreadsheet only quotes a name that has the separator in it.
+  quote = if separator == "," { "\"" } else { "" }
+  var text = (["name"] + names).join(separator)
+  for at, bits in rows {
+    cells = List.filled_by(width, column => if (bits >> column) & 1 == 1 { yes } else { no })
+    text.add("\n{quote}SL({at}, 5){quote}{separator}{cells.join(separator)}")
+  }
+
+  exploration = from_table("thing", text)
+  expect exploration.examples.size == rows.size and exploration.vocabulary.names.values() == names
+  for at, example in exploration.examples {
+    expect example.name == "SL({at}, 5)"
+    for column, property in exploration.vocabulary.names.keys() {
+      expect example.properties.has(property) == ((rows[at] >> column) & 1 == 1)
+    }
+  }
+}

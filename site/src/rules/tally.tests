@@ -14,3 +14,12 @@ test "the tally agrees with a verdict on each statement" (moves: List<Move>) {
     unsettled: verdicts.count(verdict => verdict == :unsettled),
   }
 }
+
+test "the properties that are counted needn't be the first few" {
+  var exploration = explore(16, "cp p", accepted: "c>p")
+  for property in 0..15 {
+    if property != 2 { exploration.remove_property(property) }
+  }
+
+  expect tally(exploration) == Tally { proved: 1, refuted: 6, unsettled: 1 }
+}
