@@ -59,6 +59,13 @@ fn conjectures_from(
   ruled_out = Statement { premises, conclusion: :impossible }
   if is_conjecture(examples, ruled_out) { found.push(ruled_out) }
   for property in 0..max_properties {
+    invariant every statement: Statement {
+      found.has(statement)
+        == (statement.premises == premises
+          and (if statement.conclusion is :has(other) { other < property and known.has(other) })
+          and is_conjecture(examples, statement))
+    }
+
     statement = Statement { premises, conclusion: :has(property) }
     if known.has(property) and is_conjecture(examples, statement) { found.push(statement) }
   }

@@ -42,6 +42,7 @@ pub fn PropertySet.union(self, other: PropertySet) -> PropertySet {
 
 pub fn PropertySet.members(self) -> List<Property> {
   claim every property in 0..max_properties { result.has(property) == @has(property) }
+  claim result.size <= max_properties
 
   var members = List<Property>()
   for property in 0..max_properties {

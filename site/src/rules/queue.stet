@@ -39,6 +39,9 @@ pub fn questions(exploration: Exploration) -> List<Statement> {
         and not exploration.left_open.has(statement))
   }
 
+  claim terminates
+  claim never panics
+
   var queue = conjectures(exploration.examples, exploration.vocabulary.known())
   queue.retain(
     statement => exploration.is_in_question(statement) and not exploration.left_open.has(statement)

@@ -117,7 +117,10 @@ fn shortened(statement: Statement, examples: [Example]) -> Statement {
 // A short statement that the object refutes and the others don't.
 fn shown_by(object: PropertySet, others: [Example], known: PropertySet) -> Statement {
   proved require known.includes(object) and others.all(other => known.includes(other.properties))
-  proved require not is_superfluous(object, others)
+  proved require any statement: Statement {
+    breaks(object, statement) and not is_refuted(others, statement)
+  }
+
   claim breaks(object, result) and not is_refuted(others, result) and result.is_about(known)
   claim never panics
 
@@ -155,6 +158,11 @@ pub fn separations(examples: [Example], known: PropertySet) -> List<Separation> 
   essential = essential_examples(examples)
   essential.map(example => {
     others = essential.filter(other => other != example)
+    prove is_needed(essential, example)
+    prove every statement: Statement {
+      if alone_refutes(essential, example, statement) { not is_refuted(others, statement) }
+    }
+
     Separation { example, refutes: shown_by(example.properties, others, known) }
   })
 }
