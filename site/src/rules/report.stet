@@ -107,9 +107,6 @@ pub proof fn report_covers_everything(exploration: Exploration, statement: State
     or is_refuted(found.examples(), statement)
     or found.open.any(each => statement.is_case_of(each.statement))
 
-  prove is_consequence(found.theorems(), statement)
-    == is_consequence(exploration.accepted, statement)
-  prove is_refuted(found.examples(), statement) == is_refuted(exploration.examples, statement)
   if exploration.is_in_question(statement) { nothing_is_overlooked(exploration, statement) }
 }
 
