@@ -106,6 +106,8 @@ pub fn Draft.denying_the_rest(self, rules: [Statement], columns: [Property]) -> 
 
   blanks = @undecided(rules, columns)
   draft = Draft { has: @has, lacks: @lacks.union(set_of(blanks)) }
+
+  // The least object has only what's forced, so it lacks all the blanks at once.
   prove every object: PropertySet {
     draft.fits(object)
       == (@fits(object) and (every property in blanks { not object.has(property) }))

@@ -73,6 +73,8 @@ pub fn report(exploration: Exploration) -> Report {
 
   vocabulary = exploration.vocabulary
   lines = implications(exploration)
+
+  // Grouping the theorems into lines neither loses one nor adds one.
   spec essential = essential_theorems(exploration.accepted)
   spec listed = lines.flat_map(each => each.theorems)
   prove every group in by_premises(essential).values() { lines.any(each => each.theorems == group) }

@@ -128,6 +128,8 @@ fn shown_by(object: PropertySet, others: [Example], known: PropertySet) -> State
   candidates = conclusions
     .map(conclusion => Statement { premises: object, conclusion })
     .filter(statement => not statement.is_trivial() and not is_refuted(others, statement))
+
+  // Whatever the object alone refutes, it still does with all its own properties as the premises.
   prove every statement: Statement {
     if breaks(object, statement) and not is_refuted(others, statement) {
       candidates.has(Statement {
