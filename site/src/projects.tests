@@ -65,6 +65,15 @@ test "saved work in which an example breaks a theorem isn't loaded" {
   expect tab.has_text(role(:alert), "can't be read")
 }
 
+test "saved work with a name twice, or a property that has no column, isn't loaded" {
+  (sound, damaged) = each((`"name":"C₆"`, `"name":"C₂"`), (`[8,"perfect"]`, `[9,"perfect"]`))
+  tab = open_midway()
+  saved = tab.stored(:local, "explorations") else panic("the answers were saved")
+  tab.store(:local, "explorations", saved.replace(sound, damaged))
+  tab.reload()
+  expect conjecture(tab) == first and tab.has_text(role(:alert), "can't be read")
+}
+
 test "changing or deleting one exploration leaves the others as they were" {
   tab = open_midway()
   start_from(tab, "First", "name,red\nball,x")

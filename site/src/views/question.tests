@@ -40,6 +40,15 @@ test "the card says when there's little evidence, or none" {
   expect tab.texts(css(".grounds")) == ["Nothing in the table fits that description."]
 }
 
+test "a note that was saved outlasts the renaming of a property" {
+  tab = open_tab("/")
+  tab.type("Note", "Ask Emmy.")
+  press_each(tab, ["Leave open", "Change solvable"])
+  tab.type("Name", "soluble")
+  press_each(tab, ["Rename", "Take up soluble ⇒ metabelian"])
+  expect tab.value("Note") == "Ask Emmy."
+}
+
 test "a note isn't offered for a new property that takes a removed one's place" {
   tab = open_tab("/")
   start_from(tab, "Toys", "name,red\nball,x")
