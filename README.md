@@ -32,13 +32,20 @@ It's written in Stet, whose pages are experimental. It has only been tried in Ch
 - **"Proved" takes your word for it.** A theorem can be withdrawn, and later ones are then
   renumbered. Removing a property withdraws those that mention it.
 - **Undo lasts until** you reload, switch explorations, or save something in another tab.
+- **A dialog closes if another tab takes away what it's for:** its exploration, the property that
+  it changes, or for an example, any of the columns as they were.
+- **A note that's still being typed belongs to the statement as it's worded,** so renaming one of
+  the statement's properties clears it. A note that was saved with an answer stays.
 
 ## The rules, and what's proved
 
-These are proved for every table and every sequence of answers, in site/src/rules.
+These are proved for every table and every sequence of answers, in site/src/rules. Each proof stops
+at the values that the rules give to the page. Passing them on, wording them and drawing them is
+only tested.
 
 - **A statement is never asked if it follows from accepted ones or is refuted by a known example.**
-  "Follows" means that no conceivable object obeys the theorems and breaks the statement.
+  "Follows" means that no conceivable object obeys the theorems and breaks the statement. An open
+  question is only asked again while you've taken it up.
 - **A counterexample must break the statement and obey every accepted one.** It's taken just when it
   does, provided that it has a new name and only the table's properties. No other change, such as
   correcting an example or adding a property, can make an example break a theorem either.
@@ -46,25 +53,53 @@ These are proved for every table and every sequence of answers, in site/src/rule
   the accepted ones, and leaving a question open changes no verdict.
 - **The session never ends early.** Once the queue is empty, every statement is proved, refuted, an
   open question or a special case of one.
-- **A proof or a counterexample never unsettles or reverses** what was already settled.
-- **The results lose nothing.** The theorems that are kept say exactly what all of them do, and none
-  follows from the rest. The examples that are kept refute exactly what the whole table does.
-- **What the form fills in is right** for every object that fits your choices and obeys the theorems.
+- **The session does end,** whichever of the three answers you give to each question in turn. That's
+  proved of a loop in ending.stet that answers the queue as the page does. It says nothing of how
+  long that takes, and withdrawing a theorem or editing the table can bring questions back.
+- **An answer adds just itself.** It keeps the table's rows, the theorems, the open questions and
+  the other statements' notes, and never unsettles or reverses what was already settled.
+- **An edit changes only what it names.** Correcting or removing an example leaves the other rows
+  alone. Adding, renaming or removing a property leaves every other column's name and cells alone,
+  and removing one takes just the theorems, open questions and notes that mention it. Withdrawing a
+  theorem takes only that one. An answer or an edit that's refused changes nothing.
+- **The results lose nothing, and have nothing to spare.** The implications in the report say
+  exactly what all the theorems do, and none follows from the rest. Its examples refute exactly what
+  the whole table does, and each comes with a statement that no other one there refutes. It lists
+  every question that's still open. Once the queue is empty, those three lists account for every
+  statement.
+- **The form fills in all that the theorems force, and nothing else.** "No to the rest" changes no
+  other answer, and can't break a theorem. A form is finished just when every property has an answer
+  and no theorem objects, and the example then has exactly those answers.
+- **The theorems that are picked as a reason are enough,** and none of them can be spared.
 
-It's also proved, on Stet's experimental model of a page, that an exploration is only deleted after
-you confirm. Saved work and opened files are checked as they're read, and refused if an example
-breaks a theorem.
+Two more are proved of all the page's handlers, on Stet's experimental model of a page:
+
+- The function that deletes an exploration is only called after you confirm. That it deletes just
+  that one, and that nothing else does, is only tested.
+- An example that you enter or correct is only saved with the answers of a finished form. That
+  those are the ones that its buttons show is only tested.
+
+## What's checked as the page runs
+
+Saved work and opened files are checked as they're read. They're refused if an example breaks a
+theorem, two examples have one name, or an example or a statement uses a property that has no
+column.
 
 ## What's only tested
 
-- All that the page draws and its handlers do, including that the form is given the statement on the
-  card, the wording of statements and results, saving, Undo and two tabs at once.
-- The order of the queue, and that a session comes to an end.
+- All that the page draws, and the rest of what its handlers do. Three random sessions of 60 steps,
+  with every kind of answer and edit, Undo and reloads, are compared with a plain model after each
+  step. They have up to four properties.
+- That the form is given the statement on the card, saving, and two tabs at once.
+- The wording of statements, results and citations. The lines of generated reports are read back,
+  and compared with the statements that they stand for.
+- The order of the queue and of the columns, and the card's remark that a conjecture would follow
+  from an open question. That the remark is true when it's made is proved.
 - The counts in the progress bar, which are compared with a verdict on each statement.
-- That each separating example shows something that the others don't.
-- Which theorems are cited as a reason, the map, and reading a pasted table.
-- The starters. The numbers are checked against arithmetic. The groups and rings are entered by
-  hand, and the tests check only that what their shelves can't refute is a list of textbook theorems.
+- The map, and reading a pasted table, which is compared cell by cell on generated tables.
+- The starters and their hints. The numbers are checked against arithmetic. The groups and rings are
+  entered by hand, and the tests check only that what their shelves can't refute is a list of
+  textbook theorems.
 
 ## The code
 
@@ -75,6 +110,7 @@ breaks a theorem.
 | map/ | Which arrows the map has, and where they go |
 | projects.stet, session.stet | The page's state: what's saved, and what's being asked |
 | views/ | Each part of the page, with its styles and its page tests |
+| model.tests, session.tests | The plain model, and the random sessions that compare the page with it |
 
 Of Stet's page parts, it uses the look, data_table, zoomable, undo, uploads, icons, dialog, toasts,
 tabs, menus, tooltips, shortcuts and MultiSelect. Look up has plain checkboxes in place of a
