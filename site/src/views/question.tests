@@ -58,3 +58,30 @@ test "a note isn't offered for a new property that takes a removed one's place" 
   press_each(tab, ["Add to the table"])
   expect conjecture(tab) == "Every object is round." and tab.value("Note") == ""
 }
+
+test "an answer keeps the note that another tab wrote since" {
+  (one, other) = (open_tab("/"), open_tab("/"))
+  one.type("Note", "Ask Emmy.")
+  press_each(one, ["Leave open"])
+  press_each(other, ["Take up solvable ⇒ metabelian"])
+  other.type("Note", "Emmy's proof is by induction.")
+  press_each(other, ["Leave open"])
+  press_each(one, ["Take up solvable ⇒ metabelian", "Proved"])
+  expect one.texts(css(".ledger small")) == ["Emmy's proof is by induction."]
+}
+
+test "a half-written note outlasts a reload" {
+  tab = open_tab("/")
+  tab.type("Note", "By induction on")
+  tab.reload()
+  expect tab.value("Note") == "By induction on"
+}
+
+test "a half-written note outlasts the renaming of a property" {
+  tab = open_tab("/")
+  tab.type("Note", "By induction on")
+  press_each(tab, ["Change solvable"])
+  tab.type("Name", "soluble")
+  press_each(tab, ["Rename"])
+  expect tab.value("Note") == "By induction on"
+}
