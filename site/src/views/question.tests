@@ -1,5 +1,6 @@
-import test_tabs { css, open_tab }
-import ../steps { conjecture, marks, open_midway, press_each, start_from }
+import random
+import test_tabs { BrowserTab, css, open_tab }
+import ../steps { conjecture, enter_s4, marks, open_midway, press_each, start_from }
 
 with test_tabs
 
@@ -84,4 +85,53 @@ test "a half-written note outlasts the renaming of a property" {
   tab.type("Name", "soluble")
   press_each(tab, ["Rename"])
   expect tab.value("Note") == "By induction on"
+}
+
+// Each of these ends with the first conjecture about groups unsettled, as it was before.
+type Detour = leave_open | prove | refute | rename | remove_property | other_exploration | reload
+
+fn take_detour(tab: BrowserTab, detour: Detour) {
+  premise = tab.texts(css("th.as-premise"))[0]
+  match detour {
+    :leave_open => press_each(tab, ["Leave open"])
+    :prove => press_each(tab, ["Proved", "Withdraw Theorem 1"])
+    :refute => {
+      enter_s4(tab)
+      press_each(tab, ["Correct S₄", "Remove"])
+    }
+    :rename => {
+      press_each(tab, ["Change {premise}"])
+      tab.type("Name", if premise == "solvable" { "soluble" } else { "solvable" })
+      press_each(tab, ["Rename"])
+    }
+    :remove_property => press_each(tab, ["Change {premise}", "Remove", "Undo"])
+    :other_exploration =>
+      press_each(tab, ["Finite groups", "Whole numbers", "Whole numbers", "Finite groups"])
+    :reload => tab.reload()
+  }
+}
+
+fn take_up_if_open(tab: BrowserTab) {
+  if tab.count(css(".ledger button")) > 0 { press_each(tab, [css(".ledger button")]) }
+}
+
+test "a note is the last that was typed, in either tab, whatever has happened since" {
+  set_time_limit(5m)
+  tabs = [open_tab("/"), open_tab("/")]
+  var rng = random.new(each(1, 2)), detours = Detour.all[..] + Detour.all, latest = ""
+  rng.shuffle(edit detours)
+  for number, detour in detours {
+    if latest.is_empty() or rng.below(2) == 0 {
+      latest = "Attempt {number}"
+      tabs[rng.below(2)].type("Note", latest)
+    }
+
+    tab = tabs[rng.below(2)]
+    take_up_if_open(tab)
+    take_detour(tab, detour)
+    for reader in tabs {
+      take_up_if_open(reader)
+      expect reader.value("Note") == latest
+    }
+  }
 }
