@@ -34,8 +34,8 @@ It's written in Stet, whose pages are experimental. It has only been tried in Ch
 - **Undo lasts until** you reload, switch explorations, or save something in another tab.
 - **A dialog closes if another tab takes away what it's for:** its exploration, the property that
   it changes, or for an example, any of the columns as they were.
-- **A note that's still being typed belongs to the statement as it's worded,** so renaming one of
-  the statement's properties clears it. A note that was saved with an answer stays.
+- **A note is saved as it's typed,** so it's in other tabs and in a saved file before you answer.
+  Typing it is one step for Undo.
 
 ## The rules, and what's proved
 
@@ -57,11 +57,12 @@ only tested.
   proved of a loop in ending.stet that answers the queue as the page does. It says nothing of how
   long that takes, and withdrawing a theorem or editing the table can bring questions back.
 - **An answer adds just itself.** It keeps the table's rows, the theorems, the open questions and
-  the other statements' notes, and never unsettles or reverses what was already settled.
+  the notes, and never unsettles or reverses what was already settled.
 - **An edit changes only what it names.** Correcting or removing an example leaves the other rows
   alone. Adding, renaming or removing a property leaves every other column's name and cells alone,
   and removing one takes just the theorems, open questions and notes that mention it. Withdrawing a
-  theorem takes only that one. An answer or an edit that's refused changes nothing.
+  theorem takes only that one, and typing a note changes only that note. An answer or an edit that's
+  refused changes nothing.
 - **The results lose nothing, and have nothing to spare.** The implications in the report say
   exactly what all the theorems do, and none follows from the rest. Its examples refute exactly what
   the whole table does, and each comes with a statement that no other one there refutes. It lists

@@ -3,6 +3,7 @@ import json { Json }
 import storage
 import extra/undo
 import ./rules/exploration { Exploration, Refusal }
+import ./rules/logic { Statement }
 import ./starters/starter { Starter }
 
 pub data Project { key id: Int, title: Text, starter: Starter? = none, exploration: Exploration }
@@ -30,8 +31,11 @@ live store = storage.slot("explorations", first_visit(), on.outside_change: forg
 var shown_id = Storage.get(:local, "shown")?.to_int() else 0
 var history = undo.History<Exploration>.new(max_steps: 200)
 
-// This goes up whenever the shown exploration may have changed, for whatever reason.
+// This goes up whenever the shown exploration may have changed, unless a note was typed here.
 pub var revision = 0
+
+// The revision in which a note was last typed, and what the note is about.
+var latest_typing: (Int, Statement)? = none
 
 pub live all = @store.value.projects
 pub live shown = @all.first_where(project => project.id == @shown_id) else @all[0]
@@ -57,25 +61,37 @@ fn save(make_change: pure fn(edit Exploration) fails Refusal) {
       if project.id == id { make_change(edit project.exploration) }
     }
   })
-
-  @revision += 1
 }
 
 // Changes the shown exploration, as one step for Undo.
 pub fn change(make_change: pure fn(edit Exploration) fails Refusal) {
   before = copy @shown.exploration
   save(make_change)
+  @revision += 1
   if @shown.exploration != before { @history.record(before) }
+}
+
+// A note is saved as it's typed, and typing on in the same note is one step for Undo.
+pub fn write_note(statement: Statement, note: Str) {
+  before = copy @shown.exploration
+  save(it => it.write_note(statement, note))
+  if @latest_typing != (@revision, statement) { @history.record(before) }
+  @latest_typing = (@revision, statement)
+}
+
+fn restore(exploration: Exploration) {
+  save(it => it = copy exploration)
+  @revision += 1
 }
 
 pub fn undo() {
   var exploration = copy @shown.exploration
-  if @history.undo(edit exploration) { save(it => it = copy exploration) }
+  if @history.undo(edit exploration) { restore(exploration) }
 }
 
 pub fn redo() {
   var exploration = copy @shown.exploration
-  if @history.redo(edit exploration) { save(it => it = copy exploration) }
+  if @history.redo(edit exploration) { restore(exploration) }
 }
 
 pub fn start_over() {

@@ -38,9 +38,12 @@ pub live exploration = projects.shown.exploration
 pub live vocabulary = @exploration.vocabulary
 pub live outcome = if_fresh(@latest_outcome)
 live taken_up = if_fresh(@latest_pick)
-pub live queue = agenda(@exploration, @taken_up)
+
+// Whatever is slow to work out reads this, so that it isn't done again as a note is typed.
+pub live facts = @exploration.without_notes()
+pub live queue = agenda(@facts, @taken_up)
 pub live current = @queue.first()
-pub live counts = tally(@exploration)
+pub live counts = tally(@facts)
 
 fn answer_with(answer: Answer, make_change: pure fn(edit Exploration) fails Refusal) {
   before = Outcome {
@@ -55,12 +58,12 @@ fn answer_with(answer: Answer, make_change: pure fn(edit Exploration) fails Refu
   if @queue.is_empty() { @screen = :results }
 }
 
-pub fn accept(statement: Statement, note: Str) {
-  answer_with(:proved(statement), it => it.accept(statement, note))
+pub fn accept(statement: Statement) {
+  answer_with(:proved(statement), it => it.accept(statement))
 }
 
-pub fn leave_open(statement: Statement, note: Str) {
-  answer_with(:left_open(statement), it => it.leave_open(statement, note))
+pub fn leave_open(statement: Statement) {
+  answer_with(:left_open(statement), it => it.leave_open(statement))
 }
 
 pub fn refute(statement: Statement, example: Example) {

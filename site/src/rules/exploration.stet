@@ -12,7 +12,7 @@ pub type Exploration {
   pub readonly accepted: List<Statement> = [],
   // A statement stays here once it's settled, so that it's open again if that is taken back.
   pub readonly left_open: List<Statement> = [],
-  // A proof, a reference or a thought about a statement that was accepted or left open.
+  // A proof, a reference or a thought about a statement, whether or not it has been answered.
   notes: Map<Statement, Text> = Map(),
 }
   // No example ever breaks an accepted statement.
@@ -75,22 +75,11 @@ pub fn Exploration.is_in_question(self, statement: Statement) -> Bool {
   statement.is_about(@vocabulary.known()) and @verdict(statement) == :unsettled
 }
 
-// Whether this statement has this note, and every other has the one that it had before.
-spec fn Exploration.has_noted(self, before: Exploration, statement: Statement, note: Str) -> Bool {
-  every other: Statement {
-    @note(other) == if other == statement { note } else { before.note(other) }
-  }
-}
-
-pub fn Exploration.accept(edit self, statement: Statement, note: Str = "") {
+pub fn Exploration.accept(edit self, statement: Statement) {
   claim succeeds == old @is_in_question(statement)
   claim if fails { identical(self, old self) }
   claim if succeeds {
-    identical(self, Exploration {
-      ..old self,
-      accepted: old @accepted + [statement],
-      notes: @notes,
-    }) and @has_noted(old self, statement, note)
+    identical(self, Exploration { ..old self, accepted: old @accepted + [statement] })
   }
 
   // An answer never unsettles or reverses anything.
@@ -100,17 +89,12 @@ pub fn Exploration.accept(edit self, statement: Statement, note: Str = "") {
 
   if not @is_in_question(statement) { fail Refusal.not_in_question }
   @accepted.push(statement)
-  @notes[statement] = note
 }
 
-pub fn Exploration.leave_open(edit self, statement: Statement, note: Str = "") {
+pub fn Exploration.leave_open(edit self, statement: Statement) {
   claim succeeds == old @is_in_question(statement)
   claim if fails { identical(self, old self) }
-  claim if succeeds {
-    identical(self, Exploration { ..old self, left_open: @left_open, notes: @notes })
-      and @has_noted(old self, statement, note)
-  }
-
+  claim identical(self, Exploration { ..old self, left_open: @left_open })
   claim every other: Statement {
     @left_open.has(other) == ((old @left_open).has(other) or (succeeds and other == statement))
   }
@@ -120,7 +104,6 @@ pub fn Exploration.leave_open(edit self, statement: Statement, note: Str = "") {
 
   if not @is_in_question(statement) { fail Refusal.not_in_question }
   if not @left_open.has(statement) { @left_open.push(statement) }
-  @notes[statement] = note
 }
 
 spec fn Exploration.admits(self, example: Example) -> Bool {
@@ -164,6 +147,24 @@ pub fn Exploration.refute(edit self, statement: Statement, counterexample: Examp
 }
 
 pub fn Exploration.note(self, statement: Statement) -> Text { @notes.get(statement) else "" }
+
+// A theorem's note stays as it was when the theorem was accepted.
+pub fn Exploration.write_note(edit self, statement: Statement, note: Str) {
+  claim succeeds == old @is_in_question(statement)
+  claim identical(self, Exploration { ..old self, notes: @notes })
+  claim every other: Statement {
+    @note(other) == if succeeds and other == statement { note } else { old @note(other) }
+  }
+
+  if not @is_in_question(statement) { fail Refusal.not_in_question }
+  @notes[statement] = note
+}
+
+pub fn Exploration.without_notes(self) -> Exploration {
+  claim identical(self, Exploration { ..result, notes: @notes })
+
+  Exploration { ..self, notes: Map() }
+}
 
 pub fn Exploration.withdraw(edit self, statement: Statement) {
   claim every other: Statement {

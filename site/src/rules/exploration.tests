@@ -80,10 +80,13 @@ test "each property needs a heading of its own, and there's room for sixteen" {
 
 test "an answer keeps the open questions and the notes of the others" {
   var exploration = explore(4, "abcd")
-  exploration.leave_open(rule("a>b"), "Ask Emmy.")
-  exploration.accept(rule("b>c"), "See Lang.")
+  exploration.write_note(rule("a>b"), "Ask Emmy.")
+  exploration.leave_open(rule("a>b"))
+  exploration.write_note(rule("b>c"), "See Lang.")
+  exploration.accept(rule("b>c"))
   exploration.refute(rule("c>d"), example("c"))
-  exploration.accept(rule("d>c"), "By induction.")
+  exploration.write_note(rule("d>c"), "By induction.")
+  exploration.accept(rule("d>c"))
   exploration.withdraw(rule("d>c"))
   expect exploration.left_open == [rule("a>b")] and exploration.accepted == [rule("b>c")]
   expect exploration.note(rule("a>b")) == "Ask Emmy."

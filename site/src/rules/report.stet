@@ -23,6 +23,11 @@ pub data Report {
 spec fn Report.theorems(self) -> [Statement] { @implications.flat_map(each => each.theorems) }
 spec fn Report.examples(self) -> [Example] { @witnesses.map(each => each.example) }
 
+// A note is saved just as it was typed.
+fn note_on(exploration: Exploration, statement: Statement) -> Text {
+  exploration.note(statement).trim()
+}
+
 fn implications(exploration: Exploration) -> List<Implication> {
   claim result.map(each => each.theorems)
     == by_premises(essential_theorems(exploration.accepted)).values()
@@ -34,7 +39,9 @@ fn implications(exploration: Exploration) -> List<Implication> {
       theorems,
       formula: "{premises_formula(vocabulary, premises)} ⇒ {conclusions.join(" + ")}",
       citation: citation(exploration.accepted, theorems),
-      notes: theorems.map(theorem => exploration.note(theorem)).filter(note => not note.is_empty()),
+      notes: theorems
+        .map(theorem => note_on(exploration, theorem))
+        .filter(note => not note.is_empty()),
     }
   })
 }
@@ -95,7 +102,7 @@ pub fn report(exploration: Exploration) -> Report {
     open: open_questions(exploration).map(statement => OpenQuestion {
       statement,
       formula: formula(vocabulary, statement),
-      note: exploration.note(statement),
+      note: note_on(exploration, statement),
     }),
   }
 }

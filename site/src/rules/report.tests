@@ -2,8 +2,10 @@ import ./samples { Move, after, explore, read_formula, read_predicate, rule }
 
 test "a report in Markdown has the three lists, with their notes" {
   var exploration = explore(4, "abcd bd cd", accepted: "a>b")
-  exploration.accept(rule("a>c"), "See Lang.")
-  exploration.leave_open(rule(">d"), "Ask Emmy.")
+  exploration.write_note(rule("a>c"), " See Lang. ")
+  exploration.accept(rule("a>c"))
+  exploration.write_note(rule(">d"), "Ask Emmy.")
+  exploration.leave_open(rule(">d"))
   expect report(exploration).markdown("Things", 1) == """
     # Things
 

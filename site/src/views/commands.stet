@@ -4,7 +4,6 @@ import widgets/shortcuts { Command }
 import ../projects
 import ../session
 import ./example_form { enter_counterexample }
-import ./question
 
 type Action = prove | refute | leave_open | undo | redo | help
 
@@ -32,9 +31,9 @@ pub fn press(key: KeyEvent) {
   asked = copy if session.screen == :explore and not key.repeat { session.current } else { none }
   action = @listener.press(key, if asked is none { others } else { all_commands }) else return
   match action {
-    :prove => question.accept(asked else return)
+    :prove => session.accept(asked else return)
     :refute => enter_counterexample(asked else return)
-    :leave_open => question.leave_open(asked else return)
+    :leave_open => session.leave_open(asked else return)
     :undo => projects.undo()
     :redo => projects.redo()
     :help => show_help()

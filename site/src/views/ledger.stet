@@ -49,6 +49,6 @@ view Entry(statement: Statement) {
 
   <div>
     <span class="math">{formula(session.vocabulary, statement)}</span>
-    if not note.is_empty() { <small class="muted">{note}</small> }
+    if not note.is_blank() { <small class="muted">{note}</small> }
   </div>
 }

@@ -32,8 +32,7 @@ fn headline(outcome: Outcome) -> Text {
   settled = outcome.unsettled_before - session.counts.unsettled
   statements = if settled == 1 { "1 statement" } else { "{settled.with_commas()} statements" }
   match outcome.answer {
-    :proved(statement) =>
-      "{citation(session.exploration.accepted, [statement])} settled {statements}."
+    :proved(statement) => "{citation(session.facts.accepted, [statement])} settled {statements}."
     :example(name) if settled == 0 => "{name} is in the table, but refutes nothing new."
     :example(name) => "{name} refuted {statements}."
     :left_open(statement) =>
@@ -45,8 +44,7 @@ pub view LatestOutcome() {
   <div role="status" class="latest">
     if session.outcome is some(outcome) {
       struck = outcome.queue_before.filter(
-        statement => statement != outcome.asked
-          and session.exploration.verdict(statement) != :unsettled
+        statement => statement != outcome.asked and session.facts.verdict(statement) != :unsettled
       )
       raised = session.queue.count(statement => not outcome.queue_before.has(statement))
       <div

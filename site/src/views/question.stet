@@ -9,26 +9,6 @@ import ../starters/starter { Starter }
 import ./example_form { enter_counterexample, enter_hint }
 import ./sentence { Sentence }
 
-// A new property may take a removed one's number, so a statement is also known by its wording.
-data NoteKey { project: Int, statement: Statement, formula: Text }
-
-// Notes that are being written. They outlast a look at something else.
-var unsaved_notes = Map<NoteKey, Text>()
-
-fn note_key(statement: Statement) -> NoteKey {
-  NoteKey { project: projects.shown.id, statement, formula: formula(session.vocabulary, statement) }
-}
-
-fn note_for(statement: Statement) -> Text {
-  @unsaved_notes.get(note_key(statement)) else session.exploration.note(statement)
-}
-
-pub fn accept(statement: Statement) { session.accept(statement, note_for(statement).trim()) }
-
-pub fn leave_open(statement: Statement) {
-  session.leave_open(statement, note_for(statement).trim())
-}
-
 // Why the examples suggest the statement.
 fn grounds(statement: Statement) -> Text {
   examples = session.exploration.examples
@@ -60,15 +40,15 @@ pub view QuestionCard(statement: Statement) {
     <input
       aria-label="Note"
       placeholder="A proof, a reference or a thought (optional)"
-      value={note_for(statement)}
-      on.input={@unsaved_notes[note_key(statement)] = value}
+      value={session.exploration.note(statement)}
+      on.input={projects.write_note(statement, value)}
     />
     <div class="answers">
       <button
         class="proved"
         data-tip="Accept it as a theorem"
         data-tip-keys="P"
-        on.click={accept(statement)}
+        on.click={session.accept(statement)}
       >
         <Icon name={icons.check}/>"Proved"
       </button>
@@ -84,7 +64,7 @@ pub view QuestionCard(statement: Statement) {
         class="open"
         data-tip="Set it aside"
         data-tip-keys="O"
-        on.click={leave_open(statement)}
+        on.click={session.leave_open(statement)}
       >
         <Icon name={icons.circle_dashed}/>"Leave open"
       </button>

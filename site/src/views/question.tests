@@ -87,6 +87,23 @@ test "a half-written note outlasts the renaming of a property" {
   expect tab.value("Note") == "By induction on"
 }
 
+test "typing a note is one step for Undo, and leaves the card as it is" {
+  tab = open_midway()
+  press_each(tab, ["Take up solvable ⇒ metabelian"])
+  for typed in ["B", "By", "By ", "By induction"] {
+    tab.type("Note", typed)
+    expect tab.value("Note") == typed and tab.is_focused("Note")
+  }
+
+  expect conjecture(tab) == "Every group that is solvable is metabelian."
+  press_each(tab, ["Proved", "Undo"])
+  expect tab.texts(css(".ledger small")) == ["By induction"]
+  press_each(tab, ["Undo"])
+  expect tab.count(css(".ledger small")) == 0 and tab.count(css(".ledger li")) == 3
+  press_each(tab, ["Redo"])
+  expect tab.texts(css(".ledger small")) == ["By induction"]
+}
+
 // Each of these ends with the first conjecture about groups unsettled, as it was before.
 type Detour = leave_open | prove | refute | rename | remove_property | other_exploration | reload
 
