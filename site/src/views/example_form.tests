@@ -112,3 +112,22 @@ test "the form goes if another tab changes the columns" {
   press_each(other, ["Change cyclic", "Remove"])
   expect one.count(css("dialog")) == 0
 }
+
+test "the form can't write over another tab's correction" {
+  (one, other) = (open_tab("/"), open_tab("/"))
+  press_each(one, ["Correct A₄"])
+  one.type("Description (optional)", "Even permutations")
+  press_each(other, ["Correct A₄", "supersolvable: Yes", "Save to the table"])
+  if one.is_visible("Save to the table") { press_each(one, ["Save to the table"]) }
+  expect marks(one, "A₄") == "....xxx.."
+}
+
+test "the form keeps what was entered if another tab renames the objects" {
+  (one, other) = (open_tab("/"), open_tab("/"))
+  press_each(one, ["Counterexample"])
+  one.type("Name", "S₄")
+  press_each(other, ["Finite groups", "Rename…"])
+  other.type("Each example is a…", "finite group")
+  press_each(other, ["Rename"])
+  expect one.count(css("dialog")) == 1 and one.value("Name") == "S₄"
+}

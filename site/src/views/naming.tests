@@ -1,5 +1,5 @@
-import test_tabs { open_tab }
-import ../steps { conjecture, press_each }
+import test_tabs { css, open_tab }
+import ../steps { conjecture, press_each, start_from }
 
 with test_tabs
 
@@ -13,4 +13,14 @@ test "an exploration and its objects can be renamed" {
   tab.reload()
   expect tab.is_visible("Seminar")
   expect conjecture(tab) == "Every finite group that is solvable is metabelian."
+}
+
+test "the dialog goes if another tab deletes its exploration" {
+  one = open_tab("/")
+  start_from(one, "Mine", "name,cyclic\nC₃,x")
+  other = open_tab("/")
+  press_each(one, ["Mine", "Rename…"])
+  expect one.count(css("dialog")) == 1
+  press_each(other, ["Mine", "Delete this one…", "Delete"])
+  expect one.count(css("dialog")) == 0
 }

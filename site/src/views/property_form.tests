@@ -67,3 +67,13 @@ test "the dialog goes if another tab replaces its property, but not for any othe
   press_each(other, ["Add to the table"])
   expect one.count(css("dialog")) == 0 and one.texts(css("th.property")).last() == "finite"
 }
+
+test "a dialog that has gone doesn't come back with its property" {
+  (one, other) = (open_tab("/"), open_tab("/"))
+  press_each(one, ["Change cyclic"])
+  press_each(other, ["Change cyclic", "Remove"])
+  press_each(one, ["Finite groups", "Commutative rings"])
+  press_each(other, ["Undo"])
+  press_each(one, ["Commutative rings", "Finite groups"])
+  expect one.count(css("dialog")) == 0 and one.is_visible("Change cyclic")
+}
