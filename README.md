@@ -32,8 +32,9 @@ It's written in Stet, whose pages are experimental. It has only been tried in Ch
 - **"Proved" takes your word for it.** A theorem can be withdrawn, and later ones are then
   renumbered. Removing a property withdraws those that mention it.
 - **Undo lasts until** you reload, switch explorations, or save something in another tab.
-- **A dialog closes if another tab takes away what it's for:** its exploration, the property that
-  it changes, or for an example, any of the columns as they were.
+- **A form closes, with a notice, if another tab changes what it's about:** its exploration is
+  deleted, or the names, the property or the example that it edits are changed. An example's form
+  also closes if a column is added, renamed or removed. What was entered in it is then lost.
 - **A note is saved as it's typed,** so it's in other tabs and in a saved file before you answer.
   Typing it is one step for Undo.
 

@@ -1,35 +1,29 @@
 // The dialog in which an example is entered. The accepted theorems fill in what they can.
 import unicode
-import widgets/dialog
-import ../projects
 import ../rules/conjectures { Example }
 import ../rules/draft { Draft }
 import ../rules/logic { Statement }
 import ../rules/properties { Property }
-import ../rules/vocabulary { Vocabulary }
 import ../rules/wording { citation, counterexample_predicate, label, sentence }
 import ../session
 import ../starters/starter { Hint }
+import ./project_dialog { ProjectDialog }
 import ./refusals { explain }
 
-pub type Purpose = refute(Statement) | add | correct(name: Text)
+pub type Purpose = refute(Statement) | add | correct(Example)
 
 // What the form is for, and what it has in it to begin with.
 data Opening { purpose: Purpose, name: Text = "", note: Text = "", draft: Draft = Draft {} }
 
-var opened: (Int, Vocabulary, Opening)? = none
+// The open form, and the properties that it asks about.
+var opened: (Opening, Map<Property, Text>)? = none
 
-// The form goes if another tab deletes its exploration, or changes the properties that it asks
-// about.
-live opening = if @opened is some((project, vocabulary, start))
-    and project == projects.shown.id
-    and vocabulary == session.vocabulary {
-  start
-} else {
-  none
+fn open(start: Opening) { @opened = (start, session.vocabulary.names) }
+
+fn is_current(purpose: Purpose, columns: Map<Property, Text>) -> Bool {
+  if purpose is :correct(example) and not session.exploration.examples.has(example) { return false }
+  columns == session.vocabulary.names
 }
-
-fn open(start: Opening) { @opened = (projects.shown.id, session.vocabulary, start) }
 
 pub fn enter_counterexample(statement: Statement) {
   open(Opening { purpose: :refute(statement), draft: Draft.breaking(statement) })
@@ -43,19 +37,18 @@ pub fn enter_example() { open(Opening { purpose: :add }) }
 
 pub fn correct_example(example: Example) {
   draft = Draft.describing(example.properties, session.vocabulary.known())
-  open(Opening { purpose: :correct(example.name), name: example.name, note: example.note, draft })
+  open(Opening { purpose: :correct(example), name: example.name, note: example.note, draft })
 }
 
 pub view ExampleDialog() {
-  if @opening is some(start) {
-    // A stray click outside an AlertDialog doesn't throw away what was entered.
-    <dialog.AlertDialog
-      aria-labelledby="example-title"
-      class="form-dialog"
+  if @opened is some((start, columns)) {
+    <ProjectDialog
+      title_id="example-title"
+      is_current={is_current(start.purpose, columns)}
       on.close={@opened = none}
     >
       <ExampleForm start={start} on.close={@opened = none}/>
-    </dialog.AlertDialog>
+    </ProjectDialog>
   }
 }
 
@@ -100,7 +93,7 @@ view ExampleForm(start: Opening, on.close) {
     match start.purpose {
       :refute(statement) => session.refute(statement, example)
       :add => session.add_example(example)
-      :correct(old_name) => session.correct_example(old_name, example)
+      :correct(original) => session.correct_example(original.name, example)
     }
 
     on.close()
@@ -133,12 +126,12 @@ view ExampleForm(start: Opening, on.close) {
       <p class="alert danger" role="alert">{message}</p>
     }
     <footer>
-      if start.purpose is :correct(old_name) {
+      if start.purpose is :correct(original) {
         <button
           type="button"
           class="ghost danger aside"
           on.click={
-            session.remove_example(old_name)
+            session.remove_example(original.name)
             on.close()
           }
         >

@@ -1,12 +1,17 @@
 // An exploration's title and the word for its objects, and the dialog that changes them.
 import unicode
-import widgets/dialog
 import ../projects
 import ../rules/vocabulary { tidy_noun }
+import ./project_dialog { ProjectDialog }
 
-var is_renaming = false
+data Names { title: Text, noun: Text }
 
-pub fn rename_project() { @is_renaming = true }
+live names = Names { title: projects.shown.title, noun: projects.shown.exploration.vocabulary.noun }
+
+// The names as they were when the dialog was opened.
+var opened: Names? = none
+
+pub fn rename_project() { @opened = @names }
 
 pub fn tidy_title(typed: Str) -> Text {
   title = unicode.trim(typed)
@@ -27,31 +32,27 @@ pub view NameFields(edit title: Text, edit noun: Text) {
 }
 
 pub view RenameDialog() {
-  if @is_renaming {
-    <dialog.AlertDialog
-      aria-labelledby="rename-title"
-      class="form-dialog"
-      on.close={@is_renaming = false}
-    >
-      <RenameForm key={projects.shown.id}/>
-    </dialog.AlertDialog>
+  if @opened is some(start) {
+    <ProjectDialog title_id="rename-title" is_current={start == @names} on.close={@opened = none}>
+      <RenameForm start={start}/>
+    </ProjectDialog>
   }
 }
 
-view RenameForm() {
-  var title = projects.shown.title
-  var noun = projects.shown.exploration.vocabulary.noun
+view RenameForm(start: Names) {
+  var title = start.title
+  var noun = start.noun
 
   fn save() {
     projects.rename(tidy_title(@title), tidy_noun(@noun))
-    @is_renaming = false
+    @opened = none
   }
 
   <form on.submit={save()}>
     <h2 id="rename-title">"Rename this exploration"</h2>
     <NameFields title={edit @title} noun={edit @noun}/>
     <footer>
-      <button type="button" on.click={@is_renaming = false}>"Cancel"</button>
+      <button type="button" on.click={@opened = none}>"Cancel"</button>
       <button class="primary">"Rename"</button>
     </footer>
   </form>

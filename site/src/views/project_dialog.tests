@@ -57,7 +57,7 @@ table overtakes(change: Change, form: Form) -> Bool {
 }
 
 test "a dialog closes for good just when another tab changes what it's about" {
-  set_time_limit(3m)
+  set_time_limit(5m)
   form = each(Form.all)
   one = open_tab("/")
   start_from(one, "Toys", "name,red,round,soft\nball,x,x\ncube,x,")
@@ -67,6 +67,9 @@ test "a dialog closes for good just when another tab changes what it's about" {
     make(other, change)
     expected = (change, if overtakes(change, form) { 0 } else { 1 })
     expect (change, one.count(css("dialog"))) == expected
+    expect one.has_text(css("body"), "A form was closed") == overtakes(change, form)
+    expect not other.has_text(css("body"), "A form was closed")
+    if overtakes(change, form) { press_each(one, ["Dismiss"]) }
     if change != :delete { press_each(other, ["Undo"]) }
     expect (change, one.count(css("dialog"))) == expected
   }

@@ -1,47 +1,36 @@
 // The dialogs that add, rename and remove a property.
-import widgets/dialog
-import ../projects
 import ../rules/properties { Property }
 import ../rules/vocabulary { tidy_name }
 import ../rules/wording { citation }
 import ../session
+import ./project_dialog { ProjectDialog }
 import ./refusals { explain }
 
 type Purpose = add | change(property: Property, name: Text)
 
-var opened: (Int, Purpose)? = none
+var opened: Purpose? = none
 
-// The dialog goes if another tab takes away the exploration or the property that it was opened for.
-live purpose = if @opened is some((project, wanted))
-    and project == projects.shown.id
-    and still_applies(wanted) {
-  wanted
-} else {
-  none
-}
-
-fn still_applies(wanted: Purpose) -> Bool {
-  :change(property, name) = wanted else return true
+fn is_current(purpose: Purpose) -> Bool {
+  :change(property, name) = purpose else return true
   session.vocabulary.names.get(property) == name
 }
 
-fn open(wanted: Purpose) { @opened = (projects.shown.id, wanted) }
 fn close() { @opened = none }
 
-pub fn enter_property() { open(:add) }
+pub fn enter_property() { @opened = :add }
 
 pub fn change_property(property: Property) {
-  open(:change(property, session.vocabulary.name(property)))
+  @opened = :change(property, session.vocabulary.name(property))
 }
 
 pub view PropertyDialog() {
-  if @purpose is some(shown) {
-    <dialog.AlertDialog aria-labelledby="property-title" class="form-dialog" on.close={close()}>
-      match shown {
+  if @opened is some(purpose) {
+    <ProjectDialog title_id="property-title" is_current={is_current(purpose)} on.close={close()}>
+      match purpose {
         :add => <AddForm/>
-        :change(property, _) => <ChangeForm property={property}/>
+        :change(property, name) => <ChangeForm property={property} old_name={name}/>
       }
-    </dialog.AlertDialog>
+    </ProjectDialog>
   }
 }
 
@@ -96,8 +85,8 @@ view AddForm() {
   </form>
 }
 
-view ChangeForm(property: Property) {
-  var name = session.vocabulary.names.get(property) else ""
+view ChangeForm(property: Property, old_name: Text) {
+  var name = old_name
   var problem: Text? = none
 
   fn save() {
