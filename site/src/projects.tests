@@ -96,3 +96,21 @@ test "the page says so if an answer couldn't be saved" {
   press_each(tab, ["Proved"])
   expect tab.has_text(role(:alert), "couldn't be saved") and conjecture(tab) == second
 }
+
+test "work on another exploration in another tab leaves Undo and the card alone" {
+  (one, other) = (open_midway(), open_tab("/"))
+  press_each(one, ["Take up solvable ⇒ metabelian"])
+  press_each(other, ["Finite groups", "Commutative rings", "Leave open"])
+  expect conjecture(one) == first and one.is_enabled("Undo")
+}
+
+test "Undo doesn't erase another tab's answers that this one heard of late" {
+  (tab, other) = (open_tab("/"), open_tab("/", browser: "other"))
+  press_each(tab, ["Leave open"])
+  press_each(other, ["Leave open", "Proved", "Proved"])
+  tab.hide()
+  tab.store(:local, "explorations", other.stored(:local, "explorations"), is_heard: false)
+  tab.show()
+  if tab.is_enabled("Undo") { press_each(tab, ["Undo"]) }
+  expect tab.count(css(".ledger li")) == 3
+}

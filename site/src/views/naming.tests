@@ -1,5 +1,5 @@
 import test_tabs { css, open_tab }
-import ../steps { conjecture, press_each, start_from }
+import ../steps { conjecture, open_midway, press_each, start_from }
 
 with test_tabs
 
@@ -23,4 +23,12 @@ test "the dialog goes if another tab deletes its exploration" {
   expect one.count(css("dialog")) == 1
   press_each(other, ["Mine", "Delete this one…", "Delete"])
   expect one.count(css("dialog")) == 0
+}
+
+test "Undo takes back a new title, and not the answer before it" {
+  tab = open_midway()
+  press_each(tab, ["Finite groups", "Rename…"])
+  tab.type("Title", "Seminar")
+  press_each(tab, ["Rename", "Undo"])
+  expect tab.count(css(".ledger li")) == 3 and tab.is_visible("Finite groups")
 }
