@@ -89,7 +89,7 @@ column.
 
 ## What's only tested
 
-- All that the page draws, and the rest of what its handlers do. Three random sessions of 60 steps,
+- All that the page draws, and the rest of what its handlers do. Three random sessions of 70 steps,
   with every kind of answer and edit, Undo and reloads, are compared with a plain model after each
   step. They have up to four properties.
 - That the form is given the statement on the card, saving, and two tabs at once.

@@ -12,6 +12,7 @@ pub data Model {
   rows: List<Row> = [],
   theorems: List<Assertion> = [],
   left_open: List<Assertion> = [],
+  title: Text = "Letters",
 }
 
 pub fn has_all(object: Str, premises: Str) -> Bool {

@@ -58,9 +58,7 @@ fn answer_with(answer: Answer, make_change: pure fn(edit Exploration) fails Refu
   if @queue.is_empty() { @screen = :results }
 }
 
-pub fn accept(statement: Statement) {
-  answer_with(:proved(statement), it => it.accept(statement))
-}
+pub fn accept(statement: Statement) { answer_with(:proved(statement), it => it.accept(statement)) }
 
 pub fn leave_open(statement: Statement) {
   answer_with(:left_open(statement), it => it.leave_open(statement))

@@ -17,7 +17,10 @@ type Step =
   | withdraw
   | add_property
   | remove_property
+  | rename
+  | answer_elsewhere
   | undo
+  | undo_after_missed_save
   | reload
 
 // Answers are the commonest steps, so that the queue gets emptied.
@@ -27,6 +30,8 @@ const step_choices: List<Step> =
 // The page, the model, and what the model was before each change that Undo can take back.
 type Play {
   tab: BrowserTab,
+  // This one shows another exploration.
+  other_tab: BrowserTab,
   rng: random.Rng,
   model: Model,
   history: List<Model> = [],
@@ -108,7 +113,7 @@ fn Play.add_property(edit self) {
   @model.columns.push(letter)
 }
 
-// Takes a step on the page and in the model. `name` is for any example that it enters.
+// Takes a step on the page and in the model. `name` is for any example or title that it enters.
 fn Play.perform(edit self, step: Step, name: Str) {
   match step {
     :prove => {
@@ -154,6 +159,22 @@ fn Play.perform(edit self, step: Step, name: Str) {
       press_each(@tab, ["Change {letter}", "Remove"])
       @model.remove_column(letter)
     }
+    :rename => {
+      press_each(@tab, [@model.title, "Rename…"])
+      @tab.type("Title", name)
+      press_each(@tab, ["Rename"])
+      @model.title = name
+    }
+    :answer_elsewhere => press_each(@other_tab, ["Leave open"])
+    :undo_after_missed_save => {
+      if @history.is_empty() { return }
+      saved = @tab.stored(:local, "explorations") else panic("the changes were saved")
+      renamed = saved.replace(`"title":"` + @model.title + `"`, `"title":"` + name + `"`)
+      @tab.store(:local, "explorations", renamed, is_heard: false)
+      press_each(@tab, ["Undo"])
+      @model.title = name
+      @history.clear()
+    }
     :undo => {
       @model = @history.pop() else return
       press_each(@tab, ["Undo"])
@@ -166,6 +187,7 @@ fn Play.perform(edit self, step: Step, name: Str) {
 }
 
 fn expect_to_match(tab: BrowserTab, model: Model, taken_up: Assertion?) {
+  expect tab.texts(css(".subject .math")) == [model.title]
   expect tab.texts(css("th.property")) == model.columns
   expect table_names(tab) == model.rows.map(row => row.name)
   expect tab.texts(css(".examples .mark")) == model.rows.flat_map(
@@ -195,21 +217,23 @@ fn expect_to_match(tab: BrowserTab, model: Model, taken_up: Assertion?) {
 
 test "the page agrees with the plain model after every step" {
   set_time_limit(5m)
-  tab = open_tab("/")
+  (tab, other_tab) = (open_tab("/"), open_tab("/"))
   start_from(tab, "Letters", "name,a,b,c\nall,x,x,x\nsome,,x,x")
   rows: List<Row> = [Row { name: "all", has: "abc" }, Row { name: "some", has: "bc" }]
   var play = Play {
     tab,
+    other_tab,
     rng: random.new(each(1, 2, 3)),
     model: Model { columns: ["a", "b", "c"], rows },
   }
 
-  for number in 0..60 {
+  for number in 0..70 {
     step = play.pick(step_choices) else panic("there are steps")
     before = copy play.model
-    play.perform(step, "example {number}")
+    play.perform(step, "name {number}")
     if step is :leave_open | :reload or play.model != before { play.taken_up = none }
-    if step != :undo and play.model != before { play.history.push(before) }
+    is_undo = step is :undo | :undo_after_missed_save
+    if not is_undo and play.model != before { play.history.push(before) }
 
     // The last answer leads to the results.
     press_each(play.tab, ["Explore"])
