@@ -31,7 +31,7 @@ It's written in Stet, whose pages are experimental. It has only been tried in Ch
   random examples, an answer took about 0.15 seconds.
 - **"Proved" takes your word for it.** A theorem can be withdrawn, and later ones are then
   renumbered. Removing a property withdraws those that mention it.
-- **Undo lasts until** you reload, switch explorations, or save something in another tab.
+- **Undo lasts until** you reload, switch explorations, or change the same one in another tab.
 - **A form closes, with a notice, if another tab changes what it's about:** its exploration is
   deleted, or the names, the property or the example that it edits are changed. An example's form
   also closes if a column is added, renamed or removed. What was entered in it is then lost.

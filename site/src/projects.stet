@@ -25,11 +25,11 @@ fn first_visit() -> Saved {
   Saved { projects, next_id: projects.size }
 }
 
-live store = storage.slot("explorations", first_visit(), on.outside_change: forget_history())
+live store = storage.slot("explorations", first_visit(), on.outside_change: catch_up())
 
 // Each tab has its own choice, which starts as the latest that any tab made.
 var shown_id = Storage.get(:local, "shown")?.to_int() else 0
-var history = undo.History<Exploration>.new(max_steps: 200)
+var history = undo.History<Project>.new(max_steps: 200)
 
 // This goes up whenever the shown exploration may have changed, unless a note was typed here.
 pub var revision = 0
@@ -43,9 +43,17 @@ pub live is_unreadable = @store.is_unreadable
 pub live can_undo = @history.can_undo()
 pub live can_redo = @history.can_redo()
 
+// The shown project as this tab last left it. Undo only applies while the saved one is the same.
+var last_seen = @shown
+
 fn forget_history() {
   @history.clear()
   @revision += 1
+  @last_seen = @shown
+}
+
+fn catch_up() {
+  if @shown != @last_seen { forget_history() }
 }
 
 pub fn show(id: Int) {
@@ -54,44 +62,54 @@ pub fn show(id: Int) {
   forget_history()
 }
 
-fn save(make_change: pure fn(edit Exploration) fails Refusal) {
+// Changes the newest saved copy of the shown project, and returns that as it was. It may be newer
+// than the one on the screen, or have gone, if this tab hasn't yet heard of another's save.
+fn save(make_change: pure fn(edit Project) fails Refusal) -> Project? {
   id = @shown.id
-  @store.change(saved => {
-    for edit project in saved.projects {
-      if project.id == id { make_change(edit project.exploration) }
-    }
+  before = @store.change(saved => {
+    at = try saved.projects.find_where(project => project.id == id)
+    found = copy saved.projects[at]
+    make_change(edit saved.projects[at])
+    some(found)
   })
+
+  if before != @last_seen { forget_history() }
+  @last_seen = @shown
+  before
 }
 
-// Changes the shown exploration, as one step for Undo.
-pub fn change(make_change: pure fn(edit Exploration) fails Refusal) {
-  before = copy @shown.exploration
-  save(make_change)
+// Changes the shown project, as one step for Undo.
+fn change_project(make_change: pure fn(edit Project) fails Refusal) {
+  before = save(make_change) else return
   @revision += 1
-  if @shown.exploration != before { @history.record(before) }
+  if @shown != before { @history.record(before) }
+}
+
+pub fn change(make_change: pure fn(edit Exploration) fails Refusal) {
+  change_project(it => make_change(edit it.exploration))
 }
 
 // A note is saved as it's typed, and typing on in the same note is one step for Undo.
 pub fn write_note(statement: Statement, note: Str) {
-  before = copy @shown.exploration
-  save(it => it.write_note(statement, note))
+  before = save(it => it.exploration.write_note(statement, note)) else return
   if @latest_typing != (@revision, statement) { @history.record(before) }
   @latest_typing = (@revision, statement)
 }
 
-fn restore(exploration: Exploration) {
-  save(it => it = copy exploration)
+fn restore(project: Project) {
+  expected = copy @last_seen
+  _ = save(it => if it == expected { it = copy project })
   @revision += 1
 }
 
 pub fn undo() {
-  var exploration = copy @shown.exploration
-  if @history.undo(edit exploration) { restore(exploration) }
+  var project = copy @shown
+  if @history.undo(edit project) { restore(project) }
 }
 
 pub fn redo() {
-  var exploration = copy @shown.exploration
-  if @history.redo(edit exploration) { restore(exploration) }
+  var project = copy @shown
+  if @history.redo(edit project) { restore(project) }
 }
 
 pub fn start_over() {
@@ -108,12 +126,9 @@ pub fn create(title: Str, exploration: Exploration) {
 }
 
 pub fn rename(title: Str, noun: Str) {
-  id = @shown.id
-  change(it => it.rename_objects(noun))
-  @store.change(saved => {
-    for edit project in saved.projects {
-      if project.id == id { project.title = title }
-    }
+  change_project(it => {
+    it.title = title
+    it.exploration.rename_objects(noun)
   })
 }
 
