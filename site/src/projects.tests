@@ -114,3 +114,10 @@ test "Undo doesn't erase another tab's answers that this one heard of late" {
   if tab.is_enabled("Undo") { press_each(tab, ["Undo"]) }
   expect tab.count(css(".ledger li")) == 3
 }
+
+test "one stray click on starting over doesn't lose the answers" {
+  tab = open_midway()
+  press_each(tab, ["Finite groups", "Start this one over"])
+  tab.reload()
+  expect conjecture(tab) == midway
+}
