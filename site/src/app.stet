@@ -28,8 +28,10 @@ import ./views/up_next { UpNext }
 // The built page works from any folder of a site.
 const config = site.Config { base: "./" }
 
-// Undo can't bring back a deleted exploration.
+// Undo doesn't last, so nothing throws away a whole exploration's work without asking.
 claim before projects.delete(_) { dialog.confirm returned true }
+claim before projects.start_over() { dialog.confirm returned true }
+claim never uses Starter.exploration except [projects.first_visit, projects.start_over]
 
 // Apart from those of a starter or a pasted table, an example is only ever saved with the answers
 // of a form that was finished.
