@@ -76,8 +76,8 @@ only tested.
 
 Two more are proved of all the page's handlers, on Stet's experimental model of a page:
 
-- The function that deletes an exploration is only called after you confirm. That it deletes just
-  that one, and that nothing else does, is only tested.
+- The functions that delete an exploration or start one over are only called after you confirm. That
+  they touch just that one, and that nothing else deletes one, is only tested.
 - An example that you enter or correct is only saved with the answers of a finished form. That
   those are the ones that its buttons show is only tested.
 

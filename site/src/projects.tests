@@ -32,7 +32,7 @@ test "Undo takes back an answer, and Redo gives it again" {
 
 test "starting over can be undone" {
   tab = open_midway()
-  press_each(tab, ["Finite groups", "Start this one over"])
+  press_each(tab, ["Finite groups", "Start this one over…", "Start over"])
   expect conjecture(tab) == first
   press_each(tab, ["Undo"])
   expect conjecture(tab) == midway
@@ -117,7 +117,7 @@ test "Undo doesn't erase another tab's answers that this one heard of late" {
 
 test "one stray click on starting over doesn't lose the answers" {
   tab = open_midway()
-  press_each(tab, ["Finite groups", "Start this one over"])
+  press_each(tab, ["Finite groups", "Start this one over…"])
   tab.reload()
   expect conjecture(tab) == midway
 }

@@ -73,13 +73,22 @@ view ProjectMenu() {
       "Save to a file"
     </menus.MenuItem>
     if projects.shown.starter is not none {
-      <menus.MenuItem on.click={projects.start_over()}>"Start this one over"</menus.MenuItem>
+      <menus.MenuItem on.click={ask_to_start_over()}>"Start this one over…"</menus.MenuItem>
     } else {
       <menus.MenuItem on.click={ask_to_delete(projects.shown.id, projects.shown.title)}>
         "Delete this one…"
       </menus.MenuItem>
     }
   </menus.Menu>
+}
+
+action ask_to_start_over() {
+  skip if running
+
+  detail = "Your answers, notes and changes to the table will be cleared."
+  if await dialog.confirm("Start “{projects.shown.title}” over?", detail: detail, accept: "Start over", is_destructive: true) {
+    projects.start_over()
+  }
 }
 
 action ask_to_delete(id: Int, title: Text) {
