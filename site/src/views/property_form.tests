@@ -77,3 +77,10 @@ test "a dialog that has gone doesn't come back with its property" {
   press_each(one, ["Commutative rings", "Finite groups"])
   expect one.count(css("dialog")) == 0 and one.is_visible("Change cyclic")
 }
+
+test "the dialog says that an open question goes with its property" {
+  tab = open_tab("/")
+  tab.type("Note", "Ask Emmy.")
+  press_each(tab, ["Leave open", "Change metabelian"])
+  expect tab.texts(css("dialog p")) == ["Removing it also takes away 1 open question and 1 note."]
+}
