@@ -113,6 +113,20 @@ fn Play.add_property(edit self) {
   @model.columns.push(letter)
 }
 
+// The dialog has to warn of just the answers that are lost.
+fn Play.remove_property(edit self) {
+  letter = @pick(copy @model.columns) else return
+  before = copy @model
+  @model.remove_column(letter)
+  press_each(@tab, ["Change {letter}"])
+  warning = @tab.texts(css("dialog p")).join(" ")
+  lost = before.open_questions().count(question => not @model.left_open.has(question))
+  expect warning.contains("Theorem") == (@model.theorems != before.theorems)
+  expect warning.contains(if lost > 0 { " {lost} open question" } else { "open question" })
+    == (lost > 0)
+  press_each(@tab, ["Remove"])
+}
+
 // Takes a step on the page and in the model. `name` is for any example or title that it enters.
 fn Play.perform(edit self, step: Step, name: Str) {
   match step {
@@ -154,11 +168,7 @@ fn Play.perform(edit self, step: Step, name: Str) {
       @model.theorems.remove(at)
     }
     :add_property => @add_property()
-    :remove_property => {
-      letter = @pick(copy @model.columns) else return
-      press_each(@tab, ["Change {letter}", "Remove"])
-      @model.remove_column(letter)
-    }
+    :remove_property => @remove_property()
     :rename => {
       press_each(@tab, [@model.title, "Rename…"])
       @tab.type("Title", name)
