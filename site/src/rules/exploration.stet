@@ -148,6 +148,10 @@ pub fn Exploration.refute(edit self, statement: Statement, counterexample: Examp
 
 pub fn Exploration.note(self, statement: Statement) -> Text { @notes.get(statement) else "" }
 
+pub fn Exploration.count_notes_on(self, property: Property) -> Int {
+  @notes.count((statement, note) => statement.mentions(property) and not note.is_blank())
+}
+
 // A theorem's note stays as it was when the theorem was accepted.
 pub fn Exploration.write_note(edit self, statement: Statement, note: Str) {
   claim succeeds == old @is_in_question(statement)

@@ -1,7 +1,8 @@
 // The dialogs that add, rename and remove a property.
 import ../rules/properties { Property }
+import ../rules/queue { open_questions }
 import ../rules/vocabulary { tidy_name }
-import ../rules/wording { citation }
+import ../rules/wording { citation, in_prose }
 import ../session
 import ./project_dialog { ProjectDialog }
 import ./refusals { explain }
@@ -85,6 +86,19 @@ view AddForm() {
   </form>
 }
 
+// What goes with a property, apart from theorems.
+fn other_losses(property: Property) -> List<Text> {
+  open = open_questions(session.exploration).count(question => question.mentions(property))
+  notes = session.exploration.count_notes_on(property)
+  var losses = List<Text>()
+  if open > 0 {
+    losses.push(open.with_noun("open question", "open questions"))
+  }
+
+  if notes > 0 { losses.push(notes.with_noun("note", "notes")) }
+  losses
+}
+
 view ChangeForm(property: Property, old_name: Text) {
   var name = old_name
   var problem: Text? = none
@@ -96,12 +110,16 @@ view ChangeForm(property: Property, old_name: Text) {
 
   accepted = session.exploration.accepted
   mentions = accepted.filter(statement => statement.mentions(property))
+  losses = other_losses(property)
 
   <form on.submit={save() catch refusal { @problem = explain(refusal) }} on.input={@problem = none}>
     <h2 id="property-title">"Change a property"</h2>
     <NameField name={edit @name}/>
     if not mentions.is_empty() {
       <p class="muted">"Removing it also withdraws {citation(accepted, mentions)}."</p>
+    }
+    if not losses.is_empty() {
+      <p class="muted">"Removing it also takes away {in_prose(losses)}."</p>
     }
     if @problem is some(message) { <p class="alert danger" role="alert">{message}</p> }
     <footer>
