@@ -76,3 +76,21 @@ test "a cross isn't guessed at" {
   expect problem(",a,b\nS,●,×\nT,×,●").starts_with("It has both ● and ×.")
   expect problem(",a,b\nS,✗,\nT,,✗").starts_with("It has ✗, but nothing that says yes.")
 }
+
+const crosses: List<Text> = ["x", "X", "×", "✗", "✘"]
+const affirmations: List<Text> = ["1", "y", "Yes", "TRUE", "+", "•", "●", "✓", "✔"]
+const denials: List<Text> = ["", "0", "n", "No", "FALSE", "-", ".", "·"]
+
+// People use a cross for either answer, so a table that has one may be refused.
+test "whichever two marks a table uses, it's never misread" {
+  for yes in affirmations + crosses {
+    for no in denials + if crosses.has(yes) { List<Text>() } else { crosses } {
+      exploration = from_table("thing", ",a,b\na,{yes},{no}\nb,{no},{yes}") catch _ {
+        expect crosses.has(yes) or crosses.has(no)
+        continue
+      }
+
+      expect (yes, no, exploration.examples) == (yes, no, examples("a b"))
+    }
+  }
+}
