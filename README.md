@@ -27,6 +27,8 @@ It's written in Stet, whose pages are experimental. It has only been tried in Ch
   another part is refuted. The conclusion may be "impossible", as in "No number is even and odd".
 - **The best-supported conjecture comes first,** since its proof tends to settle the most.
 - **An example has a yes or a no for every property.** The theorems fill in what they force.
+- **A pasted table is refused if its crosses could mean either answer:** if it has x beside another
+  mark for yes, or ✗ beside nothing but blanks or other marks for no.
 - **There's room for 16 properties,** because every set of them is tried. With 16 properties and 200
   random examples, an answer took about 0.15 seconds.
 - **"Proved" takes your word for it.** A theorem can be withdrawn, and later ones are then

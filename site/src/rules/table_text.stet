@@ -11,14 +11,14 @@ import ./vocabulary { Vocabulary, tidy_name }
 // The message is a sentence for whoever pasted the table.
 pub data BadTable { message: Text }
 
-type Mark = yes | tick | cross | no
+type Mark = yes | cross | ballot_cross | no
 
 fn read_mark(cell: Str) -> Mark? {
   match unicode.trim(cell).lower_ascii() {
-    "1" | "y" | "yes" | "true" | "+" | "•" | "●" => :yes
-    "✓" | "✔" => :tick
+    "1" | "y" | "yes" | "true" | "+" | "•" | "●" | "✓" | "✔" => :yes
     "x" | "×" => :cross
-    "" | "0" | "n" | "no" | "false" | "-" | "." | "·" | "✗" | "✘" => :no
+    "✗" | "✘" => :ballot_cross
+    "" | "0" | "n" | "no" | "false" | "-" | "." | "·" => :no
     else => none
   }
 }
@@ -63,14 +63,37 @@ fn read_example(row: [Text], property_count: Size) -> Example {
       message: "In the row of “{name}”, “{cell.trim()}” is neither yes nor no.",
     }
 
-    if mark != :no { properties = properties.plus(at) }
+    if mark is :yes | :cross { properties = properties.plus(at) }
   }
 
   Example { name, properties }
 }
 
-fn uses_mark(rows: [List<Text>], mark: Mark) -> Bool {
-  rows.any(row => row[1..].any(cell => read_mark(cell) == mark))
+// How the table first writes this mark, if it does.
+fn spelling(rows: [List<Text>], mark: Mark) -> Text? {
+  for row in rows {
+    if row[1..].first_where(cell => read_mark(cell) == mark) is some(cell) {
+      return unicode.trim(cell)
+    }
+  }
+
+  none
+}
+
+// Any cross may mean either answer. An x is read as yes and a ✗ as no, unless the other marks
+// suggest the opposite.
+fn check_crosses(rows: [List<Text>], property_count: Size) {
+  is_all_crossed =
+    rows.all(row => row[1..].count(cell => read_mark(cell) == :ballot_cross) == property_count)
+  match (spelling(rows, :yes), spelling(rows, :cross), spelling(rows, :ballot_cross)) {
+    (some(yes), some(cross), _) => fail BadTable {
+      message: "It has both {yes} and {cross}. Write yes in one way, and leave a cell blank for no.",
+    }
+    (none, none, some(cross)) if not is_all_crossed => fail BadTable {
+      message: "It has {cross}, but nothing that says yes. Write 1 for yes, and 0 for no.",
+    }
+    else => return
+  }
 }
 
 pub fn from_table(noun: Str, text: Str) -> Exploration {
@@ -85,10 +108,7 @@ pub fn from_table(noun: Str, text: Str) -> Exploration {
   header = rows.first() else fail BadTable { message: "The table is empty." }
   property_count = header.find_last_where(cell => not cell.is_blank()) else 0
 
-  // A cross means yes in a table of crosses and blanks, but no in one of ticks and crosses.
-  if uses_mark(rows[1..], :tick) and uses_mark(rows[1..], :cross) {
-    fail BadTable { message: "It has both ✓ and x. Leave a cell blank, or write 0, for no." }
-  }
+  check_crosses(rows[1..], property_count)
 
   var exploration = from_properties(noun, header[1..=property_count])
   for row in rows[1..] {

@@ -75,6 +75,7 @@ test "every cell of a table is read as it was written" (width: Width, rows: List
 test "a cross isn't guessed at" {
   expect problem(",a,b\nS,●,×\nT,×,●").starts_with("It has both ● and ×.")
   expect problem(",a,b\nS,✗,\nT,,✗").starts_with("It has ✗, but nothing that says yes.")
+  expect problem(",a,b\nS,✗").starts_with("It has ✗") and problem(",a,b\nS,✗,✗,") == "none"
 }
 
 const crosses: List<Text> = ["x", "X", "×", "✗", "✘"]
