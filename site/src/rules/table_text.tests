@@ -95,3 +95,8 @@ test "whichever two marks a table uses, it's never misread" {
     }
   }
 }
+
+test "a heading's verb may have a capital, as in a spreadsheet" {
+  exploration = from_table("ring", "Name,Is local,Has a unit,Hausdorff,Isotropic")
+  expect exploration.vocabulary.names.values() == ["local", "has a unit", "Hausdorff", "Isotropic"]
+}
