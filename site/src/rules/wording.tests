@@ -1,4 +1,5 @@
 import ./samples { rule }
+import ./vocabulary { tidy_name }
 
 const rings = Vocabulary("ring", ["local", "a domain", "has a unit", "an algebra"])
 
@@ -33,3 +34,13 @@ test "theorems are cited by their place among the accepted statements" {
 
 expect in_brief(["a", "b", "c", "d", "e", "f", "g"]) == "a, b, c, d, e, f and g"
 expect in_brief(["a", "b", "c", "d", "e", "f", "g", "h"]) == "a, b, c, d, e, f and 2 others"
+
+// A word that's all in capitals may be initials, so it doesn't count as a verb.
+test "a sentence has one verb for a property, whether or not one was typed" {
+  for (verb, expected) in [("", "is"), ("is ", "is"), ("has ", "has")] {
+    for typed in [verb, verb.replace("i", "I").replace("h", "H")] {
+      vocabulary = Vocabulary("ring", [tidy_name(" {typed}Zariski ")])
+      expect sentence(vocabulary, rule(">a")) == "Every ring {expected} Zariski."
+    }
+  }
+}
