@@ -52,10 +52,11 @@ pub fn without_article(name: Str) -> Str {
   name.strip_prefix("a ") else name.strip_prefix("an ") else name
 }
 
-// A property's name as someone typed it, without the "is" that sentences supply.
+// A property's name as someone typed it, to go in the middle of a sentence, which supplies "is".
 pub fn tidy_name(typed: Str) -> Text {
   name = unicode.trim(typed)
-  unicode.trim(name.strip_prefix("is ") else name)
+  if name.strip_prefix("Has ") is some(rest) { return "has {rest}" }
+  unicode.trim(name.strip_prefix("is ") else name.strip_prefix("Is ") else name)
 }
 
 // The property whose column has the same heading as this name would.
