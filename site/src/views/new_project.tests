@@ -57,3 +57,19 @@ test "a colleague can open a saved file, unless it contradicts itself" {
   expect other.texts(css(".ledger .math")) == tab.texts(css(".ledger .math"))
   expect conjecture(other) == "Every group that is supersolvable is metabelian."
 }
+
+test "a file that was merged by hand has each answer listed once" {
+  tab = open_midway()
+  answers = tab.texts(css(".ledger li"))
+  press_each(tab, ["Finite groups", "Save to a file"])
+  merged = tab.downloads()[0]
+    .text()
+    .replace(`"accepted":[`, `"accepted":[{"premises":{"bits":64},"conclusion":{"has":5}},`)
+    .replace(`"left_open":[`, `"left_open":[{"premises":{"bits":32},"conclusion":{"has":6}},`)
+  tab.add_file("merged.json", "application/json", merged.bytes)
+  press_each(tab, ["New", "From a saved file"])
+  tab.type(css("input[type=file]"), "merged.json")
+  expect tab.count(css("dialog")) == 0 and tab.texts(css(".ledger li")) == answers
+  press_each(tab, ["Results"])
+  expect tab.texts(css(".open .math")) == ["solvable ⇒ metabelian?"]
+}
