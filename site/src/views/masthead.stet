@@ -86,7 +86,12 @@ action ask_to_start_over() {
   skip if running
 
   detail = "Your answers, notes and changes to the table will be cleared."
-  if await dialog.confirm("Start “{projects.shown.title}” over?", detail: detail, accept: "Start over", is_destructive: true) {
+  if await dialog.confirm(
+    "Start “{projects.shown.title}” over?",
+    detail: detail,
+    accept: "Start over",
+    is_destructive: true,
+  ) {
     projects.start_over()
   }
 }
