@@ -149,4 +149,12 @@ pub fn as_file() -> Text {
   json.encode(ProjectFile { title: @shown.title, exploration: @shown.exploration })
 }
 
-pub fn read_file(text: Str) -> ProjectFile? { json.try_decode<ProjectFile>(text) }
+pub fn read_file(text: Str) -> ProjectFile? {
+  // A file that was merged by hand may have an answer twice, but the page never sees that.
+  claim if result is some(file) {
+    file.exploration.accepted.all_distinct(statement => statement)
+      and file.exploration.left_open.all_distinct(statement => statement)
+  }
+
+  json.try_decode<ProjectFile>(text)
+}
