@@ -87,7 +87,7 @@ Two more are proved of all the page's handlers, on Stet's experimental model of 
 
 Saved work and opened files are checked as they're read. They're refused if an example breaks a
 theorem, two examples have one name, or an example or a statement uses a property that has no
-column.
+column. An answer that a file has twice is kept once.
 
 ## What's only tested
 

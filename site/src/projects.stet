@@ -151,10 +151,12 @@ pub fn as_file() -> Text {
 
 pub fn read_file(text: Str) -> ProjectFile? {
   // A file that was merged by hand may have an answer twice, but the page never sees that.
-  claim if result is some(file) {
-    file.exploration.accepted.all_distinct(statement => statement)
-      and file.exploration.left_open.all_distinct(statement => statement)
+  claim if result is some(opened) {
+    opened.exploration.accepted.all_distinct(statement => statement)
+      and opened.exploration.left_open.all_distinct(statement => statement)
   }
 
-  json.try_decode<ProjectFile>(text)
+  var file = try json.try_decode<ProjectFile>(text)
+  file.exploration.drop_repeated_answers()
+  file
 }

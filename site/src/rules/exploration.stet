@@ -2,7 +2,7 @@
 // one, so no part of the page can break the claims on its type.
 import json { Json }
 import ./conjectures { Example, is_refuted }
-import ./logic { Statement, breaks, follows, is_consequence, obeys_all }
+import ./logic { Statement, breaks, follows, is_consequence, obeys_all, without_repeats }
 import ./properties { Property, max_properties }
 import ./vocabulary { Vocabulary }
 
@@ -181,6 +181,17 @@ pub fn Exploration.withdraw(edit self, statement: Statement) {
   })
 
   @accepted.retain(other => other != statement)
+}
+
+pub fn Exploration.drop_repeated_answers(edit self) {
+  claim identical(self, Exploration {
+    ..old self,
+    accepted: without_repeats(old @accepted),
+    left_open: without_repeats(old @left_open),
+  })
+
+  @accepted = without_repeats(@accepted)
+  @left_open = without_repeats(@left_open)
 }
 
 pub fn Exploration.remove_example(edit self, name: Str) {

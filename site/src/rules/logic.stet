@@ -77,6 +77,19 @@ pub fn follows(rules: [Statement], statement: Statement) -> Bool {
   meets(all, statement.conclusion)
 }
 
+// The page never accepts a statement twice, but a file that was edited by hand may have it twice.
+pub fn without_repeats(rules: [Statement]) -> List<Statement> {
+  claim result.all_distinct(rule => rule)
+  claim every rule: Statement { result.has(rule) == rules.has(rule) }
+
+  var once = List<Statement>()
+  for rule in rules {
+    if not once.has(rule) { once.push(rule) }
+  }
+
+  once
+}
+
 pub fn Statement.without(self, premise: Property) -> Statement {
   Statement { premises: @premises.minus(premise), conclusion: @conclusion }
 }

@@ -1,6 +1,6 @@
 // The compact form of what an exploration has found.
 import ./conjectures { Example, is_refuted }
-import ./logic { Conclusion, Statement, breaks, follows, obeys_all }
+import ./logic { Conclusion, Statement, breaks, follows, obeys_all, without_repeats }
 import ./properties { PropertySet, max_properties }
 
 // Whether some object breaks this rule and none of the others, so that it doesn't follow from them.
@@ -17,19 +17,6 @@ pub proof fn same_rules_say_the_same(rules: [Statement], others: [Statement]) {
   claim every rule in others {
     if stands_alone(rules, rule) { stands_alone(others, rule) }
   }
-}
-
-// The page never accepts a statement twice, but a file that was edited by hand may have it twice.
-fn without_repeats(rules: [Statement]) -> List<Statement> {
-  claim result.all_distinct(rule => rule)
-  claim every rule: Statement { result.has(rule) == rules.has(rule) }
-
-  var once = List<Statement>()
-  for rule in rules {
-    if not once.has(rule) { once.push(rule) }
-  }
-
-  once
 }
 
 // The accepted statements, without those that have since come to follow from the rest.
