@@ -76,10 +76,12 @@ only tested.
   and no theorem objects, and the example then has exactly those answers.
 - **The theorems that are picked as a reason are enough,** and none of them can be spared.
 
-Two more are proved of all the page's handlers, on Stet's experimental model of a page:
+Three more are proved of all the page's handlers, on Stet's experimental model of a page:
 
 - The functions that delete an exploration or start one over are only called after you confirm. That
   they touch just that one, and that nothing else deletes one, is only tested.
+- Only the function behind **Proved** accepts a statement, so no other answer or edit can. That the
+  right button and key call it is only tested, as are the theorems that Undo or a file brings.
 - An example that you enter or correct is only saved with the answers of a finished form. That
   those are the ones that its buttons show is only tested.
 

@@ -33,6 +33,9 @@ claim before projects.delete(_) { dialog.confirm returned true }
 claim before projects.start_over() { dialog.confirm returned true }
 claim never uses Starter.exploration except [projects.first_visit, projects.start_over]
 
+// No other answer or edit, such as leaving a question open, makes a theorem on the side.
+claim never uses Exploration.accept except [session.accept]
+
 // Apart from those of a starter or a pasted table, an example is only ever saved with the answers
 // of a form that was finished.
 spec fn is_from_form(example: Example) -> Bool {
