@@ -17,12 +17,28 @@ of properties forces, and why. Your work stays in the browser, and there's no se
 
 It's written in Stet, whose pages are experimental. It has only been tried in Chromium.
 
-## Where the brief was silent
+## Questions for the owner
 
 - **Should the special cases of an open question be asked?** Here they aren't. If "A ⇒ C" is left
   open, "A + B ⇒ C" isn't queued, since there can be thousands like it. They stay unsettled, and any
   of them can be taken up under Look up. Other conjectures that would follow from an open question
   are still asked.
+- **Should withdrawing a theorem flag the cells that it filled in?** Here they stay, as if you had
+  entered them. So a wrong theorem can leave a wrong cell, which may go on to refute a true
+  statement. Flagging them means saving where each cell came from.
+- **Should removing a property keep what was proved through it?** Here it doesn't. With "A ⇒ B" and
+  "B ⇒ C" proved, removing B has "A ⇒ C" asked again. It could become a theorem in their place.
+- **Should a note be shown once its statement is settled some other way?** If it's refuted, or comes
+  to follow from other theorems, its note is kept but isn't shown until it's unsettled again.
+- **Should saved work be harder to lose?** A browser that's killed can lose its last minute. If one
+  exploration is damaged, the page starts afresh without any of them, and only the browser's own
+  tools can reach the old text, under "explorations.unread". The page could offer that as a file.
+- **Should the exported results escape Markdown?** Here names and notes go in as typed, which keeps
+  LaTeX and links, but a viewer will take the stars in "Z\*Z\*Z" for italics. The results also leave
+  out a starter's conventions, such as that a group has more than one element.
+
+## Where the brief was silent
+
 - **A statement has one conclusion,** so that part of a conjecture never has to be proved while
   another part is refuted. The conclusion may be "impossible", as in "No number is even and odd".
 - **The best-supported conjecture comes first,** since its proof tends to settle the most.
@@ -30,9 +46,11 @@ It's written in Stet, whose pages are experimental. It has only been tried in Ch
 - **A pasted table is refused if its crosses could mean either answer:** if it has x beside another
   mark for yes, or ✗ beside nothing but blanks or other marks for no.
 - **There's room for 16 properties,** because every set of them is tried. With 16 properties and 200
-  random examples, an answer took about 0.15 seconds.
+  random examples, an answer took about a quarter of a second. Rows have no limit, and with 1,000 it
+  took under a second.
 - **"Proved" takes your word for it.** A theorem can be withdrawn, and later ones are then
   renumbered. Removing a property withdraws those that mention it.
+- **A question that you take up stays on the card** until the next answer, edit or reload.
 - **Undo lasts until** you reload, switch explorations, or change the same one in another tab.
 - **A form closes, with a notice, if another tab changes what it's about:** its exploration is
   deleted, or the names, the property or the example that it edits are changed. An example's form
@@ -96,12 +114,15 @@ column. An answer that a file has twice is kept once.
 - All that the page draws, and the rest of what its handlers do. Three random sessions of 70 steps,
   with every kind of answer and edit, Undo and reloads, are compared with a plain model after each
   step. They have up to four properties.
-- That the form is given the statement on the card, saving, and two tabs at once.
+- That the form is given the statement on the card, saving, Undo, and two tabs at once. Each
+  editing form is tried against eight kinds of change in another tab, and a note against shuffled
+  ways of leaving its conjecture and coming back.
 - The wording of statements, results and citations. The lines of generated reports are read back,
   and compared with the statements that they stand for.
 - The order of the queue and of the columns, and the card's remark that a conjecture would follow
   from an open question. That the remark is true when it's made is proved.
-- The counts in the progress bar, which are compared with a verdict on each statement.
+- The counts in the progress bar, which are compared with a verdict on each statement, and the
+  warning of what goes with a property.
 - The map, and reading a pasted table, which is compared cell by cell on generated tables.
 - The starters and their hints. The numbers are checked against arithmetic. The groups and rings are
   entered by hand, and the tests check only that what their shelves can't refute is a list of
