@@ -10,7 +10,26 @@ pub fn marks(tab: BrowserTab, name: Str) -> Text {
   row = table_names(tab).find(name) else panic("the table has no {name}")
   width = tab.count(css("th.property"))
   cells = tab.texts(css(".examples .mark"))[row * width..(row + 1) * width]
-  cells.map(cell => if cell == "yes" { "x" } else { "." }).join("")
+  cells.map(cell => if cell.starts_with("yes") { "x" } else { "." }).join("")
+}
+
+// The cells that the table marks as in doubt, each as the names of its row and its column.
+pub fn doubts(tab: BrowserTab) -> List<Text> {
+  (rows, columns) = (table_names(tab), tab.texts(css("th.property")))
+  var found = List<Text>()
+  for at, cell in tab.texts(css(".examples .mark")) {
+    if cell.ends_with("in doubt") {
+      found.push("{rows[at / columns.size]} {columns[at % columns.size]}")
+    }
+  }
+
+  found
+}
+
+// The results as Markdown. It leaves the tab on Results.
+pub fn exported(tab: BrowserTab) -> Text {
+  press_each(tab, ["Results", "Download"])
+  tab.downloads().last()?.text() else panic("nothing was downloaded")
 }
 
 // Presses each button in turn, slowly enough that no two presses make a double click.
@@ -27,6 +46,49 @@ pub fn start_from(tab: BrowserTab, title: Str, table: Str) {
   tab.type("Title", title)
   tab.type("Table", table)
   press_each(tab, ["Start exploring"])
+}
+
+pub fn open_abc() -> BrowserTab {
+  tab = open_tab("/")
+  start_from(tab, "ABC", "name,A,B,C\nP,1,1,1\nQ,0,1,1\nR,0,0,1\nS,0,0,0")
+  tab
+}
+
+// Puts a statement such as "B + C ⇒ impossible" on the card.
+pub fn take_up(tab: BrowserTab, formula: Str) {
+  premises = formula.cut_text(" ⇒ ").0.split_text(" + ").list()
+  press_each(tab, ["Look up"])
+  for name in tab.texts(css(".findings label")) {
+    if tab.is_checked(name) != premises.has(name) { press_each(tab, [name]) }
+  }
+
+  press_each(tab, ["Take up {formula}"])
+}
+
+pub fn prove_each(tab: BrowserTab, formulas: [Str]) {
+  for formula in formulas {
+    take_up(tab, formula)
+    press_each(tab, ["Proved", "Explore"])
+  }
+}
+
+// Adds an example by pressing these buttons in its form.
+pub fn add_example(tab: BrowserTab, name: Str, answers: [Str]) {
+  press_each(tab, ["Add example"])
+  tab.type("Name", name)
+  press_each(tab, answers)
+  press_each(tab, ["Save to the table", "Explore"])
+}
+
+// Opens what "Save to a file" gives, as a new exploration.
+pub fn open_copy(tab: BrowserTab) {
+  press_each(tab, [css(".subject")])
+  press_each(tab, ["Save to a file"])
+  file = tab.downloads().last() else panic("nothing was downloaded")
+  name = "copy {tab.downloads().size}.json"
+  tab.add_file(name, "application/json", file.text().bytes)
+  press_each(tab, ["New", "From a saved file"])
+  tab.type(css("input[type=file]"), name)
 }
 
 // Refutes the first conjecture about groups with S₄.
