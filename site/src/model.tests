@@ -5,7 +5,9 @@ pub const alphabet: List<Text> = ["a", "b", "c", "d"]
 
 // `premises` is in alphabetical order, and an empty conclusion means "impossible".
 pub data Assertion { premises: Text, conclusion: Text }
-pub data Row { name: Text, has: Text }
+
+// `filled_in` has the columns in which the theorems gave the answer.
+pub data Row { name: Text, has: Text, filled_in: Text = "" }
 
 pub data Model {
   columns: List<Text>,
@@ -53,6 +55,20 @@ pub fn Model.is_unsettled(self, statement: Assertion) -> Bool {
   not @is_proved(statement) and not @is_refuted(statement)
 }
 
+// The filled-in columns in which an object could differ from the row, and still have the row's own
+// cells and obey the theorems.
+pub fn Model.doubts(self, row: Row) -> List<Text> {
+  own = @columns.filter(letter => not row.filled_in.contains(letter))
+  rivals = @objects().filter(
+    object => @allows(object)
+      and own.all(letter => object.contains(letter) == row.has.contains(letter))
+  )
+
+  @columns.filter(
+    letter => rivals.any(object => object.contains(letter) != row.has.contains(letter))
+  )
+}
+
 pub fn Model.open_questions(self) -> List<Assertion> {
   @left_open.filter(each => @is_unsettled(each))
 }
@@ -68,7 +84,11 @@ pub fn Model.is_complete(self) -> Bool {
 
 pub fn Model.remove_column(edit self, letter: Str) {
   @columns.retain(other => other != letter)
-  for edit row in @rows { row.has = row.has.replace(letter, "") }
+  for edit row in @rows {
+    row.has = row.has.replace(letter, "")
+    row.filled_in = row.filled_in.replace(letter, "")
+  }
+
   @theorems.retain(each => not (each.premises + each.conclusion).contains(letter))
   @left_open.retain(each => not (each.premises + each.conclusion).contains(letter))
 }

@@ -1,7 +1,7 @@
 // Plays long random sessions on the page, and compares all that it shows with the plain model.
 import random
 import test_tabs { BrowserTab, css, open_tab }
-import ./model { Assertion, Model, Row, alphabet }
+import ./model { Assertion, Model, Row, alphabet, has_all }
 import ./steps { conjecture, press_each, start_from, table_names }
 
 with test_tabs
@@ -23,9 +23,11 @@ type Step =
   | undo_after_missed_save
   | reload
 
-// Answers are the commonest steps, so that the queue gets emptied.
-const step_choices: List<Step> =
-  Step.all + [:prove, :prove, :leave_open, :refute, :refute, :add_property]
+// Answers are the commonest steps, so that the queue gets emptied. The last three put cells in
+// doubt.
+const step_choices: List<Step> = Step.all
+  + [:prove, :prove, :leave_open, :refute, :refute, :add_property]
+  + [:prove, :add_example, :withdraw]
 
 // The page, the model, and what the model was before each change that Undo can take back.
 type Play {
@@ -69,18 +71,37 @@ fn Play.pick<T: Copy>(edit self, choices: [T]) -> T? {
   if choices.is_empty() { none } else { choices[@rng.below(choices.size)] }
 }
 
-// Describes the object in the open form, pressing only what isn't filled in, and tries to save it.
-fn Play.save_as(self, name: Str, object: Str) -> Bool {
-  for letter in @model.columns {
+// Describes the object in the open form, pressing only what isn't filled in, and returns its row if
+// that could be saved. `given` has the columns that the form opened with an answer for.
+fn Play.save_as(self, name: Str, object: Str, given: [Text]) -> Row? {
+  var filled_in = ""
+  for letter in given + @model.columns.filter(each => not given.has(each)) {
     button = "{letter}: {if object.contains(letter) { "Yes" } else { "No" }}"
-    if @tab.attribute(button, "aria-pressed") != "true" { press_each(@tab, [button]) }
+    if @tab.attribute(button, "aria-pressed") != "true" {
+      press_each(@tab, [button])
+    } else if not given.has(letter) {
+      filled_in.add(letter)
+    }
   }
 
   @tab.type("Name", name)
   is_allowed = @model.allows(object)
   expect @tab.is_enabled("Save to the table") == is_allowed
   press_each(@tab, [if is_allowed { "Save to the table" } else { "Cancel" }])
-  is_allowed
+  if is_allowed { Row { name, has: object, filled_in } } else { none }
+}
+
+// The columns in which the row's form doesn't open with an answer of its own.
+fn Play.read_filled_in(self, row: Row) -> Text {
+  press_each(@tab, ["Correct {row.name}"])
+  (reasons, blanks) = (@tab.texts(css(".choices small")), @tab.texts(css(".undecided .math")))
+  press_each(@tab, ["Cancel"])
+  var filled_in = ""
+  for at, letter in @model.columns {
+    if blanks.has(letter) or not reasons[at].is_empty() { filled_in.add(letter) }
+  }
+
+  filled_in
 }
 
 // Takes up any unsettled statement under Look up.
@@ -125,6 +146,23 @@ fn Play.remove_property(edit self) {
   expect warning.contains(if lost > 0 { " {lost} open question" } else { "open question" })
     == (lost > 0)
   press_each(@tab, ["Remove"])
+  for at, row in before.rows {
+    @expect_same_doubts(at, before.doubts(row).filter(other => other != letter))
+  }
+}
+
+// After a removal, the page may make cells the row's own, but only those that it has to.
+fn Play.expect_same_doubts(edit self, at: Int, expected: [Text]) {
+  before = copy @model.rows[at]
+  if @model.doubts(before) == expected { return }
+  row = Row { ..before, filled_in: @read_filled_in(before) }
+  expect has_all(before.filled_in, row.filled_in) and @model.doubts(row) == expected
+  for letter in alphabet.filter(each => before.filled_in.contains(each)) {
+    expect row.filled_in.contains(letter)
+      or @model.doubts(Row { ..row, filled_in: row.filled_in + letter }).has(letter)
+  }
+
+  @model.rows[at] = row
 }
 
 // Takes a step on the page and in the model. `name` is for any example or title that it enters.
@@ -143,19 +181,22 @@ fn Play.perform(edit self, step: Step, name: Str) {
       statement = asked(@tab) else return
       has = @pick(@model.objects().filter(object => statement.is_broken_by(object))) else return
       press_each(@tab, ["Counterexample"])
-      if @save_as(name, has) { @model.rows.push(Row { name, has }) }
+      given = alphabet.filter(each => (statement.premises + statement.conclusion).contains(each))
+      @model.rows.push(@save_as(name, has, given) else return)
     }
     :take_up => @take_up()
     :add_example => {
       has = @pick(@model.objects()) else return
       press_each(@tab, ["Add example"])
-      if @save_as(name, has) { @model.rows.push(Row { name, has }) }
+      @model.rows.push(@save_as(name, has, []) else return)
     }
     :correct_example => {
       at = @model.rows.find(@pick(copy @model.rows) else return) else return
       has = @pick(@model.objects()) else return
       press_each(@tab, ["Correct {@model.rows[at].name}"])
-      if @save_as(name, has) { @model.rows[at] = Row { name, has } }
+      expect @tab.texts(css(".undecided .math")) == @model.doubts(@model.rows[at])
+      own = @model.columns.filter(each => not @model.rows[at].filled_in.contains(each))
+      @model.rows[at] = @save_as(name, has, own) else return
     }
     :remove_example => {
       row = @pick(copy @model.rows) else return
@@ -200,9 +241,17 @@ fn expect_to_match(tab: BrowserTab, model: Model, taken_up: Assertion?) {
   expect tab.texts(css(".subject .math")) == [model.title]
   expect tab.texts(css("th.property")) == model.columns
   expect table_names(tab) == model.rows.map(row => row.name)
-  expect tab.texts(css(".examples .mark")) == model.rows.flat_map(
-    row => model.columns.map(letter => Text(if row.has.contains(letter) { "yes" } else { "no" }))
-  )
+  expect tab.texts(css(".examples .mark"))
+    == model.rows.flat_map(row => model.columns.map(letter => {
+      doubt = if model.doubts(row).has(letter) { ", in doubt" } else { "" }
+      "{if row.has.contains(letter) { "yes" } else { "no" }}{doubt}"
+    }))
+
+  warning = tab.texts(css(".doubts")).join("").replace(" and ", ", ").replace(".", ",")
+  for row in model.rows {
+    expect warning.contains(" {row.name},") == not model.doubts(row).is_empty()
+  }
+
   expect tab.texts(css(".ledger .math")).map(read_formula)
     == model.theorems + model.open_questions()
   expect tab.count(css(".ledger .tag.success")) == model.theorems.size
