@@ -37,9 +37,11 @@ claim never uses Starter.exploration except [projects.first_visit, projects.star
 claim never uses Exploration.accept except [session.accept]
 
 // Apart from those of a starter or a pasted table, an example is only ever saved with the answers
-// of a form that was finished.
+// of a form that was finished, and its own cells are just those that were chosen there.
 spec fn is_from_form(example: Example) -> Bool {
-  any Draft.finished returned some(object) { object == example.properties }
+  any Draft.finished(draft, _, columns) returned some(object) {
+    object == example.properties and draft.unchosen(columns) == example.filled_in
+  }
 }
 
 claim before session.refute(_, example) { is_from_form(example) }

@@ -54,14 +54,17 @@ pub fn open_abc() -> BrowserTab {
   tab
 }
 
-// Puts a statement such as "B + C ⇒ impossible" on the card.
-pub fn take_up(tab: BrowserTab, formula: Str) {
-  premises = formula.cut_text(" ⇒ ").0.split_text(" + ").list()
+// Goes to Look up, and ticks just these properties.
+pub fn assume(tab: BrowserTab, premises: [Str]) {
   press_each(tab, ["Look up"])
   for name in tab.texts(css(".findings label")) {
     if tab.is_checked(name) != premises.has(name) { press_each(tab, [name]) }
   }
+}
 
+// Puts a statement such as "B + C ⇒ impossible" on the card.
+pub fn take_up(tab: BrowserTab, formula: Str) {
+  assume(tab, formula.cut_text(" ⇒ ").0.split_text(" + ").list())
   press_each(tab, ["Take up {formula}"])
 }
 

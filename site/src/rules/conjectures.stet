@@ -1,8 +1,14 @@
 // Draws conjectures from a table of examples.
 import ./logic { Conclusion, Statement, breaks }
-import ./properties { PropertySet, max_properties }
+import ./properties { PropertySet, max_properties, no_properties }
 
-pub data Example { key name: Text, properties: PropertySet, note: Text = "" }
+pub data Example {
+  key name: Text,
+  properties: PropertySet,
+  note: Text = "",
+  // The cells in which the theorems gave the yes or the no. All the others are the example's own.
+  filled_in: PropertySet = no_properties,
+}
 
 pub fn is_refuted(examples: [Example], statement: Statement) -> Bool {
   claim result == (any example in examples { breaks(example.properties, statement) })

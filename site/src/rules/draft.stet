@@ -15,15 +15,15 @@ pub fn Draft.breaking(statement: Statement) -> Draft {
 
 pub fn Draft.describing(object: PropertySet, known: PropertySet) -> Draft {
   claim every property in 0..max_properties {
-    if known.has(property) { result.choice(property) == object.has(property) }
+    result.choice(property) == if known.has(property) { some(object.has(property)) } else { none }
   }
 
   claim result.fits(object)
 
-  Draft { has: object, lacks: set_of(known.members().filter(property => not object.has(property))) }
+  Draft { has: known.within(object), lacks: known.within(object.complement()) }
 }
 
-spec fn Draft.fits(self, object: PropertySet) -> Bool {
+pub spec fn Draft.fits(self, object: PropertySet) -> Bool {
   object.includes(@has) and not object.overlaps(@lacks)
 }
 
@@ -88,6 +88,15 @@ pub fn Draft.answer(self, rules: [Statement], property: Property) -> Bool? {
   may_have = @choosing(property, true).is_possible(rules)
   may_lack = @choosing(property, false).is_possible(rules)
   if may_have == may_lack { none } else { may_have }
+}
+
+// The columns that are left to the theorems, since nothing was chosen there.
+pub fn Draft.unchosen(self, columns: [Property]) -> PropertySet {
+  claim every property in 0..max_properties {
+    result.has(property) == (columns.has(property) and @choice(property) is none)
+  }
+
+  set_of(columns.filter(property => @choice(property) is none))
 }
 
 // The columns that still have no answer.

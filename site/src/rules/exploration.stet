@@ -2,6 +2,7 @@
 // one, so no part of the page can break the claims on its type.
 import json { Json }
 import ./conjectures { Example, is_refuted }
+import ./doubt { doubts, without_column }
 import ./logic { Statement, breaks, follows, is_consequence, obeys_all, without_repeats }
 import ./properties { Property, max_properties }
 import ./vocabulary { Vocabulary }
@@ -19,6 +20,7 @@ pub type Exploration {
   claim @accepted.all(statement => not is_refuted(@examples, statement))
   // Everything is about the named properties, and each example is known by its name.
   claim @examples.all(example => @vocabulary.known().includes(example.properties))
+  claim @examples.all(example => @vocabulary.known().includes(example.filled_in))
   // allow(slow-guard): A table has a few hundred examples at most.
   claim every later in 0..@examples.size {
     every earlier in 0..later { @examples[earlier].name != @examples[later].name }
@@ -108,7 +110,7 @@ pub fn Exploration.leave_open(edit self, statement: Statement) {
 
 spec fn Exploration.admits(self, example: Example) -> Bool {
   obeys_all(example.properties, @accepted)
-    and @vocabulary.known().includes(example.properties)
+    and @vocabulary.known().includes(example.properties.union(example.filled_in))
     and not example.name.is_blank()
     and not @examples.any(other => other.name == example.name)
 }
@@ -124,7 +126,10 @@ pub fn Exploration.add_example(edit self, example: Example) {
     fail Refusal.breaks_accepted(rule)
   }
 
-  if not @vocabulary.known().includes(example.properties) { fail Refusal.unknown_property }
+  if not @vocabulary.known().includes(example.properties.union(example.filled_in)) {
+    fail Refusal.unknown_property
+  }
+
   if example.name.is_blank() { fail Refusal.no_name }
   if @examples.any(other => other.name == example.name) { fail Refusal.name_taken }
   @examples.push(example)
@@ -205,7 +210,7 @@ pub fn Exploration.remove_example(edit self, name: Str) {
 pub fn Exploration.correct_example(edit self, name: Str, example: Example) {
   claim succeeds
     == (obeys_all(example.properties, old @accepted)
-      and (old @vocabulary).known().includes(example.properties)
+      and (old @vocabulary).known().includes(example.properties.union(example.filled_in))
       and not example.name.is_blank()
       and (example.name == name or not (old @examples).any(other => other.name == example.name)))
 
@@ -269,6 +274,8 @@ pub fn Exploration.add_property(edit self, name: Str, holders: [Text]) -> Proper
       })
   }
 
+  claim @examples.map(each => each.filled_in) == (old @examples).map(each => each.filled_in)
+
   // Whatever could be said before is as proved, refuted or unsettled as it was.
   claim every statement: Statement {
     if statement.is_about((old @vocabulary).known()) {
@@ -318,11 +325,17 @@ pub fn Exploration.remove_property(edit self, property: Property) {
       or is_refuted(@examples, statement) == is_refuted(old @examples, statement)
   }
 
+  // No cell comes into doubt or out of it, and an example's own cells stay its own.
+  claim every row, example in old @examples {
+    example.filled_in.includes(@examples[row].filled_in)
+      and doubts(@examples[row], @accepted) == doubts(example, old @accepted).minus(property)
+  }
+
+  theorems = @accepted.filter(statement => not statement.mentions(property))
   @vocabulary.names.retain((other, _) => other != property)
   prove @vocabulary.known() == (old @vocabulary).known().minus(property)
-  @examples =
-    @examples.map(example => Example { ..example, properties: example.properties.minus(property) })
-  @accepted.retain(statement => not statement.mentions(property))
+  @examples = without_column(@examples, property, @accepted, theorems)
+  @accepted = theorems
   @left_open.retain(statement => not statement.mentions(property))
   @notes.retain((statement, _) => not statement.mentions(property))
 }

@@ -40,6 +40,8 @@ pub fn PropertySet.union(self, other: PropertySet) -> PropertySet {
   PropertySet { bits: @bits | other.bits }
 }
 
+pub fn PropertySet.complement(self) -> PropertySet { PropertySet { bits: ~@bits } }
+
 pub fn PropertySet.members(self) -> List<Property> {
   claim every property in 0..max_properties { result.has(property) == @has(property) }
   claim result.size <= max_properties
@@ -59,6 +61,7 @@ pub proof fn sets_behave_as_sets(set: PropertySet, part: PropertySet, p: Propert
   claim set.minus(p).has(q) == (q != p and set.has(q))
   claim set.within(part).has(q) == (set.has(q) and part.has(q))
   claim set.union(part).has(q) == (set.has(q) or part.has(q))
+  claim set.complement().has(q) == not set.has(q)
   claim set.includes(part) == (every r in 0..max_properties { set.has(r) or not part.has(r) })
   claim set.overlaps(part) == (any r in 0..max_properties { set.has(r) and part.has(r) })
 }

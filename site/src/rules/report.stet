@@ -1,5 +1,6 @@
 // The results in words, for the page to show and for the researcher to take away.
 import ./conjectures { Example, is_refuted }
+import ./doubt { examples_to_check }
 import ./exploration { Exploration }
 import ./logic { Statement, is_consequence }
 import ./queue { nothing_is_overlooked, open_questions, questions }
@@ -7,7 +8,9 @@ import ./summary {
   alone_refutes, by_premises, essential_theorems, same_rules_say_the_same, separations,
   stands_alone,
 }
-import ./wording { citation, conclusion_label, counterexample_predicate, formula, premises_formula }
+import ./wording {
+  citation, conclusion_label, counterexample_predicate, doubt_warning, formula, premises_formula,
+}
 
 // Each line keeps the statements that it puts into words, so that claims can be made of a report.
 pub data Implication { theorems: List<Statement>, formula: Text, citation: Text, notes: List<Text> }
@@ -18,6 +21,7 @@ pub data Report {
   implications: List<Implication>,
   witnesses: List<Witness>,
   open: List<OpenQuestion>,
+  to_check: List<Text>,
 }
 
 spec fn Report.theorems(self) -> [Statement] { @implications.flat_map(each => each.theorems) }
@@ -76,6 +80,7 @@ pub fn report(exploration: Exploration) -> Report {
   }
 
   claim result.open.map(each => each.statement) == open_questions(exploration)
+  claim result.to_check == examples_to_check(exploration.examples, exploration.accepted)
   claim never panics
 
   vocabulary = exploration.vocabulary
@@ -104,6 +109,7 @@ pub fn report(exploration: Exploration) -> Report {
       formula: formula(vocabulary, statement),
       note: note_on(exploration, statement),
     }),
+    to_check: examples_to_check(exploration.examples, exploration.accepted),
   }
 }
 
@@ -143,6 +149,7 @@ fn section(heading: Str, bullets: [Text]) -> Text {
 
 pub fn Report.markdown(self, title: Str, unanswered: Int) -> Text {
   "# {title}\n\n{standing(unanswered, @open.size)}\n"
+    + (if @to_check.is_empty() { "" } else { "\n{doubt_warning(@to_check)}\n" })
     + section("Implications", @implications.map(each => bullet(each.formula, each.notes)))
     + section(
       "Separating examples",

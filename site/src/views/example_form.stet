@@ -1,6 +1,7 @@
 // The dialog in which an example is entered. The accepted theorems fill in what they can.
 import unicode
 import ../rules/conjectures { Example }
+import ../rules/doubt { own_answers }
 import ../rules/draft { Draft }
 import ../rules/logic { Statement }
 import ../rules/properties { Property }
@@ -36,7 +37,7 @@ pub fn enter_hint(statement: Statement, hint: Hint) {
 pub fn enter_example() { open(Opening { purpose: :add }) }
 
 pub fn correct_example(example: Example) {
-  draft = Draft.describing(example.properties, session.vocabulary.known())
+  draft = own_answers(example)
   open(Opening { purpose: :correct(example), name: example.name, note: example.note, draft })
 }
 
@@ -89,7 +90,13 @@ view ExampleForm(start: Opening, on.close) {
       return
     }
 
-    example = Example { name: unicode.trim(@name), properties, note: unicode.trim(@note) }
+    example = Example {
+      name: unicode.trim(@name),
+      properties,
+      note: unicode.trim(@note),
+      filled_in: @draft.unchosen(@columns),
+    }
+
     match start.purpose {
       :refute(statement) => session.refute(statement, example)
       :add => session.add_example(example)

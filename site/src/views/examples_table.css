@@ -33,6 +33,8 @@
 .mark.evidence { background: var(--wash) }
 .mark::before { content: ""; width: 3px; height: 3px; border-radius: 50%; background: var(--input) }
 .mark.has::before { width: 0.75rem; height: 0.75rem; background: var(--ink, var(--muted-foreground)) }
+.mark.doubted { outline: 2px dashed var(--warning-mark); outline-offset: -3px; border-radius: 6px }
+.mark.doubted::after { content: "?" / ""; position: absolute; inset: 3px 4px auto auto; font: 700 0.75rem/1 var(--font-sans); color: var(--warning) }
 
 @media (max-width: 40rem) {
   .example small { display: none }

@@ -3,22 +3,34 @@ import fields
 import icons { Icon }
 import extra/data_table
 import ../rules/conjectures { Example }
+import ../rules/doubt { examples_to_check, is_in_doubt }
 import ../rules/logic { Statement }
 import ../rules/properties { Property, PropertySet }
 import ../rules/wording { Role, label, role_in }
 import ../session
+import ./doubts { Doubts }
 import ./example_form { correct_example, enter_example }
 import ./property_form { change_property, enter_property }
 
-data Row { name: Text, note: Text, bits: u16 }
+data Row { name: Text, note: Text, bits: u16, filled_in: u16 }
 Row is fields.Fields
 
 fn row_of(example: Example) -> Row {
-  Row { name: example.name, note: example.note, bits: example.properties.bits }
+  Row {
+    name: example.name,
+    note: example.note,
+    bits: example.properties.bits,
+    filled_in: example.filled_in.bits,
+  }
 }
 
 fn example_of(row: Row) -> Example {
-  Example { name: row.name, note: row.note, properties: PropertySet { bits: row.bits } }
+  Example {
+    name: row.name,
+    note: row.note,
+    properties: PropertySet { bits: row.bits },
+    filled_in: PropertySet { bits: row.filled_in },
+  }
 }
 
 // A property's column is known by the property's number.
@@ -36,6 +48,7 @@ pub view ExamplesTable() {
     )
   )
   live table = data_table.table(@rows, row => row.name, @columns, is_paged: false)
+  live to_check = examples_to_check(session.facts.examples, session.facts.accepted)
 
   <section class="panel" aria-label="Examples">
     <header>
@@ -49,6 +62,7 @@ pub view ExamplesTable() {
         </button>
       </div>
     </header>
+    <Doubts names={@to_check}/>
     <data_table.Table
       table={@table}
       label="Examples"
@@ -73,7 +87,7 @@ pub view ExamplesTable() {
       }
       view cell(row, field) {
         if property_of(field) is some(property) {
-          <Mark properties={example_of(row).properties} property={property}/>
+          <Mark example={example_of(row)} property={property}/>
         } else {
           <button
             class="plain example"
@@ -95,13 +109,22 @@ pub view ExamplesTable() {
   </section>
 }
 
-view Mark(properties: PropertySet, property: Property) {
+view Mark(example: Example, property: Property) {
+  properties = example.properties
   has = properties.has(property)
   is_evidence = session.current is some(statement) and properties.includes(statement.premises)
+  is_doubted = is_in_doubt(example, session.facts.accepted, property)
 
-  <span class="mark as-{role(property).name}" class.has={has} class.evidence={is_evidence}>
+  <span
+    class="mark as-{role(property).name}"
+    class.has={has}
+    class.evidence={is_evidence}
+    class.doubted={is_doubted}
+    data-tip={if is_doubted { some("In doubt") } else { none }}
+  >
     <span class="sr-only">
       if has { "yes" } else { "no" }
+      if is_doubted { ", in doubt" }
     </span>
   </span>
 }

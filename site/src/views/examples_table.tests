@@ -1,6 +1,6 @@
 import test_tabs { BrowserTab, css, open_tab }
 import ../steps {
-  add_example, alert, doubts, exported, marks, open_abc, open_copy, press_each, prove_each,
+  add_example, alert, assume, doubts, exported, marks, open_abc, open_copy, press_each, prove_each,
 }
 
 with test_tabs
@@ -30,7 +30,7 @@ test "a cell that a withdrawn theorem filled in is marked and named, until it's 
   expect alert(tab) == "Answer yes or no for “metabelian”."
   press_each(tab, ["metabelian: No", "Save to the table"])
   expect doubts(tab).is_empty() and warning(tab) == "" and marks(tab, "S₄") == ".....x..."
-  press_each(tab, ["Look up"])
+  assume(tab, ["solvable"])
   expect tab.texts(css(".verdict"))[6] == "not forced"
   expect not exported(tab).contains("Check") and warning(tab) == ""
 }

@@ -5,6 +5,7 @@ import widgets/toasts
 import ../projects
 import ../rules/report { Implication, OpenQuestion, Witness, report, standing }
 import ../session
+import ./doubts { Doubts }
 import ./property_map { PropertyMap }
 
 action copy_text(text: Text) {
@@ -42,6 +43,7 @@ pub view Results() {
         </button>
       </div>
     </header>
+    <Doubts names={@found.to_check}/>
     <div class="lists">
       <Implications implications={@found.implications}/>
       <Witnesses witnesses={@found.witnesses}/>
