@@ -1,5 +1,8 @@
 import test_tabs { css, open_tab }
-import ../steps { alert, conjecture, marks, open_midway, press_each, start_from }
+import ../steps {
+  add_example, alert, conjecture, doubts, marks, open_abc, open_midway, play_out, press_each,
+  prove_each, start_from, take_up,
+}
 
 with test_tabs
 
@@ -83,4 +86,63 @@ test "the dialog says that an open question goes with its property" {
   tab.type("Note", "Ask Emmy.")
   press_each(tab, ["Leave open", "Change metabelian"])
   expect tab.texts(css("dialog p")) == ["Removing it also takes away 1 open question and 1 note."]
+}
+
+test "what was proved through a property stays proved when it's removed" {
+  set_time_limit(120s)
+  tab = open_tab("/")
+  play_out(tab)
+  press_each(tab, ["Explore"])
+  before = tab.texts(css(".ledger .math"))
+  press_each(tab, ["Change nilpotent"])
+  heirs: List<Text> = ["p-group ⇒ supersolvable", "abelian ⇒ supersolvable"]
+  expect tab.texts(css("dialog p"))
+    == ["Removing it also withdraws Theorems 3, 4 and 5.", "These take their place:"]
+  expect tab.texts(css("dialog li")) == heirs
+  press_each(tab, ["Remove"])
+  expect tab.texts(css(".ledger .math")) == before[..2] + before[5..] + heirs
+  expect tab.count(css(".ledger li")) == 9 and tab.texts(css(".progress b"))[2] == "0"
+  press_each(tab, ["Undo"])
+  expect tab.texts(css(".ledger .math")) == before and before.size == 10
+}
+
+test "nothing is proved through an open question when its property is removed" {
+  tab = open_abc()
+  prove_each(tab, ["A ⇒ B"])
+  take_up(tab, "B ⇒ C")
+  press_each(tab, ["Leave open", "Explore", "Change B"])
+  expect tab.count(css("dialog li")) == 0
+  press_each(tab, ["Remove"])
+  expect tab.count(css(".ledger li")) == 0 and conjecture(tab) == "Every object that is A is C."
+}
+
+test "a new theorem's note gives the theorems that it came from, and their notes" {
+  earlier = each("", "Ask Emmy.")
+  tab = open_tab("/")
+  start_from(tab, "Mine", "name,A,B,C\nP,1,1,0\nQ,0,1,0\nR,0,0,1")
+  take_up(tab, "A + C ⇒ impossible")
+  tab.type("Note", earlier)
+  take_up(tab, "A ⇒ B")
+  tab.type("Note", "Lemma 2")
+  prove_each(tab, ["A ⇒ B", "B + C ⇒ impossible"])
+  press_each(tab, ["Change B"])
+
+  // The note isn't lost, so there's no warning of that.
+  expect tab.texts(css("dialog p"))
+    == ["Removing it also withdraws Theorems 1 and 2.", "This takes their place:"]
+  press_each(tab, ["Remove"])
+  origin = "From “A ⇒ B” (Lemma 2) and “B + C ⇒ impossible”."
+  expect tab.texts(css(".ledger .math")) == ["A + C ⇒ impossible"]
+  expect tab.texts(css(".ledger small"))
+    == [if earlier.is_empty() { origin } else { "{earlier} · {origin}" }]
+}
+
+test "a new theorem holds up the cells that the old ones filled in, until it's withdrawn" {
+  tab = open_abc()
+  prove_each(tab, ["A ⇒ B", "B ⇒ C"])
+  add_example(tab, "T", ["A: Yes"])
+  press_each(tab, ["Change B", "Remove"])
+  expect doubts(tab).is_empty() and tab.texts(css(".ledger .math")) == ["A ⇒ C"]
+  press_each(tab, ["Withdraw Theorem 1"])
+  expect doubts(tab) == ["T C"] and conjecture(tab) == "Every object that is A is C."
 }
