@@ -319,6 +319,11 @@ pub fn Exploration.remove_property(edit self, property: Property) {
     @note(statement) == if statement.mentions(property) { "" } else { old @note(statement) }
   }
 
+  // What was proved about the other properties stays proved, and nothing else comes to be.
+  claim every statement: Statement {
+    statement.mentions(property) or @verdict(statement) == old @verdict(statement)
+  }
+
   // The table says just what it did about the other properties.
   claim every statement: Statement {
     statement.mentions(property)
