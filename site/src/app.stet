@@ -35,6 +35,7 @@ claim never uses Starter.exploration except [projects.first_visit, projects.star
 
 // No other answer or edit, such as leaving a question open, makes a theorem on the side.
 claim never uses Exploration.accept except [session.accept]
+claim never uses Exploration.remove_property except [session.remove_property]
 
 // Apart from those of a starter or a pasted table, an example is only ever saved with the answers
 // of a form that was finished, and its own cells are just those that were chosen there.

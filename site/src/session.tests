@@ -134,7 +134,7 @@ fn Play.add_property(edit self) {
   @model.columns.push(letter)
 }
 
-// The dialog has to warn of just the answers that are lost.
+// The dialog has to warn of just the answers that are lost, and list theorems that keep the rest.
 fn Play.remove_property(edit self) {
   letter = @pick(copy @model.columns) else return
   before = copy @model
@@ -145,6 +145,16 @@ fn Play.remove_property(edit self) {
   expect warning.contains("Theorem") == (@model.theorems != before.theorems)
   expect warning.contains(if lost > 0 { " {lost} open question" } else { "open question" })
     == (lost > 0)
+
+  added = @tab.texts(css("dialog li")).map(read_formula)
+  @model.theorems.extend(added)
+  for each in @model.statements() { expect @model.is_proved(each) == before.is_proved(each) }
+  for theorem in added {
+    others = @model.theorems.filter(other => other != theorem)
+    expect others.size == @model.theorems.size - 1
+    expect not Model { ..@model, theorems: others }.is_proved(theorem)
+  }
+
   press_each(@tab, ["Remove"])
   for at, row in before.rows {
     @expect_same_doubts(at, before.doubts(row).filter(other => other != letter))

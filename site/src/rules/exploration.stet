@@ -5,7 +5,10 @@ import ./conjectures { Example, is_refuted }
 import ./doubt { doubts, without_column }
 import ./logic { Statement, breaks, follows, is_consequence, obeys_all, without_repeats }
 import ./properties { Property, max_properties }
+import ./replacement { Shortcut, replacements, rules_without }
+import ./summary { stands_alone }
 import ./vocabulary { Vocabulary }
+import ./wording { formula }
 
 pub type Exploration {
   pub readonly vocabulary: Vocabulary,
@@ -27,6 +30,10 @@ pub type Exploration {
   }
   claim @accepted.all(statement => statement.is_about(@vocabulary.known()))
   claim @left_open.all(statement => statement.is_about(@vocabulary.known()))
+  // Nothing else makes a theorem.
+  claim every method except [accept, remove_property] {
+    every statement in @accepted { (old @accepted).has(statement) }
+  }
 
 // Reading one back checks those claims, so a damaged file can't break them either.
 pub Exploration is Json
@@ -153,8 +160,9 @@ pub fn Exploration.refute(edit self, statement: Statement, counterexample: Examp
 
 pub fn Exploration.note(self, statement: Statement) -> Text { @notes.get(statement) else "" }
 
-pub fn Exploration.count_notes_on(self, property: Property) -> Int {
-  @notes.count((statement, note) => statement.mentions(property) and not note.is_blank())
+// The statements that have a note.
+pub fn Exploration.noted(self) -> List<Statement> {
+  @notes.keys().filter(statement => not @note(statement).is_blank())
 }
 
 // A theorem's note stays as it was when the theorem was accepted.
@@ -309,14 +317,50 @@ pub fn Exploration.rename_property(edit self, property: Property, name: Str) {
   @vocabulary.names[property] = name
 }
 
-// Every statement that mentions the property goes with it.
+// A theorem is given by its formula, since its number changes.
+fn Exploration.quote(self, theorem: Statement) -> Text {
+  note = @note(theorem)
+  "“{formula(@vocabulary, theorem)}”{if note.is_blank() { "" } else { " ({note.trim()})" }}"
+}
+
+fn Exploration.note_for(self, shortcut: Shortcut) -> Text {
+  earlier = @note(shortcut.theorem)
+  origin = "From {@quote(shortcut.first)} and {@quote(shortcut.second)}."
+  if earlier.is_blank() { origin } else { "{earlier.trim()} · {origin}" }
+}
+
+fn Exploration.notes_without(self, property: Property) -> Map<Statement, Text> {
+  spec added = replacements(@accepted, property)
+  claim every each in added { result.get(each.theorem) == @note_for(each) }
+  claim every statement: Statement {
+    added.any(each => each.theorem == statement)
+      or result.get(statement)
+        == if statement.mentions(property) { none } else { @notes.get(statement) }
+  }
+
+  var notes = copy @notes
+  notes.retain((statement, _) => not statement.mentions(property))
+  for each in replacements(@accepted, property) { notes[each.theorem] = @note_for(each) }
+  notes
+}
+
+// Every statement that mentions the property goes with it, and new theorems keep what was proved
+// through it.
 pub fn Exploration.remove_property(edit self, property: Property) {
-  claim @accepted == (old @accepted).filter(statement => not statement.mentions(property))
+  spec kept = (old @accepted).filter(statement => not statement.mentions(property))
+  spec added = replacements(old @accepted, property)
+  claim @accepted == kept + added.map(each => each.theorem)
+  claim every each in added {
+    not kept.has(each.theorem) and stands_alone(@accepted, each.theorem)
+  }
+
+  claim every each in added { @note(each.theorem) == old @note_for(each) }
   claim @left_open == (old @left_open).filter(statement => not statement.mentions(property))
   claim @vocabulary.is_relabeling(old @vocabulary, property, none)
   claim differ_only_in(property, old @examples, @examples)
   claim every statement: Statement {
-    @note(statement) == if statement.mentions(property) { "" } else { old @note(statement) }
+    added.any(each => each.theorem == statement)
+      or @note(statement) == if statement.mentions(property) { "" } else { old @note(statement) }
   }
 
   // What was proved about the other properties stays proved, and nothing else comes to be.
@@ -336,13 +380,15 @@ pub fn Exploration.remove_property(edit self, property: Property) {
       and doubts(@examples[row], @accepted) == doubts(example, old @accepted).minus(property)
   }
 
-  theorems = @accepted.filter(statement => not statement.mentions(property))
+  theorems = rules_without(@accepted, property)
+  @notes = @notes_without(property)
   @vocabulary.names.retain((other, _) => other != property)
   prove @vocabulary.known() == (old @vocabulary).known().minus(property)
   @examples = without_column(@examples, property, @accepted, theorems)
   @accepted = theorems
+  prove every example in old @examples { obeys_all(example.properties, old @accepted) }
+  prove every example in @examples { obeys_all(example.properties, @accepted) }
   @left_open.retain(statement => not statement.mentions(property))
-  @notes.retain((statement, _) => not statement.mentions(property))
 }
 
 pub fn Exploration.rename_objects(edit self, noun: Str) {

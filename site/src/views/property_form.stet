@@ -1,8 +1,9 @@
 // The dialogs that add, rename and remove a property.
 import ../rules/properties { Property }
 import ../rules/queue { open_questions }
+import ../rules/replacement { Shortcut, replacements }
 import ../rules/vocabulary { tidy_name }
-import ../rules/wording { citation, in_prose }
+import ../rules/wording { citation, formula, in_prose }
 import ../session
 import ./project_dialog { ProjectDialog }
 import ./refusals { explain }
@@ -86,10 +87,12 @@ view AddForm() {
   </form>
 }
 
-// What goes with a property, apart from theorems.
-fn other_losses(property: Property) -> List<Text> {
+// What goes with a property, apart from theorems. A note that a new theorem quotes isn't lost.
+fn other_losses(property: Property, added: [Shortcut]) -> List<Text> {
   open = open_questions(session.exploration).count(question => question.mentions(property))
-  notes = session.exploration.count_notes_on(property)
+  quoted = added.flat_map(each => [each.first, each.second])
+  notes =
+    session.exploration.noted().count(each => each.mentions(property) and not quoted.has(each))
   var losses = List<Text>()
   if open > 0 {
     losses.push(open.with_noun("open question", "open questions"))
@@ -103,6 +106,8 @@ view ChangeForm(property: Property, old_name: Text) {
   var name = old_name
   var problem: Text? = none
 
+  live added = replacements(session.facts.accepted, property)
+
   fn save() {
     session.rename_property(property, tidy_name(@name))
     close()
@@ -110,13 +115,23 @@ view ChangeForm(property: Property, old_name: Text) {
 
   accepted = session.exploration.accepted
   mentions = accepted.filter(statement => statement.mentions(property))
-  losses = other_losses(property)
+  losses = other_losses(property, @added)
 
   <form on.submit={save() catch refusal { @problem = explain(refusal) }} on.input={@problem = none}>
     <h2 id="property-title">"Change a property"</h2>
     <NameField name={edit @name}/>
     if not mentions.is_empty() {
       <p class="muted">"Removing it also withdraws {citation(accepted, mentions)}."</p>
+    }
+    if not @added.is_empty() {
+      <p class="muted">
+        if @added.size == 1 { "This takes their place:" } else { "These take their place:" }
+      </p>
+      <ul class="replacements">
+        for each in @added key each.theorem {
+          <li class="math">{formula(session.vocabulary, each.theorem)}</li>
+        }
+      </ul>
     }
     if not losses.is_empty() {
       <p class="muted">"Removing it also takes away {in_prose(losses)}."</p>
