@@ -1,5 +1,5 @@
-import test_tabs { css, open_blank_tab, open_tab, role, wait }
-import ./steps { conjecture, enter_s4, open_midway, press_each, start_from, table_names }
+import test_tabs { BrowserTab, css, open_blank_tab, open_tab, role, wait }
+import ./steps { conjecture, doubts, enter_s4, open_midway, press_each, start_from, table_names }
 
 with test_tabs
 
@@ -120,4 +120,88 @@ test "one stray click on starting over doesn't lose the answers" {
   press_each(tab, ["Finite groups", "Start this one over…"])
   tab.reload()
   expect conjecture(tab) == midway
+}
+
+// The groups are midway, and "Mine" is shown, with one theorem.
+fn open_with_mine() -> BrowserTab {
+  tab = open_midway()
+  start_from(tab, "Mine", "name,red,round\nball,x,x")
+  press_each(tab, ["Proved"])
+  tab
+}
+
+// Changes the saved text, reloads, and returns that text.
+fn damage(tab: BrowserTab, sound: Str, damaged: Str) -> Text {
+  saved = tab.stored(:local, "explorations") else panic("the answers were saved")
+  text = saved.replace(sound, damaged)
+  expect text != saved
+  tab.store(:local, "explorations", text)
+  tab.reload()
+  text
+}
+
+fn offered(tab: BrowserTab) -> Text {
+  press_each(tab, ["Download its text"])
+  tab.downloads().last()?.text() else panic("nothing was downloaded")
+}
+
+test "a damaged exploration leaves the others, and is offered as a file until it's discarded" {
+  tab = open_with_mine()
+  text = damage(tab, `"name":"C₆"`, `"name":"C₂"`)
+  expect tab.texts(css(".ledger .math")) == ["any object ⇒ red"]
+  expect tab.has_text(role(:alert), "“Finite groups” can't be read")
+  file = offered(tab)
+  expect text.starts_with(`{"projects":[` + file + `,{"id":1,`)
+
+  press_each(tab, ["Mine"])
+  expect tab.texts(css("[role=menuitemradio]"))
+    == ["Finite groups", "Commutative rings", "Whole numbers", "Mine"]
+  press_each(tab, ["Finite groups"])
+  expect conjecture(tab) == first and tab.count(css(".ledger li")) == 0
+  press_each(tab, ["Leave open", "Discard…", "Cancel"])
+  tab.reload()
+  expect conjecture(tab) == second and offered(tab) == file
+
+  press_each(tab, ["Discard…", "Discard"])
+  expect tab.count(css(".damaged")) == 0
+  tab.reload()
+  expect conjecture(tab) == second and tab.count(css(".damaged")) == 0
+}
+
+test "if nothing can be read, the whole text is offered" {
+  text = each("", "not JSON", `{"projects":[],"next_id":3}`, `{"projects":[{"id":0}],"next_id":1}`)
+  tab = open_blank_tab()
+  tab.store(:local, "explorations", text)
+  tab.visit("/")
+  expect conjecture(tab) == first and offered(tab) == text
+  press_each(tab, ["Proved"])
+  tab.reload()
+  expect conjecture(tab) == second and offered(tab) == text
+}
+
+test "later damage is offered beside the earlier, and each is discarded by itself in every tab" {
+  tab = open_with_mine()
+  _ = damage(tab, `"name":"C₆"`, `"name":"C₂"`)
+  earlier = offered(tab)
+  press_each(tab, ["Leave open"])
+  _ = damage(tab, `[1,"round"]`, `[99,"round"]`)
+  other = open_tab("/")
+  expect other.count(css(".damaged")) == 2
+  press_each(tab, [css(".damaged:last-of-type .danger")])
+  press_each(other, ["Proved"])
+  press_each(tab, ["Discard"])
+  expect offered(other) == earlier and conjecture(tab) == second
+}
+
+test "work that was saved before cells were remembered opens, and they're all its own" {
+  tab = open_blank_tab()
+  tab.store(
+    :local,
+    "explorations",
+    `{"projects":[{"id":3,"title":"Old","exploration":{"vocabulary":{"noun":"toy","names":[[0,"red"],[1,"round"]]},"examples":[{"name":"ball","properties":{"bits":3},"note":""}],"accepted":[{"premises":{"bits":1},"conclusion":{"has":1}}],"left_open":[],"notes":[[{"premises":{"bits":1},"conclusion":{"has":1}},"Lemma 1"]]}}],"next_id":4}`,
+  )
+  tab.visit("/")
+  expect tab.texts(css(".ledger small")) == ["Lemma 1"] and tab.count(role(:alert)) == 0
+  press_each(tab, ["Withdraw Theorem 1"])
+  expect table_names(tab) == ["ball"] and doubts(tab).is_empty()
 }
