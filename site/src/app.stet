@@ -8,6 +8,7 @@ import ./rules/conjectures { Example }
 import ./rules/draft { Draft }
 import ./rules/exploration { Exploration }
 import ./rules/table_text
+import ./saved_work
 import ./session { Screen }
 import ./starters/starter { Starter }
 import ./views/commands
@@ -31,7 +32,7 @@ const config = site.Config { base: "./" }
 // Undo doesn't last, so nothing throws away a whole exploration's work without asking.
 claim before projects.delete(_) { dialog.confirm returned true }
 claim before projects.start_over() { dialog.confirm returned true }
-claim never uses Starter.exploration except [projects.first_visit, projects.start_over]
+claim never uses Starter.exploration except [saved_work.first_visit, projects.start_over]
 
 // No other answer or edit, such as leaving a question open, makes a theorem on the side.
 claim never uses Exploration.accept except [session.accept]

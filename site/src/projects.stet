@@ -4,28 +4,10 @@ import storage
 import extra/undo
 import ./rules/exploration { Exploration, Refusal }
 import ./rules/logic { Statement }
-import ./starters/starter { Starter }
+import ./saved_work { Project, first_visit, read_saved }
 
-pub data Project { key id: Int, title: Text, starter: Starter? = none, exploration: Exploration }
-
-data Saved { projects: List<Project>, next_id: Int } where projects.size >= 1
-Saved is Json
-
-fn first_visit() -> Saved {
-  var projects = List<Project>()
-  for id, starter in Starter.all {
-    projects.push(Project {
-      id,
-      title: starter.subject().title,
-      starter,
-      exploration: starter.exploration(),
-    })
-  }
-
-  Saved { projects, next_id: projects.size }
-}
-
-live store = storage.slot("explorations", first_visit(), on.outside_change: catch_up())
+live store =
+  storage.slot("explorations", first_visit(), from_text: read_saved, on.outside_change: catch_up())
 
 // Each tab has its own choice, which starts as the latest that any tab made.
 var shown_id = Storage.get(:local, "shown")?.to_int() else 0
