@@ -12,6 +12,7 @@ import ./saved_work
 import ./session { Screen }
 import ./starters/starter { Starter }
 import ./views/commands
+import ./views/damage { DamageNotices }
 import ./views/example_form { ExampleDialog }
 import ./views/examples_table { ExamplesTable }
 import ./views/ledger { Ledger }
@@ -32,6 +33,7 @@ const config = site.Config { base: "./" }
 // Undo doesn't last, so nothing throws away a whole exploration's work without asking.
 claim before projects.delete(_) { dialog.confirm returned true }
 claim before projects.start_over() { dialog.confirm returned true }
+claim before projects.discard_damaged(_) { dialog.confirm returned true }
 claim never uses Starter.exploration except [saved_work.first_visit, projects.start_over]
 
 // No other answer or edit, such as leaving a question open, makes a theorem on the side.
@@ -61,6 +63,7 @@ claim never uses Exploration.add_example except [
 view Page() {
   <div class="page" on.keydown={commands.press(event)}>
     <Masthead/>
+    <DamageNotices/>
     <div class="status-bar">
       <tabs.Tabs
         id="screens"

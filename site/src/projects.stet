@@ -21,7 +21,7 @@ var latest_typing: (Int, Statement)? = none
 
 pub live all = @store.value.projects
 pub live shown = @all.first_where(project => project.id == @shown_id) else @all[0]
-pub live is_unreadable = @store.is_unreadable
+pub live damaged_texts = @store.value.damaged
 pub live can_undo = @history.can_undo()
 pub live can_redo = @history.can_redo()
 
@@ -101,9 +101,9 @@ pub fn start_over() {
 
 pub fn create(title: Str, exploration: Exploration) {
   show(@store.change(saved => {
-    saved.projects.push(Project { id: saved.next_id, title, exploration })
-    saved.next_id += 1
-    saved.next_id - 1
+    id = saved.new_id()
+    saved.projects.push(Project { id, title, exploration })
+    id
   }))
 }
 
@@ -121,6 +121,10 @@ pub fn delete(id: Int) {
       saved.projects.filter(project => project.id != id or project.starter is not none)
   )
   show(@shown.id)
+}
+
+pub fn discard_damaged(text: Str) {
+  @store.change(saved => saved.damaged.retain(other => other != text))
 }
 
 // What goes in a file, for a backup or for a colleague.

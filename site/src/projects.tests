@@ -187,7 +187,7 @@ test "later damage is offered beside the earlier, and each is discarded by itsel
   _ = damage(tab, `[1,"round"]`, `[99,"round"]`)
   other = open_tab("/")
   expect other.count(css(".damaged")) == 2
-  press_each(tab, [css(".damaged:last-of-type .danger")])
+  press_each(tab, [css(".damaged + .damaged .danger")])
   press_each(other, ["Proved"])
   press_each(tab, ["Discard"])
   expect offered(other) == earlier and conjecture(tab) == second

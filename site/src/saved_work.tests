@@ -35,11 +35,20 @@ test "damage to any one character costs no exploration but the one that it's in"
   text = json.encode(Saved { projects: mine, next_id: 6 })
   for at in 0..text.size {
     damaged = "{text[..at]}{harm.put_in}{text[at + overwrites..]}"
-    found = read_saved(damaged) else first_visit()
+    found = read_saved(damaged) else panic("something is always read")
     expect Set.of(found.projects.map(project => project.id)).size == found.projects.size
     for project in mine {
       expect is_among(project, found.projects) or not damaged.contains(json.encode(project))
     }
+
+    // If one has gone, its text is set aside just as it was, and all of that outlasts a save.
+    if found.projects.count(project => project.starter is none) < mine.size {
+      [aside] = found.damaged else panic("one text is set aside")
+      expect damaged.contains(aside) and json.try_decode<Project>(aside) is none
+      expect aside == damaged or aside.size > 100
+    }
+
+    if at % 20 == 0 { expect read_saved(json.encode(found)) == found }
   }
 }
 
@@ -47,7 +56,7 @@ test "text that's cut short costs only the explorations that were cut" {
   mine = three_of_my_own()
   text = json.encode(Saved { projects: mine, next_id: 6 })
   for size in 0..text.size {
-    found = read_saved(text[..size]) else first_visit()
+    found = read_saved(text[..size]) else panic("something is always read")
     for project in mine {
       expect found.projects.has(project) == text[..size].contains(json.encode(project))
     }

@@ -45,11 +45,6 @@ pub view Masthead() {
       </button>
     </div>
   </header>
-  if projects.is_unreadable {
-    <p class="alert warning" role="alert">
-      "What was saved in this browser can't be read, so the page has started afresh."
-    </p>
-  }
 }
 
 view ProjectMenu() {
