@@ -1,5 +1,5 @@
 import test_tabs { css, open_tab }
-import ../steps { conjecture, open_midway, play_out, press_each }
+import ../steps { conjecture, exported, open_copy, open_midway, play_out, press_each }
 
 with test_tabs
 
@@ -72,4 +72,12 @@ test "the results so far can be copied or downloaded, and say that they're unfin
   expect copied.starts_with("# Finite groups\n\nSo far, with 48 conjectures still in the queue.")
   expect copied.contains("- metabelian ⇒ solvable\n- supersolvable ⇒ solvable\n")
   expect tab.downloads().map(file => (file.name, file.text())) == [("Finite groups.md", copied)]
+}
+
+test "the groups' results give their conventions, and so do a copy's" {
+  conventions = "Here a group is finite, and has more than one element."
+  tab = open_tab("/")
+  if each(false, true) { open_copy(tab) }
+  expect exported(tab).starts_with("# Finite groups\n\n{conventions}\n\n")
+  expect tab.texts(css(".results h2 + p")) == [conventions]
 }
