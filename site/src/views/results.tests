@@ -1,5 +1,6 @@
 import test_tabs { css, open_tab }
-import ../steps { conjecture, exported, open_copy, open_midway, play_out, press_each }
+import ../starters/starter { Starter }
+import ../steps { conjecture, exported, open_copy, open_midway, play_out, press_each, start_from }
 
 with test_tabs
 
@@ -80,4 +81,26 @@ test "the groups' results give their conventions, and so do a copy's" {
   if each(false, true) { open_copy(tab) }
   expect exported(tab).starts_with("# Finite groups\n\n{conventions}\n\n")
   expect tab.texts(css(".results h2 + p")) == [conventions]
+}
+
+test "each starter's conventions follow it through renaming, reloads and copies of copies" {
+  set_time_limit(120s)
+  subject = each(Starter.all).subject()
+  tab = open_tab("/")
+  press_each(tab, ["Finite groups"])
+  press_each(tab, [css("[role=menuitemradio]", text: subject.title)])
+  for title in ["Renamed", "Copy", "Copy of copy"] {
+    press_each(tab, [css(".subject")])
+    press_each(tab, ["Rename…"])
+    tab.type("Title", title)
+    press_each(tab, ["Rename"])
+    tab.reload()
+    expect exported(tab).starts_with("# {title}\n\n{subject.about}\n\nSo far")
+    expect tab.texts(css(".results h2 + p")) == [subject.about]
+    open_copy(tab)
+  }
+
+  start_from(tab, subject.title, "name,red\nball,x")
+  expect exported(tab).starts_with("# {subject.title}\n\nSo far")
+  expect tab.texts(css(".results h2 + p"))[0].starts_with("So far")
 }
