@@ -99,10 +99,10 @@ pub fn start_over() {
   change(it => it = starter.exploration())
 }
 
-pub fn create(title: Str, exploration: Exploration) {
+pub fn create(title: Str, exploration: Exploration, conventions: Str) {
   show(@store.change(saved => {
     id = saved.new_id()
-    saved.projects.push(Project { id, title, exploration })
+    saved.projects.push(Project { id, title, exploration, conventions_from_file: conventions })
     id
   }))
 }
@@ -128,11 +128,11 @@ pub fn discard_damaged(text: Str) {
 }
 
 // What goes in a file, for a backup or for a colleague.
-pub data ProjectFile { title: Text, exploration: Exploration }
+pub data ProjectFile { title: Text, conventions: Text = "", exploration: Exploration }
 ProjectFile is Json { is_saved = true }
 
 pub fn as_file() -> Text {
-  json.encode(ProjectFile { title: @shown.title, exploration: @shown.exploration })
+  json.encode(ProjectFile { title: @shown.title, conventions: @shown.conventions(), exploration: @shown.exploration })
 }
 
 pub fn read_file(text: Str) -> ProjectFile? {

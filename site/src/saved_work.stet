@@ -3,8 +3,21 @@ import json { Json }
 import ./rules/exploration { Exploration }
 import ./starters/starter { Starter }
 
-pub data Project { key id: Int, title: Text, starter: Starter? = none, exploration: Exploration }
+pub data Project {
+  key id: Int,
+  title: Text,
+  starter: Starter? = none,
+  exploration: Exploration,
+  // A copy that's opened from a file has no starter to ask.
+  conventions_from_file: Text = "",
+}
+
 pub Project is Json
+
+// What the results take for granted about the objects, or "" if nothing has been said.
+pub fn Project.conventions(self) -> Text {
+  if @starter is some(starter) { starter.subject().about } else { @conventions_from_file }
+}
 
 // `damaged` has the texts that couldn't be read, until the researcher discards them.
 pub data Saved { projects: List<Project>, next_id: Int, damaged: List<Text> = [] }

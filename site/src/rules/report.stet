@@ -139,6 +139,10 @@ pub fn standing(unanswered: Int, open: Int) -> Text {
   }
 }
 
+fn paragraph(text: Str) -> Text {
+  if text.is_blank() { "" } else { "\n{text}\n" }
+}
+
 fn bullet(text: Str, notes: [Text]) -> Text {
   "- {text}\n" + notes.filter(note => not note.is_empty()).map(note => "  - {note}\n").join("")
 }
@@ -147,9 +151,11 @@ fn section(heading: Str, bullets: [Text]) -> Text {
   "\n## {heading}\n\n{if bullets.is_empty() { "None.\n" } else { bullets.join("") }}"
 }
 
-pub fn Report.markdown(self, title: Str, unanswered: Int) -> Text {
-  "# {title}\n\n{standing(unanswered, @open.size)}\n"
-    + (if @to_check.is_empty() { "" } else { "\n{doubt_warning(@to_check)}\n" })
+pub fn Report.markdown(self, title: Str, unanswered: Int, conventions: Str = "") -> Text {
+  "# {title}\n"
+    + paragraph(conventions)
+    + paragraph(standing(unanswered, @open.size))
+    + paragraph(if @to_check.is_empty() { "" } else { doubt_warning(@to_check) })
     + section("Implications", @implications.map(each => bullet(each.formula, each.notes)))
     + section(
       "Separating examples",

@@ -23,8 +23,8 @@ var is_open = false
 
 pub fn enter_project() { @is_open = true }
 
-fn start(title: Str, exploration: Exploration) {
-  projects.create(title, exploration)
+fn start(title: Str, exploration: Exploration, conventions: Str = "") {
+  projects.create(title, exploration, conventions)
   session.show(:explore)
   @is_open = false
 }
@@ -73,7 +73,7 @@ view NewProjectForm() {
 
     text = await Files.read_text(file) else ""
     if projects.read_file(text) is some(saved) {
-      start(saved.title, saved.exploration)
+      start(saved.title, saved.exploration, conventions: saved.conventions)
     } else {
       @problem = "That isn't an exploration that this page saved, or it has been damaged."
     }

@@ -2,6 +2,7 @@
 .results > header { gap: 1rem; align-items: start }
 hgroup { flex: 1 1 24rem }
 h2 { margin: 0.125rem 0 0.25rem; font: 600 2.25rem/1.15 var(--font-serif); overflow-wrap: anywhere }
+.conventions { max-width: 44rem; overflow-wrap: anywhere }
 .standing { max-width: 44rem; color: var(--muted-foreground) }
 
 .lists { display: grid; grid-template-columns: repeat(auto-fit, minmax(min(100%, 17rem), 1fr)); gap: 2rem }

@@ -22,7 +22,8 @@ pub view Results() {
   live found = report(session.exploration)
   live unanswered = session.queue.size
   live title = projects.shown.title
-  live markdown = @found.markdown(@title, @unanswered)
+  live conventions = projects.shown.conventions()
+  live markdown = @found.markdown(@title, @unanswered, conventions: @conventions)
 
   <article class="panel results">
     <header>
@@ -31,6 +32,7 @@ pub view Results() {
           if @unanswered == 0 { "Exploration complete ∎" } else { "In progress" }
         </p>
         <h2>{@title}</h2>
+        if not @conventions.is_blank() { <p class="conventions">{@conventions}</p> }
         <p class="standing">{standing(@unanswered, @found.open.size)}</p>
       </hgroup>
       <div class="row">

@@ -70,7 +70,9 @@ test "the results so far can be copied or downloaded, and say that they're unfin
   copied = tab.copied() else ""
 
   // That is the 47 that are waiting, and the current one.
-  expect copied.starts_with("# Finite groups\n\nSo far, with 48 conjectures still in the queue.")
+  expect copied.starts_with(
+    "# Finite groups\n\nHere a group is finite, and has more than one element.\n\nSo far, with 48 conjectures still in the queue."
+  )
   expect copied.contains("- metabelian ⇒ solvable\n- supersolvable ⇒ solvable\n")
   expect tab.downloads().map(file => (file.name, file.text())) == [("Finite groups.md", copied)]
 }
