@@ -106,3 +106,14 @@ test "each starter's conventions follow it through renaming, reloads and copies 
   expect exported(tab).starts_with("# {subject.title}\n\nSo far")
   expect tab.texts(css(".results h2 + p"))[0].starts_with("So far")
 }
+
+test "the export escapes names, and leaves a note's Markdown alone" {
+  tab = open_tab("/")
+  start_from(tab, "Free *groups*", "name,free,a C*-thing\nZ*Z*Z,1,\n<a>,,1")
+  tab.type("Note", "see [1](paper.pdf)")
+  press_each(tab, ["Leave open"])
+  lines = exported(tab).lines().map(line => Text(line))
+  expect lines[0] == `# Free \*groups\*`
+  expect lines.has(`- Z\*Z\*Z is not a C\*-thing`) and lines.has(`- \<a\> is not free`)
+  expect lines.has(`- free + C\*-thing ⇒ impossible?`) and lines.has("  - see [1](paper.pdf)")
+}
