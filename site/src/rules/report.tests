@@ -1,4 +1,5 @@
-import ./samples { Move, after, explore, read_formula, read_predicate, rule }
+import ./samples { Move, after, explore, letters, read_formula, read_predicate, rule }
+import ./vocabulary { Vocabulary }
 
 test "a report in Markdown has the three lists, with their notes" {
   var exploration = explore(4, "abcd bd cd", accepted: "a>b")
@@ -59,4 +60,87 @@ test "a report only says that it covers everything once the queue is empty" {
   expect standing(2, 1) == "So far, with 2 conjectures still in the queue."
   expect standing(0, 0).ends_with("is refuted by one of these examples.")
   expect standing(0, 1).ends_with("unless it is an open question or a special case of one.")
+}
+
+// What a viewer shows for one line, after its own "# " or "- ". It's none if the line has anything
+// that CommonMark, or an extension for tables, strikes or math, could take for markup.
+fn shown(line: Str) -> Text? {
+  after_digits = line.bytes.skip(0, ascii_set("0123456789"))
+  if line.starts_with("-") or line.starts_with("+") or line.starts_with(" ") { return none }
+  if after_digits > 0 and line.bytes.get(after_digits) is some('.' | ')') { return none }
+
+  var text = "", is_escaped = false
+  for each in line.chars {
+    if is_escaped and each is not ('!'..='/' | ':'..='@' | '['..='`' | '{'..='~') { return none }
+    if not is_escaped and "`*_[]<>&~|#$^".contains("{each}") { return none }
+    is_escaped = not is_escaped and each == '\\'
+    if not is_escaped { text.push_char(each) }
+  }
+
+  if is_escaped { none } else { text }
+}
+
+const name_pieces: List<Text> = [
+  "*",
+  "_",
+  "`",
+  "[x]",
+  "](",
+  "<a>",
+  "&lt;",
+  "~~",
+  "|",
+  "#",
+  "$",
+  "^",
+  `\`,
+  "!",
+  "-",
+  "+",
+  ">",
+  "1.",
+  "23)",
+  "7",
+  "Z",
+  "ℤ",
+  " ",
+  "\n",
+  "\r\n",
+  "\t",
+]
+
+type Piece = Int where 0 <= it < 26
+
+test "a title or a name shows as typed, wherever the export has it" (pieces: List<Piece>) {
+  name = pieces.map(at => name_pieces[at]).join("") + "n"
+  var exploration = Exploration(Vocabulary(name, [name, "{name}2", "{name}3"]))
+  exploration.accept(rule("a>b"))
+  exploration.write_note(rule(">c"), "*Raw*")
+  exploration.leave_open(rule(">c"))
+  exploration.add_example(Example {
+    name,
+    properties: letters("abc"),
+    filled_in: letters("c"),
+    note: "_Raw_",
+  })
+
+  found = report(exploration)
+  lines = found.markdown(name, 0, conventions: name).lines().filter(line => not line.is_empty())
+
+  // A page shows any run of white space as one space, and so does a viewer.
+  expected = [
+    name,
+    name,
+    standing(0, 1),
+    doubt_warning([name]),
+    found.implications[0].formula,
+    "{name} {found.witnesses[0].shows}",
+    "{found.open[0].formula}?",
+  ].map(text => some(text.words().list().join(" ")))
+
+  expect lines.filter(line => line.starts_with("  - ")) == ["  - _Raw_", "  - *Raw*"]
+  expect lines
+      .filter(line => not line.starts_with("  - ") and not line.starts_with("## "))
+      .map(line => shown(line.strip_prefix("# ") else line.strip_prefix("- ") else line))
+    == expected
 }
