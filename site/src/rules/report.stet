@@ -3,6 +3,7 @@ import ./conjectures { Example, is_refuted }
 import ./doubt { examples_to_check }
 import ./exploration { Exploration }
 import ./logic { Statement, is_consequence }
+import ./markdown { bullet, heading, paragraph, section }
 import ./queue { nothing_is_overlooked, open_questions, questions }
 import ./summary {
   alone_refutes, by_premises, essential_theorems, same_rules_say_the_same, separations,
@@ -139,20 +140,8 @@ pub fn standing(unanswered: Int, open: Int) -> Text {
   }
 }
 
-fn paragraph(text: Str) -> Text {
-  if text.is_blank() { "" } else { "\n{text}\n" }
-}
-
-fn bullet(text: Str, notes: [Text]) -> Text {
-  "- {text}\n" + notes.filter(note => not note.is_empty()).map(note => "  - {note}\n").join("")
-}
-
-fn section(heading: Str, bullets: [Text]) -> Text {
-  "\n## {heading}\n\n{if bullets.is_empty() { "None.\n" } else { bullets.join("") }}"
-}
-
 pub fn Report.markdown(self, title: Str, unanswered: Int, conventions: Str = "") -> Text {
-  "# {title}\n"
+  heading(title)
     + paragraph(conventions)
     + paragraph(standing(unanswered, @open.size))
     + paragraph(if @to_check.is_empty() { "" } else { doubt_warning(@to_check) })
