@@ -1,5 +1,5 @@
-import test_tabs { BrowserTab, css }
-import ../steps { conjecture, open_midway, press_each }
+import test_tabs { BrowserTab, css, open_tab }
+import ../steps { add_example, assume, conjecture, open_midway, press_each }
 
 with test_tabs
 
@@ -56,4 +56,15 @@ test "a special case of an open question can be proved, and the question stays o
   ])
   expect tab.texts(css(".ledger .math"))[2..]
     == ["solvable + simple ⇒ metabelian", "solvable ⇒ metabelian"]
+}
+
+test "a refuted statement's note is beside its verdict" {
+  tab = open_tab("/")
+  tab.type("Note", "Try order 24.")
+  press_each(tab, ["Leave open"])
+  add_example(tab, "S₄", ["solvable: Yes", "No to the rest"])
+  assume(tab, ["solvable"])
+  expect findings(tab)[6] == "not forced see S₄"
+  expect tab.texts(css(".findings li:nth-child(7) .note")) == ["Try order 24."]
+  expect tab.count(css(".note")) == 1
 }
