@@ -1,5 +1,7 @@
 import test_tabs { BrowserTab, css, open_tab }
-import ../steps { add_example, assume, conjecture, open_midway, press_each }
+import ../steps {
+  add_example, assume, conjecture, open_midway, press_each, prove_each, start_from, take_up,
+}
 
 with test_tabs
 
@@ -67,4 +69,43 @@ test "a refuted statement's note is beside its verdict" {
   expect findings(tab)[6] == "not forced see S₄"
   expect tab.texts(css(".findings li:nth-child(7) .note")) == ["Try order 24."]
   expect tab.count(css(".note")) == 1
+}
+
+type Fate = waiting | left_open | accepted | follows | refuted
+
+table verdict_after(fate: Fate, is_about_c: Bool) -> Str {
+  :waiting or :left_open | _     => "unsettled"
+  :accepted or :follows  | true  => "forced"
+  :accepted or :follows  | false => "impossible"
+  :refuted               | true  => "not forced"
+  :refuted               | false => "yes"
+}
+
+test "a note is beside its own verdict, whatever has become of its statement" {
+  set_time_limit(120s)
+  (fate, conclusion) = (each(Fate.all), each("C", "impossible"))
+  formula = "A + B ⇒ {conclusion}"
+  tab = open_tab("/")
+  start_from(tab, "Mine", "name,A,B,C\nP,0,0,0")
+  take_up(tab, formula)
+  tab.type("Note", "Ask Emmy.")
+  match fate {
+    :waiting => {}
+    :left_open => press_each(tab, ["Leave open"])
+    :accepted => press_each(tab, ["Proved"])
+    :follows => prove_each(tab, ["A ⇒ {conclusion}"])
+    :refuted => add_example(tab, "Q", ["A: Yes", "B: Yes", "C: No"])
+  }
+
+  assume(tab, ["A", "B"])
+  row = if conclusion == "C" {
+    css(".findings li:nth-child(3) > :is(.verdict, .note)")
+  } else {
+    css(".existence > :is(.verdict, .note)")
+  }
+
+  expect tab.texts(row) == [verdict_after(fate, conclusion == "C"), "Ask Emmy."]
+  expect tab.count(css(".note")) == 1
+  assume(tab, ["A"])
+  expect tab.count(css(".note")) == 0
 }
