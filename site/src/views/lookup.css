@@ -5,9 +5,9 @@ li {
   display: grid;
   grid-column: 1 / -1;
   grid-template-columns: subgrid;
-  gap: clamp(0.5rem, 2vw, 1.25rem);
+  grid-template-rows: minmax(2.5625rem, auto);
+  gap: 0 clamp(0.5rem, 2vw, 1.25rem);
   align-items: center;
-  min-height: 2.625rem;
   margin: 0;
   border-top: 1px solid var(--border);
 }
@@ -16,6 +16,7 @@ li {
 .existence :not(.math) { font-style: normal }
 label { align-items: center; overflow-wrap: anywhere }
 small { color: var(--muted-foreground); overflow-wrap: anywhere }
+li .note { grid-column: 2 / -1; margin-bottom: 0.5rem; font-size: 0.875rem; font-style: italic; overflow-wrap: anywhere; contain: inline-size }
 .link { font-size: inherit }
 
 .verdict {

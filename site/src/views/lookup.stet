@@ -68,6 +68,7 @@ pub view Lookup() {
 view Finding(statement: Statement) {
   exploration = session.exploration
   verdict = exploration.verdict(statement)
+  note = exploration.note(statement)
 
   if statement.is_trivial() {
     <span class="verdict as-premise">"assumed"</span>
@@ -89,4 +90,5 @@ view Finding(statement: Statement) {
       </button>
     }
   </small>
+  if not note.is_blank() { <p class="note">{note}</p> }
 }
