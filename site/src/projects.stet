@@ -132,7 +132,11 @@ pub data ProjectFile { title: Text, conventions: Text = "", exploration: Explora
 ProjectFile is Json { is_saved = true }
 
 pub fn as_file() -> Text {
-  json.encode(ProjectFile { title: @shown.title, conventions: @shown.conventions(), exploration: @shown.exploration })
+  json.encode(ProjectFile {
+    title: @shown.title,
+    conventions: @shown.conventions(),
+    exploration: @shown.exploration,
+  })
 }
 
 pub fn read_file(text: Str) -> ProjectFile? {

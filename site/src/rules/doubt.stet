@@ -5,14 +5,14 @@ import ./draft { Draft }
 import ./logic { Statement, breaks, obeys_all }
 import ./properties { Property, PropertySet, max_properties, set_of }
 
-pub spec fn has_own_cells_of(object: PropertySet, example: Example) -> Bool {
+spec fn has_own_cells_of(object: PropertySet, example: Example) -> Bool {
   every p in 0..max_properties {
     example.filled_in.has(p) or object.has(p) == example.properties.has(p)
   }
 }
 
 // Whether every object that has the example's own cells and obeys the rules has this cell too.
-pub spec fn is_forced(example: Example, rules: [Statement], cell: Property) -> Bool {
+spec fn is_forced(example: Example, rules: [Statement], cell: Property) -> Bool {
   every object: PropertySet {
     if has_own_cells_of(object, example) and obeys_all(object, rules) {
       object.has(cell) == example.properties.has(cell)
@@ -66,15 +66,21 @@ fn hangs_on(example: Example, rules: [Statement], cell: Property, property: Prop
 }
 
 // Whether `rest` is the example less one cell, with all of its own cells still its own.
-pub spec fn is_without(rest: Example, example: Example, property: Property) -> Bool {
+spec fn is_without(rest: Example, example: Example, property: Property) -> Bool {
   rest.name == example.name
     and rest.note == example.note
     and rest.properties == example.properties.minus(property)
     and example.filled_in.minus(property).includes(rest.filled_in)
 }
 
+// Whether the cell is filled in, or would be in doubt if it were.
+spec fn is_filled_in_or_needed(example: Example, rules: [Statement], cell: Property) -> Bool {
+  example.filled_in.has(cell)
+    or not is_forced(Example { ..example, filled_in: example.filled_in.plus(cell) }, rules, cell)
+}
+
 // The example once a property has been removed, which changes the rules from `before` to `after`.
-// Cells that were forced by way of that one become its own. As few as possible do, so that the
+// Cells that were forced by way of that one become its own. Only those that have to do, so that the
 // others still come into doubt if their theorems are withdrawn.
 fn without_cell(
   example: Example,
@@ -88,8 +94,12 @@ fn without_cell(
 
   claim is_without(result, example, property)
   claim doubts(result, after) == doubts(example, before).minus(property)
+  claim every cell in 0..max_properties {
+    if example.filled_in.minus(property).has(cell) { is_filled_in_or_needed(result, after, cell) }
+  }
 
-  // All that was forced starts as its own, and each cell that the rest force is handed back.
+  // All that was forced starts as its own, and each cell that the rest force is handed back. Those
+  // that hang on the property go last, since others may have been filled in from them.
   var rest = Example {
     ..example,
     properties: example.properties.minus(property),
@@ -97,8 +107,11 @@ fn without_cell(
   }
 
   spec start = rest
-  cells = example.filled_in.minus(property).members()
-  for cell in cells.sorted_by(each => hangs_on(example, before, each, property)) {
+  cells = example.filled_in.minus(property)
+    .members()
+    .sorted_by(each => hangs_on(example, before, each, property))
+  for at, cell in cells {
+    invariant every earlier in cells[..at] { is_filled_in_or_needed(rest, after, earlier) }
     invariant rest == Example { ..start, filled_in: rest.filled_in }
     invariant example.filled_in.minus(property).includes(rest.filled_in)
     invariant every object: PropertySet {
@@ -108,6 +121,20 @@ fn without_cell(
     }
 
     handed_back = Example { ..rest, filled_in: rest.filled_in.plus(cell) }
+    prove every other in 0..max_properties {
+      not is_filled_in_or_needed(rest, after, other)
+        or is_filled_in_or_needed(handed_back, after, other)
+    } by {
+      prove every object: PropertySet {
+        if has_own_cells_of(object, Example { ..rest, filled_in: rest.filled_in.plus(other) }) {
+          has_own_cells_of(object, Example {
+            ..handed_back,
+            filled_in: handed_back.filled_in.plus(other),
+          })
+        }
+      }
+    }
+
     if not is_in_doubt(handed_back, after, cell) { rest = handed_back }
   }
 

@@ -22,7 +22,9 @@ fn escaped(text: Str) -> Text {
 
 pub fn heading(text: Str) -> Text { "# {escaped(text)}\n" }
 
-pub fn paragraph(text: Str) -> Text { if text.is_blank() { "" } else { "\n{escaped(text)}\n" } }
+pub fn paragraph(text: Str) -> Text {
+  if text.is_blank() { "" } else { "\n{escaped(text)}\n" }
+}
 
 pub fn bullet(text: Str, notes: [Text]) -> Text {
   "- {escaped(text)}\n"
