@@ -121,6 +121,8 @@ fn without_cell(
     }
 
     handed_back = Example { ..rest, filled_in: rest.filled_in.plus(cell) }
+
+    // With fewer cells of its own, no more is forced.
     prove every other in 0..max_properties {
       not is_filled_in_or_needed(rest, after, other)
         or is_filled_in_or_needed(handed_back, after, other)
@@ -142,6 +144,7 @@ fn without_cell(
     if not start.filled_in.has(cell) { is_forced(rest, after, cell) }
   }
 
+  // An object that put a cell in doubt before still does, once it's without the property.
   prove every cell in 0..max_properties {
     if start.filled_in.has(cell) { not is_forced(rest, after, cell) }
   } by {
@@ -179,10 +182,6 @@ pub fn without_column(
   var rows = List<Example>()
   for at, example in examples {
     invariant rows.size == at
-    invariant every row in 0..at { is_without(rows[row], examples[row], property) }
-    invariant every row in 0..at {
-      doubts(rows[row], after) == doubts(examples[row], before).minus(property)
-    }
 
     rows.push(without_cell(example, property, before, after))
   }

@@ -127,21 +127,17 @@ proof fn shortcuts_lose_nothing(
     }
   }
 
+  // And whatever breaks a shortcut, or a rule that stays, breaks a rule with either choice.
   prove every each in all {
     if breaks(object, each.theorem) {
       breaks(object.minus(property), each.first) and breaks(object.plus(property), each.second)
     }
   }
 
-  prove every each in all {
-    not breaks(object, each.theorem) or not can_obey(object, rules, property)
-  }
-
   prove every rule in staying(rules, property) {
     not breaks(object, rule) or not can_obey(object, rules, property)
   } by {
     prove breaks(object, rule) == breaks(object.plus(property), rule)
-    prove breaks(object, rule) == breaks(object.minus(property), rule)
   }
 }
 
@@ -192,7 +188,6 @@ pub fn rules_without(rules: [Statement], property: Property) -> List<Statement> 
 
   theorems =
     joined(rules.filter(rule => not rule.mentions(property)), replacements(rules, property))
-  prove every each in added { not each.theorem.mentions(property) }
   prove every known: PropertySet {
     every each in added {
       if each.first.is_about(known) and each.second.is_about(known) { each.theorem.is_about(known) }
@@ -206,6 +201,9 @@ pub fn rules_without(rules: [Statement], property: Property) -> List<Statement> 
   }
 
   prove every rule in theorems { kept.has(rule) or added.any(each => each.theorem == rule) }
+
+  // The new rules allow just what the old ones did, with the property or without it. So an object
+  // that breaks a statement under either set gives one that breaks it under the other.
   prove every object: PropertySet {
     obeys_all(object, theorems) == can_obey(object, rules, property)
   }
@@ -216,8 +214,6 @@ pub fn rules_without(rules: [Statement], property: Property) -> List<Statement> 
     }
   } by {
     prove object == object.plus(property) or object == object.minus(property)
-    prove object.minus(property).plus(property) == object.plus(property)
-    prove object.minus(property).minus(property) == object.minus(property)
   }
 
   prove every statement: Statement {
@@ -228,8 +224,6 @@ pub fn rules_without(rules: [Statement], property: Property) -> List<Statement> 
         not is_consequence(rules, statement)
       }
     }
-  } by {
-    prove breaks(object.plus(property), statement) and breaks(object.minus(property), statement)
   }
 
   theorems

@@ -95,6 +95,8 @@ pub fn report(exploration: Exploration) -> Report {
     by_premises(essential).values().any(group => group.has(theorem))
   }
 
+  prove every group in by_premises(essential).values() { group.all_distinct(theorem => theorem) }
+  prove every each in lines { by_premises(essential).values().has(each.theorems) }
   prove every theorem in essential { listed.has(theorem) }
   prove every theorem in listed { essential.has(theorem) }
   proof same_rules_say_the_same(essential, listed)
