@@ -79,6 +79,13 @@ spec fn is_filled_in_or_needed(example: Example, rules: [Statement], cell: Prope
     or not is_forced(Example { ..example, filled_in: example.filled_in.plus(cell) }, rules, cell)
 }
 
+// Whether each of these cells is still filled in, unless that would put it in doubt.
+pub spec fn stays_filled_in(cells: PropertySet, example: Example, rules: [Statement]) -> Bool {
+  every cell in 0..max_properties {
+    if cells.has(cell) { is_filled_in_or_needed(example, rules, cell) }
+  }
+}
+
 // The example once a property has been removed, which changes the rules from `before` to `after`.
 // Cells that were forced by way of that one become its own. Only those that have to do, so that the
 // others still come into doubt if their theorems are withdrawn.
@@ -94,9 +101,7 @@ fn without_cell(
 
   claim is_without(result, example, property)
   claim doubts(result, after) == doubts(example, before).minus(property)
-  claim every cell in 0..max_properties {
-    if example.filled_in.minus(property).has(cell) { is_filled_in_or_needed(result, after, cell) }
-  }
+  claim stays_filled_in(example.filled_in.minus(property), result, after)
 
   // All that was forced starts as its own, and each cell that the rest force is handed back. Those
   // that hang on the property go last, since others may have been filled in from them.
@@ -177,6 +182,7 @@ pub fn without_column(
   claim every row, example in examples {
     is_without(result[row], example, property)
       and doubts(result[row], after) == doubts(example, before).minus(property)
+      and stays_filled_in(example.filled_in.minus(property), result[row], after)
   }
 
   var rows = List<Example>()

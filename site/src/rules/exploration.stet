@@ -2,7 +2,7 @@
 // one, so no part of the page can break the claims on its type.
 import json { Json }
 import ./conjectures { Example, is_refuted }
-import ./doubt { doubts, without_column }
+import ./doubt { doubts, stays_filled_in, without_column }
 import ./logic { Statement, breaks, follows, is_consequence, obeys_all, without_repeats }
 import ./properties { Property, max_properties }
 import ./replacement { Shortcut, replacements, rules_without }
@@ -374,10 +374,11 @@ pub fn Exploration.remove_property(edit self, property: Property) {
       or is_refuted(@examples, statement) == is_refuted(old @examples, statement)
   }
 
-  // No cell comes into doubt or out of it, and an example's own cells stay its own.
+  // No cell comes into doubt or out of it. Own cells stay so, and no others join them needlessly.
   claim every row, example in old @examples {
     example.filled_in.includes(@examples[row].filled_in)
       and doubts(@examples[row], @accepted) == doubts(example, old @accepted).minus(property)
+      and stays_filled_in(example.filled_in.minus(property), @examples[row], @accepted)
   }
 
   theorems = rules_without(@accepted, property)
