@@ -19,26 +19,39 @@ It's written in Stet, whose pages are experimental. It has only been tried in Ch
 
 ## Questions for the owner
 
-- **Should the special cases of an open question be asked?** Here they aren't. If "A ⇒ C" is left
-  open, "A + B ⇒ C" isn't queued, since there can be thousands like it. They stay unsettled, and any
-  of them can be taken up under Look up. Other conjectures that would follow from an open question
-  are still asked.
-- **Should withdrawing a theorem flag the cells that it filled in?** Here they stay, as if you had
-  entered them. So a wrong theorem can leave a wrong cell, which may go on to refute a true
-  statement. Flagging them means saving where each cell came from.
-- **Should removing a property keep what was proved through it?** Here it doesn't. With "A ⇒ B" and
-  "B ⇒ C" proved, removing B has "A ⇒ C" asked again. It could become a theorem in their place.
-- **Should a note be shown once its statement is settled some other way?** If it's refuted, or comes
-  to follow from other theorems, its note is kept but isn't shown until it's unsettled again.
-- **Should saved work be harder to lose?** A browser that's killed can lose its last minute. If one
-  exploration is damaged, the page starts afresh without any of them, and only the browser's own
-  tools can reach the old text, under "explorations.unread". The page could offer that as a file.
-- **Should the exported results escape Markdown?** Here names and notes go in as typed, which keeps
-  LaTeX and links, but a viewer will take the stars in "Z\*Z\*Z" for italics. The results also leave
-  out a starter's conventions, such as that a group has more than one element.
+- **When a property is removed, should the cells that were filled in from it stay tied to their
+  theorems?** Removing it may put no cell in doubt, so here a cell that the rest no longer force
+  becomes the example's own, and is never marked after that. Say that D was filled in by
+  "A + C ⇒ D", and C by "B ⇒ C". If you remove A and then withdraw "B ⇒ C", C is marked but D isn't.
+- **Should the names in a new theorem's note be escaped?** Here they aren't, since notes go into the
+  export as they are. So a property such as "a C\*-algebra" may show wrongly in just that note.
 
-## Where the brief was silent
+## Withdrawing, removing and exporting
 
+- **An example remembers which cells the theorems filled in.** All the others are its own: those
+  that you chose, those from "No to the rest", the refuted statement, a hint, a pasted table or a
+  new property, and all in older saved work. Pressing a filled-in answer makes it your own.
+- **A filled-in cell is in doubt** while the example's own cells and the present theorems don't
+  force it. It still counts as it stands. The table gives it a dashed border and a question mark,
+  and Explore, Results and the export name its example. Correcting an example starts from its own
+  answers, so such a cell needs an answer before saving.
+- **Removing a property keeps what was proved through it.** The theorems that mention it go, and new
+  ones at the end of the list take their place. The dialog lists them first. Each one's note quotes
+  the two that it came from, with their notes, after any note that it had. It's one step for Undo.
+- **A damaged exploration is set aside,** and the others load. A damaged starter starts afresh. A
+  notice offers the damaged text as a file until you confirm discarding it. If nothing can be read,
+  or the damage leaves it unclear where an exploration ends, the file has the whole text.
+- **The results give a starter's conventions** under the title, as does a copy from its saved file.
+  A file that was saved by an earlier version has none.
+- **The export escapes** the title, the conventions and all names, so that they show as typed. Notes
+  and descriptions go in as they are, which keeps links and LaTeX.
+- **Look up shows a statement's note** beside its verdict, whatever that is.
+
+## Decided where the brief was silent
+
+- **The special cases of an open question aren't queued.** If "A ⇒ C" is left open, "A + B ⇒ C"
+  isn't asked, since there can be thousands like it. They stay unsettled, and any of them can be
+  taken up under Look up. Other conjectures that would follow from an open question are still asked.
 - **A statement has one conclusion,** so that part of a conjecture never has to be proved while
   another part is refuted. The conclusion may be "impossible", as in "No number is even and odd".
 - **The best-supported conjecture comes first,** since its proof tends to settle the most.
@@ -49,7 +62,7 @@ It's written in Stet, whose pages are experimental. It has only been tried in Ch
   random examples, an answer took about a quarter of a second. Rows have no limit, and with 1,000 it
   took under a second.
 - **"Proved" takes your word for it.** A theorem can be withdrawn, and later ones are then
-  renumbered. Removing a property withdraws those that mention it.
+  renumbered.
 - **A question that you take up stays on the card** until the next answer, edit or reload.
 - **Undo lasts until** you reload, switch explorations, or change the same one in another tab.
 - **A form closes, with a notice, if another tab changes what it's about:** its exploration is
@@ -57,6 +70,7 @@ It's written in Stet, whose pages are experimental. It has only been tried in Ch
   also closes if a column is added, renamed or removed. What was entered in it is then lost.
 - **A note is saved as it's typed,** so it's in other tabs and in a saved file before you answer.
   Typing it is one step for Undo.
+- **A browser that's killed may lose its last minute** of work.
 
 ## The rules, and what's proved
 
@@ -80,10 +94,19 @@ only tested.
 - **An answer adds just itself.** It keeps the table's rows, the theorems, the open questions and
   the notes, and never unsettles or reverses what was already settled.
 - **An edit changes only what it names.** Correcting or removing an example leaves the other rows
-  alone. Adding, renaming or removing a property leaves every other column's name and cells alone,
-  and removing one takes just the theorems, open questions and notes that mention it. Withdrawing a
-  theorem takes only that one, and typing a note changes only that note. An answer or an edit that's
-  refused changes nothing.
+  alone. Adding, renaming or removing a property leaves every other column's name, and each yes or
+  no in it, alone. Removing one takes just the theorems, open questions and notes that mention it.
+  Withdrawing a theorem takes only that one, and typing a note changes only that note. An answer or
+  an edit that's refused changes nothing.
+- **Removing a property changes no verdict on a statement that doesn't mention it.** The new
+  theorems come after those that stay, and none of them follows from the others. Each is made from
+  two of those that go, and no other statement's note changes. What its own note says is only tested.
+- **A cell is in doubt just when it was filled in and is no longer forced,** so an example's own
+  cell never is. "Forced" means that every conceivable object that has the example's own cells and
+  obeys the theorems has that one too. The report names just the examples that have such a cell.
+- **Removing a property puts no cell in doubt, and takes no other cell out of it.** An example's own
+  cells stay its own, and a filled-in one only joins them if it would otherwise be in doubt. Which
+  does, of two that force each other, is only tested.
 - **The results lose nothing, and have nothing to spare.** The implications in the report say
   exactly what all the theorems do, and none follows from the rest. Its examples refute exactly what
   the whole table does, and each comes with a statement that no other one there refutes. It lists
@@ -96,24 +119,31 @@ only tested.
 
 Three more are proved of all the page's handlers, on Stet's experimental model of a page:
 
-- The functions that delete an exploration or start one over are only called after you confirm. That
-  they touch just that one, and that nothing else deletes one, is only tested.
-- Only the function behind **Proved** accepts a statement, so no other answer or edit can. That the
-  right button and key call it is only tested, as are the theorems that Undo or a file brings.
-- An example that you enter or correct is only saved with the answers of a finished form. That
-  those are the ones that its buttons show is only tested.
+- The functions that delete an exploration, start one over or discard damaged text are only called
+  after you confirm. That they touch just that one, and that nothing else does so, is only tested.
+- Only the functions behind **Proved** and a property's **Remove** make a theorem, so no other answer
+  or edit can. That the right buttons and key call them is only tested, as are the theorems that
+  Undo or a file brings.
+- An example that you enter or correct is only saved with the answers of a finished form, and its
+  filled-in cells are just those in which nothing was chosen. That those are the answers that its
+  buttons show, and what the form opens with, is only tested.
 
 ## What's checked as the page runs
 
-Saved work and opened files are checked as they're read. They're refused if an example breaks a
-theorem, two examples have one name, or an example or a statement uses a property that has no
-column. An answer that a file has twice is kept once.
+Saved work and opened files are checked as they're read. An exploration counts as damaged if an
+example breaks a theorem, two examples have one name, or an example or a statement uses a property
+that has no column. Damage that leaves a sound exploration, such as a changed letter in a name,
+can't be noticed. An answer that a file has twice is kept once.
 
 ## What's only tested
 
 - All that the page draws, and the rest of what its handlers do. Three random sessions of 70 steps,
   with every kind of answer and edit, Undo and reloads, are compared with a plain model after each
-  step. They have up to four properties.
+  step, down to which cells are marked. They have up to four properties.
+- That damage to one exploration costs no other, and that older work opens. Ten kinds of damage are
+  tried at every character of some saved work, which is also cut short at every place.
+- The conventions, the notes in Look up, and escaping, for which generated names are read back from
+  each kind of line in the export.
 - That the form is given the statement on the card, saving, Undo, and two tabs at once. Each
   editing form is tried against eight kinds of change in another tab, and a note against shuffled
   ways of leaving its conjecture and coming back.
@@ -132,9 +162,10 @@ column. An answer that a file has twice is kept once.
 
 | In site/src | What's there |
 |-|-|
-| rules/ | The logic, with no vars or views. Read logic, conjectures, exploration and queue, in that order |
+| rules/ | The logic, with no vars or views. Read logic, conjectures, exploration and queue, in that order. Cells in doubt are in doubt, and a removal's new theorems in replacement |
 | starters/ | The three built-in explorations and their hints |
 | map/ | Which arrows the map has, and where they go |
+| saved_work.stet | What the browser keeps, and reading it back in spite of damage |
 | projects.stet, session.stet | The page's state: what's saved, and what's being asked |
 | views/ | Each part of the page, with its styles and its page tests |
 | model.tests, session.tests | The plain model, and the random sessions that compare the page with it |
