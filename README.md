@@ -17,34 +17,38 @@ of properties forces, and why. Your work stays in the browser, and there's no se
 
 It's written in Stet, whose pages are experimental. It has only been tried in Chromium.
 
-## Questions for the owner
+## Unknown cells
 
-- **When a property is removed, should the cells that were filled in from it stay tied to their
-  theorems?** Removing it may put no cell in doubt, so here a cell that the rest no longer force
-  becomes the example's own, and is never marked after that. Say that D was filled in by
-  "A + C ⇒ D", and C by "B ⇒ C". If you remove A and then withdraw "B ⇒ C", C is marked but D isn't.
-- **Should the names in a new theorem's note be escaped?** Here they aren't, since notes go into the
-  export as they are. So a property such as "a C\*-algebra" may show wrongly in just that note.
+- **A cell is the example's own, filled in or unknown.** Its own are those that you chose, and those
+  from "No to the rest", the refuted statement, a hint, a pasted table or a new property. Any other
+  is filled in whenever its own cells and the present theorems force a yes or a no, and is otherwise
+  unknown. Open questions fill in nothing. Cells that were in doubt in older work open as unknown.
+- **A form can be saved with blanks.** Pressing your answer again takes it back, and pressing a
+  filled-in one makes it your own. In a pasted table, "?" is unknown and a blank is no. A new
+  property starts as unknown for every example.
+- **An example refutes a statement** just when its own and filled-in cells give it every premise and
+  deny it the conclusion. For "impossible", the premises are enough. It's evidence for a statement
+  when they give it both the premises and the conclusion.
+- **An example might break an unsettled statement** if its unknown cells can be answered so that it
+  does, and obeys every theorem. The card names them all, in the table's order. Picking one opens its
+  row as the counterexample, and saving updates that row as one step for Undo. So does a hint whose
+  example has the name of one in the table.
+- **Results and the export** list each example's unknown cells, and name the examples that might
+  break each open question. A separating example is described only by what's known of it.
 
 ## Withdrawing, removing and exporting
 
-- **An example remembers which cells the theorems filled in.** All the others are its own: those
-  that you chose, those from "No to the rest", the refuted statement, a hint, a pasted table or a
-  new property, and all in older saved work. Pressing a filled-in answer makes it your own.
-- **A filled-in cell is in doubt** while the example's own cells and the present theorems don't
-  force it. It still counts as it stands. The table gives it a dashed border and a question mark,
-  and Explore, Results and the export name its example. Correcting an example starts from its own
-  answers, so such a cell needs an answer before saving.
 - **Removing a property keeps what was proved through it.** The theorems that mention it go, and new
   ones at the end of the list take their place. The dialog lists them first. Each one's note quotes
   the two that it came from, with their notes, after any note that it had. It's one step for Undo.
+  A filled-in cell that would be left unforced becomes the example's own.
 - **A damaged exploration is set aside,** and the others load. A damaged starter starts afresh. A
   notice offers the damaged text as a file until you confirm discarding it. If nothing can be read,
   or the damage leaves it unclear where an exploration ends, the file has the whole text.
 - **The results give a starter's conventions** under the title, as does a copy from its saved file.
   A file that was saved by an earlier version has none.
 - **The export escapes** the title, the conventions and all names, so that they show as typed. Notes
-  and descriptions go in as they are, which keeps links and LaTeX.
+  and descriptions go in as they are, which keeps links and LaTeX. So do the names that a note quotes.
 - **Look up shows a statement's note** beside its verdict, whatever that is.
 
 ## Decided where the brief was silent
@@ -55,7 +59,6 @@ It's written in Stet, whose pages are experimental. It has only been tried in Ch
 - **A statement has one conclusion,** so that part of a conjecture never has to be proved while
   another part is refuted. The conclusion may be "impossible", as in "No number is even and odd".
 - **The best-supported conjecture comes first,** since its proof tends to settle the most.
-- **An example has a yes or a no for every property.** The theorems fill in what they force.
 - **A pasted table is refused if its crosses could mean either answer:** if it has x beside another
   mark for yes, or ✗ beside nothing but blanks or other marks for no.
 - **There's room for 16 properties,** because every set of them is tried. With 16 properties and 200
