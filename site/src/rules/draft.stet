@@ -1,5 +1,5 @@
 // An object that is only partly described, and what the accepted statements say about the rest.
-import ./logic { Statement, breaks, closure, obeys_all }
+import ./logic { Statement, breaks, closure, meets, obeys_all }
 import ./properties { Property, PropertySet, max_properties, no_properties, set_of }
 
 pub data Draft { has: PropertySet = no_properties, lacks: PropertySet = no_properties }
@@ -28,7 +28,7 @@ pub spec fn Draft.fits(self, object: PropertySet) -> Bool {
 }
 
 // Whether the object fits the draft and obeys the rules.
-spec fn Draft.allows(self, rules: [Statement], object: PropertySet) -> Bool {
+pub spec fn Draft.allows(self, rules: [Statement], object: PropertySet) -> Bool {
   @fits(object) and obeys_all(object, rules)
 }
 
@@ -88,6 +88,25 @@ pub fn Draft.answer(self, rules: [Statement], property: Property) -> Bool? {
   may_have = @choosing(property, true).is_possible(rules)
   may_lack = @choosing(property, false).is_possible(rules)
   if may_have == may_lack { none } else { may_have }
+}
+
+// The draft with every answer that the rules force put in.
+pub fn Draft.filled_in(self, rules: [Statement]) -> Draft {
+  claim every property in 0..max_properties { result.choice(property) == @answer(rules, property) }
+
+  var known = Draft {}
+  for property in 0..max_properties { known = known.choosing(property, @answer(rules, property)) }
+  known
+}
+
+// Whether the answers give every premise and deny the conclusion. A blank does neither.
+pub fn Draft.refutes(self, statement: Statement) -> Bool {
+  claim if not @has.overlaps(@lacks) {
+    result == (every object: PropertySet { not @fits(object) or breaks(object, statement) })
+  }
+
+  @has.includes(statement.premises)
+    and (statement.conclusion == :impossible or meets(@lacks, statement.conclusion))
 }
 
 // The columns that are left to the theorems, since nothing was chosen there.

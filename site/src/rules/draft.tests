@@ -21,6 +21,18 @@ test "a property that would be impossible is ruled out" {
   expect answers(Draft { has: letters("a") }, "a>b be>") == "yy??n"
 }
 
+test "filling in puts in what's forced, and leaves blank what could go either way" {
+  draft = Draft.breaking(rule("a>d")).filled_in(rules("a>b bc>d"))
+  expect answers(draft, "") == "yynn?"
+  expect answers(Draft { lacks: letters("c") }.filled_in(rules("ab>c")), "") == "??n??"
+}
+
+test "a blank neither gives a premise nor denies a conclusion" {
+  draft = Draft { has: letters("a"), lacks: letters("c") }
+  expect rules("a>c a>b b>c ab>c >c a> ab> c>").filter(each => draft.refutes(each))
+    == rules("a>c >c a>")
+}
+
 test "an impossible draft decides nothing more" {
   expect answers(Draft.breaking(rule("a>b")), "a>b a>c") == "yn???"
 }
