@@ -4,7 +4,7 @@ import widgets/tabs
 import widgets/toasts
 import widgets/tooltips
 import ./projects
-import ./rules/conjectures { Example }
+import ./rules/cells { Example }
 import ./rules/draft { Draft }
 import ./rules/exploration { Exploration }
 import ./rules/table_text
@@ -44,7 +44,7 @@ claim never uses Exploration.remove_property except [session.remove_property]
 // of a form that was finished, and its own cells are just those that were chosen there.
 spec fn is_from_form(example: Example) -> Bool {
   any Draft.finished(draft, _, columns) returned some(object) {
-    object == example.properties and draft.unchosen(columns) == example.filled_in
+    object == example.properties and draft.unchosen(columns) == example.blanks
   }
 }
 

@@ -6,8 +6,8 @@ pub const alphabet: List<Text> = ["a", "b", "c", "d"]
 // `premises` is in alphabetical order, and an empty conclusion means "impossible".
 pub data Assertion { premises: Text, conclusion: Text }
 
-// `filled_in` has the columns in which the theorems gave the answer.
-pub data Row { name: Text, has: Text, filled_in: Text = "" }
+// `blanks` has the columns in which it has no answer of its own, and `has` says nothing of those.
+pub data Row { name: Text, has: Text, blanks: Text = "" }
 
 pub data Model {
   columns: List<Text>,
@@ -47,26 +47,32 @@ pub fn Model.is_proved(self, statement: Assertion) -> Bool {
   not @objects().any(object => @allows(object) and statement.is_broken_by(object))
 }
 
+// Every object that has the row's own cells and obeys the theorems.
+pub fn Model.completions(self, row: Row) -> List<Text> {
+  own = @columns.filter(letter => not row.blanks.contains(letter))
+  @objects().filter(
+    object => @allows(object)
+      and own.all(letter => object.contains(letter) == row.has.contains(letter))
+  )
+}
+
 pub fn Model.is_refuted(self, statement: Assertion) -> Bool {
-  @rows.any(row => statement.is_broken_by(row.has))
+  @rows.any(row => @completions(row).all(object => statement.is_broken_by(object)))
 }
 
 pub fn Model.is_unsettled(self, statement: Assertion) -> Bool {
   not @is_proved(statement) and not @is_refuted(statement)
 }
 
-// The filled-in columns in which an object could differ from the row, and still have the row's own
-// cells and obey the theorems.
-pub fn Model.doubts(self, row: Row) -> List<Text> {
-  own = @columns.filter(letter => not row.filled_in.contains(letter))
-  rivals = @objects().filter(
-    object => @allows(object)
-      and own.all(letter => object.contains(letter) == row.has.contains(letter))
-  )
+// A cell's yes or no, or none if it could turn out either way.
+pub fn Model.cell(self, row: Row, letter: Str) -> Bool? {
+  objects = @completions(row)
+  if objects.all(object => object.contains(letter)) { return true }
+  if objects.any(object => object.contains(letter)) { none } else { false }
+}
 
-  @columns.filter(
-    letter => rivals.any(object => object.contains(letter) != row.has.contains(letter))
-  )
+pub fn Model.unknowns(self, row: Row) -> List<Text> {
+  @columns.filter(letter => @cell(row, letter) is none)
 }
 
 pub fn Model.open_questions(self) -> List<Assertion> {
@@ -86,7 +92,7 @@ pub fn Model.remove_column(edit self, letter: Str) {
   @columns.retain(other => other != letter)
   for edit row in @rows {
     row.has = row.has.replace(letter, "")
-    row.filled_in = row.filled_in.replace(letter, "")
+    row.blanks = row.blanks.replace(letter, "")
   }
 
   @theorems.retain(each => not (each.premises + each.conclusion).contains(letter))

@@ -1,5 +1,5 @@
 import test_tabs { BrowserTab, css, open_blank_tab, open_tab, role, wait }
-import ./steps { conjecture, doubts, enter_s4, open_midway, press_each, start_from, table_names }
+import ./steps { conjecture, unknown, enter_s4, open_midway, press_each, start_from, table_names }
 
 with test_tabs
 
@@ -203,5 +203,17 @@ test "work that was saved before cells were remembered opens, and they're all it
   tab.visit("/")
   expect tab.texts(css(".ledger small")) == ["Lemma 1"] and tab.count(role(:alert)) == 0
   press_each(tab, ["Withdraw Theorem 1"])
-  expect table_names(tab) == ["ball"] and doubts(tab).is_empty()
+  expect table_names(tab) == ["ball"] and unknown(tab).is_empty()
+}
+
+test "a cell that was in doubt in older work opens as unknown, and a forced one as filled in" {
+  tab = open_blank_tab()
+  tab.store(
+    :local,
+    "explorations",
+    `{"projects":[{"id":3,"title":"Old","exploration":{"vocabulary":{"noun":"toy","names":[[0,"red"],[1,"round"],[2,"soft"]]},"examples":[{"name":"ball","properties":{"bits":7},"note":"","filled_in":{"bits":6}}],"accepted":[{"premises":{"bits":1},"conclusion":{"has":1}}],"left_open":[],"notes":[]},"conventions_from_file":""}],"next_id":4,"damaged":[]}`,
+  )
+  tab.visit("/")
+  expect tab.texts(css(".examples .mark")) == ["yes", "yes, filled in", "unknown"]
+  expect tab.count(css(".alert")) == 0
 }

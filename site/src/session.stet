@@ -1,7 +1,7 @@
 // The exploration that's on the screen, and all that the researcher can do to it.
 import ./projects
-import ./rules/conjectures { Example }
-import ./rules/exploration { Exploration, Refusal }
+import ./rules/cells { Example }
+import ./rules/exploration { Exploration, Refusal, Verdict, verdict_by }
 import ./rules/logic { Statement }
 import ./rules/properties { Property }
 import ./rules/queue { agenda }
@@ -41,9 +41,12 @@ live taken_up = if_fresh(@latest_pick)
 
 // Whatever is slow to work out reads this, so that it isn't done again as a note is typed.
 pub live facts = @exploration.without_notes()
+pub live rows = @facts.rows()
 pub live queue = agenda(@facts, @taken_up)
 pub live current = @queue.first()
 pub live counts = tally(@facts)
+
+pub fn verdict(statement: Statement) -> Verdict { verdict_by(@rows, @facts.accepted, statement) }
 
 fn answer_with(answer: Answer, make_change: pure fn(edit Exploration) fails Refusal) {
   before = Outcome {

@@ -23,8 +23,8 @@ type Step =
   | undo_after_missed_save
   | reload
 
-// Answers are the commonest steps, so that the queue gets emptied. The last three put cells in
-// doubt.
+// Answers are the commonest steps, so that the queue gets emptied. The last three fill in
+// cells, and make them unknown again.
 const step_choices: List<Step> = Step.all
   + [:prove, :prove, :leave_open, :refute, :refute, :add_property]
   + [:prove, :add_example, :withdraw]
@@ -88,20 +88,7 @@ fn Play.save_as(self, name: Str, object: Str, given: [Text]) -> Row? {
   is_allowed = @model.allows(object)
   expect @tab.is_enabled("Save to the table") == is_allowed
   press_each(@tab, [if is_allowed { "Save to the table" } else { "Cancel" }])
-  if is_allowed { Row { name, has: object, filled_in } } else { none }
-}
-
-// The columns in which the row's form doesn't open with an answer of its own.
-fn Play.read_filled_in(self, row: Row) -> Text {
-  press_each(@tab, ["Correct {row.name}"])
-  (reasons, blanks) = (@tab.texts(css(".choices small")), @tab.texts(css(".undecided .math")))
-  press_each(@tab, ["Cancel"])
-  var filled_in = ""
-  for at, letter in @model.columns {
-    if blanks.has(letter) or not reasons[at].is_empty() { filled_in.add(letter) }
-  }
-
-  filled_in
+  if is_allowed { Row { name, has: object, blanks: filled_in } } else { none }
 }
 
 // Takes up any unsettled statement under Look up.
@@ -156,20 +143,25 @@ fn Play.remove_property(edit self) {
   }
 
   press_each(@tab, ["Remove"])
-  for at, row in before.rows {
-    @expect_same_doubts(at, before.doubts(row).filter(other => other != letter))
-  }
+  for at in 0..before.rows.size { @expect_same_cells(at, before) }
 }
 
 // After a removal, the page may make cells the row's own, but only those that it has to.
-fn Play.expect_same_doubts(edit self, at: Int, expected: [Text]) {
-  before = copy @model.rows[at]
-  if @model.doubts(before) == expected { return }
-  row = Row { ..before, filled_in: @read_filled_in(before) }
-  expect has_all(before.filled_in, row.filled_in) and @model.doubts(row) == expected
-  for letter in alphabet.filter(each => before.filled_in.contains(each)) {
-    expect row.filled_in.contains(letter)
-      or @model.doubts(Row { ..row, filled_in: row.filled_in + letter }).has(letter)
+fn Play.expect_same_cells(edit self, at: Int, before: Model) {
+  earlier = before.rows[at]
+  shown = @tab.texts(css(".examples .mark"))[at * @model.columns.size..]
+  var row = Row { name: earlier.name, has: "" }
+  for column, letter in @model.columns {
+    if shown[column].starts_with("yes") { row.has.add(letter) }
+    if shown[column] != "yes" and shown[column] != "no" { row.blanks.add(letter) }
+  }
+
+  expect has_all(earlier.blanks, row.blanks)
+  for letter in @model.columns {
+    expect @model.cell(row, letter) == before.cell(earlier, letter)
+    if earlier.blanks.contains(letter) and not row.blanks.contains(letter) {
+      expect @model.cell(Row { ..row, blanks: row.blanks + letter }, letter) is none
+    }
   }
 
   @model.rows[at] = row
@@ -204,8 +196,8 @@ fn Play.perform(edit self, step: Step, name: Str) {
       at = @model.rows.find(@pick(copy @model.rows) else return) else return
       has = @pick(@model.objects()) else return
       press_each(@tab, ["Correct {@model.rows[at].name}"])
-      expect @tab.texts(css(".undecided .math")) == @model.doubts(@model.rows[at])
-      own = @model.columns.filter(each => not @model.rows[at].filled_in.contains(each))
+      expect @tab.texts(css(".undecided .math")) == @model.unknowns(@model.rows[at])
+      own = @model.columns.filter(each => not @model.rows[at].blanks.contains(each))
       @model.rows[at] = @save_as(name, has, own) else return
     }
     :remove_example => {
@@ -253,15 +245,11 @@ fn expect_to_match(tab: BrowserTab, model: Model, taken_up: Assertion?) {
   expect table_names(tab) == model.rows.map(row => row.name)
   expect tab.texts(css(".examples .mark"))
     == model.rows.flat_map(row => model.columns.map(letter => {
-      doubt = if model.doubts(row).has(letter) { ", in doubt" } else { "" }
-      "{if row.has.contains(letter) { "yes" } else { "no" }}{doubt}"
+      answer = model.cell(row, letter) else return "unknown"
+      "{if answer { "yes" } else { "no" }}{if row.blanks.contains(letter) { ", filled in" } else { "" }}"
     }))
 
-  warning = tab.texts(css(".doubts")).join("").replace(" and ", ", ").replace(".", ",")
-  for row in model.rows {
-    expect warning.contains(" {row.name},") == not model.doubts(row).is_empty()
-  }
-
+  for row in model.rows { expect not model.completions(row).is_empty() }
   expect tab.texts(css(".ledger .math")).map(read_formula)
     == model.theorems + model.open_questions()
   expect tab.count(css(".ledger .tag.success")) == model.theorems.size
@@ -288,12 +276,12 @@ test "the page agrees with the plain model after every step" {
   set_time_limit(5m)
   (tab, other_tab) = (open_tab("/"), open_tab("/"))
   start_from(tab, "Letters", "name,a,b,c\nall,x,x,x\nsome,,x,x")
-  rows: List<Row> = [Row { name: "all", has: "abc" }, Row { name: "some", has: "bc" }]
+  pasted: List<Row> = [Row { name: "all", has: "abc" }, Row { name: "some", has: "bc" }]
   var play = Play {
     tab,
     other_tab,
     rng: random.new(each(1, 2, 3)),
-    model: Model { columns: ["a", "b", "c"], rows },
+    model: Model { columns: ["a", "b", "c"], rows: pasted },
   }
 
   for number in 0..70 {

@@ -5,20 +5,25 @@ pub fn conjecture(tab: BrowserTab) -> Text { tab.texts(css(".statement")).join("
 pub fn table_names(tab: BrowserTab) -> List<Text> { tab.texts(css(".examples .name")) }
 pub fn alert(tab: BrowserTab) -> Text { tab.texts(css("dialog .alert")).join(" | ") }
 
-// An example's row of the table, with "x" for each property that it has.
+// An example's row of the table, with "x" for yes, "." for no and "?" for unknown.
 pub fn marks(tab: BrowserTab, name: Str) -> Text {
   row = table_names(tab).find(name) else panic("the table has no {name}")
   width = tab.count(css("th.property"))
   cells = tab.texts(css(".examples .mark"))[row * width..(row + 1) * width]
-  cells.map(cell => if cell.starts_with("yes") { "x" } else { "." }).join("")
+  cells
+    .map(cell => if cell.starts_with("yes") { "x" } else if cell == "unknown" { "?" } else { "." })
+    .join("")
 }
 
-// The cells that the table marks as in doubt, each as the names of its row and its column.
-pub fn doubts(tab: BrowserTab) -> List<Text> {
+pub fn unknown(tab: BrowserTab) -> List<Text> { cells_that_are(tab, "unknown") }
+pub fn filled_in(tab: BrowserTab) -> List<Text> { cells_that_are(tab, "filled in") }
+
+// The cells of one kind, each as the names of its row and its column.
+fn cells_that_are(tab: BrowserTab, kind: Str) -> List<Text> {
   (rows, columns) = (table_names(tab), tab.texts(css("th.property")))
   var found = List<Text>()
   for at, cell in tab.texts(css(".examples .mark")) {
-    if cell.ends_with("in doubt") {
+    if cell.ends_with(kind) {
       found.push("{rows[at / columns.size]} {columns[at % columns.size]}")
     }
   }

@@ -1,5 +1,6 @@
 // Which arrows the map has. It shows only what one property forces by itself.
-import ../rules/exploration { Exploration }
+import ../rules/cells { Row }
+import ../rules/exploration { Exploration, verdict_by }
 import ../rules/logic { Statement }
 import ../rules/properties { Property, set_of }
 
@@ -8,11 +9,11 @@ pub type Standing = proved | open | conjectured
 // `upper` is the stronger property. There's an arrow back up if the two may be equivalent.
 pub data Link { upper: Property, lower: Property, down: Standing, up: Standing? }
 
-// The standing of "from ⇒ to". It's none if that's refuted, or if no example puts it to the test.
-fn standing(exploration: Exploration, from: Property, to: Property) -> Standing? {
+// The standing of "from ⇒ to". It's none if that's refuted, or if no example is known to be `from`.
+fn standing(exploration: Exploration, rows: [Row], from: Property, to: Property) -> Standing? {
   statement = Statement { premises: set_of([from]), conclusion: :has(to) }
-  has_evidence = exploration.examples.any(example => example.properties.has(from))
-  match exploration.verdict(statement) {
+  has_evidence = rows.any(row => row.cells.has.has(from))
+  match verdict_by(rows, exploration.accepted, statement) {
     :proved => :proved
     :unsettled if has_evidence and exploration.left_open.has(statement) => :open
     :unsettled if has_evidence => :conjectured
@@ -24,9 +25,10 @@ type Arrows { all: List<Property>, standings: Map<(Property, Property), Standing
 
 fn Arrows.new(exploration: Exploration) -> Arrows {
   var arrows = Arrows { all: exploration.vocabulary.names.keys(), standings: Map() }
+  rows = exploration.rows()
   for from in arrows.all {
     for to in arrows.all {
-      if from != to and standing(exploration, from, to) is some(found) {
+      if from != to and standing(exploration, rows, from, to) is some(found) {
         arrows.standings[(from, to)] = found
       }
     }

@@ -37,6 +37,12 @@ pub fn Draft.choice(self, property: Property) -> Bool? {
   if @lacks.has(property) { false } else { none }
 }
 
+pub fn Draft.blanks(self) -> PropertySet {
+  claim every property in 0..max_properties { result.has(property) == (@choice(property) is none) }
+
+  @has.union(@lacks).complement()
+}
+
 pub fn Draft.choosing(self, property: Property, choice: Bool?) -> Draft {
   claim every other in 0..max_properties {
     result.choice(other) == if other == property { choice } else { @choice(other) }

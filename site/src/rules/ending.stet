@@ -1,5 +1,5 @@
 // Shows that a session comes to an end, whatever the researcher answers.
-import ./conjectures { Example }
+import ./cells { Example }
 import ./exploration { Exploration }
 import ./logic { Conclusion, Statement }
 import ./properties { PropertySet, max_properties }

@@ -1,8 +1,8 @@
 // An exploration is the table of examples and the researcher's answers. Only this module can change
 // one, so no part of the page can break the claims on its type.
 import json { Json }
-import ./conjectures { Example, is_refuted }
-import ./doubt { doubts, stays_filled_in, without_column }
+import ./cells { Example, Row }
+import ./conjectures { is_refuted }
 import ./logic { Statement, breaks, follows, is_consequence, obeys_all, without_repeats }
 import ./properties { Property, max_properties }
 import ./replacement { Shortcut, replacements, rules_without }
@@ -19,11 +19,11 @@ pub type Exploration {
   // A proof, a reference or a thought about a statement, whether or not it has been answered.
   notes: Map<Statement, Text> = Map(),
 }
-  // No example ever breaks an accepted statement.
-  claim @accepted.all(statement => not is_refuted(@examples, statement))
+  // Each example can always be completed so that it obeys every accepted statement.
+  claim @examples.all(example => example.can_obey(@accepted))
   // Everything is about the named properties, and each example is known by its name.
   claim @examples.all(example => @vocabulary.known().includes(example.properties))
-  claim @examples.all(example => @vocabulary.known().includes(example.filled_in))
+  claim @examples.all(example => @vocabulary.known().includes(example.blanks))
   // allow(slow-guard): A table has a few hundred examples at most.
   claim every later in 0..@examples.size {
     every earlier in 0..later { @examples[earlier].name != @examples[later].name }
@@ -41,7 +41,7 @@ pub Exploration is Json
 pub type Refusal =
   | not_in_question
   | obeys_the_statement
-  | breaks_accepted(Statement)
+  | breaks_accepted(List<Statement>)
   | unknown_property
   | no_name
   | name_taken
@@ -51,24 +51,33 @@ pub type Verdict = proved | refuted | unsettled
 
 pub fn Exploration.new(take vocabulary: Vocabulary) -> Exploration { Exploration { vocabulary } }
 
+pub fn Exploration.example(self, name: Str) -> Example? {
+  @examples.first_where(example => example.name == name)
+}
+
+// The table, with all that the theorems force filled in.
+pub fn Exploration.rows(self) -> List<Row> { @examples.map(example => example.row(@accepted)) }
+
 // Open questions have no part in a verdict.
 pub fn Exploration.verdict(self, statement: Statement) -> Verdict {
   claim (result == :proved) == is_consequence(@accepted, statement)
-  claim (result == :refuted) == is_refuted(@examples, statement)
+  claim (result == :refuted) == is_refuted(@rows(), statement)
 
-  if is_refuted(@examples, statement) { return :refuted }
-  if follows(@accepted, statement) { :proved } else { :unsettled }
+  verdict_by(@rows(), @accepted, statement)
 }
 
-// The names of the examples that break a statement.
-pub fn Exploration.counterexamples(self, statement: Statement) -> List<Text> {
-  claim every example in @examples {
-    result.has(example.name) == breaks(example.properties, statement)
-  }
+// For many verdicts, this saves filling in the rows each time.
+pub fn verdict_by(rows: [Row], theorems: [Statement], statement: Statement) -> Verdict {
+  if is_refuted(rows, statement) { return :refuted }
+  if follows(theorems, statement) { :proved } else { :unsettled }
+}
 
+// The names of the examples that refute a statement.
+pub fn Exploration.counterexamples(self, statement: Statement) -> List<Text> {
+  claim every row in @rows() { result.has(row.example.name) == row.cells.refutes(statement) }
   claim every name in result { @examples.any(example => example.name == name) }
 
-  @examples.filter(example => breaks(example.properties, statement)).map(example => example.name)
+  @rows().filter(row => row.cells.refutes(statement)).map(row => row.example.name)
 }
 
 pub fn Exploration.is_in_question(self, statement: Statement) -> Bool {
@@ -79,7 +88,7 @@ pub fn Exploration.is_in_question(self, statement: Statement) -> Bool {
   claim result
     == (is_named
       and not is_consequence(@accepted, statement)
-      and not is_refuted(@examples, statement))
+      and not is_refuted(@rows(), statement))
 
   statement.is_about(@vocabulary.known()) and @verdict(statement) == :unsettled
 }
@@ -116,8 +125,8 @@ pub fn Exploration.leave_open(edit self, statement: Statement) {
 }
 
 spec fn Exploration.admits(self, example: Example) -> Bool {
-  obeys_all(example.properties, @accepted)
-    and @vocabulary.known().includes(example.properties.union(example.filled_in))
+  example.can_obey(@accepted)
+    and @vocabulary.known().includes(example.properties.union(example.blanks))
     and not example.name.is_blank()
     and not @examples.any(other => other.name == example.name)
 }
@@ -129,11 +138,11 @@ pub fn Exploration.add_example(edit self, example: Example) {
     identical(self, Exploration { ..old self, examples: old @examples + [example] })
   }
 
-  if @accepted.first_where(rule => breaks(example.properties, rule)) is some(rule) {
-    fail Refusal.breaks_accepted(rule)
+  if not example.can_obey(@accepted) {
+    fail Refusal.breaks_accepted(example.own_answers().objections(@accepted))
   }
 
-  if not @vocabulary.known().includes(example.properties.union(example.filled_in)) {
+  if not @vocabulary.known().includes(example.properties.union(example.blanks)) {
     fail Refusal.unknown_property
   }
 
@@ -143,7 +152,8 @@ pub fn Exploration.add_example(edit self, example: Example) {
 }
 
 pub fn Exploration.refute(edit self, statement: Statement, counterexample: Example) {
-  claim succeeds == (breaks(counterexample.properties, statement) and old @admits(counterexample))
+  claim succeeds
+    == (counterexample.row(old @accepted).cells.refutes(statement) and old @admits(counterexample))
   claim if fails { identical(self, old self) }
   claim if succeeds { @verdict(statement) == :refuted }
   claim if succeeds {
@@ -154,7 +164,7 @@ pub fn Exploration.refute(edit self, statement: Statement, counterexample: Examp
     old @verdict(other) == :unsettled or @verdict(other) == old @verdict(other)
   }
 
-  if not breaks(counterexample.properties, statement) { fail Refusal.obeys_the_statement }
+  if not counterexample.row(@accepted).cells.refutes(statement) { fail Refusal.obeys_the_statement }
   @add_example(counterexample)
 }
 
@@ -217,8 +227,8 @@ pub fn Exploration.remove_example(edit self, name: Str) {
 // Puts `example` in the place of the one that's called `name`, or at the end if that has gone.
 pub fn Exploration.correct_example(edit self, name: Str, example: Example) {
   claim succeeds
-    == (obeys_all(example.properties, old @accepted)
-      and (old @vocabulary).known().includes(example.properties.union(example.filled_in))
+    == (example.can_obey(old @accepted)
+      and (old @vocabulary).known().includes(example.properties.union(example.blanks))
       and not example.name.is_blank()
       and (example.name == name or not (old @examples).any(other => other.name == example.name)))
 
@@ -282,7 +292,7 @@ pub fn Exploration.add_property(edit self, name: Str, holders: [Text]) -> Proper
       })
   }
 
-  claim @examples.map(each => each.filled_in) == (old @examples).map(each => each.filled_in)
+  claim @examples.map(each => each.blanks) == (old @examples).map(each => each.blanks)
 
   // Whatever could be said before is as proved, refuted or unsettled as it was.
   claim every statement: Statement {
@@ -357,7 +367,6 @@ pub fn Exploration.remove_property(edit self, property: Property) {
   claim every each in added { @note(each.theorem) == old @note_for(each) }
   claim @left_open == (old @left_open).filter(statement => not statement.mentions(property))
   claim @vocabulary.is_relabeling(old @vocabulary, property, none)
-  claim differ_only_in(property, old @examples, @examples)
   claim every statement: Statement {
     added.any(each => each.theorem == statement)
       or @note(statement) == if statement.mentions(property) { "" } else { old @note(statement) }
@@ -371,24 +380,24 @@ pub fn Exploration.remove_property(edit self, property: Property) {
   // The table says just what it did about the other properties.
   claim every statement: Statement {
     statement.mentions(property)
-      or is_refuted(@examples, statement) == is_refuted(old @examples, statement)
+      or is_refuted(@rows(), statement) == is_refuted(old @rows(), statement)
   }
 
-  // No cell comes into doubt or out of it. Own cells stay so, and no others join them needlessly.
-  claim every row, example in old @examples {
-    example.filled_in.includes(@examples[row].filled_in)
-      and doubts(@examples[row], @accepted) == doubts(example, old @accepted).minus(property)
-      and stays_filled_in(example.filled_in.minus(property), @examples[row], @accepted)
+  // Every other cell reads as it did, and own cells stay so.
+  claim @examples.size == (old @examples).size
+  claim every at, before in old @rows() {
+    @examples[at].name == before.example.name
+      and @examples[at].note == before.example.note
+      and before.example.blanks.includes(@examples[at].blanks)
+      and @rows()[at].cells == before.cells.choosing(property, false)
   }
 
   theorems = rules_without(@accepted, property)
   @notes = @notes_without(property)
   @vocabulary.names.retain((other, _) => other != property)
   prove @vocabulary.known() == (old @vocabulary).known().minus(property)
-  @examples = without_column(@examples, property, @accepted, theorems)
+  @examples = @examples.map(example => example.without_cell(property, @accepted, theorems))
   @accepted = theorems
-  prove every example in old @examples { obeys_all(example.properties, old @accepted) }
-  prove every example in @examples { obeys_all(example.properties, @accepted) }
   @left_open.retain(statement => not statement.mentions(property))
 }
 

@@ -1,10 +1,28 @@
-import ./samples { example, explore, letters, rule }
+import ./samples { example, explore, letters, rule, rules }
 
 test "a statement is proved, refuted or unsettled" {
   exploration = explore(4, "abcd c", accepted: "a>b b>c")
   expect exploration.verdict(rule("a>c")) == :proved
   expect exploration.verdict(rule("c>a")) == :refuted
   expect exploration.verdict(rule("a>d")) == :unsettled
+}
+
+test "an unknown cell settles nothing, until a theorem fills it in" {
+  var exploration = explore(3, "abc a?b -", left_open: "b>c")
+  expect rules("a>b b>c a>c").map(each => exploration.verdict(each))
+    == [:unsettled, :unsettled, :refuted]
+  exploration.accept(rule("a>b"))
+  expect exploration.counterexamples(rule("b>c")) == ["a?b"]
+  expect exploration.accept(rule("b>c")) fails :not_in_question
+  exploration.withdraw(rule("a>b"))
+  expect exploration.verdict(rule("b>c")) == :unsettled
+}
+
+test "an example with blanks has to be one that can be completed" {
+  var exploration = explore(3, "", accepted: "a>b b>c")
+  expect exploration.add_example(example("a?b")) fails :breaks_accepted(_)
+  expect exploration.refute(rule("c>a"), example("c?ab")) fails :obeys_the_statement
+  exploration.refute(rule("c>a"), example("b?c"))
 }
 
 test "an open question proves nothing" {

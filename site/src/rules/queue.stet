@@ -1,26 +1,27 @@
 // The questions that are still to be asked, in order.
-import ./conjectures { Example, conjectures, conjectures_cover, is_conjecture, is_refuted }
+import ./cells { Row }
+import ./conjectures { conjectures, conjectures_cover, is_conjecture, is_refuted }
 import ./draft { Draft }
-import ./exploration { Exploration }
-import ./logic { Statement, is_consequence, meets }
+import ./exploration { Exploration, verdict_by }
+import ./logic { Statement, follows, is_consequence, meets }
 import ./properties { Property }
 
-// The examples that meet a statement's premises.
-pub fn evidence(examples: [Example], statement: Statement) -> List<Example> {
-  examples.filter(example => example.properties.includes(statement.premises))
+// Whether the cells are known to have both a statement's premises and its conclusion.
+pub fn is_evidence(cells: Draft, statement: Statement) -> Bool {
+  cells.has.includes(statement.premises) and meets(cells.has, statement.conclusion)
 }
 
-fn count_having(examples: [Example], property: Property) -> Int {
-  examples.count(example => example.properties.has(property))
+fn count_having(rows: [Row], property: Property) -> Int {
+  rows.count(row => row.cells.has.has(property))
 }
 
 // The best-supported statement is the most general, so its proof does the most for the others.
 // Among equals, the one that says the most has few premises, common ones, and a rare conclusion.
-fn rank(examples: [Example], statement: Statement) -> (Int, Int, Int, Int) {
+fn rank(rows: [Row], statement: Statement) -> (Int, Int, Int, Int) {
   premises = statement.premises
-  support = examples.count(example => example.properties.includes(premises))
-  with_premises = premises.members().sum(property => count_having(examples, property))
-  with_conclusion = examples.count(example => meets(example.properties, statement.conclusion))
+  support = rows.count(row => is_evidence(row.cells, statement))
+  with_premises = premises.members().sum(property => count_having(rows, property))
+  with_conclusion = rows.count(row => meets(row.cells.has, statement.conclusion))
   (-support, premises.size(), -with_premises, with_conclusion)
 }
 
@@ -28,13 +29,13 @@ pub fn questions(exploration: Exploration) -> List<Statement> {
   // A statement is never asked if it follows from accepted ones or is refuted by a known example.
   claim every statement in result {
     not is_consequence(exploration.accepted, statement)
-      and not is_refuted(exploration.examples, statement)
+      and not is_refuted(exploration.rows(), statement)
   }
 
   // Every other conjecture is asked, unless that very statement was left open.
   claim every statement: Statement {
     result.has(statement)
-      == (is_conjecture(exploration.examples, statement)
+      == (is_conjecture(exploration.rows(), statement)
         and exploration.is_in_question(statement)
         and not exploration.left_open.has(statement))
   }
@@ -42,11 +43,13 @@ pub fn questions(exploration: Exploration) -> List<Statement> {
   claim terminates
   claim never panics
 
-  var queue = conjectures(exploration.examples, exploration.vocabulary.known())
+  rows = exploration.rows()
+  var queue = conjectures(rows, exploration.vocabulary.known())
   queue.retain(
-    statement => exploration.is_in_question(statement) and not exploration.left_open.has(statement)
+    statement => not follows(exploration.accepted, statement)
+      and not exploration.left_open.has(statement)
   )
-  queue.sort_by(statement => rank(exploration.examples, statement))
+  queue.sort_by(statement => rank(rows, statement))
   queue
 }
 
@@ -54,7 +57,7 @@ pub fn questions(exploration: Exploration) -> List<Statement> {
 pub fn agenda(exploration: Exploration, taken_up: Statement?) -> List<Statement> {
   claim every statement in result {
     not is_consequence(exploration.accepted, statement)
-      and not is_refuted(exploration.examples, statement)
+      and not is_refuted(exploration.rows(), statement)
   }
 
   // A question that was left open is only asked again if it's taken up.
@@ -89,7 +92,10 @@ pub fn open_questions(exploration: Exploration) -> List<Statement> {
       == (exploration.left_open.has(statement) and exploration.verdict(statement) == :unsettled)
   }
 
-  exploration.left_open.filter(statement => exploration.verdict(statement) == :unsettled)
+  rows = exploration.rows()
+  exploration.left_open.filter(
+    statement => verdict_by(rows, exploration.accepted, statement) == :unsettled
+  )
 }
 
 // Other open questions that would settle this statement if they were proved. It's only ever shown,
@@ -111,5 +117,5 @@ pub proof fn nothing_is_overlooked(exploration: Exploration, statement: Statemen
   require questions(exploration).is_empty() and exploration.is_in_question(statement)
   claim any question in open_questions(exploration) { statement.is_case_of(question) }
 
-  conjectures_cover(exploration.examples, statement)
+  conjectures_cover(exploration.rows(), statement)
 }

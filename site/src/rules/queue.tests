@@ -1,8 +1,15 @@
+import ./cells { Example }
 import ./properties { PropertySet }
 import ./samples { example, explore, rule, rules }
 
 test "the most general question comes first, and then the one that concludes the most" {
   expect questions(explore(3, "abc bc c -")) == rules("b>c a>b a>c")
+}
+
+test "an example only supports a statement if it's known to have the conclusion too" {
+  // Three examples are known to be a, but two of them may not be b.
+  expect questions(explore(4, "abcd a?b ad?b cd bd")).filter(each => rules("a>b c>d").has(each))
+    == rules("c>d a>b")
 }
 
 test "proofs take their consequences off the queue" {

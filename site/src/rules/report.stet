@@ -1,6 +1,6 @@
 // The results in words, for the page to show and for the researcher to take away.
-import ./conjectures { Example, is_refuted }
-import ./doubt { examples_to_check }
+import ./cells { Row }
+import ./conjectures { is_refuted }
 import ./exploration { Exploration }
 import ./logic { Statement, is_consequence }
 import ./markdown { bullet, heading, paragraph, section }
@@ -9,24 +9,21 @@ import ./summary {
   alone_refutes, by_premises, essential_theorems, same_rules_say_the_same, separations,
   stands_alone,
 }
-import ./wording {
-  citation, conclusion_label, counterexample_predicate, doubt_warning, formula, premises_formula,
-}
+import ./wording { citation, conclusion_label, counterexample_predicate, formula, premises_formula }
 
 // Each line keeps the statements that it puts into words, so that claims can be made of a report.
 pub data Implication { theorems: List<Statement>, formula: Text, citation: Text, notes: List<Text> }
-pub data Witness { example: Example, refutes: Statement, shows: Text }
+pub data Witness { row: Row, refutes: Statement, shows: Text }
 pub data OpenQuestion { statement: Statement, formula: Text, note: Text }
 
 pub data Report {
   implications: List<Implication>,
   witnesses: List<Witness>,
   open: List<OpenQuestion>,
-  to_check: List<Text>,
 }
 
 spec fn Report.theorems(self) -> [Statement] { @implications.flat_map(each => each.theorems) }
-spec fn Report.examples(self) -> [Example] { @witnesses.map(each => each.example) }
+spec fn Report.rows(self) -> [Row] { @witnesses.map(each => each.row) }
 
 // A note is saved just as it was typed.
 fn note_on(exploration: Exploration, statement: Statement) -> Text {
@@ -70,18 +67,16 @@ pub fn report(exploration: Exploration) -> Report {
   }
 
   // The examples are from the table, refute all that it does, and each shows what no other does.
-  claim result.examples().all_distinct(example => example.name)
+  claim result.rows().all_distinct(row => row.example.name)
   claim every each in result.witnesses {
-    exploration.examples.has(each.example)
-      and alone_refutes(result.examples(), each.example, each.refutes)
+    exploration.rows().has(each.row) and alone_refutes(result.rows(), each.row, each.refutes)
   }
 
   claim every statement: Statement {
-    is_refuted(result.examples(), statement) == is_refuted(exploration.examples, statement)
+    is_refuted(result.rows(), statement) == is_refuted(exploration.rows(), statement)
   }
 
   claim result.open.map(each => each.statement) == open_questions(exploration)
-  claim result.to_check == examples_to_check(exploration.examples, exploration.accepted)
   claim never panics
 
   vocabulary = exploration.vocabulary
@@ -102,8 +97,8 @@ pub fn report(exploration: Exploration) -> Report {
   proof same_rules_say_the_same(essential, listed)
   Report {
     implications: lines,
-    witnesses: separations(exploration.examples, vocabulary.known()).map(each => Witness {
-      example: each.example,
+    witnesses: separations(exploration.rows(), vocabulary.known()).map(each => Witness {
+      row: each.row,
       refutes: each.refutes,
       shows: counterexample_predicate(vocabulary, each.refutes),
     }),
@@ -112,7 +107,6 @@ pub fn report(exploration: Exploration) -> Report {
       formula: formula(vocabulary, statement),
       note: note_on(exploration, statement),
     }),
-    to_check: examples_to_check(exploration.examples, exploration.accepted),
   }
 }
 
@@ -122,7 +116,7 @@ pub proof fn report_covers_everything(exploration: Exploration, statement: State
 
   spec found = report(exploration)
   claim is_consequence(found.theorems(), statement)
-    or is_refuted(found.examples(), statement)
+    or is_refuted(found.rows(), statement)
     or found.open.any(each => statement.is_case_of(each.statement))
 
   if exploration.is_in_question(statement) { nothing_is_overlooked(exploration, statement) }
@@ -146,11 +140,12 @@ pub fn Report.markdown(self, title: Str, unanswered: Int, conventions: Str = "")
   heading(title)
     + paragraph(conventions)
     + paragraph(standing(unanswered, @open.size))
-    + paragraph(if @to_check.is_empty() { "" } else { doubt_warning(@to_check) })
     + section("Implications", @implications.map(each => bullet(each.formula, each.notes)))
     + section(
       "Separating examples",
-      @witnesses.map(each => bullet("{each.example.name} {each.shows}", [each.example.note])),
+      @witnesses.map(each => bullet("{each.row.example.name} {each.shows}", [
+        each.row.example.note,
+      ])),
     )
     + section("Open questions", @open.map(each => bullet("{each.formula}?", [each.note])))
 }

@@ -1,3 +1,4 @@
+import ./cells { Example }
 import ./samples { Move, after, explore, letters, read_formula, read_predicate, rule }
 import ./vocabulary { Vocabulary }
 
@@ -48,7 +49,7 @@ test "each line of a report reads back as the statements that it stands for" (mo
     == found.open.map(each => each.statement)
   expect bullets(markdown, "Separating examples")
       .map(line => (Text(line.cut(' ').0), read_predicate(line)))
-    == found.witnesses.map(each => (each.example.name, each.refutes))
+    == found.witnesses.map(each => (each.row.example.name, each.refutes))
   for each in found.implications {
     numbers = each.citation.replace(",", "").words().list().filter_map(word => word.to_int())
     expect numbers.map(number => exploration.accepted[number - 1]) == each.theorems
@@ -120,7 +121,7 @@ test "a title or a name shows as typed, wherever the export has it" (pieces: Lis
   exploration.add_example(Example {
     name,
     properties: letters("abc"),
-    filled_in: letters("c"),
+    blanks: letters("c"),
     note: "_Raw_",
   })
 
@@ -132,7 +133,6 @@ test "a title or a name shows as typed, wherever the export has it" (pieces: Lis
     name,
     name,
     standing(0, 1),
-    doubt_warning([name]),
     found.implications[0].formula,
     "{name} {found.witnesses[0].shows}",
     "{found.open[0].formula}?",

@@ -1,5 +1,5 @@
 // Short ways to write sets and statements in tests, with a letter for each property.
-import ./conjectures { Example }
+import ./cells { Example, Row }
 import ./exploration { Exploration }
 import ./logic { Statement }
 import ./properties { Property, PropertySet, set_of }
@@ -47,12 +47,14 @@ pub fn read_predicate(predicate: Str) -> Statement {
   rule("{named_in(has)}>{named_in(lacks else "")}")
 }
 
-// Each example is named by the properties that it has, and "-" has none.
+// Each example is named by the properties that it has, and "-" has none. Any after a "?" are blank.
 pub fn example(name: Str) -> Example {
-  Example { name, properties: letters(name.replace("-", "")) }
+  (has, blanks) = name.replace("-", "").cut('?')
+  Example { name, properties: letters(has), blanks: letters(blanks else "") }
 }
 
 pub fn examples(text: Str) -> List<Example> { text.words().list().map(word => example(word)) }
+pub fn rows(text: Str) -> List<Row> { examples(text).map(each => each.row([])) }
 
 // The properties are named "a", "b" and so on, and the objects are things.
 pub fn explore(count: Int, table: Str, accepted: Str = "", left_open: Str = "") -> Exploration {
@@ -79,7 +81,11 @@ pub fn small_statements() -> List<Statement> {
 type Bits = u16 where it < 32
 type StatementNumber = Int where 0 <= it < 112
 
-pub type Move = add(Bits) | accept(StatementNumber) | leave_open(StatementNumber)
+pub type Move =
+  | add(Bits)
+  | add_partly(Bits, Bits)
+  | accept(StatementNumber)
+  | leave_open(StatementNumber)
 
 // An exploration of five properties, made by those of the moves that are allowed.
 pub fn after(moves: [Move]) -> Exploration {
@@ -90,6 +96,11 @@ pub fn after(moves: [Move]) -> Exploration {
       match move {
         :add(bits) =>
           exploration.add_example(Example { name: "{at}", properties: PropertySet { bits } })
+        :add_partly(bits, blanks) => exploration.add_example(Example {
+          name: "{at}",
+          properties: PropertySet { bits },
+          blanks: PropertySet { bits: blanks },
+        })
         :accept(number) => exploration.accept(statements[number])
         :leave_open(number) => exploration.leave_open(statements[number])
       }

@@ -1,5 +1,7 @@
 // The compact form of what an exploration has found.
-import ./conjectures { Example, is_refuted }
+import ./cells { Row }
+import ./conjectures { is_refuted }
+import ./draft { Draft }
 import ./logic { Conclusion, Statement, breaks, follows, obeys_all, without_repeats }
 import ./properties { PropertySet, max_properties }
 
@@ -36,91 +38,97 @@ pub fn essential_theorems(accepted: [Statement]) -> List<Statement> {
   kept
 }
 
-// Whether the others refute every statement that this object does.
-fn is_superfluous(object: PropertySet, others: [Example]) -> Bool {
+// Whether the others refute every statement that these cells do.
+fn is_superfluous(cells: Draft, others: [Row]) -> Bool {
   claim result == (every statement: Statement {
-    not breaks(object, statement) or is_refuted(others, statement)
+    not cells.refutes(statement) or is_refuted(others, statement)
   })
 
   for property in 0..max_properties {
     invariant every earlier in 0..property {
-      object.has(earlier)
-        or is_refuted(others, Statement { premises: object, conclusion: :has(earlier) })
+      not cells.lacks.has(earlier)
+        or is_refuted(others, Statement { premises: cells.has, conclusion: :has(earlier) })
     }
 
-    statement = Statement { premises: object, conclusion: :has(property) }
-    if breaks(object, statement) and not is_refuted(others, statement) { return false }
+    statement = Statement { premises: cells.has, conclusion: :has(property) }
+    if cells.refutes(statement) and not is_refuted(others, statement) { return false }
   }
 
-  is_refuted(others, Statement { premises: object, conclusion: :impossible })
+  is_refuted(others, Statement { premises: cells.has, conclusion: :impossible })
 }
 
-// Whether the example refutes this statement, and none of the others does.
-pub spec fn alone_refutes(examples: [Example], example: Example, statement: Statement) -> Bool {
-  breaks(example.properties, statement)
-    and (every other in examples { other == example or not breaks(other.properties, statement) })
+// Whether the row refutes this statement, and none of the others does.
+pub spec fn alone_refutes(rows: [Row], row: Row, statement: Statement) -> Bool {
+  row.cells.refutes(statement)
+    and (every other in rows { other == row or not other.cells.refutes(statement) })
 }
 
-spec fn is_needed(examples: [Example], example: Example) -> Bool {
-  any statement: Statement { alone_refutes(examples, example, statement) }
+spec fn is_needed(rows: [Row], row: Row) -> Bool {
+  any statement: Statement { alone_refutes(rows, row, statement) }
 }
 
-// Enough of the examples to refute all that the whole table does. Of two that are alike, the
-// earlier is kept.
-pub fn essential_examples(examples: [Example]) -> List<Example> {
-  claim every example in result { examples.has(example) and is_needed(result, example) }
-  claim if examples.all_distinct(each => each.name) { result.all_distinct(each => each.name) }
-  claim every statement: Statement {
-    is_refuted(result, statement) == is_refuted(examples, statement)
+// Enough of the rows to refute all that the whole table does. Of two that are alike, the earlier is
+// kept.
+pub fn essential_examples(rows: [Row]) -> List<Row> {
+  claim every row in result { rows.has(row) and is_needed(result, row) }
+  claim if rows.all_distinct(each => each.example.name) {
+    result.all_distinct(each => each.example.name)
   }
 
-  var kept: List<Example> = examples
-  for at, example in reverse examples {
-    invariant every each in examples[at..] { not kept.has(each) or is_needed(kept, each) }
+  claim every statement: Statement { is_refuted(result, statement) == is_refuted(rows, statement) }
 
-    others = kept.filter(other => other != example)
-    if is_superfluous(example.properties, others) { kept = others }
+  var kept: List<Row> = rows
+  for at, row in reverse rows {
+    invariant every each in rows[at..] { not kept.has(each) or is_needed(kept, each) }
+
+    others = kept.filter(other => other != row)
+    if is_superfluous(row.cells, others) { kept = others }
   }
 
   kept
 }
 
-// An example, and a short statement that it alone refutes.
-pub data Separation { example: Example, refutes: Statement }
+// An example's row, and a short statement that it alone refutes.
+pub data Separation { row: Row, refutes: Statement }
 
-// Drops as many premises as can go before one of the examples refutes the statement.
-fn shortened(statement: Statement, examples: [Example]) -> Statement {
+// Drops as many premises as can go before one of the rows refutes the statement.
+fn shortened(statement: Statement, rows: [Row]) -> Statement {
   claim statement.premises.includes(result.premises) and result.conclusion == statement.conclusion
-  claim is_refuted(examples, result) == is_refuted(examples, statement)
+  claim is_refuted(rows, result) == is_refuted(rows, statement)
 
   var short = statement
   for premise in statement.premises.members() {
-    if not is_refuted(examples, short.without(premise)) { short = short.without(premise) }
+    if not is_refuted(rows, short.without(premise)) { short = short.without(premise) }
   }
 
   short
 }
 
-// A short statement that the object refutes and the others don't.
-fn shown_by(object: PropertySet, others: [Example], known: PropertySet) -> Statement {
-  proved require known.includes(object) and others.all(other => known.includes(other.properties))
+// Whether the cells have a no wherever there's no column.
+pub spec fn is_within(cells: Draft, known: PropertySet) -> Bool {
+  known.includes(cells.has) and cells.lacks.includes(known.complement())
+}
+
+// A short statement that the cells refute and the others don't.
+fn shown_by(cells: Draft, others: [Row], known: PropertySet) -> Statement {
+  proved require is_within(cells, known) and others.all(other => is_within(other.cells, known))
   proved require any statement: Statement {
-    breaks(object, statement) and not is_refuted(others, statement)
+    cells.refutes(statement) and not is_refuted(others, statement)
   }
 
-  claim breaks(object, result) and not is_refuted(others, result) and result.is_about(known)
+  claim cells.refutes(result) and not is_refuted(others, result) and result.is_about(known)
   claim never panics
 
   conclusions = known.members().map(property => Conclusion.has(property)) + [:impossible]
   candidates = conclusions
-    .map(conclusion => Statement { premises: object, conclusion })
-    .filter(statement => not statement.is_trivial() and not is_refuted(others, statement))
+    .map(conclusion => Statement { premises: cells.has, conclusion })
+    .filter(statement => cells.refutes(statement) and not is_refuted(others, statement))
 
-  // Whatever the object alone refutes, it still does with all its own properties as the premises.
+  // Whatever they alone refute, they still do with each of their yeses as a premise.
   prove every statement: Statement {
-    if breaks(object, statement) and not is_refuted(others, statement) {
+    if cells.refutes(statement) and not is_refuted(others, statement) {
       candidates.has(Statement {
-        premises: object,
+        premises: cells.has,
         conclusion: if statement.conclusion is :has(p) and known.has(p) {
           :has(p)
         } else {
@@ -136,23 +144,22 @@ fn shown_by(object: PropertySet, others: [Example], known: PropertySet) -> State
     else panic("an essential example refutes something that the others don't")
 }
 
-pub fn separations(examples: [Example], known: PropertySet) -> List<Separation> {
-  proved require examples.all(example => known.includes(example.properties))
-  claim result.map(each => each.example) == essential_examples(examples)
+pub fn separations(rows: [Row], known: PropertySet) -> List<Separation> {
+  proved require rows.all(row => is_within(row.cells, known))
+  claim result.map(each => each.row) == essential_examples(rows)
   claim every each in result {
-    alone_refutes(essential_examples(examples), each.example, each.refutes)
-      and each.refutes.is_about(known)
+    alone_refutes(essential_examples(rows), each.row, each.refutes) and each.refutes.is_about(known)
   }
 
-  essential = essential_examples(examples)
-  essential.map(example => {
-    others = essential.filter(other => other != example)
-    prove is_needed(essential, example)
+  essential = essential_examples(rows)
+  essential.map(row => {
+    others = essential.filter(other => other != row)
+    prove is_needed(essential, row)
     prove every statement: Statement {
-      if alone_refutes(essential, example, statement) { not is_refuted(others, statement) }
+      if alone_refutes(essential, row, statement) { not is_refuted(others, statement) }
     }
 
-    Separation { example, refutes: shown_by(example.properties, others, known) }
+    Separation { row, refutes: shown_by(row.cells, others, known) }
   })
 }
 

@@ -1,23 +1,29 @@
-import ./samples { Move, after, examples, letters, rule, rules }
+import ./samples { Move, after, letters, rows, rule, rules }
 
 test "a theorem that later ones imply is left out" {
   expect essential_theorems(rules("a>c ad>b a>b b>c")) == rules("a>b b>c")
 }
 
 test "an example is left out if it's a repeat, or just what others have in common" {
-  expect essential_examples(examples("a ab ac ba abc")) == examples("ab ac abc")
+  expect essential_examples(rows("a ab ac ba abc")) == rows("ab ac abc")
 }
 
 test "each separating example comes with what it separates" {
-  found = separations(examples("a ab ac abc"), letters("abc"))
-  expect found.map(each => each.example.name) == ["ab", "ac", "abc"]
+  found = separations(rows("a ab ac abc"), letters("abc"))
+  expect found.map(each => each.row.example.name) == ["ab", "ac", "abc"]
   expect found.map(each => each.refutes) == rules(">c >b bc>")
 }
 
+test "a separating example is described only by what's known of it" {
+  found = separations(rows("abc a?b - ?abc"), letters("abc"))
+  expect found.map(each => each.row.example.name) == ["abc", "a?b", "-"]
+  expect found[1].refutes == rule("a>c")
+}
+
 test "a separating example is the only one listed that refutes its statement" (moves: List<Move>) {
-  found = separations(after(moves).examples, letters("abcde"))
+  found = separations(after(moves).rows(), letters("abcde"))
   for each in found {
-    expect found.filter(other => breaks(other.example.properties, each.refutes)) == [each]
+    expect found.filter(other => other.row.cells.refutes(each.refutes)) == [each]
   }
 }
 

@@ -3,7 +3,7 @@
 // would refute true statements.
 import csv
 import unicode
-import ./conjectures { Example }
+import ./cells { Example }
 import ./exploration { Exploration }
 import ./properties { max_properties, no_properties }
 import ./vocabulary { Vocabulary, tidy_name }

@@ -1,4 +1,5 @@
 // Counts all the statements that can be made of the properties, apart from the trivial ones.
+import ./cells { Row }
 import ./exploration { Exploration }
 import ./logic { closure }
 import ./properties { PropertySet }
@@ -7,16 +8,16 @@ pub data Tally { proved: Int = 0, refuted: Int = 0, unsettled: Int = 0 }
 
 pub fn Tally.total(self) -> Int { @proved + @refuted + @unsettled }
 
-// What all the examples that have the premises have in common, or none if there aren't any.
-fn shared(exploration: Exploration, premises: PropertySet) -> PropertySet? {
-  var common: PropertySet? = none
-  for example in exploration.examples {
-    if example.properties.includes(premises) {
-      common = example.properties.within(common else example.properties)
+// What isn't denied by any example that's known to have the premises, or none if there aren't any.
+fn undenied(rows: [Row], premises: PropertySet) -> PropertySet? {
+  var denied: PropertySet? = none
+  for row in rows {
+    if row.cells.has.includes(premises) {
+      denied = row.cells.lacks.union(denied else row.cells.lacks)
     }
   }
 
-  common
+  denied?.complement()
 }
 
 // How many conclusions come with having `forced`. None means that the premises are impossible, and
@@ -28,12 +29,13 @@ fn count_conclusions(known: PropertySet, premises: PropertySet, forced: Property
 
 pub fn tally(exploration: Exploration) -> Tally {
   known = exploration.vocabulary.known()
+  rows = exploration.rows()
   var counts = Tally {}
   for bits in 0..=Int(known.bits) {
     premises = PropertySet { bits: u16(bits) }
     if not known.includes(premises) { continue }
     proved = count_conclusions(known, premises, closure(exploration.accepted, premises))
-    obeyed = count_conclusions(known, premises, shared(exploration, premises))
+    obeyed = count_conclusions(known, premises, undenied(rows, premises))
     counts.proved += proved
     counts.unsettled += obeyed - proved
     counts.refuted += count_conclusions(known, premises, none) - obeyed

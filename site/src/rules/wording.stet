@@ -112,8 +112,3 @@ pub fn citation(accepted: [Statement], cited: [Statement]) -> Text {
   numbers = cited.filter_map(statement => accepted.find(statement)).map(at => "{at + 1}")
   if numbers.size == 1 { "Theorem {numbers[0]}" } else { "Theorems {in_prose(numbers)}" }
 }
-
-// Names the examples that have a cell in doubt.
-pub fn doubt_warning(names: [Text]) -> Text {
-  "Check {in_prose(names)}. {if names.size == 1 { "It has" } else { "Each has" }} a cell in doubt, which was filled in by a theorem that has since been withdrawn."
-}

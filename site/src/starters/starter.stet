@@ -1,6 +1,6 @@
 // The explorations that the page comes with. Each has a reference shelf of objects. The first few
 // are in the table from the start, and the rest are for hints.
-import ../rules/conjectures { Example }
+import ../rules/cells { Example }
 import ../rules/draft { Draft }
 import ../rules/exploration { Exploration }
 import ../rules/logic { Statement }

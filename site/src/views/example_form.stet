@@ -1,7 +1,6 @@
 // The dialog in which an example is entered. The accepted theorems fill in what they can.
 import unicode
-import ../rules/conjectures { Example }
-import ../rules/doubt { own_answers }
+import ../rules/cells { Example }
 import ../rules/draft { Draft }
 import ../rules/logic { Statement }
 import ../rules/properties { Property }
@@ -36,8 +35,9 @@ pub fn enter_hint(statement: Statement, hint: Hint) {
 
 pub fn enter_example() { open(Opening { purpose: :add }) }
 
-pub fn correct_example(example: Example) {
-  draft = own_answers(example)
+pub fn correct_example(name: Str) {
+  example = session.exploration.example(name) else return
+  draft = example.own_answers()
   open(Opening { purpose: :correct(example), name: example.name, note: example.note, draft })
 }
 
@@ -94,7 +94,7 @@ view ExampleForm(start: Opening, on.close) {
       name: unicode.trim(@name),
       properties,
       note: unicode.trim(@note),
-      filled_in: @draft.unchosen(@columns),
+      blanks: @draft.unchosen(@columns),
     }
 
     match start.purpose {

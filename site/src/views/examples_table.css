@@ -31,10 +31,16 @@
 
 .mark { position: absolute; inset: 0; display: grid; place-items: center }
 .mark.evidence { background: var(--wash) }
-.mark::before { content: ""; width: 3px; height: 3px; border-radius: 50%; background: var(--input) }
-.mark.has::before { width: 0.75rem; height: 0.75rem; background: var(--ink, var(--muted-foreground)) }
-.mark.doubted { outline: 2px dashed var(--warning-mark); outline-offset: -3px; border-radius: 6px }
-.mark.doubted::after { content: "?" / ""; position: absolute; inset: 3px 4px auto auto; font: 700 0.75rem/1 var(--font-sans); color: var(--warning) }
+
+/* An answer is a large dot or a small one, in a ring if it's filled in. The key has samples. */
+.mark::before, .sample::before { content: ""; width: 3px; height: 3px; border-radius: 50%; background: var(--input) }
+.mark.has::before, .sample.has::before { width: 0.75rem; height: 0.75rem; background: var(--ink, var(--muted-foreground)) }
+.filled-in::after { content: ""; position: absolute; inset: 0; width: 1.25rem; height: 1.25rem; margin: auto; border: 1px solid var(--ink, var(--muted-foreground)); border-radius: 50% }
+.mark.unknown::before, .sample.unknown::before { content: "?" / ""; width: auto; height: auto; background: none; font: 700 0.875rem/1 var(--font-sans); color: var(--warning) }
+
+.key { display: flex; flex-wrap: wrap; gap: 0.25rem 1.25rem; margin: 0; padding: 0; list-style: none; font-size: 0.8125rem; color: var(--muted-foreground) }
+.key li { display: flex; gap: 0.25rem; align-items: center; margin: 0 }
+.sample { position: relative; display: grid; place-items: center; width: 1.25rem; height: 1.25rem }
 
 @media (max-width: 40rem) {
   .example small { display: none }
@@ -42,5 +48,5 @@
 }
 
 @media (forced-colors: active), print {
-  .mark.has::before { border: 0.375rem solid }
+  .mark.has::before, .sample.has::before { border: 0.375rem solid }
 }

@@ -2,34 +2,26 @@
 import fields
 import icons { Icon }
 import extra/data_table
-import ../rules/conjectures { Example }
-import ../rules/doubt { examples_to_check, is_in_doubt }
-import ../rules/logic { Statement }
+import ../rules/cells { Row }
+import ../rules/draft { Draft }
 import ../rules/properties { Property, PropertySet }
+import ../rules/queue { is_evidence }
 import ../rules/wording { Role, label, role_in }
 import ../session
-import ./doubts { Doubts }
 import ./example_form { correct_example, enter_example }
 import ./property_form { change_property, enter_property }
 
-data Row { name: Text, note: Text, bits: u16, filled_in: u16 }
-Row is fields.Fields
+// A row in the plain fields that data_table takes.
+data Record { name: Text, note: Text, has: u16, lacks: u16, blanks: u16 }
+Record is fields.Fields
 
-fn row_of(example: Example) -> Row {
-  Row {
-    name: example.name,
-    note: example.note,
-    bits: example.properties.bits,
-    filled_in: example.filled_in.bits,
-  }
-}
-
-fn example_of(row: Row) -> Example {
-  Example {
-    name: row.name,
-    note: row.note,
-    properties: PropertySet { bits: row.bits },
-    filled_in: PropertySet { bits: row.filled_in },
+fn record_of(row: Row) -> Record {
+  Record {
+    name: row.example.name,
+    note: row.example.note,
+    has: row.cells.has.bits,
+    lacks: row.cells.lacks.bits,
+    blanks: row.example.blanks.bits,
   }
 }
 
@@ -39,7 +31,7 @@ fn property_of(field: Str) -> Property? { Property.of(try field.to_int()) }
 fn role(property: Property) -> Role { role_in(session.current else return :plain, property) }
 
 pub view ExamplesTable() {
-  live rows = session.exploration.examples.map(row_of)
+  live rows = session.rows.map(record_of)
   live columns = [data_table.column("name", "Example")] + session.vocabulary.names.keys().map(
     property => data_table.column(
       "{property}",
@@ -48,7 +40,6 @@ pub view ExamplesTable() {
     )
   )
   live table = data_table.table(@rows, row => row.name, @columns, is_paged: false)
-  live to_check = examples_to_check(session.facts.examples, session.facts.accepted)
 
   <section class="panel" aria-label="Examples">
     <header>
@@ -62,7 +53,6 @@ pub view ExamplesTable() {
         </button>
       </div>
     </header>
-    <Doubts names={@to_check}/>
     <data_table.Table
       table={@table}
       label="Examples"
@@ -87,13 +77,13 @@ pub view ExamplesTable() {
       }
       view cell(row, field) {
         if property_of(field) is some(property) {
-          <Mark example={example_of(row)} property={property}/>
+          <Mark record={row} property={property}/>
         } else {
           <button
             class="plain example"
             aria-label="Correct {row.name}"
             data-tip={if row.note.is_empty() { none } else { some(row.note) }}
-            on.click={correct_example(example_of(row))}
+            on.click={correct_example(row.name)}
           >
             <span class="name math">{row.name}</span>
             <small class="muted">{row.note}</small>
@@ -102,6 +92,15 @@ pub view ExamplesTable() {
       }
     </data_table.Table>
     if not @rows.is_empty() {
+      <ul class="key" aria-label="Key to the cells">
+        <li><i class="sample has"></i><i class="sample"></i>"its own yes and no"</li>
+        <li>
+          <i class="sample filled-in has"></i>
+          <i class="sample filled-in"></i>
+          "filled in by theorems"
+        </li>
+        <li><i class="sample unknown"></i>"unknown"</li>
+      </ul>
       <small class="muted">
         "Click the name of an example or a property to change or remove it."
       </small>
@@ -109,22 +108,21 @@ pub view ExamplesTable() {
   </section>
 }
 
-view Mark(example: Example, property: Property) {
-  properties = example.properties
-  has = properties.has(property)
-  is_evidence = session.current is some(statement) and properties.includes(statement.premises)
-  is_doubted = is_in_doubt(example, session.facts.accepted, property)
+view Mark(record: Record, property: Property) {
+  cells = Draft { has: PropertySet { bits: record.has }, lacks: PropertySet { bits: record.lacks } }
+  answer = cells.choice(property)
+  is_filled_in = answer is not none and PropertySet { bits: record.blanks }.has(property)
 
   <span
     class="mark as-{role(property).name}"
-    class.has={has}
-    class.evidence={is_evidence}
-    class.doubted={is_doubted}
-    data-tip={if is_doubted { some("In doubt") } else { none }}
+    class.has={answer == true}
+    class.filled-in={is_filled_in}
+    class.unknown={answer is none}
+    class.evidence={session.current is some(statement) and is_evidence(cells, statement)}
   >
     <span class="sr-only">
-      if has { "yes" } else { "no" }
-      if is_doubted { ", in doubt" }
+      if answer is none { "unknown" } else if answer == true { "yes" } else { "no" }
+      if is_filled_in { ", filled in" }
     </span>
   </span>
 }

@@ -23,8 +23,7 @@ table wording(verdict: Verdict, conclusion: Conclusion) -> Str {
 
 fn tones(assumed: PropertySet) -> Map<Property, Literal> {
   Map.of(session.vocabulary.names.keys(), property => {
-    verdict =
-      session.exploration.verdict(Statement { premises: assumed, conclusion: :has(property) })
+    verdict = session.verdict(Statement { premises: assumed, conclusion: :has(property) })
     (property, if assumed.has(property) { "as-premise" } else { tone(verdict) })
   })
 }
@@ -67,7 +66,7 @@ pub view Lookup() {
 
 view Finding(statement: Statement) {
   exploration = session.exploration
-  verdict = exploration.verdict(statement)
+  verdict = session.verdict(statement)
   note = exploration.note(statement)
 
   if statement.is_trivial() {

@@ -44,7 +44,7 @@ pub view LatestOutcome() {
   <div role="status" class="latest">
     if session.outcome is some(outcome) {
       struck = outcome.queue_before.filter(
-        statement => statement != outcome.asked and session.facts.verdict(statement) != :unsettled
+        statement => statement != outcome.asked and session.verdict(statement) != :unsettled
       )
       raised = session.queue.count(statement => not outcome.queue_before.has(statement))
       <div

@@ -1,6 +1,6 @@
 import test_tabs { css, open_tab }
 import ../steps {
-  add_example, alert, conjecture, doubts, marks, open_abc, open_midway, play_out, press_each,
+  add_example, alert, conjecture, unknown, marks, open_abc, open_midway, play_out, press_each,
   prove_each, start_from, take_up,
 }
 
@@ -142,7 +142,7 @@ test "a new theorem holds up the cells that the old ones filled in, until it's w
   prove_each(tab, ["A ⇒ B", "B ⇒ C"])
   add_example(tab, "T", ["A: Yes"])
   press_each(tab, ["Change B", "Remove"])
-  expect doubts(tab).is_empty() and tab.texts(css(".ledger .math")) == ["A ⇒ C"]
+  expect unknown(tab).is_empty() and tab.texts(css(".ledger .math")) == ["A ⇒ C"]
   press_each(tab, ["Withdraw Theorem 1"])
-  expect doubts(tab) == ["T C"] and conjecture(tab) == "Every object that is A is C."
+  expect unknown(tab) == ["T C"] and conjecture(tab) == "Every object that is A is C."
 }

@@ -2,7 +2,7 @@
 import icons { Icon }
 import ../projects
 import ../rules/logic { Statement }
-import ../rules/queue { evidence, would_follow_from }
+import ../rules/queue { is_evidence, would_follow_from }
 import ../rules/wording { formula, in_brief, in_prose }
 import ../session
 import ../starters/starter { Starter }
@@ -11,9 +11,8 @@ import ./sentence { Sentence }
 
 // Why the examples suggest the statement.
 fn grounds(statement: Statement) -> Text {
-  examples = session.exploration.examples
-  names = evidence(examples, statement).map(example => example.name)
-  if examples.is_empty() {
+  names = session.rows.filter(row => is_evidence(row.cells, statement)).map(row => row.example.name)
+  if session.rows.is_empty() {
     return "The table is empty, so any example will refute this."
   }
 

@@ -7,7 +7,7 @@ pub fn explain(refusal: Refusal) -> Text {
   match refusal {
     :not_in_question => "That statement is already settled."
     :obeys_the_statement => "That example obeys the conjecture, so it isn't a counterexample."
-    :breaks_accepted(rule) => "That would break {citation(session.exploration.accepted, [rule])}."
+    :breaks_accepted(rules) => "That would break {citation(session.exploration.accepted, rules)}."
     :unknown_property => "One of those properties has been removed."
     :too_many_properties => "There is room for {max_properties} properties. Remove one first."
     :no_name => "Give it a name."

@@ -5,7 +5,6 @@ import widgets/toasts
 import ../projects
 import ../rules/report { Implication, OpenQuestion, Witness, report, standing }
 import ../session
-import ./doubts { Doubts }
 import ./property_map { PropertyMap }
 
 action copy_text(text: Text) {
@@ -45,7 +44,6 @@ pub view Results() {
         </button>
       </div>
     </header>
-    <Doubts names={@found.to_check}/>
     <div class="lists">
       <Implications implications={@found.implications}/>
       <Witnesses witnesses={@found.witnesses}/>
@@ -89,10 +87,10 @@ view Witnesses(witnesses: [Witness]) {
       }
     </p>
     <ul>
-      for each in witnesses key each.example.name {
+      for each in witnesses key each.row.example.name {
         <li>
-          <span class="math"><b>{each.example.name}</b>" {each.shows}"</span>
-          if not each.example.note.is_empty() { <small>{each.example.note}</small> }
+          <span class="math"><b>{each.row.example.name}</b>" {each.shows}"</span>
+          if not each.row.example.note.is_empty() { <small>{each.row.example.note}</small> }
         </li>
       }
     </ul>

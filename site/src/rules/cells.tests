@@ -1,0 +1,36 @@
+import ./samples { example, letter, rules }
+
+// The first four cells, with y and n for the example's own, Y and N for filled-in ones, and ?.
+fn shown(example: Example, theorems: Str) -> Text {
+  cells = example.row(rules(theorems)).cells
+  List
+    .filled_by(4, cell => {
+      answer = cells.choice(cell) else return "?"
+      word = if answer { "y" } else { "n" }
+      if example.blanks.has(cell) { word.upper_ascii() } else { Text(word) }
+    })
+    .join("")
+}
+
+test "a blank is unknown unless it's forced, forward or backward" {
+  expect shown(example("a?bc"), "a>b b>c") == "yYYn"
+  expect shown(example("a?bc"), "a>b") == "yY?n"
+  expect shown(example("?ab"), "b>c") == "?Nnn"
+  expect shown(example("a?b"), "ab>") == "yNnn"
+}
+
+test "what older work has in a blank counts for nothing" {
+  expect shown(example("abc?bc"), "b>c c>b") == "y??n"
+  expect shown(example("ab?b"), "b>c") == "yNnn"
+}
+
+test "removing a property leaves a cell unknown if it was" {
+  expect shown(example("a?bc").without_cell(letter('a'), rules("a>b"), []), "") == "ny?n"
+}
+
+test "of two cells that force each other, the one that came from the removed property is kept" {
+  (direct, expected) = each(("b", "nyYn"), ("c", "nYyn"))
+  both_ways = rules("b>c c>b")
+  rest = example("a?bc").without_cell(letter('a'), both_ways + rules("a>{direct}"), both_ways)
+  expect shown(rest, "b>c c>b") == expected
+}
