@@ -71,8 +71,8 @@ pub fn draw(exploration: Exploration) -> Drawing {
   var arrows = List<Arrow>()
   for at, link in all_links {
     (upper, lower, route) = (nodes[edges[at].upper], nodes[edges[at].lower], layout.routes[at])
-    shift = if link.up is none { 0.0 } else { pair_offset }
-    arrows.push(arrow(upper, lower, link.down, route, -shift))
+    shift = if link.down is none or link.up is none { 0.0 } else { pair_offset }
+    if link.down is some(down) { arrows.push(arrow(upper, lower, down, route, -shift)) }
     if link.up is some(up) {
       arrows.push(arrow(lower, upper, up, route.reversed(), shift))
     }

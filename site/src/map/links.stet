@@ -6,8 +6,9 @@ import ../rules/properties { Property, set_of }
 
 pub type Standing = proved | open | conjectured
 
-// `upper` is the stronger property. There's an arrow back up if the two may be equivalent.
-pub data Link { upper: Property, lower: Property, down: Standing, up: Standing? }
+// `upper` is the stronger property. There's an arrow back up if the two may be equivalent. With
+// unknown cells the arrows can go round in a circle, and one of those then has to point only up.
+pub data Link { upper: Property, lower: Property, down: Standing?, up: Standing? }
 
 // The standing of "from ⇒ to". It's none if that's refuted, or if no example is known to be `from`.
 fn standing(exploration: Exploration, rows: [Row], from: Property, to: Property) -> Standing? {
@@ -40,6 +41,10 @@ fn Arrows.new(exploration: Exploration) -> Arrows {
 fn Arrows.get(self, from: Property, to: Property) -> Standing? { @standings.get((from, to)) }
 fn Arrows.is_proved(self, from: Property, to: Property) -> Bool { @get(from, to) == :proved }
 
+fn Arrows.leads(self, from: Property, by_way_of: Property, to: Property) -> Bool {
+  @get(from, by_way_of) is not none and @get(by_way_of, to) is not none
+}
+
 // Properties that may be equivalent are put in a column, with the one that proves most at the top.
 fn Arrows.rank(self, property: Property) -> (Int, Int) {
   (-@all.count(other => @is_proved(property, other)), property)
@@ -49,15 +54,32 @@ fn Arrows.is_above(self, upper: Property, lower: Property) -> Bool {
   @get(upper, lower) is not none and (@get(lower, upper) is none or @rank(upper) < @rank(lower))
 }
 
+// An order in which each property is before those that it's above, as far as circles allow.
+fn Arrows.top_down(self) -> List<Property> {
+  var order = List<Property>(), rest = copy @all
+  while rest.min_by(each => rest.count(other => @is_above(other, each))) is some(found) {
+    next = copy found
+    order.push(next)
+    rest.retain(other => other != next)
+  }
+
+  order
+}
+
 // A link is left out if a chain of others already says as much.
-fn Arrows.link(self, upper: Property, lower: Property) -> Link? {
-  if not @is_above(upper, lower) { return none }
-  link = Link { upper, lower, down: try @get(upper, lower), up: @get(lower, upper) }
-  between = @all.filter(middle => @is_above(upper, middle) and @is_above(middle, lower))
+fn Arrows.link(self, order: [Property], upper: Property, lower: Property) -> Link? {
+  (top, bottom) = (try order.find(upper), try order.find(lower))
+  link = Link { upper, lower, down: @get(upper, lower), up: @get(lower, upper) }
+  if top >= bottom or (link.down is none and link.up is none) { return none }
+  between = order[top + 1..bottom].filter(
+    middle => @leads(upper, middle, lower) and (link.up is none or @leads(lower, middle, upper))
+  )
+
   is_needed = match link.down {
-    :proved => not between.any(middle => @is_proved(upper, middle) and @is_proved(middle, lower))
-    :open => true
-    :conjectured => between.is_empty()
+    some(:proved) =>
+      not between.any(middle => @is_proved(upper, middle) and @is_proved(middle, lower))
+    some(:conjectured) => between.is_empty()
+    some(:open) | none => true
   }
 
   if is_needed or link.up == :open { link } else { none }
@@ -65,5 +87,6 @@ fn Arrows.link(self, upper: Property, lower: Property) -> Link? {
 
 pub fn links(exploration: Exploration) -> List<Link> {
   arrows = Arrows(exploration)
-  arrows.all.flat_map(upper => arrows.all.filter_map(lower => arrows.link(upper, lower)))
+  order = arrows.top_down()
+  arrows.all.flat_map(upper => arrows.all.filter_map(lower => arrows.link(order, upper, lower)))
 }

@@ -1,11 +1,11 @@
-import ../rules/samples { explore }
+import ../rules/samples { Move, after, explore }
 
 fn drawn(exploration: Exploration) -> List<Text> {
   links(exploration).map(link => {
     (upper, lower) =
       (exploration.vocabulary.name(link.upper), exploration.vocabulary.name(link.lower))
     back = if link.up is some(up) { ", back {up.name}" } else { "" }
-    "{upper}>{lower} {link.down.name}{back}"
+    "{upper}>{lower} {link.down?.name else "none"}{back}"
   })
 }
 
@@ -26,4 +26,28 @@ test "properties that may be equivalent have an arrow each way" {
 
 test "a property that no example has is conjectured to force nothing" {
   expect drawn(explore(2, "a -")).is_empty()
+}
+
+test "arrows that go round in a circle are all drawn, and one of them points up" {
+  expect drawn(explore(3, "abc a?b b?c c?a"))
+    == ["a>b conjectured", "a>c none, back conjectured", "b>c conjectured"]
+}
+
+test "an arrow is only left out if those that are drawn lead the same way" (moves: List<Move>) {
+  exploration = after(moves)
+  var reached = Set<(Property, Property)>()
+  for link in links(exploration) {
+    if link.down is not none { reached.add((link.upper, link.lower)) }
+    if link.up is not none { reached.add((link.lower, link.upper)) }
+  }
+
+  for middle in 0..5 {
+    for from in 0..5 {
+      for to in 0..5 {
+        if reached.has((from, middle)) and reached.has((middle, to)) { reached.add((from, to)) }
+      }
+    }
+  }
+
+  for pair, _ in Arrows(exploration).standings { expect reached.has(pair) }
 }
