@@ -5,7 +5,6 @@ import widgets/toasts
 import widgets/tooltips
 import ./projects
 import ./rules/cells { Example }
-import ./rules/draft { Draft }
 import ./rules/exploration { Exploration }
 import ./rules/table_text
 import ./saved_work
@@ -41,11 +40,9 @@ claim never uses Exploration.accept except [session.accept]
 claim never uses Exploration.remove_property except [session.remove_property]
 
 // Apart from those of a starter or a pasted table, an example is only ever saved with the answers
-// of a form that was finished, and its own cells are just those that were chosen there.
+// of a form, so its own cells are just those that were chosen there.
 spec fn is_from_form(example: Example) -> Bool {
-  any Draft.finished(draft, _, columns) returned some(object) {
-    object == example.properties and draft.unchosen(columns) == example.blanks
-  }
+  any Example.answering(_, _, _, _) returned made { made == example }
 }
 
 claim before session.refute(_, example) { is_from_form(example) }

@@ -71,24 +71,36 @@ fn Play.pick<T: Copy>(edit self, choices: [T]) -> T? {
   if choices.is_empty() { none } else { choices[@rng.below(choices.size)] }
 }
 
-// Describes the object in the open form, pressing only what isn't filled in, and returns its row if
-// that could be saved. `given` has the columns that the form opened with an answer for.
-fn Play.save_as(self, name: Str, object: Str, given: [Text]) -> Row? {
-  var filled_in = ""
+// Describes the object in the open form, and returns its row if that could be saved. It presses
+// only what isn't filled in, and leaves some blanks. `given` has the columns that the form opened
+// with an answer for, and `fixed` those of them that can't be taken back.
+fn Play.save_as(edit self, name: Str, object: Str, given: [Text], fixed: [Text]) -> Row? {
+  var row = Row { name, has: object }
   for letter in given + @model.columns.filter(each => not given.has(each)) {
     button = "{letter}: {if object.contains(letter) { "Yes" } else { "No" }}"
-    if @tab.attribute(button, "aria-pressed") != "true" {
+    is_left_blank = not fixed.has(letter) and @rng.below(3) == 0
+    is_pressed = @tab.attribute(button, "aria-pressed") == "true"
+    if not given.has(letter) and (is_pressed or is_left_blank) {
+      row.blanks.add(letter)
+      continue
+    }
+
+    if not is_pressed { press_each(@tab, [button]) }
+    if is_left_blank {
       press_each(@tab, [button])
-    } else if not given.has(letter) {
-      filled_in.add(letter)
+      row.blanks.add(letter)
     }
   }
 
   @tab.type("Name", name)
-  is_allowed = @model.allows(object)
+  is_allowed = not @model.completions(row).is_empty()
   expect @tab.is_enabled("Save to the table") == is_allowed
+  if is_allowed {
+    expect @tab.texts(css(".undecided .math")) == @model.unknowns(row)
+  }
+
   press_each(@tab, [if is_allowed { "Save to the table" } else { "Cancel" }])
-  if is_allowed { Row { name, has: object, blanks: filled_in } } else { none }
+  if is_allowed { row } else { none }
 }
 
 // Takes up any unsettled statement under Look up.
@@ -184,13 +196,15 @@ fn Play.perform(edit self, step: Step, name: Str) {
       has = @pick(@model.objects().filter(object => statement.is_broken_by(object))) else return
       press_each(@tab, ["Counterexample"])
       given = alphabet.filter(each => (statement.premises + statement.conclusion).contains(each))
-      @model.rows.push(@save_as(name, has, given) else return)
+      row = @save_as(name, has, given, given) else return
+      @model.rows.push(row)
     }
     :take_up => @take_up()
     :add_example => {
       has = @pick(@model.objects()) else return
       press_each(@tab, ["Add example"])
-      @model.rows.push(@save_as(name, has, []) else return)
+      row = @save_as(name, has, [], []) else return
+      @model.rows.push(row)
     }
     :correct_example => {
       at = @model.rows.find(@pick(copy @model.rows) else return) else return
@@ -198,7 +212,7 @@ fn Play.perform(edit self, step: Step, name: Str) {
       press_each(@tab, ["Correct {@model.rows[at].name}"])
       expect @tab.texts(css(".undecided .math")) == @model.unknowns(@model.rows[at])
       own = @model.columns.filter(each => not @model.rows[at].blanks.contains(each))
-      @model.rows[at] = @save_as(name, has, own) else return
+      @model.rows[at] = @save_as(name, has, own, []) else return
     }
     :remove_example => {
       row = @pick(copy @model.rows) else return

@@ -3,6 +3,10 @@ import test_tabs { BrowserTab, css, open_tab, wait }
 
 pub fn conjecture(tab: BrowserTab) -> Text { tab.texts(css(".statement")).join(" | ") }
 pub fn table_names(tab: BrowserTab) -> List<Text> { tab.texts(css(".examples .name")) }
+
+// How many statements are proved, refuted and unsettled.
+pub fn counts(tab: BrowserTab) -> List<Text> { tab.texts(css(".progress b")) }
+
 pub fn alert(tab: BrowserTab) -> Text { tab.texts(css("dialog .alert")).join(" | ") }
 
 // An example's row of the table, with "x" for yes, "." for no and "?" for unknown.

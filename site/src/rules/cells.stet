@@ -16,8 +16,7 @@ pub data Example {
 
 pub Example is Json { blanks as "filled_in" }
 
-// Whether the example could turn out to be this object, which has its own cells and obeys the
-// rules.
+// Whether the example could turn out to be this object, going by its own cells and the rules.
 pub spec fn Example.can_be(self, rules: [Statement], object: PropertySet) -> Bool {
   obeys_all(object, rules)
     and (every p in 0..max_properties { @blanks.has(p) or object.has(p) == @properties.has(p) })
@@ -29,6 +28,21 @@ pub fn Example.own_answers(self) -> Draft {
   }
 
   Draft.describing(@properties, @blanks.complement())
+}
+
+// The example whose own cells are just the answers that were chosen in these columns.
+pub fn Example.answering(name: Str, note: Str, answers: Draft, columns: PropertySet) -> Example {
+  claim result.name == name and result.note == note
+  claim every p in 0..max_properties {
+    result.own_answers().choice(p) == if columns.has(p) { answers.choice(p) } else { some(false) }
+  }
+
+  Example {
+    name,
+    properties: answers.has.within(columns),
+    note,
+    blanks: answers.blanks().within(columns),
+  }
 }
 
 pub fn Example.can_obey(self, rules: [Statement]) -> Bool {

@@ -115,15 +115,6 @@ pub fn Draft.refutes(self, statement: Statement) -> Bool {
     and (statement.conclusion == :impossible or meets(@lacks, statement.conclusion))
 }
 
-// The columns that are left to the theorems, since nothing was chosen there.
-pub fn Draft.unchosen(self, columns: [Property]) -> PropertySet {
-  claim every property in 0..max_properties {
-    result.has(property) == (columns.has(property) and @choice(property) is none)
-  }
-
-  set_of(columns.filter(property => @choice(property) is none))
-}
-
 // The columns that still have no answer.
 pub fn Draft.undecided(self, rules: [Statement], columns: [Property]) -> List<Property> {
   columns.filter(property => @answer(rules, property) is none)
@@ -153,19 +144,6 @@ pub fn Draft.denying_the_rest(self, rules: [Statement], columns: [Property]) -> 
 
   prove if @least_object(rules) is some(least) { draft.allows(rules, least) }
   draft
-}
-
-// The object that the answers describe, once every column has one and no rule objects.
-pub fn Draft.finished(self, rules: [Statement], columns: [Property]) -> PropertySet? {
-  claim (result is not none)
-    == (@is_possible(rules)
-      and (every property in columns { @answer(rules, property) is not none }))
-  claim if result is some(object) {
-    @allows(rules, object)
-      and (every property in columns { @answer(rules, property) == object.has(property) })
-  }
-
-  if @undecided(rules, columns).is_empty() { @least_object(rules) } else { none }
 }
 
 // Whether some object fits the draft and breaks no rule but this one.

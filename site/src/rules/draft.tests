@@ -47,14 +47,13 @@ test "the objections are just the rules that are needed" {
   expect Draft.breaking(rule("a>e")).objections(rules("a>b b>c")).is_empty()
 }
 
-test "a draft is finished once every column has an answer and no rule objects" {
+test "no to the rest answers just the columns that the rules leave undecided" {
   (accepted, columns) = (rules("a>b cd>"), letters("abcd").members())
   draft = Draft { has: letters("a") }
   expect draft.undecided(accepted, columns) == letters("cd").members()
-  expect draft.finished(accepted, columns) is none
-  expect draft.choosing(letter('c'), true).finished(accepted, columns) == letters("abc")
+  expect draft.choosing(letter('c'), true).undecided(accepted, columns).is_empty()
 
   denied = draft.denying_the_rest(accepted, columns)
-  expect denied.finished(accepted, columns) == letters("ab")
-  expect denied.choosing(letter('b'), false).finished(accepted, columns) is none
+  expect denied == Draft { has: letters("a"), lacks: letters("cd") }
+  expect not denied.choosing(letter('b'), false).is_possible(accepted)
 }

@@ -81,21 +81,14 @@ view ExampleForm(start: Opening, on.close) {
   }
 
   fn save() {
-    properties = @draft.finished(@rules, @columns) else {
-      // If the theorems object, the form is already saying so.
-      if @objections.is_empty() and @undecided.first() is some(property) {
-        @problem = "Answer yes or no for “{label(session.vocabulary, property)}”."
-      }
-
-      return
-    }
-
-    example = Example {
-      name: unicode.trim(@name),
-      properties,
-      note: unicode.trim(@note),
-      blanks: @draft.unchosen(@columns),
-    }
+    // If the theorems object, the form is already saying so.
+    if not @objections.is_empty() { return }
+    example = Example.answering(
+      unicode.trim(@name),
+      unicode.trim(@note),
+      @draft,
+      session.vocabulary.known(),
+    )
 
     match start.purpose {
       :refute(statement) => session.refute(statement, example)
@@ -127,6 +120,14 @@ view ExampleForm(start: Opening, on.close) {
         />
       }
     </ul>
+    if @objections.is_empty() {
+      <small class="blanks muted">
+        if not @undecided.is_empty() {
+          "{@undecided.size.with_noun("blank", "blanks")} will be saved as unknown. "
+        }
+        "Press an answer again to take it back."
+      </small>
+    }
     if not @objections.is_empty() {
       <Objections objections={@objections}/>
     } else if @problem is some(message) {

@@ -1,5 +1,8 @@
 import test_tabs { css, open_tab }
-import ../steps { alert, conjecture, enter_s4, marks, open_midway, press_each, table_names }
+import ../steps {
+  alert, conjecture, counts, enter_s4, filled_in, marks, open_midway, press_each, prove_each,
+  table_names, unknown,
+}
 
 with test_tabs
 
@@ -19,11 +22,12 @@ test "the form can't describe something that obeys the conjecture" {
   expect tab.is_enabled("cyclic: Yes")
 }
 
-test "a form that's half filled isn't saved, and says what's missing" {
+test "a form says that its blanks will be unknown, but needs a name of its own" {
   tab = open_tab("/")
-  press_each(tab, ["Counterexample", "cyclic: No", "Save to the table"])
-  expect alert(tab) == "Answer yes or no for “abelian”."
+  press_each(tab, ["Counterexample", "cyclic: No"])
+  expect tab.has_text(css(".blanks"), "6 blanks will be saved as unknown.")
   press_each(tab, ["No to the rest", "Save to the table"])
+  expect not tab.has_text(css(".blanks"), "unknown")
   expect alert(tab) == "Give it a name."
   tab.type("Name", " S₃ ")
   expect alert(tab) == ""
@@ -32,6 +36,26 @@ test "a form that's half filled isn't saved, and says what's missing" {
   tab.press("escape")
   expect table_names(tab).size == 7
   expect conjecture(tab) == "Every group that is solvable is metabelian."
+}
+
+test "a counterexample's blanks are unknown, except while theorems fill them in" {
+  tab = open_tab("/")
+  expect counts(tab)[1] == "805"
+  press_each(tab, ["Counterexample"])
+  tab.type("Name", "S₄")
+  press_each(tab, ["Save to the table"])
+  expect marks(tab, "S₄") == "?????x.??" and counts(tab)[1] == "806"
+  prove_each(tab, ["abelian ⇒ metabelian", "cyclic ⇒ abelian"])
+  expect marks(tab, "S₄") == "..???x.??" and filled_in(tab) == ["S₄ cyclic", "S₄ abelian"]
+  press_each(tab, ["Withdraw Theorem 1"])
+  tab.reload()
+  expect marks(tab, "S₄") == "?????x.??" and tab.count(css(".alert")) == 0
+}
+
+test "a correction can take an answer back, and what only that refuted is asked again" {
+  tab = open_tab("/")
+  press_each(tab, ["Correct A₅", "solvable: No", "Save to the table"])
+  expect unknown(tab) == ["A₅ solvable"] and conjecture(tab) == "Every group is solvable."
 }
 
 test "theorems fill in what they force, and are cited" {
