@@ -63,6 +63,12 @@ pub fn open_abc() -> BrowserTab {
   tab
 }
 
+pub fn open_pqr() -> BrowserTab {
+  tab = open_tab("/")
+  start_from(tab, "PQR", "name,A,B,C\nP,1,1,1\nQ,1,?,0\nR,0,0,0")
+  tab
+}
+
 // Goes to Look up, and ticks just these properties.
 pub fn assume(tab: BrowserTab, premises: [Str]) {
   press_each(tab, ["Look up"])

@@ -11,7 +11,7 @@ import ./vocabulary { Vocabulary, tidy_name }
 // The message is a sentence for whoever pasted the table.
 pub data BadTable { message: Text }
 
-type Mark = yes | cross | ballot_cross | no
+type Mark = yes | cross | ballot_cross | no | unknown
 
 fn read_mark(cell: Str) -> Mark? {
   match unicode.trim(cell).lower_ascii() {
@@ -19,6 +19,7 @@ fn read_mark(cell: Str) -> Mark? {
     "x" | "×" => :cross
     "✗" | "✘" => :ballot_cross
     "" | "0" | "n" | "no" | "false" | "-" | "." | "·" => :no
+    "?" => :unknown
     else => none
   }
 }
@@ -53,7 +54,7 @@ fn read_example(row: [Text], property_count: Size) -> Example {
     fail BadTable { message: "One of the examples has no name." }
   }
 
-  var properties = no_properties
+  var properties = no_properties, blanks = no_properties
   for at, cell in row[1..] {
     if at >= property_count and not cell.is_blank() {
       fail BadTable { message: "The row of “{name}” is longer than the first row." }
@@ -64,9 +65,10 @@ fn read_example(row: [Text], property_count: Size) -> Example {
     }
 
     if mark is :yes | :cross { properties = properties.plus(at) }
+    if mark == :unknown { blanks = blanks.plus(at) }
   }
 
-  Example { name, properties }
+  Example { name, properties, blanks }
 }
 
 // How the table first writes this mark, if it does.
@@ -83,8 +85,10 @@ fn spelling(rows: [List<Text>], mark: Mark) -> Text? {
 // Any cross may mean either answer. An x is read as yes and a ✗ as no, unless the other marks
 // suggest the opposite.
 fn check_crosses(rows: [List<Text>], property_count: Size) {
-  is_all_crossed =
-    rows.all(row => row[1..].count(cell => read_mark(cell) == :ballot_cross) == property_count)
+  is_all_crossed = rows.all(
+    row => row[1..].count(cell => read_mark(cell) is some(:ballot_cross | :unknown))
+      == property_count
+  )
   match (spelling(rows, :yes), spelling(rows, :cross), spelling(rows, :ballot_cross)) {
     (some(yes), some(cross), _) => fail BadTable {
       message: "It has both {yes} and {cross}. Write yes in one way, and leave a cell blank for no.",

@@ -17,8 +17,19 @@ test "a table can come from a spreadsheet or a CSV file" {
   }
 }
 
+test "a question mark is unknown, and a blank is still no" {
+  expect from_table("thing", ",a,b,c\na?b,1, ? ,\n?ac,?,,?\n?a,?").examples
+    == examples("a?b ?ac ?a")
+  expect problem(",a,b\nS,x,,?") == "The row of “S” is longer than the first row."
+}
+
+test "a question mark doesn't say what a cross means" {
+  expect from_table("thing", ",a,b\n?b,✗,?").examples == examples("?b")
+  expect problem(",a,b,c\nS,✗,?,").starts_with("It has ✗, but nothing that says yes.")
+}
+
 test "a table that could be misread is refused" {
-  expect problem(",a,b\nS,x,?") == "In the row of “S”, “?” is neither yes nor no."
+  expect problem(",a,b\nS,x,maybe") == "In the row of “S”, “maybe” is neither yes nor no."
   expect problem(",a,b\nS,x,,x") == "The row of “S” is longer than the first row."
   expect problem(",a,b\nS,x,✓").starts_with("It has both ✓ and x.")
   expect problem(",a,b\nS,x\nS,,x") == "Two examples are called “S”."
@@ -37,8 +48,8 @@ test "a table can have sixteen properties, and no more" {
 }
 
 test "no text makes the reader panic" (pieces: List<u8>) {
-  parts = [",", ",", "\n", "\t", "x", "a", "\"", " ", "✓", "\u{a0}"]
-  _ = problem(pieces.map(piece => parts[piece % 10]).join(""))
+  parts = [",", ",", "\n", "\t", "x", "a", "\"", " ", "✓", "\u{a0}", "?"]
+  _ = problem(pieces.map(piece => parts[piece % 11]).join(""))
 }
 
 type Width = Int where 1 <= it <= 16

@@ -1,6 +1,7 @@
 import test_tabs { BrowserTab, css, open_tab }
 import ../steps {
-  add_example, assume, filled_in, marks, open_abc, open_copy, press_each, prove_each, unknown,
+  add_example, assume, conjecture, counts, filled_in, marks, open_abc, open_copy, open_pqr,
+  press_each, prove_each, start_from, take_up, unknown,
 }
 
 with test_tabs
@@ -71,4 +72,45 @@ test "removing a property makes no cell unknown, and the rest still hang on thei
   expect unknown(tab).is_empty()
   press_each(tab, ["Withdraw Theorem 1"])
   expect unknown(tab) == ["T C"]
+}
+
+test "a proof fills in a cell and refutes an open question, until it's withdrawn" {
+  tab = open_pqr()
+  expect counts(tab) == ["0", "12", "8"]
+  take_up(tab, "B ⇒ C")
+  press_each(tab, ["Leave open"])
+  expect unknown(tab) == ["Q B"]
+  prove_each(tab, ["A ⇒ B"])
+  expect marks(tab, "Q") == "xx." and filled_in(tab) == ["Q B"] and counts(tab) == ["2", "14", "4"]
+  expect tab.texts(css(".ledger .math")) == ["A ⇒ B"]
+  assume(tab, ["B"])
+  expect tab.texts(css(".findings small"))[2] == "see Q"
+
+  press_each(tab, ["Explore", "Withdraw Theorem 1"])
+  expect unknown(tab) == ["Q B"] and tab.texts(css(".ledger .math")) == ["B ⇒ C"]
+  prove_each(tab, ["B ⇒ C"])
+  expect marks(tab, "Q") == "x.." and filled_in(tab) == ["Q B"]
+  expect conjecture(tab) != "Every object that is A is B."
+  expect not tab.texts(css(".up-next li")).has("A ⇒ B")
+  assume(tab, ["A"])
+  expect tab.texts(css(".findings small"))[1] == "see Q"
+}
+
+test "a filled-in cell becomes the example's own if removing a property leaves it unforced" {
+  tab = open_tab("/")
+  start_from(tab, "Mine", "name,A,B,C\nP,1,1,1\nQ,1,?,?\nR,0,0,0")
+  prove_each(tab, ["A ⇒ B", "B ⇒ C"])
+  press_each(tab, ["Change A", "Remove"])
+  expect marks(tab, "Q") == "xx" and filled_in(tab) == ["Q C"]
+  press_each(tab, ["Withdraw Theorem 1"])
+  expect marks(tab, "Q") == "x?"
+}
+
+test "the three kinds of cell last through a reload and a saved file" {
+  tab = open_tab("/")
+  start_from(tab, "Mine", "name,A,B,C\nQ,1,?,?")
+  prove_each(tab, ["A ⇒ B"])
+  if each(false, true) { open_copy(tab) } else { tab.reload() }
+  expect tab.texts(css(".examples .mark")) == ["yes", "yes, filled in", "unknown"]
+  expect tab.count(css(".mark.filled-in")) == 1 and tab.count(css(".mark.unknown")) == 1
 }

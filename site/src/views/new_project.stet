@@ -120,7 +120,7 @@ view NewProjectForm() {
             ></textarea>
           </label>
           <small class="muted">
-            "Paste from a spreadsheet, with properties along the top and names down the side. Choose one of x, 1 and yes to write where an example has a property. A blank means that it doesn't."
+            "Paste from a spreadsheet, with properties along the top and names down the side. Choose one of x, 1 and yes to write where an example has a property. A blank means that it doesn't, and ? that it's unknown."
           </small>
           <uploads.FileButton
             accept=".csv,.tsv,.txt"

@@ -25,9 +25,9 @@ test "a pasted table that has a mistake stays in the form to be put right" {
   tab = open_tab("/")
   press_each(tab, ["New", "From a table"])
   tab.type("Title", "Graphs")
-  tab.type("Table", "\ta tree\tplanar\nP₂\tx\tx\nK₄\t\t?")
+  tab.type("Table", "\ta tree\tplanar\nP₂\tx\tx\nK₄\t\tmaybe")
   press_each(tab, ["Start exploring"])
-  expect alert(tab) == "In the row of “K₄”, “?” is neither yes nor no."
+  expect alert(tab) == "In the row of “K₄”, “maybe” is neither yes nor no."
   expect tab.value("Table").contains("P₂")
   tab.add_file("graphs.csv", "text/csv", ",a tree,planar\nP₂,x,x\nK₄,,x\nK₅,,".bytes)
   tab.type(css("input[type=file]"), "graphs.csv")
