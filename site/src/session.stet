@@ -92,8 +92,8 @@ pub fn correct_example(name: Str, example: Example) {
   projects.change(it => it.correct_example(name, example))
 }
 
-pub fn add_property(name: Str, holders: [Text]) {
-  projects.change(it => _ = it.add_property(name, holders))
+pub fn add_property(name: Str, answers: Map<Text, Bool>) {
+  projects.change(it => _ = it.add_property(name, answers))
 }
 
 pub fn remove_property(property: Property) { projects.change(it => it.remove_property(property)) }

@@ -124,9 +124,14 @@ fn Play.add_property(edit self) {
   press_each(@tab, ["Add property"])
   @tab.type("Name", letter)
   for at in 0..@model.rows.size {
-    if @rng.below(2) == 0 { continue }
-    press_each(@tab, [@model.rows[at].name])
-    @model.rows[at].has += letter
+    match @rng.below(3) {
+      0 => @model.rows[at].blanks += letter
+      1 => press_each(@tab, ["{@model.rows[at].name}: No"])
+      else => {
+        press_each(@tab, ["{@model.rows[at].name}: Yes"])
+        @model.rows[at].has += letter
+      }
+    }
   }
 
   press_each(@tab, ["Add to the table"])

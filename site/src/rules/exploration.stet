@@ -262,20 +262,21 @@ fn unused_property(vocabulary: Vocabulary) -> Property? {
   none
 }
 
-// Whether the tables have the same rows, with the same cells outside one property's column.
+// Whether the tables have the same rows, with the same own cells outside one property's column.
 spec fn differ_only_in(property: Property, before: [Example], after: [Example]) -> Bool {
   after.size == before.size
     and (every row in 0..before.size {
       after[row].name == before[row].name
         and after[row].note == before[row].note
         and (every other in 0..max_properties {
-          other == property or after[row].properties.has(other) == before[row].properties.has(other)
+          other == property
+            or after[row].own_answers().choice(other) == before[row].own_answers().choice(other)
         })
     })
 }
 
-// `holders` names the examples that have the new property.
-pub fn Exploration.add_property(edit self, name: Str, holders: [Text]) -> Property {
+// `answers` has a yes or a no by an example's name. For any other, the new property is unknown.
+pub fn Exploration.add_property(edit self, name: Str, answers: Map<Text, Bool>) -> Property {
   claim succeeds
     == ((any free in 0..max_properties { not (old @vocabulary).names.has(free) })
       and not name.is_blank()
@@ -288,11 +289,9 @@ pub fn Exploration.add_property(edit self, name: Str, holders: [Text]) -> Proper
       and @vocabulary.is_relabeling(old @vocabulary, result, name)
       and differ_only_in(result, old @examples, @examples)
       and (every example in @examples {
-        example.properties.has(result) == holders.has(example.name)
+        example.own_answers().choice(result) == answers.get(example.name)
       })
   }
-
-  claim @examples.map(each => each.blanks) == (old @examples).map(each => each.blanks)
 
   // Whatever could be said before is as proved, refuted or unsettled as it was.
   claim every statement: Statement {
@@ -305,8 +304,11 @@ pub fn Exploration.add_property(edit self, name: Str, holders: [Text]) -> Proper
   check_name(@vocabulary, property, name)
   @vocabulary.names[property] = name
   @examples = @examples.map(example => {
-    if not holders.has(example.name) { return example }
-    Example { ..example, properties: example.properties.plus(property) }
+    match answers.get(example.name) {
+      some(true) => Example { ..example, properties: example.properties.plus(property) }
+      some(false) => example
+      none => Example { ..example, blanks: example.blanks.plus(property) }
+    }
   })
 
   property

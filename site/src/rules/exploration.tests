@@ -78,22 +78,28 @@ test "a corrected example keeps its place, and has to obey what's accepted" {
 }
 
 test "a new property starts with nothing said about it, even in a removed one's place" {
-  var exploration = explore(3, "abc c", accepted: "a>b a>c", left_open: "b>a")
+  var exploration = explore(3, "abc c ac?b -", accepted: "a>b a>c", left_open: "b>a")
   exploration.remove_property(1)
   expect exploration.accepted == [rule("a>c")] and exploration.left_open.is_empty()
-  expect exploration.add_property("new", ["c"]) == 1
+  expect exploration.add_property(
+    "new",
+    Map.of(["abc", "c", "ac?b"], name => (Text(name), name == "c")),
+  ) == 1
   expect exploration.vocabulary.names.values() == ["a", "c", "new"]
-  expect exploration.examples.map(each => each.properties) == [letters("ac"), letters("bc")]
+  expect exploration.rows().map(row => row.cells.has)
+    == ["ac", "bc", "ac", ""].map(each => letters(each))
+  expect exploration.examples.map(each => each.blanks)
+    == ["", "", "", "b"].map(each => letters(each))
 }
 
 test "each property needs a heading of its own, and there's room for sixteen" {
   var exploration = explore(15, "")
-  expect exploration.add_property(" ", []) fails :no_name
-  expect exploration.add_property("a b", []) fails :name_taken
+  expect exploration.add_property(" ", Map()) fails :no_name
+  expect exploration.add_property("a b", Map()) fails :name_taken
   expect exploration.rename_property(0, "b") fails :name_taken
   exploration.rename_property(0, "an a")
-  expect exploration.add_property("last", []) == 15
-  expect exploration.add_property("extra", []) fails :too_many_properties
+  expect exploration.add_property("last", Map()) == 15
+  expect exploration.add_property("extra", Map()) fails :too_many_properties
 }
 
 test "an answer keeps the open questions and the notes of the others" {

@@ -39,7 +39,7 @@ pub fn from_properties(noun: Str, names: [Text]) -> Exploration {
       fail BadTable { message: "One of the properties has no name." }
     }
 
-    _ = exploration.add_property(name, []) catch _ {
+    _ = exploration.add_property(name, Map()) catch _ {
       fail BadTable { message: "Two properties are called “{name}”." }
     }
   }

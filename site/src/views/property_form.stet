@@ -44,19 +44,34 @@ view NameField(edit name: Text) {
   </label>
 }
 
+table Choice | answer: Bool? | word: Str {
+  yes        | true          | "Yes"
+  no         | false         | "No"
+  unknown    | none          | "Unknown"
+}
+
 view AddForm() {
   var name = ""
-  var holders = List<Text>()
+  var answers = Map<Text, Bool>()
   var problem: Text? = none
 
   fn save() {
-    session.add_property(tidy_name(@name), @holders)
+    session.add_property(tidy_name(@name), @answers)
     close()
   }
 
-  fn tick(example: Str, has_it: Bool) {
-    @holders.retain(other => other != example)
-    if has_it { @holders.push(example) }
+  fn choose(example: Str, answer: Bool?) {
+    if answer is some(has_it) {
+      @answers[example] = has_it
+    } else {
+      _ = @answers.swap_remove(example)
+    }
+  }
+
+  fn deny_the_rest() {
+    for example in session.exploration.examples {
+      if not @answers.has(example.name) { @answers[example.name] = false }
+    }
   }
 
   <form on.submit={save() catch refusal { @problem = explain(refusal) }} on.input={@problem = none}>
@@ -64,23 +79,36 @@ view AddForm() {
     <NameField name={edit @name}/>
     if not session.exploration.examples.is_empty() {
       <fieldset>
-        <legend>"Tick each example that has it. The others will count as lacking it."</legend>
-        <div class="holders">
+        <legend>"Which examples have it?"</legend>
+        <ul class="holders">
           for example in session.exploration.examples {
-            <label>
-              <input
-                type="checkbox"
-                checked={@holders.has(example.name)}
-                on.change={tick(example.name, checked)}
-              />
+            <li>
               <span class="math">{example.name}</span>
-            </label>
+              <div class="segmented" role="group" aria-label={example.name}>
+                for choice in Choice.all {
+                  <button
+                    type="button"
+                    class="is-{choice.name}"
+                    aria-label="{example.name}: {choice.word}"
+                    aria-pressed={@answers.get(example.name) == choice.answer}
+                    on.click={choose(example.name, choice.answer)}
+                  >
+                    {choice.word}
+                  </button>
+                }
+              </div>
+            </li>
           }
-        </div>
+        </ul>
       </fieldset>
     }
     if @problem is some(message) { <p class="alert danger" role="alert">{message}</p> }
     <footer>
+      if session.exploration.examples.any(example => not @answers.has(example.name)) {
+        <button type="button" class="ghost aside" on.click={deny_the_rest()}>
+          "No to the rest"
+        </button>
+      }
       <button type="button" on.click={close()}>"Cancel"</button>
       <button class="primary">"Add to the table"</button>
     </footer>

@@ -1,7 +1,7 @@
 import test_tabs { css, open_tab }
 import ../steps {
   add_example, alert, conjecture, unknown, marks, open_abc, open_midway, play_out, press_each,
-  prove_each, start_from, take_up,
+  prove_each, start_from, table_names, take_up, counts,
 }
 
 with test_tabs
@@ -11,7 +11,8 @@ test "a new property gets a column, and brings new conjectures" {
   press_each(tab, ["Add property", "Add to the table"])
   expect alert(tab) == "Give it a name."
   tab.type("Name", " is of even order ")
-  press_each(tab, ["C₂", "C₆", "C₂ × C₂", "S₃", "Q₈", "A₄", "A₅", "Add to the table"])
+  for name in table_names(tab) { press_each(tab, ["{name}: Yes"]) }
+  press_each(tab, ["Add to the table"])
   expect marks(tab, "A₅") == ".......xxx"
   expect conjecture(tab) == "Every group is of even order."
 }
@@ -38,12 +39,37 @@ test "removing a property withdraws the theorems that it says it will" {
   expect tab.count(css(".ledger li")) == 3 and marks(tab, "A₄") == ".....xx.."
 }
 
-test "an example that's ticked and then unticked lacks the new property" {
+test "each example gets yes, no or unknown, and no to the rest changes only the unknown" {
+  (last, expected) = each(("S₃: Unknown", "?x.????"), ("No to the rest", ".x....."))
   tab = open_tab("/")
-  press_each(tab, ["Add property", "C₂", "C₆", "C₂"])
+  press_each(tab, ["Add property"])
+  expect tab.texts(css(".holders [aria-pressed=true]")) == List.filled(7, "Unknown")
+  press_each(tab, ["C₂: Yes", "C₆: Yes", "C₂ × C₂: No", "C₂: Unknown", last])
   tab.type("Name", "of order 6")
   press_each(tab, ["Add to the table"])
-  expect marks(tab, "C₂").ends_with(".") and marks(tab, "C₆").ends_with("x")
+  expect table_names(tab).map(name => Text(marks(tab, name)[9..])).join("") == expected
+}
+
+test "a new property is unknown for an example that another tab adds meanwhile" {
+  (one, other) = (open_tab("/"), open_tab("/"))
+  press_each(one, ["Add property", "No to the rest"])
+  add_example(other, "A₆", ["No to the rest"])
+  one.type("Name", "sporadic")
+  press_each(one, ["Add to the table"])
+  expect unknown(one) == ["A₆ sporadic"]
+}
+
+test "a new property with no answers refutes nothing, and raises two conjectures" {
+  set_time_limit(120s)
+  tab = open_tab("/")
+  play_out(tab)
+  refuted = counts(tab)[1]
+  press_each(tab, ["Explore", "Add property"])
+  tab.type("Name", "metacyclic")
+  press_each(tab, ["Add to the table"])
+  expect unknown(tab) == table_names(tab).map(name => "{name} metacyclic")
+  expect counts(tab)[1] == refuted and conjecture(tab) == "Every group is metacyclic."
+  expect tab.texts(css(".up-next li")) == ["metacyclic ⇒ impossible"]
 }
 
 test "the dialog goes if another tab deletes its exploration" {

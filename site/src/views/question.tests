@@ -54,7 +54,7 @@ test "a note isn't offered for a new property that takes a removed one's place" 
   tab = open_tab("/")
   start_from(tab, "Toys", "name,red\nball,x")
   tab.type("Note", "See Lang.")
-  press_each(tab, ["Proved", "Explore", "Change red", "Remove", "Add property", "ball"])
+  press_each(tab, ["Proved", "Explore", "Change red", "Remove", "Add property", "ball: Yes"])
   tab.type("Name", "round")
   press_each(tab, ["Add to the table"])
   expect conjecture(tab) == "Every object is round." and tab.value("Note") == ""
