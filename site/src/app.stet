@@ -46,11 +46,13 @@ spec fn is_from_form(example: Example) -> Bool {
 }
 
 claim before session.refute(_, example) { is_from_form(example) }
+claim before session.refute_by_row(_, _, example) { is_from_form(example) }
 claim before session.add_example(example) { is_from_form(example) }
 claim before session.correct_example(_, example) { is_from_form(example) }
 
 claim never uses Exploration.add_example except [
   session.refute,
+  session.refute_by_row,
   session.add_example,
   session.correct_example,
   table_text.from_table,

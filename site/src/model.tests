@@ -64,6 +64,10 @@ pub fn Model.is_unsettled(self, statement: Assertion) -> Bool {
   not @is_proved(statement) and not @is_refuted(statement)
 }
 
+pub fn Model.suspects(self, statement: Assertion) -> List<Row> {
+  @rows.filter(row => @completions(row).any(object => statement.is_broken_by(object)))
+}
+
 // A cell's yes or no, or none if it could turn out either way.
 pub fn Model.cell(self, row: Row, letter: Str) -> Bool? {
   objects = @completions(row)

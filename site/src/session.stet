@@ -13,7 +13,7 @@ pub table Screen | title: Str {
   results        | "Results"
 }
 
-pub type Answer = proved(Statement) | left_open(Statement) | example(Text)
+pub type Answer = proved(Statement) | left_open(Statement) | example(Text) | correction(Text)
 
 // An answer and how things stood before it, from which the page says what it settled.
 pub data Outcome {
@@ -69,6 +69,15 @@ pub fn leave_open(statement: Statement) {
 
 pub fn refute(statement: Statement, example: Example) {
   answer_with(:example(example.name), it => it.refute(statement, example))
+}
+
+// Updates a row that's already in the table, so that it refutes the statement.
+pub fn refute_by_row(statement: Statement, original: Example, example: Example) {
+  only_adds = example.own_answers().includes(original.own_answers())
+  answer_with(
+    if only_adds { :example(example.name) } else { :correction(example.name) },
+    it => it.refute_by_row(statement, original.name, example),
+  )
 }
 
 pub fn add_example(example: Example) {

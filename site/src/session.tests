@@ -2,7 +2,7 @@
 import random
 import test_tabs { BrowserTab, css, open_tab }
 import ./model { Assertion, Model, Row, alphabet, has_all }
-import ./steps { conjecture, press_each, start_from, table_names }
+import ./steps { conjecture, press_each, start_from, suspects, table_names }
 
 with test_tabs
 
@@ -10,6 +10,7 @@ type Step =
   | prove
   | leave_open
   | refute
+  | pick_suspect
   | take_up
   | add_example
   | correct_example
@@ -26,7 +27,7 @@ type Step =
 // Answers are the commonest steps, so that the queue gets emptied. The last three fill in
 // cells, and make them unknown again.
 const step_choices: List<Step> = Step.all
-  + [:prove, :prove, :leave_open, :refute, :refute, :add_property]
+  + [:prove, :prove, :leave_open, :refute, :refute, :pick_suspect, :pick_suspect, :add_property]
   + [:prove, :add_example, :withdraw]
 
 // The page, the model, and what the model was before each change that Undo can take back.
@@ -101,6 +102,18 @@ fn Play.save_as(edit self, name: Str, object: Str, given: [Text], fixed: [Text])
 
   press_each(@tab, [if is_allowed { "Save to the table" } else { "Cancel" }])
   if is_allowed { row } else { none }
+}
+
+// Gives an example that might break the statement on the card as its counterexample.
+fn Play.pick_suspect(edit self, name: Str) {
+  statement = asked(@tab) else return
+  row = @pick(@model.suspects(statement)) else return
+  at = @model.rows.find(row) else return
+  has = @pick(@model.completions(row).filter(object => statement.is_broken_by(object))) else return
+  press_each(@tab, ["Pick {row.name}"])
+  fixed = alphabet.filter(each => (statement.premises + statement.conclusion).contains(each))
+  given = @model.columns.filter(each => fixed.has(each) or not row.blanks.contains(each))
+  @model.rows[at] = @save_as(name, has, given, fixed) else panic("that object obeys the theorems")
 }
 
 // Takes up any unsettled statement under Look up.
@@ -204,6 +217,7 @@ fn Play.perform(edit self, step: Step, name: Str) {
       row = @save_as(name, has, given, given) else return
       @model.rows.push(row)
     }
+    :pick_suspect => @pick_suspect(name)
     :take_up => @take_up()
     :add_example => {
       has = @pick(@model.objects()) else return
@@ -286,6 +300,7 @@ fn expect_to_match(tab: BrowserTab, model: Model, taken_up: Assertion?) {
     return
   }
 
+  expect suspects(tab) == model.suspects(statement).map(row => row.name)
   for each in [statement] + tab.texts(css(".up-next li")).map(read_formula) {
     expect model.is_unsettled(each) and (each == taken_up or not model.left_open.has(each))
   }
@@ -294,8 +309,12 @@ fn expect_to_match(tab: BrowserTab, model: Model, taken_up: Assertion?) {
 test "the page agrees with the plain model after every step" {
   set_time_limit(5m)
   (tab, other_tab) = (open_tab("/"), open_tab("/"))
-  start_from(tab, "Letters", "name,a,b,c\nall,x,x,x\nsome,,x,x")
-  pasted: List<Row> = [Row { name: "all", has: "abc" }, Row { name: "some", has: "bc" }]
+  start_from(tab, "Letters", "name,a,b,c\nall,x,x,x\nsome,,x,x\nvague,?,?,")
+  pasted: List<Row> = [
+    Row { name: "all", has: "abc" },
+    Row { name: "some", has: "bc" },
+    Row { name: "vague", has: "", blanks: "ab" },
+  ]
   var play = Play {
     tab,
     other_tab,

@@ -7,6 +7,7 @@ pub fn table_names(tab: BrowserTab) -> List<Text> { tab.texts(css(".examples .na
 // How many statements are proved, refuted and unsettled.
 pub fn counts(tab: BrowserTab) -> List<Text> { tab.texts(css(".progress b")) }
 
+pub fn suspects(tab: BrowserTab) -> List<Text> { tab.texts(css(".suspects li")) }
 pub fn alert(tab: BrowserTab) -> Text { tab.texts(css("dialog .alert")).join(" | ") }
 
 // An example's row of the table, with "x" for yes, "." for no and "?" for unknown.

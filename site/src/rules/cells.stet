@@ -54,6 +54,17 @@ pub fn Example.can_obey(self, rules: [Statement]) -> Bool {
   @own_answers().is_possible(rules)
 }
 
+// Its own answers, with those that it would need to break the statement.
+pub fn Example.answers_to_break(self, statement: Statement) -> Draft {
+  @own_answers().union(Draft.breaking(statement))
+}
+
+pub fn Example.might_break(self, rules: [Statement], statement: Statement) -> Bool {
+  claim result == (any object: PropertySet { @can_be(rules, object) and breaks(object, statement) })
+
+  @answers_to_break(statement).is_possible(rules)
+}
+
 // An example as the table has it. `cells` has both its own and those that are filled in.
 pub data Row { example: Example, cells: Draft }
 

@@ -60,6 +60,20 @@ pub fn Draft.choosing(self, property: Property, choice: Bool?) -> Draft {
   }
 }
 
+// Both drafts' answers at once. Nothing fits that if they disagree.
+pub fn Draft.union(self, other: Draft) -> Draft {
+  claim every object: PropertySet {
+    result.fits(object) == (@fits(object) and other.fits(object))
+  }
+
+  Draft { has: @has.union(other.has), lacks: @lacks.union(other.lacks) }
+}
+
+// Whether it has each of the other's answers.
+pub fn Draft.includes(self, other: Draft) -> Bool {
+  @has.includes(other.has) and @lacks.includes(other.lacks)
+}
+
 // The object with the fewest properties that fits the draft and obeys the rules.
 pub fn Draft.least_object(self, rules: [Statement]) -> PropertySet? {
   claim if result is some(object) { @allows(rules, object) }

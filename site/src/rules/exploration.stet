@@ -80,6 +80,13 @@ pub fn Exploration.counterexamples(self, statement: Statement) -> List<Text> {
   @rows().filter(row => row.cells.refutes(statement)).map(row => row.example.name)
 }
 
+// The names of the examples that might break an unsettled statement, in the table's order.
+pub fn Exploration.suspects(self, statement: Statement) -> List<Text> {
+  @examples
+    .filter(example => example.might_break(@accepted, statement))
+    .map(example => example.name)
+}
+
 pub fn Exploration.is_in_question(self, statement: Statement) -> Bool {
   spec is_named = every p in 0..max_properties {
     @vocabulary.names.has(p) or not statement.mentions(p)
@@ -247,6 +254,20 @@ pub fn Exploration.correct_example(edit self, name: Str, example: Example) {
   others.examples.remove(at)
   others.add_example(example)
   @examples[at] = example
+}
+
+// The same, for a row that's given as the counterexample to a statement.
+pub fn Exploration.refute_by_row(
+  edit self,
+  statement: Statement,
+  name: Str,
+  counterexample: Example,
+) {
+  claim if fails { identical(self, old self) }
+  claim if succeeds { @verdict(statement) == :refuted }
+
+  if not counterexample.row(@accepted).cells.refutes(statement) { fail Refusal.obeys_the_statement }
+  @correct_example(name, counterexample)
 }
 
 fn check_name(vocabulary: Vocabulary, property: Property, name: Str) {

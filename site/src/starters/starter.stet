@@ -72,9 +72,7 @@ pub fn Starter.hint(self, vocabulary: Vocabulary, statement: Statement) -> Hint?
       draft = draft.choosing(property, subject.names.find(name).map(at => entry.marks[at] == 'x'))
     }
 
-    if draft.has.includes(wanted.has) and draft.lacks.includes(wanted.lacks) {
-      return Hint { name: entry.name, note: entry.note, draft }
-    }
+    if draft.includes(wanted) { return Hint { name: entry.name, note: entry.note, draft } }
   }
 
   none

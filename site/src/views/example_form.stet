@@ -10,7 +10,7 @@ import ../starters/starter { Hint }
 import ./project_dialog { ProjectDialog }
 import ./refusals { explain }
 
-pub type Purpose = refute(Statement) | add | correct(Example)
+pub type Purpose = refute(Statement) | refute_by_row(Statement, Example) | add | correct(Example)
 
 // What the form is for, and what it has in it to begin with.
 data Opening { purpose: Purpose, name: Text = "", note: Text = "", draft: Draft = Draft {} }
@@ -21,12 +21,23 @@ var opened: (Opening, Map<Property, Text>)? = none
 fn open(start: Opening) { @opened = (start, session.vocabulary.names) }
 
 fn is_current(purpose: Purpose, columns: Map<Property, Text>) -> Bool {
-  if purpose is :correct(example) and not session.exploration.examples.has(example) { return false }
+  if purpose is :correct(example) | :refute_by_row(_, example)
+      and not session.exploration.examples.has(example) {
+    return false
+  }
+
   columns == session.vocabulary.names
 }
 
 pub fn enter_counterexample(statement: Statement) {
   open(Opening { purpose: :refute(statement), draft: Draft.breaking(statement) })
+}
+
+// Opens the row of an example that might break the statement, as its counterexample.
+pub fn enter_suspect(statement: Statement, name: Str) {
+  example = session.exploration.example(name) else return
+  draft = example.answers_to_break(statement)
+  open(Opening { purpose: :refute_by_row(statement, example), name, note: example.note, draft })
 }
 
 pub fn enter_hint(statement: Statement, hint: Hint) {
@@ -54,9 +65,9 @@ pub view ExampleDialog() {
 }
 
 table Purpose.title(self) -> Str {
-  :refute(_)  => "Give a counterexample"
-  :add        => "Add an example"
-  :correct(_) => "Correct an example"
+  :refute(_) or :refute_by_row(_, _) => "Give a counterexample"
+  :add                               => "Add an example"
+  :correct(_)                        => "Correct an example"
 }
 
 view ExampleForm(start: Opening, on.close) {
@@ -69,7 +80,7 @@ view ExampleForm(start: Opening, on.close) {
   live columns = session.vocabulary.names.keys()
   live undecided = @draft.undecided(@rules, @columns)
   live objections = @draft.objections(@rules)
-  live fixed = if start.purpose is :refute(statement) {
+  live fixed = if start.purpose is :refute(statement) | :refute_by_row(statement, _) {
     Draft.breaking(statement)
   } else {
     Draft {}
@@ -92,6 +103,7 @@ view ExampleForm(start: Opening, on.close) {
 
     match start.purpose {
       :refute(statement) => session.refute(statement, example)
+      :refute_by_row(statement, original) => session.refute_by_row(statement, original, example)
       :add => session.add_example(example)
       :correct(original) => session.correct_example(original.name, example)
     }
@@ -101,7 +113,7 @@ view ExampleForm(start: Opening, on.close) {
 
   <form on.submit={save() catch refusal { @problem = explain(refusal) }} on.input={@problem = none}>
     <h2 id="example-title">{start.purpose.title()}</h2>
-    if start.purpose is :refute(statement) {
+    if start.purpose is :refute(statement) | :refute_by_row(statement, _) {
       <p class="wanted math">
         "Wanted: any {session.vocabulary.noun} that {counterexample_predicate(session.vocabulary, statement)}."
       </p>

@@ -35,6 +35,9 @@ fn headline(outcome: Outcome) -> Text {
     :proved(statement) => "{citation(session.facts.accepted, [statement])} settled {statements}."
     :example(name) if settled == 0 => "{name} is in the table, but refutes nothing new."
     :example(name) => "{name} refuted {statements}."
+    // A changed answer may also unsettle some statements, so the counts don't say how many it
+    // refuted.
+    :correction(name) => "{name} was corrected, and refutes the conjecture."
     :left_open(statement) =>
       "Left open: {formula(session.vocabulary, statement)}. Nothing will be deduced from it."
   }
@@ -50,7 +53,7 @@ pub view LatestOutcome() {
       <div
         class="outcome"
         class.by-proof={outcome.answer is :proved(_)}
-        class.by-example={outcome.answer is :example(_)}
+        class.by-example={outcome.answer is :example(_) | :correction(_)}
       >
         <p>
           <b>{headline(outcome)}</b>

@@ -1,7 +1,7 @@
 import test_tabs { css, open_tab }
 import ../steps {
   add_example, alert, conjecture, unknown, marks, open_abc, open_midway, play_out, press_each,
-  prove_each, start_from, table_names, take_up, counts,
+  prove_each, start_from, table_names, take_up, counts, suspects,
 }
 
 with test_tabs
@@ -70,6 +70,14 @@ test "a new property with no answers refutes nothing, and raises two conjectures
   expect unknown(tab) == table_names(tab).map(name => "{name} metacyclic")
   expect counts(tab)[1] == refuted and conjecture(tab) == "Every group is metacyclic."
   expect tab.texts(css(".up-next li")) == ["metacyclic ⇒ impossible"]
+
+  names = table_names(tab)
+  expect suspects(tab) == names and names.size == 11
+  expect tab.texts(css(".grounds")) == ["No example is known to put it to the test."]
+  press_each(tab, ["metacyclic ⇒ impossible"])
+  expect suspects(tab) == names
+  press_each(tab, ["Pick {names[10]}", "Save to the table"])
+  expect table_names(tab) == names and marks(tab, names[10]).ends_with("x")
 }
 
 test "the dialog goes if another tab deletes its exploration" {

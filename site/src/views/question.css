@@ -30,6 +30,11 @@
 .refuted { color: var(--destructive); background: var(--destructive-soft) }
 .open { color: var(--warning); background: var(--warning-soft) }
 
+.suspects p { font-size: 0.875rem; color: var(--muted-foreground) }
+.suspects ul { display: flex; flex-wrap: wrap; gap: 0.375rem; max-height: 9.25rem; overflow-y: auto; margin: 0.25rem -0.25rem 0; padding: 0.25rem; list-style: none }
+.suspects li { max-width: 100%; margin: 0 }
+.suspects button { height: auto; font-size: 1rem; white-space: normal; overflow-wrap: anywhere }
+
 .hint {
   display: flex;
   gap: 1rem;

@@ -6,7 +6,7 @@ import ../rules/queue { is_evidence, would_follow_from }
 import ../rules/wording { formula, in_brief, in_prose }
 import ../session
 import ../starters/starter { Starter }
-import ./example_form { enter_counterexample, enter_hint }
+import ./example_form { enter_counterexample, enter_hint, enter_suspect }
 import ./sentence { Sentence }
 
 // Why the examples suggest the statement.
@@ -16,7 +16,12 @@ fn grounds(statement: Statement) -> Text {
     return "The table is empty, so any example will refute this."
   }
 
-  if names.is_empty() { return "Nothing in the table fits that description." }
+  if names.is_empty() {
+    might_fit = session.facts.suspects(Statement { ..statement, conclusion: :impossible })
+    if might_fit.is_empty() { return "Nothing in the table fits that description." }
+    return "No example is known to put it to the test."
+  }
+
   if names.size == 1 {
     return "Only one example puts it to the test, and it holds there: {names[0]}."
   }
@@ -68,10 +73,40 @@ pub view QuestionCard(statement: Statement) {
         <Icon name={icons.circle_dashed}/>"Leave open"
       </button>
     </div>
+    <Suspects statement={statement}/>
     if projects.shown.starter is some(starter) {
       <HintLine starter={starter} statement={statement}/>
     }
   </section>
+}
+
+view Suspects(statement: Statement) {
+  live names = session.facts.suspects(statement)
+
+  if @names.is_empty() { return }
+
+  <div class="suspects">
+    <p>
+      if @names.size == 1 {
+        "One example might break it. Pick it if it does:"
+      } else {
+        "{@names.size} examples might break it. Pick one that does:"
+      }
+    </p>
+    <ul>
+      for name in @names {
+        <li>
+          <button
+            class="small math"
+            aria-label="Pick {name}"
+            on.click={enter_suspect(statement, name)}
+          >
+            {name}
+          </button>
+        </li>
+      }
+    </ul>
+  </div>
 }
 
 view HintLine(starter: Starter, statement: Statement) {

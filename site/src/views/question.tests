@@ -1,6 +1,9 @@
 import random
 import test_tabs { BrowserTab, css, open_tab }
-import ../steps { conjecture, enter_s4, marks, open_midway, press_each, start_from }
+import ../steps {
+  alert, conjecture, counts, enter_s4, filled_in, marks, open_midway, open_pqr, press_each,
+  prove_each, start_from, suspects, table_names, take_up,
+}
 
 with test_tabs
 
@@ -39,6 +42,62 @@ test "the card says when there's little evidence, or none" {
     == ["Only one example puts it to the test, and it holds there: C₂."]
   press_each(tab, ["Look up", "perfect", "Take up solvable + simple + perfect ⇒ impossible"])
   expect tab.texts(css(".grounds")) == ["Nothing in the table fits that description."]
+}
+
+test "an example that might break the statement is picked, and its row is updated in one step" {
+  tab = open_pqr()
+  take_up(tab, "A ⇒ B")
+  expect tab.texts(css(".grounds"))
+    == ["Only one example puts it to the test, and it holds there: P."]
+  expect suspects(tab) == ["Q"] and tab.count(css(".mark.evidence")) == 3
+  press_each(tab, ["Pick Q"])
+  expect tab.value("Name") == "Q" and tab.attribute("B: No", "aria-pressed") == "true"
+  expect tab.is_disabled("B: Yes")
+  press_each(tab, ["Save to the table"])
+  expect table_names(tab) == ["P", "Q", "R"] and marks(tab, "Q") == "x.." and counts(tab)[1] == "13"
+  expect tab.texts(css(".outcome b")) == ["Q refuted 1 statement."]
+  press_each(tab, ["Undo"])
+  expect marks(tab, "Q") == "x?."
+}
+
+test "a picked row can be corrected on the way, but can't take another's name" {
+  tab = open_pqr()
+  take_up(tab, "A ⇒ B")
+  press_each(tab, ["Pick Q", "C: No"])
+  tab.type("Name", "P")
+  press_each(tab, ["Save to the table"])
+  expect alert(tab) == "The table already has that name."
+  tab.type("Name", "Q′")
+  press_each(tab, ["Save to the table"])
+  expect table_names(tab) == ["P", "Q′", "R"] and marks(tab, "Q′") == "x.?"
+  expect tab.texts(css(".outcome b")) == ["Q′ was corrected, and refutes the conjecture."]
+}
+
+test "an example might only break a statement in a way that obeys the theorems" {
+  tab = open_tab("/")
+  start_from(tab, "Mine", "name,A,B,C,D\nP,1,1,1,1\nT,?,?,0,0")
+  prove_each(tab, ["A + B ⇒ C"])
+  expect marks(tab, "T") == "??.."
+  take_up(tab, "A ⇒ D")
+  expect suspects(tab) == ["T"]
+  take_up(tab, "A + B ⇒ D")
+  expect suspects(tab).is_empty()
+
+  press_each(tab, ["Correct T", "A: Yes", "B: Yes"])
+  expect alert(tab).contains("Theorem 1.") and tab.is_disabled("Save to the table")
+  press_each(tab, ["B: Yes", "Save to the table"])
+  expect marks(tab, "T") == "x..." and filled_in(tab) == ["T B"]
+}
+
+test "a picked row isn't saved over what another tab has done meanwhile" {
+  one = open_pqr()
+  other = open_tab("/")
+  take_up(one, "A ⇒ B")
+  press_each(one, ["Pick Q"])
+  prove_each(other, ["A ⇒ B"])
+  expect one.is_disabled("Save to the table")
+  press_each(other, ["Correct Q", "B: Yes", "Save to the table"])
+  expect one.count(css("dialog")) == 0 and marks(one, "Q") == "xx."
 }
 
 test "a note that was saved outlasts the renaming of a property" {
