@@ -69,6 +69,16 @@ pub fn Draft.union(self, other: Draft) -> Draft {
   Draft { has: @has.union(other.has), lacks: @lacks.union(other.lacks) }
 }
 
+// The same, but the newer answer is taken where they disagree.
+pub fn Draft.updated(self, newer: Draft) -> Draft {
+  claim every property in 0..max_properties {
+    result.choice(property)
+      == if newer.choice(property) is none { @choice(property) } else { newer.choice(property) }
+  }
+
+  newer.union(Draft { has: @has.within(newer.blanks()), lacks: @lacks.within(newer.blanks()) })
+}
+
 // Whether it has each of the other's answers.
 pub fn Draft.includes(self, other: Draft) -> Bool {
   @has.includes(other.has) and @lacks.includes(other.lacks)

@@ -4,7 +4,7 @@ import ../rules/cells { Example }
 import ../rules/draft { Draft }
 import ../rules/logic { Statement }
 import ../rules/properties { Property }
-import ../rules/wording { citation, counterexample_predicate, label, sentence }
+import ../rules/wording { citation, counterexample_predicate, in_prose, label, labels, sentence }
 import ../session
 import ../starters/starter { Hint }
 import ./project_dialog { ProjectDialog }
@@ -40,8 +40,21 @@ pub fn enter_suspect(statement: Statement, name: Str) {
   open(Opening { purpose: :refute_by_row(statement, example), name, note: example.note, draft })
 }
 
+// A hint whose example is already in the table opens that row.
 pub fn enter_hint(statement: Statement, hint: Hint) {
-  open(Opening { purpose: :refute(statement), name: hint.name, note: hint.note, draft: hint.draft })
+  example = session.exploration.example(hint.name) else return open(Opening {
+    purpose: :refute(statement),
+    name: hint.name,
+    note: hint.note,
+    draft: hint.draft,
+  })
+
+  open(Opening {
+    purpose: :refute_by_row(statement, example),
+    name: example.name,
+    note: if example.note.is_empty() { hint.note } else { example.note },
+    draft: example.own_answers().updated(hint.draft),
+  })
 }
 
 pub fn enter_example() { open(Opening { purpose: :add }) }
@@ -132,6 +145,9 @@ view ExampleForm(start: Opening, on.close) {
         />
       }
     </ul>
+    if start.purpose is :refute_by_row(_, original) {
+      <Reversals before={original.own_answers()} after={@draft}/>
+    }
     if @objections.is_empty() {
       <small class="blanks muted">
         if not @undecided.is_empty() {
@@ -204,6 +220,17 @@ view Choice(draft: Draft, property: Property, is_fixed: Bool, on.choose: Bool?) 
       }
     </div>
   </li>
+}
+
+// A hint may disagree with the row that it opens.
+view Reversals(before: Draft, after: Draft) {
+  reversed = before.has.within(after.lacks).union(before.lacks.within(after.has))
+
+  if not reversed.is_empty() {
+    <small class="reversals warning">
+      "This reverses what the table says for {in_prose(labels(session.vocabulary, reversed))}."
+    </small>
+  }
 }
 
 view Objections(objections: [Statement]) {

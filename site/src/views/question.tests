@@ -1,8 +1,8 @@
 import random
 import test_tabs { BrowserTab, css, open_tab }
 import ../steps {
-  alert, conjecture, counts, enter_s4, filled_in, marks, open_midway, open_pqr, press_each,
-  prove_each, start_from, suspects, table_names, take_up,
+  add_example, alert, assume, conjecture, counts, enter_s4, filled_in, marks, open_midway, open_pqr,
+  press_each, prove_each, start_from, suspects, table_names, take_up,
 }
 
 with test_tabs
@@ -17,6 +17,35 @@ test "a hint names a counterexample, and fills in the form" {
   // The next conjecture's hint waits to be asked for.
   press_each(tab, ["Give me a hint"])
   expect tab.is_visible("Nothing on the reference shelf refutes this, though that is no proof.")
+}
+
+test "a hint whose example is in the table fills in that row" {
+  tab = open_tab("/")
+  add_example(tab, "SL(2, 5)", [])
+  take_up(tab, "perfect ⇒ simple")
+  press_each(tab, ["Give me a hint", "Enter it"])
+  expect tab.count(css(".reversals")) == 0
+  press_each(tab, ["Save to the table"])
+  expect table_names(tab)[7..] == ["SL(2, 5)"] and marks(tab, "SL(2, 5)") == "........x"
+  expect tab.texts(css(".example small"))[7] == "The binary icosahedral group"
+  assume(tab, ["perfect"])
+  expect tab.texts(css(".findings small"))[7] == "see SL(2, 5)"
+}
+
+test "a hint says which of a row's answers it reverses, and keeps what it doesn't know" {
+  tab = open_tab("/")
+  press_each(tab, ["Add property", "No to the rest"])
+  tab.type("Name", "mine")
+  press_each(tab, ["Add to the table", "Add example", "metabelian: Yes", "mine: Yes"])
+  tab.type("Name", "S₄")
+  tab.type("Description (optional)", "Permutations")
+  press_each(tab, ["Save to the table"])
+  take_up(tab, "solvable ⇒ metabelian")
+  press_each(tab, ["Give me a hint", "Enter it"])
+  expect tab.texts(css(".reversals")) == ["This reverses what the table says for metabelian."]
+  press_each(tab, ["Save to the table"])
+  expect marks(tab, "S₄") == ".....x...x"
+    and tab.texts(css(".example small"))[7..] == ["Permutations"]
 }
 
 test "a hint doesn't vouch for a property that the shelf doesn't know" {
