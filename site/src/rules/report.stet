@@ -4,22 +4,27 @@ import ./conjectures { is_refuted }
 import ./exploration { Exploration }
 import ./logic { Statement, is_consequence }
 import ./markdown { bullet, heading, paragraph, section }
+import ./properties { PropertySet }
 import ./queue { nothing_is_overlooked, open_questions, questions }
 import ./summary {
   alone_refutes, by_premises, essential_theorems, same_rules_say_the_same, separations,
   stands_alone,
 }
-import ./wording { citation, conclusion_label, counterexample_predicate, formula, premises_formula }
+import ./wording {
+  citation, conclusion_label, counterexample_predicate, formula, in_prose, labels, premises_formula,
+}
 
 // Each line keeps the statements that it puts into words, so that claims can be made of a report.
 pub data Implication { theorems: List<Statement>, formula: Text, citation: Text, notes: List<Text> }
 pub data Witness { row: Row, refutes: Statement, shows: Text }
-pub data OpenQuestion { statement: Statement, formula: Text, note: Text }
+pub data OpenQuestion { statement: Statement, formula: Text, note: Text, suspects: List<Text> }
+pub data Gap { key name: Text, unknown: PropertySet, labels: Text }
 
 pub data Report {
   implications: List<Implication>,
   witnesses: List<Witness>,
   open: List<OpenQuestion>,
+  gaps: List<Gap>,
 }
 
 spec fn Report.theorems(self) -> [Statement] { @implications.flat_map(each => each.theorems) }
@@ -45,6 +50,20 @@ fn implications(exploration: Exploration) -> List<Implication> {
         .map(theorem => note_on(exploration, theorem))
         .filter(note => not note.is_empty()),
     }
+  })
+}
+
+// Each example that has unknown cells, with those properties.
+fn gaps(exploration: Exploration) -> List<Gap> {
+  claim result.map(each => (each.name, each.unknown))
+    == exploration.rows()
+      .filter(row => not row.cells.blanks().is_empty())
+      .map(row => (row.example.name, row.cells.blanks()))
+
+  exploration.rows().filter(row => not row.cells.blanks().is_empty()).map(row => Gap {
+    name: row.example.name,
+    unknown: row.cells.blanks(),
+    labels: in_prose(labels(exploration.vocabulary, row.cells.blanks())),
   })
 }
 
@@ -77,6 +96,8 @@ pub fn report(exploration: Exploration) -> Report {
   }
 
   claim result.open.map(each => each.statement) == open_questions(exploration)
+  claim every each in result.open { each.suspects == exploration.suspects(each.statement) }
+  claim result.gaps == gaps(exploration)
   claim never panics
 
   vocabulary = exploration.vocabulary
@@ -106,7 +127,9 @@ pub fn report(exploration: Exploration) -> Report {
       statement,
       formula: formula(vocabulary, statement),
       note: note_on(exploration, statement),
+      suspects: exploration.suspects(statement),
     }),
+    gaps: gaps(exploration),
   }
 }
 
@@ -136,6 +159,11 @@ pub fn standing(unanswered: Int, open: Int) -> Text {
   }
 }
 
+// It's empty if no example might break the question.
+pub fn OpenQuestion.caution(self) -> Text {
+  if @suspects.is_empty() { "" } else { "{in_prose(@suspects)} might break it." }
+}
+
 pub fn Report.markdown(self, title: Str, unanswered: Int, conventions: Str = "") -> Text {
   heading(title)
     + paragraph(conventions)
@@ -147,5 +175,12 @@ pub fn Report.markdown(self, title: Str, unanswered: Int, conventions: Str = "")
         each.row.example.note,
       ])),
     )
-    + section("Open questions", @open.map(each => bullet("{each.formula}?", [each.note])))
+    + section("Open questions", @open.map(each => bullet("{each.formula}? {each.caution()}", [
+      each.note,
+    ])))
+    + if @gaps.is_empty() {
+      ""
+    } else {
+      section("Unknown cells", @gaps.map(each => bullet("{each.name}: {each.labels}", [])))
+    }
 }

@@ -38,6 +38,10 @@ fn bullets(markdown: Str, heading: Str) -> List<Text> {
   rest.cut_text("## ").0.lines().filter_map(line => line.strip_prefix("- ").map(text => Text(text)))
 }
 
+fn numbers_in(text: Str) -> List<Int> {
+  text.replace(",", "").words().list().filter_map(word => word.to_int())
+}
+
 // The claims stop at the statements that each line keeps, and this goes on to its words.
 test "each line of a report reads back as the statements that it stands for" (moves: List<Move>) {
   exploration = after(moves)
@@ -45,14 +49,19 @@ test "each line of a report reads back as the statements that it stands for" (mo
   markdown = found.markdown("Things", 0)
   expect bullets(markdown, "Implications").map(line => read_formula(line))
     == found.implications.map(each => each.theorems)
-  expect bullets(markdown, "Open questions").flat_map(line => read_formula(line.replace("?", "")))
+  expect bullets(markdown, "Open questions").flat_map(line => read_formula(line.cut('?').0))
     == found.open.map(each => each.statement)
+  expect bullets(markdown, "Open questions").map(line => numbers_in(line).map(name => "{name}"))
+    == found.open.map(each => each.suspects)
+  gaps = if found.gaps.is_empty() { List<Text>() } else { bullets(markdown, "Unknown cells") }
+  expect gaps.map(line => (Text(line.cut(':').0), read_predicate(line).premises))
+    == found.gaps.map(each => (each.name, each.unknown))
   expect bullets(markdown, "Separating examples")
       .map(line => (Text(line.cut(' ').0), read_predicate(line)))
     == found.witnesses.map(each => (each.row.example.name, each.refutes))
   for each in found.implications {
-    numbers = each.citation.replace(",", "").words().list().filter_map(word => word.to_int())
-    expect numbers.map(number => exploration.accepted[number - 1]) == each.theorems
+    expect numbers_in(each.citation).map(number => exploration.accepted[number - 1])
+      == each.theorems
   }
 }
 
@@ -135,7 +144,8 @@ test "a title or a name shows as typed, wherever the export has it" (pieces: Lis
     standing(0, 1),
     found.implications[0].formula,
     "{name} {found.witnesses[0].shows}",
-    "{found.open[0].formula}?",
+    "{found.open[0].formula}? {name} might break it.",
+    "{name}: {name}3",
   ].map(text => some(text.words().list().join(" ")))
 
   expect lines.filter(line => line.starts_with("  - ")) == ["  - _Raw_", "  - *Raw*"]

@@ -11,6 +11,7 @@ section { padding-top: 0.75rem; border-top: 3px solid var(--tone) }
 .implications { --tone: var(--success-mark) }
 .witnesses { --tone: var(--refuted) }
 .open { --tone: var(--warning-mark) }
+.gaps { --tone: var(--input) }
 
 h3 { display: flex; justify-content: space-between; margin: 0; font: 600 1.25rem/1.4 var(--font-serif) }
 h3 span { font-weight: 400; color: var(--muted-foreground) }

@@ -3,7 +3,7 @@ import browser
 import icons { Icon }
 import widgets/toasts
 import ../projects
-import ../rules/report { Implication, OpenQuestion, Witness, report, standing }
+import ../rules/report { Gap, Implication, OpenQuestion, Witness, report, standing }
 import ../session
 import ./property_map { PropertyMap }
 
@@ -49,6 +49,7 @@ pub view Results() {
       <Witnesses witnesses={@found.witnesses}/>
       <div class="last">
         <OpenQuestions questions={@found.open}/>
+        if not @found.gaps.is_empty() { <Gaps gaps={@found.gaps}/> }
         <PropertyMap tones={Map()}/>
       </div>
     </div>
@@ -111,6 +112,7 @@ view OpenQuestions(questions: [OpenQuestion]) {
       for at, each in questions key at {
         <li>
           <span class="math">"{each.formula}?"</span>
+          if not each.suspects.is_empty() { <small class="caution">{each.caution()}</small> }
           if not each.note.is_empty() { <small>{each.note}</small> }
           <button
             class="link"
@@ -120,6 +122,18 @@ view OpenQuestions(questions: [OpenQuestion]) {
             "Take it up"
           </button>
         </li>
+      }
+    </ul>
+  </section>
+}
+
+view Gaps(gaps: [Gap]) {
+  <section class="gaps">
+    <h3>"Unknown cells " <span>{gaps.sum(each => each.unknown.size())}</span></h3>
+    <p>"These settle nothing until they're answered, or a theorem fills them in."</p>
+    <ul>
+      for each in gaps {
+        <li><span class="math"><b>{each.name}</b>": {each.labels}"</span></li>
       }
     </ul>
   </section>

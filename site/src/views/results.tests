@@ -1,6 +1,9 @@
 import test_tabs { css, open_tab }
 import ../starters/starter { Starter }
-import ../steps { conjecture, exported, open_copy, open_midway, play_out, press_each, start_from }
+import ../steps {
+  conjecture, exported, open_copy, open_midway, open_pqr, play_out, press_each, prove_each, take_up,
+  start_from,
+}
 
 with test_tabs
 
@@ -62,6 +65,27 @@ test "an open question keeps its note, and can be taken up again" {
   press_each(tab, ["Proved", "Results"])
   expect tab.texts(css(".implications small")) == ["Theorem 1 · Emmy says so."]
   expect tab.is_visible("No question is open.")
+}
+
+test "the results list unknown cells, and the examples that might break each open question" {
+  tab = open_pqr()
+  prove_each(tab, ["C ⇒ A", "C ⇒ B", "B ⇒ A"])
+  for question in ["A ⇒ B", "B ⇒ C"] {
+    take_up(tab, question)
+    press_each(tab, ["Leave open"])
+  }
+
+  if each(false, true) { open_copy(tab) }
+  text = exported(tab)
+  expect tab.is_visible("Exploration complete ∎")
+  expect tab.texts(css(".open .math")) == ["A ⇒ B?", "B ⇒ C?"]
+  expect tab.texts(css(".open .caution")) == List.filled(2, "Q might break it.")
+  expect tab.texts(css(".gaps li")) == ["Q: B"]
+  expect tab.texts(css(".witnesses li")).has("Q is A, but is not C")
+  expect text.contains("\n- Q is A, but is not C\n")
+  expect text.ends_with(
+    "- A ⇒ B? Q might break it.\n- B ⇒ C? Q might break it.\n\n## Unknown cells\n\n- Q: B\n"
+  )
 }
 
 test "the results so far can be copied or downloaded, and say that they're unfinished" {
