@@ -50,9 +50,9 @@ pub view Results() {
       <div class="last">
         <OpenQuestions questions={@found.open}/>
         if not @found.gaps.is_empty() { <Gaps gaps={@found.gaps}/> }
-        <PropertyMap tones={Map()}/>
       </div>
     </div>
+    <PropertyMap tones={Map()}/>
   </article>
 }
 
