@@ -7,7 +7,8 @@ import ../rules/properties { Property, set_of }
 pub type Standing = proved | open | conjectured
 
 // `upper` is the stronger property. There's an arrow back up if the two may be equivalent. With
-// unknown cells the arrows can go round in a circle, and one of those then has to point only up.
+// unknown cells the arrows can go round in a circle, so a link may have only the one that points
+// up.
 pub data Link { upper: Property, lower: Property, down: Standing?, up: Standing? }
 
 // The standing of "from ⇒ to". It's none if that's refuted, or if no example is known to be `from`.
@@ -41,10 +42,6 @@ fn Arrows.new(exploration: Exploration) -> Arrows {
 fn Arrows.get(self, from: Property, to: Property) -> Standing? { @standings.get((from, to)) }
 fn Arrows.is_proved(self, from: Property, to: Property) -> Bool { @get(from, to) == :proved }
 
-fn Arrows.leads(self, from: Property, by_way_of: Property, to: Property) -> Bool {
-  @get(from, by_way_of) is not none and @get(by_way_of, to) is not none
-}
-
 // Properties that may be equivalent are put in a column, with the one that proves most at the top.
 fn Arrows.rank(self, property: Property) -> (Int, Int) {
   (-@all.count(other => @is_proved(property, other)), property)
@@ -66,23 +63,22 @@ fn Arrows.top_down(self) -> List<Property> {
   order
 }
 
-// A link is left out if a chain of others already says as much.
+// An arrow isn't needed if a chain by way of one of those between already says as much.
+fn Arrows.is_needed(self, from: Property, to: Property, between: [Property]) -> Bool {
+  match @get(from, to) else return false {
+    :proved => not between.any(middle => @is_proved(from, middle) and @is_proved(middle, to))
+    :open => true
+    :conjectured => between.all(middle => @get(from, middle) is none or @get(middle, to) is none)
+  }
+}
+
 fn Arrows.link(self, order: [Property], upper: Property, lower: Property) -> Link? {
   (top, bottom) = (try order.find(upper), try order.find(lower))
+  if top >= bottom { return none }
+  between = order[top + 1..bottom]
   link = Link { upper, lower, down: @get(upper, lower), up: @get(lower, upper) }
-  if top >= bottom or (link.down is none and link.up is none) { return none }
-  between = order[top + 1..bottom].filter(
-    middle => @leads(upper, middle, lower) and (link.up is none or @leads(lower, middle, upper))
-  )
-
-  is_needed = match link.down {
-    some(:proved) =>
-      not between.any(middle => @is_proved(upper, middle) and @is_proved(middle, lower))
-    some(:conjectured) => between.is_empty()
-    some(:open) | none => true
-  }
-
-  if is_needed or link.up == :open { link } else { none }
+  if @is_needed(upper, lower, between) or link.up == :open { return link }
+  if @is_needed(lower, upper, between) { Link { ..link, down: none } } else { none }
 }
 
 pub fn links(exploration: Exploration) -> List<Link> {

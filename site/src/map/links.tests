@@ -51,3 +51,8 @@ test "an arrow is only left out if those that are drawn lead the same way" (move
 
   for pair, _ in Arrows(exploration).standings { expect reached.has(pair) }
 }
+
+test "a shortcut down is left out even if the arrow back up is needed" {
+  expect drawn(explore(3, "abc b?c -"))
+    == ["a>b conjectured", "a>c none, back conjectured", "b>c conjectured, back conjectured"]
+}
