@@ -30,8 +30,8 @@ i { display: inline-block; width: 0.6em; height: 0.6em; margin-inline-end: 0.4em
 .by-example { background: var(--destructive-soft); --tone: var(--destructive) }
 .struck { align-items: baseline }
 .struck .math { font-size: 1rem }
-.by-proof .math::before { content: "✓ "; color: var(--tone) }
-.by-example .math::before { content: "✗ "; color: var(--tone) }
+.struck .math::before { content: "✓ "; color: var(--success) }
+.struck .is-refuted::before { content: "✗ "; color: var(--destructive) }
 
 @media (prefers-reduced-motion: reduce) {
   .bar div { transition: none }

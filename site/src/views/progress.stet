@@ -74,7 +74,10 @@ pub view LatestOutcome() {
 view Struck(statements: [Statement]) {
   <ul class="struck">
     for statement in statements[..min(statements.size, most_shown)] key statement {
-      <li class="math">{formula(session.vocabulary, statement)}</li>
+      // A proof can refute a statement too, by filling in a cell.
+      <li class="math" class.is-refuted={session.verdict(statement) == :refuted}>
+        {formula(session.vocabulary, statement)}
+      </li>
     }
     if statements.size > most_shown {
       <li class="more">"and {statements.size - most_shown} more"</li>

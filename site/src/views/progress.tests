@@ -1,5 +1,5 @@
 import test_tabs { css, open_tab }
-import ../steps { enter_s4, open_midway, press_each }
+import ../steps { enter_s4, open_midway, open_pqr, press_each, prove_each }
 
 with test_tabs
 
@@ -23,6 +23,14 @@ test "a proof names the other conjectures that it took off the queue" {
   tab = open_tab("/")
   press_each(tab, ["Leave open", "Proved", "Leave open", "Proved", "Proved"])
   expect tab.texts(css(".struck li")) == ["nilpotent ⇒ solvable", "nilpotent ⇒ metabelian"]
+}
+
+test "a proof that fills in a cell marks what that refuted as refuted" {
+  tab = open_pqr()
+  prove_each(tab, ["B ⇒ A", "A ⇒ B"])
+  expect tab.texts(css(".struck .is-refuted")) == ["B ⇒ C"]
+  prove_each(tab, ["C ⇒ A"])
+  expect tab.texts(css(".struck li")) == ["C ⇒ B"] and tab.count(css(".is-refuted")) == 0
 }
 
 test "a counterexample says what it refuted" {
