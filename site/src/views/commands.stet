@@ -47,7 +47,7 @@ pub view HelpDialog() {
     <div class="stack">
       <h2 id="help-title">"How it works"</h2>
       <p>
-        "The page looks through your table for a statement that every example obeys, and asks you about it. The method is called attribute exploration."
+        "The page looks through your table for a statement that no example refutes, and asks you about it. The method is called attribute exploration."
       </p>
       <p>
         <b class="success">"Proved"</b>
@@ -60,6 +60,9 @@ pub view HelpDialog() {
       <p>
         <b class="warning">"Leave open"</b>
         " sets the statement aside, along with its special cases, which you can still take up under Look up. Nothing is deduced from it."
+      </p>
+      <p>
+        "A cell that you leave blank is unknown, and settles nothing unless your theorems fill it in. If an example with unknown cells does break the statement, pick it on the card."
       </p>
       <p>
         "When the queue is empty, only your open questions are left. Your work is saved in this browser as you go."

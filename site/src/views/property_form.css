@@ -4,7 +4,7 @@
 .holders li + li { border-top: 1px solid var(--border) }
 .holders .math { flex: 1; overflow-wrap: anywhere }
 .segmented { flex: none }
-.segmented button { min-width: 3rem }
+.segmented button { flex: none; min-width: 3rem }
 .segmented .is-yes[aria-pressed="true"] { color: var(--primary-foreground); background: var(--primary) }
 .segmented .is-no[aria-pressed="true"] { color: var(--background); background: var(--muted-foreground) }
 
