@@ -34,9 +34,7 @@ fn has_spare_premise(rows: [Row], premises: PropertySet) -> Bool {
   for spare in 0..max_properties {
     if not premises.has(spare) { continue }
     others = premises.minus(spare)
-    if rows.all(row => row.cells.has.has(spare) or not row.cells.has.includes(others)) {
-      return true
-    }
+    if not rows.any(row => row.cells.has.within(premises) == others) { return true }
   }
 
   false

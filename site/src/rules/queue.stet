@@ -4,24 +4,30 @@ import ./conjectures { conjectures, conjectures_cover, is_conjecture, is_refuted
 import ./draft { Draft }
 import ./exploration { Exploration, verdict_by }
 import ./logic { Statement, follows, is_consequence, meets }
-import ./properties { Property }
+import ./properties { max_properties }
 
 // Whether the cells are known to have both a statement's premises and its conclusion.
 pub fn is_evidence(cells: Draft, statement: Statement) -> Bool {
   cells.has.includes(statement.premises) and meets(cells.has, statement.conclusion)
 }
 
-fn count_having(rows: [Row], property: Property) -> Int {
-  rows.count(row => row.cells.has.has(property))
+// How many rows are known to have each property.
+fn column_counts(rows: [Row]) -> [Size; max_properties] {
+  var counts: [Size; max_properties] = [0; max_properties]
+  for property in 0..max_properties {
+    counts[property] = rows.count(row => row.cells.has.has(property))
+  }
+
+  counts
 }
 
 // The best-supported statement is the most general, so its proof does the most for the others.
 // Among equals, the one that says the most has few premises, common ones, and a rare conclusion.
-fn rank(rows: [Row], statement: Statement) -> (Int, Int, Int, Int) {
+fn rank(rows: [Row], having: [Size; max_properties], statement: Statement) -> (Int, Int, Int, Int) {
   premises = statement.premises
   support = rows.count(row => is_evidence(row.cells, statement))
-  with_premises = premises.members().sum(property => count_having(rows, property))
-  with_conclusion = rows.count(row => meets(row.cells.has, statement.conclusion))
+  with_premises = premises.members().sum(property => Int(having[property]))
+  with_conclusion = if statement.conclusion is :has(property) { having[property] } else { 0 }
   (-support, premises.size(), -with_premises, with_conclusion)
 }
 
@@ -49,7 +55,8 @@ pub fn questions(exploration: Exploration) -> List<Statement> {
     statement => not follows(exploration.accepted, statement)
       and not exploration.left_open.has(statement)
   )
-  queue.sort_by(statement => rank(rows, statement))
+  having = column_counts(rows)
+  queue.sort_by(statement => rank(rows, having, statement))
   queue
 }
 
