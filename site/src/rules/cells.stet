@@ -16,16 +16,31 @@ pub data Example {
 
 pub Example is Json { blanks as "filled_in" }
 
+pub spec fn Example.has_own_cells_in(self, object: PropertySet) -> Bool {
+  every p in 0..max_properties { @blanks.has(p) or object.has(p) == @properties.has(p) }
+}
+
 // Whether the example could turn out to be this object, going by its own cells and the rules.
 pub spec fn Example.can_be(self, rules: [Statement], object: PropertySet) -> Bool {
-  obeys_all(object, rules)
-    and (every p in 0..max_properties { @blanks.has(p) or object.has(p) == @properties.has(p) })
+  @has_own_cells_in(object) and obeys_all(object, rules)
+}
+
+// Whether the cell has this answer however the example turns out.
+pub spec fn Example.is_forced(self, rules: [Statement], cell: Property, answer: Bool) -> Bool {
+  every object: PropertySet { not @can_be(rules, object) or object.has(cell) == answer }
+}
+
+// Whether the example breaks the statement however it turns out.
+pub spec fn Example.must_break(self, rules: [Statement], statement: Statement) -> Bool {
+  every object: PropertySet { not @can_be(rules, object) or breaks(object, statement) }
 }
 
 pub fn Example.own_answers(self) -> Draft {
   claim every p in 0..max_properties {
     result.choice(p) == if @blanks.has(p) { none } else { some(@properties.has(p)) }
   }
+
+  claim every object: PropertySet { result.fits(object) == @has_own_cells_in(object) }
 
   Draft.describing(@properties, @blanks.complement())
 }
@@ -69,39 +84,109 @@ pub fn Example.might_break(self, rules: [Statement], statement: Statement) -> Bo
 pub data Row { example: Example, cells: Draft }
 
 pub fn Example.row(self, rules: [Statement]) -> Row {
-  Row { example: self, cells: @own_answers().filled_in(rules) }
-}
+  claim result.example == self and not result.cells.has.overlaps(result.cells.lacks)
 
-// Whether a rule about the property gives this cell's answer in a single step.
-fn hangs_on(cells: Draft, rules: [Statement], cell: Property, property: Property) -> Bool {
-  otherwise = cells.choosing(cell, not cells.has.has(cell))
-  rules.any(rule => rule.mentions(property) and otherwise.refutes(rule))
-}
+  // Its own cells are as they were given. Any other has just the answer that's forced, if one is.
+  claim result.cells.includes(@own_answers())
+  claim if @can_obey(rules) { @has_forced_cells(rules, result.cells) }
 
-// The example once a property has been removed, which changes the rules from `before` to `after`.
-// Cells that were forced by way of that one become its own. Only those that have to do, so that the
-// others are still unknown again if their theorems are withdrawn.
-pub fn Example.without_cell(
-  self,
-  property: Property,
-  before: [Statement],
-  after: [Statement],
-) -> Example {
-  cells = @row(before).cells
-
-  // All that was known starts as its own, and each cell that the rest force is handed back. Those
-  // that hang on the property go last, since others may have been filled in from them.
-  var rest = Example {
-    ..self,
-    properties: cells.has.minus(property),
-    blanks: cells.blanks().minus(property),
+  // An unknown cell never settles anything.
+  claim if @can_obey(rules) {
+    every statement: Statement {
+      result.cells.refutes(statement) == @must_break(rules, statement)
+    }
   }
 
-  filled_in = @blanks.within(cells.blanks().complement()).minus(property)
-  for cell in filled_in.members().sorted_by(each => hangs_on(cells, before, each, property)) {
-    handed_back = Example { ..rest, blanks: rest.blanks.plus(cell) }
-    if handed_back.own_answers().answer(after, cell) is not none { rest = handed_back }
+  // With no unknown cell, it refutes what the one object that it describes does.
+  claim if result.cells.blanks().is_empty() {
+    every statement: Statement {
+      result.cells.refutes(statement) == breaks(result.cells.has, statement)
+    }
   }
 
-  rest
+  cells = @own_answers().filled_in(rules)
+  prove every p in 0..max_properties { cells.choice(p) == @own_answers().answer(rules, p) }
+  prove if @can_obey(rules) { @has_forced_cells(rules, cells) } by {
+    prove every p in 0..max_properties {
+      cells.has.has(p) == @is_forced(rules, p, true)
+        and cells.lacks.has(p) == @is_forced(rules, p, false)
+    } by {
+      answer_is_forced(self, rules, p)
+    }
+  }
+
+  prove if @can_obey(rules) {
+    every statement: Statement { cells.refutes(statement) == @must_break(rules, statement) }
+  } by {
+    prove every statement: Statement {
+      cells.refutes(statement) == @must_break(rules, statement)
+    } by {
+      forced_cells_decide(self, rules, cells, statement)
+    }
+  }
+
+  prove if cells.blanks().is_empty() { cells.lacks == cells.has.complement() }
+  Row { example: self, cells }
+}
+
+// Whether the cells have just the answers that are forced.
+pub spec fn Example.has_forced_cells(self, rules: [Statement], cells: Draft) -> Bool {
+  every p in 0..max_properties {
+    cells.has.has(p) == @is_forced(rules, p, true)
+      and cells.lacks.has(p) == @is_forced(rules, p, false)
+  }
+}
+
+pub proof fn answer_is_forced(example: Example, rules: [Statement], cell: Property) {
+  require example.can_obey(rules)
+
+  spec answer = example.own_answers().answer(rules, cell)
+  claim (answer == true) == example.is_forced(rules, cell, true)
+  claim (answer == false) == example.is_forced(rules, cell, false)
+
+  prove every object: PropertySet {
+    example.own_answers().allows(rules, object) == example.can_be(rules, object)
+  }
+
+  prove example.own_answers().is_possible(rules)
+}
+
+proof fn forced_cells_decide(
+  example: Example,
+  rules: [Statement],
+  cells: Draft,
+  statement: Statement,
+) {
+  require example.has_forced_cells(rules, cells)
+  claim cells.refutes(statement) == example.must_break(rules, statement)
+
+  prove cells.has.includes(statement.premises) == (every p in 0..max_properties {
+    not statement.premises.has(p) or example.is_forced(rules, p, true)
+  })
+
+  prove if example.must_break(rules, statement) {
+    every p in 0..max_properties {
+      not statement.premises.has(p) or example.is_forced(rules, p, true)
+    }
+  }
+
+  prove if statement.conclusion is :has(p) and example.must_break(rules, statement) {
+    example.is_forced(rules, p, false)
+  }
+}
+
+// Whatever an example refutes, it still does once more of its cells are answered.
+pub proof fn more_answers_refute_more(before: Example, after: Example, rules: [Statement]) {
+  require after.own_answers().includes(before.own_answers())
+  claim every statement: Statement {
+    not before.must_break(rules, statement) or after.must_break(rules, statement)
+  }
+
+  prove every object: PropertySet {
+    not after.own_answers().fits(object) or before.own_answers().fits(object)
+  }
+
+  prove every object: PropertySet {
+    not after.can_be(rules, object) or before.can_be(rules, object)
+  }
 }

@@ -1,7 +1,7 @@
-import ./samples { example, letter, rules }
+import ./samples { example, rules }
 
 // The first four cells, with y and n for the example's own, Y and N for filled-in ones, and ?.
-fn shown(example: Example, theorems: Str) -> Text {
+pub fn shown(example: Example, theorems: Str) -> Text {
   cells = example.row(rules(theorems)).cells
   List
     .filled_by(4, cell => {
@@ -22,15 +22,4 @@ test "a blank is unknown unless it's forced, forward or backward" {
 test "what older work has in a blank counts for nothing" {
   expect shown(example("abc?bc"), "b>c c>b") == "y??n"
   expect shown(example("ab?b"), "b>c") == "yNnn"
-}
-
-test "removing a property leaves a cell unknown if it was" {
-  expect shown(example("a?bc").without_cell(letter('a'), rules("a>b"), []), "") == "ny?n"
-}
-
-test "of two cells that force each other, the one that came from the removed property is kept" {
-  (direct, expected) = each(("b", "nyYn"), ("c", "nYyn"))
-  both_ways = rules("b>c c>b")
-  rest = example("a?bc").without_cell(letter('a'), both_ways + rules("a>{direct}"), both_ways)
-  expect shown(rest, "b>c c>b") == expected
 }

@@ -34,7 +34,18 @@ fn has_spare_premise(rows: [Row], premises: PropertySet) -> Bool {
   for spare in 0..max_properties {
     if not premises.has(spare) { continue }
     others = premises.minus(spare)
-    if not rows.any(row => row.cells.has.within(premises) == others) { return true }
+    if not rows.any(row => row.cells.has.within(premises) == others) {
+      prove every row in rows {
+        not row.cells.has.includes(others) or row.cells.has.includes(premises)
+      }
+
+      prove every conclusion: Conclusion {
+        not is_refuted(rows, Statement { premises, conclusion }.without(spare))
+          or is_refuted(rows, Statement { premises, conclusion })
+      }
+
+      return true
+    }
   }
 
   false

@@ -123,9 +123,16 @@ pub fn Draft.answer(self, rules: [Statement], property: Property) -> Bool? {
 // The draft with every answer that the rules force put in.
 pub fn Draft.filled_in(self, rules: [Statement]) -> Draft {
   claim every property in 0..max_properties { result.choice(property) == @answer(rules, property) }
+  claim not result.has.overlaps(result.lacks)
 
   var known = Draft {}
-  for property in 0..max_properties { known = known.choosing(property, @answer(rules, property)) }
+  for property in 0..max_properties {
+    invariant not known.has.overlaps(known.lacks)
+    invariant every earlier in 0..property { known.choice(earlier) == @answer(rules, earlier) }
+
+    known = known.choosing(property, @answer(rules, property))
+  }
+
   known
 }
 
@@ -134,6 +141,16 @@ pub fn Draft.refutes(self, statement: Statement) -> Bool {
   claim if not @has.overlaps(@lacks) {
     result == (every object: PropertySet { not @fits(object) or breaks(object, statement) })
   }
+
+  // If they don't, one of these two objects fits and obeys it.
+  prove @has.overlaps(@lacks) or @fits(@has)
+  prove @has.overlaps(@lacks) or @fits(@lacks.complement())
+  prove breaks(@has, statement)
+    or not @has.includes(statement.premises)
+    or meets(@has, statement.conclusion)
+  prove meets(@lacks, statement.conclusion)
+    or statement.conclusion == :impossible
+    or not breaks(@lacks.complement(), statement)
 
   @has.includes(statement.premises)
     and (statement.conclusion == :impossible or meets(@lacks, statement.conclusion))

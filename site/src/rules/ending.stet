@@ -1,11 +1,12 @@
 // Shows that a session comes to an end, whatever the researcher answers.
 import ./cells { Example }
-import ./exploration { Exploration }
-import ./logic { Conclusion, Statement }
+import ./draft { Draft }
+import ./exploration { Exploration, Refusal }
+import ./logic { Conclusion, Statement, breaks }
 import ./properties { PropertySet, max_properties }
 import ./queue { agenda, questions }
 
-pub type Reply = proved | left_open | counterexample(Example)
+pub type Reply = proved | left_open | counterexample(Example) | picked(name: Text)
 
 // Whether the statement has had no answer, either of its own or by way of another's.
 spec fn is_waiting(exploration: Exploration, statement: Statement) -> Bool {
@@ -50,11 +51,65 @@ proof fn fewer_are_waiting(
   if limit > 0 { fewer_are_waiting(before, after, answered, limit - 1) }
 }
 
+// Picks a row as the counterexample, and saves its form as that opens.
+fn pick(edit exploration: Exploration, question: Statement, name: Str) {
+  proved require exploration.is_in_question(question)
+
+  // Any example that might break the question can be picked, and that never unsettles anything.
+  claim succeeds or name.is_blank() or not (old exploration).suspects(question).has(name)
+  claim if succeeds { exploration.verdict(question) == :refuted }
+  claim identical(exploration.vocabulary, old exploration.vocabulary)
+    and exploration.left_open == old exploration.left_open
+  claim every other: Statement {
+    old exploration.verdict(other) == :unsettled
+      or exploration.verdict(other) == old exploration.verdict(other)
+  }
+
+  original = exploration.example(name) else fail Refusal.no_name
+  if not original.might_break(exploration.accepted, question) { fail Refusal.obeys_the_statement }
+  (answers, known) = (original.answers_to_break(question), exploration.vocabulary.known())
+  example = Example.answering(name, original.note, answers, known)
+
+  prove not answers.has.overlaps(answers.lacks)
+  proof picked_row_has_the_answers(original, example, question, known)
+  prove every object: PropertySet {
+    example.can_be(exploration.accepted, object)
+      == (original.can_be(exploration.accepted, object) and breaks(object, question))
+  }
+
+  prove example.can_obey(exploration.accepted)
+    and example.must_break(exploration.accepted, question)
+  exploration.refute_by_row(question, name, example)
+}
+
+proof fn picked_row_has_the_answers(
+  original: Example,
+  example: Example,
+  question: Statement,
+  known: PropertySet,
+) {
+  spec answers = original.answers_to_break(question)
+
+  require known.includes(original.properties) and known.includes(original.blanks)
+  require question.is_about(known) and not answers.has.overlaps(answers.lacks)
+  require example.properties == answers.has.within(known)
+    and example.blanks == answers.blanks().within(known)
+
+  claim example.own_answers() == answers and answers.includes(original.own_answers())
+
+  spec own = Draft.describing(original.properties, original.blanks.complement())
+  prove original.own_answers() == own
+  prove known.includes(own.has) and own.lacks.includes(known.complement())
+  prove answers == own.union(Draft.breaking(question))
+  prove known.includes(answers.has) and answers.lacks.includes(known.complement())
+  prove example.own_answers() == Draft.describing(example.properties, example.blanks.complement())
+}
+
 fn answer(edit exploration: Exploration, question: Statement, reply: Reply) {
   proved require is_waiting(exploration, question)
 
   // There's always an answer that will be taken.
-  claim succeeds or reply is :counterexample(_)
+  claim succeeds or reply is :counterexample(_) | :picked(_)
 
   // A question is never asked twice.
   claim if succeeds { not is_waiting(exploration, question) }
@@ -66,6 +121,7 @@ fn answer(edit exploration: Exploration, question: Statement, reply: Reply) {
     :proved => exploration.accept(question)
     :left_open => exploration.leave_open(question)
     :counterexample(example) => exploration.refute(question, example)
+    :picked(name) => pick(edit exploration, question, name)
   }
 }
 

@@ -1,4 +1,3 @@
-import ./logic { breaks }
 import ./queue { open_questions }
 import ./samples { example, explore, rule, rules, small_statements }
 
@@ -25,6 +24,30 @@ test "a session with open questions ends, and gets nothing wrong" (
       :refuted => expect is_false
       :unsettled => expect statement.premises.overlaps(doubted)
     }
+  }
+}
+
+// This one enters only the cells that refute the question, and picks a row if there's one to pick.
+test "a session with unknown cells ends with all of the truth" (world: List<Object>) {
+  var exploration = explore(5, "")
+  while questions(exploration).first() is some(question) {
+    bits = world.first_where(bits => breaks(PropertySet { bits }, question)) else {
+      exploration.accept(question)
+      continue
+    }
+
+    if exploration.example("{bits}") is not none {
+      expect exploration.suspects(question).has("{bits}")
+      answer(edit exploration, question, :picked("{bits}"))
+    } else {
+      known = exploration.vocabulary.known()
+      exploration.refute(question, Example.answering("{bits}", "", Draft.breaking(question), known))
+    }
+  }
+
+  for statement in small_statements() {
+    is_false = world.any(bits => breaks(PropertySet { bits }, statement))
+    expect exploration.verdict(statement) == if is_false { :refuted } else { :proved }
   }
 }
 

@@ -1,12 +1,16 @@
 // An exploration is the table of examples and the researcher's answers. Only this module can change
 // one, so no part of the page can break the claims on its type.
 import json { Json }
-import ./cells { Example, Row }
+import ./cells { Example, Row, more_answers_refute_more }
+import ./columns {
+  is_kept_as, kept_cells_refute_alike, unmentioned_cell_is_idle, with_cell, without_column,
+}
 import ./conjectures { is_refuted }
+import ./draft { Draft }
 import ./logic { Statement, breaks, follows, is_consequence, obeys_all, without_repeats }
-import ./properties { Property, max_properties }
+import ./properties { Property, PropertySet, max_properties }
 import ./replacement { Shortcut, replacements, rules_without }
-import ./summary { stands_alone }
+import ./summary { is_within, stands_alone }
 import ./vocabulary { Vocabulary }
 import ./wording { formula }
 
@@ -52,16 +56,33 @@ pub type Verdict = proved | refuted | unsettled
 pub fn Exploration.new(take vocabulary: Vocabulary) -> Exploration { Exploration { vocabulary } }
 
 pub fn Exploration.example(self, name: Str) -> Example? {
+  claim every example in @examples { (result == example) == (example.name == name) }
+  claim if result is some(example) { @examples.has(example) }
+
   @examples.first_where(example => example.name == name)
 }
 
 // The table, with all that the theorems force filled in.
-pub fn Exploration.rows(self) -> List<Row> { @examples.map(example => example.row(@accepted)) }
+pub fn Exploration.rows(self) -> List<Row> {
+  claim result.map(row => row.example) == @examples
+  claim every row in result { is_within(row.cells, @vocabulary.known()) }
+
+  prove every example in @examples {
+    is_within(example.row(@accepted).cells, @vocabulary.known())
+  } by {
+    prove example.own_answers() == Draft.describing(example.properties, example.blanks.complement())
+    prove example.own_answers().lacks.includes(@vocabulary.known().complement())
+  }
+
+  @examples.map(example => example.row(@accepted))
+}
 
 // Open questions have no part in a verdict.
 pub fn Exploration.verdict(self, statement: Statement) -> Verdict {
   claim (result == :proved) == is_consequence(@accepted, statement)
   claim (result == :refuted) == is_refuted(@rows(), statement)
+  claim (result == :refuted)
+    == (any example in @examples { example.must_break(@accepted, statement) })
 
   verdict_by(@rows(), @accepted, statement)
 }
@@ -82,9 +103,22 @@ pub fn Exploration.counterexamples(self, statement: Statement) -> List<Text> {
 
 // The names of the examples that might break an unsettled statement, in the table's order.
 pub fn Exploration.suspects(self, statement: Statement) -> List<Text> {
-  @examples
+  claim result == @examples
     .filter(example => example.might_break(@accepted, statement))
     .map(example => example.name)
+  claim every example in @examples {
+    result.has(example.name) == (any object: PropertySet {
+      example.can_be(@accepted, object) and breaks(object, statement)
+    })
+  }
+
+  found = @examples.filter(example => example.might_break(@accepted, statement))
+  names = found.map(example => example.name)
+  prove every example in @examples {
+    names.has(example.name) == example.might_break(@accepted, statement)
+  }
+
+  names
 }
 
 pub fn Exploration.is_in_question(self, statement: Statement) -> Bool {
@@ -160,7 +194,7 @@ pub fn Exploration.add_example(edit self, example: Example) {
 
 pub fn Exploration.refute(edit self, statement: Statement, counterexample: Example) {
   claim succeeds
-    == (counterexample.row(old @accepted).cells.refutes(statement) and old @admits(counterexample))
+    == (counterexample.must_break(old @accepted, statement) and old @admits(counterexample))
   claim if fails { identical(self, old self) }
   claim if succeeds { @verdict(statement) == :refuted }
   claim if succeeds {
@@ -231,14 +265,16 @@ pub fn Exploration.remove_example(edit self, name: Str) {
   if @examples.find_where(example => example.name == name) is some(at) { @examples.remove(at) }
 }
 
+spec fn Exploration.admits_for(self, name: Str, example: Example) -> Bool {
+  example.can_obey(@accepted)
+    and @vocabulary.known().includes(example.properties.union(example.blanks))
+    and not example.name.is_blank()
+    and (example.name == name or not @examples.any(other => other.name == example.name))
+}
+
 // Puts `example` in the place of the one that's called `name`, or at the end if that has gone.
 pub fn Exploration.correct_example(edit self, name: Str, example: Example) {
-  claim succeeds
-    == (example.can_obey(old @accepted)
-      and (old @vocabulary).known().includes(example.properties.union(example.blanks))
-      and not example.name.is_blank()
-      and (example.name == name or not (old @examples).any(other => other.name == example.name)))
-
+  claim succeeds == old @admits_for(name, example)
   claim if fails { identical(self, old self) }
   claim identical(self, Exploration { ..old self, examples: @examples })
   claim if succeeds {
@@ -263,11 +299,45 @@ pub fn Exploration.refute_by_row(
   name: Str,
   counterexample: Example,
 ) {
+  claim succeeds
+    == (counterexample.must_break(old @accepted, statement)
+      and old @admits_for(name, counterexample))
   claim if fails { identical(self, old self) }
+  claim identical(self, Exploration { ..old self, examples: @examples })
   claim if succeeds { @verdict(statement) == :refuted }
+
+  // It updates the row, and adds none.
+  claim if succeeds and (old @examples).any(other => other.name == name) {
+    @examples
+      == (old @examples).map(other => if other.name == name { counterexample } else { other })
+  }
+
+  // If it only adds answers to the row, it never unsettles or reverses anything.
+  claim if (every original in old @examples {
+    original.name != name or counterexample.own_answers().includes(original.own_answers())
+  }) {
+    every other: Statement {
+      old @verdict(other) == :unsettled or @verdict(other) == old @verdict(other)
+    }
+  }
 
   if not counterexample.row(@accepted).cells.refutes(statement) { fail Refusal.obeys_the_statement }
   @correct_example(name, counterexample)
+
+  prove every original in old @examples {
+    if original.name != name or counterexample.own_answers().includes(original.own_answers()) {
+      every other: Statement {
+        not original.must_break(@accepted, other) or @verdict(other) == :refuted
+      }
+    }
+  } by {
+    if original.name == name {
+      more_answers_refute_more(original, counterexample, @accepted)
+      prove @examples.has(counterexample)
+    } else {
+      prove @examples.has(original)
+    }
+  }
 }
 
 fn check_name(vocabulary: Vocabulary, property: Property, name: Str) {
@@ -324,13 +394,19 @@ pub fn Exploration.add_property(edit self, name: Str, answers: Map<Text, Bool>) 
   property = unused_property(@vocabulary) else fail Refusal.too_many_properties
   check_name(@vocabulary, property, name)
   @vocabulary.names[property] = name
-  @examples = @examples.map(example => {
-    match answers.get(example.name) {
-      some(true) => Example { ..example, properties: example.properties.plus(property) }
-      some(false) => example
-      none => Example { ..example, blanks: example.blanks.plus(property) }
-    }
-  })
+  @examples = @examples.map(example => with_cell(example, property, answers.get(example.name)))
+  prove every rule in @accepted { not rule.mentions(property) }
+  prove every row, before in old @examples {
+    @examples[row].can_obey(@accepted)
+      and (every statement: Statement {
+        statement.mentions(property)
+          or @examples[row].must_break(@accepted, statement)
+            == before.must_break(@accepted, statement)
+      })
+  } by {
+    unmentioned_cell_is_idle(before, @examples[row], property, @accepted)
+    unmentioned_cell_is_idle(@examples[row], before, property, @accepted)
+  }
 
   property
 }
@@ -406,22 +482,41 @@ pub fn Exploration.remove_property(edit self, property: Property) {
       or is_refuted(@rows(), statement) == is_refuted(old @rows(), statement)
   }
 
-  // Every other cell reads as it did, and own cells stay so.
+  // Every other cell reads as it did. Own cells stay so, and no others join them needlessly.
   claim @examples.size == (old @examples).size
-  claim every at, before in old @rows() {
-    @examples[at].name == before.example.name
-      and @examples[at].note == before.example.note
-      and before.example.blanks.includes(@examples[at].blanks)
-      and @rows()[at].cells == before.cells.choosing(property, false)
+  claim every row, example in old @examples {
+    is_kept_as(example, @examples[row], property, old @accepted, @accepted)
   }
 
   theorems = rules_without(@accepted, property)
   @notes = @notes_without(property)
   @vocabulary.names.retain((other, _) => other != property)
   prove @vocabulary.known() == (old @vocabulary).known().minus(property)
-  @examples = @examples.map(example => example.without_cell(property, @accepted, theorems))
+  @examples = without_column(@examples, property, @accepted, theorems)
   @accepted = theorems
+  prove every row, before in old @examples {
+    @vocabulary.known().includes(@examples[row].properties)
+      and @vocabulary.known().includes(@examples[row].blanks)
+  } by {
+    prove (old @vocabulary).known().includes(before.properties)
+      and (old @vocabulary).known().includes(before.blanks)
+    prove @vocabulary.known().includes(before.properties.union(before.blanks).minus(property))
+    prove @vocabulary.known().includes(before.blanks.minus(property))
+    prove before.properties.union(before.blanks).minus(property).includes(@examples[row].properties)
+    prove before.blanks.minus(property).includes(@examples[row].blanks)
+  }
+
   @left_open.retain(statement => not statement.mentions(property))
+
+  prove every row, before in old @examples {
+    every statement: Statement {
+      statement.mentions(property)
+        or @examples[row].must_break(@accepted, statement)
+          == before.must_break(old @accepted, statement)
+    }
+  } by {
+    kept_cells_refute_alike(before, @examples[row], property, old @accepted, @accepted)
+  }
 }
 
 pub fn Exploration.rename_objects(edit self, noun: Str) {

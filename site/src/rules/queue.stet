@@ -8,6 +8,10 @@ import ./properties { max_properties }
 
 // Whether the cells are known to have both a statement's premises and its conclusion.
 pub fn is_evidence(cells: Draft, statement: Statement) -> Bool {
+  claim result
+    == (statement.conclusion != :impossible
+      and (every p in 0..max_properties { cells.choice(p) == true or not statement.mentions(p) }))
+
   cells.has.includes(statement.premises) and meets(cells.has, statement.conclusion)
 }
 

@@ -1,0 +1,339 @@
+// What adding or removing a property does to an example's cells.
+import ./cells { Example, answer_is_forced }
+import ./draft { Draft }
+import ./logic { Statement, breaks, obeys_all }
+import ./properties { Property, PropertySet, max_properties }
+
+// The example with this answer of its own, or a blank.
+pub fn with_cell(example: Example, property: Property, answer: Bool?) -> Example {
+  claim result.name == example.name and result.note == example.note
+  claim result.properties.minus(property) == example.properties.minus(property)
+  claim result.blanks.minus(property) == example.blanks.minus(property)
+  claim result.own_answers().choice(property) == answer
+
+  Example {
+    ..example,
+    properties: if answer == true {
+      example.properties.plus(property)
+    } else {
+      example.properties.minus(property)
+    },
+    blanks: if answer is none {
+      example.blanks.plus(property)
+    } else {
+      example.blanks.minus(property)
+    },
+  }
+}
+
+// A cell that no rule mentions has no bearing on a statement that doesn't mention it either.
+pub proof fn unmentioned_cell_is_idle(
+  one: Example,
+  other: Example,
+  property: Property,
+  rules: [Statement],
+) {
+  require one.properties.minus(property) == other.properties.minus(property)
+  require one.blanks.minus(property) == other.blanks.minus(property)
+  require every rule in rules { not rule.mentions(property) }
+  claim if one.can_obey(rules) { other.can_obey(rules) }
+  claim every statement: Statement {
+    if not statement.mentions(property) and other.must_break(rules, statement) {
+      one.must_break(rules, statement)
+    }
+  }
+
+  prove every object: PropertySet {
+    if one.can_be(rules, object) { other.can_be(rules, twin(object, other, property)) }
+  } by {
+    prove other.has_own_cells_in(twin(object, other, property))
+    prove every rule in rules {
+      breaks(twin(object, other, property), rule) == breaks(object, rule)
+    } by {
+      twin_breaks_alike(object, other, property, rule)
+    }
+  }
+
+  prove every statement: Statement {
+    every object: PropertySet {
+      if not statement.mentions(property)
+          and other.must_break(rules, statement)
+          and one.can_be(rules, object) {
+        breaks(object, statement)
+      }
+    }
+  } by {
+    prove other.can_be(rules, twin(object, other, property))
+    twin_breaks_alike(object, other, property, statement)
+  }
+}
+
+// The object, but with the example's answer for one property.
+spec fn twin(object: PropertySet, example: Example, property: Property) -> PropertySet {
+  if example.properties.has(property) { object.plus(property) } else { object.minus(property) }
+}
+
+proof fn twin_breaks_alike(
+  object: PropertySet,
+  example: Example,
+  property: Property,
+  statement: Statement,
+) {
+  require not statement.mentions(property)
+  claim breaks(twin(object, example, property), statement) == breaks(object, statement)
+
+  prove object == object.plus(property) or object == object.minus(property)
+}
+
+// Whether a rule about the property gives this cell's answer in a single step.
+fn hangs_on(cells: Draft, rules: [Statement], cell: Property, property: Property) -> Bool {
+  otherwise = cells.choosing(cell, not cells.has.has(cell))
+  rules.any(rule => rule.mentions(property) and otherwise.refutes(rule))
+}
+
+// Whether the cell is a blank, or would be unknown if it were.
+spec fn is_blank_or_needed(example: Example, rules: [Statement], cell: Property) -> Bool {
+  example.blanks.has(cell)
+    or not Example { ..example, blanks: example.blanks.plus(cell) }.is_forced(
+      rules,
+      cell,
+      example.properties.has(cell),
+    )
+}
+
+// Whether `rest` is the example less one cell, once the rules have gone from `before` to `after`.
+// Each other cell reads as it did. Its own stay its own, and no others join them needlessly.
+pub spec fn is_kept_as(
+  example: Example,
+  rest: Example,
+  property: Property,
+  before: [Statement],
+  after: [Statement],
+) -> Bool {
+  rest.name == example.name
+    and rest.note == example.note
+    and rest.row(after).cells == example.row(before).cells.choosing(property, false)
+    and example.blanks.minus(property).includes(rest.blanks)
+    and (every cell in 0..max_properties {
+      not example.blanks.minus(property).has(cell) or is_blank_or_needed(rest, after, cell)
+    })
+}
+
+// The example once a property has been removed, which changes the rules from `before` to `after`.
+// Cells that were forced by way of that one become its own. Only those that have to do, so that the
+// others are still unknown again if their theorems are withdrawn.
+fn without_cell(
+  example: Example,
+  property: Property,
+  before: [Statement],
+  after: [Statement],
+) -> Example {
+  proved require example.can_obey(before)
+  proved require every object: PropertySet {
+    if obeys_all(object, before) { obeys_all(object.minus(property), after) }
+  }
+
+  claim is_kept_as(example, result, property, before, after) and result.can_obey(after)
+  claim example.properties.union(example.blanks).minus(property).includes(result.properties)
+
+  cells = example.row(before).cells
+
+  // All that was known starts as its own, and each cell that the rest force is handed back. Those
+  // that hang on the property go last, since others may have been filled in from them.
+  var rest = Example {
+    ..example,
+    properties: cells.has.minus(property),
+    blanks: cells.blanks().minus(property),
+  }
+
+  spec start = rest
+  prove cells.includes(example.own_answers())
+  prove example.own_answers() == Draft.describing(example.properties, example.blanks.complement())
+  prove example.blanks.includes(cells.blanks())
+    and example.properties.union(example.blanks).includes(cells.has)
+  proof known_cells_outlast(example, start, property, before, after)
+  filled_in = example.blanks.within(cells.blanks().complement()).minus(property)
+  order = filled_in.members().sorted_by(each => hangs_on(cells, before, each, property))
+  for at, cell in order {
+    invariant every earlier in order[..at] { is_blank_or_needed(rest, after, earlier) }
+    invariant rest == Example { ..start, blanks: rest.blanks }
+    invariant example.blanks.minus(property).includes(rest.blanks)
+      and rest.blanks.includes(start.blanks)
+    invariant every object: PropertySet {
+      rest.can_be(after, object) == start.can_be(after, object)
+    }
+
+    prove filled_in.has(cell)
+    handed_back = Example { ..rest, blanks: rest.blanks.plus(cell) }
+    proof handing_back(rest, handed_back, after, cell)
+    if handed_back.own_answers().answer(after, cell) == rest.properties.has(cell) {
+      rest = handed_back
+    }
+  }
+
+  prove every cell in 0..max_properties { not filled_in.has(cell) or order.has(cell) }
+  proof alike_examples_read_alike(rest, start, after)
+  prove rest.row(after).cells == cells.choosing(property, false)
+  prove every cell in 0..max_properties {
+    not example.blanks.minus(property).has(cell) or is_blank_or_needed(rest, after, cell)
+  } by {
+    prove not example.blanks.minus(property).has(cell)
+      or filled_in.has(cell)
+      or start.blanks.has(cell)
+  }
+
+  rest
+}
+
+pub fn without_column(
+  examples: [Example],
+  property: Property,
+  before: [Statement],
+  after: [Statement],
+) -> List<Example> {
+  proved require every example in examples { example.can_obey(before) }
+  proved require every object: PropertySet {
+    if obeys_all(object, before) { obeys_all(object.minus(property), after) }
+  }
+
+  claim result.size == examples.size
+  claim every row, example in examples {
+    is_kept_as(example, result[row], property, before, after)
+      and result[row].can_obey(after)
+      and example.properties.union(example.blanks).minus(property).includes(result[row].properties)
+  }
+
+  var rows = List<Example>()
+  for at, example in examples {
+    invariant rows.size == at
+
+    rows.push(without_cell(example, property, before, after))
+  }
+
+  rows
+}
+
+// So the table says just what it did about the other properties.
+pub proof fn kept_cells_refute_alike(
+  example: Example,
+  rest: Example,
+  property: Property,
+  before: [Statement],
+  after: [Statement],
+) {
+  require is_kept_as(example, rest, property, before, after)
+  claim every statement: Statement {
+    statement.mentions(property)
+      or rest.row(after).cells.refutes(statement) == example.row(before).cells.refutes(statement)
+  }
+}
+
+// A cell can be made a blank just when that's filled in with its answer again.
+proof fn handing_back(example: Example, handed_back: Example, rules: [Statement], cell: Property) {
+  require example.can_obey(rules)
+    and handed_back == Example { ..example, blanks: example.blanks.plus(cell) }
+  claim if handed_back.own_answers().answer(rules, cell) == example.properties.has(cell) {
+    every object: PropertySet {
+      handed_back.can_be(rules, object) == example.can_be(rules, object)
+    }
+  } else {
+    is_blank_or_needed(example, rules, cell)
+  }
+
+  // With fewer cells of its own, no more is forced.
+  claim every other in 0..max_properties {
+    not is_blank_or_needed(example, rules, other) or is_blank_or_needed(handed_back, rules, other)
+  }
+
+  prove every object: PropertySet {
+    not example.can_be(rules, object) or handed_back.can_be(rules, object)
+  }
+
+  answer_is_forced(handed_back, rules, cell)
+  prove every other in 0..max_properties {
+    not is_blank_or_needed(example, rules, other) or is_blank_or_needed(handed_back, rules, other)
+  } by {
+    prove every object: PropertySet {
+      if Example { ..example, blanks: example.blanks.plus(other) }.can_be(rules, object) {
+        Example { ..handed_back, blanks: handed_back.blanks.plus(other) }.can_be(rules, object)
+      }
+    }
+  }
+}
+
+proof fn alike_examples_read_alike(one: Example, other: Example, rules: [Statement]) {
+  require other.can_obey(rules)
+  require every object: PropertySet { one.can_be(rules, object) == other.can_be(rules, object) }
+  claim one.can_obey(rules) and one.row(rules).cells == other.row(rules).cells
+
+  prove one.can_obey(rules)
+  prove every p in 0..max_properties {
+    one.is_forced(rules, p, true) == other.is_forced(rules, p, true)
+      and one.is_forced(rules, p, false) == other.is_forced(rules, p, false)
+  }
+
+  forced_cells_are_the_row(one, rules, other.row(rules).cells)
+}
+
+proof fn forced_cells_are_the_row(example: Example, rules: [Statement], cells: Draft) {
+  require example.can_obey(rules) and example.has_forced_cells(rules, cells)
+  claim example.row(rules).cells == cells
+
+  spec found = example.row(rules).cells
+  prove every p in 0..max_properties {
+    found.has.has(p) == cells.has.has(p) and found.lacks.has(p) == cells.lacks.has(p)
+  }
+
+  prove found.has.includes(cells.has) and cells.has.includes(found.has)
+  prove found.lacks.includes(cells.lacks) and cells.lacks.includes(found.lacks)
+}
+
+// If all of an example's known cells are made its own, they read the same without the property.
+proof fn known_cells_outlast(
+  example: Example,
+  rest: Example,
+  property: Property,
+  before: [Statement],
+  after: [Statement],
+) {
+  require example.can_obey(before)
+  require every object: PropertySet {
+    if obeys_all(object, before) { obeys_all(object.minus(property), after) }
+  }
+
+  require rest.properties == example.row(before).cells.has.minus(property)
+  require rest.blanks == example.row(before).cells.blanks().minus(property)
+  claim rest.can_obey(after)
+  claim rest.row(after).cells == example.row(before).cells.choosing(property, false)
+
+  spec cells = example.row(before).cells
+  spec kept = cells.choosing(property, false)
+  prove example.has_forced_cells(before, cells)
+
+  // Whatever it could turn out to be, it still can, less the property. So no unknown cell is
+  // forced.
+  prove every object: PropertySet {
+    if example.can_be(before, object) { rest.can_be(after, object.minus(property)) }
+  } by {
+    prove every p in 0..max_properties {
+      rest.blanks.has(p) or object.minus(property).has(p) == rest.properties.has(p)
+    }
+  }
+
+  prove rest.can_obey(after)
+  prove every p in 0..max_properties {
+    kept.has.has(p) == rest.is_forced(after, p, true)
+      and kept.lacks.has(p) == rest.is_forced(after, p, false)
+  } by {
+    if rest.blanks.has(p) {
+      prove not example.is_forced(before, p, true) and not example.is_forced(before, p, false)
+      prove every object: PropertySet { object.minus(property).has(p) == object.has(p) }
+      prove not rest.is_forced(after, p, true) and not rest.is_forced(after, p, false)
+    } else {
+      prove rest.is_forced(after, p, rest.properties.has(p))
+      prove not rest.is_forced(after, p, not rest.properties.has(p))
+    }
+  }
+
+  forced_cells_are_the_row(rest, after, kept)
+}
