@@ -143,12 +143,6 @@ pub proof fn answer_is_forced(example: Example, rules: [Statement], cell: Proper
   spec answer = example.own_answers().answer(rules, cell)
   claim (answer == true) == example.is_forced(rules, cell, true)
   claim (answer == false) == example.is_forced(rules, cell, false)
-
-  prove every object: PropertySet {
-    example.own_answers().allows(rules, object) == example.can_be(rules, object)
-  }
-
-  prove example.own_answers().is_possible(rules)
 }
 
 proof fn forced_cells_decide(
@@ -184,9 +178,5 @@ pub proof fn more_answers_refute_more(before: Example, after: Example, rules: [S
 
   prove every object: PropertySet {
     not after.own_answers().fits(object) or before.own_answers().fits(object)
-  }
-
-  prove every object: PropertySet {
-    not after.can_be(rules, object) or before.can_be(rules, object)
   }
 }

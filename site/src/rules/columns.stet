@@ -43,14 +43,12 @@ pub proof fn unmentioned_cell_is_idle(
     }
   }
 
+  // Whatever one can turn out to be, the other can be its twin, which breaks the same statements.
   prove every object: PropertySet {
     if one.can_be(rules, object) { other.can_be(rules, twin(object, other, property)) }
   } by {
-    prove other.has_own_cells_in(twin(object, other, property))
     prove every rule in rules {
       breaks(twin(object, other, property), rule) == breaks(object, rule)
-    } by {
-      twin_breaks_alike(object, other, property, rule)
     }
   }
 
@@ -62,27 +60,12 @@ pub proof fn unmentioned_cell_is_idle(
         breaks(object, statement)
       }
     }
-  } by {
-    prove other.can_be(rules, twin(object, other, property))
-    twin_breaks_alike(object, other, property, statement)
   }
 }
 
 // The object, but with the example's answer for one property.
 spec fn twin(object: PropertySet, example: Example, property: Property) -> PropertySet {
   if example.properties.has(property) { object.plus(property) } else { object.minus(property) }
-}
-
-proof fn twin_breaks_alike(
-  object: PropertySet,
-  example: Example,
-  property: Property,
-  statement: Statement,
-) {
-  require not statement.mentions(property)
-  claim breaks(twin(object, example, property), statement) == breaks(object, statement)
-
-  prove object == object.plus(property) or object == object.minus(property)
 }
 
 // Whether a rule about the property gives this cell's answer in a single step.
@@ -147,8 +130,6 @@ fn without_cell(
   }
 
   spec start = rest
-  prove cells.includes(example.own_answers())
-  prove example.own_answers() == Draft.describing(example.properties, example.blanks.complement())
   prove example.blanks.includes(cells.blanks())
     and example.properties.union(example.blanks).includes(cells.has)
   proof known_cells_outlast(example, start, property, before, after)
@@ -156,9 +137,10 @@ fn without_cell(
   order = filled_in.members().sorted_by(each => hangs_on(cells, before, each, property))
   for at, cell in order {
     invariant every earlier in order[..at] { is_blank_or_needed(rest, after, earlier) }
-    invariant rest == Example { ..start, blanks: rest.blanks }
     invariant example.blanks.minus(property).includes(rest.blanks)
       and rest.blanks.includes(start.blanks)
+
+    // Handing a cell back never changes what the example could turn out to be.
     invariant every object: PropertySet {
       rest.can_be(after, object) == start.can_be(after, object)
     }
@@ -173,7 +155,6 @@ fn without_cell(
 
   prove every cell in 0..max_properties { not filled_in.has(cell) or order.has(cell) }
   proof alike_examples_read_alike(rest, start, after)
-  prove rest.row(after).cells == cells.choosing(property, false)
   prove every cell in 0..max_properties {
     not example.blanks.minus(property).has(cell) or is_blank_or_needed(rest, after, cell)
   } by {
@@ -204,11 +185,7 @@ pub fn without_column(
   }
 
   var rows = List<Example>()
-  for at, example in examples {
-    invariant rows.size == at
-
-    rows.push(without_cell(example, property, before, after))
-  }
+  for example in examples { rows.push(without_cell(example, property, before, after)) }
 
   rows
 }
@@ -245,10 +222,6 @@ proof fn handing_back(example: Example, handed_back: Example, rules: [Statement]
     not is_blank_or_needed(example, rules, other) or is_blank_or_needed(handed_back, rules, other)
   }
 
-  prove every object: PropertySet {
-    not example.can_be(rules, object) or handed_back.can_be(rules, object)
-  }
-
   answer_is_forced(handed_back, rules, cell)
   prove every other in 0..max_properties {
     not is_blank_or_needed(example, rules, other) or is_blank_or_needed(handed_back, rules, other)
@@ -265,12 +238,6 @@ proof fn alike_examples_read_alike(one: Example, other: Example, rules: [Stateme
   require other.can_obey(rules)
   require every object: PropertySet { one.can_be(rules, object) == other.can_be(rules, object) }
   claim one.can_obey(rules) and one.row(rules).cells == other.row(rules).cells
-
-  prove one.can_obey(rules)
-  prove every p in 0..max_properties {
-    one.is_forced(rules, p, true) == other.is_forced(rules, p, true)
-      and one.is_forced(rules, p, false) == other.is_forced(rules, p, false)
-  }
 
   forced_cells_are_the_row(one, rules, other.row(rules).cells)
 }

@@ -39,11 +39,6 @@ fn has_spare_premise(rows: [Row], premises: PropertySet) -> Bool {
         not row.cells.has.includes(others) or row.cells.has.includes(premises)
       }
 
-      prove every conclusion: Conclusion {
-        not is_refuted(rows, Statement { premises, conclusion }.without(spare))
-          or is_refuted(rows, Statement { premises, conclusion })
-      }
-
       return true
     }
   }

@@ -145,12 +145,6 @@ pub fn Draft.refutes(self, statement: Statement) -> Bool {
   // If they don't, one of these two objects fits and obeys it.
   prove @has.overlaps(@lacks) or @fits(@has)
   prove @has.overlaps(@lacks) or @fits(@lacks.complement())
-  prove breaks(@has, statement)
-    or not @has.includes(statement.premises)
-    or meets(@has, statement.conclusion)
-  prove meets(@lacks, statement.conclusion)
-    or statement.conclusion == :impossible
-    or not breaks(@lacks.complement(), statement)
 
   @has.includes(statement.premises)
     and (statement.conclusion == :impossible or meets(@lacks, statement.conclusion))

@@ -72,6 +72,8 @@ fn pick(edit exploration: Exploration, question: Statement, name: Str) {
 
   prove not answers.has.overlaps(answers.lacks)
   proof picked_row_has_the_answers(original, example, question, known)
+
+  // The row can now turn out in just those of its old ways that break the question.
   prove every object: PropertySet {
     example.can_be(exploration.accepted, object)
       == (original.can_be(exploration.accepted, object) and breaks(object, question))

@@ -70,7 +70,6 @@ pub fn Exploration.rows(self) -> List<Row> {
   prove every example in @examples {
     is_within(example.row(@accepted).cells, @vocabulary.known())
   } by {
-    prove example.own_answers() == Draft.describing(example.properties, example.blanks.complement())
     prove example.own_answers().lacks.includes(@vocabulary.known().complement())
   }
 
@@ -333,9 +332,6 @@ pub fn Exploration.refute_by_row(
   } by {
     if original.name == name {
       more_answers_refute_more(original, counterexample, @accepted)
-      prove @examples.has(counterexample)
-    } else {
-      prove @examples.has(original)
     }
   }
 }

@@ -136,6 +136,12 @@ fn shown_by(cells: Draft, others: [Row], known: PropertySet) -> Statement {
         },
       })
     }
+  } by {
+    spec strongest = Statement { premises: cells.has, conclusion: statement.conclusion }
+    prove cells.refutes(strongest) and not is_refuted(others, strongest)
+    prove if statement.conclusion is :has(p) and not known.has(p) {
+      not is_refuted(others, Statement { premises: cells.has, conclusion: :impossible })
+    }
   }
 
   candidates
