@@ -1,5 +1,5 @@
 import test_tabs { css, open_tab }
-import ./steps { open_midway, press_each }
+import ./steps { open_midway, press_each, start_from, suspects }
 
 with test_tabs
 
@@ -59,6 +59,20 @@ test "every screen fits a phone, even with the largest table and long names" {
 
   // That is 16 × 2¹⁵ implications, and 2¹⁶ statements that something is impossible.
   expect tab.is_visible("Of 589,824 possible statements:")
+}
+
+test "the last of 200 examples that might break a statement can be picked, even on a phone" {
+  set_time_limit(120s)
+  names = List.filled_by(200, row => "an example with a rather long name {row}")
+  tab = open_tab("/")
+  tab.resize(390, 800)
+  start_from(tab, "Large", "name,red\n{names.map(name => "{name},?").join("\n")}")
+  expect suspects(tab) == names and not tab.overflows_horizontally(css("html"))
+  press_each(tab, ["Pick {names[199]}", "Save to the table"])
+  expect tab.texts(css(".outcome b")) == ["{names[199]} refuted 1 statement."]
+  expect tab.is_visible("200 examples") and suspects(tab) == names[..199]
+  press_each(tab, ["Leave open"])
+  expect tab.count(css(".gaps li")) == 199 and not tab.overflows_horizontally(css("html"))
 }
 
 test "nothing breaks when every property and example has been removed" {
