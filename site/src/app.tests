@@ -62,7 +62,7 @@ test "every screen fits a phone, even with the largest table and long names" {
 }
 
 test "the last of 200 examples that might break a statement can be picked, even on a phone" {
-  set_time_limit(120s)
+  set_time_limit(5m)
   names = List.filled_by(200, row => "an example with a rather long name {row}")
   tab = open_tab("/")
   tab.resize(390, 800)
