@@ -17,14 +17,24 @@ of properties forces, and why. Your work stays in the browser, and there's no se
 
 It's written in Stet, whose pages are experimental. It has only been tried in Chromium.
 
-## Questions for the owner
+## Pasting more rows
 
-- **When you pick an example, should a cell that was already filled in stay so?** Here all the cells
-  that the statement mentions become the example's own, as they do for a new counterexample. So the
-  statement stays refuted if the theorem that had filled one in is withdrawn.
-- **Should a hint win where it disagrees with its example's row?** Here it does, and the form names
-  the answers that saving would reverse. The row keeps its description, if it has one, and its
-  answers for any property that the hint doesn't know.
+- **Paste rows takes a pasted table or a CSV file,** with the same marks as New. Its first row names
+  any of the properties, in any order, as the table's headings do.
+- **A row with a new name is added at the end,** in the paste's order. Any other updates the example
+  of that name, which keeps its place and its description. Names have to match exactly.
+- **A pasted yes or no becomes the example's own answer,** in place of any that it had. A "?", or a
+  property that's left out, gives no answer. A blank is no, as are the cells that a short row leaves
+  off. A paste removes no example, and keeps every property, theorem, open question and note.
+- **The dialog says what would happen before you save:** how many examples are added, how many are
+  updated, and each own answer that's reversed. An example only counts as updated if one of its own
+  cells changes, which includes a filled-in cell becoming its own.
+- **The whole paste is one step for Undo.** If it would change nothing, the dialog says so, and it
+  can't be saved.
+- **A paste is taken whole or not at all.** One that's refused stays in the dialog, which says what's
+  wrong and where. It's refused for a heading that isn't a property, a heading or a name that's
+  missing or comes twice, a cell that can't be read, or a row that would leave its example unable to
+  obey the theorems. A paste that's refused or cancelled changes nothing.
 
 ## Unknown cells
 
@@ -43,6 +53,11 @@ It's written in Stet, whose pages are experimental. It has only been tried in Ch
   does, and obeys every theorem. The card names them all, in the table's order. Picking one opens
   its row as the counterexample, and saving updates that row as one step for Undo. So does a hint
   whose example has the name of one in the table.
+- **Picking an example makes the statement's cells its own,** even one that was filled in. So the
+  statement stays refuted if the theorem that had filled it in is withdrawn.
+- **A hint wins where it disagrees with its example's row,** and the form names the answers that
+  saving would reverse. The row keeps its description, if it has one, and its answers for any
+  property that the hint doesn't know.
 - **Results and the export** list each example's unknown cells, and name the examples that might
   break each open question. A separating example is described only by what's known of it.
 
