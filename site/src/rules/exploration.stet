@@ -8,6 +8,7 @@ import ./columns {
 import ./conjectures { is_refuted }
 import ./draft { Draft }
 import ./logic { Statement, breaks, follows, is_consequence, obeys_all, without_repeats }
+import ./paste { Preview, compare, merged, repeated_name }
 import ./properties { Property, PropertySet, max_properties }
 import ./replacement { Shortcut, replacements, rules_without }
 import ./summary { is_within, stands_alone }
@@ -50,6 +51,8 @@ pub type Refusal =
   | no_name
   | name_taken
   | too_many_properties
+  | pasted_twice(name: Text)
+  | pasted_row_breaks(name: Text, rules: List<Statement>)
 
 pub type Verdict = proved | refuted | unsettled
 
@@ -334,6 +337,34 @@ pub fn Exploration.refute_by_row(
       more_answers_refute_more(original, counterexample, @accepted)
     }
   }
+}
+
+// The table as it would be with these rows pasted into it.
+fn Exploration.table_with(self, pasted: [Example]) -> List<Example> {
+  known = @vocabulary.known()
+  for row in pasted {
+    if row.name.is_blank() { fail Refusal.no_name }
+    if not known.includes(row.properties.union(row.blanks)) { fail Refusal.unknown_property }
+  }
+
+  if repeated_name(pasted) is some(name) { fail Refusal.pasted_twice(name) }
+
+  // A row's answers may only break a theorem together with those that its example keeps.
+  table = merged(@examples, pasted)
+  if table.first_where(example => not example.can_obey(@accepted)) is some(example) {
+    fail Refusal.pasted_row_breaks(example.name, example.own_answers().objections(@accepted))
+  }
+
+  table
+}
+
+// Adds the rows that have new names, and updates the examples that the others name.
+pub fn Exploration.paste(edit self, pasted: [Example]) {
+  @examples = @table_with(pasted)
+}
+
+pub fn Exploration.preview(self, pasted: [Example]) -> Preview {
+  compare(@examples, @table_with(pasted))
 }
 
 fn check_name(vocabulary: Vocabulary, property: Property, name: Str) {

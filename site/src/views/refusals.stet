@@ -1,6 +1,6 @@
 import ../rules/exploration { Refusal }
 import ../rules/properties { max_properties }
-import ../rules/wording { citation }
+import ../rules/wording { citation, formula }
 import ../session
 
 pub fn explain(refusal: Refusal) -> Text {
@@ -12,5 +12,10 @@ pub fn explain(refusal: Refusal) -> Text {
     :too_many_properties => "There is room for {max_properties} properties. Remove one first."
     :no_name => "Give it a name."
     :name_taken => "The table already has that name."
+    :pasted_twice(name) => "Two rows are called “{name}”."
+    :pasted_row_breaks(name, rules) => {
+      formulas = rules.map(rule => formula(session.vocabulary, rule)).join("; ")
+      "The row of “{name}” would break {citation(session.exploration.accepted, rules)}: {formulas}."
+    }
   }
 }
