@@ -5,11 +5,13 @@ import csv
 import unicode
 import ./cells { Example }
 import ./exploration { Exploration }
-import ./properties { max_properties, no_properties }
+import ./properties { Property, max_properties, no_properties, set_of }
 import ./vocabulary { Vocabulary, tidy_name }
+import ./wording { label }
 
-// The message is a sentence for whoever pasted the table.
-pub data BadTable { message: Text }
+// The message is a sentence for whoever pasted the table. If it doesn't say where the mistake is,
+// `place` is another that does.
+pub data BadTable { message: Text, place: Text? = none }
 
 type Mark = yes | cross | ballot_cross | no | unknown
 
@@ -47,35 +49,52 @@ pub fn from_properties(noun: Str, names: [Text]) -> Exploration {
   exploration
 }
 
-// A row may leave off its last cells, as a spreadsheet does when they're blank.
-fn read_example(row: [Text], property_count: Size) -> Example {
+fn place_after(previous: Str?) -> Text {
+  if previous is some(name) { "It comes after “{name}”." } else { "It's the first one." }
+}
+
+// A row may leave off its last cells, as a spreadsheet does when they're blank. It has no answer
+// for a property that isn't one of the columns.
+fn read_example(
+  row: [Text],
+  previous: Example?,
+  vocabulary: Vocabulary,
+  columns: [Property],
+) -> Example {
   name = unicode.trim(row[0])
   if name.is_empty() {
-    fail BadTable { message: "One of the examples has no name." }
+    fail BadTable {
+      message: "One of the examples has no name.",
+      place: place_after(previous?.name),
+    }
   }
 
-  var properties = no_properties, blanks = no_properties
+  var properties = no_properties, blanks = vocabulary.known().within(set_of(columns).complement())
   for at, cell in row[1..] {
-    if at >= property_count and not cell.is_blank() {
+    property = columns.get(at) else {
+      if cell.is_blank() { continue }
       fail BadTable { message: "The row of “{name}” is longer than the first row." }
     }
 
     mark = read_mark(cell) else fail BadTable {
       message: "In the row of “{name}”, “{cell.trim()}” is neither yes nor no.",
+      place: "It's under “{label(vocabulary, property)}”.",
     }
 
-    if mark is :yes | :cross { properties = properties.plus(at) }
-    if mark == :unknown { blanks = blanks.plus(at) }
+    if mark is :yes | :cross { properties = properties.plus(property) }
+    if mark == :unknown { blanks = blanks.plus(property) }
   }
 
   Example { name, properties, blanks }
 }
 
-// How the table first writes this mark, if it does.
-fn spelling(rows: [List<Text>], mark: Mark) -> Text? {
+// How a table first writes a mark, and the name of the row in which it does.
+data Spelling { text: Text, row: Text }
+
+fn spelling(rows: [List<Text>], mark: Mark) -> Spelling? {
   for row in rows {
     if row[1..].first_where(cell => read_mark(cell) == mark) is some(cell) {
-      return unicode.trim(cell)
+      return Spelling { text: unicode.trim(cell), row: unicode.trim(row[0]) }
     }
   }
 
@@ -91,16 +110,19 @@ fn check_crosses(rows: [List<Text>], property_count: Size) {
   )
   match (spelling(rows, :yes), spelling(rows, :cross), spelling(rows, :ballot_cross)) {
     (some(yes), some(cross), _) => fail BadTable {
-      message: "It has both {yes} and {cross}. Write yes in one way, and leave a cell blank for no.",
+      message: "It has both {yes.text} and {cross.text}. Write yes in one way, and leave a cell blank for no.",
+      place: "The first {yes.text} is in the row of “{yes.row}”, and the first {cross.text} in that of “{cross.row}”.",
     }
     (none, none, some(cross)) if not is_all_crossed => fail BadTable {
-      message: "It has {cross}, but nothing that says yes. Write 1 for yes, and 0 for no.",
+      message: "It has {cross.text}, but nothing that says yes. Write 1 for yes, and 0 for no.",
+      place: "The first {cross.text} is in the row of “{cross.row}”.",
     }
     else => return
   }
 }
 
-pub fn from_table(noun: Str, text: Str) -> Exploration {
+// Returns the properties' headings, and the rows under them.
+fn read_grid(text: Str) -> (List<Text>, List<List<Text>>) {
   separator = csv.guess_separator(text)
   repaired =
     csv.repair(text, separator, csv.Leniency { quotes: :allow_bare, trim_around_quotes: true })
@@ -111,16 +133,64 @@ pub fn from_table(noun: Str, text: Str) -> Exploration {
   rows = all_rows.filter(row => row.any(cell => not cell.is_blank()))
   header = rows.first() else fail BadTable { message: "The table is empty." }
   property_count = header.find_last_where(cell => not cell.is_blank()) else 0
+  (header[1..=property_count], rows[1..])
+}
 
-  check_crosses(rows[1..], property_count)
+pub fn from_table(noun: Str, text: Str) -> Exploration {
+  (headings, rows) = read_grid(text)
+  check_crosses(rows, headings.size)
 
-  var exploration = from_properties(noun, header[1..=property_count])
-  for row in rows[1..] {
-    example = read_example(row, property_count)
+  var exploration = from_properties(noun, headings)
+  columns = exploration.vocabulary.names.keys()
+  for row in rows {
+    example = read_example(row, exploration.examples.last(), exploration.vocabulary, columns)
     exploration.add_example(example) catch _ {
       fail BadTable { message: "Two examples are called “{example.name}”." }
     }
   }
 
   exploration
+}
+
+// A heading may be written as the table shows it, or as it was when the table was first pasted.
+fn find_column(vocabulary: Vocabulary, heading: Str) -> Property? {
+  shown = vocabulary.names.keys().first_where(property => label(vocabulary, property) == heading)
+  if shown is none { vocabulary.find(tidy_name(heading)) } else { shown }
+}
+
+fn read_columns(vocabulary: Vocabulary, headings: [Text]) -> List<Property> {
+  var columns = List<Property>()
+  for heading in headings.map(typed => Text(unicode.trim(typed))) {
+    if heading.is_empty() {
+      fail BadTable {
+        message: "One of the columns has no heading.",
+        place: place_after(columns.last().map(previous => label(vocabulary, previous))),
+      }
+    }
+
+    property = find_column(vocabulary, heading)
+      else fail BadTable { message: "The heading “{heading}” isn't one of the properties." }
+
+    if columns.has(property) {
+      fail BadTable { message: "The heading “{label(vocabulary, property)}” comes twice." }
+    }
+
+    columns.push(property)
+  }
+
+  columns
+}
+
+// Reads more rows for a table that already has its properties.
+pub fn read_rows(vocabulary: Vocabulary, text: Str) -> List<Example> {
+  (headings, rows) = read_grid(text)
+  columns = read_columns(vocabulary, headings)
+
+  var pasted = List<Example>()
+  for row in rows {
+    pasted.push(read_example(row, pasted.last(), vocabulary, columns))
+  }
+
+  check_crosses(rows, columns.size)
+  pasted
 }

@@ -1,4 +1,4 @@
-import ./samples { examples }
+import ./samples { examples, explore }
 
 fn problem(text: Str) -> Text {
   _ = from_table("thing", text) catch bad { return bad.message }
@@ -49,7 +49,8 @@ test "a table can have sixteen properties, and no more" {
 
 test "no text makes the reader panic" (pieces: List<u8>) {
   parts = [",", ",", "\n", "\t", "x", "a", "\"", " ", "✓", "\u{a0}", "?"]
-  _ = problem(pieces.map(piece => parts[piece % 11]).join(""))
+  text = pieces.map(piece => parts[piece % 11]).join("")
+  _ = (problem(text), problem_with_rows(text), problem_with_rows(",b,a\n{text}"))
 }
 
 type Width = Int where 1 <= it <= 16
@@ -110,4 +111,96 @@ test "whichever two marks a table uses, it's never misread" {
 test "a heading's verb may have a capital, as in a spreadsheet" {
   exploration = from_table("ring", "Name,Is local,Has a unit,Hausdorff,Isotropic")
   expect exploration.vocabulary.names.values() == ["local", "has a unit", "Hausdorff", "Isotropic"]
+}
+
+const abc = Vocabulary("thing", ["a", "b", "c"])
+
+fn problem_with_rows(text: Str) -> Text {
+  _ = read_rows(abc, text) catch bad { return "{bad.message} | {bad.place else ""}" }
+  "none"
+}
+
+test "more rows may name the properties in any order, and leave some out" {
+  expect read_rows(abc, "name,c,a\nc?b,1,\na?bc,?,1\n?b") == examples("c?b a?bc ?b")
+  expect read_rows(abc, "name\n?abc") == examples("?abc")
+  expect read_rows(abc, "name,b,a").is_empty()
+}
+
+test "a heading is matched as the table shows it, or as New would read it" {
+  vocabulary = Vocabulary("ring", ["a field", "has a unit", "a is odd", "odd"])
+  for (heading, property) in [
+    ("field", 0), ("a field", 0), (" Is a field ", 0), ("has a unit", 1), ("Has a unit", 1),
+    ("is odd", 2), ("odd", 3),
+  ] {
+    expect read_rows(vocabulary, "name,{heading}\nS,1")[0].properties.members() == [property]
+  }
+
+  expect read_rows(vocabulary, "name,field,a field") fails BadTable {
+    message: "The heading “field” comes twice.",
+    ..,
+  }
+}
+
+test "a heading finds its property after another has been removed" {
+  var exploration = explore(3, "")
+  exploration.remove_property(0)
+  expect read_rows(exploration.vocabulary, ",c\nc?b,1") == examples("c?b")
+  expect read_rows(exploration.vocabulary, ",a\nS,1") fails BadTable { .. }
+}
+
+test "rows that can't be read are refused, with what's wrong and where" {
+  for (text, expected) in [
+    (",a,d", "The heading “d” isn't one of the properties. | "),
+    (",a,b,a", "The heading “a” comes twice. | "),
+    (",,a", "One of the columns has no heading. | It's the first one."),
+    (",c,,a", "One of the columns has no heading. | It comes after “c”."),
+    (",a\n,1", "One of the examples has no name. | It's the first one."),
+    (",a\nS,1\nT,1\n,0", "One of the examples has no name. | It comes after “T”."),
+    (",c,b\nS,1,maybe", "In the row of “S”, “maybe” is neither yes nor no. | It's under “b”."),
+    (",a\nS,1,0", "The row of “S” is longer than the first row. | "),
+    (",a\nS,1\n\"T,1", "It can't be read as a table: a quote isn't closed, on line 3. | "),
+  ] {
+    expect problem_with_rows(text) == expected
+  }
+
+  expect problem_with_rows(",a\nS,x\nT,1")
+    .ends_with("| The first 1 is in the row of “T”, and the first x in that of “S”.")
+  expect problem_with_rows(",a\nS,\nT,✗").ends_with("| The first ✗ is in the row of “T”.")
+}
+
+test "every cell of more rows goes to the property that heads it" (
+  order: List<Property>,
+  rows: List<(u16, u16)>,
+  style: u8,
+) {
+  vocabulary = Vocabulary("thing", List.filled_by(16, at => "p{at}"))
+  separator = separators[style % 3]
+  (yes, no) = yes_and_no[style / 3 % 5]
+  var columns = List<Property>()
+  for property in order {
+    if not columns.has(property) { columns.push(property) }
+  }
+
+  var text = (["name"] + columns.map(property => "p{property}")).join(separator)
+  for at, (has, unknown) in rows {
+    cells = columns.map(p => if (unknown >> p) & 1 == 1 {
+      "?"
+    } else if (has >> p) & 1 == 1 {
+      yes
+    } else {
+      no
+    })
+
+    text.add("\n{(["row {at}"] + cells).join(separator)}")
+  }
+
+  pasted = read_rows(vocabulary, text)
+  expect pasted.map(row => row.name) == List.filled_by(rows.size, at => "row {at}")
+  for at, (has, unknown) in rows {
+    for p in 0..16 {
+      is_answered = columns.has(p) and (unknown >> p) & 1 == 0
+      expect pasted[at].own_answers().choice(p)
+        == if is_answered { some((has >> p) & 1 == 1) } else { none }
+    }
+  }
 }
