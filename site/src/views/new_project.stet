@@ -9,6 +9,7 @@ import ../rules/table_text { from_properties, from_table }
 import ../rules/vocabulary { tidy_noun }
 import ../session
 import ./naming { NameFields, tidy_title }
+import ./table_field { TableField }
 
 const sample_table =
   "name, commutative, associative, has an identity\naddition, 1, 1, 1\nsubtraction, 0, 0, 0"
@@ -60,14 +61,6 @@ view NewProjectForm() {
     start(tidy_title(@title), exploration)
   }
 
-  action load_table(file: File) {
-    restart if running
-
-    text = await Files.read_text(file)
-    @problem = if text is none { "That file isn't UTF-8 text." } else { none }
-    @pasted = text else return
-  }
-
   action open_saved(file: File) {
     skip if running
 
@@ -110,25 +103,9 @@ view NewProjectForm() {
           </small>
         }
         :table => {
-          <label>
-            "Table"
-            <textarea
-              rows="6"
-              spellcheck="false"
-              placeholder={sample_table}
-              value={edit @pasted}
-            ></textarea>
-          </label>
-          <small class="muted">
+          <TableField text={edit @pasted} sample={sample_table} on.load={@problem = value}>
             "Paste from a spreadsheet, with properties along the top and names down the side. Choose one of x, 1 and yes to write where an example has a property. A blank means that it doesn't, and ? that it's unknown."
-          </small>
-          <uploads.FileButton
-            accept=".csv,.tsv,.txt"
-            multiple={false}
-            on.files={for file in value { load_table(file) }}
-          >
-            "Load a CSV file"
-          </uploads.FileButton>
+          </TableField>
         }
         :file => {
           <p class="muted">
