@@ -19,6 +19,7 @@ import ./views/lookup { Lookup }
 import ./views/masthead { Masthead }
 import ./views/naming { RenameDialog }
 import ./views/new_project { NewProjectDialog }
+import ./views/paste_form { PasteDialog }
 import ./views/progress { LatestOutcome, Progress }
 import ./views/property_form { PropertyDialog }
 import ./views/property_map { PropertyMap, conjecture_tones }
@@ -85,6 +86,7 @@ view Page() {
       </tabs.Panel>
     </main>
     <ExampleDialog/>
+    <PasteDialog/>
     <PropertyDialog/>
     <NewProjectDialog/>
     <RenameDialog/>

@@ -101,6 +101,8 @@ pub fn correct_example(name: Str, example: Example) {
   projects.change(it => it.correct_example(name, example))
 }
 
+pub fn paste(pasted: [Example]) { projects.change(it => it.paste(pasted)) }
+
 pub fn add_property(name: Str, answers: Map<Text, Bool>) {
   projects.change(it => _ = it.add_property(name, answers))
 }

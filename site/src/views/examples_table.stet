@@ -9,6 +9,7 @@ import ../rules/queue { is_evidence }
 import ../rules/wording { Role, label, role_in }
 import ../session
 import ./example_form { correct_example, enter_example }
+import ./paste_form { enter_rows }
 import ./property_form { change_property, enter_property }
 
 // A row in the plain fields that data_table takes.
@@ -47,6 +48,9 @@ pub view ExamplesTable() {
       <div>
         <button class="ghost small" on.click={enter_example()}>
           <Icon name={icons.plus}/>"Add example"
+        </button>
+        <button class="ghost small" on.click={enter_rows()}>
+          <Icon name={icons.clipboard_paste}/>"Paste rows"
         </button>
         <button class="ghost small" on.click={enter_property()}>
           <Icon name={icons.plus}/>"Add property"

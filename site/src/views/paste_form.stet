@@ -1,0 +1,109 @@
+// The dialog in which more rows are pasted into the table. It says what saving would do.
+import ../rules/exploration { Refusal }
+import ../rules/paste { Preview, Reversal }
+import ../rules/table_text { BadTable, read_rows }
+import ../rules/wording { in_brief, label, labels }
+import ../session
+import ./project_dialog { ProjectDialog }
+import ./refusals { explain }
+import ./table_field { TableField }
+
+type Forecast = nothing_pasted | refused(Text) | taken(Preview)
+
+var is_open = false
+
+pub fn enter_rows() { @is_open = true }
+
+// The forecast follows another tab's changes, so they needn't close the dialog.
+pub view PasteDialog() {
+  if @is_open {
+    <ProjectDialog title_id="paste-title" is_current={true} on.close={@is_open = false}>
+      <PasteForm/>
+    </ProjectDialog>
+  }
+}
+
+fn describe(bad: BadTable) -> Text {
+  if bad.place is some(place) { "{bad.message} {place}" } else { bad.message }
+}
+
+fn forecast_for(text: Str) -> Forecast {
+  if text.is_blank() { return :nothing_pasted }
+  pasted = read_rows(session.vocabulary, text) catch bad { return :refused(describe(bad)) }
+  :taken(session.facts.preview(pasted) catch refusal { return :refused(explain(refusal)) })
+}
+
+view PasteForm() {
+  var text = ""
+
+  // What went wrong with loading a file, or with saving.
+  var problem: Text? = none
+
+  live forecast = forecast_for(@text)
+  live can_save = @forecast is :taken(preview) and not preview.changes_nothing()
+  live sample = (["name"] + labels(session.vocabulary, session.vocabulary.known())).join(", ")
+
+  fn save() {
+    pasted = read_rows(session.vocabulary, @text) catch bad {
+      @problem = describe(bad)
+      return
+    }
+
+    session.paste(pasted)
+    @is_open = false
+  }
+
+  <form on.submit={save() catch refusal { @problem = explain(refusal) }} on.input={@problem = none}>
+    <h2 id="paste-title">"Paste rows"</h2>
+    <TableField text={edit @text} sample={@sample} on.load={@problem = value}>
+      "Put any of the table's headings along the top, and names down the side. A new name adds an example, and one that's in the table updates it. Write x, 1 or yes for yes. A blank is no, and ? gives no answer."
+    </TableField>
+    if @problem is some(message) { <p class="alert danger" role="alert">{message}</p> }
+    <div class="forecast" role="status">
+      match @forecast {
+        :nothing_pasted => <p class="muted">"There's nothing to save yet."</p>
+        :refused(message) => <p class="alert danger">{message}</p>
+        :taken(preview) => <Changes preview={preview}/>
+      }
+    </div>
+    <footer>
+      <button type="button" on.click={@is_open = false}>"Cancel"</button>
+      <button class="primary" disabled={not @can_save}>"Save to the table"</button>
+    </footer>
+  </form>
+}
+
+view Changes(preview: Preview) {
+  if preview.changes_nothing() {
+    <p>"Nothing would change."</p>
+    return
+  }
+
+  <p>
+    <b>
+      "{preview.added.size.with_noun("example", "examples")} will be added, and {preview.updated.size.with_commas()} updated."
+    </b>
+  </p>
+  if not preview.added.is_empty() { <p class="muted">"To add: {in_brief(preview.added)}."</p> }
+  if not preview.updated.is_empty() {
+    <p class="muted">"To update: {in_brief(preview.updated)}."</p>
+  }
+  if not preview.reversals.is_empty() {
+    <p class="warning">"These answers will be reversed:"</p>
+    <ul class="reversals" tabindex="0" aria-label="Reversed answers">
+      for reversal in preview.reversals {
+        <li><b>"{reversal.name}: "</b>{reversed_answers(reversal)}</li>
+      }
+    </ul>
+  }
+}
+
+// Such as "cyclic from yes to no, simple from no to yes".
+fn reversed_answers(reversal: Reversal) -> Text {
+  session.vocabulary.in_order(reversal.to_yes.union(reversal.to_no))
+    .map(property => {
+      turn = if reversal.to_yes.has(property) { "no to yes" } else { "yes to no" }
+      "{label(session.vocabulary, property)} from {turn}"
+    })
+    .join(", ")
+}
