@@ -56,7 +56,7 @@ view PasteForm() {
   <form on.submit={save() catch refusal { @problem = explain(refusal) }} on.input={@problem = none}>
     <h2 id="paste-title">"Paste rows"</h2>
     <TableField text={edit @text} sample={@sample} on.load={@problem = value}>
-      "Put any of the table's headings along the top, and names down the side. A new name adds an example, and one that's in the table updates it. Write x, 1 or yes for yes. A blank is no, and ? gives no answer."
+      "Put any of the table's headings along the top, and names down the side. A new name adds an example, and one that's in the table updates it. Choose one of x, 1 and yes to write for yes. A blank is no, and ? gives no answer."
     </TableField>
     if @problem is some(message) { <p class="alert danger" role="alert">{message}</p> }
     <div class="forecast" role="status">
@@ -89,7 +89,8 @@ view Changes(preview: Preview) {
     <p class="muted">"To update: {in_brief(preview.updated)}."</p>
   }
   if not preview.reversals.is_empty() {
-    <p class="warning">"These answers will be reversed:"</p>
+    count = preview.reversals.sum(reversal => reversal.to_yes.size() + reversal.to_no.size())
+    <p class="warning">"{count.with_noun("answer", "answers")} will be reversed:"</p>
     <ul class="reversals" tabindex="0" aria-label="Reversed answers">
       for reversal in preview.reversals {
         <li><b>"{reversal.name}: "</b>{reversed_answers(reversal)}</li>

@@ -68,7 +68,7 @@ test "every reversed answer is named, and a row that brings nothing new isn't co
   expect forecast(tab) == [
     "0 examples will be added, and 2 updated.",
     "To update: P and Q.",
-    "These answers will be reversed:",
+    "4 answers will be reversed:",
   ]
   expect reversals(tab)
     == ["P: A from yes to no, B from yes to no", "Q: A from yes to no, C from no to yes"]
