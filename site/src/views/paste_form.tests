@@ -153,3 +153,52 @@ test "a file that isn't text is refused, and what was pasted stays" {
   tab.type(css("input[type=file]"), "sheet.csv")
   expect alert(tab) == "That file isn't UTF-8 text." and tab.value("Table") == "name, A\nS, 1"
 }
+
+test "the dialog follows what another tab does to the table" {
+  (tab, other) = (open_pqr(), open_tab("/"))
+  paste(tab, "name, B / Q, 1 / S, 1")
+  paste(other, "name, B, C / Q, 0, ? / S, 1, 1")
+  press_each(other, [save])
+  expect forecast(tab)[0] == "0 examples will be added, and 1 updated."
+  expect reversals(tab) == ["Q: B from no to yes"]
+  press_each(other, ["Change B", "Remove"])
+  expect alert(tab) == "The heading “B” isn't one of the properties."
+  press_each(other, ["Undo"])
+  press_each(tab, [save])
+  expect table(other) == ["P xxx", "Q xx.", "R ...", "S ?xx"]
+}
+
+// Makes a change in another tab, and hides it from this one until it next saves.
+fn miss(tab: BrowserTab, make_change: fn(BrowserTab)) {
+  other = open_tab("/", browser: "other")
+  other.store(:local, "explorations", tab.stored(:local, "explorations"))
+  other.store(:local, "shown", tab.stored(:local, "shown"))
+  other.reload()
+  make_change(other)
+  tab.store(:local, "explorations", other.stored(:local, "explorations"), is_heard: false)
+}
+
+test "a paste doesn't reverse an answer from another tab without naming it first" {
+  tab = open_pqr()
+  paste(tab, "name, B / Q, 1")
+  miss(tab, other => press_each(other, ["Correct Q", "B: No", save]))
+  expect reversals(tab).is_empty()
+  press_each(tab, [save])
+  expect alert(tab).starts_with("Another tab has just changed the table.")
+  expect reversals(tab) == ["Q: B from no to yes"] and marks(tab, "Q") == "x.."
+  press_each(tab, [save])
+  expect marks(tab, "Q") == "xx."
+}
+
+test "a paste doesn't answer a column that another tab has renamed" {
+  tab = open_pqr()
+  paste(tab, "name, B / Q, 1")
+  miss(tab, other => {
+    press_each(other, ["Change B"])
+    other.type("Name", "D")
+    press_each(other, ["Rename"])
+  })
+
+  press_each(tab, [save])
+  expect alert(tab).ends_with("The heading “B” isn't one of the properties.") and table(tab) == pqr
+}

@@ -3,7 +3,7 @@ import ../steps { press_each, start_from }
 
 with test_tabs
 
-type Form = counterexample | add_example | correct_ball | add_property | change_red | rename
+type Form = counterexample | add_example | correct_ball | add_property | change_red | rename | paste
 
 table buttons_for(form: Form) -> List<Str> {
   :counterexample => ["Counterexample"]
@@ -12,6 +12,7 @@ table buttons_for(form: Form) -> List<Str> {
   :add_property   => ["Add property"]
   :change_red     => ["Change red"]
   :rename         => ["Toys", "Rename…"]
+  :paste          => ["Paste rows"]
 }
 
 // What another tab does while the form is open. Only the last can't be undone.
