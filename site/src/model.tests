@@ -103,6 +103,35 @@ pub fn Model.remove_column(edit self, letter: Str) {
   @left_open.retain(each => not (each.premises + each.conclusion).contains(letter))
 }
 
+// A pasted row's name, and its yes or no for some of the letters.
+pub data Pasted { name: Text, answers: Map<Text, Bool> }
+
+pub fn Row.own(self, letter: Str) -> Bool? {
+  if @blanks.contains(letter) { none } else { @has.contains(letter) }
+}
+
+// The model after a paste, or none if that's refused.
+pub fn Model.with_pasted(self, pasted: [Pasted]) -> Model? {
+  var after = copy self
+  for each in pasted {
+    if pasted.count(other => other.name == each.name) > 1 { return none }
+    if not after.rows.any(row => row.name == each.name) {
+      after.rows.push(Row { name: each.name, has: "", blanks: @columns.join("") })
+    }
+
+    for edit row in after.rows {
+      if row.name != each.name { continue }
+      for letter, answer in each.answers {
+        if row.own(letter) == answer { continue }
+        row.has = row.has.replace(letter, "") + if answer { letter } else { "" }
+        row.blanks = row.blanks.replace(letter, "")
+      }
+    }
+  }
+
+  if after.rows.any(row => after.completions(row).is_empty()) { none } else { after }
+}
+
 test "the model chains theorems, and deduces nothing from an open question" {
   (a_b, b_c) =
     (Assertion { premises: "a", conclusion: "b" }, Assertion { premises: "b", conclusion: "c" })

@@ -1,8 +1,8 @@
 // Plays long random sessions on the page, and compares all that it shows with the plain model.
 import random
 import test_tabs { BrowserTab, css, open_tab }
-import ./model { Assertion, Model, Row, alphabet, has_all }
-import ./steps { conjecture, press_each, start_from, suspects, table_names }
+import ./model { Assertion, Model, Pasted, Row, alphabet, has_all }
+import ./steps { alert, conjecture, press_each, start_from, suspects, table_names }
 
 with test_tabs
 
@@ -13,6 +13,7 @@ type Step =
   | pick_suspect
   | take_up
   | add_example
+  | paste
   | correct_example
   | remove_example
   | withdraw
@@ -24,11 +25,11 @@ type Step =
   | undo_after_missed_save
   | reload
 
-// Answers are the commonest steps, so that the queue gets emptied. The last three fill in
+// Answers are the commonest steps, so that the queue gets emptied. The last four fill in
 // cells, and make them unknown again.
 const step_choices: List<Step> = Step.all
   + [:prove, :prove, :leave_open, :refute, :refute, :pick_suspect, :pick_suspect, :add_property]
-  + [:prove, :add_example, :withdraw]
+  + [:prove, :add_example, :paste, :withdraw]
 
 // The page, the model, and what the model was before each change that Undo can take back.
 type Play {
@@ -131,6 +132,58 @@ fn Play.take_up(edit self) {
   @taken_up = statement
 }
 
+// Pastes up to three rows, with old names or new, under some of the headings in any order.
+fn Play.paste(edit self, name: Str) {
+  var headings = copy @model.columns
+  @rng.shuffle(edit headings)
+  if @rng.below(2) == 0 { _ = headings.pop() }
+  names = @model.rows.map(row => row.name) + ["{name} once", "{name} again"]
+  var text = (["name"] + headings).join(","), pasted = List<Pasted>()
+  for _ in 0..=@rng.below(3) {
+    var row = Pasted { name: names[@rng.below(names.size)], answers: Map() }
+    text.add("\n{row.name}")
+    for letter in headings {
+      mark = ["1", "", "?"][@rng.below(3)]
+      text.add(",{mark}")
+      if mark != "?" { row.answers[letter] = mark == "1" }
+    }
+
+    pasted.push(row)
+  }
+
+  press_each(@tab, ["Paste rows"])
+  @tab.paste("Table", text)
+  expected = @model.with_pasted(pasted)
+  expect alert(@tab).is_empty() == (expected is not none)
+  if expected is some(after) { expect_forecast(@tab, @model, after) }
+  is_change = expected is not none and expected != @model
+  expect @tab.is_enabled("Save to the table") == is_change
+  press_each(@tab, [if is_change { "Save to the table" } else { "Cancel" }])
+  @model = expected else return
+}
+
+fn expect_forecast(tab: BrowserTab, before: Model, after: Model) {
+  added = (after.rows.size - before.rows.size).with_noun("example", "examples")
+  updated = before.rows.count(row => not after.rows.has(row))
+  summary = "{added} will be added, and {updated} updated."
+  expect tab.texts(css(".forecast p"))[0]
+    == if after == before { "Nothing would change." } else { summary }
+
+  var reversals = List<Text>()
+  for at, row in before.rows {
+    turns = before.columns.filter_map(
+      letter => match (row.own(letter), after.rows[at].own(letter)) {
+        (some(true), some(false)) => some("{letter} from yes to no")
+        (some(false), some(true)) => some("{letter} from no to yes")
+        else => none
+      }
+    )
+    if not turns.is_empty() { reversals.push("{row.name}: {turns.join(", ")}") }
+  }
+
+  expect tab.texts(css(".reversals li")) == reversals
+}
+
 // The new property takes the number of any that was removed.
 fn Play.add_property(edit self) {
   letter = @pick(alphabet.filter(each => not @model.columns.has(each))) else return
@@ -225,6 +278,7 @@ fn Play.perform(edit self, step: Step, name: Str) {
       row = @save_as(name, has, [], []) else return
       @model.rows.push(row)
     }
+    :paste => @paste(name)
     :correct_example => {
       at = @model.rows.find(@pick(copy @model.rows) else return) else return
       has = @pick(@model.objects()) else return
@@ -306,8 +360,7 @@ fn expect_to_match(tab: BrowserTab, model: Model, taken_up: Assertion?) {
   }
 }
 
-test "the page agrees with the plain model after every step" {
-  set_time_limit(5m)
+fn play_session(seed: u8, choices: [Step], step_count: Int) {
   (tab, other_tab) = (open_tab("/"), open_tab("/"))
   start_from(tab, "Letters", "name,a,b,c\nall,x,x,x\nsome,,x,x\nvague,?,?,")
   pasted: List<Row> = [
@@ -318,12 +371,12 @@ test "the page agrees with the plain model after every step" {
   var play = Play {
     tab,
     other_tab,
-    rng: random.new(each(1, 2, 3)),
+    rng: random.new(seed),
     model: Model { columns: ["a", "b", "c"], rows: pasted },
   }
 
-  for number in 0..70 {
-    step = play.pick(step_choices) else panic("there are steps")
+  for number in 0..step_count {
+    step = play.pick(choices) else panic("there are steps")
     before = copy play.model
     play.perform(step, "name {number}")
     if step is :leave_open | :reload or play.model != before { play.taken_up = none }
@@ -335,4 +388,15 @@ test "the page agrees with the plain model after every step" {
     expect_to_match(play.tab, play.model, play.taken_up)
     expect play.tab.is_enabled("Undo") == not play.history.is_empty()
   }
+}
+
+test "the page agrees with the plain model after every step" {
+  set_time_limit(5m)
+  play_session(each(1, 2, 3), step_choices, 70)
+}
+
+test "the page agrees with the plain model when half the steps are pastes" {
+  set_time_limit(5m)
+  others: List<Step> = [:prove, :prove, :leave_open, :add_property, :remove_property, :undo]
+  play_session(4, others + List.filled(others.size, Step.paste), 50)
 }

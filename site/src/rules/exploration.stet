@@ -360,9 +360,7 @@ fn Exploration.table_with(self, pasted: [Example]) -> List<Example> {
 }
 
 // Adds the rows that have new names, and updates the examples that the others name.
-pub fn Exploration.paste(edit self, pasted: [Example]) {
-  @examples = @table_with(pasted)
-}
+pub fn Exploration.paste(edit self, pasted: [Example]) { @examples = @table_with(pasted) }
 
 pub fn Exploration.preview(self, pasted: [Example]) -> Preview {
   compare(@examples, @table_with(pasted))
