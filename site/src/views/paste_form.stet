@@ -59,7 +59,7 @@ view PasteForm() {
       "Put any of the table's headings along the top, and names down the side. A new name adds an example, and one that's in the table updates it. Choose one of x, 1 and yes to write for yes. A blank is no, and ? gives no answer."
     </TableField>
     if @problem is some(message) { <p class="alert danger" role="alert">{message}</p> }
-    <div class="forecast" role="status">
+    <div class="forecast" role="status" tabindex="0">
       match @forecast {
         :nothing_pasted => <p class="muted">"There's nothing to save yet."</p>
         :refused(message) => <p class="alert danger">{message}</p>
@@ -84,18 +84,18 @@ view Changes(preview: Preview) {
       "{preview.added.size.with_noun("example", "examples")} will be added, and {preview.updated.size.with_commas()} updated."
     </b>
   </p>
-  if not preview.added.is_empty() { <p class="muted">"To add: {in_brief(preview.added)}."</p> }
-  if not preview.updated.is_empty() {
-    <p class="muted">"To update: {in_brief(preview.updated)}."</p>
-  }
   if not preview.reversals.is_empty() {
     count = preview.reversals.sum(reversal => reversal.to_yes.size() + reversal.to_no.size())
     <p class="warning">"{count.with_noun("answer", "answers")} will be reversed:"</p>
-    <ul class="reversals" tabindex="0" aria-label="Reversed answers">
+    <ul class="reversals">
       for reversal in preview.reversals {
         <li><b>"{reversal.name}: "</b>{reversed_answers(reversal)}</li>
       }
     </ul>
+  }
+  if not preview.added.is_empty() { <p class="muted">"To add: {in_brief(preview.added)}."</p> }
+  if not preview.updated.is_empty() {
+    <p class="muted">"To update: {in_brief(preview.updated)}."</p>
   }
 }
 

@@ -67,8 +67,8 @@ test "every reversed answer is named, and a row that brings nothing new isn't co
   paste(tab, "name, C, B, A / R, 0, 0, 0 / Q, 1, 1, 0 / P, 1")
   expect forecast(tab) == [
     "0 examples will be added, and 2 updated.",
-    "To update: P and Q.",
     "4 answers will be reversed:",
+    "To update: P and Q.",
   ]
   expect reversals(tab)
     == ["P: A from yes to no, B from yes to no", "Q: A from yes to no, C from no to yes"]
@@ -201,4 +201,23 @@ test "a paste doesn't answer a column that another tab has renamed" {
 
   press_each(tab, [save])
   expect alert(tab).ends_with("The heading “B” isn't one of the properties.") and table(tab) == pqr
+}
+
+test "a large paste names every reversed answer, and fits a phone" {
+  set_time_limit(2m)
+  header = List.filled_by(16, at => ",a rather long name for property {at}").join("")
+  names = List.filled_by(300, row => "an example with a rather long name {row}")
+  tab = open_tab("/")
+  tab.resize(390, 800)
+  press_each(tab, ["New", "From a table"])
+  tab.paste("Table", ([header] + names[..200]).join("\n"))
+  press_each(tab, ["Start exploring"])
+  paste(tab, ([header] + names[100..].map(name => name + ",1".repeat(16))).join(" / "))
+  expect forecast(tab)[..2]
+    == ["100 examples will be added, and 100 updated.", "1,600 answers will be reversed:"]
+  expect reversals(tab).map(line => line.split_text(" from no to yes").list().size - 1)
+    == List.filled(100, 16)
+  expect not tab.overflows_horizontally(css("dialog"))
+  press_each(tab, [save])
+  expect tab.is_visible("300 examples")
 }
