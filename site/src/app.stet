@@ -60,6 +60,13 @@ claim never uses Exploration.add_example except [
   Starter.exploration,
 ]
 
+// Pasted rows are only ever saved as they were read from the text.
+claim before session.paste(pasted) {
+  any table_text.read_rows(_, _) returned rows { rows == pasted }
+}
+
+claim never uses Exploration.paste except [session.paste]
+
 view Page() {
   <div class="page" on.keydown={commands.press(event)}>
     <Masthead/>

@@ -8,7 +8,9 @@ import ./columns {
 import ./conjectures { is_refuted }
 import ./draft { Draft }
 import ./logic { Statement, breaks, follows, is_consequence, obeys_all, without_repeats }
-import ./paste { Preview, compare, merged, repeated_name }
+import ./paste {
+  Preview, are_about, compare, has_distinct_names, is_merge, merged, own_cell, repeated_name,
+}
 import ./properties { Property, PropertySet, max_properties }
 import ./replacement { Shortcut, replacements, rules_without }
 import ./summary { is_within, stands_alone }
@@ -340,8 +342,21 @@ pub fn Exploration.refute_by_row(
   }
 }
 
+spec fn Exploration.admits_paste(self, pasted: [Example]) -> Bool {
+  has_distinct_names(pasted)
+    and (every row in pasted {
+      not row.name.is_blank() and @vocabulary.known().includes(row.properties.union(row.blanks))
+    })
+    and (every example in merged(@examples, pasted) { example.can_obey(@accepted) })
+}
+
 // The table as it would be with these rows pasted into it.
 fn Exploration.table_with(self, pasted: [Example]) -> List<Example> {
+  claim succeeds == @admits_paste(pasted)
+  claim if succeeds {
+    result == merged(@examples, pasted) and are_about(result, @vocabulary.known())
+  }
+
   known = @vocabulary.known()
   for row in pasted {
     if row.name.is_blank() { fail Refusal.no_name }
@@ -360,9 +375,37 @@ fn Exploration.table_with(self, pasted: [Example]) -> List<Example> {
 }
 
 // Adds the rows that have new names, and updates the examples that the others name.
-pub fn Exploration.paste(edit self, pasted: [Example]) { @examples = @table_with(pasted) }
+pub fn Exploration.paste(edit self, pasted: [Example]) {
+  claim succeeds == old @admits_paste(pasted)
+  claim if fails { identical(self, old self) }
+  claim identical(self, Exploration { ..old self, examples: @examples })
+  claim if succeeds { @examples == merged(old @examples, pasted) }
+  claim if succeeds { is_merge(old @examples, pasted, @examples) }
+
+  // No example or description is lost, and an own cell only changes to an answer pasted for it.
+  claim @examples.size >= (old @examples).size
+  claim every at, before in old @examples {
+    @examples[at].name == before.name
+      and @examples[at].note == before.note
+      and (every p in 0..max_properties {
+        own_cell(@examples[at], p) == own_cell(before, p)
+          or (own_cell(@examples[at], p) is not none
+            and (any row in pasted {
+              row.name == before.name and own_cell(row, p) == own_cell(@examples[at], p)
+            }))
+      })
+  }
+
+  @examples = @table_with(pasted)
+}
 
 pub fn Exploration.preview(self, pasted: [Example]) -> Preview {
+  claim succeeds == @admits_paste(pasted)
+  claim if succeeds { result.describes(@examples, merged(@examples, pasted)) }
+  claim if succeeds {
+    result.changes_nothing() == (merged(@examples, pasted) == @examples)
+  }
+
   compare(@examples, @table_with(pasted))
 }
 
