@@ -7,8 +7,9 @@ appears. When the queue is empty, you have a short list of implications, the exa
 the properties, and the questions that are still open.
 
 It comes with finite groups, commutative rings and whole numbers, each with hints. **New** starts
-your own, from a list of properties, a pasted table or a saved file. **Look up** says what any set
-of properties forces, and why. Your work stays in the browser, and there's no server.
+your own, from a list of properties, a pasted table or a saved file, and **Paste rows** adds to a
+table or updates it. **Look up** says what any set of properties forces, and why. Your work stays in
+the browser, and there's no server.
 
     stet run --watch    # serves it at http://127.0.0.1:8080
     stet test           # needs Node 22.15 or later, and Chromium
@@ -20,7 +21,8 @@ It's written in Stet, whose pages are experimental. It has only been tried in Ch
 ## Pasting more rows
 
 - **Paste rows takes a pasted table or a CSV file,** with the same marks as New. Its first row names
-  any of the properties, in any order, as the table's headings do.
+  any of the properties, in any order, as the table's headings do. A heading may also be written as
+  New would take it, such as "is a field" for "field". With no headings, it adds just names.
 - **A row with a new name is added at the end,** in the paste's order. Any other updates the example
   of that name, which keeps its place and its description. Names have to match exactly.
 - **A pasted yes or no becomes the example's own answer,** in place of any that it had. A "?", or a
@@ -35,6 +37,9 @@ It's written in Stet, whose pages are experimental. It has only been tried in Ch
   wrong and where. It's refused for a heading that isn't a property, a heading or a name that's
   missing or comes twice, a cell that can't be read, or a row that would leave its example unable to
   obey the theorems. A paste that's refused or cancelled changes nothing.
+- **The dialog follows what another tab does,** and only closes if the exploration is deleted. If
+  the table has changed without its hearing, saving is refused once, and it says afresh what would
+  happen.
 
 ## Unknown cells
 
@@ -91,7 +96,8 @@ It's written in Stet, whose pages are experimental. It has only been tried in Ch
   be unsettled though "A ⇒ C" is refuted. They can even go round in a circle, so some may point up.
 - **There's room for 16 properties,** because every set of them is tried. With 16 properties, 200
   random examples and a fifth of the cells unknown, an answer took 0.1 to 0.3 seconds. Rows have no
-  limit, and with 1,000 it took under a second.
+  limit, and with 1,000 it took about a second. Pasting 1,000 rows into those took 0.1 seconds to
+  preview, and 2.5 to save as a table of 1,500.
 - **"Proved" takes your word for it.** A theorem can be withdrawn, and later ones are then
   renumbered.
 - **A question that you take up stays on the card** until the next answer, edit or reload.
@@ -141,6 +147,15 @@ only tested.
   answer in it, alone. Removing one takes just the theorems, open questions and notes that mention
   it. Withdrawing a theorem takes only that one, and typing a note changes only that note. An answer
   or an edit that's refused changes nothing.
+- **A paste changes an example's own cells only where it gives a yes or a no,** and makes each of
+  those its own. Every example keeps its place and its description, new ones follow in the paste's
+  order, and the properties, theorems, open questions and notes stay as they were. Reading the rows
+  from the text is only tested.
+- **A paste is taken whole or not at all.** It's taken just when its rows have different names, none
+  blank, use only the table's properties, and leave each example able to obey the theorems.
+- **A paste's preview names just the examples that it adds or changes, and just the own answers that
+  it reverses.** It's refused just when the paste would be, and says that nothing would change just
+  when the table would stay the same.
 - **Removing a property changes no verdict on a statement that doesn't mention it.** The new
   theorems come after those that stay, and none of them follows from the others. Each is made from
   two of those that go, and no other statement's note changes. What its own note says is only
@@ -158,7 +173,7 @@ only tested.
   answers as its own cells, and no others.
 - **The theorems that are picked as a reason are enough,** and none of them can be spared.
 
-Three more are proved of all the page's handlers, on Stet's experimental model of a page:
+Four more are proved of all the page's handlers, on Stet's experimental model of a page:
 
 - The functions that delete an exploration, start one over or discard damaged text are only called
   after you confirm. That they touch just that one, and that nothing else does so, is only tested.
@@ -167,6 +182,8 @@ Three more are proved of all the page's handlers, on Stet's experimental model o
   that Undo or a file brings.
 - An example that you enter, pick or correct is only ever made from a form's answers in that way.
   That those are the answers that its buttons show, and what the form opens with, is only tested.
+- Pasted rows are only ever saved as the reader of tables gave them. That it's given the dialog's
+  text is only tested.
 
 ## What's checked as the page runs
 
@@ -180,7 +197,7 @@ changed letter in a name, can't be noticed. An answer that a file has twice is k
 - All that the page draws, and the rest of what its handlers do. Three random sessions of 70 steps,
   with every kind of answer and edit, Undo and reloads, are compared with a plain model after each
   step, down to each cell's kind and the examples that might break the conjecture. They have up to
-  four properties.
+  four properties. In a fourth session half the steps are pastes, whose previews are compared too.
 - That damage to one exploration costs no other, and that older work opens. Ten kinds of damage are
   tried at every character of some saved work, which is also cut short at every place.
 - The conventions, the notes in Look up, and escaping, for which generated names are read back from
@@ -196,8 +213,9 @@ changed letter in a name, can't be noticed. An answer that a file has twice is k
   written out in the tests.
 - The counts in the progress bar, which are compared with a verdict on each statement, and the
   warning of what goes with a property.
-- The map, its size on Results, and reading a pasted table, which is compared cell by cell on
-  generated tables.
+- The map, its size on Results, and reading a pasted table or more rows, which is compared cell by
+  cell on generated tables.
+- That a paste is one step for Undo, that Cancel changes nothing, and what a refusal says.
 - The starters and their hints. The numbers are checked against arithmetic. The groups and rings are
   entered by hand, and the tests check only that what their shelves can't refute is a list of
   textbook theorems.
@@ -206,7 +224,7 @@ changed letter in a name, can't be noticed. An answer that a file has twice is k
 
 | In site/src | What's there |
 |-|-|
-| rules/ | The logic, with no vars or views. Read logic, cells, conjectures, exploration and queue, in that order. What adding or removing a property does to the cells is in columns, and a removal's new theorems are in replacement |
+| rules/ | The logic, with no vars or views. Read logic, cells, conjectures, exploration and queue, in that order. What adding or removing a property does to the cells is in columns, a removal's new theorems are in replacement, and what pasted rows do is in paste |
 | starters/ | The three built-in explorations and their hints |
 | map/ | Which arrows the map has, and where they go |
 | saved_work.stet | What the browser keeps, and reading it back in spite of damage |
