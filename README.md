@@ -96,8 +96,8 @@ It's written in Stet, whose pages are experimental. It has only been tried in Ch
   be unsettled though "A ⇒ C" is refuted. They can even go round in a circle, so some may point up.
 - **There's room for 16 properties,** because every set of them is tried. With 16 properties, 200
   random examples and a fifth of the cells unknown, an answer took 0.1 to 0.3 seconds. Rows have no
-  limit, and with 1,000 it took about a second. Pasting 1,000 rows into those took 0.1 seconds to
-  preview, and 2.5 to save as a table of 1,500.
+  limit, and with 1,000 it took 1.3 under `stet run`. Pasting 1,000 rows into those took 0.1 seconds
+  to preview, and 2.4 to save as a table of 1,500.
 - **"Proved" takes your word for it.** A theorem can be withdrawn, and later ones are then
   renumbered.
 - **A question that you take up stays on the card** until the next answer, edit or reload.
