@@ -111,79 +111,95 @@ It's written in Stet, whose pages are experimental. It has only been tried in Ch
 
 ## The rules, and what's proved
 
-These are proved for every table and every sequence of answers, in site/src/rules. Each proof stops
-at the values that the rules give to the page. Passing them on, wording them and drawing them is
-only tested.
+These are proved for every table and every sequence of answers, in site/src/rules. The proofs cover
+the rules alone. Giving them what you entered, and wording and drawing their answers, is only tested.
 
-- **A statement is never asked if it follows from accepted ones or is refuted by a known example.**
+A *theorem* is a statement that you've marked proved. A statement is *settled* if it follows from the
+theorems or an example refutes it. An example's *own* cells are those that were entered for it, and
+to *complete* it is to give each of the others a yes or a no.
+
+### Questions and answers
+
+- **A statement is never asked if it follows from the theorems or is refuted by a known example.**
   "Follows" means that no conceivable object obeys the theorems and breaks the statement. An open
   question is only asked again while you've taken it up.
-- **An unknown cell never settles anything.** A statement counts as refuted just when some example
-  breaks it however its unknown cells turn out. An example with none refutes just what it breaks.
-- **A cell that isn't the example's own is filled in just when it's forced,** and with that answer.
-  "Forced" means that every conceivable object that has the example's own cells and obeys the
-  theorems has that one too.
-- **Each example can always be completed so that it obeys every theorem,** whatever you answer or
-  edit, and any unsettled statement can be marked proved.
-- **A counterexample must break the statement and obey every accepted one.** It's taken just when it
-  can be completed to obey them, and breaks the statement however that's done, provided that no
-  other row has its name and it has only the table's properties.
-- **The examples that might break a statement** are just those that can be completed to break it and
-  obey every theorem, in the table's order. Any of them can be saved with the answers that it needs.
-  That refutes the statement, adds no row, and unsettles nothing unless you change another answer.
 - **Open questions are never used as proof.** A statement counts as proved just when it follows from
-  the accepted ones, and leaving a question open changes no verdict.
-- **The session never ends early.** Once the queue is empty, every statement is proved, refuted, an
-  open question or a special case of one.
-- **The session does end,** whichever of the three answers you give to each question in turn, or
-  whichever example you pick. That's proved of a loop in ending.stet that answers the queue as the
-  page does. It says nothing of how long that takes, and withdrawing a theorem or editing the table
-  can bring questions back.
+  the theorems, and leaving a question open settles nothing.
+- **A counterexample must break the statement and obey every theorem.** It's taken just when it can
+  be completed to obey them, and breaks the statement however that's done. It also needs a name that
+  no other row has, and may use only the table's properties.
 - **An answer adds just itself.** A proof, an open question or a new counterexample keeps each
   example's own cells, the theorems, the open questions and the notes, and never unsettles or
   reverses what was already settled.
+- **The theorems that are given as a reason are enough,** and none of them can be spared.
+- **The session never ends early.** Once the queue is empty, every statement is settled, an open
+  question or a special case of one, as "A + B ⇒ C" is of "A ⇒ C".
+- **The session does end,** however you answer each question in turn. That's proved of a loop in
+  ending.stet that stands in for the page. It says nothing of how long that takes, and withdrawing a
+  theorem, editing the table or pasting rows can bring questions back.
+
+### Examples and their cells
+
+- **Each example can always be completed so that it obeys every theorem,** whatever you answer or
+  edit. Even so, any unsettled statement can be marked proved.
+- **An unknown cell never settles anything.** A statement counts as refuted just when some example
+  breaks it however its unknown cells turn out.
+- **A cell that isn't the example's own is filled in just when it's forced,** and with that answer.
+  "Forced" means that every way of completing the example that obeys the theorems gives that answer.
+- **An example's form fills in all that the theorems force, and nothing else.** "No to the rest"
+  changes no other answer, and can't break a theorem. The example that it makes has the chosen
+  answers as its own cells, and no others.
+- **The examples that might break a statement** are just those that can be completed to break it and
+  obey every theorem, in the table's order. Any of them can be saved with the answers that it needs.
+  That refutes the statement, adds no row, and unsettles nothing unless you change another answer.
+
+### Edits and pastes
+
 - **An edit changes only what it names.** Correcting or removing an example leaves the other rows
-  alone. Adding, renaming or removing a property leaves every other column's name, and each own
-  answer in it, alone. Removing one takes just the theorems, open questions and notes that mention
-  it. Withdrawing a theorem takes only that one, and typing a note changes only that note. An answer
-  or an edit that's refused changes nothing.
+  alone. Adding, renaming or removing a property keeps every other column's name and own cells.
+  Withdrawing a theorem takes only that one, and typing a note changes only that note. An answer or
+  an edit that's refused changes nothing.
+- **Removing a property settles or unsettles no statement that doesn't mention it.** It takes just
+  the theorems, open questions and notes that do. Each new theorem is made from two that go, comes
+  after those that stay, and doesn't follow from the others. What its note says is only tested.
+- **Removing a property leaves every other cell reading yes, no or unknown as it did.** A filled-in
+  cell only becomes the example's own if it would otherwise be unknown. If two such cells force each
+  other, the choice between them is only tested.
 - **A paste changes an example's own cells only where it gives a yes or a no,** and makes each of
   those its own. Every example keeps its place and its description, new ones follow in the paste's
-  order, and the properties, theorems, open questions and notes stay as they were. Reading the rows
-  from the text is only tested.
-- **A paste is taken whole or not at all.** It's taken just when its rows have different names, none
-  blank, use only the table's properties, and leave each example able to obey the theorems.
-- **A paste's preview names just the examples that it adds or changes, and just the own answers that
-  it reverses.** It's refused just when the paste would be, and says that nothing would change just
-  when the table would stay the same.
-- **Removing a property changes no verdict on a statement that doesn't mention it.** The new
-  theorems come after those that stay, and none of them follows from the others. Each is made from
-  two of those that go, and no other statement's note changes. What its own note says is only
-  tested.
-- **Removing a property leaves every other cell reading yes, no or unknown as it did.** An example's
-  own cells stay its own, and a filled-in one only joins them if it would otherwise be unknown.
-  Which does, of two that force each other, is only tested.
-- **The results lose nothing, and have nothing to spare.** The implications in the report say
-  exactly what all the theorems do, and none follows from the rest. Its examples refute exactly what
-  the whole table does, and each comes with a statement that no other one there refutes. It lists
-  every question that's still open, with the examples that might break it, and each example's
-  unknown cells. Once the queue is empty, it accounts for every statement.
-- **The form fills in all that the theorems force, and nothing else.** "No to the rest" changes no
-  other answer, and can't break a theorem. The example that's made from a form has the chosen
-  answers as its own cells, and no others.
-- **The theorems that are picked as a reason are enough,** and none of them can be spared.
+  order, and the properties, theorems, open questions and notes stay as they were.
+- **A paste's rows are taken all together or not at all.** They're taken just when they have
+  different names, none blank, use only the table's properties, and leave each example able to obey
+  the theorems.
+- **A paste's preview is right** about which examples it adds, which it changes and which own answers
+  it reverses. It also says rightly whether the rows would be refused, or would change nothing.
 
-Four more are proved of all the page's handlers, on Stet's experimental model of a page:
+Those three rules for a paste begin once its text has been read into rows. That no row or cell is
+missed or misread on the way is only tested.
 
-- The functions that delete an exploration, start one over or discard damaged text are only called
-  after you confirm. That they touch just that one, and that nothing else does so, is only tested.
-- Only the functions behind **Proved** and a property's **Remove** make a theorem, so no other
-  answer or edit can. That the right buttons and key call them is only tested, as are the theorems
-  that Undo or a file brings.
-- An example that you enter, pick or correct is only ever made from a form's answers in that way.
-  That those are the answers that its buttons show, and what the form opens with, is only tested.
-- Pasted rows are only ever saved as the reader of tables gave them. That it's given the dialog's
-  text is only tested.
+### The results
+
+- **The implications say exactly what all the theorems do,** and none follows from the rest. A
+  theorem that isn't needed is left out, along with its note.
+- **The separating examples refute exactly what the whole table does,** and each comes with a
+  statement that no other one there refutes.
+- **Every question that's still open is listed,** with the examples that might break it, and so are
+  each example's unknown cells. Once the queue is empty, the results account for every statement.
+
+### The page's buttons and keys
+
+A little more is proved of these, on Stet's experimental model of a page. It's about which functions
+the page can call. That each button or key calls the right one, and that the function passes on just
+what it was given, is only tested.
+
+- **Deleting an exploration, starting one over and discarding damaged text wait for you to confirm.**
+  That each touches just that one, and that nothing else throws work away, is only tested.
+- **Only the functions behind "Proved" and a property's "Remove" make a theorem.** The theorems that
+  Undo or a file brings back are only tested.
+- **An example that you enter, pick or correct is made from a form's answers.** What the form opens
+  with and shows, and that the example is then saved unchanged, is only tested.
+- **Pasted rows come from the reader of tables.** That it's given the dialog's text, and that its
+  rows are then saved unchanged, is only tested.
 
 ## What's checked as the page runs
 
