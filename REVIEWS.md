@@ -50,3 +50,46 @@ I saw no wrong verdict and no panic. "PQR" below is the table of TICKET.md.
   to stage this: real tabs always heard in time, and closed the form, losing what was in it.
 - **Saved work can be lost or changed with no notice,** as README.md says. A paste was gone after I
   killed the browser three seconds later, and a changed digit in storage turned R's C to yes.
+
+## 2027-01-09, a second review, of 67deb5d
+
+The code is as it was, so the four bugs above are still open. I drove the built page in Chromium,
+and looked where that review didn't:
+
+- About 6,000 random steps in 150 sessions of up to seven properties: answers, withdrawals, Undo,
+  Redo, reloads, correcting and removing examples, and adding, renaming and removing properties. The
+  table, the counts and the map agreed with a brute-force check at each step, and so did Look up and
+  Results at about every fourth.
+- Odd names and tables in New, and saved files that were cut short, reformatted or edited by hand.
+- Each starter to its end by hints, Undo of starting over, typing in the middle of a note, keys once
+  a dialog has lost the focus, blocked storage, and Add property while another tab renames a row.
+- 16 properties with 10,000 rows, where an answer took seven seconds.
+
+I saw no wrong verdict and no panic.
+
+### One new bug
+
+1. **A property that begins with the variable a loses it, so the results state another theorem.**
+   Under New, paste `name, a b = b a, a a = a / P, 1, 1 / Q, 1, 0 / R, 0, 0`, and press Proved.
+   Results and the export should have "a a = a ⇒ a b = b a", since that's what the card asked, and
+   README.md says that names show as typed. Both have "a = a ⇒ b = b a", which is false. The table's
+   headings and the map lose the letter too, and `a * b = b * a` becomes "* b = b * a". Also,
+   `name, a b = a, b = a / P, 1, 1` is refused with "Two properties are called “b = a”", though only
+   one is.
+
+### More gaps for the owner to decide
+
+- **New takes a table that lacks its headings or its names, with no warning.** `P, 1, 0 / Q, 0, 1 /
+  R, 1, 1` loses P, and has properties called 1 and 0. `A, B, C / 1, 0, 1 / 0, 1, 1` loses A.
+- **A subheading in a sheet becomes an example with no to everything.** In `name, A, B / Small groups /
+  P, 1, 1 / Q, 0, 1`, "Small groups" refutes "Every object is B", so that's never asked.
+- **The results don't say which theorem a note belongs to.** Prove "A ⇒ B" with no note, and "A ⇒ C"
+  with "See Smith". The export has "A ⇒ B + C" with "See Smith" under it, as if that proved both.
+- **The map can't tell long names apart.** "has a finitely generated centre" and "has a finitely
+  generated Frattini subgroup" are both drawn as "has a finitely generate…".
+- **The map leaves out an open "A ⇒ B" if no example is known to be A.** And once "Every object is B"
+  is left open, a complete exploration's map can still call "A ⇒ B" conjectured.
+- **A starter's conventions can't be changed.** Rename Finite groups to "Infinite groups", and its
+  results still begin "Here a group is finite".
+- **A column of properties that's pasted under From properties becomes one property,** such as
+  "commutative associative idempotent". The field does ask for commas.
