@@ -217,3 +217,14 @@ test "a cell that was in doubt in older work opens as unknown, and a forced one 
   expect tab.texts(css(".examples .mark")) == ["yes", "yes, filled in", "unknown"]
   expect tab.count(css(".alert")) == 0
 }
+
+test "a name in older work that begins with the variable a is shown whole" {
+  tab = open_blank_tab()
+  tab.store(
+    :local,
+    "explorations",
+    `{"projects":[{"id":3,"title":"Old","exploration":{"vocabulary":{"noun":"magma","names":[[0,"a b = b a"],[1,"a group"]]},"examples":[],"accepted":[{"premises":{"bits":1},"conclusion":{"has":1}}],"left_open":[],"notes":[]}}],"next_id":4}`,
+  )
+  tab.visit("/")
+  expect tab.texts(css(".ledger .math")) == ["a b = b a ⇒ group"]
+}

@@ -1,5 +1,7 @@
 import test_tabs { css, open_tab }
-import ../steps { alert, conjecture, marks, open_midway, press_each, table_names }
+import ../steps {
+  alert, conjecture, exported, marks, open_midway, press_each, start_from, table_names,
+}
 
 with test_tabs
 
@@ -72,4 +74,37 @@ test "a file that was merged by hand has each answer listed once" {
   expect tab.count(css("dialog")) == 0 and tab.texts(css(".ledger li")) == answers
   press_each(tab, ["Results"])
   expect tab.texts(css(".open .math")) == ["solvable ⇒ metabelian?"]
+}
+
+test "a property that begins with the variable a is shown whole, everywhere" {
+  names: List<Text> = ["a b = b a", "a a = a"]
+  tab = open_tab("/")
+  start_from(tab, "Magmas", "name, a b = b a, a a = a\nP, 1, 1\nQ, 1, 0\nR, 0, 0")
+  press_each(tab, ["Proved"])
+  expect exported(tab).lines().has("- a a = a ⇒ a b = b a")
+  expect tab.texts(css(".implications .math")) == ["a a = a ⇒ a b = b a"]
+  press_each(tab, ["Look up"])
+  expect tab.texts(css(".findings label")) == names and tab.texts(css(".node")) == names
+  press_each(tab, ["Explore", "Paste rows"])
+  expect tab.texts(css("th.property")) == names
+  tab.paste("Table", "name, b = b a\nS, 1")
+  expect alert(tab) == "The heading “b = b a” isn't one of the properties."
+  tab.type("Table", "name, a b = b a\nS, 1")
+  press_each(tab, ["Save to the table"])
+  expect marks(tab, "S") == "x?"
+}
+
+test "a heading leaves off an article only before words, but the objects' word always does" {
+  tab = open_tab("/")
+  press_each(tab, ["New", "From a table"])
+  tab.type("Each example is a…", "a C*-algebra")
+  tab.paste(
+    "Table",
+    "name, a field, a Bézout domain, an M-group, a ∈ Z(G), a b = a, b = a\nP, 1, 1, 1, 1, 1, 1",
+  )
+  press_each(tab, ["Start exploring"])
+  expect alert(tab) == ""
+  expect tab.texts(css("th.property"))
+    == ["field", "Bézout domain", "M-group", "a ∈ Z(G)", "a b = a", "b = a"]
+  expect conjecture(tab).starts_with("Every C*-algebra ")
 }
