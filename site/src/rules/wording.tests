@@ -1,5 +1,5 @@
 import ./samples { rule }
-import ./vocabulary { tidy_name }
+import ./vocabulary { tidy_name, tidy_noun }
 
 const rings = Vocabulary("ring", ["local", "a domain", "has a unit", "an algebra"])
 
@@ -44,3 +44,48 @@ test "a sentence has one verb for a property, whether or not one was typed" {
     }
   }
 }
+
+// The second é is two characters, and so is the Hindi syllable.
+const word_pieces: List<Text> = [
+  "a",
+  "b",
+  "Z",
+  "é",
+  "e\u{301}",
+  "π",
+  "Ж",
+  "群",
+  "मू",
+  "2",
+  " ",
+  "\u{a0}",
+  "-",
+  "‐",
+  "'",
+  "’",
+]
+
+const symbols: List<Text> = [
+  "=", "*", "+", "−", "∈", "≠", "<", "(", "|", "/", "^", "_", ",", ".", "·", "²", "′", "∘",
+]
+
+test "a name is shown whole, unless it's an article and then just words" (picks: List<u8>, at: u8) {
+  words = ["x"] + picks.map(pick => word_pieces[pick % word_pieces.size])
+  place = at % (words.size + 1)
+  for article in ["a ", "an "] {
+    expect_shown_as(article + words.join(""), words.join(""))
+    for symbol in symbols {
+      name = article + (words[..place] + [symbol] + words[place..]).join("")
+      expect_shown_as(name, name)
+    }
+  }
+}
+
+// It's also known by that heading, so that two names clash only if they'd be shown alike.
+fn expect_shown_as(name: Str, heading: Str) {
+  vocabulary = Vocabulary("ring", [name])
+  expect formula(vocabulary, rule("a>a")) == "{heading} ⇒ {heading}"
+  expect (vocabulary.find(name.cut(' ').1 else "") is none) == (heading == name)
+}
+
+expect tidy_noun("a C*-algebra") == "C*-algebra"
