@@ -18,6 +18,14 @@ the browser, and there's no server.
 
 It's written in Stet, whose pages are experimental. It has only been tried in Chromium.
 
+## Names and tables
+
+- **A property's leading "a" or "an" is left off** in headings, formulas, Look up and the map only if
+  the rest is just letters of any alphabet, digits, spaces, hyphens and apostrophes. Any other name
+  shows whole, as "a b = b a" and "a C\*-algebra" do, also in work that's already saved. A variable
+  before plain words can't be told from an article, so "a divides b" still loses its "a". The word
+  for the objects always loses its article.
+
 ## Pasting more rows
 
 - **Paste rows takes a pasted table or a CSV file,** with the same marks as New. Its first row names

@@ -47,9 +47,21 @@ pub fn Vocabulary.in_order(self, set: PropertySet) -> List<Property> {
   @names.keys().filter(property => set.has(property))
 }
 
-// A property's name as it heads a column.
+fn after_article(text: Str) -> Str {
+  text.strip_prefix("a ") else text.strip_prefix("an ") else text
+}
+
+// A letter, a digit, a space, or a hyphen or an apostrophe as a keyboard or a typesetter writes it.
+fn is_prose(char: Char) -> Bool {
+  unicode.is_word_char(char)
+    or char.is_space()
+    or char is '-' | '\u{2010}' | '\u{2011}' | '\'' | '’'
+}
+
+// A property's name as it heads a column. In a formula, such as "a b = b a", the a is a variable.
 pub fn without_article(name: Str) -> Str {
-  name.strip_prefix("a ") else name.strip_prefix("an ") else name
+  rest = after_article(name)
+  if rest.chars.all(is_prose) { rest } else { name }
 }
 
 // A property's name as someone typed it, to go in the middle of a sentence, which supplies "is".
@@ -71,6 +83,6 @@ pub fn Vocabulary.find(self, name: Str) -> Property? {
 
 // What the objects are called, from what someone typed.
 pub fn tidy_noun(typed: Str) -> Text {
-  noun = without_article(unicode.trim(typed))
+  noun = after_article(unicode.trim(typed))
   if noun.is_empty() { "object" } else { noun }
 }

@@ -139,5 +139,5 @@ test "the export escapes names, and leaves a note's Markdown alone" {
   lines = exported(tab).lines().map(line => Text(line))
   expect lines[0] == `# Free \*groups\*`
   expect lines.has(`- Z\*Z\*Z is not a C\*-thing`) and lines.has(`- \<a\> is not free`)
-  expect lines.has(`- free + C\*-thing ⇒ impossible?`) and lines.has("  - see [1](paper.pdf)")
+  expect lines.has(`- free + a C\*-thing ⇒ impossible?`) and lines.has("  - see [1](paper.pdf)")
 }
