@@ -1,6 +1,6 @@
 import test_tabs { css, open_tab }
 import ../steps {
-  alert, conjecture, exported, marks, open_midway, press_each, start_from, table_names,
+  alert, conjecture, counts, exported, marks, open_midway, press_each, start_from, table_names,
 }
 
 with test_tabs
@@ -42,6 +42,27 @@ test "a pasted table that has a mistake stays in the form to be put right" {
   press_each(tab, ["Graphs", "Delete this one…", "Delete", "Finite groups"])
   expect tab.texts(css("[role=menuitemradio]"))
     == ["Finite groups", "Commutative rings", "Whole numbers"]
+}
+
+test "a table that lacks its headings or its names is refused, until it has a corner" {
+  tab = open_tab("/")
+  press_each(tab, ["New", "From a table"])
+  for (text, corner) in [
+    ("P, 1, 0\nQ, 0, 1\nR, 1, 1", "P"),
+    ("A, B, C\n1, 0, 1\n0, 1, 1", "A"),
+    ("a\tb\tc\nG\tx\t\t\nH\t\tx\t", "a"),
+  ] {
+    tab.type("Table", text)
+    press_each(tab, ["Start exploring"])
+    expect alert(tab)
+      == "The table's first cell is “{corner}”. Headings come first, along the top, and so do names, down the side. Leave the corner between them blank, or write “name” or “object” there."
+  }
+
+  tab.type("Table", "\ta\tb\tc\nG\tx\t\t\nH\t\tx\t")
+  press_each(tab, ["Start exploring"])
+  expect marks(tab, "G") == "x.." and marks(tab, "H") == ".x." and counts(tab)[1] == "10"
+  start_from(tab, "Numbers", "name, even\n0, 1\n1, 0")
+  expect table_names(tab) == ["0", "1"] and marks(tab, "0") == "x" and marks(tab, "1") == "."
 }
 
 test "a colleague can open a saved file, unless it contradicts itself" {

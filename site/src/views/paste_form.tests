@@ -126,6 +126,27 @@ test "a refused paste changes nothing, and stays in the dialog to be mended" {
   expect table(tab) == pqr + ["S x??", "T .??"]
 }
 
+test "a paste that lacks its names or its headings is refused, until it has a corner" {
+  tab = open_pqr()
+  press_each(tab, ["Paste rows"])
+  for (text, corner) in [("A\tB\tC\nS\tx\t\t", "A"), ("S\nT\nU", "S"), ("S", "S")] {
+    tab.type("Table", text)
+    expect alert(tab).starts_with("The table's first cell is “{corner}”.") and tab.is_disabled(save)
+    expect table(tab) == pqr
+  }
+
+  tab.type("Table", "Name\nS\nT\nU")
+  press_each(tab, [save])
+  expect table(tab) == pqr + ["S ???", "T ???", "U ???"]
+}
+
+test "the corner may be the exploration's word for its objects" {
+  tab = open_tab("/")
+  paste(tab, "Group, metabelian, solvable, p-group / S₄, 0, 1, 0")
+  press_each(tab, [save])
+  expect refuted(tab) == "806"
+}
+
 test "a row that would break a theorem is refused by name, even through an answer that it keeps" {
   tab = open_pqr()
   prove_each(tab, ["C ⇒ B"])
