@@ -1,3 +1,4 @@
+import ./properties { PropertySet }
 import ./samples { examples, explore }
 
 fn problem(text: Str) -> Text {
@@ -202,5 +203,45 @@ test "every cell of more rows goes to the property that heads it" (
       expect pasted[at].own_answers().choice(p)
         == if is_answered { some((has >> p) & 1 == 1) } else { none }
     }
+  }
+}
+
+// What New and Paste rows each make of a text: the examples, or none if it's refused.
+fn readings(text: Str, headings: [Text]) -> List<List<Example>?> {
+  [
+    some(from_table("Gruppe é", text).examples) catch _ { none },
+    some(read_rows(Vocabulary("Gruppe é", headings), text)) catch _ { none },
+  ]
+}
+
+const corners: List<Text> = ["", " ", "name", " NAME ", "\u{feff}Name", "Gruppe é", "\"gRUPPE É\""]
+
+test "a sheet is read whole, and any part of it that lacks headings or names is refused" (
+  width: Width,
+  first: u16,
+  others: List<u16>,
+  style: u8,
+) {
+  separator = separators[style % 3]
+  (yes, no) = yes_and_no[style / 3 % 5]
+  headings = List.filled_by(width, at => "p{at}")
+  var sheet: List<List<Text>> = [[corners[style % corners.size]] + headings]
+  var expected = List<Example>()
+  for at, bits in [first] + others {
+    has = List.filled_by(width, column => (bits >> column) & 1 == 1)
+    sheet.push(["row {at}"] + has.map(answer => if answer { yes } else { no }))
+    expected.push(Example {
+      name: "row {at}",
+      properties: PropertySet { bits: u16(Int(bits) % 2.pow(width)) },
+    })
+  }
+
+  whole = sheet.map(row => row.join(separator))
+  expect readings(whole.join("\n"), headings) == [some(expected), some(expected)]
+
+  without_names = sheet.map(row => row[1..].join(separator))
+  just_names = sheet[1..].map(row => row[0])
+  for part in [whole[1..], without_names, just_names, ["A title"] + whole] {
+    expect readings(part.join("\n"), headings) == [none, none]
   }
 }
