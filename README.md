@@ -25,12 +25,17 @@ It's written in Stet, whose pages are experimental. It has only been tried in Ch
   shows whole, as "a b = b a" and "a C\*-algebra" do, also in work that's already saved. A variable
   before plain words can't be told from an article, so "a divides b" still loses its "a". The word
   for the objects always loses its article.
+- **In a pasted table, headings come first, along the top, and so do names, down the side.** Its
+  first cell is the corner between them. In New and Paste rows alike, that has to be blank, "name" or
+  the exploration's word for its objects, in any capitals. Any other table is refused, and that cell
+  is quoted. Rows that are wholly blank are skipped, so a column of just names needs one of the words.
 
 ## Pasting more rows
 
 - **Paste rows takes a pasted table or a CSV file,** with the same marks as New. Its first row names
   any of the properties, in any order, as the table's headings do. A heading may also be written as
-  New would take it, such as "is a field" for "field". With no headings, it adds just names.
+  New would take it, such as "is a field" for "field". With only "name" in its first row, it adds
+  just names.
 - **A row with a new name is added at the end,** in the paste's order. Any other updates the example
   of that name, which keeps its place and its description. Names have to match exactly.
 - **A pasted yes or no becomes the example's own answer,** in place of any that it had. A "?", or a
@@ -42,9 +47,9 @@ It's written in Stet, whose pages are experimental. It has only been tried in Ch
 - **The whole paste is one step for Undo.** If it would change nothing, the dialog says so, and it
   can't be saved.
 - **A paste is taken whole or not at all.** One that's refused stays in the dialog, which says what's
-  wrong and where. It's refused for a heading that isn't a property, a heading or a name that's
-  missing or comes twice, a cell that can't be read, or a row that would leave its example unable to
-  obey the theorems. A paste that's refused or cancelled changes nothing.
+  wrong and where. It's refused for a wrong corner, a heading that isn't a property, a heading or a
+  name that's missing or comes twice, a cell that can't be read, or a row that would leave its
+  example unable to obey the theorems. A paste that's refused or cancelled changes nothing.
 - **The dialog follows what another tab does,** and only closes if the exploration is deleted. If
   the table has changed without its hearing, saving is refused once, and it says afresh what would
   happen.

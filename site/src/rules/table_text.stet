@@ -121,23 +121,41 @@ fn check_crosses(rows: [List<Text>], property_count: Size) {
   }
 }
 
+// Any other first cell may be an example's name or a property's heading, which would be lost.
+fn check_corner(noun: Str, corner: Str) {
+  key = unicode.name_key(corner)
+  if corner.is_blank() or key == "name" or key == unicode.name_key(noun) { return }
+  fail BadTable {
+    message: "The table's first cell is “{unicode.trim(corner)}”. Headings come first, along the top, and so do names, down the side. Leave the corner between them blank, or write “name” or “{noun}” there.",
+  }
+}
+
 // Returns the properties' headings, and the rows under them.
-fn read_grid(text: Str) -> (List<Text>, List<List<Text>>) {
+fn read_grid(noun: Str, text: Str) -> (List<Text>, List<List<Text>>) {
   separator = csv.guess_separator(text)
   repaired =
     csv.repair(text, separator, csv.Leniency { quotes: :allow_bare, trim_around_quotes: true })
-  all_rows = csv.rows(repaired, separator) catch e {
-    fail BadTable { message: "It can't be read as a table: {e}." }
+  var reader = csv.reader(repaired, separator), rows = List<List<Text>>()
+  loop {
+    has_row = reader.next() catch e {
+      fail BadTable { message: "It can't be read as a table: {e}." }
+    }
+
+    if not has_row { break }
+    if reader.row.all(cell => cell.is_blank()) { continue }
+
+    // A wrong first row may be why the later ones can't be read, so it's refused before they are.
+    if rows.is_empty() { check_corner(noun, reader.row[0]) }
+    rows.push(reader.row)
   }
 
-  rows = all_rows.filter(row => row.any(cell => not cell.is_blank()))
   header = rows.first() else fail BadTable { message: "The table is empty." }
   property_count = header.find_last_where(cell => not cell.is_blank()) else 0
   (header[1..=property_count], rows[1..])
 }
 
 pub fn from_table(noun: Str, text: Str) -> Exploration {
-  (headings, rows) = read_grid(text)
+  (headings, rows) = read_grid(noun, text)
   check_crosses(rows, headings.size)
 
   var exploration = from_properties(noun, headings)
@@ -183,7 +201,7 @@ fn read_columns(vocabulary: Vocabulary, headings: [Text]) -> List<Property> {
 
 // Reads more rows for a table that already has its properties.
 pub fn read_rows(vocabulary: Vocabulary, text: Str) -> List<Example> {
-  (headings, rows) = read_grid(text)
+  (headings, rows) = read_grid(vocabulary.noun, text)
   columns = read_columns(vocabulary, headings)
 
   var pasted = List<Example>()

@@ -47,6 +47,10 @@ test "a pasted table that has a mistake stays in the form to be put right" {
 test "a table that lacks its headings or its names is refused, until it has a corner" {
   tab = open_tab("/")
   press_each(tab, ["New", "From a table"])
+  expect tab.has_text(
+    css(".table-field"),
+    "Leave the corner blank, or write “name” or “object” there.",
+  )
   for (text, corner) in [
     ("P, 1, 0\nQ, 0, 1\nR, 1, 1", "P"),
     ("A, B, C\n1, 0, 1\n0, 1, 1", "A"),

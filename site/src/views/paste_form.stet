@@ -56,7 +56,7 @@ view PasteForm() {
   <form on.submit={save() catch refusal { @problem = explain(refusal) }} on.input={@problem = none}>
     <h2 id="paste-title">"Paste rows"</h2>
     <TableField text={edit @text} sample={@sample} on.load={@problem = value}>
-      "Put any of the table's headings along the top, and names down the side. A new name adds an example, and one that's in the table updates it. Choose one of x, 1 and yes to write for yes. A blank is no, and ? gives no answer."
+      "Any of the table's headings come first, along the top, and so do names, down the side. Leave the corner blank, or write “name” or “{session.vocabulary.noun}” there. A new name adds an example, and one that's in the table updates it. Choose one of x, 1 and yes to write for yes. A blank is no, and ? gives no answer."
     </TableField>
     if @problem is some(message) { <p class="alert danger" role="alert">{message}</p> }
     <div class="forecast" role="status" tabindex="0">

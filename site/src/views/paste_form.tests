@@ -143,6 +143,10 @@ test "a paste that lacks its names or its headings is refused, until it has a co
 test "the corner may be the exploration's word for its objects" {
   tab = open_tab("/")
   paste(tab, "Group, metabelian, solvable, p-group / S₄, 0, 1, 0")
+  expect tab.has_text(
+    css(".table-field"),
+    "Leave the corner blank, or write “name” or “group” there.",
+  )
   press_each(tab, [save])
   expect refuted(tab) == "806"
 }
