@@ -1,6 +1,6 @@
 import test_tabs { BrowserTab, css, open_tab }
 import ../steps {
-  alert, assume, conjecture, counts, filled_in, marks, open_pqr, press_each, prove_each,
+  alert, assume, conjecture, counts, filled_in, marks, open_pqr, press_each, prove_each, start_from,
   table_names, take_up,
 }
 
@@ -149,6 +149,27 @@ test "the corner may be the exploration's word for its objects" {
   )
   press_each(tab, [save])
   expect refuted(tab) == "806"
+}
+
+test "a name may have a comma, unless the first row's cells are separated by commas" {
+  tab = open_pqr()
+  tabbed = "name\tA\nSL(2, 3)\tx\nSL(2, 5)\nSL(2, 7)"
+  cases: List<(Text, List<Text>)> = [
+    ("name / SL(2, 5) / S₄", ["SL(2, 5) ???", "S₄ ???"]),
+    ("name / \"SL(2, 5)\" / S₄", ["SL(2, 5) ???", "S₄ ???"]),
+    (tabbed, ["SL(2, 3) x??", "SL(2, 5) .??", "SL(2, 7) .??"]),
+  ]
+
+  for (text, added) in cases {
+    paste(tab, text)
+    expect alert(tab) == ""
+    press_each(tab, [save])
+    expect table(tab) == pqr + added
+    press_each(tab, ["Undo"])
+  }
+
+  start_from(tab, "Linear groups", tabbed)
+  expect table(tab) == ["SL(2, 3) x", "SL(2, 5) .", "SL(2, 7) ."]
 }
 
 test "a row that would break a theorem is refused by name, even through an answer that it keeps" {
