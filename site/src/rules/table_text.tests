@@ -245,3 +245,47 @@ test "a sheet is read whole, and any part of it that lacks headings or names is 
     expect readings(part.join("\n"), headings) == [none, none]
   }
 }
+
+// The first row has no separator if it has no headings.
+type HeadingCount = Int where 0 <= it <= 3
+
+const name_pieces: List<Text> = [",", ", ", ";", "|", "\t", "2", " x", "\""]
+
+test "only the first row's first separator splits cells, whatever is in the names" (
+  width: HeadingCount,
+  rows: List<(List<u8>, u8)>,
+) {
+  for separator in [",", "\t", ";", "|"] {
+    headings = List.filled_by(width, at => "p{at}{",;|".replace(separator, "")}q")
+    var lines: List<Text> = [(["name"] + headings).join(separator)], expected = List<Example>()
+    for at, (picks, style) in rows {
+      name = "G({picks.map(pick => name_pieces[pick % name_pieces.size]).join("")}){at}"
+      is_quoted = style >= 128 or (width > 0 and name.contains(separator))
+
+      // The row has some yeses, and leaves off the rest.
+      count = style % (width + 1)
+      cell = if is_quoted { "\"{name.replace("\"", "\"\"")}\"" } else { name }
+      lines.push(cell + "{separator}x".repeat(count))
+      expected.push(Example { name, properties: set_of(List.filled_by(count, p => p)) })
+    }
+
+    for text in [lines.join("\n"), "\n \t\n" + lines.join("\r\n"), "\u{feff}" + lines.join("\r")] {
+      expect readings(text, headings) == [if width > 0 { some(expected) } else { none }, expected]
+    }
+  }
+}
+
+test "a separator inside a quoted first cell isn't the table's" {
+  for corner in ["a, b", "a\nb; c", "\"a\", b"] {
+    text = " \"{corner.replace("\"", "\"\"")}\"|p\nS, T|x"
+    expect problem(text).starts_with("The table's first cell is “{corner}”.")
+    expect from_table(corner, text).examples.map(example => example.name) == ["S, T"]
+  }
+
+  expect from_table("5\" disk", "5\" disk;p\nS, T;x").examples.size == 1
+}
+
+test "a wrong first cell is quoted, even if the rows under it can't be read" {
+  expect problem("My groups\nname,p\n\"SL(2, 5)\",x")
+    .starts_with("The table's first cell is “My groups”.")
+}
