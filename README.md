@@ -29,6 +29,10 @@ It's written in Stet, whose pages are experimental. It has only been tried in Ch
   first cell is the corner between them. In New and Paste rows alike, that has to be blank, "name" or
   the exploration's word for its objects, in any capitals. Any other table is refused, and that cell
   is quoted. Rows that are wholly blank are skipped, so a column of just names needs one of the words.
+- **The first row alone settles what separates the cells:** whichever of tab, comma, semicolon and
+  bar comes first in it, outside quotes. If it has none, each later line is one name, commas and all.
+  So "SL(2, 5)" only needs its quotes in a table that's separated by commas. Headings that you type
+  above pasted rows need the same separator as those rows, or each row is read as one long name.
 
 ## Pasting more rows
 

@@ -121,6 +121,26 @@ fn check_crosses(rows: [List<Text>], property_count: Size) {
   }
 }
 
+// The CSV reader needs a separator even for one column, so it's given one that nobody can type.
+const no_separator: csv.Separator = '\u{1f}'
+
+// Whichever separator comes first in the first row that isn't blank. The later rows have no say,
+// since a name such as SL(2, 5) may have any of them in it.
+fn find_separator(text: Str) -> csv.Separator {
+  (blanks, rest) = unicode.split_prefix_where(text, char => "{char}".is_blank())
+  row_start = (blanks.bytes.find_last_where(byte => byte is '\r' | '\n') else -1) + 1
+  var is_in_quotes = false
+  for byte in text.bytes[row_start..] {
+    // Only a cell that begins with a quote is a quoted one.
+    if byte == '"' and rest.starts_with("\"") { is_in_quotes = not is_in_quotes }
+    if is_in_quotes { continue }
+    if byte is '\t' | ',' | ';' | '|' { return byte }
+    if byte is '\r' | '\n' { break }
+  }
+
+  no_separator
+}
+
 // Any other first cell may be an example's name or a property's heading, which would be lost.
 fn check_corner(noun: Str, corner: Str) {
   key = unicode.name_key(corner)
@@ -132,7 +152,7 @@ fn check_corner(noun: Str, corner: Str) {
 
 // Returns the properties' headings, and the rows under them.
 fn read_grid(noun: Str, text: Str) -> (List<Text>, List<List<Text>>) {
-  separator = csv.guess_separator(text)
+  separator = find_separator(text)
   repaired =
     csv.repair(text, separator, csv.Leniency { quotes: :allow_bare, trim_around_quotes: true })
   var reader = csv.reader(repaired, separator), rows = List<List<Text>>()
