@@ -99,6 +99,23 @@ pub fn add_example(tab: BrowserTab, name: Str, answers: [Str]) {
   press_each(tab, ["Save to the table", "Explore"])
 }
 
+// Makes a change in another tab, and hides it from this one until it next saves.
+pub fn miss(tab: BrowserTab, make_change: fn(BrowserTab)) {
+  other = open_tab("/", browser: "other")
+  other.store(:local, "explorations", tab.stored(:local, "explorations"))
+  other.store(:local, "shown", tab.stored(:local, "shown"))
+  other.reload()
+  make_change(other)
+  tab.store(:local, "explorations", other.stored(:local, "explorations"), is_heard: false)
+}
+
+// Adds a property that's unknown for every example.
+pub fn add_property(tab: BrowserTab, name: Str) {
+  press_each(tab, ["Add property"])
+  tab.type("Name", name)
+  press_each(tab, ["Add to the table"])
+}
+
 // Opens what "Save to a file" gives, as a new exploration.
 pub fn open_copy(tab: BrowserTab) {
   press_each(tab, [css(".subject")])

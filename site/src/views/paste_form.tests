@@ -1,6 +1,6 @@
 import test_tabs { BrowserTab, css, open_tab }
 import ../steps {
-  alert, assume, conjecture, counts, filled_in, marks, open_pqr, press_each, prove_each, start_from,
+  alert, assume, conjecture, counts, filled_in, marks, miss, open_pqr, press_each, prove_each, start_from,
   table_names, take_up,
 }
 
@@ -212,16 +212,6 @@ test "the dialog follows what another tab does to the table" {
   press_each(other, ["Undo"])
   press_each(tab, [save])
   expect table(other) == ["P xxx", "Q xx.", "R ...", "S ?xx"]
-}
-
-// Makes a change in another tab, and hides it from this one until it next saves.
-fn miss(tab: BrowserTab, make_change: fn(BrowserTab)) {
-  other = open_tab("/", browser: "other")
-  other.store(:local, "explorations", tab.stored(:local, "explorations"))
-  other.store(:local, "shown", tab.stored(:local, "shown"))
-  other.reload()
-  make_change(other)
-  tab.store(:local, "explorations", other.stored(:local, "explorations"), is_heard: false)
 }
 
 test "a paste doesn't reverse an answer from another tab without naming it first" {
