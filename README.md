@@ -122,6 +122,9 @@ It's written in Stet, whose pages are experimental. It has only been tried in Ch
 - **A form closes, with a notice, if another tab changes what it's about:** its exploration is
   deleted, or the names, the property or the example that it edits are changed. An example's form
   also closes if a column is added, renamed or removed. What was entered in it is then lost.
+- **Saving a form ends just as if its tab had heard of every other tab's change in time.** If what
+  it's about has changed, it closes with that notice and saves nothing. Otherwise both changes are
+  kept. That goes for its Remove and withdraw buttons too.
 - **A note is saved as it's typed,** so it's in other tabs and in a saved file before you answer.
   Typing it is one step for Undo.
 - **A browser that's killed may lose its last minute** of work.

@@ -38,6 +38,15 @@ fn catch_up() {
   if @shown != @last_seen { forget_history() }
 }
 
+// Takes in any save by another tab that this one hasn't yet heard of. Returns false if that deleted
+// the exploration that was shown.
+pub fn refresh() -> Bool {
+  id = @shown.id
+  @store.read_again()
+  catch_up()
+  @shown.id == id
+}
+
 pub fn show(id: Int) {
   @shown_id = id
   _ = Storage.set(:local, "shown", "{id}")

@@ -1,5 +1,7 @@
 import test_tabs { BrowserTab, css, open_blank_tab, open_tab, role, wait }
-import ./steps { conjecture, unknown, enter_s4, open_midway, press_each, start_from, table_names }
+import ./steps {
+  add_example, conjecture, unknown, enter_s4, open_midway, press_each, start_from, table_names,
+}
 
 with test_tabs
 
@@ -95,6 +97,16 @@ test "the page says so if an answer couldn't be saved" {
   tab.set_storage_full(true)
   press_each(tab, ["Proved"])
   expect tab.has_text(role(:alert), "couldn't be saved") and conjecture(tab) == second
+}
+
+test "a form keeps the answers that couldn't be saved" {
+  tab = open_tab("/")
+  if each(false, true) { press_each(tab, ["Leave open"]) }
+  tab.set_storage_full(true)
+  press_each(tab, ["Proved"])
+  add_example(tab, "G", [])
+  add_example(tab, "H", [])
+  expect table_names(tab)[7..] == ["G", "H"] and tab.count(css(".ledger .tag.success")) == 1
 }
 
 test "work on another exploration in another tab leaves Undo and the card alone" {

@@ -101,18 +101,7 @@ pub fn correct_example(name: Str, example: Example) {
   projects.change(it => it.correct_example(name, example))
 }
 
-// The rows were read and previewed against the table on the screen. If this tab hasn't yet heard of
-// another's save, they could go to the wrong columns, or reverse answers that weren't named.
-pub fn paste(pasted: [Example]) {
-  seen = copy @exploration
-  projects.change(it => {
-    if it.vocabulary.names != seen.vocabulary.names or it.examples != seen.examples {
-      fail Refusal.table_changed
-    }
-
-    it.paste(pasted)
-  })
-}
+pub fn paste(pasted: [Example]) { projects.change(it => it.paste(pasted)) }
 
 pub fn add_property(name: Str, answers: Map<Text, Bool>) {
   projects.change(it => _ = it.add_property(name, answers))

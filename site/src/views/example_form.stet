@@ -1,5 +1,6 @@
 // The dialog in which an example is entered. The accepted theorems fill in what they can.
 import unicode
+import ../projects
 import ../rules/cells { Example }
 import ../rules/draft { Draft }
 import ../rules/logic { Statement }
@@ -27,6 +28,10 @@ fn is_current(purpose: Purpose, columns: Map<Property, Text>) -> Bool {
   }
 
   columns == session.vocabulary.names
+}
+
+fn may_save() -> Bool {
+  projects.refresh() and @opened is some((start, columns)) and is_current(start.purpose, columns)
 }
 
 pub fn enter_counterexample(statement: Statement) {
@@ -105,6 +110,8 @@ view ExampleForm(start: Opening, on.close) {
   }
 
   fn save() {
+    if not may_save() { return }
+
     // If the theorems object, the form is already saying so.
     if not @objections.is_empty() { return }
     example = Example.answering(
@@ -121,6 +128,12 @@ view ExampleForm(start: Opening, on.close) {
       :correct(original) => session.correct_example(original.name, example)
     }
 
+    on.close()
+  }
+
+  fn remove(original: Example) {
+    if not may_save() { return }
+    session.remove_example(original.name)
     on.close()
   }
 
@@ -163,14 +176,7 @@ view ExampleForm(start: Opening, on.close) {
     }
     <footer>
       if start.purpose is :correct(original) {
-        <button
-          type="button"
-          class="ghost danger aside"
-          on.click={
-            session.remove_example(original.name)
-            on.close()
-          }
-        >
+        <button type="button" class="ghost danger aside" on.click={remove(original)}>
           "Remove"
         </button>
       }
@@ -246,7 +252,7 @@ view Objections(objections: [Statement]) {
           type="button"
           class="link"
           aria-label="{name} is wrong"
-          on.click={session.withdraw(rule)}
+          on.click={if may_save() { session.withdraw(rule) }}
         >
           "It's wrong, so withdraw it"
         </button>

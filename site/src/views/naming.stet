@@ -44,6 +44,7 @@ view RenameForm(start: Names) {
   var noun = start.noun
 
   fn save() {
+    if not projects.refresh() or start != @names { return }
     projects.rename(tidy_title(@title), tidy_noun(@noun))
     @opened = none
   }

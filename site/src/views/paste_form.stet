@@ -1,4 +1,5 @@
 // The dialog in which more rows are pasted into the table. It says what saving would do.
+import ../projects
 import ../rules/exploration { Refusal }
 import ../rules/paste { Preview, Reversal }
 import ../rules/table_text { BadTable, read_rows }
@@ -44,11 +45,18 @@ view PasteForm() {
   live sample = (["name"] + labels(session.vocabulary, session.vocabulary.known())).join(", ")
 
   fn save() {
-    pasted = read_rows(session.vocabulary, @text) catch bad {
-      @problem = describe(bad)
-      return
+    // The forecast was for the table on the screen. In another, the rows could reverse answers that
+    // it didn't name.
+    seen = copy session.exploration
+    if not projects.refresh() { return }
+    if session.vocabulary.names != seen.vocabulary.names
+        or session.exploration.examples != seen.examples {
+      fail Refusal.table_changed
     }
 
+    // If other news has spoiled the paste, the forecast is already saying so.
+    if not @can_save { return }
+    pasted = read_rows(session.vocabulary, @text) catch _ { panic("the forecast read these rows") }
     session.paste(pasted)
     @is_open = false
   }

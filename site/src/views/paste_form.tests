@@ -1,7 +1,7 @@
 import test_tabs { BrowserTab, css, open_tab }
 import ../steps {
-  alert, assume, conjecture, counts, filled_in, marks, miss, open_pqr, press_each, prove_each, start_from,
-  table_names, take_up,
+  alert, assume, conjecture, counts, filled_in, marks, miss, open_pqr, press_each, prove_each,
+  start_from, table_names, take_up,
 }
 
 with test_tabs

@@ -1,4 +1,5 @@
 // The dialogs that add, rename and remove a property.
+import ../projects
 import ../rules/properties { Property }
 import ../rules/queue { open_questions }
 import ../rules/replacement { Shortcut, replacements }
@@ -15,6 +16,10 @@ var opened: Purpose? = none
 fn is_current(purpose: Purpose) -> Bool {
   :change(property, name) = purpose else return true
   session.vocabulary.names.get(property) == name
+}
+
+fn may_save() -> Bool {
+  projects.refresh() and @opened is some(purpose) and is_current(purpose)
 }
 
 fn close() { @opened = none }
@@ -56,6 +61,7 @@ view AddForm() {
   var problem: Text? = none
 
   fn save() {
+    if not may_save() { return }
     session.add_property(tidy_name(@name), @answers)
     close()
   }
@@ -137,7 +143,14 @@ view ChangeForm(property: Property, old_name: Text) {
   live added = replacements(session.facts.accepted, property)
 
   fn save() {
+    if not may_save() { return }
     session.rename_property(property, tidy_name(@name))
+    close()
+  }
+
+  fn remove() {
+    if not may_save() { return }
+    session.remove_property(property)
     close()
   }
 
@@ -166,16 +179,7 @@ view ChangeForm(property: Property, old_name: Text) {
     }
     if @problem is some(message) { <p class="alert danger" role="alert">{message}</p> }
     <footer>
-      <button
-        type="button"
-        class="ghost danger aside"
-        on.click={
-          session.remove_property(property)
-          close()
-        }
-      >
-        "Remove"
-      </button>
+      <button type="button" class="ghost danger aside" on.click={remove()}>"Remove"</button>
       <button type="button" on.click={close()}>"Cancel"</button>
       <button class="primary">"Rename"</button>
     </footer>
