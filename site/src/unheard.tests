@@ -5,7 +5,7 @@ import test_tabs { BrowserTab, css, open_blank_tab }
 import ./rules/cells { Example }
 import ./rules/samples { example, explore, rule }
 import ./saved_work { Project, Saved }
-import ./steps { press_each }
+import ./steps { conjecture, press_each }
 
 with test_tabs
 
@@ -123,4 +123,14 @@ test "saving any form ends just as if its tab had heard in time" {
     // So that they don't agree just because neither ever saves.
     if news == :nothing_here { expect expected.0 != json.encode(work_after(news)) }
   }
+}
+
+test "Proved doesn't make a theorem about a property that has replaced its own unheard" {
+  tab = open_blank_tab()
+  start_again(tab)
+  expect conjecture(tab) == "Every thing that is a is b."
+  tell(tab, :replaced_property, false)
+  press_each(tab, ["Proved"])
+  expect tab.texts(css(".ledger .math")) == ["c ⇒ d"]
+  expect tab.has_text(css("body"), "Nothing was saved")
 }
