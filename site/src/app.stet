@@ -36,6 +36,15 @@ claim before projects.start_over() { dialog.confirm returned true }
 claim before projects.discard_damaged(_) { dialog.confirm returned true }
 claim never uses Starter.exploration except [saved_work.first_visit, projects.start_over]
 
+// No answer or edit is saved before the tab has taken in other tabs' saves, and found its
+// exploration still there. Starting over, which is confirmed, clears whatever they did anyway.
+claim before projects.change(_) {
+  projects.refresh returned true or dialog.confirm returned true
+}
+
+claim before projects.rename(_, _) { projects.refresh returned true }
+claim before projects.write_note(_, _) { projects.refresh returned true }
+
 // No other answer or edit, such as leaving a question open, makes a theorem on the side.
 claim never uses Exploration.accept except [session.accept]
 claim never uses Exploration.remove_property except [session.remove_property]

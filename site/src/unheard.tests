@@ -134,3 +134,46 @@ test "Proved doesn't make a theorem about a property that has replaced its own u
   expect tab.texts(css(".ledger .math")) == ["c ⇒ d"]
   expect tab.has_text(css("body"), "Nothing was saved")
 }
+
+// Each control outside a form that saves something about a statement.
+table Control | label: Str           | statement: Str {
+  prove       | "Proved"             | "a>b"
+  leave_open  | "Leave open"         | "a>b"
+  note        | "Note"               | "a>b"
+  withdraw    | "Withdraw Theorem 1" | "c>b"
+}
+
+fn work_after_both(news: News, control: Control) -> Saved {
+  var saved = work_after(news)
+  edit it = saved.projects[0].exploration
+  statement = rule(control.statement)
+  match control {
+    :prove => it.accept(statement)
+    :leave_open => it.leave_open(statement)
+    :note => it.write_note(statement, "See Lang.")
+    :withdraw => it.withdraw(statement)
+  }
+
+  saved
+}
+
+test "an answer, a note or a withdrawal is saved for the statement that was shown, or not at all" {
+  set_time_limit(3m)
+  control = each(Control.all)
+  tab = open_blank_tab()
+  for news in News.all {
+    start_again(tab)
+    tell(tab, news, false)
+    if control == :note {
+      tab.paste(control.label, "See Lang.")
+    } else {
+      press_each(tab, [control.label])
+    }
+
+    is_refused = news is :renamed_property | :replaced_property | :deleted
+      or (news == :proved and control != :withdraw)
+    expected = if is_refused { work_after(news) } else { work_after_both(news, control) }
+    expect (news, tab.stored(:local, "explorations")) == (news, some(json.encode(expected)))
+    expect tab.has_text(css("body"), "Nothing was saved") == is_refused
+  }
+}
