@@ -125,6 +125,9 @@ It's written in Stet, whose pages are experimental. It has only been tried in Ch
 - **Saving a form ends just as if its tab had heard of every other tab's change in time.** If what
   it's about has changed, it closes with that notice and saves nothing. Otherwise both changes are
   kept. That goes for its Remove and withdraw buttons too.
+- **Proved, Leave open, Withdraw and a note are for the statement that was shown.** If another tab has
+  just changed its verdict, renamed or removed one of its properties, or deleted the exploration, a
+  notice says that nothing was saved.
 - **A note is saved as it's typed,** so it's in other tabs and in a saved file before you answer.
   Typing it is one step for Undo.
 - **A browser that's killed may lose its last minute** of work.
@@ -214,6 +217,9 @@ what it was given, is only tested.
 
 - **Deleting an exploration, starting one over and discarding damaged text wait for you to confirm.**
   That each touches just that one, and that nothing else throws work away, is only tested.
+- **An answer, an edit or a note is only saved after the function that takes in other tabs' saves
+  has found the exploration still there.** Starting over, Undo and Redo aren't covered. That it does
+  take them in, and that a form then closes if what it's about has changed, is only tested.
 - **Only the functions behind "Proved" and a property's "Remove" make a theorem.** The theorems that
   Undo or a file brings back are only tested.
 - **An example that you enter, pick or correct is made from a form's answers.** What the form opens
@@ -240,7 +246,8 @@ changed letter in a name, can't be noticed. An answer that a file has twice is k
   each kind of line in the export.
 - That the form is given the statement on the card, saving, Undo, and two tabs at once. Each
   editing form is tried against eight kinds of change in another tab, and a note against shuffled
-  ways of leaving its conjecture and coming back.
+  ways of leaving its conjecture and coming back. Each button that saves an answer or an edit is
+  also tried against ten kinds of change that its tab hasn't heard of.
 - The wording of statements, results and citations. The lines of generated reports are read back,
   and compared with the statements that they stand for.
 - The order of the queue and of the columns, the card's evidence, and its remark that a conjecture

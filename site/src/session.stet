@@ -1,4 +1,5 @@
 // The exploration that's on the screen, and all that the researcher can do to it.
+import widgets/toasts
 import ./projects
 import ./rules/cells { Example }
 import ./rules/exploration { Exploration, Refusal, Verdict, verdict_by }
@@ -48,6 +49,25 @@ pub live counts = tally(@facts)
 
 pub fn verdict(statement: Statement) -> Verdict { verdict_by(@rows, @facts.accepted, statement) }
 
+// Takes in other tabs' saves, and says whether the statement still reads and stands as it was
+// shown. A new property takes the number of one that was removed, so it could now mean something
+// else.
+fn is_as_shown(statement: Statement) -> Bool {
+  names = copy @vocabulary.names
+  verdict_shown = verdict(statement)
+  is_same = projects.refresh()
+    and names.all(
+      (each, name) => not statement.mentions(each) or @vocabulary.names.get(each) == name
+    )
+    and verdict(statement) == verdict_shown
+
+  if not is_same {
+    toasts.show("Nothing was saved, since another tab had just changed that statement.")
+  }
+
+  is_same
+}
+
 fn answer_with(answer: Answer, make_change: pure fn(edit Exploration) fails Refusal) {
   before = Outcome {
     answer,
@@ -61,10 +81,18 @@ fn answer_with(answer: Answer, make_change: pure fn(edit Exploration) fails Refu
   if @queue.is_empty() { @screen = :results }
 }
 
-pub fn accept(statement: Statement) { answer_with(:proved(statement), it => it.accept(statement)) }
+pub fn accept(statement: Statement) {
+  if is_as_shown(statement) { answer_with(:proved(statement), it => it.accept(statement)) }
+}
 
 pub fn leave_open(statement: Statement) {
-  answer_with(:left_open(statement), it => it.leave_open(statement))
+  if is_as_shown(statement) {
+    answer_with(:left_open(statement), it => it.leave_open(statement))
+  }
+}
+
+pub fn write_note(statement: Statement, note: Str) {
+  if is_as_shown(statement) { projects.write_note(statement, note) }
 }
 
 pub fn refute(statement: Statement, example: Example) {
@@ -94,7 +122,10 @@ pub fn take_up(statement: Statement) {
 
 pub fn show(screen: Screen) { @screen = screen }
 
-pub fn withdraw(statement: Statement) { projects.change(it => it.withdraw(statement)) }
+pub fn withdraw(statement: Statement) {
+  if is_as_shown(statement) { projects.change(it => it.withdraw(statement)) }
+}
+
 pub fn remove_example(name: Str) { projects.change(it => it.remove_example(name)) }
 
 pub fn correct_example(name: Str, example: Example) {

@@ -45,7 +45,7 @@ pub view QuestionCard(statement: Statement) {
       aria-label="Note"
       placeholder="A proof, a reference or a thought (optional)"
       value={session.exploration.note(statement)}
-      on.input={projects.write_note(statement, value)}
+      on.input={session.write_note(statement, value)}
     />
     <div class="answers">
       <button
