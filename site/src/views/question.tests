@@ -73,6 +73,18 @@ test "the card says when there's little evidence, or none" {
   expect tab.texts(css(".grounds")) == ["Nothing in the table fits that description."]
 }
 
+const any_will_do = "The table is empty, so any example will refute this."
+const untested = "No example puts the statement to the test yet."
+
+test "the card doesn't say of an empty table that any example will refute an implication" {
+  tab = open_tab("/")
+  start_from(tab, "Empty", "name, A, B")
+  expect conjecture(tab) == "There is no object at all."
+  expect tab.texts(css(".grounds")) == [any_will_do]
+  take_up(tab, "A ⇒ B")
+  expect tab.texts(css(".grounds")) == [untested]
+}
+
 test "an example that might break the statement is picked, and its row is updated in one step" {
   tab = open_pqr()
   take_up(tab, "A ⇒ B")
