@@ -85,6 +85,36 @@ test "the card doesn't say of an empty table that any example will refute an imp
   expect tab.texts(css(".grounds")) == [untested]
 }
 
+test "the card says that any example will refute a statement just when each possible one does" {
+  set_time_limit(2m)
+  theorem = each("", "any object ⇒ A", "B ⇒ impossible", "A ⇒ B")
+  tab = open_tab("/")
+  start_from(tab, "Empty", "name, A, B")
+  if not theorem.is_empty() { prove_each(tab, [theorem]) }
+
+  objects: List<Text> = ["", "A", "B", "AB"]
+  possible = objects.filter(object => theorem.is_empty() or not is_broken_by(theorem, object))
+  for premises in ["any object", "A", "B", "A + B"] {
+    for conclusion in ["A", "B", "impossible"] {
+      formula = "{premises} ⇒ {conclusion}"
+      breakers = possible.filter(object => is_broken_by(formula, object))
+
+      // One that nothing can break is proved, so it never comes to the card.
+      if breakers.is_empty() { continue }
+      take_up(tab, formula)
+      expect (formula, tab.texts(css(".grounds")).join(""))
+        == (formula, if breakers == possible { any_will_do } else { untested })
+    }
+  }
+}
+
+// The object is written as the letters of the properties that it has.
+fn is_broken_by(formula: Str, object: Str) -> Bool {
+  (premises, some(conclusion)) = formula.cut_text(" ⇒ ") else panic("a formula needs a ⇒")
+  ["A", "B"].all(letter => object.contains(letter) or not premises.contains(letter))
+    and not object.contains(conclusion)
+}
+
 test "an example that might break the statement is picked, and its row is updated in one step" {
   tab = open_pqr()
   take_up(tab, "A ⇒ B")
