@@ -117,6 +117,8 @@ It's written in Stet, whose pages are experimental. It has only been tried in Ch
   to preview, and 2.4 to save as a table of 1,500.
 - **"Proved" takes your word for it.** A theorem can be withdrawn, and later ones are then
   renumbered.
+- **With an empty table, the card says that any example will refute the statement** just when
+  everything that obeys the theorems breaks it. Otherwise it says that no example tests it yet.
 - **A question that you take up stays on the card** until the next answer, edit or reload.
 - **Undo lasts until** you reload, switch explorations, or change the same one in another tab.
 - **A form closes, with a notice, if another tab changes what it's about:** its exploration is
@@ -248,16 +250,18 @@ changed letter in a name, can't be noticed. An answer that a file has twice is k
   editing form is tried against eight kinds of change in another tab, and a note against shuffled
   ways of leaving its conjecture and coming back. Each button that saves an answer or an edit is
   also tried against ten kinds of change that its tab hasn't heard of.
+- Which names lose their article, which is tried on generated names in several alphabets.
 - The wording of statements, results and citations. The lines of generated reports are read back,
   and compared with the statements that they stand for.
 - The order of the queue and of the columns, the card's evidence, and its remark that a conjecture
-  would follow from an open question. That the remark is true when it's made is proved.
+  would follow from an open question. That the remark is true when it's made is proved, and so is the
+  rule for whether any example would refute a statement.
 - That with no unknown cells the questions come as they did before. The starters' sessions are
   written out in the tests.
 - The counts in the progress bar, which are compared with a verdict on each statement, and the
   warning of what goes with a property.
 - The map, its size on Results, and reading a pasted table or more rows, which is compared cell by
-  cell on generated tables.
+  cell on generated tables. So are the rules for its corner and its separator.
 - That a paste is one step for Undo, that Cancel changes nothing, and what a refusal says.
 - The starters and their hints. The numbers are checked against arithmetic. The groups and rings are
   entered by hand, and the tests check only that what their shelves can't refute is a list of
@@ -274,6 +278,7 @@ changed letter in a name, can't be noticed. An answer that a file has twice is k
 | projects.stet, session.stet | The page's state: what's saved, and what's being asked |
 | views/ | Each part of the page, with its styles and its page tests |
 | model.tests, session.tests | The plain model, and the random sessions that compare the page with it |
+| unheard.tests | Each way of saving, in a tab that hasn't yet heard of another's save |
 
 Of Stet's page parts, it uses the look, data_table, zoomable, undo, uploads, icons, dialog, toasts,
 tabs, menus, tooltips, shortcuts and MultiSelect. Look up has plain checkboxes in place of a

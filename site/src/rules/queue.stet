@@ -1,10 +1,10 @@
 // The questions that are still to be asked, in order.
-import ./cells { Row }
+import ./cells { Example, Row }
 import ./conjectures { conjectures, conjectures_cover, is_conjecture, is_refuted }
 import ./draft { Draft }
 import ./exploration { Exploration, verdict_by }
-import ./logic { Statement, follows, is_consequence, meets }
-import ./properties { max_properties }
+import ./logic { Statement, breaks, follows, is_consequence, meets, obeys_all }
+import ./properties { PropertySet, max_properties, no_properties }
 
 // Whether the cells are known to have both a statement's premises and its conclusion.
 pub fn is_evidence(cells: Draft, statement: Statement) -> Bool {
@@ -13,6 +13,18 @@ pub fn is_evidence(cells: Draft, statement: Statement) -> Bool {
       and (every p in 0..max_properties { cells.choice(p) == true or not statement.mentions(p) }))
 
   cells.has.includes(statement.premises) and meets(cells.has, statement.conclusion)
+}
+
+// Whether an example would refute the statement whatever its answers, even if it had none.
+pub fn is_refuted_by_anything(theorems: [Statement], statement: Statement) -> Bool {
+  claim if (any object: PropertySet { obeys_all(object, theorems) }) {
+    result == (every object: PropertySet {
+      not obeys_all(object, theorems) or breaks(object, statement)
+    })
+  }
+
+  unknown = Example { name: "", properties: no_properties, blanks: no_properties.complement() }
+  unknown.row(theorems).cells.refutes(statement)
 }
 
 // How many rows are known to have each property.

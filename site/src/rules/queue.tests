@@ -1,5 +1,3 @@
-import ./cells { Example }
-import ./properties { PropertySet }
 import ./samples { example, explore, rule, rules }
 
 test "the most general question comes first, and then the one that concludes the most" {

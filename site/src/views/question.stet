@@ -2,7 +2,7 @@
 import icons { Icon }
 import ../projects
 import ../rules/logic { Statement }
-import ../rules/queue { is_evidence, would_follow_from }
+import ../rules/queue { is_evidence, is_refuted_by_anything, would_follow_from }
 import ../rules/wording { formula, in_brief, in_prose }
 import ../session
 import ../starters/starter { Starter }
@@ -13,7 +13,11 @@ import ./sentence { Sentence }
 fn grounds(statement: Statement) -> Text {
   names = session.rows.filter(row => is_evidence(row.cells, statement)).map(row => row.example.name)
   if session.rows.is_empty() {
-    return "The table is empty, so any example will refute this."
+    if is_refuted_by_anything(session.facts.accepted, statement) {
+      return "The table is empty, so any example will refute this."
+    }
+
+    return "No example puts the statement to the test yet."
   }
 
   if names.is_empty() {
