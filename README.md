@@ -24,7 +24,7 @@ It's written in Stet, whose pages are experimental. It has only been tried in Ch
   the rest is just letters of any alphabet, digits, spaces, hyphens and apostrophes. Any other name
   shows whole, as "a b = b a" and "a C\*-algebra" do, also in work that's already saved. A variable
   before plain words can't be told from an article, so "a divides b" still loses its "a". The word
-  for the objects always loses its article.
+  for the objects always loses its article. A note is never reworded, even one that quotes a name.
 - **In a pasted table, headings come first, along the top, and so do names, down the side.** Its
   first cell is the corner between them. In New and Paste rows alike, that has to be blank, "name" or
   the exploration's word for its objects, in any capitals. Any other table is refused, and that cell
