@@ -126,7 +126,8 @@ It's written in Stet, whose pages are experimental. It has only been tried in Ch
   also closes if a column is added, renamed or removed. What was entered in it is then lost.
 - **Saving a form ends just as if its tab had heard of every other tab's change in time.** If what
   it's about has changed, it closes with that notice and saves nothing. Otherwise both changes are
-  kept. That goes for its Remove and withdraw buttons too.
+  kept. That goes for its Remove and withdraw buttons too, while Paste rows refuses once, as above.
+  It goes by how the work now stands, so it can't tell a property from a new one of the same name.
 - **Proved, Leave open, Withdraw and a note are for the statement that was shown.** If another tab has
   just changed its verdict, renamed or removed one of its properties, or deleted the exploration, a
   notice says that nothing was saved.
@@ -248,8 +249,8 @@ changed letter in a name, can't be noticed. An answer that a file has twice is k
   each kind of line in the export.
 - That the form is given the statement on the card, saving, Undo, and two tabs at once. Each
   editing form is tried against eight kinds of change in another tab, and a note against shuffled
-  ways of leaving its conjecture and coming back. Each button that saves an answer or an edit is
-  also tried against ten kinds of change that its tab hasn't heard of.
+  ways of leaving its conjecture and coming back. Each way of saving from those forms, the card and
+  the list of answers is also tried against ten kinds of change that its tab hasn't heard of.
 - Which names lose their article, which is tried on generated names in several alphabets.
 - The wording of statements, results and citations. The lines of generated reports are read back,
   and compared with the statements that they stand for.
