@@ -109,6 +109,11 @@ It's written in Stet, whose pages are experimental. It has only been tried in Ch
 - **The best-supported conjecture comes first,** since its proof tends to settle the most.
 - **A pasted table is refused if its crosses could mean either answer:** if it has x beside another
   mark for yes, or ✗ beside nothing but blanks or other marks for no. A "?" changes neither case.
+  A × or an x is yes in a paste that has no other mark for yes, even if you meant it as no.
+- **A subheading in a sheet becomes an example,** with no under each heading.
+- **From properties splits a name at its commas.**
+- **A line of the results that has several conclusions** doesn't say which one a note belongs to.
+- **The map shortens long names,** so two of them may look alike there.
 - **The map's conjectured arrows don't chain** while cells are unknown: "A ⇒ B" and "B ⇒ C" can both
   be unsettled though "A ⇒ C" is refuted. They can even go round in a circle, so some may point up.
 - **There's room for 16 properties,** because every set of them is tried. With 16 properties, 200
@@ -120,7 +125,8 @@ It's written in Stet, whose pages are experimental. It has only been tried in Ch
 - **With an empty table, the card says that any example will refute the statement** just when
   everything that obeys the theorems breaks it. Otherwise it says that no example tests it yet.
 - **A question that you take up stays on the card** until the next answer, edit or reload.
-- **Undo lasts until** you reload, switch explorations, or change the same one in another tab.
+- **Undo lasts until** you reload, switch explorations, or change the same one in another tab. It
+  goes back 200 steps at most.
 - **A form closes, with a notice, if another tab changes what it's about:** its exploration is
   deleted, or the names, the property or the example that it edits are changed. An example's form
   also closes if a column is added, renamed or removed. What was entered in it is then lost.
