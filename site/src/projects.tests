@@ -1,6 +1,7 @@
 import test_tabs { BrowserTab, css, open_blank_tab, open_tab, role, wait }
 import ./steps {
-  add_example, conjecture, unknown, enter_s4, open_midway, press_each, start_from, table_names,
+  add_example, conjecture, enter_s4, filled_in, marks, open_copy, open_midway, open_pqr, press_each,
+  prove_each, start_from, table_names, unknown,
 }
 
 with test_tabs
@@ -30,6 +31,19 @@ test "Undo takes back an answer, and Redo gives it again" {
   expect tab.count(css(".outcome")) == 0 and tab.is_disabled("Undo")
   press_each(tab, ["Redo"])
   expect conjecture(tab) == second and table_names(tab).has("S₄")
+}
+
+test "Undo goes back 200 steps at most" {
+  set_time_limit(5m)
+  tab = open_pqr()
+  for press in 0..201 {
+    press_each(tab, [if press % 2 == 0 { "Proved" } else { "Withdraw Theorem 1" }])
+  }
+
+  press_each(tab, List.filled(200, "Undo"))
+  expect tab.is_disabled("Undo")
+  expect tab.texts(css(".ledger .tag")) == ["Theorem 1"]
+  expect tab.texts(css(".ledger .math")) == ["A ⇒ B"]
 }
 
 test "starting over can be undone" {
@@ -203,6 +217,16 @@ test "later damage is offered beside the earlier, and each is discarded by itsel
   press_each(other, ["Proved"])
   press_each(tab, ["Discard"])
   expect offered(other) == earlier and conjecture(tab) == second
+}
+
+test "a saved file has just this form, and opens with its cells filled in" {
+  tab = open_tab("/")
+  start_from(tab, "Mine", "name, A, B\nQ, 1, ?")
+  prove_each(tab, ["A ⇒ B"])
+  open_copy(tab)
+  expect tab.downloads()[0].text()
+    == `{"title":"Mine","conventions":"","exploration":{"vocabulary":{"noun":"object","names":[[0,"A"],[1,"B"]]},"examples":[{"name":"Q","properties":{"bits":1},"note":"","filled_in":{"bits":2}}],"accepted":[{"premises":{"bits":1},"conclusion":{"has":1}}],"left_open":[],"notes":[]}}`
+  expect tab.is_disabled("Undo") and marks(tab, "Q") == "xx" and filled_in(tab) == ["Q B"]
 }
 
 test "work that was saved before cells were remembered opens, and they're all its own" {

@@ -15,6 +15,16 @@ test "an exploration and its objects can be renamed" {
   expect conjecture(tab) == "Every finite group that is solvable is metabelian."
 }
 
+test "a blank title is Untitled, and a blank word for the objects is object" {
+  tab = open_tab("/")
+  press_each(tab, ["Finite groups", "Rename…"])
+  tab.type("Title", " ")
+  tab.type("Each example is a…", " ")
+  press_each(tab, ["Rename"])
+  expect tab.texts(css(".subject .math")) == ["Untitled"]
+  expect conjecture(tab) == "Every object that is solvable is metabelian."
+}
+
 test "the dialog goes if another tab deletes its exploration" {
   one = open_tab("/")
   start_from(one, "Mine", "name,cyclic\nC₃,x")

@@ -126,6 +126,27 @@ test "a refused paste changes nothing, and stays in the dialog to be mended" {
   expect table(tab) == pqr + ["S x??", "T .??"]
 }
 
+test "of two mistakes, New names the crosses, and Paste rows the cell that can't be read" {
+  text = "name, A, B / S, x, maybe / T, 1, 0"
+  tab = open_pqr()
+  paste(tab, text)
+  expect alert(tab) == "In the row of “S”, “maybe” is neither yes nor no. It's under “B”."
+  press_each(tab, ["Cancel"])
+  start_from(tab, "Mine", text.replace(" / ", "\n"))
+  expect alert(tab) == "It has both 1 and x. Write yes in one way, and leave a cell blank for no."
+}
+
+test "a subheading becomes an example, and a × is yes unless another mark is" {
+  text = "name, A, B / Small ones / S, ×, ×"
+  tab = open_pqr()
+  paste(tab, "{text} / T, ✓, ×")
+  expect alert(tab).starts_with("It has both ✓ and ×.") and tab.is_disabled(save)
+  press_each(tab, ["Cancel"])
+  paste(tab, text)
+  press_each(tab, [save])
+  expect table(tab) == pqr + ["Small ones ..?", "S xx?"]
+}
+
 test "a paste that lacks its names or its headings is refused, until it has a corner" {
   tab = open_pqr()
   press_each(tab, ["Paste rows"])

@@ -1,7 +1,7 @@
-import test_tabs { css, open_tab }
+import test_tabs { BrowserTab, css, open_tab }
 import ../steps {
-  add_example, alert, conjecture, unknown, marks, open_abc, open_midway, play_out, press_each,
-  prove_each, start_from, table_names, take_up, counts, suspects,
+  add_example, alert, conjecture, counts, marks, miss, open_abc, open_midway, open_pqr, play_out,
+  press_each, prove_each, start_from, suspects, table_names, take_up, unknown,
 }
 
 with test_tabs
@@ -57,6 +57,22 @@ test "a new property is unknown for an example that another tab adds meanwhile" 
   one.type("Name", "sporadic")
   press_each(one, ["Add to the table"])
   expect unknown(one) == ["A₆ sporadic"]
+}
+
+test "a new property is unknown for an example that another tab renames meanwhile" {
+  tab = open_pqr()
+  press_each(tab, ["Add property", "P: Yes", "Q: Yes"])
+  tab.type("Name", "D")
+  if each(true, false) { rename_q(open_tab("/")) } else { miss(tab, other => rename_q(other)) }
+  press_each(tab, ["Add to the table"])
+  expect table_names(tab) == ["P", "S", "R"]
+  expect ["P", "S", "R"].map(name => marks(tab, name)) == ["xxxx", "x?.?", "...?"]
+}
+
+fn rename_q(tab: BrowserTab) {
+  press_each(tab, ["Correct Q"])
+  tab.type("Name", "S")
+  press_each(tab, ["Save to the table"])
 }
 
 test "a new property with no answers refutes nothing, and raises two conjectures" {
@@ -169,6 +185,18 @@ test "a new theorem's note gives the theorems that it came from, and their notes
   expect tab.texts(css(".ledger .math")) == ["A + C ⇒ impossible"]
   expect tab.texts(css(".ledger small"))
     == [if earlier.is_empty() { origin } else { "{earlier} · {origin}" }]
+}
+
+test "a note that a removal wrote is quoted whole by the next" {
+  tab = open_tab("/")
+  start_from(tab, "Mine", "name, A, B, C, D\nP, 1, 1, 1, 1\nR, 0, 0, 0, 0")
+  take_up(tab, "A ⇒ B")
+  tab.type("Note", "Lemma 1")
+  prove_each(tab, ["A ⇒ B", "B ⇒ C", "C ⇒ D"])
+  press_each(tab, ["Change B", "Remove", "Change C", "Remove"])
+  expect tab.texts(css(".ledger .math")) == ["A ⇒ D"]
+  expect tab.texts(css(".ledger small"))
+    == ["From “A ⇒ C” (From “A ⇒ B” (Lemma 1) and “B ⇒ C”.) and “C ⇒ D”."]
 }
 
 test "a new theorem holds up the cells that the old ones filled in, until it's withdrawn" {

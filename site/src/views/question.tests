@@ -48,6 +48,18 @@ test "a hint says which of a row's answers it reverses, and keeps what it doesn'
     and tab.texts(css(".example small"))[7..] == ["Permutations"]
 }
 
+test "a hint that reverses a yes and a no names both, and corrects the row" {
+  tab = open_tab("/")
+  add_example(tab, "S₄", ["cyclic: Yes", "solvable: No"])
+  expect conjecture(tab) == "Every group that is solvable is metabelian."
+  press_each(tab, ["Give me a hint", "Enter it"])
+  expect tab.texts(css(".reversals"))
+    == ["This reverses what the table says for cyclic and solvable."]
+  press_each(tab, ["Save to the table"])
+  expect table_names(tab)[7..] == ["S₄"] and marks(tab, "S₄") == ".....x..."
+  expect tab.texts(css(".outcome b")) == ["S₄ was corrected, and refutes the conjecture."]
+}
+
 test "a hint doesn't vouch for a property that the shelf doesn't know" {
   tab = open_tab("/")
   press_each(tab, ["Change solvable"])
