@@ -3,6 +3,7 @@ import widgets/dialog
 import widgets/tabs
 import widgets/toasts
 import widgets/tooltips
+import ./basis
 import ./projects
 import ./rules/cells { Example }
 import ./rules/exploration { Exploration }
@@ -36,14 +37,16 @@ claim before projects.start_over() { dialog.confirm returned true }
 claim before projects.discard_damaged(_) { dialog.confirm returned true }
 claim never uses Starter.exploration except [saved_work.first_visit, projects.start_over]
 
-// No answer or edit is saved before the tab has taken in other tabs' saves, and found its
-// exploration still there. Starting over, which is confirmed, clears whatever they did anyway.
-claim before projects.change(_) {
-  projects.refresh returned true or dialog.confirm returned true
+// No answer or edit is saved before the tab has taken in other tabs' saves, found its exploration
+// still there, and checked the save's basis. Starting over, which is confirmed, clears whatever
+// they did anyway.
+spec fn is_checked() -> Bool {
+  projects.refresh returned true and basis.may_save returned true
 }
 
-claim before projects.rename(_, _) { projects.refresh returned true }
-claim before projects.write_note(_, _) { projects.refresh returned true }
+claim before projects.change(_) { is_checked() or dialog.confirm returned true }
+claim before projects.rename(_, _) { is_checked() }
+claim before projects.write_note(_, _) { is_checked() }
 
 // No other answer or edit, such as leaving a question open, makes a theorem on the side.
 claim never uses Exploration.accept except [session.accept]
@@ -55,10 +58,10 @@ spec fn is_from_form(example: Example) -> Bool {
   any Example.answering(_, _, _, _) returned made { made == example }
 }
 
-claim before session.refute(_, example) { is_from_form(example) }
-claim before session.refute_by_row(_, _, example) { is_from_form(example) }
-claim before session.add_example(example) { is_from_form(example) }
-claim before session.correct_example(_, example) { is_from_form(example) }
+claim before session.refute(_, _, example) { is_from_form(example) }
+claim before session.refute_by_row(_, _, _, example) { is_from_form(example) }
+claim before session.add_example(_, example) { is_from_form(example) }
+claim before session.correct_example(_, _, example) { is_from_form(example) }
 
 claim never uses Exploration.add_example except [
   session.refute,
@@ -70,7 +73,7 @@ claim never uses Exploration.add_example except [
 ]
 
 // Pasted rows are only ever saved as they were read from the text.
-claim before session.paste(pasted) {
+claim before Exploration.paste(_, pasted) {
   any table_text.read_rows(_, _) returned rows { rows == pasted }
 }
 

@@ -1,11 +1,13 @@
-// The exploration that's on the screen, and all that the researcher can do to it.
-import widgets/toasts
+// The exploration that's on the screen, and all that the researcher can do to it. Whatever
+// saves asks `may_save` first. A form passes its own basis, and is told whether the save was made.
+import ./basis { Basis, basis_of, may_save }
 import ./projects
 import ./rules/cells { Example }
 import ./rules/exploration { Exploration, Refusal, Verdict, verdict_by }
 import ./rules/logic { Statement }
 import ./rules/properties { Property }
 import ./rules/queue { agenda }
+import ./rules/table_text { read_rows }
 import ./rules/tally { tally }
 
 pub table Screen | title: Str {
@@ -49,26 +51,19 @@ pub live counts = tally(@facts)
 
 pub fn verdict(statement: Statement) -> Verdict { verdict_by(@rows, @facts.accepted, statement) }
 
-// Takes in other tabs' saves, and says whether the statement still reads and stands as it was
-// shown. A new property takes the number of one that was removed, so it could now mean something
-// else.
-fn is_as_shown(statement: Statement) -> Bool {
-  names = copy @vocabulary.names
-  verdict_shown = verdict(statement)
-  is_same = projects.refresh()
-    and names.all(
-      (each, name) => not statement.mentions(each) or @vocabulary.names.get(each) == name
-    )
-    and verdict(statement) == verdict_shown
-
-  if not is_same {
-    toasts.show("Nothing was saved, since another tab had just changed that statement.")
-  }
-
-  is_same
+fn change(basis: Basis, make_change: pure fn(edit Exploration) fails Refusal) -> Bool {
+  if not may_save(basis) { return false }
+  projects.change(make_change)
+  true
 }
 
-fn answer_with(answer: Answer, make_change: pure fn(edit Exploration) fails Refusal) {
+// The same, for a change whose outcome the page reports.
+fn answer_with(
+  basis: Basis,
+  answer: Answer,
+  make_change: pure fn(edit Exploration) fails Refusal,
+) -> Bool {
+  if not may_save(basis) { return false }
   before = Outcome {
     answer,
     asked: @current,
@@ -79,37 +74,42 @@ fn answer_with(answer: Answer, make_change: pure fn(edit Exploration) fails Refu
   projects.change(make_change)
   @latest_outcome = (projects.revision, before)
   if @queue.is_empty() { @screen = :results }
+  true
 }
 
 pub fn accept(statement: Statement) {
-  if is_as_shown(statement) { answer_with(:proved(statement), it => it.accept(statement)) }
+  _ = answer_with(basis_of(statement), :proved(statement), it => it.accept(statement))
 }
 
 pub fn leave_open(statement: Statement) {
-  if is_as_shown(statement) {
-    answer_with(:left_open(statement), it => it.leave_open(statement))
-  }
+  _ = answer_with(basis_of(statement), :left_open(statement), it => it.leave_open(statement))
 }
 
 pub fn write_note(statement: Statement, note: Str) {
-  if is_as_shown(statement) { projects.write_note(statement, note) }
+  if may_save(basis_of(statement)) { projects.write_note(statement, note) }
 }
 
-pub fn refute(statement: Statement, example: Example) {
-  answer_with(:example(example.name), it => it.refute(statement, example))
+pub fn refute(basis: Basis, statement: Statement, example: Example) -> Bool {
+  answer_with(basis, :example(example.name), it => it.refute(statement, example))
 }
 
 // Updates a row that's already in the table, so that it refutes the statement.
-pub fn refute_by_row(statement: Statement, original: Example, example: Example) {
+pub fn refute_by_row(
+  basis: Basis,
+  statement: Statement,
+  original: Example,
+  example: Example,
+) -> Bool {
   only_adds = example.own_answers().includes(original.own_answers())
   answer_with(
+    basis,
     if only_adds { :example(example.name) } else { :correction(example.name) },
     it => it.refute_by_row(statement, original.name, example),
   )
 }
 
-pub fn add_example(example: Example) {
-  answer_with(:example(example.name), it => it.add_example(example))
+pub fn add_example(basis: Basis, example: Example) -> Bool {
+  answer_with(basis, :example(example.name), it => it.add_example(example))
 }
 
 // Makes a statement the current conjecture, ahead of its turn.
@@ -122,24 +122,40 @@ pub fn take_up(statement: Statement) {
 
 pub fn show(screen: Screen) { @screen = screen }
 
-pub fn withdraw(statement: Statement) {
-  if is_as_shown(statement) { projects.change(it => it.withdraw(statement)) }
+pub fn withdraw(basis: Basis, statement: Statement) {
+  _ = change(basis, it => it.withdraw(statement))
 }
 
-pub fn remove_example(name: Str) { projects.change(it => it.remove_example(name)) }
-
-pub fn correct_example(name: Str, example: Example) {
-  projects.change(it => it.correct_example(name, example))
+pub fn remove_example(basis: Basis, name: Str) -> Bool {
+  change(basis, it => it.remove_example(name))
 }
 
-pub fn paste(pasted: [Example]) { projects.change(it => it.paste(pasted)) }
-
-pub fn add_property(name: Str, answers: Map<Text, Bool>) {
-  projects.change(it => _ = it.add_property(name, answers))
+pub fn correct_example(basis: Basis, name: Str, example: Example) -> Bool {
+  change(basis, it => it.correct_example(name, example))
 }
 
-pub fn remove_property(property: Property) { projects.change(it => it.remove_property(property)) }
+// The text is read after the check, which may bring news of another word for its corner.
+pub fn paste(basis: Basis, text: Str) -> Bool {
+  if not may_save(basis) { return false }
+  pasted = read_rows(@vocabulary, text)
+  projects.change(it => it.paste(pasted))
+  true
+}
 
-pub fn rename_property(property: Property, name: Str) {
-  projects.change(it => it.rename_property(property, name))
+pub fn add_property(basis: Basis, name: Str, answers: Map<Text, Bool>) -> Bool {
+  change(basis, it => _ = it.add_property(name, answers))
+}
+
+pub fn remove_property(basis: Basis, property: Property) -> Bool {
+  change(basis, it => it.remove_property(property))
+}
+
+pub fn rename_property(basis: Basis, property: Property, name: Str) -> Bool {
+  change(basis, it => it.rename_property(property, name))
+}
+
+pub fn rename(basis: Basis, title: Str, noun: Str) -> Bool {
+  if not may_save(basis) { return false }
+  projects.rename(title, noun)
+  true
 }

@@ -55,7 +55,6 @@ pub type Refusal =
   | too_many_properties
   | pasted_twice(name: Text)
   | pasted_row_breaks(name: Text, rules: List<Statement>)
-  | table_changed
 
 pub type Verdict = proved | refuted | unsettled
 

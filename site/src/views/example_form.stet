@@ -1,8 +1,9 @@
 // The dialog in which an example is entered. The accepted theorems fill in what they can.
 import unicode
-import ../projects
+import ../basis { Basis }
 import ../rules/cells { Example }
 import ../rules/draft { Draft }
+import ../rules/exploration { Refusal }
 import ../rules/logic { Statement }
 import ../rules/properties { Property }
 import ../rules/wording { citation, counterexample_predicate, in_prose, label, labels, sentence }
@@ -16,22 +17,17 @@ pub type Purpose = refute(Statement) | refute_by_row(Statement, Example) | add |
 // What the form is for, and what it has in it to begin with.
 data Opening { purpose: Purpose, name: Text = "", note: Text = "", draft: Draft = Draft {} }
 
-// The open form, and the properties that it asks about.
-var opened: (Opening, Map<Property, Text>)? = none
+var opened: (Opening, Basis)? = none
 
-fn open(start: Opening) { @opened = (start, session.vocabulary.names) }
-
-fn is_current(purpose: Purpose, columns: Map<Property, Text>) -> Bool {
-  if purpose is :correct(example) | :refute_by_row(_, example)
-      and not session.exploration.examples.has(example) {
-    return false
+// The form asks about every column, and may replace a row.
+fn open(start: Opening) {
+  columns = session.vocabulary.names
+  basis: Basis = match start.purpose {
+    :correct(example) | :refute_by_row(_, example) => :row(columns, example)
+    :add | :refute(_) => :columns(columns)
   }
 
-  columns == session.vocabulary.names
-}
-
-fn may_save() -> Bool {
-  projects.refresh() and @opened is some((start, columns)) and is_current(start.purpose, columns)
+  @opened = (start, basis)
 }
 
 pub fn enter_counterexample(statement: Statement) {
@@ -71,13 +67,9 @@ pub fn correct_example(name: Str) {
 }
 
 pub view ExampleDialog() {
-  if @opened is some((start, columns)) {
-    <ProjectDialog
-      title_id="example-title"
-      is_current={is_current(start.purpose, columns)}
-      on.close={@opened = none}
-    >
-      <ExampleForm start={start} on.close={@opened = none}/>
+  if @opened is some((start, basis)) {
+    <ProjectDialog title_id="example-title" basis={basis} on.close={@opened = none}>
+      <ExampleForm start={start} basis={basis} on.close={@opened = none}/>
     </ProjectDialog>
   }
 }
@@ -88,7 +80,7 @@ table Purpose.title(self) -> Str {
   :correct(_)                        => "Correct an example"
 }
 
-view ExampleForm(start: Opening, on.close) {
+view ExampleForm(start: Opening, basis: Basis, on.close) {
   var name = start.name
   var note = start.note
   var draft = start.draft
@@ -110,10 +102,6 @@ view ExampleForm(start: Opening, on.close) {
   }
 
   fn save() {
-    if not may_save() { return }
-
-    // If the theorems object, the form is already saying so.
-    if not @objections.is_empty() { return }
     example = Example.answering(
       unicode.trim(@name),
       unicode.trim(@note),
@@ -121,23 +109,27 @@ view ExampleForm(start: Opening, on.close) {
       session.vocabulary.known(),
     )
 
-    match start.purpose {
-      :refute(statement) => session.refute(statement, example)
-      :refute_by_row(statement, original) => session.refute_by_row(statement, original, example)
-      :add => session.add_example(example)
-      :correct(original) => session.correct_example(original.name, example)
+    is_saved = match start.purpose {
+      :refute(statement) => session.refute(basis, statement, example)
+      :refute_by_row(statement, original) =>
+        session.refute_by_row(basis, statement, original, example)
+      :add => session.add_example(basis, example)
+      :correct(original) => session.correct_example(basis, original.name, example)
     }
 
-    on.close()
+    if is_saved { on.close() }
+  }
+
+  fn complain(refusal: Refusal) {
+    // If a theorem that the tab has just heard of objects, the form is already saying so.
+    if @objections.is_empty() { @problem = explain(refusal) }
   }
 
   fn remove(original: Example) {
-    if not may_save() { return }
-    session.remove_example(original.name)
-    on.close()
+    if session.remove_example(basis, original.name) { on.close() }
   }
 
-  <form on.submit={save() catch refusal { @problem = explain(refusal) }} on.input={@problem = none}>
+  <form on.submit={save() catch refusal { complain(refusal) }} on.input={@problem = none}>
     <h2 id="example-title">{start.purpose.title()}</h2>
     if start.purpose is :refute(statement) | :refute_by_row(statement, _) {
       <p class="wanted math">
@@ -170,7 +162,7 @@ view ExampleForm(start: Opening, on.close) {
       </small>
     }
     if not @objections.is_empty() {
-      <Objections objections={@objections}/>
+      <Objections objections={@objections} basis={basis}/>
     } else if @problem is some(message) {
       <p class="alert danger" role="alert">{message}</p>
     }
@@ -239,7 +231,7 @@ view Reversals(before: Draft, after: Draft) {
   }
 }
 
-view Objections(objections: [Statement]) {
+view Objections(objections: [Statement], basis: Basis) {
   accepted = session.exploration.accepted
 
   <div class="alert danger objections" role="alert">
@@ -252,7 +244,7 @@ view Objections(objections: [Statement]) {
           type="button"
           class="link"
           aria-label="{name} is wrong"
-          on.click={if may_save() { session.withdraw(rule) }}
+          on.click={session.withdraw(basis, rule)}
         >
           "It's wrong, so withdraw it"
         </button>

@@ -1,4 +1,5 @@
 // The answers so far, each of which can be taken back.
+import ../basis { basis_of }
 import ../rules/logic { Statement }
 import ../rules/queue { open_questions }
 import ../rules/wording { formula }
@@ -21,7 +22,7 @@ pub view Ledger() {
           <button
             class="ghost small"
             aria-label="Withdraw Theorem {at + 1}"
-            on.click={session.withdraw(statement)}
+            on.click={session.withdraw(basis_of(statement), statement)}
           >
             "Withdraw"
           </button>

@@ -1,17 +1,21 @@
 // An exploration's title and the word for its objects, and the dialog that changes them.
 import unicode
+import ../basis { Basis }
 import ../projects
 import ../rules/vocabulary { tidy_noun }
+import ../session
 import ./project_dialog { ProjectDialog }
 
 data Names { title: Text, noun: Text }
 
-live names = Names { title: projects.shown.title, noun: projects.shown.exploration.vocabulary.noun }
+fn Names.basis(self) -> Basis { :names(@title, @noun) }
 
 // The names as they were when the dialog was opened.
 var opened: Names? = none
 
-pub fn rename_project() { @opened = @names }
+pub fn rename_project() {
+  @opened = Names { title: projects.shown.title, noun: session.vocabulary.noun }
+}
 
 pub fn tidy_title(typed: Str) -> Text {
   title = unicode.trim(typed)
@@ -33,7 +37,7 @@ pub view NameFields(edit title: Text, edit noun: Text) {
 
 pub view RenameDialog() {
   if @opened is some(start) {
-    <ProjectDialog title_id="rename-title" is_current={start == @names} on.close={@opened = none}>
+    <ProjectDialog title_id="rename-title" basis={start.basis()} on.close={@opened = none}>
       <RenameForm start={start}/>
     </ProjectDialog>
   }
@@ -44,9 +48,7 @@ view RenameForm(start: Names) {
   var noun = start.noun
 
   fn save() {
-    if not projects.refresh() or start != @names { return }
-    projects.rename(tidy_title(@title), tidy_noun(@noun))
-    @opened = none
+    if session.rename(start.basis(), tidy_title(@title), tidy_noun(@noun)) { @opened = none }
   }
 
   <form on.submit={save()}>

@@ -1,6 +1,5 @@
 // The dialog in which more rows are pasted into the table. It says what saving would do.
-import ../projects
-import ../rules/exploration { Refusal }
+import ../basis { Basis }
 import ../rules/paste { Preview, Reversal }
 import ../rules/table_text { BadTable, read_rows }
 import ../rules/wording { in_brief, label, labels }
@@ -18,7 +17,7 @@ pub fn enter_rows() { @is_open = true }
 // The forecast follows another tab's changes, so they needn't close the dialog.
 pub view PasteDialog() {
   if @is_open {
-    <ProjectDialog title_id="paste-title" is_current={true} on.close={@is_open = false}>
+    <ProjectDialog title_id="paste-title" basis={:exploration} on.close={@is_open = false}>
       <PasteForm/>
     </ProjectDialog>
   }
@@ -47,21 +46,18 @@ view PasteForm() {
   fn save() {
     // The forecast was for the table on the screen. In another, the rows could reverse answers that
     // it didn't name.
-    seen = copy session.exploration
-    if not projects.refresh() { return }
-    if session.vocabulary.names != seen.vocabulary.names
-        or session.exploration.examples != seen.examples {
-      fail Refusal.table_changed
-    }
+    basis = Basis.table(session.vocabulary.names, session.exploration.examples)
 
     // If other news has spoiled the paste, the forecast is already saying so.
-    if not @can_save { return }
-    pasted = read_rows(session.vocabulary, @text) catch _ { panic("the forecast read these rows") }
-    session.paste(pasted)
-    @is_open = false
+    is_saved = session.paste(basis, @text) catch _ { return }
+    if is_saved {
+      @is_open = false
+    } else {
+      @problem = "Another tab has just changed the table. Check the paste, and save it again."
+    }
   }
 
-  <form on.submit={save() catch refusal { @problem = explain(refusal) }} on.input={@problem = none}>
+  <form on.submit={save()} on.input={@problem = none}>
     <h2 id="paste-title">"Paste rows"</h2>
     <TableField text={edit @text} sample={@sample} on.load={@problem = value}>
       "Any of the table's headings come first, along the top, and so do names, down the side. Leave the corner blank, or write “name” or “{session.vocabulary.noun}” there. A new name adds an example, and one that's in the table updates it. Choose one of x, 1 and yes to write for yes. A blank is no, and ? gives no answer."

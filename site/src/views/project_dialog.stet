@@ -1,18 +1,16 @@
 // The frame of each dialog that changes the shown exploration.
 import widgets/dialog
 import widgets/toasts
+import ../basis { Basis }
 import ../projects
 
-// It closes if another tab deletes the exploration, or changes what the form began from, so that a
-// form can't act on something else or write over newer work. The caller reports the second as
-// `is_current`. A stray click outside doesn't throw away what was entered.
-//
-// The tab may not have heard yet. So a form calls `projects.refresh` before it saves, and if it's
-// no longer current it just returns, which leaves the closing and the notice to this view.
-pub view ProjectDialog(title_id: HtmlName, is_current: Bool, on.close, children: view()) {
+// It closes, with a notice, if another tab deletes the exploration or changes the form's basis. So
+// a form can't act on something else, or write over newer work. A stray click outside doesn't throw
+// away what was entered.
+pub view ProjectDialog(title_id: HtmlName, basis: Basis, on.close, children: view()) {
   var project = projects.shown.id
 
-  live is_overtaken = @project != projects.shown.id or not is_current
+  live is_overtaken = @project != projects.shown.id or not basis.is_current()
 
   task close_if_overtaken {
     run while @is_overtaken

@@ -1,5 +1,5 @@
 // The dialogs that add, rename and remove a property.
-import ../projects
+import ../basis { Basis }
 import ../rules/properties { Property }
 import ../rules/queue { open_questions }
 import ../rules/replacement { Shortcut, replacements }
@@ -13,13 +13,8 @@ type Purpose = add | change(property: Property, name: Text)
 
 var opened: Purpose? = none
 
-fn is_current(purpose: Purpose) -> Bool {
-  :change(property, name) = purpose else return true
-  session.vocabulary.names.get(property) == name
-}
-
-fn may_save() -> Bool {
-  projects.refresh() and @opened is some(purpose) and is_current(purpose)
+fn Purpose.basis(self) -> Basis {
+  if self is :change(property, name) { :property(property, name) } else { :exploration }
 }
 
 fn close() { @opened = none }
@@ -32,10 +27,11 @@ pub fn change_property(property: Property) {
 
 pub view PropertyDialog() {
   if @opened is some(purpose) {
-    <ProjectDialog title_id="property-title" is_current={is_current(purpose)} on.close={close()}>
+    basis = purpose.basis()
+    <ProjectDialog title_id="property-title" basis={basis} on.close={close()}>
       match purpose {
-        :add => <AddForm/>
-        :change(property, name) => <ChangeForm property={property} old_name={name}/>
+        :add => <AddForm basis={basis}/>
+        :change(property, name) => <ChangeForm basis={basis} property={property} old_name={name}/>
       }
     </ProjectDialog>
   }
@@ -55,15 +51,13 @@ table Choice | answer: Bool? | word: Str {
   unknown    | none          | "Unknown"
 }
 
-view AddForm() {
+view AddForm(basis: Basis) {
   var name = ""
   var answers = Map<Text, Bool>()
   var problem: Text? = none
 
   fn save() {
-    if not may_save() { return }
-    session.add_property(tidy_name(@name), @answers)
-    close()
+    if session.add_property(basis, tidy_name(@name), @answers) { close() }
   }
 
   fn choose(example: Str, answer: Bool?) {
@@ -136,22 +130,18 @@ fn other_losses(property: Property, added: [Shortcut]) -> List<Text> {
   losses
 }
 
-view ChangeForm(property: Property, old_name: Text) {
+view ChangeForm(basis: Basis, property: Property, old_name: Text) {
   var name = old_name
   var problem: Text? = none
 
   live added = replacements(session.facts.accepted, property)
 
   fn save() {
-    if not may_save() { return }
-    session.rename_property(property, tidy_name(@name))
-    close()
+    if session.rename_property(basis, property, tidy_name(@name)) { close() }
   }
 
   fn remove() {
-    if not may_save() { return }
-    session.remove_property(property)
-    close()
+    if session.remove_property(basis, property) { close() }
   }
 
   accepted = session.exploration.accepted

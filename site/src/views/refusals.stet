@@ -17,6 +17,5 @@ pub fn explain(refusal: Refusal) -> Text {
       formulas = rules.map(rule => formula(session.vocabulary, rule)).join("; ")
       "The row of “{name}” would break {citation(session.exploration.accepted, rules)}: {formulas}."
     }
-    :table_changed => "Another tab has just changed the table. Check the paste, and save it again."
   }
 }
