@@ -151,7 +151,7 @@ pub fn as_file() -> Text {
 pub fn read_file(text: Str) -> ProjectFile? {
   // A file that was merged by hand may have an answer twice, but the page never sees that.
   claim if result is some(opened) {
-    opened.exploration.accepted.all_distinct(statement => statement)
+    opened.exploration.theorems.all_distinct(statement => statement)
       and opened.exploration.left_open.all_distinct(statement => statement)
   }
 

@@ -5,7 +5,7 @@ fn three_of_my_own() -> List<Project> {
   var tricky = explore(2, "ab")
   tricky.write_note(rule("a>b"), `"}},{"id":4,"title":"\`)
   [
-    Project { id: 3, title: "First", exploration: explore(2, "ab b", accepted: "a>b") },
+    Project { id: 3, title: "First", exploration: explore(2, "ab b", theorems: "a>b") },
     Project { id: 4, title: `],"next_id":9}{`, exploration: tricky },
     Project { id: 5, title: "Last", exploration: explore(1, "a", left_open: ">a") },
   ]

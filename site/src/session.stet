@@ -49,7 +49,7 @@ pub live queue = agenda(@facts, @taken_up)
 pub live current = @queue.first()
 pub live counts = tally(@facts)
 
-pub fn verdict(statement: Statement) -> Verdict { verdict_by(@rows, @facts.accepted, statement) }
+pub fn verdict(statement: Statement) -> Verdict { verdict_by(@rows, @facts.theorems, statement) }
 
 fn change(basis: Basis, make_change: pure fn(edit Exploration) fails Refusal) -> Bool {
   if not may_save(basis) { return false }

@@ -24,7 +24,7 @@ type News =
 // The first exploration is shown, with "a ⇒ b" on its card. The second is shown if that's deleted,
 // and is like it, so that a save meant for the first would go through.
 fn work_before() -> Saved {
-  exploration = explore(3, "abc a?b -", accepted: "c>b")
+  exploration = explore(3, "abc a?b -", theorems: "c>b")
   Saved {
     projects: [
       Project { id: 0, title: "Mine", exploration },

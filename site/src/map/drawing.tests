@@ -3,7 +3,7 @@ import ../rules/samples { Move, after, explore, rule }
 
 test "each arrow runs from the edge of its premise's box to the edge of its conclusion's" {
   // The boxes are 33.6 wide. That of b is from 0 to 30 down, and that of a from 58 to 88.
-  drawing = draw(explore(2, "ab -", accepted: "b>a"))
+  drawing = draw(explore(2, "ab -", theorems: "b>a"))
   expect drawing.nodes.map(node => (node.label, node.center.y)) == [("a", 73.0), ("b", 15.0)]
   [down, up] = drawing.arrows else panic("there's an arrow each way")
   expect (down.from, down.to, down.standing) == ("b", "a", :proved)

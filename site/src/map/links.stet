@@ -15,7 +15,7 @@ pub data Link { upper: Property, lower: Property, down: Standing?, up: Standing?
 fn standing(exploration: Exploration, rows: [Row], from: Property, to: Property) -> Standing? {
   statement = Statement { premises: set_of([from]), conclusion: :has(to) }
   has_evidence = rows.any(row => row.cells.has.has(from))
-  match verdict_by(rows, exploration.accepted, statement) {
+  match verdict_by(rows, exploration.theorems, statement) {
     :proved => :proved
     :unsettled if has_evidence and exploration.left_open.has(statement) => :open
     :unsettled if has_evidence => :conjectured

@@ -20,19 +20,19 @@ pub spec fn Example.has_own_cells_in(self, object: PropertySet) -> Bool {
   every p in 0..max_properties { @blanks.has(p) or object.has(p) == @properties.has(p) }
 }
 
-// Whether the example could turn out to be this object, going by its own cells and the rules.
-pub spec fn Example.can_be(self, rules: [Statement], object: PropertySet) -> Bool {
-  @has_own_cells_in(object) and obeys_all(object, rules)
+// Whether the example could turn out to be this object, going by its own cells and the theorems.
+pub spec fn Example.can_be(self, theorems: [Statement], object: PropertySet) -> Bool {
+  @has_own_cells_in(object) and obeys_all(object, theorems)
 }
 
 // Whether the cell has this answer however the example turns out.
-pub spec fn Example.is_forced(self, rules: [Statement], cell: Property, answer: Bool) -> Bool {
-  every object: PropertySet { not @can_be(rules, object) or object.has(cell) == answer }
+pub spec fn Example.is_forced(self, theorems: [Statement], cell: Property, answer: Bool) -> Bool {
+  every object: PropertySet { not @can_be(theorems, object) or object.has(cell) == answer }
 }
 
 // Whether the example breaks the statement however it turns out.
-pub spec fn Example.must_break(self, rules: [Statement], statement: Statement) -> Bool {
-  every object: PropertySet { not @can_be(rules, object) or breaks(object, statement) }
+pub spec fn Example.must_break(self, theorems: [Statement], statement: Statement) -> Bool {
+  every object: PropertySet { not @can_be(theorems, object) or breaks(object, statement) }
 }
 
 pub fn Example.own_answers(self) -> Draft {
@@ -60,13 +60,13 @@ pub fn Example.answering(name: Str, note: Str, answers: Draft, columns: Property
   }
 }
 
-pub fn Example.can_obey(self, rules: [Statement]) -> Bool {
-  claim result == (any object: PropertySet { @can_be(rules, object) })
+pub fn Example.can_obey(self, theorems: [Statement]) -> Bool {
+  claim result == (any object: PropertySet { @can_be(theorems, object) })
 
   // Older work had an answer in every cell, and those obeyed the theorems. So it all still opens.
-  claim result or not obeys_all(@properties, rules)
+  claim result or not obeys_all(@properties, theorems)
 
-  @own_answers().is_possible(rules)
+  @own_answers().is_possible(theorems)
 }
 
 // Its own answers, with those that it would need to break the statement.
@@ -74,26 +74,27 @@ pub fn Example.answers_to_break(self, statement: Statement) -> Draft {
   @own_answers().union(Draft.breaking(statement))
 }
 
-pub fn Example.might_break(self, rules: [Statement], statement: Statement) -> Bool {
-  claim result == (any object: PropertySet { @can_be(rules, object) and breaks(object, statement) })
+pub fn Example.might_break(self, theorems: [Statement], statement: Statement) -> Bool {
+  claim result
+    == (any object: PropertySet { @can_be(theorems, object) and breaks(object, statement) })
 
-  @answers_to_break(statement).is_possible(rules)
+  @answers_to_break(statement).is_possible(theorems)
 }
 
 // An example as the table has it. `cells` has both its own and those that are filled in.
 pub data Row { example: Example, cells: Draft }
 
-pub fn Example.row(self, rules: [Statement]) -> Row {
+pub fn Example.row(self, theorems: [Statement]) -> Row {
   claim result.example == self and not result.cells.has.overlaps(result.cells.lacks)
 
   // Its own cells are as they were given. Any other has just the answer that's forced, if one is.
   claim result.cells.includes(@own_answers())
-  claim if @can_obey(rules) { @has_forced_cells(rules, result.cells) }
+  claim if @can_obey(theorems) { @has_forced_cells(theorems, result.cells) }
 
   // An unknown cell never settles anything.
-  claim if @can_obey(rules) {
+  claim if @can_obey(theorems) {
     every statement: Statement {
-      result.cells.refutes(statement) == @must_break(rules, statement)
+      result.cells.refutes(statement) == @must_break(theorems, statement)
     }
   }
 
@@ -104,24 +105,24 @@ pub fn Example.row(self, rules: [Statement]) -> Row {
     }
   }
 
-  cells = @own_answers().filled_in(rules)
-  prove every p in 0..max_properties { cells.choice(p) == @own_answers().answer(rules, p) }
-  prove if @can_obey(rules) { @has_forced_cells(rules, cells) } by {
+  cells = @own_answers().filled_in(theorems)
+  prove every p in 0..max_properties { cells.choice(p) == @own_answers().answer(theorems, p) }
+  prove if @can_obey(theorems) { @has_forced_cells(theorems, cells) } by {
     prove every p in 0..max_properties {
-      cells.has.has(p) == @is_forced(rules, p, true)
-        and cells.lacks.has(p) == @is_forced(rules, p, false)
+      cells.has.has(p) == @is_forced(theorems, p, true)
+        and cells.lacks.has(p) == @is_forced(theorems, p, false)
     } by {
-      answer_is_forced(self, rules, p)
+      answer_is_forced(self, theorems, p)
     }
   }
 
-  prove if @can_obey(rules) {
-    every statement: Statement { cells.refutes(statement) == @must_break(rules, statement) }
+  prove if @can_obey(theorems) {
+    every statement: Statement { cells.refutes(statement) == @must_break(theorems, statement) }
   } by {
     prove every statement: Statement {
-      cells.refutes(statement) == @must_break(rules, statement)
+      cells.refutes(statement) == @must_break(theorems, statement)
     } by {
-      forced_cells_decide(self, rules, cells, statement)
+      forced_cells_decide(self, theorems, cells, statement)
     }
   }
 
@@ -130,50 +131,50 @@ pub fn Example.row(self, rules: [Statement]) -> Row {
 }
 
 // Whether the cells have just the answers that are forced.
-pub spec fn Example.has_forced_cells(self, rules: [Statement], cells: Draft) -> Bool {
+pub spec fn Example.has_forced_cells(self, theorems: [Statement], cells: Draft) -> Bool {
   every p in 0..max_properties {
-    cells.has.has(p) == @is_forced(rules, p, true)
-      and cells.lacks.has(p) == @is_forced(rules, p, false)
+    cells.has.has(p) == @is_forced(theorems, p, true)
+      and cells.lacks.has(p) == @is_forced(theorems, p, false)
   }
 }
 
-pub proof fn answer_is_forced(example: Example, rules: [Statement], cell: Property) {
-  require example.can_obey(rules)
+pub proof fn answer_is_forced(example: Example, theorems: [Statement], cell: Property) {
+  require example.can_obey(theorems)
 
-  spec answer = example.own_answers().answer(rules, cell)
-  claim (answer == true) == example.is_forced(rules, cell, true)
-  claim (answer == false) == example.is_forced(rules, cell, false)
+  spec answer = example.own_answers().answer(theorems, cell)
+  claim (answer == true) == example.is_forced(theorems, cell, true)
+  claim (answer == false) == example.is_forced(theorems, cell, false)
 }
 
 proof fn forced_cells_decide(
   example: Example,
-  rules: [Statement],
+  theorems: [Statement],
   cells: Draft,
   statement: Statement,
 ) {
-  require example.has_forced_cells(rules, cells)
-  claim cells.refutes(statement) == example.must_break(rules, statement)
+  require example.has_forced_cells(theorems, cells)
+  claim cells.refutes(statement) == example.must_break(theorems, statement)
 
   prove cells.has.includes(statement.premises) == (every p in 0..max_properties {
-    not statement.premises.has(p) or example.is_forced(rules, p, true)
+    not statement.premises.has(p) or example.is_forced(theorems, p, true)
   })
 
-  prove if example.must_break(rules, statement) {
+  prove if example.must_break(theorems, statement) {
     every p in 0..max_properties {
-      not statement.premises.has(p) or example.is_forced(rules, p, true)
+      not statement.premises.has(p) or example.is_forced(theorems, p, true)
     }
   }
 
-  prove if statement.conclusion is :has(p) and example.must_break(rules, statement) {
-    example.is_forced(rules, p, false)
+  prove if statement.conclusion is :has(p) and example.must_break(theorems, statement) {
+    example.is_forced(theorems, p, false)
   }
 }
 
 // Whatever an example refutes, it still does once more of its cells are answered.
-pub proof fn more_answers_refute_more(before: Example, after: Example, rules: [Statement]) {
+pub proof fn more_answers_refute_more(before: Example, after: Example, theorems: [Statement]) {
   require after.own_answers().includes(before.own_answers())
   claim every statement: Statement {
-    not before.must_break(rules, statement) or after.must_break(rules, statement)
+    not before.must_break(theorems, statement) or after.must_break(theorems, statement)
   }
 
   prove every object: PropertySet {

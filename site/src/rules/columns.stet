@@ -26,37 +26,37 @@ pub fn with_cell(example: Example, property: Property, answer: Bool?) -> Example
   }
 }
 
-// A cell that no rule mentions has no bearing on a statement that doesn't mention it either.
+// A cell that no theorem mentions has no bearing on a statement that doesn't mention it either.
 pub proof fn unmentioned_cell_is_idle(
   one: Example,
   other: Example,
   property: Property,
-  rules: [Statement],
+  theorems: [Statement],
 ) {
   require one.properties.minus(property) == other.properties.minus(property)
   require one.blanks.minus(property) == other.blanks.minus(property)
-  require every rule in rules { not rule.mentions(property) }
-  claim if one.can_obey(rules) { other.can_obey(rules) }
+  require every theorem in theorems { not theorem.mentions(property) }
+  claim if one.can_obey(theorems) { other.can_obey(theorems) }
   claim every statement: Statement {
-    if not statement.mentions(property) and other.must_break(rules, statement) {
-      one.must_break(rules, statement)
+    if not statement.mentions(property) and other.must_break(theorems, statement) {
+      one.must_break(theorems, statement)
     }
   }
 
   // Whatever one can turn out to be, the other can be its twin, which breaks the same statements.
   prove every object: PropertySet {
-    if one.can_be(rules, object) { other.can_be(rules, twin(object, other, property)) }
+    if one.can_be(theorems, object) { other.can_be(theorems, twin(object, other, property)) }
   } by {
-    prove every rule in rules {
-      breaks(twin(object, other, property), rule) == breaks(object, rule)
+    prove every theorem in theorems {
+      breaks(twin(object, other, property), theorem) == breaks(object, theorem)
     }
   }
 
   prove every statement: Statement {
     every object: PropertySet {
       if not statement.mentions(property)
-          and other.must_break(rules, statement)
-          and one.can_be(rules, object) {
+          and other.must_break(theorems, statement)
+          and one.can_be(theorems, object) {
         breaks(object, statement)
       }
     }
@@ -68,24 +68,25 @@ spec fn twin(object: PropertySet, example: Example, property: Property) -> Prope
   if example.properties.has(property) { object.plus(property) } else { object.minus(property) }
 }
 
-// Whether a rule about the property gives this cell's answer in a single step.
-fn hangs_on(cells: Draft, rules: [Statement], cell: Property, property: Property) -> Bool {
+// Whether a theorem about the property gives this cell's answer in a single step.
+fn hangs_on(cells: Draft, theorems: [Statement], cell: Property, property: Property) -> Bool {
   otherwise = cells.choosing(cell, not cells.has.has(cell))
-  rules.any(rule => rule.mentions(property) and otherwise.refutes(rule))
+  theorems.any(theorem => theorem.mentions(property) and otherwise.refutes(theorem))
 }
 
 // Whether the cell is a blank, or would be unknown if it were.
-spec fn is_blank_or_needed(example: Example, rules: [Statement], cell: Property) -> Bool {
+spec fn is_blank_or_needed(example: Example, theorems: [Statement], cell: Property) -> Bool {
   example.blanks.has(cell)
     or not Example { ..example, blanks: example.blanks.plus(cell) }.is_forced(
-      rules,
+      theorems,
       cell,
       example.properties.has(cell),
     )
 }
 
-// Whether `rest` is the example less one cell, once the rules have gone from `before` to `after`.
-// Each other cell reads as it did. Its own stay its own, and no others join them needlessly.
+// Whether `rest` is the example less one cell, once the theorems have gone from `before` to
+// `after`. Each other cell reads as it did. Its own stay its own, and no others join them
+// needlessly.
 pub spec fn is_kept_as(
   example: Example,
   rest: Example,
@@ -102,9 +103,9 @@ pub spec fn is_kept_as(
     })
 }
 
-// The example once a property has been removed, which changes the rules from `before` to `after`.
-// Cells that were forced by way of that one become its own. Only those that have to do, so that the
-// others are still unknown again if their theorems are withdrawn.
+// The example once a property has been removed, which changes the theorems from `before` to
+// `after`. Cells that were forced by way of that one become its own. Only those that have to do, so
+// that the others are still unknown again if their theorems are withdrawn.
 fn without_cell(
   example: Example,
   property: Property,
@@ -206,47 +207,57 @@ pub proof fn kept_cells_refute_alike(
 }
 
 // A cell can be made a blank just when that's filled in with its answer again.
-proof fn handing_back(example: Example, handed_back: Example, rules: [Statement], cell: Property) {
-  require example.can_obey(rules)
+proof fn handing_back(
+  example: Example,
+  handed_back: Example,
+  theorems: [Statement],
+  cell: Property,
+) {
+  require example.can_obey(theorems)
     and handed_back == Example { ..example, blanks: example.blanks.plus(cell) }
-  claim if handed_back.own_answers().answer(rules, cell) == example.properties.has(cell) {
+  claim if handed_back.own_answers().answer(theorems, cell) == example.properties.has(cell) {
     every object: PropertySet {
-      handed_back.can_be(rules, object) == example.can_be(rules, object)
+      handed_back.can_be(theorems, object) == example.can_be(theorems, object)
     }
   } else {
-    is_blank_or_needed(example, rules, cell)
+    is_blank_or_needed(example, theorems, cell)
   }
 
   // With fewer cells of its own, no more is forced.
   claim every other in 0..max_properties {
-    not is_blank_or_needed(example, rules, other) or is_blank_or_needed(handed_back, rules, other)
+    not is_blank_or_needed(example, theorems, other)
+      or is_blank_or_needed(handed_back, theorems, other)
   }
 
-  answer_is_forced(handed_back, rules, cell)
+  answer_is_forced(handed_back, theorems, cell)
   prove every other in 0..max_properties {
-    not is_blank_or_needed(example, rules, other) or is_blank_or_needed(handed_back, rules, other)
+    not is_blank_or_needed(example, theorems, other)
+      or is_blank_or_needed(handed_back, theorems, other)
   } by {
     prove every object: PropertySet {
-      if Example { ..example, blanks: example.blanks.plus(other) }.can_be(rules, object) {
-        Example { ..handed_back, blanks: handed_back.blanks.plus(other) }.can_be(rules, object)
+      if Example { ..example, blanks: example.blanks.plus(other) }.can_be(theorems, object) {
+        Example { ..handed_back, blanks: handed_back.blanks.plus(other) }.can_be(theorems, object)
       }
     }
   }
 }
 
-proof fn alike_examples_read_alike(one: Example, other: Example, rules: [Statement]) {
-  require other.can_obey(rules)
-  require every object: PropertySet { one.can_be(rules, object) == other.can_be(rules, object) }
-  claim one.can_obey(rules) and one.row(rules).cells == other.row(rules).cells
+proof fn alike_examples_read_alike(one: Example, other: Example, theorems: [Statement]) {
+  require other.can_obey(theorems)
+  require every object: PropertySet {
+    one.can_be(theorems, object) == other.can_be(theorems, object)
+  }
 
-  forced_cells_are_the_row(one, rules, other.row(rules).cells)
+  claim one.can_obey(theorems) and one.row(theorems).cells == other.row(theorems).cells
+
+  forced_cells_are_the_row(one, theorems, other.row(theorems).cells)
 }
 
-proof fn forced_cells_are_the_row(example: Example, rules: [Statement], cells: Draft) {
-  require example.can_obey(rules) and example.has_forced_cells(rules, cells)
-  claim example.row(rules).cells == cells
+proof fn forced_cells_are_the_row(example: Example, theorems: [Statement], cells: Draft) {
+  require example.can_obey(theorems) and example.has_forced_cells(theorems, cells)
+  claim example.row(theorems).cells == cells
 
-  spec found = example.row(rules).cells
+  spec found = example.row(theorems).cells
   prove every p in 0..max_properties {
     found.has.has(p) == cells.has.has(p) and found.lacks.has(p) == cells.lacks.has(p)
   }

@@ -1,4 +1,4 @@
-// An object that is only partly described, and what the accepted statements say about the rest.
+// An object that is only partly described, and what the theorems say about the rest.
 import ./logic { Statement, breaks, closure, meets, obeys_all }
 import ./properties { Property, PropertySet, max_properties, no_properties, set_of }
 
@@ -27,9 +27,9 @@ pub spec fn Draft.fits(self, object: PropertySet) -> Bool {
   object.includes(@has) and not object.overlaps(@lacks)
 }
 
-// Whether the object fits the draft and obeys the rules.
-pub spec fn Draft.allows(self, rules: [Statement], object: PropertySet) -> Bool {
-  @fits(object) and obeys_all(object, rules)
+// Whether the object fits the draft and obeys the theorems.
+pub spec fn Draft.allows(self, theorems: [Statement], object: PropertySet) -> Bool {
+  @fits(object) and obeys_all(object, theorems)
 }
 
 pub fn Draft.choice(self, property: Property) -> Bool? {
@@ -84,53 +84,56 @@ pub fn Draft.includes(self, other: Draft) -> Bool {
   @has.includes(other.has) and @lacks.includes(other.lacks)
 }
 
-// The object with the fewest properties that fits the draft and obeys the rules.
-pub fn Draft.least_object(self, rules: [Statement]) -> PropertySet? {
-  claim if result is some(object) { @allows(rules, object) }
+// The object with the fewest properties that fits the draft and obeys the theorems.
+pub fn Draft.least_object(self, theorems: [Statement]) -> PropertySet? {
+  claim if result is some(object) { @allows(theorems, object) }
   claim every object: PropertySet {
-    if @allows(rules, object) { result is some(least) and object.includes(least) }
+    if @allows(theorems, object) { result is some(least) and object.includes(least) }
   }
 
-  all = try closure(rules, @has)
+  all = try closure(theorems, @has)
   if all.overlaps(@lacks) { none } else { all }
 }
 
-pub fn Draft.is_possible(self, rules: [Statement]) -> Bool {
-  claim result == (any object: PropertySet { @allows(rules, object) })
+pub fn Draft.is_possible(self, theorems: [Statement]) -> Bool {
+  claim result == (any object: PropertySet { @allows(theorems, object) })
 
-  @least_object(rules) is not none
+  @least_object(theorems) is not none
 }
 
-// Whether the object has the property, if that was chosen or the rules leave no choice.
-pub fn Draft.answer(self, rules: [Statement], property: Property) -> Bool? {
+// Whether the object has the property, if that was chosen or the theorems leave no choice.
+pub fn Draft.answer(self, theorems: [Statement], property: Property) -> Bool? {
   claim every object: PropertySet {
-    if result is some(answer) and @allows(rules, object) { object.has(property) == answer }
+    if result is some(answer) and @allows(theorems, object) { object.has(property) == answer }
   }
 
   // A choice is always shown, and a blank is left only where either answer could be right.
   claim @choice(property) is none or result == @choice(property)
-  claim if result is none and @is_possible(rules) {
-    (any object: PropertySet { @allows(rules, object) and object.has(property) })
-      and (any object: PropertySet { @allows(rules, object) and not object.has(property) })
+  claim if result is none and @is_possible(theorems) {
+    (any object: PropertySet { @allows(theorems, object) and object.has(property) })
+      and (any object: PropertySet { @allows(theorems, object) and not object.has(property) })
   }
 
   if @choice(property) is some(chosen) { return chosen }
-  may_have = @choosing(property, true).is_possible(rules)
-  may_lack = @choosing(property, false).is_possible(rules)
+  may_have = @choosing(property, true).is_possible(theorems)
+  may_lack = @choosing(property, false).is_possible(theorems)
   if may_have == may_lack { none } else { may_have }
 }
 
-// The draft with every answer that the rules force put in.
-pub fn Draft.filled_in(self, rules: [Statement]) -> Draft {
-  claim every property in 0..max_properties { result.choice(property) == @answer(rules, property) }
+// The draft with every answer that the theorems force put in.
+pub fn Draft.filled_in(self, theorems: [Statement]) -> Draft {
+  claim every property in 0..max_properties {
+    result.choice(property) == @answer(theorems, property)
+  }
+
   claim not result.has.overlaps(result.lacks)
 
   var known = Draft {}
   for property in 0..max_properties {
     invariant not known.has.overlaps(known.lacks)
-    invariant every earlier in 0..property { known.choice(earlier) == @answer(rules, earlier) }
+    invariant every earlier in 0..property { known.choice(earlier) == @answer(theorems, earlier) }
 
-    known = known.choosing(property, @answer(rules, property))
+    known = known.choosing(property, @answer(theorems, property))
   }
 
   known
@@ -151,20 +154,20 @@ pub fn Draft.refutes(self, statement: Statement) -> Bool {
 }
 
 // The columns that still have no answer.
-pub fn Draft.undecided(self, rules: [Statement], columns: [Property]) -> List<Property> {
-  columns.filter(property => @answer(rules, property) is none)
+pub fn Draft.undecided(self, theorems: [Statement], columns: [Property]) -> List<Property> {
+  columns.filter(property => @answer(theorems, property) is none)
 }
 
-// Answers no wherever there's no answer yet. That changes no other answer, and breaks no rule.
-pub fn Draft.denying_the_rest(self, rules: [Statement], columns: [Property]) -> Draft {
-  claim if @is_possible(rules) {
-    result.is_possible(rules)
+// Answers no wherever there's no answer yet. That changes no other answer, and breaks no theorem.
+pub fn Draft.denying_the_rest(self, theorems: [Statement], columns: [Property]) -> Draft {
+  claim if @is_possible(theorems) {
+    result.is_possible(theorems)
       and (every property in columns {
-        result.answer(rules, property) == (@answer(rules, property) else false)
+        result.answer(theorems, property) == (@answer(theorems, property) else false)
       })
   }
 
-  blanks = @undecided(rules, columns)
+  blanks = @undecided(theorems, columns)
   draft = Draft { has: @has, lacks: @lacks.union(set_of(blanks)) }
 
   // The least object has only what's forced, so it lacks all the blanks at once.
@@ -173,35 +176,35 @@ pub fn Draft.denying_the_rest(self, rules: [Statement], columns: [Property]) -> 
       == (@fits(object) and (every property in blanks { not object.has(property) }))
   }
 
-  prove if @least_object(rules) is some(least) {
+  prove if @least_object(theorems) is some(least) {
     every property in blanks { not least.has(property) }
   }
 
-  prove if @least_object(rules) is some(least) { draft.allows(rules, least) }
+  prove if @least_object(theorems) is some(least) { draft.allows(theorems, least) }
   draft
 }
 
-// Whether some object fits the draft and breaks no rule but this one.
-spec fn Draft.is_possible_without(self, rule: Statement, rules: [Statement]) -> Bool {
+// Whether some object fits the draft and breaks no theorem but this one.
+spec fn Draft.is_possible_without(self, theorem: Statement, theorems: [Statement]) -> Bool {
   any object: PropertySet {
-    @fits(object) and (every other in rules { other == rule or not breaks(object, other) })
+    @fits(object) and (every other in theorems { other == theorem or not breaks(object, other) })
   }
 }
 
-// Some of the rules that are enough to make the draft impossible, with none to spare.
-pub fn Draft.objections(self, rules: [Statement]) -> List<Statement> {
-  claim every rule in result { rules.has(rule) }
-  claim if @is_possible(rules) { result.is_empty() } else { not @is_possible(result) }
-  claim every rule in result { @is_possible_without(rule, result) }
+// Some of the theorems that are enough to make the draft impossible, with none to spare.
+pub fn Draft.objections(self, theorems: [Statement]) -> List<Statement> {
+  claim every theorem in result { theorems.has(theorem) }
+  claim if @is_possible(theorems) { result.is_empty() } else { not @is_possible(result) }
+  claim every theorem in result { @is_possible_without(theorem, result) }
 
-  if @is_possible(rules) { return [] }
-  var needed: List<Statement> = rules
-  for at, rule in rules {
-    invariant every each in rules[..at] {
+  if @is_possible(theorems) { return [] }
+  var needed: List<Statement> = theorems
+  for at, theorem in theorems {
+    invariant every each in theorems[..at] {
       not needed.has(each) or @is_possible_without(each, needed)
     }
 
-    others = needed.filter(other => other != rule)
+    others = needed.filter(other => other != theorem)
     if not @is_possible(others) { needed = others }
   }
 

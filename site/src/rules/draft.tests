@@ -1,10 +1,10 @@
 import ./samples { letter, letters, rule, rules }
 
 // A letter for each of the first five properties: y for yes, n for no, and ? for undecided.
-fn answers(draft: Draft, accepted: Str) -> Text {
+fn answers(draft: Draft, theorems: Str) -> Text {
   var text = ""
   for property in 0..5 {
-    text.add(match draft.answer(rules(accepted), property) {
+    text.add(match draft.answer(rules(theorems), property) {
       some(has) => if has { "y" } else { "n" }
       none => "?"
     })
@@ -13,7 +13,7 @@ fn answers(draft: Draft, accepted: Str) -> Text {
   text
 }
 
-test "rules decide properties both forward and backward" {
+test "theorems decide properties both forward and backward" {
   expect answers(Draft.breaking(rule("a>d")), "a>b bc>d") == "yynn?"
 }
 
@@ -42,18 +42,18 @@ test "a choice can be changed or taken back" {
   expect answers(draft.choosing(letter('a'), false).choosing(letter('b'), none), "") == "n????"
 }
 
-test "the objections are just the rules that are needed" {
+test "the objections are just the theorems that are needed" {
   expect Draft.breaking(rule("a>c")).objections(rules("a>d a>b e>c b>c")) == rules("a>b b>c")
   expect Draft.breaking(rule("a>e")).objections(rules("a>b b>c")).is_empty()
 }
 
-test "no to the rest answers just the columns that the rules leave undecided" {
-  (accepted, columns) = (rules("a>b cd>"), letters("abcd").members())
+test "no to the rest answers just the columns that the theorems leave undecided" {
+  (theorems, columns) = (rules("a>b cd>"), letters("abcd").members())
   draft = Draft { has: letters("a") }
-  expect draft.undecided(accepted, columns) == letters("cd").members()
-  expect draft.choosing(letter('c'), true).undecided(accepted, columns).is_empty()
+  expect draft.undecided(theorems, columns) == letters("cd").members()
+  expect draft.choosing(letter('c'), true).undecided(theorems, columns).is_empty()
 
-  denied = draft.denying_the_rest(accepted, columns)
+  denied = draft.denying_the_rest(theorems, columns)
   expect denied == Draft { has: letters("a"), lacks: letters("cd") }
-  expect not denied.choosing(letter('b'), false).is_possible(accepted)
+  expect not denied.choosing(letter('b'), false).is_possible(theorems)
 }

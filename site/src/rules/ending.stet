@@ -66,7 +66,7 @@ fn pick(edit exploration: Exploration, question: Statement, name: Str) {
   }
 
   original = exploration.example(name) else fail Refusal.no_name
-  if not original.might_break(exploration.accepted, question) { fail Refusal.obeys_the_statement }
+  if not original.might_break(exploration.theorems, question) { fail Refusal.obeys_the_statement }
   (answers, known) = (original.answers_to_break(question), exploration.vocabulary.known())
   example = Example.answering(name, original.note, answers, known)
 
@@ -75,12 +75,12 @@ fn pick(edit exploration: Exploration, question: Statement, name: Str) {
 
   // The row can now turn out in just those of its old ways that break the question.
   prove every object: PropertySet {
-    example.can_be(exploration.accepted, object)
-      == (original.can_be(exploration.accepted, object) and breaks(object, question))
+    example.can_be(exploration.theorems, object)
+      == (original.can_be(exploration.theorems, object) and breaks(object, question))
   }
 
-  prove example.can_obey(exploration.accepted)
-    and example.must_break(exploration.accepted, question)
+  prove example.can_obey(exploration.theorems)
+    and example.must_break(exploration.theorems, question)
   exploration.refute_by_row(question, name, example)
 }
 

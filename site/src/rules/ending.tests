@@ -54,7 +54,7 @@ test "a session with unknown cells ends with all of the truth" (world: List<Obje
 test "a session ends even if every question is left open" {
   var exploration = explore(3, "abc bc c -")
   answer_all(edit exploration, _ => :left_open)
-  expect open_questions(exploration) == rules("b>c a>b a>c") and exploration.accepted.is_empty()
+  expect open_questions(exploration) == rules("b>c a>b a>c") and exploration.theorems.is_empty()
 }
 
 test "a counterexample that's refused leaves its question in the queue" {

@@ -12,7 +12,7 @@ import ./paste {
   Preview, are_about, compare, has_distinct_names, is_merge, merged, own_cell, repeated_name,
 }
 import ./properties { Property, PropertySet, max_properties }
-import ./replacement { Shortcut, replacements, rules_without }
+import ./replacement { Shortcut, replacements, theorems_without }
 import ./summary { is_within, stands_alone }
 import ./vocabulary { Vocabulary }
 import ./wording { formula }
@@ -20,14 +20,14 @@ import ./wording { formula }
 pub type Exploration {
   pub readonly vocabulary: Vocabulary,
   pub readonly examples: List<Example> = [],
-  pub readonly accepted: List<Statement> = [],
+  pub readonly theorems: List<Statement> = [],
   // A statement stays here once it's settled, so that it's open again if that is taken back.
   pub readonly left_open: List<Statement> = [],
   // A proof, a reference or a thought about a statement, whether or not it has been answered.
   notes: Map<Statement, Text> = Map(),
 }
-  // Each example can always be completed so that it obeys every accepted statement.
-  claim @examples.all(example => example.can_obey(@accepted))
+  // Each example can always be completed so that it obeys every theorem.
+  claim @examples.all(example => example.can_obey(@theorems))
   // Everything is about the named properties, and each example is known by its name.
   claim @examples.all(example => @vocabulary.known().includes(example.properties))
   claim @examples.all(example => @vocabulary.known().includes(example.blanks))
@@ -35,26 +35,26 @@ pub type Exploration {
   claim every later in 0..@examples.size {
     every earlier in 0..later { @examples[earlier].name != @examples[later].name }
   }
-  claim @accepted.all(statement => statement.is_about(@vocabulary.known()))
+  claim @theorems.all(statement => statement.is_about(@vocabulary.known()))
   claim @left_open.all(statement => statement.is_about(@vocabulary.known()))
   // Nothing else makes a theorem.
   claim every method except [accept, remove_property] {
-    every statement in @accepted { (old @accepted).has(statement) }
+    every statement in @theorems { (old @theorems).has(statement) }
   }
 
 // Reading one back checks those claims, so a damaged file can't break them either.
-pub Exploration is Json
+pub Exploration is Json { theorems as "accepted" }
 
 pub type Refusal =
   | not_in_question
   | obeys_the_statement
-  | breaks_accepted(List<Statement>)
+  | breaks_theorems(List<Statement>)
   | unknown_property
   | no_name
   | name_taken
   | too_many_properties
   | pasted_twice(name: Text)
-  | pasted_row_breaks(name: Text, rules: List<Statement>)
+  | pasted_row_breaks(name: Text, theorems: List<Statement>)
 
 pub type Verdict = proved | refuted | unsettled
 
@@ -73,22 +73,22 @@ pub fn Exploration.rows(self) -> List<Row> {
   claim every row in result { is_within(row.cells, @vocabulary.known()) }
 
   prove every example in @examples {
-    is_within(example.row(@accepted).cells, @vocabulary.known())
+    is_within(example.row(@theorems).cells, @vocabulary.known())
   } by {
     prove example.own_answers().lacks.includes(@vocabulary.known().complement())
   }
 
-  @examples.map(example => example.row(@accepted))
+  @examples.map(example => example.row(@theorems))
 }
 
 // Open questions have no part in a verdict.
 pub fn Exploration.verdict(self, statement: Statement) -> Verdict {
-  claim (result == :proved) == is_consequence(@accepted, statement)
+  claim (result == :proved) == is_consequence(@theorems, statement)
   claim (result == :refuted) == is_refuted(@rows(), statement)
   claim (result == :refuted)
-    == (any example in @examples { example.must_break(@accepted, statement) })
+    == (any example in @examples { example.must_break(@theorems, statement) })
 
-  verdict_by(@rows(), @accepted, statement)
+  verdict_by(@rows(), @theorems, statement)
 }
 
 // For many verdicts, this saves filling in the rows each time.
@@ -108,18 +108,18 @@ pub fn Exploration.counterexamples(self, statement: Statement) -> List<Text> {
 // The names of the examples that might break an unsettled statement, in the table's order.
 pub fn Exploration.suspects(self, statement: Statement) -> List<Text> {
   claim result == @examples
-    .filter(example => example.might_break(@accepted, statement))
+    .filter(example => example.might_break(@theorems, statement))
     .map(example => example.name)
   claim every example in @examples {
     result.has(example.name) == (any object: PropertySet {
-      example.can_be(@accepted, object) and breaks(object, statement)
+      example.can_be(@theorems, object) and breaks(object, statement)
     })
   }
 
-  found = @examples.filter(example => example.might_break(@accepted, statement))
+  found = @examples.filter(example => example.might_break(@theorems, statement))
   names = found.map(example => example.name)
   prove every example in @examples {
-    names.has(example.name) == example.might_break(@accepted, statement)
+    names.has(example.name) == example.might_break(@theorems, statement)
   }
 
   names
@@ -132,7 +132,7 @@ pub fn Exploration.is_in_question(self, statement: Statement) -> Bool {
 
   claim result
     == (is_named
-      and not is_consequence(@accepted, statement)
+      and not is_consequence(@theorems, statement)
       and not is_refuted(@rows(), statement))
 
   statement.is_about(@vocabulary.known()) and @verdict(statement) == :unsettled
@@ -142,7 +142,7 @@ pub fn Exploration.accept(edit self, statement: Statement) {
   claim succeeds == old @is_in_question(statement)
   claim if fails { identical(self, old self) }
   claim if succeeds {
-    identical(self, Exploration { ..old self, accepted: old @accepted + [statement] })
+    identical(self, Exploration { ..old self, theorems: old @theorems + [statement] })
   }
 
   // An answer never unsettles or reverses anything.
@@ -151,7 +151,7 @@ pub fn Exploration.accept(edit self, statement: Statement) {
   }
 
   if not @is_in_question(statement) { fail Refusal.not_in_question }
-  @accepted.push(statement)
+  @theorems.push(statement)
 }
 
 pub fn Exploration.leave_open(edit self, statement: Statement) {
@@ -170,7 +170,7 @@ pub fn Exploration.leave_open(edit self, statement: Statement) {
 }
 
 spec fn Exploration.admits(self, example: Example) -> Bool {
-  example.can_obey(@accepted)
+  example.can_obey(@theorems)
     and @vocabulary.known().includes(example.properties.union(example.blanks))
     and not example.name.is_blank()
     and not @examples.any(other => other.name == example.name)
@@ -183,8 +183,8 @@ pub fn Exploration.add_example(edit self, example: Example) {
     identical(self, Exploration { ..old self, examples: old @examples + [example] })
   }
 
-  if not example.can_obey(@accepted) {
-    fail Refusal.breaks_accepted(example.own_answers().objections(@accepted))
+  if not example.can_obey(@theorems) {
+    fail Refusal.breaks_theorems(example.own_answers().objections(@theorems))
   }
 
   if not @vocabulary.known().includes(example.properties.union(example.blanks)) {
@@ -198,7 +198,7 @@ pub fn Exploration.add_example(edit self, example: Example) {
 
 pub fn Exploration.refute(edit self, statement: Statement, counterexample: Example) {
   claim succeeds
-    == (counterexample.must_break(old @accepted, statement) and old @admits(counterexample))
+    == (counterexample.must_break(old @theorems, statement) and old @admits(counterexample))
   claim if fails { identical(self, old self) }
   claim if succeeds { @verdict(statement) == :refuted }
   claim if succeeds {
@@ -209,7 +209,7 @@ pub fn Exploration.refute(edit self, statement: Statement, counterexample: Examp
     old @verdict(other) == :unsettled or @verdict(other) == old @verdict(other)
   }
 
-  if not counterexample.row(@accepted).cells.refutes(statement) { fail Refusal.obeys_the_statement }
+  if not counterexample.row(@theorems).cells.refutes(statement) { fail Refusal.obeys_the_statement }
   @add_example(counterexample)
 }
 
@@ -240,25 +240,25 @@ pub fn Exploration.without_notes(self) -> Exploration {
 
 pub fn Exploration.withdraw(edit self, statement: Statement) {
   claim every other: Statement {
-    @accepted.has(other) == ((old @accepted).has(other) and other != statement)
+    @theorems.has(other) == ((old @theorems).has(other) and other != statement)
   }
 
   claim identical(self, Exploration {
     ..old self,
-    accepted: (old @accepted).filter(other => other != statement),
+    theorems: (old @theorems).filter(other => other != statement),
   })
 
-  @accepted.retain(other => other != statement)
+  @theorems.retain(other => other != statement)
 }
 
 pub fn Exploration.drop_repeated_answers(edit self) {
   claim identical(self, Exploration {
     ..old self,
-    accepted: without_repeats(old @accepted),
+    theorems: without_repeats(old @theorems),
     left_open: without_repeats(old @left_open),
   })
 
-  @accepted = without_repeats(@accepted)
+  @theorems = without_repeats(@theorems)
   @left_open = without_repeats(@left_open)
 }
 
@@ -270,7 +270,7 @@ pub fn Exploration.remove_example(edit self, name: Str) {
 }
 
 spec fn Exploration.admits_for(self, name: Str, example: Example) -> Bool {
-  example.can_obey(@accepted)
+  example.can_obey(@theorems)
     and @vocabulary.known().includes(example.properties.union(example.blanks))
     and not example.name.is_blank()
     and (example.name == name or not @examples.any(other => other.name == example.name))
@@ -304,7 +304,7 @@ pub fn Exploration.refute_by_row(
   counterexample: Example,
 ) {
   claim succeeds
-    == (counterexample.must_break(old @accepted, statement)
+    == (counterexample.must_break(old @theorems, statement)
       and old @admits_for(name, counterexample))
   claim if fails { identical(self, old self) }
   claim identical(self, Exploration { ..old self, examples: @examples })
@@ -325,18 +325,18 @@ pub fn Exploration.refute_by_row(
     }
   }
 
-  if not counterexample.row(@accepted).cells.refutes(statement) { fail Refusal.obeys_the_statement }
+  if not counterexample.row(@theorems).cells.refutes(statement) { fail Refusal.obeys_the_statement }
   @correct_example(name, counterexample)
 
   prove every original in old @examples {
     if original.name != name or counterexample.own_answers().includes(original.own_answers()) {
       every other: Statement {
-        not original.must_break(@accepted, other) or @verdict(other) == :refuted
+        not original.must_break(@theorems, other) or @verdict(other) == :refuted
       }
     }
   } by {
     if original.name == name {
-      more_answers_refute_more(original, counterexample, @accepted)
+      more_answers_refute_more(original, counterexample, @theorems)
     }
   }
 }
@@ -346,7 +346,7 @@ spec fn Exploration.admits_paste(self, pasted: [Example]) -> Bool {
     and (every row in pasted {
       not row.name.is_blank() and @vocabulary.known().includes(row.properties.union(row.blanks))
     })
-    and (every example in merged(@examples, pasted) { example.can_obey(@accepted) })
+    and (every example in merged(@examples, pasted) { example.can_obey(@theorems) })
 }
 
 // The table as it would be with these rows pasted into it.
@@ -366,8 +366,8 @@ fn Exploration.table_with(self, pasted: [Example]) -> List<Example> {
 
   // A row's answers may only break a theorem together with those that its example keeps.
   table = merged(@examples, pasted)
-  if table.first_where(example => not example.can_obey(@accepted)) is some(example) {
-    fail Refusal.pasted_row_breaks(example.name, example.own_answers().objections(@accepted))
+  if table.first_where(example => not example.can_obey(@theorems)) is some(example) {
+    fail Refusal.pasted_row_breaks(example.name, example.own_answers().objections(@theorems))
   }
 
   table
@@ -463,17 +463,17 @@ pub fn Exploration.add_property(edit self, name: Str, answers: Map<Text, Bool>) 
   check_name(@vocabulary, property, name)
   @vocabulary.names[property] = name
   @examples = @examples.map(example => with_cell(example, property, answers.get(example.name)))
-  prove every rule in @accepted { not rule.mentions(property) }
+  prove every theorem in @theorems { not theorem.mentions(property) }
   prove every row, before in old @examples {
-    @examples[row].can_obey(@accepted)
+    @examples[row].can_obey(@theorems)
       and (every statement: Statement {
         statement.mentions(property)
-          or @examples[row].must_break(@accepted, statement)
-            == before.must_break(@accepted, statement)
+          or @examples[row].must_break(@theorems, statement)
+            == before.must_break(@theorems, statement)
       })
   } by {
-    unmentioned_cell_is_idle(before, @examples[row], property, @accepted)
-    unmentioned_cell_is_idle(@examples[row], before, property, @accepted)
+    unmentioned_cell_is_idle(before, @examples[row], property, @theorems)
+    unmentioned_cell_is_idle(@examples[row], before, property, @theorems)
   }
 
   property
@@ -507,7 +507,7 @@ fn Exploration.note_for(self, shortcut: Shortcut) -> Text {
 }
 
 fn Exploration.notes_without(self, property: Property) -> Map<Statement, Text> {
-  spec added = replacements(@accepted, property)
+  spec added = replacements(@theorems, property)
   claim every each in added { result.get(each.theorem) == @note_for(each) }
   claim every statement: Statement {
     added.any(each => each.theorem == statement)
@@ -517,18 +517,18 @@ fn Exploration.notes_without(self, property: Property) -> Map<Statement, Text> {
 
   var notes = copy @notes
   notes.retain((statement, _) => not statement.mentions(property))
-  for each in replacements(@accepted, property) { notes[each.theorem] = @note_for(each) }
+  for each in replacements(@theorems, property) { notes[each.theorem] = @note_for(each) }
   notes
 }
 
 // Every statement that mentions the property goes with it, and new theorems keep what was proved
 // through it.
 pub fn Exploration.remove_property(edit self, property: Property) {
-  spec kept = (old @accepted).filter(statement => not statement.mentions(property))
-  spec added = replacements(old @accepted, property)
-  claim @accepted == kept + added.map(each => each.theorem)
+  spec kept = (old @theorems).filter(statement => not statement.mentions(property))
+  spec added = replacements(old @theorems, property)
+  claim @theorems == kept + added.map(each => each.theorem)
   claim every each in added {
-    not kept.has(each.theorem) and stands_alone(@accepted, each.theorem)
+    not kept.has(each.theorem) and stands_alone(@theorems, each.theorem)
   }
 
   claim every each in added { @note(each.theorem) == old @note_for(each) }
@@ -553,15 +553,15 @@ pub fn Exploration.remove_property(edit self, property: Property) {
   // Every other cell reads as it did. Own cells stay so, and no others join them needlessly.
   claim @examples.size == (old @examples).size
   claim every row, example in old @examples {
-    is_kept_as(example, @examples[row], property, old @accepted, @accepted)
+    is_kept_as(example, @examples[row], property, old @theorems, @theorems)
   }
 
-  theorems = rules_without(@accepted, property)
+  theorems = theorems_without(@theorems, property)
   @notes = @notes_without(property)
   @vocabulary.names.retain((other, _) => other != property)
   prove @vocabulary.known() == (old @vocabulary).known().minus(property)
-  @examples = without_column(@examples, property, @accepted, theorems)
-  @accepted = theorems
+  @examples = without_column(@examples, property, @theorems, theorems)
+  @theorems = theorems
   prove every row, before in old @examples {
     @vocabulary.known().includes(@examples[row].properties)
       and @vocabulary.known().includes(@examples[row].blanks)
@@ -579,11 +579,11 @@ pub fn Exploration.remove_property(edit self, property: Property) {
   prove every row, before in old @examples {
     every statement: Statement {
       statement.mentions(property)
-        or @examples[row].must_break(@accepted, statement)
-          == before.must_break(old @accepted, statement)
+        or @examples[row].must_break(@theorems, statement)
+          == before.must_break(old @theorems, statement)
     }
   } by {
-    kept_cells_refute_alike(before, @examples[row], property, old @accepted, @accepted)
+    kept_cells_refute_alike(before, @examples[row], property, old @theorems, @theorems)
   }
 }
 

@@ -1,7 +1,7 @@
 import ./samples { example, explore, letters, rule, rules }
 
 test "a statement is proved, refuted or unsettled" {
-  exploration = explore(4, "abcd c", accepted: "a>b b>c")
+  exploration = explore(4, "abcd c", theorems: "a>b b>c")
   expect exploration.verdict(rule("a>c")) == :proved
   expect exploration.verdict(rule("c>a")) == :refuted
   expect exploration.verdict(rule("a>d")) == :unsettled
@@ -19,31 +19,31 @@ test "an unknown cell settles nothing, until a theorem fills it in" {
 }
 
 test "an example with blanks has to be one that can be completed" {
-  var exploration = explore(3, "", accepted: "a>b b>c")
-  expect exploration.add_example(example("a?b")) fails :breaks_accepted(_)
+  var exploration = explore(3, "", theorems: "a>b b>c")
+  expect exploration.add_example(example("a?b")) fails :breaks_theorems(_)
   expect exploration.refute(rule("c>a"), example("c?ab")) fails :obeys_the_statement
   exploration.refute(rule("c>a"), example("b?c"))
 }
 
 test "an open question proves nothing" {
-  exploration = explore(3, "abc", accepted: "b>c", left_open: "a>b")
+  exploration = explore(3, "abc", theorems: "b>c", left_open: "a>b")
   expect exploration.verdict(rule("a>b")) == :unsettled
   expect exploration.verdict(rule("a>c")) == :unsettled
 }
 
 test "only an unsettled statement can be accepted or left open" {
-  var exploration = explore(3, "abc c", accepted: "a>b b>c")
+  var exploration = explore(3, "abc c", theorems: "a>b b>c")
   for text in ["a>c", "c>a", "a>d"] {
     expect exploration.accept(rule(text)) fails :not_in_question
     expect exploration.leave_open(rule(text)) fails :not_in_question
   }
 }
 
-test "a counterexample has to break the statement and obey what's accepted" {
-  var exploration = explore(4, "abcd", accepted: "a>b")
+test "a counterexample has to break the statement and obey the theorems" {
+  var exploration = explore(4, "abcd", theorems: "a>b")
   expect exploration.refute(rule("a>c"), example("abc")) fails :obeys_the_statement
   expect exploration.refute(rule("a>c"), example("b")) fails :obeys_the_statement
-  expect exploration.refute(rule("a>c"), example("ad")) fails :breaks_accepted(_)
+  expect exploration.refute(rule("a>c"), example("ad")) fails :breaks_theorems(_)
   exploration.refute(rule("a>c"), example("abd"))
   expect exploration.verdict(rule("ad>c")) == :refuted
 }
@@ -61,15 +61,15 @@ test "each example needs a name of its own" {
 }
 
 test "withdrawing a theorem unsettles what followed from it" {
-  var exploration = explore(3, "abc", accepted: "a>b b>c")
+  var exploration = explore(3, "abc", theorems: "a>b b>c")
   exploration.withdraw(rule("a>b"))
   expect exploration.verdict(rule("a>c")) == :unsettled
   expect exploration.verdict(rule("b>c")) == :proved
 }
 
-test "a corrected example keeps its place, and has to obey what's accepted" {
-  var exploration = explore(3, "ab c", accepted: "a>b")
-  expect exploration.correct_example("ab", example("a")) fails :breaks_accepted(_)
+test "a corrected example keeps its place, and has to obey the theorems" {
+  var exploration = explore(3, "ab c", theorems: "a>b")
+  expect exploration.correct_example("ab", example("a")) fails :breaks_theorems(_)
   expect exploration.correct_example("ab", example("c")) fails :name_taken
   exploration.correct_example("ab", Example { ..example("abc"), name: "ab" })
   expect exploration.examples == [Example { ..example("abc"), name: "ab" }, example("c")]
@@ -78,9 +78,9 @@ test "a corrected example keeps its place, and has to obey what's accepted" {
 }
 
 test "a new property starts with nothing said about it, even in a removed one's place" {
-  var exploration = explore(3, "abc c ac?b -", accepted: "a>b a>c", left_open: "b>a")
+  var exploration = explore(3, "abc c ac?b -", theorems: "a>b a>c", left_open: "b>a")
   exploration.remove_property(1)
-  expect exploration.accepted == [rule("a>c")] and exploration.left_open.is_empty()
+  expect exploration.theorems == [rule("a>c")] and exploration.left_open.is_empty()
   expect exploration.add_property(
     "new",
     Map.of(["abc", "c", "ac?b"], name => (Text(name), name == "c")),
@@ -112,7 +112,7 @@ test "an answer keeps the open questions and the notes of the others" {
   exploration.write_note(rule("d>c"), "By induction.")
   exploration.accept(rule("d>c"))
   exploration.withdraw(rule("d>c"))
-  expect exploration.left_open == [rule("a>b")] and exploration.accepted == [rule("b>c")]
+  expect exploration.left_open == [rule("a>b")] and exploration.theorems == [rule("b>c")]
   expect exploration.note(rule("a>b")) == "Ask Emmy."
   expect exploration.note(rule("b>c")) == "See Lang."
   expect exploration.note(rule("c>d")) == ""

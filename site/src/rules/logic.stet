@@ -25,44 +25,46 @@ pub fn breaks(object: PropertySet, statement: Statement) -> Bool {
   object.includes(statement.premises) and not meets(object, statement.conclusion)
 }
 
-pub spec fn obeys_all(object: PropertySet, rules: [Statement]) -> Bool {
-  every rule in rules { not breaks(object, rule) }
+pub spec fn obeys_all(object: PropertySet, theorems: [Statement]) -> Bool {
+  every theorem in theorems { not breaks(object, theorem) }
 }
 
-// This is the definition, with no algorithm in it: no conceivable object obeys the rules and breaks
-// the statement.
-pub spec fn is_consequence(rules: [Statement], statement: Statement) -> Bool {
-  every object: PropertySet { not (obeys_all(object, rules) and breaks(object, statement)) }
-}
-
-// Whatever has `start` and obeys the rules has `forced` too.
-spec fn forces(rules: [Statement], start: PropertySet, forced: PropertySet) -> Bool {
+// This is the definition, with no algorithm in it: no conceivable object obeys the theorems and
+// breaks the statement.
+pub spec fn is_consequence(theorems: [Statement], statement: Statement) -> Bool {
   every object: PropertySet {
-    if object.includes(start) and obeys_all(object, rules) { object.includes(forced) }
+    not (obeys_all(object, theorems) and breaks(object, statement))
   }
 }
 
-// All that the rules force on an object that has `start`, or none if they rule such an object out.
-pub fn closure(rules: [Statement], start: PropertySet) -> PropertySet? {
+// Whatever has `start` and obeys the theorems has `forced` too.
+spec fn forces(theorems: [Statement], start: PropertySet, forced: PropertySet) -> Bool {
+  every object: PropertySet {
+    if object.includes(start) and obeys_all(object, theorems) { object.includes(forced) }
+  }
+}
+
+// All that the theorems force on an object that has `start`, or none if they leave no such object.
+pub fn closure(theorems: [Statement], start: PropertySet) -> PropertySet? {
   claim match result {
-    some(all) => all.includes(start) and obeys_all(all, rules) and forces(rules, start, all)
-    none => is_consequence(rules, Statement { premises: start, conclusion: :impossible })
+    some(all) => all.includes(start) and obeys_all(all, theorems) and forces(theorems, start, all)
+    none => is_consequence(theorems, Statement { premises: start, conclusion: :impossible })
   }
 
   claim terminates
 
   var all = start
   loop {
-    invariant all.includes(start) and forces(rules, start, all)
+    invariant all.includes(start) and forces(theorems, start, all)
     decreases u16.max_value() - all.bits
 
     before = all
-    for at, rule in rules {
-      invariant all.includes(before) and forces(rules, start, all)
-      invariant if all == before { obeys_all(all, rules[..at]) }
+    for at, theorem in theorems {
+      invariant all.includes(before) and forces(theorems, start, all)
+      invariant if all == before { obeys_all(all, theorems[..at]) }
 
-      if not all.includes(rule.premises) { continue }
-      :has(property) = rule.conclusion else return none
+      if not all.includes(theorem.premises) { continue }
+      :has(property) = theorem.conclusion else return none
       all = all.plus(property)
     }
 
@@ -70,21 +72,21 @@ pub fn closure(rules: [Statement], start: PropertySet) -> PropertySet? {
   }
 }
 
-pub fn follows(rules: [Statement], statement: Statement) -> Bool {
-  claim result == is_consequence(rules, statement)
+pub fn follows(theorems: [Statement], statement: Statement) -> Bool {
+  claim result == is_consequence(theorems, statement)
 
-  all = closure(rules, statement.premises) else return true
+  all = closure(theorems, statement.premises) else return true
   meets(all, statement.conclusion)
 }
 
 // The page never accepts a statement twice, but a file that was edited by hand may have it twice.
-pub fn without_repeats(rules: [Statement]) -> List<Statement> {
-  claim result.all_distinct(rule => rule)
-  claim every rule: Statement { result.has(rule) == rules.has(rule) }
+pub fn without_repeats(theorems: [Statement]) -> List<Statement> {
+  claim result.all_distinct(theorem => theorem)
+  claim every theorem: Statement { result.has(theorem) == theorems.has(theorem) }
 
   var once = List<Statement>()
-  for rule in rules {
-    if not once.has(rule) { once.push(rule) }
+  for theorem in theorems {
+    if not once.has(theorem) { once.push(theorem) }
   }
 
   once

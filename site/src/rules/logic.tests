@@ -8,7 +8,7 @@ test "an object breaks a statement if it has every premise and lacks the conclus
   expect breaks(letters("abc"), rule("ab>"))
 }
 
-test "rules chain, whatever order they are in" {
+test "theorems chain, whatever order they are in" {
   chain = rules("cd>p b>c a>b")
   expect closure(chain, letters("ad")) == letters("abcdp")
   expect follows(chain, rule("ad>p"))

@@ -24,7 +24,7 @@ test "an example keeps its description, and each cell that its row doesn't answe
 }
 
 test "answering a filled-in cell updates its example, and reverses no own answer" {
-  exploration = explore(2, "a?b", accepted: "a>b")
+  exploration = explore(2, "a?b", theorems: "a>b")
   expect exploration.preview([row("a?b", "b?a")]) == Preview { updated: ["a?b"] }
   expect exploration.preview([row("a?b", "-")]).reversals
     == [Reversal { name: "a?b", to_yes: letters(""), to_no: letters("a") }]
@@ -39,19 +39,19 @@ test "a paste with no new answer changes nothing, whatever older work has in a b
 }
 
 test "a row has to obey the theorems together with the answers that its example keeps" {
-  var exploration = explore(3, "a?bc", accepted: "a>b b>c")
+  var exploration = explore(3, "a?bc", theorems: "a>b b>c")
   expect exploration.paste([row("a?bc", "?ab")]) fails :pasted_row_breaks("a?bc", [_, _])
   exploration.paste([row("a?bc", "?b")])
   expect exploration.verdict(rule(">b")) == :refuted
 }
 
 test "one bad row stops the whole paste" {
-  var exploration = explore(2, "ab", accepted: "a>b")
+  var exploration = explore(2, "ab", theorems: "a>b")
   sound = [example("b"), row("ab", "-")]
   expect exploration.paste(sound + [example("a")]) fails :pasted_row_breaks("a", [_])
   expect exploration.paste(sound + [example("b")]) fails :pasted_twice("b")
   expect exploration.paste(sound + [row("ab", "-")]) fails :pasted_twice("ab")
   expect exploration.paste(sound + [example("?c")]) fails :unknown_property
   expect exploration.paste(sound + [row(" ", "b")]) fails :no_name
-  expect exploration == explore(2, "ab", accepted: "a>b")
+  expect exploration == explore(2, "ab", theorems: "a>b")
 }

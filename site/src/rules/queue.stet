@@ -48,9 +48,9 @@ fn rank(rows: [Row], having: [Size; max_properties], statement: Statement) -> (I
 }
 
 pub fn questions(exploration: Exploration) -> List<Statement> {
-  // A statement is never asked if it follows from accepted ones or is refuted by a known example.
+  // A statement is never asked if it follows from the theorems or is refuted by a known example.
   claim every statement in result {
-    not is_consequence(exploration.accepted, statement)
+    not is_consequence(exploration.theorems, statement)
       and not is_refuted(exploration.rows(), statement)
   }
 
@@ -68,7 +68,7 @@ pub fn questions(exploration: Exploration) -> List<Statement> {
   rows = exploration.rows()
   var queue = conjectures(rows, exploration.vocabulary.known())
   queue.retain(
-    statement => not follows(exploration.accepted, statement)
+    statement => not follows(exploration.theorems, statement)
       and not exploration.left_open.has(statement)
   )
   having = column_counts(rows)
@@ -79,7 +79,7 @@ pub fn questions(exploration: Exploration) -> List<Statement> {
 // The same questions, led by one that the researcher has taken up, for as long as that's unsettled.
 pub fn agenda(exploration: Exploration, taken_up: Statement?) -> List<Statement> {
   claim every statement in result {
-    not is_consequence(exploration.accepted, statement)
+    not is_consequence(exploration.theorems, statement)
       and not is_refuted(exploration.rows(), statement)
   }
 
@@ -117,7 +117,7 @@ pub fn open_questions(exploration: Exploration) -> List<Statement> {
 
   rows = exploration.rows()
   exploration.left_open.filter(
-    statement => verdict_by(rows, exploration.accepted, statement) == :unsettled
+    statement => verdict_by(rows, exploration.theorems, statement) == :unsettled
   )
 }
 
@@ -128,10 +128,12 @@ pub fn would_follow_from(exploration: Exploration, statement: Statement) -> List
     open_questions(exploration).has(question) and question != statement
   }
 
-  claim result.is_empty() or is_consequence(result + exploration.accepted, statement)
+  claim result.is_empty() or is_consequence(result + exploration.theorems, statement)
 
   open = open_questions(exploration).filter(question => question != statement)
-  Draft.breaking(statement).objections(open + exploration.accepted).filter(rule => open.has(rule))
+  Draft.breaking(statement)
+    .objections(open + exploration.theorems)
+    .filter(theorem => open.has(theorem))
 }
 
 // An exploration never ends early. Once the queue is empty, whatever is still unsettled is an open

@@ -11,11 +11,11 @@ test "an example only supports a statement if it's known to have the conclusion 
 }
 
 test "proofs take their consequences off the queue" {
-  expect questions(explore(3, "abc bc c -", accepted: "b>c a>b")).is_empty()
+  expect questions(explore(3, "abc bc c -", theorems: "b>c a>b")).is_empty()
 }
 
 test "what would follow from an open question is still asked" {
-  exploration = explore(3, "abc bc c -", accepted: "a>b", left_open: "b>c")
+  exploration = explore(3, "abc bc c -", theorems: "a>b", left_open: "b>c")
   expect questions(exploration) == rules("a>c")
   expect open_questions(exploration) == rules("b>c")
   expect would_follow_from(exploration, rule("a>c")) == rules("b>c")
@@ -29,7 +29,7 @@ test "a counterexample replaces a question with weaker ones" {
 }
 
 test "an open question that gets settled is no longer open" {
-  var exploration = explore(3, "abc bc c -", accepted: "a>b b>c", left_open: "a>c")
+  var exploration = explore(3, "abc bc c -", theorems: "a>b b>c", left_open: "a>c")
   expect open_questions(exploration).is_empty()
 }
 

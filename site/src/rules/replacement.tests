@@ -1,6 +1,6 @@
 import ./samples { letter, rules }
 
-fn without_b(text: Str) -> List<Statement> { rules_without(rules(text), letter('b')) }
+fn without_b(text: Str) -> List<Statement> { theorems_without(rules(text), letter('b')) }
 
 test "each way into the property is joined to each way out, after the theorems that stay" {
   expect without_b("a>b b>d c>b be> d>f") == rules("d>f a>d ae> c>d ce>")

@@ -7,7 +7,7 @@ import ./markdown { bullet, heading, paragraph, section }
 import ./properties { PropertySet }
 import ./queue { nothing_is_overlooked, open_questions, questions }
 import ./summary {
-  alone_refutes, by_premises, essential_theorems, same_rules_say_the_same, separations,
+  alone_refutes, by_premises, essential_theorems, same_theorems_say_the_same, separations,
   stands_alone,
 }
 import ./wording {
@@ -37,15 +37,15 @@ fn note_on(exploration: Exploration, statement: Statement) -> Text {
 
 fn implications(exploration: Exploration) -> List<Implication> {
   claim result.map(each => each.theorems)
-    == by_premises(essential_theorems(exploration.accepted)).values()
+    == by_premises(essential_theorems(exploration.theorems)).values()
 
   vocabulary = exploration.vocabulary
-  by_premises(essential_theorems(exploration.accepted)).map((premises, theorems) => {
+  by_premises(essential_theorems(exploration.theorems)).map((premises, theorems) => {
     conclusions = theorems.map(theorem => conclusion_label(vocabulary, theorem.conclusion))
     Implication {
       theorems,
       formula: "{premises_formula(vocabulary, premises)} ⇒ {conclusions.join(" + ")}",
-      citation: citation(exploration.accepted, theorems),
+      citation: citation(exploration.theorems, theorems),
       notes: theorems
         .map(theorem => note_on(exploration, theorem))
         .filter(note => not note.is_empty()),
@@ -68,13 +68,13 @@ fn gaps(exploration: Exploration) -> List<Gap> {
 }
 
 pub fn report(exploration: Exploration) -> Report {
-  // The implications are accepted statements, say all that those do, and have none to spare.
+  // The implications are theorems, say all that those do, and have none to spare.
   claim every theorem in result.theorems() {
-    exploration.accepted.has(theorem) and stands_alone(result.theorems(), theorem)
+    exploration.theorems.has(theorem) and stands_alone(result.theorems(), theorem)
   }
 
   claim every statement: Statement {
-    is_consequence(result.theorems(), statement) == is_consequence(exploration.accepted, statement)
+    is_consequence(result.theorems(), statement) == is_consequence(exploration.theorems, statement)
   }
 
   // A line is worded with one set of premises, so its theorems have to share them.
@@ -104,7 +104,7 @@ pub fn report(exploration: Exploration) -> Report {
   lines = implications(exploration)
 
   // Grouping the theorems into lines neither loses one nor adds one.
-  spec essential = essential_theorems(exploration.accepted)
+  spec essential = essential_theorems(exploration.theorems)
   spec listed = lines.flat_map(each => each.theorems)
   prove every group in by_premises(essential).values() { lines.any(each => each.theorems == group) }
   prove every theorem in essential {
@@ -115,7 +115,7 @@ pub fn report(exploration: Exploration) -> Report {
   prove every each in lines { by_premises(essential).values().has(each.theorems) }
   prove every theorem in essential { listed.has(theorem) }
   prove every theorem in listed { essential.has(theorem) }
-  proof same_rules_say_the_same(essential, listed)
+  proof same_theorems_say_the_same(essential, listed)
   Report {
     implications: lines,
     witnesses: separations(exploration.rows(), vocabulary.known()).map(each => Witness {

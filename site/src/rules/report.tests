@@ -3,7 +3,7 @@ import ./samples { Move, after, explore, letters, read_formula, read_predicate, 
 import ./vocabulary { Vocabulary }
 
 test "a report in Markdown has the three lists, with their notes" {
-  var exploration = explore(4, "abcd bd cd", accepted: "a>b")
+  var exploration = explore(4, "abcd bd cd", theorems: "a>b")
   exploration.write_note(rule("a>c"), " See Lang. ")
   exploration.accept(rule("a>c"))
   exploration.write_note(rule(">d"), "Ask Emmy.")
@@ -60,7 +60,7 @@ test "each line of a report reads back as the statements that it stands for" (mo
       .map(line => (Text(line.cut(' ').0), read_predicate(line)))
     == found.witnesses.map(each => (each.row.example.name, each.refutes))
   for each in found.implications {
-    expect numbers_in(each.citation).map(number => exploration.accepted[number - 1])
+    expect numbers_in(each.citation).map(number => exploration.theorems[number - 1])
       == each.theorems
   }
 }

@@ -57,12 +57,12 @@ pub fn examples(text: Str) -> List<Example> { text.words().list().map(word => ex
 pub fn rows(text: Str) -> List<Row> { examples(text).map(each => each.row([])) }
 
 // The properties are named "a", "b" and so on, and the objects are things.
-pub fn explore(count: Int, table: Str, accepted: Str = "", left_open: Str = "") -> Exploration {
+pub fn explore(count: Int, table: Str, theorems: Str = "", left_open: Str = "") -> Exploration {
   names = List.filled_by(count, i => "{Char(u8(Int('a') + i))}")
   var exploration = Exploration(Vocabulary("thing", names))
   for each in examples(table) { exploration.add_example(each) }
   for each in rules(left_open) { exploration.leave_open(each) }
-  for each in rules(accepted) { exploration.accept(each) }
+  for each in rules(theorems) { exploration.accept(each) }
   exploration
 }
 

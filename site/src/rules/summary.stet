@@ -5,34 +5,37 @@ import ./draft { Draft }
 import ./logic { Conclusion, Statement, breaks, follows, obeys_all, without_repeats }
 import ./properties { PropertySet, max_properties }
 
-// Whether some object breaks this rule and none of the others, so that it doesn't follow from them.
-pub spec fn stands_alone(rules: [Statement], rule: Statement) -> Bool {
+// Whether some object breaks this theorem and none of the others, so that it doesn't follow from
+// them.
+pub spec fn stands_alone(theorems: [Statement], theorem: Statement) -> Bool {
   any object: PropertySet {
-    breaks(object, rule) and (every other in rules { other == rule or not breaks(object, other) })
+    breaks(object, theorem)
+      and (every other in theorems { other == theorem or not breaks(object, other) })
   }
 }
 
-// The order of the rules doesn't matter.
-pub proof fn same_rules_say_the_same(rules: [Statement], others: [Statement]) {
-  require (every rule in rules { others.has(rule) }) and (every rule in others { rules.has(rule) })
-  claim every object: PropertySet { obeys_all(object, others) == obeys_all(object, rules) }
-  claim every rule in others {
-    if stands_alone(rules, rule) { stands_alone(others, rule) }
+// The order of the theorems doesn't matter.
+pub proof fn same_theorems_say_the_same(theorems: [Statement], others: [Statement]) {
+  require (every theorem in theorems { others.has(theorem) })
+    and (every theorem in others { theorems.has(theorem) })
+  claim every object: PropertySet { obeys_all(object, others) == obeys_all(object, theorems) }
+  claim every theorem in others {
+    if stands_alone(theorems, theorem) { stands_alone(others, theorem) }
   }
 }
 
-// The accepted statements, without those that have since come to follow from the rest.
-pub fn essential_theorems(accepted: [Statement]) -> List<Statement> {
-  claim every rule in result { accepted.has(rule) and stands_alone(result, rule) }
-  claim every object: PropertySet { obeys_all(object, result) == obeys_all(object, accepted) }
-  claim result.all_distinct(rule => rule)
+// The theorems, without those that have since come to follow from the rest.
+pub fn essential_theorems(theorems: [Statement]) -> List<Statement> {
+  claim every theorem in result { theorems.has(theorem) and stands_alone(result, theorem) }
+  claim every object: PropertySet { obeys_all(object, result) == obeys_all(object, theorems) }
+  claim result.all_distinct(theorem => theorem)
 
-  var kept = without_repeats(accepted)
-  for at, rule in accepted {
-    invariant every each in accepted[..at] { not kept.has(each) or stands_alone(kept, each) }
+  var kept = without_repeats(theorems)
+  for at, theorem in theorems {
+    invariant every each in theorems[..at] { not kept.has(each) or stands_alone(kept, each) }
 
-    others = kept.filter(other => other != rule)
-    if follows(others, rule) { kept = others }
+    others = kept.filter(other => other != theorem)
+    if follows(others, theorem) { kept = others }
   }
 
   kept

@@ -34,7 +34,7 @@ pub fn tally(exploration: Exploration) -> Tally {
   for bits in 0..=Int(known.bits) {
     premises = PropertySet { bits: u16(bits) }
     if not known.includes(premises) { continue }
-    proved = count_conclusions(known, premises, closure(exploration.accepted, premises))
+    proved = count_conclusions(known, premises, closure(exploration.theorems, premises))
     obeyed = count_conclusions(known, premises, undenied(rows, premises))
     counts.proved += proved
     counts.unsettled += obeyed - proved

@@ -2,7 +2,7 @@ import ./samples { Move, after, explore, small_statements }
 
 test "two properties make eight statements" {
   // The proved one is "a>b", and the unsettled one is ">b".
-  expect tally(explore(2, "ab b", accepted: "a>b")) == Tally { proved: 1, refuted: 6, unsettled: 1 }
+  expect tally(explore(2, "ab b", theorems: "a>b")) == Tally { proved: 1, refuted: 6, unsettled: 1 }
 }
 
 test "the tally agrees with a verdict on each statement" (moves: List<Move>) {
@@ -16,7 +16,7 @@ test "the tally agrees with a verdict on each statement" (moves: List<Move>) {
 }
 
 test "the properties that are counted needn't be the first few" {
-  var exploration = explore(16, "cp p", accepted: "c>p")
+  var exploration = explore(16, "cp p", theorems: "c>p")
   for property in 0..15 {
     if property != 2 { exploration.remove_property(property) }
   }

@@ -107,8 +107,8 @@ pub fn counterexample_predicate(vocabulary: Vocabulary, statement: Statement) ->
   if has.is_empty() { lacks } else { "{has}, but {lacks}" }
 }
 
-// Names some of the accepted statements by their numbers, as in "Theorems 1 and 3".
-pub fn citation(accepted: [Statement], cited: [Statement]) -> Text {
-  numbers = cited.filter_map(statement => accepted.find(statement)).map(at => "{at + 1}")
+// Names some of the theorems by their numbers, as in "Theorems 1 and 3".
+pub fn citation(theorems: [Statement], cited: [Statement]) -> Text {
+  numbers = cited.filter_map(statement => theorems.find(statement)).map(at => "{at + 1}")
   if numbers.size == 1 { "Theorem {numbers[0]}" } else { "Theorems {in_prose(numbers)}" }
 }

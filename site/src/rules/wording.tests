@@ -26,10 +26,10 @@ test "a counterexample is described by what it has and what it lacks" {
   expect counterexample_predicate(rings, rule(">")) == "exists"
 }
 
-test "theorems are cited by their place among the accepted statements" {
-  accepted = [rule("a>b"), rule("b>c"), rule("c>d")]
-  expect citation(accepted, [rule("b>c")]) == "Theorem 2"
-  expect citation(accepted, [rule("a>b"), rule("c>d")]) == "Theorems 1 and 3"
+test "theorems are cited by their place among the theorems" {
+  theorems = [rule("a>b"), rule("b>c"), rule("c>d")]
+  expect citation(theorems, [rule("b>c")]) == "Theorem 2"
+  expect citation(theorems, [rule("a>b"), rule("c>d")]) == "Theorems 1 and 3"
 }
 
 expect in_brief(["a", "b", "c", "d", "e", "f", "g"]) == "a, b, c, d, e, f and g"

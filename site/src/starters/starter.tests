@@ -15,7 +15,7 @@ fn play(starter: Starter) -> List<Text> {
     }
   }
 
-  exploration.accepted.map(statement => formula(exploration.vocabulary, statement))
+  exploration.theorems.map(statement => formula(exploration.vocabulary, statement))
 }
 
 test "each entry has a mark for each property" (starter: Starter) {

@@ -1,4 +1,4 @@
-// The dialog in which an example is entered. The accepted theorems fill in what they can.
+// The dialog in which an example is entered. The theorems fill in what they can.
 import unicode
 import ../basis { Basis }
 import ../rules/cells { Example }
@@ -86,10 +86,10 @@ view ExampleForm(start: Opening, basis: Basis, on.close) {
   var draft = start.draft
   var problem: Text? = none
 
-  live rules = session.exploration.accepted
+  live theorems = session.exploration.theorems
   live columns = session.vocabulary.names.keys()
-  live undecided = @draft.undecided(@rules, @columns)
-  live objections = @draft.objections(@rules)
+  live undecided = @draft.undecided(@theorems, @columns)
+  live objections = @draft.objections(@theorems)
   live fixed = if start.purpose is :refute(statement) | :refute_by_row(statement, _) {
     Draft.breaking(statement)
   } else {
@@ -176,7 +176,7 @@ view ExampleForm(start: Opening, basis: Basis, on.close) {
         <button
           type="button"
           class="ghost aside"
-          on.click={(@draft, @problem) = (@draft.denying_the_rest(@rules, @columns), none)}
+          on.click={(@draft, @problem) = (@draft.denying_the_rest(@theorems, @columns), none)}
         >
           "No to the rest"
         </button>
@@ -189,9 +189,9 @@ view ExampleForm(start: Opening, basis: Basis, on.close) {
 
 // Pressing the chosen answer again takes it back.
 view Choice(draft: Draft, property: Property, is_fixed: Bool, on.choose: Bool?) {
-  rules = session.exploration.accepted
+  theorems = session.exploration.theorems
   name = label(session.vocabulary, property)
-  answer = draft.answer(rules, property)
+  answer = draft.answer(theorems, property)
 
   <li class.undecided={answer is none}>
     <span class="math">{name}</span>
@@ -199,7 +199,7 @@ view Choice(draft: Draft, property: Property, is_fixed: Bool, on.choose: Bool?) 
       if is_fixed {
         "to refute it"
       } else if draft.choice(property) is none and answer is some(forced) {
-        "by {citation(rules, draft.choosing(property, not forced).objections(rules))}"
+        "by {citation(theorems, draft.choosing(property, not forced).objections(theorems))}"
       }
     </small>
     <div class="segmented" role="group" aria-label={name}>
@@ -232,19 +232,19 @@ view Reversals(before: Draft, after: Draft) {
 }
 
 view Objections(objections: [Statement], basis: Basis) {
-  accepted = session.exploration.accepted
+  theorems = session.exploration.theorems
 
   <div class="alert danger objections" role="alert">
     <p>"No {session.vocabulary.noun} can be like that, given what you have proved."</p>
-    for rule in objections key rule {
-      name = citation(accepted, [rule])
+    for theorem in objections key theorem {
+      name = citation(theorems, [theorem])
       <p>
-        <b>"{name}. "</b>"{sentence(session.vocabulary, rule)} "
+        <b>"{name}. "</b>"{sentence(session.vocabulary, theorem)} "
         <button
           type="button"
           class="link"
           aria-label="{name} is wrong"
-          on.click={session.withdraw(basis, rule)}
+          on.click={session.withdraw(basis, theorem)}
         >
           "It's wrong, so withdraw it"
         </button>

@@ -8,14 +8,14 @@ import ../session
 pub view Ledger() {
   live open = open_questions(session.exploration)
 
-  accepted = session.exploration.accepted
+  theorems = session.exploration.theorems
 
-  if accepted.is_empty() and @open.is_empty() { return }
+  if theorems.is_empty() and @open.is_empty() { return }
 
   <section class="panel" aria-label="Your answers">
     <h2 class="eyebrow">"Your answers"</h2>
     <ul class="ledger">
-      for at, statement in accepted key statement {
+      for at, statement in theorems key statement {
         <li>
           <span class="tag success">"Theorem {at + 1}"</span>
           <Entry statement={statement}/>

@@ -78,7 +78,7 @@ view Finding(statement: Statement) {
   <span class="verdict {tone(verdict)}">{wording(verdict, statement.conclusion)}</span>
   <small>
     match verdict {
-      :proved => "by {citation(exploration.accepted, Draft.breaking(statement).objections(exploration.accepted))}"
+      :proved => "by {citation(exploration.theorems, Draft.breaking(statement).objections(exploration.theorems))}"
       :refuted => "see {in_brief(exploration.counterexamples(statement))}"
       :unsettled => <button
         class="link"

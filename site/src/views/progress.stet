@@ -32,7 +32,7 @@ fn headline(outcome: Outcome) -> Text {
   settled = outcome.unsettled_before - session.counts.unsettled
   statements = if settled == 1 { "1 statement" } else { "{settled.with_commas()} statements" }
   match outcome.answer {
-    :proved(statement) => "{citation(session.facts.accepted, [statement])} settled {statements}."
+    :proved(statement) => "{citation(session.facts.theorems, [statement])} settled {statements}."
     :example(name) if settled == 0 => "{name} is in the table, but refutes nothing new."
     :example(name) => "{name} refuted {statements}."
     // A changed answer may also unsettle some statements, so the counts don't say how many it

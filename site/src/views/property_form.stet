@@ -134,7 +134,7 @@ view ChangeForm(basis: Basis, property: Property, old_name: Text) {
   var name = old_name
   var problem: Text? = none
 
-  live added = replacements(session.facts.accepted, property)
+  live added = replacements(session.facts.theorems, property)
 
   fn save() {
     if session.rename_property(basis, property, tidy_name(@name)) { close() }
@@ -144,15 +144,15 @@ view ChangeForm(basis: Basis, property: Property, old_name: Text) {
     if session.remove_property(basis, property) { close() }
   }
 
-  accepted = session.exploration.accepted
-  mentions = accepted.filter(statement => statement.mentions(property))
+  theorems = session.exploration.theorems
+  mentions = theorems.filter(statement => statement.mentions(property))
   losses = other_losses(property, @added)
 
   <form on.submit={save() catch refusal { @problem = explain(refusal) }} on.input={@problem = none}>
     <h2 id="property-title">"Change a property"</h2>
     <NameField name={edit @name}/>
     if not mentions.is_empty() {
-      <p class="muted">"Removing it also withdraws {citation(accepted, mentions)}."</p>
+      <p class="muted">"Removing it also withdraws {citation(theorems, mentions)}."</p>
     }
     if not @added.is_empty() {
       <p class="muted">

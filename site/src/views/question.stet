@@ -13,7 +13,7 @@ import ./sentence { Sentence }
 fn grounds(statement: Statement) -> Text {
   names = session.rows.filter(row => is_evidence(row.cells, statement)).map(row => row.example.name)
   if session.rows.is_empty() {
-    if is_refuted_by_anything(session.facts.accepted, statement) {
+    if is_refuted_by_anything(session.facts.theorems, statement) {
       return "The table is empty, so any example will refute this."
     }
 
