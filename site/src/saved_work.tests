@@ -1,9 +1,9 @@
-import ./rules/samples { explore, rule }
+import ./rules/samples { explore, statement }
 
 // The middle one's title and note look like the text around an exploration.
 fn three_of_my_own() -> List<Project> {
   var tricky = explore(2, "ab")
-  tricky.write_note(rule("a>b"), `"}},{"id":4,"title":"\`)
+  tricky.write_note(statement("a>b"), `"}},{"id":4,"title":"\`)
   [
     Project { id: 3, title: "First", exploration: explore(2, "ab b", theorems: "a>b") },
     Project { id: 4, title: `],"next_id":9}{`, exploration: tricky },

@@ -3,7 +3,7 @@
 import json
 import test_tabs { BrowserTab, css, open_blank_tab }
 import ./rules/cells { Example }
-import ./rules/samples { example, explore, rule }
+import ./rules/samples { example, explore, statement }
 import ./saved_work { Project, Saved }
 import ./steps { conjecture, press_each }
 
@@ -38,7 +38,7 @@ fn work_after(news: News) -> Saved {
   var saved = work_before()
   edit it = saved.projects[if news == :nothing_here { 1 } else { 0 }].exploration
   match news {
-    :nothing_here | :proved => it.accept(rule("a>b"))
+    :nothing_here | :proved => it.accept(statement("a>b"))
     :added_example => it.add_example(example("b?a"))
     :corrected_example => it.correct_example("a?b", Example { ..example("a?bc"), name: "a?b" })
     :removed_example => it.remove_example("a?b")
@@ -47,7 +47,7 @@ fn work_after(news: News) -> Saved {
     :replaced_property => {
       it.remove_property(1)
       _ = it.add_property("d", Map())
-      it.accept(rule("c>b"))
+      it.accept(statement("c>b"))
     }
     :renamed_objects => it.rename_objects("toy")
     :deleted => saved.projects.remove(0)
@@ -146,7 +146,7 @@ table Control | label: Str           | statement: Str {
 fn work_after_both(news: News, control: Control) -> Saved {
   var saved = work_after(news)
   edit it = saved.projects[0].exploration
-  statement = rule(control.statement)
+  statement = statement(control.statement)
   match control {
     :prove => it.accept(statement)
     :leave_open => it.leave_open(statement)

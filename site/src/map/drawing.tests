@@ -1,5 +1,5 @@
 import ../rules/exploration { Verdict }
-import ../rules/samples { Move, after, explore, rule }
+import ../rules/samples { Move, after, explore, statement }
 
 test "each arrow runs from the edge of its premise's box to the edge of its conclusion's" {
   // The boxes are 33.6 wide. That of b is from 0 to 30 down, and that of a from 58 to 88.
@@ -20,6 +20,6 @@ test "each arrow tells the truth, whatever has been answered" (moves: List<Move>
   exploration = after(moves)
   for arrow in draw(exploration).arrows {
     expected = if arrow.standing == :proved { Verdict.proved } else { :unsettled }
-    expect exploration.verdict(rule("{arrow.from}>{arrow.to}")) == expected
+    expect exploration.verdict(statement("{arrow.from}>{arrow.to}")) == expected
   }
 }

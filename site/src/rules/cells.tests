@@ -1,8 +1,8 @@
-import ./samples { example, rules }
+import ./samples { example, statements }
 
 // The first four cells, with y and n for the example's own, Y and N for filled-in ones, and ?.
 pub fn shown(example: Example, theorems: Str) -> Text {
-  cells = example.row(rules(theorems)).cells
+  cells = example.row(statements(theorems)).cells
   List
     .filled_by(4, cell => {
       answer = cells.choice(cell) else return "?"

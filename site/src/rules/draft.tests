@@ -1,10 +1,10 @@
-import ./samples { letter, letters, rule, rules }
+import ./samples { letter, letters, statement, statements }
 
 // A letter for each of the first five properties: y for yes, n for no, and ? for undecided.
 fn answers(draft: Draft, theorems: Str) -> Text {
   var text = ""
   for property in 0..5 {
-    text.add(match draft.answer(rules(theorems), property) {
+    text.add(match draft.answer(statements(theorems), property) {
       some(has) => if has { "y" } else { "n" }
       none => "?"
     })
@@ -14,7 +14,7 @@ fn answers(draft: Draft, theorems: Str) -> Text {
 }
 
 test "theorems decide properties both forward and backward" {
-  expect answers(Draft.breaking(rule("a>d")), "a>b bc>d") == "yynn?"
+  expect answers(Draft.breaking(statement("a>d")), "a>b bc>d") == "yynn?"
 }
 
 test "a property that would be impossible is ruled out" {
@@ -22,19 +22,19 @@ test "a property that would be impossible is ruled out" {
 }
 
 test "filling in puts in what's forced, and leaves blank what could go either way" {
-  draft = Draft.breaking(rule("a>d")).filled_in(rules("a>b bc>d"))
+  draft = Draft.breaking(statement("a>d")).filled_in(statements("a>b bc>d"))
   expect answers(draft, "") == "yynn?"
-  expect answers(Draft { lacks: letters("c") }.filled_in(rules("ab>c")), "") == "??n??"
+  expect answers(Draft { lacks: letters("c") }.filled_in(statements("ab>c")), "") == "??n??"
 }
 
 test "a blank neither gives a premise nor denies a conclusion" {
   draft = Draft { has: letters("a"), lacks: letters("c") }
-  expect rules("a>c a>b b>c ab>c >c a> ab> c>").filter(each => draft.refutes(each))
-    == rules("a>c >c a>")
+  expect statements("a>c a>b b>c ab>c >c a> ab> c>").filter(each => draft.refutes(each))
+    == statements("a>c >c a>")
 }
 
 test "an impossible draft decides nothing more" {
-  expect answers(Draft.breaking(rule("a>b")), "a>b a>c") == "yn???"
+  expect answers(Draft.breaking(statement("a>b")), "a>b a>c") == "yn???"
 }
 
 test "a choice can be changed or taken back" {
@@ -43,12 +43,13 @@ test "a choice can be changed or taken back" {
 }
 
 test "the objections are just the theorems that are needed" {
-  expect Draft.breaking(rule("a>c")).objections(rules("a>d a>b e>c b>c")) == rules("a>b b>c")
-  expect Draft.breaking(rule("a>e")).objections(rules("a>b b>c")).is_empty()
+  expect Draft.breaking(statement("a>c")).objections(statements("a>d a>b e>c b>c"))
+    == statements("a>b b>c")
+  expect Draft.breaking(statement("a>e")).objections(statements("a>b b>c")).is_empty()
 }
 
 test "no to the rest answers just the columns that the theorems leave undecided" {
-  (theorems, columns) = (rules("a>b cd>"), letters("abcd").members())
+  (theorems, columns) = (statements("a>b cd>"), letters("abcd").members())
   draft = Draft { has: letters("a") }
   expect draft.undecided(theorems, columns) == letters("cd").members()
   expect draft.choosing(letter('c'), true).undecided(theorems, columns).is_empty()

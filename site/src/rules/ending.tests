@@ -1,5 +1,5 @@
 import ./queue { open_questions }
-import ./samples { example, explore, rule, rules, small_statements }
+import ./samples { example, explore, statement, statements, small_statements }
 
 type Object = u16 where it < 32
 
@@ -54,7 +54,8 @@ test "a session with unknown cells ends with all of the truth" (world: List<Obje
 test "a session ends even if every question is left open" {
   var exploration = explore(3, "abc bc c -")
   answer_all(edit exploration, _ => :left_open)
-  expect open_questions(exploration) == rules("b>c a>b a>c") and exploration.theorems.is_empty()
+  expect open_questions(exploration) == statements("b>c a>b a>c")
+    and exploration.theorems.is_empty()
 }
 
 test "a counterexample that's refused leaves its question in the queue" {
@@ -63,5 +64,5 @@ test "a counterexample that's refused leaves its question in the queue" {
     edit exploration,
     _ => :counterexample(example("ac")),
   ) fails :obeys_the_statement
-  expect questions(exploration).first() == rule("b>c")
+  expect questions(exploration).first() == statement("b>c")
 }

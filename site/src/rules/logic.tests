@@ -1,25 +1,25 @@
-import ./samples { letters, rule, rules }
+import ./samples { letters, statement, statements }
 
 test "an object breaks a statement if it has every premise and lacks the conclusion" {
-  expect breaks(letters("abd"), rule("ab>c"))
-  expect not breaks(letters("abc"), rule("ab>c"))
-  expect not breaks(letters("ad"), rule("ab>c"))
-  expect breaks(letters(""), rule(">a"))
-  expect breaks(letters("abc"), rule("ab>"))
+  expect breaks(letters("abd"), statement("ab>c"))
+  expect not breaks(letters("abc"), statement("ab>c"))
+  expect not breaks(letters("ad"), statement("ab>c"))
+  expect breaks(letters(""), statement(">a"))
+  expect breaks(letters("abc"), statement("ab>"))
 }
 
 test "theorems chain, whatever order they are in" {
-  chain = rules("cd>p b>c a>b")
+  chain = statements("cd>p b>c a>b")
   expect closure(chain, letters("ad")) == letters("abcdp")
-  expect follows(chain, rule("ad>p"))
-  expect not follows(chain, rule("a>p"))
-  expect not follows(chain, rule("b>a"))
+  expect follows(chain, statement("ad>p"))
+  expect not follows(chain, statement("a>p"))
+  expect not follows(chain, statement("b>a"))
 }
 
 test "anything follows from premises that can't be met" {
-  expect follows(rules("bc> a>b"), rule("ac>d"))
-  expect follows(rules("bc> a>b"), rule("ac>"))
-  expect not follows(rules("bc> a>b"), rule("a>"))
+  expect follows(statements("bc> a>b"), statement("ac>d"))
+  expect follows(statements("bc> a>b"), statement("ac>"))
+  expect not follows(statements("bc> a>b"), statement("a>"))
 }
 
-expect follows([], rule("ab>a"))
+expect follows([], statement("ab>a"))

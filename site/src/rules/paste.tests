@@ -1,4 +1,4 @@
-import ./samples { example, examples, explore, letters, rule, rules }
+import ./samples { example, examples, explore, letters, statement, statements }
 
 // A pasted row, whose cells are written as a sample example's name is.
 fn row(name: Str, cells: Str) -> Example { Example { ..example(cells), name } }
@@ -42,7 +42,7 @@ test "a row has to obey the theorems together with the answers that its example 
   var exploration = explore(3, "a?bc", theorems: "a>b b>c")
   expect exploration.paste([row("a?bc", "?ab")]) fails :pasted_row_breaks("a?bc", [_, _])
   exploration.paste([row("a?bc", "?b")])
-  expect exploration.verdict(rule(">b")) == :refuted
+  expect exploration.verdict(statement(">b")) == :refuted
 }
 
 test "one bad row stops the whole paste" {

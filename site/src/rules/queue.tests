@@ -1,13 +1,14 @@
-import ./samples { example, explore, rule, rules }
+import ./samples { example, explore, statement, statements }
 
 test "the most general question comes first, and then the one that concludes the most" {
-  expect questions(explore(3, "abc bc c -")) == rules("b>c a>b a>c")
+  expect questions(explore(3, "abc bc c -")) == statements("b>c a>b a>c")
 }
 
 test "an example only supports a statement if it's known to have the conclusion too" {
   // Three examples are known to be a, but two of them may not be b.
-  expect questions(explore(4, "abcd a?b ad?b cd bd")).filter(each => rules("a>b c>d").has(each))
-    == rules("c>d a>b")
+  expect questions(explore(4, "abcd a?b ad?b cd bd"))
+      .filter(each => statements("a>b c>d").has(each))
+    == statements("c>d a>b")
 }
 
 test "proofs take their consequences off the queue" {
@@ -16,16 +17,16 @@ test "proofs take their consequences off the queue" {
 
 test "what would follow from an open question is still asked" {
   exploration = explore(3, "abc bc c -", theorems: "a>b", left_open: "b>c")
-  expect questions(exploration) == rules("a>c")
-  expect open_questions(exploration) == rules("b>c")
-  expect would_follow_from(exploration, rule("a>c")) == rules("b>c")
-  expect would_follow_from(exploration, rule("b>c")).is_empty()
+  expect questions(exploration) == statements("a>c")
+  expect open_questions(exploration) == statements("b>c")
+  expect would_follow_from(exploration, statement("a>c")) == statements("b>c")
+  expect would_follow_from(exploration, statement("b>c")).is_empty()
 }
 
 test "a counterexample replaces a question with weaker ones" {
   var exploration = explore(3, "abc bc c -")
-  exploration.refute(rule("a>b"), example("a"))
-  expect questions(exploration) == rules("b>c ac>b")
+  exploration.refute(statement("a>b"), example("a"))
+  expect questions(exploration) == statements("b>c ac>b")
 }
 
 test "an open question that gets settled is no longer open" {
@@ -55,7 +56,7 @@ test "a researcher who knows the truth ends with all of it" (world: List<Object>
   }
 
   for bits in 0..32 {
-    for conclusion in rules(">a >b >c >d >e >").map(each => each.conclusion) {
+    for conclusion in statements(">a >b >c >d >e >").map(each => each.conclusion) {
       statement = Statement { premises: PropertySet { bits: u16(bits) }, conclusion }
       is_false = world.any(object => is_counterexample(object, statement))
       expect exploration.verdict(statement) == if is_false { :refuted } else { :proved }
@@ -65,13 +66,13 @@ test "a researcher who knows the truth ends with all of it" (world: List<Object>
 
 test "a question that's taken up goes first, unless it's settled" {
   exploration = explore(3, "abc bc c -")
-  expect agenda(exploration, rule("a>c")) == rules("a>c b>c a>b")
-  expect agenda(exploration, rule("ab>c")) == rules("ab>c b>c a>b a>c")
-  expect agenda(exploration, rule("c>a")) == rules("b>c a>b a>c")
+  expect agenda(exploration, statement("a>c")) == statements("a>c b>c a>b")
+  expect agenda(exploration, statement("ab>c")) == statements("ab>c b>c a>b a>c")
+  expect agenda(exploration, statement("c>a")) == statements("b>c a>b a>c")
 }
 
 test "an open question is only asked again while it's taken up" {
   exploration = explore(3, "abc bc c -", left_open: "b>c a>c")
-  expect agenda(exploration, none) == rules("a>b")
-  expect agenda(exploration, rule("a>c")) == rules("a>c a>b")
+  expect agenda(exploration, none) == statements("a>b")
+  expect agenda(exploration, statement("a>c")) == statements("a>c a>b")
 }

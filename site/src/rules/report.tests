@@ -1,13 +1,13 @@
 import ./cells { Example }
-import ./samples { Move, after, explore, letters, read_formula, read_predicate, rule }
+import ./samples { Move, after, explore, letters, read_formula, read_predicate, statement }
 import ./vocabulary { Vocabulary }
 
 test "a report in Markdown has the three lists, with their notes" {
   var exploration = explore(4, "abcd bd cd", theorems: "a>b")
-  exploration.write_note(rule("a>c"), " See Lang. ")
-  exploration.accept(rule("a>c"))
-  exploration.write_note(rule(">d"), "Ask Emmy.")
-  exploration.leave_open(rule(">d"))
+  exploration.write_note(statement("a>c"), " See Lang. ")
+  exploration.accept(statement("a>c"))
+  exploration.write_note(statement(">d"), "Ask Emmy.")
+  exploration.leave_open(statement(">d"))
   expect report(exploration).markdown("Things", 1) == """
     # Things
 
@@ -124,9 +124,9 @@ type Piece = Int where 0 <= it < 26
 test "a title or a name shows as typed, wherever the export has it" (pieces: List<Piece>) {
   name = pieces.map(at => name_pieces[at]).join("") + "n"
   var exploration = Exploration(Vocabulary(name, [name, "{name}2", "{name}3"]))
-  exploration.accept(rule("a>b"))
-  exploration.write_note(rule(">c"), "*Raw*")
-  exploration.leave_open(rule(">c"))
+  exploration.accept(statement("a>b"))
+  exploration.write_note(statement(">c"), "*Raw*")
+  exploration.leave_open(statement(">c"))
   exploration.add_example(Example {
     name,
     properties: letters("abc"),

@@ -15,8 +15,8 @@ pub fn letters(text: Str) -> PropertySet {
 }
 
 // Reads "ab>c" as "a and b force c", and "ab>" as "nothing has both a and b".
-pub fn rule(text: Str) -> Statement {
-  (premises, some(conclusion)) = text.cut('>') else panic("a rule needs a >")
+pub fn statement(text: Str) -> Statement {
+  (premises, some(conclusion)) = text.cut('>') else panic("a statement needs a >")
   property = letters(conclusion).members().first()
   Statement {
     premises: letters(premises),
@@ -24,7 +24,7 @@ pub fn rule(text: Str) -> Statement {
   }
 }
 
-pub fn rules(text: Str) -> List<Statement> { text.words().list().map(word => rule(word)) }
+pub fn statements(text: Str) -> List<Statement> { text.words().list().map(word => statement(word)) }
 
 // The properties that some wording names, which are its words of one letter.
 fn named_in(text: Str) -> Text {
@@ -38,13 +38,15 @@ fn named_in(text: Str) -> Text {
 // Reads "a + b ⇒ c + d" back as "ab>c" and "ab>d".
 pub fn read_formula(formula: Str) -> List<Statement> {
   (premises, some(conclusions)) = formula.cut_text(" ⇒ ") else panic("a formula needs a ⇒")
-  conclusions.split_text(" + ").list().map(each => rule("{named_in(premises)}>{named_in(each)}"))
+  conclusions.split_text(" + ")
+    .list()
+    .map(each => statement("{named_in(premises)}>{named_in(each)}"))
 }
 
 // Reads "is a and b, but is not c" back as "ab>c", which is what such an object refutes.
 pub fn read_predicate(predicate: Str) -> Statement {
   (has, lacks) = predicate.cut_text("is not ")
-  rule("{named_in(has)}>{named_in(lacks else "")}")
+  statement("{named_in(has)}>{named_in(lacks else "")}")
 }
 
 // Each example is named by the properties that it has, and "-" has none. Any after a "?" are blank.
@@ -61,8 +63,8 @@ pub fn explore(count: Int, table: Str, theorems: Str = "", left_open: Str = "") 
   names = List.filled_by(count, i => "{Char(u8(Int('a') + i))}")
   var exploration = Exploration(Vocabulary("thing", names))
   for each in examples(table) { exploration.add_example(each) }
-  for each in rules(left_open) { exploration.leave_open(each) }
-  for each in rules(theorems) { exploration.accept(each) }
+  for each in statements(left_open) { exploration.leave_open(each) }
+  for each in statements(theorems) { exploration.accept(each) }
   exploration
 }
 
@@ -70,7 +72,7 @@ pub fn explore(count: Int, table: Str, theorems: Str = "", left_open: Str = "") 
 pub fn small_statements() -> List<Statement> {
   var all = List<Statement>()
   for bits in 0..32 {
-    for each in rules(">a >b >c >d >e >") {
+    for each in statements(">a >b >c >d >e >") {
       all.push(Statement { ..each, premises: PropertySet { bits: u16(bits) } })
     }
   }

@@ -1,35 +1,36 @@
-import ./samples { rule }
+import ./samples { statement }
 import ./vocabulary { tidy_name, tidy_noun }
 
 const rings = Vocabulary("ring", ["local", "a domain", "has a unit", "an algebra"])
 
 test "a statement reads as a sentence" {
-  expect sentence(rings, rule("a>b")) == "Every ring that is local is a domain."
-  expect sentence(rings, rule("abd>c"))
+  expect sentence(rings, statement("a>b")) == "Every ring that is local is a domain."
+  expect sentence(rings, statement("abd>c"))
     == "Every ring that is local, a domain and an algebra has a unit."
-  expect sentence(rings, rule("cd>a")) == "Every ring that has a unit and is an algebra is local."
-  expect sentence(rings, rule(">a")) == "Every ring is local."
-  expect sentence(rings, rule("ab>")) == "No ring is local and a domain."
-  expect sentence(rings, rule(">")) == "There is no ring at all."
+  expect sentence(rings, statement("cd>a"))
+    == "Every ring that has a unit and is an algebra is local."
+  expect sentence(rings, statement(">a")) == "Every ring is local."
+  expect sentence(rings, statement("ab>")) == "No ring is local and a domain."
+  expect sentence(rings, statement(">")) == "There is no ring at all."
 }
 
 test "a formula leaves out the articles" {
-  expect formula(rings, rule("ab>d")) == "local + domain ⇒ algebra"
-  expect formula(rings, rule(">c")) == "any ring ⇒ has a unit"
-  expect formula(rings, rule("a>")) == "local ⇒ impossible"
+  expect formula(rings, statement("ab>d")) == "local + domain ⇒ algebra"
+  expect formula(rings, statement(">c")) == "any ring ⇒ has a unit"
+  expect formula(rings, statement("a>")) == "local ⇒ impossible"
 }
 
 test "a counterexample is described by what it has and what it lacks" {
-  expect counterexample_predicate(rings, rule("a>b")) == "is local, but is not a domain"
-  expect counterexample_predicate(rings, rule(">c")) == "does not have a unit"
-  expect counterexample_predicate(rings, rule("ab>")) == "is local and a domain"
-  expect counterexample_predicate(rings, rule(">")) == "exists"
+  expect counterexample_predicate(rings, statement("a>b")) == "is local, but is not a domain"
+  expect counterexample_predicate(rings, statement(">c")) == "does not have a unit"
+  expect counterexample_predicate(rings, statement("ab>")) == "is local and a domain"
+  expect counterexample_predicate(rings, statement(">")) == "exists"
 }
 
 test "theorems are cited by their place among the theorems" {
-  theorems = [rule("a>b"), rule("b>c"), rule("c>d")]
-  expect citation(theorems, [rule("b>c")]) == "Theorem 2"
-  expect citation(theorems, [rule("a>b"), rule("c>d")]) == "Theorems 1 and 3"
+  theorems = [statement("a>b"), statement("b>c"), statement("c>d")]
+  expect citation(theorems, [statement("b>c")]) == "Theorem 2"
+  expect citation(theorems, [statement("a>b"), statement("c>d")]) == "Theorems 1 and 3"
 }
 
 expect in_brief(["a", "b", "c", "d", "e", "f", "g"]) == "a, b, c, d, e, f and g"
@@ -40,7 +41,7 @@ test "a sentence has one verb for a property, whether or not one was typed" {
   for (verb, expected) in [("", "is"), ("is ", "is"), ("has ", "has")] {
     for typed in [verb, verb.replace("i", "I").replace("h", "H")] {
       vocabulary = Vocabulary("ring", [tidy_name(" {typed}Zariski ")])
-      expect sentence(vocabulary, rule(">a")) == "Every ring {expected} Zariski."
+      expect sentence(vocabulary, statement(">a")) == "Every ring {expected} Zariski."
     }
   }
 }
@@ -84,7 +85,7 @@ test "a name is shown whole, unless it's an article and then just words" (picks:
 // It's also known by that heading, so that two names clash only if they'd be shown alike.
 fn expect_shown_as(name: Str, heading: Str) {
   vocabulary = Vocabulary("ring", [name])
-  expect formula(vocabulary, rule("a>a")) == "{heading} ⇒ {heading}"
+  expect formula(vocabulary, statement("a>a")) == "{heading} ⇒ {heading}"
   expect (vocabulary.find(name.cut(' ').1 else "") is none) == (heading == name)
 }
 

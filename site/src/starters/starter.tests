@@ -1,6 +1,6 @@
 import ../rules/logic { breaks }
 import ../rules/queue { questions }
-import ../rules/samples { letters, rule }
+import ../rules/samples { letters, statement }
 import ../rules/wording { formula }
 
 // Refutes what the shelf can, accepts the rest, and returns what was accepted.
@@ -99,7 +99,7 @@ test "the marks of the numbers agree with arithmetic" {
 
 test "a hint says nothing about a property that the shelf doesn't know" {
   vocabulary = Vocabulary("group", ["solvable", "Hamiltonian", "metabelian"])
-  hint = Starter.groups.hint(vocabulary, rule("a>c")) else panic("S₄ is on the shelf")
+  hint = Starter.groups.hint(vocabulary, statement("a>c")) else panic("S₄ is on the shelf")
   expect hint.name == "S₄" and hint.draft == Draft { has: letters("a"), lacks: letters("c") }
-  expect Starter.groups.hint(vocabulary, rule("a>b")) is none
+  expect Starter.groups.hint(vocabulary, statement("a>b")) is none
 }
