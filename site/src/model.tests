@@ -6,8 +6,8 @@ pub const alphabet: List<Text> = ["a", "b", "c", "d"]
 // `premises` is in alphabetical order, and an empty conclusion means "impossible".
 pub data Assertion { premises: Text, conclusion: Text }
 
-// `blanks` has the columns in which it has no answer of its own, and `has` says nothing of those.
-pub data Row { name: Text, has: Text, blanks: Text = "" }
+// `not_own` has the columns in which it has no answer of its own, and `has` says nothing of those.
+pub data Row { name: Text, has: Text, not_own: Text = "" }
 
 pub data Model {
   columns: List<Text>,
@@ -49,7 +49,7 @@ pub fn Model.is_proved(self, statement: Assertion) -> Bool {
 
 // Every object that has the row's own cells and obeys the theorems.
 pub fn Model.completions(self, row: Row) -> List<Text> {
-  own = @columns.filter(letter => not row.blanks.contains(letter))
+  own = @columns.filter(letter => not row.not_own.contains(letter))
   @objects().filter(
     object => @allows(object)
       and own.all(letter => object.contains(letter) == row.has.contains(letter))
@@ -96,7 +96,7 @@ pub fn Model.remove_column(edit self, letter: Str) {
   @columns.retain(other => other != letter)
   for edit row in @rows {
     row.has = row.has.replace(letter, "")
-    row.blanks = row.blanks.replace(letter, "")
+    row.not_own = row.not_own.replace(letter, "")
   }
 
   @theorems.retain(each => not (each.premises + each.conclusion).contains(letter))
@@ -107,7 +107,7 @@ pub fn Model.remove_column(edit self, letter: Str) {
 pub data Pasted { name: Text, answers: Map<Text, Bool> }
 
 pub fn Row.own(self, letter: Str) -> Bool? {
-  if @blanks.contains(letter) { none } else { @has.contains(letter) }
+  if @not_own.contains(letter) { none } else { @has.contains(letter) }
 }
 
 // The model after a paste, or none if that's refused.
@@ -116,7 +116,7 @@ pub fn Model.with_pasted(self, pasted: [Pasted]) -> Model? {
   for each in pasted {
     if pasted.count(other => other.name == each.name) > 1 { return none }
     if not after.rows.any(row => row.name == each.name) {
-      after.rows.push(Row { name: each.name, has: "", blanks: @columns.join("") })
+      after.rows.push(Row { name: each.name, has: "", not_own: @columns.join("") })
     }
 
     for edit row in after.rows {
@@ -124,7 +124,7 @@ pub fn Model.with_pasted(self, pasted: [Pasted]) -> Model? {
       for letter, answer in each.answers {
         if row.own(letter) == answer { continue }
         row.has = row.has.replace(letter, "") + if answer { letter } else { "" }
-        row.blanks = row.blanks.replace(letter, "")
+        row.not_own = row.not_own.replace(letter, "")
       }
     }
   }

@@ -16,11 +16,11 @@ pub table Screen | title: Str {
   results        | "Results"
 }
 
-pub type Answer = proved(Statement) | left_open(Statement) | example(Text) | correction(Text)
+pub type Reply = proved(Statement) | left_open(Statement) | example(Text) | correction(Text)
 
 // An answer and how things stood before it, from which the page says what it settled.
 pub data Outcome {
-  answer: Answer,
+  reply: Reply,
   asked: Statement?,
   queue_before: List<Statement>,
   unsettled_before: Int,
@@ -60,12 +60,12 @@ fn change(basis: Basis, make_change: pure fn(edit Exploration) fails Refusal) ->
 // The same, for a change whose outcome the page reports.
 fn answer_with(
   basis: Basis,
-  answer: Answer,
+  reply: Reply,
   make_change: pure fn(edit Exploration) fails Refusal,
 ) -> Bool {
   if not may_save(basis) { return false }
   before = Outcome {
-    answer,
+    reply,
     asked: @current,
     queue_before: @queue,
     unsettled_before: @counts.unsettled,

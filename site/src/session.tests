@@ -74,23 +74,23 @@ fn Play.pick<T: Copy>(edit self, choices: [T]) -> T? {
 }
 
 // Describes the object in the open form, and returns its row if that could be saved. It presses
-// only what isn't filled in, and leaves some blanks. `given` has the columns that the form opened
-// with an answer for, and `fixed` those of them that can't be taken back.
+// only what isn't filled in, and leaves some unanswered. `given` has the columns that the form
+// opened with an answer for, and `fixed` those of them that can't be taken back.
 fn Play.save_as(edit self, name: Str, object: Str, given: [Text], fixed: [Text]) -> Row? {
   var row = Row { name, has: object }
   for letter in given + @model.columns.filter(each => not given.has(each)) {
     button = "{letter}: {if object.contains(letter) { "Yes" } else { "No" }}"
-    is_left_blank = not fixed.has(letter) and @rng.below(3) == 0
+    is_left_out = not fixed.has(letter) and @rng.below(3) == 0
     is_pressed = @tab.attribute(button, "aria-pressed") == "true"
-    if not given.has(letter) and (is_pressed or is_left_blank) {
-      row.blanks.add(letter)
+    if not given.has(letter) and (is_pressed or is_left_out) {
+      row.not_own.add(letter)
       continue
     }
 
     if not is_pressed { press_each(@tab, [button]) }
-    if is_left_blank {
+    if is_left_out {
       press_each(@tab, [button])
-      row.blanks.add(letter)
+      row.not_own.add(letter)
     }
   }
 
@@ -98,7 +98,7 @@ fn Play.save_as(edit self, name: Str, object: Str, given: [Text], fixed: [Text])
   is_allowed = not @model.completions(row).is_empty()
   expect @tab.is_enabled("Save to the table") == is_allowed
   if is_allowed {
-    expect @tab.texts(css(".undecided .math")) == @model.unknowns(row)
+    expect @tab.texts(css(".unknown .math")) == @model.unknowns(row)
   }
 
   press_each(@tab, [if is_allowed { "Save to the table" } else { "Cancel" }])
@@ -113,7 +113,7 @@ fn Play.pick_suspect(edit self, name: Str) {
   has = @pick(@model.completions(row).filter(object => statement.is_broken_by(object))) else return
   press_each(@tab, ["Pick {row.name}"])
   fixed = alphabet.filter(each => (statement.premises + statement.conclusion).contains(each))
-  given = @model.columns.filter(each => fixed.has(each) or not row.blanks.contains(each))
+  given = @model.columns.filter(each => fixed.has(each) or not row.not_own.contains(each))
   @model.rows[at] = @save_as(name, has, given, fixed) else panic("that object obeys the theorems")
 }
 
@@ -191,7 +191,7 @@ fn Play.add_property(edit self) {
   @tab.type("Name", letter)
   for at in 0..@model.rows.size {
     match @rng.below(3) {
-      0 => @model.rows[at].blanks += letter
+      0 => @model.rows[at].not_own += letter
       1 => press_each(@tab, ["{@model.rows[at].name}: No"])
       else => {
         press_each(@tab, ["{@model.rows[at].name}: Yes"])
@@ -236,14 +236,14 @@ fn Play.expect_same_cells(edit self, at: Int, before: Model) {
   var row = Row { name: earlier.name, has: "" }
   for column, letter in @model.columns {
     if shown[column].starts_with("yes") { row.has.add(letter) }
-    if shown[column] != "yes" and shown[column] != "no" { row.blanks.add(letter) }
+    if shown[column] != "yes" and shown[column] != "no" { row.not_own.add(letter) }
   }
 
-  expect has_all(earlier.blanks, row.blanks)
+  expect has_all(earlier.not_own, row.not_own)
   for letter in @model.columns {
     expect @model.cell(row, letter) == before.cell(earlier, letter)
-    if earlier.blanks.contains(letter) and not row.blanks.contains(letter) {
-      expect @model.cell(Row { ..row, blanks: row.blanks + letter }, letter) is none
+    if earlier.not_own.contains(letter) and not row.not_own.contains(letter) {
+      expect @model.cell(Row { ..row, not_own: row.not_own + letter }, letter) is none
     }
   }
 
@@ -283,8 +283,8 @@ fn Play.perform(edit self, step: Step, name: Str) {
       at = @model.rows.find(@pick(copy @model.rows) else return) else return
       has = @pick(@model.objects()) else return
       press_each(@tab, ["Correct {@model.rows[at].name}"])
-      expect @tab.texts(css(".undecided .math")) == @model.unknowns(@model.rows[at])
-      own = @model.columns.filter(each => not @model.rows[at].blanks.contains(each))
+      expect @tab.texts(css(".unknown .math")) == @model.unknowns(@model.rows[at])
+      own = @model.columns.filter(each => not @model.rows[at].not_own.contains(each))
       @model.rows[at] = @save_as(name, has, own, []) else return
     }
     :remove_example => {
@@ -333,7 +333,7 @@ fn expect_to_match(tab: BrowserTab, model: Model, taken_up: Assertion?) {
   expect tab.texts(css(".examples .mark"))
     == model.rows.flat_map(row => model.columns.map(letter => {
       answer = model.cell(row, letter) else return "unknown"
-      "{if answer { "yes" } else { "no" }}{if row.blanks.contains(letter) { ", filled in" } else { "" }}"
+      "{if answer { "yes" } else { "no" }}{if row.not_own.contains(letter) { ", filled in" } else { "" }}"
     }))
 
   for row in model.rows { expect not model.completions(row).is_empty() }
@@ -366,7 +366,7 @@ fn play_session(seed: u8, choices: [Step], step_count: Int) {
   pasted: List<Row> = [
     Row { name: "all", has: "abc" },
     Row { name: "some", has: "bc" },
-    Row { name: "vague", has: "", blanks: "ab" },
+    Row { name: "vague", has: "", not_own: "ab" },
   ]
   var play = Play {
     tab,

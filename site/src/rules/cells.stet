@@ -1,23 +1,24 @@
 // An example's cells. Only its own are saved. The rest are worked out afresh from the theorems, so
 // a cell is filled in for just as long as they force it, and is otherwise unknown.
 import json { Json }
-import ./draft { Draft }
+import ./answers { Answers }
 import ./logic { Statement, breaks, obeys_all }
 import ./properties { Property, PropertySet, max_properties, no_properties }
 
 pub data Example {
   key name: Text,
-  // This says nothing about a blank, where older work has what the theorems once filled in.
+  // This says nothing about a cell that isn't its own, where older work has what the theorems once
+  // filled in.
   properties: PropertySet,
   note: Text = "",
-  // The cells that aren't the example's own.
-  blanks: PropertySet = no_properties,
+  // Each of these cells is either filled in or unknown.
+  not_own: PropertySet = no_properties,
 }
 
-pub Example is Json { blanks as "filled_in" }
+pub Example is Json { not_own as "filled_in" }
 
 pub spec fn Example.has_own_cells_in(self, object: PropertySet) -> Bool {
-  every p in 0..max_properties { @blanks.has(p) or object.has(p) == @properties.has(p) }
+  every p in 0..max_properties { @not_own.has(p) or object.has(p) == @properties.has(p) }
 }
 
 // Whether the example could turn out to be this object, going by its own cells and the theorems.
@@ -35,18 +36,18 @@ pub spec fn Example.must_break(self, theorems: [Statement], statement: Statement
   every object: PropertySet { not @can_be(theorems, object) or breaks(object, statement) }
 }
 
-pub fn Example.own_answers(self) -> Draft {
+pub fn Example.own_answers(self) -> Answers {
   claim every p in 0..max_properties {
-    result.choice(p) == if @blanks.has(p) { none } else { some(@properties.has(p)) }
+    result.choice(p) == if @not_own.has(p) { none } else { some(@properties.has(p)) }
   }
 
   claim every object: PropertySet { result.fits(object) == @has_own_cells_in(object) }
 
-  Draft.describing(@properties, @blanks.complement())
+  Answers.describing(@properties, @not_own.complement())
 }
 
 // The example whose own cells are just the answers that were chosen in these columns.
-pub fn Example.answering(name: Str, note: Str, answers: Draft, columns: PropertySet) -> Example {
+pub fn Example.answering(name: Str, note: Str, answers: Answers, columns: PropertySet) -> Example {
   claim result.name == name and result.note == note
   claim every p in 0..max_properties {
     result.own_answers().choice(p) == if columns.has(p) { answers.choice(p) } else { some(false) }
@@ -56,7 +57,7 @@ pub fn Example.answering(name: Str, note: Str, answers: Draft, columns: Property
     name,
     properties: answers.has.within(columns),
     note,
-    blanks: answers.blanks().within(columns),
+    not_own: answers.missing().within(columns),
   }
 }
 
@@ -70,8 +71,8 @@ pub fn Example.can_obey(self, theorems: [Statement]) -> Bool {
 }
 
 // Its own answers, with those that it would need to break the statement.
-pub fn Example.answers_to_break(self, statement: Statement) -> Draft {
-  @own_answers().union(Draft.breaking(statement))
+pub fn Example.answers_to_break(self, statement: Statement) -> Answers {
+  @own_answers().union(Answers.breaking(statement))
 }
 
 pub fn Example.might_break(self, theorems: [Statement], statement: Statement) -> Bool {
@@ -82,7 +83,9 @@ pub fn Example.might_break(self, theorems: [Statement], statement: Statement) ->
 }
 
 // An example as the table has it. `cells` has both its own and those that are filled in.
-pub data Row { example: Example, cells: Draft }
+pub data Row { example: Example, cells: Answers }
+
+pub fn Row.unknown(self) -> PropertySet { @cells.missing() }
 
 pub fn Example.row(self, theorems: [Statement]) -> Row {
   claim result.example == self and not result.cells.has.overlaps(result.cells.lacks)
@@ -99,7 +102,7 @@ pub fn Example.row(self, theorems: [Statement]) -> Row {
   }
 
   // With no unknown cell, it refutes what the one object that it describes does.
-  claim if result.cells.blanks().is_empty() {
+  claim if result.unknown().is_empty() {
     every statement: Statement {
       result.cells.refutes(statement) == breaks(result.cells.has, statement)
     }
@@ -126,12 +129,12 @@ pub fn Example.row(self, theorems: [Statement]) -> Row {
     }
   }
 
-  prove if cells.blanks().is_empty() { cells.lacks == cells.has.complement() }
+  prove if cells.missing().is_empty() { cells.lacks == cells.has.complement() }
   Row { example: self, cells }
 }
 
 // Whether the cells have just the answers that are forced.
-pub spec fn Example.has_forced_cells(self, theorems: [Statement], cells: Draft) -> Bool {
+pub spec fn Example.has_forced_cells(self, theorems: [Statement], cells: Answers) -> Bool {
   every p in 0..max_properties {
     cells.has.has(p) == @is_forced(theorems, p, true)
       and cells.lacks.has(p) == @is_forced(theorems, p, false)
@@ -149,7 +152,7 @@ pub proof fn answer_is_forced(example: Example, theorems: [Statement], cell: Pro
 proof fn forced_cells_decide(
   example: Example,
   theorems: [Statement],
-  cells: Draft,
+  cells: Answers,
   statement: Statement,
 ) {
   require example.has_forced_cells(theorems, cells)

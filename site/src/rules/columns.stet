@@ -1,14 +1,14 @@
 // What adding or removing a property does to an example's cells.
+import ./answers { Answers }
 import ./cells { Example, answer_is_forced }
-import ./draft { Draft }
 import ./logic { Statement, breaks, obeys_all }
 import ./properties { Property, PropertySet, max_properties }
 
-// The example with this answer of its own, or a blank.
+// The example with this answer of its own, or with none.
 pub fn with_cell(example: Example, property: Property, answer: Bool?) -> Example {
   claim result.name == example.name and result.note == example.note
   claim result.properties.minus(property) == example.properties.minus(property)
-  claim result.blanks.minus(property) == example.blanks.minus(property)
+  claim result.not_own.minus(property) == example.not_own.minus(property)
   claim result.own_answers().choice(property) == answer
 
   Example {
@@ -18,10 +18,10 @@ pub fn with_cell(example: Example, property: Property, answer: Bool?) -> Example
     } else {
       example.properties.minus(property)
     },
-    blanks: if answer is none {
-      example.blanks.plus(property)
+    not_own: if answer is none {
+      example.not_own.plus(property)
     } else {
-      example.blanks.minus(property)
+      example.not_own.minus(property)
     },
   }
 }
@@ -34,7 +34,7 @@ pub proof fn unmentioned_cell_is_idle(
   theorems: [Statement],
 ) {
   require one.properties.minus(property) == other.properties.minus(property)
-  require one.blanks.minus(property) == other.blanks.minus(property)
+  require one.not_own.minus(property) == other.not_own.minus(property)
   require every theorem in theorems { not theorem.mentions(property) }
   claim if one.can_obey(theorems) { other.can_obey(theorems) }
   claim every statement: Statement {
@@ -69,15 +69,15 @@ spec fn twin(object: PropertySet, example: Example, property: Property) -> Prope
 }
 
 // Whether a theorem about the property gives this cell's answer in a single step.
-fn hangs_on(cells: Draft, theorems: [Statement], cell: Property, property: Property) -> Bool {
+fn hangs_on(cells: Answers, theorems: [Statement], cell: Property, property: Property) -> Bool {
   otherwise = cells.choosing(cell, not cells.has.has(cell))
   theorems.any(theorem => theorem.mentions(property) and otherwise.refutes(theorem))
 }
 
-// Whether the cell is a blank, or would be unknown if it were.
-spec fn is_blank_or_needed(example: Example, theorems: [Statement], cell: Property) -> Bool {
-  example.blanks.has(cell)
-    or not Example { ..example, blanks: example.blanks.plus(cell) }.is_forced(
+// Whether the cell would be unknown if it weren't the example's own, supposing that it is.
+spec fn is_needed_if_own(example: Example, theorems: [Statement], cell: Property) -> Bool {
+  example.not_own.has(cell)
+    or not Example { ..example, not_own: example.not_own.plus(cell) }.is_forced(
       theorems,
       cell,
       example.properties.has(cell),
@@ -97,9 +97,9 @@ pub spec fn is_kept_as(
   rest.name == example.name
     and rest.note == example.note
     and rest.row(after).cells == example.row(before).cells.choosing(property, false)
-    and example.blanks.minus(property).includes(rest.blanks)
+    and example.not_own.minus(property).includes(rest.not_own)
     and (every cell in 0..max_properties {
-      not example.blanks.minus(property).has(cell) or is_blank_or_needed(rest, after, cell)
+      not example.not_own.minus(property).has(cell) or is_needed_if_own(rest, after, cell)
     })
 }
 
@@ -118,7 +118,7 @@ fn without_cell(
   }
 
   claim is_kept_as(example, result, property, before, after) and result.can_obey(after)
-  claim example.properties.union(example.blanks).minus(property).includes(result.properties)
+  claim example.properties.union(example.not_own).minus(property).includes(result.properties)
 
   cells = example.row(before).cells
 
@@ -127,19 +127,19 @@ fn without_cell(
   var rest = Example {
     ..example,
     properties: cells.has.minus(property),
-    blanks: cells.blanks().minus(property),
+    not_own: cells.missing().minus(property),
   }
 
   spec start = rest
-  prove example.blanks.includes(cells.blanks())
-    and example.properties.union(example.blanks).includes(cells.has)
+  prove example.not_own.includes(cells.missing())
+    and example.properties.union(example.not_own).includes(cells.has)
   proof known_cells_outlast(example, start, property, before, after)
-  filled_in = example.blanks.within(cells.blanks().complement()).minus(property)
+  filled_in = example.not_own.within(cells.missing().complement()).minus(property)
   order = filled_in.members().sorted_by(each => hangs_on(cells, before, each, property))
   for at, cell in order {
-    invariant every earlier in order[..at] { is_blank_or_needed(rest, after, earlier) }
-    invariant example.blanks.minus(property).includes(rest.blanks)
-      and rest.blanks.includes(start.blanks)
+    invariant every earlier in order[..at] { is_needed_if_own(rest, after, earlier) }
+    invariant example.not_own.minus(property).includes(rest.not_own)
+      and rest.not_own.includes(start.not_own)
 
     // Handing a cell back never changes what the example could turn out to be.
     invariant every object: PropertySet {
@@ -147,7 +147,7 @@ fn without_cell(
     }
 
     prove filled_in.has(cell)
-    handed_back = Example { ..rest, blanks: rest.blanks.plus(cell) }
+    handed_back = Example { ..rest, not_own: rest.not_own.plus(cell) }
     proof handing_back(rest, handed_back, after, cell)
     if handed_back.own_answers().answer(after, cell) == rest.properties.has(cell) {
       rest = handed_back
@@ -157,11 +157,11 @@ fn without_cell(
   prove every cell in 0..max_properties { not filled_in.has(cell) or order.has(cell) }
   proof alike_examples_read_alike(rest, start, after)
   prove every cell in 0..max_properties {
-    not example.blanks.minus(property).has(cell) or is_blank_or_needed(rest, after, cell)
+    not example.not_own.minus(property).has(cell) or is_needed_if_own(rest, after, cell)
   } by {
-    prove not example.blanks.minus(property).has(cell)
+    prove not example.not_own.minus(property).has(cell)
       or filled_in.has(cell)
-      or start.blanks.has(cell)
+      or start.not_own.has(cell)
   }
 
   rest
@@ -182,7 +182,7 @@ pub fn without_column(
   claim every row, example in examples {
     is_kept_as(example, result[row], property, before, after)
       and result[row].can_obey(after)
-      and example.properties.union(example.blanks).minus(property).includes(result[row].properties)
+      and example.properties.union(example.not_own).minus(property).includes(result[row].properties)
   }
 
   var rows = List<Example>()
@@ -206,7 +206,7 @@ pub proof fn kept_cells_refute_alike(
   }
 }
 
-// A cell can be made a blank just when that's filled in with its answer again.
+// A cell can stop being the example's own just when that's filled in with its answer again.
 proof fn handing_back(
   example: Example,
   handed_back: Example,
@@ -214,29 +214,27 @@ proof fn handing_back(
   cell: Property,
 ) {
   require example.can_obey(theorems)
-    and handed_back == Example { ..example, blanks: example.blanks.plus(cell) }
+    and handed_back == Example { ..example, not_own: example.not_own.plus(cell) }
   claim if handed_back.own_answers().answer(theorems, cell) == example.properties.has(cell) {
     every object: PropertySet {
       handed_back.can_be(theorems, object) == example.can_be(theorems, object)
     }
   } else {
-    is_blank_or_needed(example, theorems, cell)
+    is_needed_if_own(example, theorems, cell)
   }
 
   // With fewer cells of its own, no more is forced.
   claim every other in 0..max_properties {
-    not is_blank_or_needed(example, theorems, other)
-      or is_blank_or_needed(handed_back, theorems, other)
+    not is_needed_if_own(example, theorems, other) or is_needed_if_own(handed_back, theorems, other)
   }
 
   answer_is_forced(handed_back, theorems, cell)
   prove every other in 0..max_properties {
-    not is_blank_or_needed(example, theorems, other)
-      or is_blank_or_needed(handed_back, theorems, other)
+    not is_needed_if_own(example, theorems, other) or is_needed_if_own(handed_back, theorems, other)
   } by {
     prove every object: PropertySet {
-      if Example { ..example, blanks: example.blanks.plus(other) }.can_be(theorems, object) {
-        Example { ..handed_back, blanks: handed_back.blanks.plus(other) }.can_be(theorems, object)
+      if Example { ..example, not_own: example.not_own.plus(other) }.can_be(theorems, object) {
+        Example { ..handed_back, not_own: handed_back.not_own.plus(other) }.can_be(theorems, object)
       }
     }
   }
@@ -253,7 +251,7 @@ proof fn alike_examples_read_alike(one: Example, other: Example, theorems: [Stat
   forced_cells_are_the_row(one, theorems, other.row(theorems).cells)
 }
 
-proof fn forced_cells_are_the_row(example: Example, theorems: [Statement], cells: Draft) {
+proof fn forced_cells_are_the_row(example: Example, theorems: [Statement], cells: Answers) {
   require example.can_obey(theorems) and example.has_forced_cells(theorems, cells)
   claim example.row(theorems).cells == cells
 
@@ -280,7 +278,7 @@ proof fn known_cells_outlast(
   }
 
   require rest.properties == example.row(before).cells.has.minus(property)
-  require rest.blanks == example.row(before).cells.blanks().minus(property)
+  require rest.not_own == example.row(before).cells.missing().minus(property)
   claim rest.can_obey(after)
   claim rest.row(after).cells == example.row(before).cells.choosing(property, false)
 
@@ -294,7 +292,7 @@ proof fn known_cells_outlast(
     if example.can_be(before, object) { rest.can_be(after, object.minus(property)) }
   } by {
     prove every p in 0..max_properties {
-      rest.blanks.has(p) or object.minus(property).has(p) == rest.properties.has(p)
+      rest.not_own.has(p) or object.minus(property).has(p) == rest.properties.has(p)
     }
   }
 
@@ -303,7 +301,7 @@ proof fn known_cells_outlast(
     kept.has.has(p) == rest.is_forced(after, p, true)
       and kept.lacks.has(p) == rest.is_forced(after, p, false)
   } by {
-    if rest.blanks.has(p) {
+    if rest.not_own.has(p) {
       prove not example.is_forced(before, p, true) and not example.is_forced(before, p, false)
       prove every object: PropertySet { object.minus(property).has(p) == object.has(p) }
       prove not rest.is_forced(after, p, true) and not rest.is_forced(after, p, false)

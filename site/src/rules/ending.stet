@@ -1,6 +1,6 @@
 // Shows that a session comes to an end, whatever the researcher answers.
+import ./answers { Answers }
 import ./cells { Example }
-import ./draft { Draft }
 import ./exploration { Exploration, Refusal }
 import ./logic { Conclusion, Statement, breaks }
 import ./properties { PropertySet, max_properties }
@@ -92,19 +92,20 @@ proof fn picked_row_has_the_answers(
 ) {
   spec answers = original.answers_to_break(question)
 
-  require known.includes(original.properties) and known.includes(original.blanks)
+  require known.includes(original.properties) and known.includes(original.not_own)
   require question.is_about(known) and not answers.has.overlaps(answers.lacks)
   require example.properties == answers.has.within(known)
-    and example.blanks == answers.blanks().within(known)
+    and example.not_own == answers.missing().within(known)
 
   claim example.own_answers() == answers and answers.includes(original.own_answers())
 
-  spec own = Draft.describing(original.properties, original.blanks.complement())
+  spec own = Answers.describing(original.properties, original.not_own.complement())
   prove original.own_answers() == own
   prove known.includes(own.has) and own.lacks.includes(known.complement())
-  prove answers == own.union(Draft.breaking(question))
+  prove answers == own.union(Answers.breaking(question))
   prove known.includes(answers.has) and answers.lacks.includes(known.complement())
-  prove example.own_answers() == Draft.describing(example.properties, example.blanks.complement())
+  prove example.own_answers()
+    == Answers.describing(example.properties, example.not_own.complement())
 }
 
 fn answer(edit exploration: Exploration, question: Statement, reply: Reply) {

@@ -41,7 +41,10 @@ test "a session with unknown cells ends with all of the truth" (world: List<Obje
       answer(edit exploration, question, :picked("{bits}"))
     } else {
       known = exploration.vocabulary.known()
-      exploration.refute(question, Example.answering("{bits}", "", Draft.breaking(question), known))
+      exploration.refute(
+        question,
+        Example.answering("{bits}", "", Answers.breaking(question), known),
+      )
     }
   }
 

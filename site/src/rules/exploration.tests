@@ -18,7 +18,7 @@ test "an unknown cell settles nothing, until a theorem fills it in" {
   expect exploration.verdict(statement("b>c")) == :unsettled
 }
 
-test "an example with blanks has to be one that can be completed" {
+test "an example that lacks some answers has to be one that can be completed" {
   var exploration = explore(3, "", theorems: "a>b b>c")
   expect exploration.add_example(example("a?b")) fails :breaks_theorems(_)
   expect exploration.refute(statement("c>a"), example("c?ab")) fails :obeys_the_statement
@@ -88,7 +88,7 @@ test "a new property starts with nothing said about it, even in a removed one's 
   expect exploration.vocabulary.names.values() == ["a", "c", "new"]
   expect exploration.rows().map(row => row.cells.has)
     == ["ac", "bc", "ac", ""].map(each => letters(each))
-  expect exploration.examples.map(each => each.blanks)
+  expect exploration.examples.map(each => each.not_own)
     == ["", "", "", "b"].map(each => letters(each))
 }
 

@@ -13,7 +13,7 @@ pub spec fn has_distinct_names(rows: [Example]) -> Bool {
 }
 
 spec fn is_about(row: Example, known: PropertySet) -> Bool {
-  known.includes(row.properties) and known.includes(row.blanks)
+  known.includes(row.properties) and known.includes(row.not_own)
 }
 
 pub spec fn are_about(rows: [Example], known: PropertySet) -> Bool {
@@ -51,13 +51,14 @@ pub fn updated(example: Example, row: Example) -> Example {
     if is_about(example, known) and is_about(row, known) { is_about(result, known) }
   }
 
-  // With no new answer, not even what older work has in a blank changes, so Undo gets no step.
+  // With no new answer, not even what older work has in its other cells changes, so Undo gets no
+  // step.
   claim (result == example) == example.own_answers().includes(row.own_answers())
 
   Example {
     ..example,
-    properties: example.properties.within(row.blanks).union(row.own_answers().has),
-    blanks: example.blanks.within(row.blanks),
+    properties: example.properties.within(row.not_own).union(row.own_answers().has),
+    not_own: example.not_own.within(row.not_own),
   }
 }
 

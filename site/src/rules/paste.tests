@@ -20,7 +20,7 @@ test "new names go at the end in the paste's order, and the others keep their pl
 test "an example keeps its description, and each cell that its row doesn't answer" {
   before = Example { ..example("ab?de"), note: "An old friend" }
   expect updated(before, row(before.name, "c?ae"))
-    == Example { ..before, properties: letters("ac"), blanks: letters("e") }
+    == Example { ..before, properties: letters("ac"), not_own: letters("e") }
 }
 
 test "answering a filled-in cell updates its example, and reverses no own answer" {
@@ -30,7 +30,7 @@ test "answering a filled-in cell updates its example, and reverses no own answer
     == [Reversal { name: "a?b", to_yes: letters(""), to_no: letters("a") }]
 }
 
-test "a paste with no new answer changes nothing, whatever older work has in a blank" {
+test "a paste with no new answer changes nothing, whatever older work has in other cells" {
   var exploration = explore(3, "ab?b c")
   pasted = [row("c", "?abc"), row("ab?b", "a?b")]
   expect exploration.preview(pasted).changes_nothing()

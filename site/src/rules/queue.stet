@@ -1,13 +1,13 @@
 // The questions that are still to be asked, in order.
+import ./answers { Answers }
 import ./cells { Example, Row }
 import ./conjectures { conjectures, conjectures_cover, is_conjecture, is_refuted }
-import ./draft { Draft }
 import ./exploration { Exploration, verdict_by }
 import ./logic { Statement, breaks, follows, is_consequence, meets, obeys_all }
 import ./properties { PropertySet, max_properties, no_properties }
 
 // Whether the cells are known to have both a statement's premises and its conclusion.
-pub fn is_evidence(cells: Draft, statement: Statement) -> Bool {
+pub fn is_evidence(cells: Answers, statement: Statement) -> Bool {
   claim result
     == (statement.conclusion != :impossible
       and (every p in 0..max_properties { cells.choice(p) == true or not statement.mentions(p) }))
@@ -23,7 +23,7 @@ pub fn is_refuted_by_anything(theorems: [Statement], statement: Statement) -> Bo
     })
   }
 
-  unknown = Example { name: "", properties: no_properties, blanks: no_properties.complement() }
+  unknown = Example { name: "", properties: no_properties, not_own: no_properties.complement() }
   unknown.row(theorems).cells.refutes(statement)
 }
 
@@ -131,7 +131,7 @@ pub fn would_follow_from(exploration: Exploration, statement: Statement) -> List
   claim result.is_empty() or is_consequence(result + exploration.theorems, statement)
 
   open = open_questions(exploration).filter(question => question != statement)
-  Draft.breaking(statement)
+  Answers.breaking(statement)
     .objections(open + exploration.theorems)
     .filter(theorem => open.has(theorem))
 }

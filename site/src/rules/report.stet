@@ -57,13 +57,13 @@ fn implications(exploration: Exploration) -> List<Implication> {
 fn gaps(exploration: Exploration) -> List<Gap> {
   claim result.map(each => (each.name, each.unknown))
     == exploration.rows()
-      .filter(row => not row.cells.blanks().is_empty())
-      .map(row => (row.example.name, row.cells.blanks()))
+      .filter(row => not row.unknown().is_empty())
+      .map(row => (row.example.name, row.unknown()))
 
-  exploration.rows().filter(row => not row.cells.blanks().is_empty()).map(row => Gap {
+  exploration.rows().filter(row => not row.unknown().is_empty()).map(row => Gap {
     name: row.example.name,
-    unknown: row.cells.blanks(),
-    labels: in_prose(labels(exploration.vocabulary, row.cells.blanks())),
+    unknown: row.unknown(),
+    labels: in_prose(labels(exploration.vocabulary, row.unknown())),
   })
 }
 

@@ -130,7 +130,7 @@ test "a title or a name shows as typed, wherever the export has it" (pieces: Lis
   exploration.add_example(Example {
     name,
     properties: letters("abc"),
-    blanks: letters("c"),
+    not_own: letters("c"),
     note: "_Raw_",
   })
 

@@ -49,10 +49,11 @@ pub fn read_predicate(predicate: Str) -> Statement {
   statement("{named_in(has)}>{named_in(lacks else "")}")
 }
 
-// Each example is named by the properties that it has, and "-" has none. Any after a "?" are blank.
+// Each example is named by the properties that it has, and "-" has none. Any after a "?" aren't its
+// own.
 pub fn example(name: Str) -> Example {
-  (has, blanks) = name.replace("-", "").cut('?')
-  Example { name, properties: letters(has), blanks: letters(blanks else "") }
+  (has, not_own) = name.replace("-", "").cut('?')
+  Example { name, properties: letters(has), not_own: letters(not_own else "") }
 }
 
 pub fn examples(text: Str) -> List<Example> { text.words().list().map(word => example(word)) }
@@ -98,10 +99,10 @@ pub fn after(moves: [Move]) -> Exploration {
       match move {
         :add(bits) =>
           exploration.add_example(Example { name: "{at}", properties: PropertySet { bits } })
-        :add_partly(bits, blanks) => exploration.add_example(Example {
+        :add_partly(bits, not_own) => exploration.add_example(Example {
           name: "{at}",
           properties: PropertySet { bits },
-          blanks: PropertySet { bits: blanks },
+          not_own: PropertySet { bits: not_own },
         })
         :accept(number) => exploration.accept(statements[number])
         :leave_open(number) => exploration.leave_open(statements[number])

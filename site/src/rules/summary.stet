@@ -1,7 +1,7 @@
 // The compact form of what an exploration has found.
+import ./answers { Answers }
 import ./cells { Row }
 import ./conjectures { is_refuted }
-import ./draft { Draft }
 import ./logic { Conclusion, Statement, breaks, follows, obeys_all, without_repeats }
 import ./properties { PropertySet, max_properties }
 
@@ -42,7 +42,7 @@ pub fn essential_theorems(theorems: [Statement]) -> List<Statement> {
 }
 
 // Whether the others refute every statement that these cells do.
-fn is_superfluous(cells: Draft, others: [Row]) -> Bool {
+fn is_superfluous(cells: Answers, others: [Row]) -> Bool {
   claim result == (every statement: Statement {
     not cells.refutes(statement) or is_refuted(others, statement)
   })
@@ -108,12 +108,12 @@ fn shortened(statement: Statement, rows: [Row]) -> Statement {
 }
 
 // Whether the cells have a no wherever there's no column.
-pub spec fn is_within(cells: Draft, known: PropertySet) -> Bool {
+pub spec fn is_within(cells: Answers, known: PropertySet) -> Bool {
   known.includes(cells.has) and cells.lacks.includes(known.complement())
 }
 
 // A short statement that the cells refute and the others don't.
-fn shown_by(cells: Draft, others: [Row], known: PropertySet) -> Statement {
+fn shown_by(cells: Answers, others: [Row], known: PropertySet) -> Statement {
   proved require is_within(cells, known) and others.all(other => is_within(other.cells, known))
   proved require any statement: Statement {
     cells.refutes(statement) and not is_refuted(others, statement)

@@ -69,7 +69,7 @@ fn read_example(
     }
   }
 
-  var properties = no_properties, blanks = vocabulary.known().within(set_of(columns).complement())
+  var properties = no_properties, not_own = vocabulary.known().within(set_of(columns).complement())
   for at, cell in row[1..] {
     property = columns.get(at) else {
       if cell.is_blank() { continue }
@@ -82,10 +82,10 @@ fn read_example(
     }
 
     if mark is :yes | :cross { properties = properties.plus(property) }
-    if mark == :unknown { blanks = blanks.plus(property) }
+    if mark == :unknown { not_own = not_own.plus(property) }
   }
 
-  Example { name, properties, blanks }
+  Example { name, properties, not_own }
 }
 
 // How a table first writes a mark, and the name of the row in which it does.
@@ -127,8 +127,8 @@ const no_separator: csv.Separator = '\u{1f}'
 // Whichever separator comes first in the first row that isn't blank. The later rows have no say,
 // since a name such as SL(2, 5) may have any of them in it.
 fn find_separator(text: Str) -> csv.Separator {
-  (blanks, rest) = unicode.split_prefix_where(text, char => "{char}".is_blank())
-  row_start = (blanks.bytes.find_last_where(byte => byte is '\r' | '\n') else -1) + 1
+  (spaces, rest) = unicode.split_prefix_where(text, char => "{char}".is_blank())
+  row_start = (spaces.bytes.find_last_where(byte => byte is '\r' | '\n') else -1) + 1
   var is_in_quotes = false
   for byte in text.bytes[row_start..] {
     // Only a cell that begins with a quote is a quoted one.

@@ -1,7 +1,7 @@
 // The explorations that the page comes with. Each has a reference shelf of objects. The first few
 // are in the table from the start, and the rest are for hints.
+import ../rules/answers { Answers }
 import ../rules/cells { Example }
-import ../rules/draft { Draft }
 import ../rules/exploration { Exploration }
 import ../rules/logic { Statement }
 import ../rules/properties { Property, set_of }
@@ -59,20 +59,21 @@ pub fn Starter.knows(self, vocabulary: Vocabulary, statement: Statement) -> Bool
   vocabulary.names.all((property, name) => names.has(name) or not statement.mentions(property))
 }
 
-pub data Hint { name: Text, note: Text, draft: Draft }
+pub data Hint { name: Text, note: Text, answers: Answers }
 
 // An object from the shelf that breaks the statement. Properties are matched by name, so the hint
 // says nothing about one that the researcher has added or renamed.
 pub fn Starter.hint(self, vocabulary: Vocabulary, statement: Statement) -> Hint? {
   subject = @subject()
-  wanted = Draft.breaking(statement)
+  wanted = Answers.breaking(statement)
   for entry in subject.in_table + subject.on_shelf {
-    var draft = Draft {}
+    var answers = Answers {}
     for property, name in vocabulary.names {
-      draft = draft.choosing(property, subject.names.find(name).map(at => entry.marks[at] == 'x'))
+      answers =
+        answers.choosing(property, subject.names.find(name).map(at => entry.marks[at] == 'x'))
     }
 
-    if draft.includes(wanted) { return Hint { name: entry.name, note: entry.note, draft } }
+    if answers.includes(wanted) { return Hint { name: entry.name, note: entry.note, answers } }
   }
 
   none

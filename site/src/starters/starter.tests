@@ -100,6 +100,6 @@ test "the marks of the numbers agree with arithmetic" {
 test "a hint says nothing about a property that the shelf doesn't know" {
   vocabulary = Vocabulary("group", ["solvable", "Hamiltonian", "metabelian"])
   hint = Starter.groups.hint(vocabulary, statement("a>c")) else panic("S₄ is on the shelf")
-  expect hint.name == "S₄" and hint.draft == Draft { has: letters("a"), lacks: letters("c") }
+  expect hint.name == "S₄" and hint.answers == Answers { has: letters("a"), lacks: letters("c") }
   expect Starter.groups.hint(vocabulary, statement("a>b")) is none
 }

@@ -15,7 +15,7 @@ form { display: flex; flex-direction: column; gap: 0.875rem; max-height: calc(94
 }
 
 .choices li + li { border-top: 1px solid var(--border) }
-.choices li.undecided { border-left-color: var(--warning-mark) }
+.choices li.unknown { border-left-color: var(--warning-mark) }
 .choices .math { flex: 1; overflow-wrap: anywhere }
 .choices small { text-align: end }
 .segmented { flex: none }

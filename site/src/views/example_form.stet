@@ -1,8 +1,8 @@
 // The dialog in which an example is entered. The theorems fill in what they can.
 import unicode
 import ../basis { Basis }
+import ../rules/answers { Answers }
 import ../rules/cells { Example }
-import ../rules/draft { Draft }
 import ../rules/exploration { Refusal }
 import ../rules/logic { Statement }
 import ../rules/properties { Property }
@@ -15,7 +15,7 @@ import ./refusals { explain }
 pub type Purpose = refute(Statement) | refute_by_row(Statement, Example) | add | correct(Example)
 
 // What the form is for, and what it has in it to begin with.
-data Opening { purpose: Purpose, name: Text = "", note: Text = "", draft: Draft = Draft {} }
+data Opening { purpose: Purpose, name: Text = "", note: Text = "", answers: Answers = Answers {} }
 
 var opened: (Opening, Basis)? = none
 
@@ -31,14 +31,14 @@ fn open(start: Opening) {
 }
 
 pub fn enter_counterexample(statement: Statement) {
-  open(Opening { purpose: :refute(statement), draft: Draft.breaking(statement) })
+  open(Opening { purpose: :refute(statement), answers: Answers.breaking(statement) })
 }
 
 // Opens the row of an example that might break the statement, as its counterexample.
 pub fn enter_suspect(statement: Statement, name: Str) {
   example = session.exploration.example(name) else return
-  draft = example.answers_to_break(statement)
-  open(Opening { purpose: :refute_by_row(statement, example), name, note: example.note, draft })
+  answers = example.answers_to_break(statement)
+  open(Opening { purpose: :refute_by_row(statement, example), name, note: example.note, answers })
 }
 
 // A hint whose example is already in the table opens that row.
@@ -47,14 +47,14 @@ pub fn enter_hint(statement: Statement, hint: Hint) {
     purpose: :refute(statement),
     name: hint.name,
     note: hint.note,
-    draft: hint.draft,
+    answers: hint.answers,
   })
 
   open(Opening {
     purpose: :refute_by_row(statement, example),
     name: example.name,
     note: if example.note.is_empty() { hint.note } else { example.note },
-    draft: example.own_answers().updated(hint.draft),
+    answers: example.own_answers().updated(hint.answers),
   })
 }
 
@@ -62,8 +62,8 @@ pub fn enter_example() { open(Opening { purpose: :add }) }
 
 pub fn correct_example(name: Str) {
   example = session.exploration.example(name) else return
-  draft = example.own_answers()
-  open(Opening { purpose: :correct(example), name: example.name, note: example.note, draft })
+  answers = example.own_answers()
+  open(Opening { purpose: :correct(example), name: example.name, note: example.note, answers })
 }
 
 pub view ExampleDialog() {
@@ -83,21 +83,21 @@ table Purpose.title(self) -> Str {
 view ExampleForm(start: Opening, basis: Basis, on.close) {
   var name = start.name
   var note = start.note
-  var draft = start.draft
+  var answers = start.answers
   var problem: Text? = none
 
   live theorems = session.exploration.theorems
   live columns = session.vocabulary.names.keys()
-  live undecided = @draft.undecided(@theorems, @columns)
-  live objections = @draft.objections(@theorems)
+  live unknown = @answers.unknown(@theorems, @columns)
+  live objections = @answers.objections(@theorems)
   live fixed = if start.purpose is :refute(statement) | :refute_by_row(statement, _) {
-    Draft.breaking(statement)
+    Answers.breaking(statement)
   } else {
-    Draft {}
+    Answers {}
   }
 
   fn choose(property: Property, choice: Bool?) {
-    @draft = @draft.choosing(property, choice)
+    @answers = @answers.choosing(property, choice)
     @problem = none
   }
 
@@ -105,7 +105,7 @@ view ExampleForm(start: Opening, basis: Basis, on.close) {
     example = Example.answering(
       unicode.trim(@name),
       unicode.trim(@note),
-      @draft,
+      @answers,
       session.vocabulary.known(),
     )
 
@@ -143,7 +143,7 @@ view ExampleForm(start: Opening, basis: Basis, on.close) {
     <ul class="choices">
       for property in @columns {
         <Choice
-          draft={@draft}
+          answers={@answers}
           property={property}
           is_fixed={@fixed.choice(property) is not none}
           on.choose={choose(property, value)}
@@ -151,12 +151,12 @@ view ExampleForm(start: Opening, basis: Basis, on.close) {
       }
     </ul>
     if start.purpose is :refute_by_row(_, original) {
-      <Reversals before={original.own_answers()} after={@draft}/>
+      <Reversals before={original.own_answers()} after={@answers}/>
     }
     if @objections.is_empty() {
-      <small class="blanks muted">
-        if not @undecided.is_empty() {
-          "{@undecided.size.with_noun("blank", "blanks")} will be saved as unknown. "
+      <small class="unknown-count muted">
+        if not @unknown.is_empty() {
+          "{@unknown.size.with_noun("blank", "blanks")} will be saved as unknown. "
         }
         "Press an answer again to take it back."
       </small>
@@ -172,11 +172,11 @@ view ExampleForm(start: Opening, basis: Basis, on.close) {
           "Remove"
         </button>
       }
-      if not @undecided.is_empty() and @objections.is_empty() {
+      if not @unknown.is_empty() and @objections.is_empty() {
         <button
           type="button"
           class="ghost aside"
-          on.click={(@draft, @problem) = (@draft.denying_the_rest(@theorems, @columns), none)}
+          on.click={(@answers, @problem) = (@answers.denying_the_rest(@theorems, @columns), none)}
         >
           "No to the rest"
         </button>
@@ -188,18 +188,18 @@ view ExampleForm(start: Opening, basis: Basis, on.close) {
 }
 
 // Pressing the chosen answer again takes it back.
-view Choice(draft: Draft, property: Property, is_fixed: Bool, on.choose: Bool?) {
+view Choice(answers: Answers, property: Property, is_fixed: Bool, on.choose: Bool?) {
   theorems = session.exploration.theorems
   name = label(session.vocabulary, property)
-  answer = draft.answer(theorems, property)
+  answer = answers.answer(theorems, property)
 
-  <li class.undecided={answer is none}>
+  <li class.unknown={answer is none}>
     <span class="math">{name}</span>
     <small class="muted">
       if is_fixed {
         "to refute it"
-      } else if draft.choice(property) is none and answer is some(forced) {
-        "by {citation(theorems, draft.choosing(property, not forced).objections(theorems))}"
+      } else if answers.choice(property) is none and answer is some(forced) {
+        "by {citation(theorems, answers.choosing(property, not forced).objections(theorems))}"
       }
     </small>
     <div class="segmented" role="group" aria-label={name}>
@@ -211,7 +211,7 @@ view Choice(draft: Draft, property: Property, is_fixed: Bool, on.choose: Bool?) 
           aria-label="{name}: {word}"
           aria-pressed={answer == option}
           disabled={is_fixed}
-          on.click={on.choose(if draft.choice(property) == option { none } else { option })}
+          on.click={on.choose(if answers.choice(property) == option { none } else { option })}
         >
           {word}
         </button>
@@ -221,7 +221,7 @@ view Choice(draft: Draft, property: Property, is_fixed: Bool, on.choose: Bool?) 
 }
 
 // A hint may disagree with the row that it opens.
-view Reversals(before: Draft, after: Draft) {
+view Reversals(before: Answers, after: Answers) {
   reversed = before.has.within(after.lacks).union(before.lacks.within(after.has))
 
   if not reversed.is_empty() {

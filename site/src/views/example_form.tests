@@ -25,9 +25,9 @@ test "the form can't describe something that obeys the conjecture" {
 test "a form says that its blanks will be unknown, but needs a name of its own" {
   tab = open_tab("/")
   press_each(tab, ["Counterexample", "cyclic: No"])
-  expect tab.has_text(css(".blanks"), "6 blanks will be saved as unknown.")
+  expect tab.has_text(css(".unknown-count"), "6 blanks will be saved as unknown.")
   press_each(tab, ["No to the rest", "Save to the table"])
-  expect not tab.has_text(css(".blanks"), "unknown")
+  expect not tab.has_text(css(".unknown-count"), "unknown")
   expect alert(tab) == "Give it a name."
   tab.type("Name", " S₃ ")
   expect alert(tab) == ""

@@ -2,8 +2,8 @@
 import fields
 import icons { Icon }
 import extra/data_table
+import ../rules/answers { Answers }
 import ../rules/cells { Row }
-import ../rules/draft { Draft }
 import ../rules/properties { Property, PropertySet }
 import ../rules/queue { is_evidence }
 import ../rules/wording { Role, label, role_in }
@@ -13,7 +13,7 @@ import ./paste_form { enter_rows }
 import ./property_form { change_property, enter_property }
 
 // A row in the plain fields that data_table takes.
-data Record { name: Text, note: Text, has: u16, lacks: u16, blanks: u16 }
+data Record { name: Text, note: Text, has: u16, lacks: u16, not_own: u16 }
 Record is fields.Fields
 
 fn record_of(row: Row) -> Record {
@@ -22,7 +22,7 @@ fn record_of(row: Row) -> Record {
     note: row.example.note,
     has: row.cells.has.bits,
     lacks: row.cells.lacks.bits,
-    blanks: row.example.blanks.bits,
+    not_own: row.example.not_own.bits,
   }
 }
 
@@ -113,9 +113,13 @@ pub view ExamplesTable() {
 }
 
 view Mark(record: Record, property: Property) {
-  cells = Draft { has: PropertySet { bits: record.has }, lacks: PropertySet { bits: record.lacks } }
+  cells = Answers {
+    has: PropertySet { bits: record.has },
+    lacks: PropertySet { bits: record.lacks },
+  }
+
   answer = cells.choice(property)
-  is_filled_in = answer is not none and PropertySet { bits: record.blanks }.has(property)
+  is_filled_in = answer is not none and PropertySet { bits: record.not_own }.has(property)
 
   <span
     class="mark as-{role(property).name}"

@@ -21,7 +21,7 @@ test "a cell that a withdrawn theorem filled in is unknown, until it's answered"
   tab.reload()
   expect marks(tab, "S₄") == ".....x?.." and tab.count(css(".alert")) == 0
   press_each(tab, ["Correct S₄"])
-  expect tab.texts(css(".undecided .math")) == ["metabelian"]
+  expect tab.texts(css(".unknown .math")) == ["metabelian"]
   press_each(tab, ["metabelian: No", "Save to the table"])
   expect marks(tab, "S₄") == ".....x..."
   assume(tab, ["solvable"])

@@ -1,5 +1,5 @@
 // Answers "which properties force which" for any assumptions, and says why.
-import ../rules/draft { Draft }
+import ../rules/answers { Answers }
 import ../rules/exploration { Verdict }
 import ../rules/logic { Conclusion, Statement }
 import ../rules/properties { Property, PropertySet, no_properties }
@@ -78,7 +78,7 @@ view Finding(statement: Statement) {
   <span class="verdict {tone(verdict)}">{wording(verdict, statement.conclusion)}</span>
   <small>
     match verdict {
-      :proved => "by {citation(exploration.theorems, Draft.breaking(statement).objections(exploration.theorems))}"
+      :proved => "by {citation(exploration.theorems, Answers.breaking(statement).objections(exploration.theorems))}"
       :refuted => "see {in_brief(exploration.counterexamples(statement))}"
       :unsettled => <button
         class="link"

@@ -31,7 +31,7 @@ pub view Progress() {
 fn headline(outcome: Outcome) -> Text {
   settled = outcome.unsettled_before - session.counts.unsettled
   statements = if settled == 1 { "1 statement" } else { "{settled.with_commas()} statements" }
-  match outcome.answer {
+  match outcome.reply {
     :proved(statement) => "{citation(session.facts.theorems, [statement])} settled {statements}."
     :example(name) if settled == 0 => "{name} is in the table, but refutes nothing new."
     :example(name) => "{name} refuted {statements}."
@@ -52,8 +52,8 @@ pub view LatestOutcome() {
       raised = session.queue.count(statement => not outcome.queue_before.has(statement))
       <div
         class="outcome"
-        class.by-proof={outcome.answer is :proved(_)}
-        class.by-example={outcome.answer is :example(_) | :correction(_)}
+        class.by-proof={outcome.reply is :proved(_)}
+        class.by-example={outcome.reply is :example(_) | :correction(_)}
       >
         <p>
           <b>{headline(outcome)}</b>

@@ -1,49 +1,51 @@
-// An object that is only partly described, and what the theorems say about the rest.
+// A yes or a no for some of the properties, and what the theorems say about the rest. They may be
+// an example's own, those of its row once that's filled in, or a form's, a hint's or a paste's.
 import ./logic { Statement, breaks, closure, meets, obeys_all }
 import ./properties { Property, PropertySet, max_properties, no_properties, set_of }
 
-pub data Draft { has: PropertySet = no_properties, lacks: PropertySet = no_properties }
+pub data Answers { has: PropertySet = no_properties, lacks: PropertySet = no_properties }
 
 // All that is known of a counterexample to the statement.
-pub fn Draft.breaking(statement: Statement) -> Draft {
+pub fn Answers.breaking(statement: Statement) -> Answers {
   claim every object: PropertySet { result.fits(object) == breaks(object, statement) }
 
-  draft = Draft { has: statement.premises }
-  :has(property) = statement.conclusion else return draft
-  Draft { ..draft, lacks: no_properties.plus(property) }
+  premises = Answers { has: statement.premises }
+  :has(property) = statement.conclusion else return premises
+  Answers { ..premises, lacks: no_properties.plus(property) }
 }
 
-pub fn Draft.describing(object: PropertySet, known: PropertySet) -> Draft {
+pub fn Answers.describing(object: PropertySet, known: PropertySet) -> Answers {
   claim every property in 0..max_properties {
     result.choice(property) == if known.has(property) { some(object.has(property)) } else { none }
   }
 
   claim result.fits(object)
 
-  Draft { has: known.within(object), lacks: known.within(object.complement()) }
+  Answers { has: known.within(object), lacks: known.within(object.complement()) }
 }
 
-pub spec fn Draft.fits(self, object: PropertySet) -> Bool {
+pub spec fn Answers.fits(self, object: PropertySet) -> Bool {
   object.includes(@has) and not object.overlaps(@lacks)
 }
 
-// Whether the object fits the draft and obeys the theorems.
-pub spec fn Draft.allows(self, theorems: [Statement], object: PropertySet) -> Bool {
+// Whether the object fits the answers and obeys the theorems.
+pub spec fn Answers.allows(self, theorems: [Statement], object: PropertySet) -> Bool {
   @fits(object) and obeys_all(object, theorems)
 }
 
-pub fn Draft.choice(self, property: Property) -> Bool? {
+pub fn Answers.choice(self, property: Property) -> Bool? {
   if @has.has(property) { return true }
   if @lacks.has(property) { false } else { none }
 }
 
-pub fn Draft.blanks(self) -> PropertySet {
+// The properties that have no answer here, whether or not the theorems would give them one.
+pub fn Answers.missing(self) -> PropertySet {
   claim every property in 0..max_properties { result.has(property) == (@choice(property) is none) }
 
   @has.union(@lacks).complement()
 }
 
-pub fn Draft.choosing(self, property: Property, choice: Bool?) -> Draft {
+pub fn Answers.choosing(self, property: Property, choice: Bool?) -> Answers {
   claim every other in 0..max_properties {
     result.choice(other) == if other == property { choice } else { @choice(other) }
   }
@@ -54,38 +56,38 @@ pub fn Draft.choosing(self, property: Property, choice: Bool?) -> Draft {
     }
   }
 
-  Draft {
+  Answers {
     has: if choice == true { @has.plus(property) } else { @has.minus(property) },
     lacks: if choice == false { @lacks.plus(property) } else { @lacks.minus(property) },
   }
 }
 
-// Both drafts' answers at once. Nothing fits that if they disagree.
-pub fn Draft.union(self, other: Draft) -> Draft {
+// Both sets of answers at once. Nothing fits that if they disagree.
+pub fn Answers.union(self, other: Answers) -> Answers {
   claim every object: PropertySet {
     result.fits(object) == (@fits(object) and other.fits(object))
   }
 
-  Draft { has: @has.union(other.has), lacks: @lacks.union(other.lacks) }
+  Answers { has: @has.union(other.has), lacks: @lacks.union(other.lacks) }
 }
 
 // The same, but the newer answer is taken where they disagree.
-pub fn Draft.updated(self, newer: Draft) -> Draft {
+pub fn Answers.updated(self, newer: Answers) -> Answers {
   claim every property in 0..max_properties {
     result.choice(property)
       == if newer.choice(property) is none { @choice(property) } else { newer.choice(property) }
   }
 
-  newer.union(Draft { has: @has.within(newer.blanks()), lacks: @lacks.within(newer.blanks()) })
+  newer.union(Answers { has: @has.within(newer.missing()), lacks: @lacks.within(newer.missing()) })
 }
 
 // Whether it has each of the other's answers.
-pub fn Draft.includes(self, other: Draft) -> Bool {
+pub fn Answers.includes(self, other: Answers) -> Bool {
   @has.includes(other.has) and @lacks.includes(other.lacks)
 }
 
-// The object with the fewest properties that fits the draft and obeys the theorems.
-pub fn Draft.least_object(self, theorems: [Statement]) -> PropertySet? {
+// The object with the fewest properties that fits the answers and obeys the theorems.
+pub fn Answers.least_object(self, theorems: [Statement]) -> PropertySet? {
   claim if result is some(object) { @allows(theorems, object) }
   claim every object: PropertySet {
     if @allows(theorems, object) { result is some(least) and object.includes(least) }
@@ -95,19 +97,19 @@ pub fn Draft.least_object(self, theorems: [Statement]) -> PropertySet? {
   if all.overlaps(@lacks) { none } else { all }
 }
 
-pub fn Draft.is_possible(self, theorems: [Statement]) -> Bool {
+pub fn Answers.is_possible(self, theorems: [Statement]) -> Bool {
   claim result == (any object: PropertySet { @allows(theorems, object) })
 
   @least_object(theorems) is not none
 }
 
 // Whether the object has the property, if that was chosen or the theorems leave no choice.
-pub fn Draft.answer(self, theorems: [Statement], property: Property) -> Bool? {
+pub fn Answers.answer(self, theorems: [Statement], property: Property) -> Bool? {
   claim every object: PropertySet {
     if result is some(answer) and @allows(theorems, object) { object.has(property) == answer }
   }
 
-  // A choice is always shown, and a blank is left only where either answer could be right.
+  // A choice is always shown, and there is none only where either answer could be right.
   claim @choice(property) is none or result == @choice(property)
   claim if result is none and @is_possible(theorems) {
     (any object: PropertySet { @allows(theorems, object) and object.has(property) })
@@ -120,15 +122,15 @@ pub fn Draft.answer(self, theorems: [Statement], property: Property) -> Bool? {
   if may_have == may_lack { none } else { may_have }
 }
 
-// The draft with every answer that the theorems force put in.
-pub fn Draft.filled_in(self, theorems: [Statement]) -> Draft {
+// These answers, with every one that the theorems force put in.
+pub fn Answers.filled_in(self, theorems: [Statement]) -> Answers {
   claim every property in 0..max_properties {
     result.choice(property) == @answer(theorems, property)
   }
 
   claim not result.has.overlaps(result.lacks)
 
-  var known = Draft {}
+  var known = Answers {}
   for property in 0..max_properties {
     invariant not known.has.overlaps(known.lacks)
     invariant every earlier in 0..property { known.choice(earlier) == @answer(theorems, earlier) }
@@ -139,8 +141,8 @@ pub fn Draft.filled_in(self, theorems: [Statement]) -> Draft {
   known
 }
 
-// Whether the answers give every premise and deny the conclusion. A blank does neither.
-pub fn Draft.refutes(self, statement: Statement) -> Bool {
+// Whether the answers give every premise and deny the conclusion. A missing one does neither.
+pub fn Answers.refutes(self, statement: Statement) -> Bool {
   claim if not @has.overlaps(@lacks) {
     result == (every object: PropertySet { not @fits(object) or breaks(object, statement) })
   }
@@ -153,13 +155,13 @@ pub fn Draft.refutes(self, statement: Statement) -> Bool {
     and (statement.conclusion == :impossible or meets(@lacks, statement.conclusion))
 }
 
-// The columns that still have no answer.
-pub fn Draft.undecided(self, theorems: [Statement], columns: [Property]) -> List<Property> {
+// The columns that have no answer, and that the theorems don't fill in.
+pub fn Answers.unknown(self, theorems: [Statement], columns: [Property]) -> List<Property> {
   columns.filter(property => @answer(theorems, property) is none)
 }
 
 // Answers no wherever there's no answer yet. That changes no other answer, and breaks no theorem.
-pub fn Draft.denying_the_rest(self, theorems: [Statement], columns: [Property]) -> Draft {
+pub fn Answers.denying_the_rest(self, theorems: [Statement], columns: [Property]) -> Answers {
   claim if @is_possible(theorems) {
     result.is_possible(theorems)
       and (every property in columns {
@@ -167,32 +169,32 @@ pub fn Draft.denying_the_rest(self, theorems: [Statement], columns: [Property]) 
       })
   }
 
-  blanks = @undecided(theorems, columns)
-  draft = Draft { has: @has, lacks: @lacks.union(set_of(blanks)) }
+  unknown = @unknown(theorems, columns)
+  denied = Answers { has: @has, lacks: @lacks.union(set_of(unknown)) }
 
-  // The least object has only what's forced, so it lacks all the blanks at once.
+  // The least object has only what's forced, so it lacks all the unknown ones at once.
   prove every object: PropertySet {
-    draft.fits(object)
-      == (@fits(object) and (every property in blanks { not object.has(property) }))
+    denied.fits(object)
+      == (@fits(object) and (every property in unknown { not object.has(property) }))
   }
 
   prove if @least_object(theorems) is some(least) {
-    every property in blanks { not least.has(property) }
+    every property in unknown { not least.has(property) }
   }
 
-  prove if @least_object(theorems) is some(least) { draft.allows(theorems, least) }
-  draft
+  prove if @least_object(theorems) is some(least) { denied.allows(theorems, least) }
+  denied
 }
 
-// Whether some object fits the draft and breaks no theorem but this one.
-spec fn Draft.is_possible_without(self, theorem: Statement, theorems: [Statement]) -> Bool {
+// Whether some object fits the answers and breaks no theorem but this one.
+spec fn Answers.is_possible_without(self, theorem: Statement, theorems: [Statement]) -> Bool {
   any object: PropertySet {
     @fits(object) and (every other in theorems { other == theorem or not breaks(object, other) })
   }
 }
 
-// Some of the theorems that are enough to make the draft impossible, with none to spare.
-pub fn Draft.objections(self, theorems: [Statement]) -> List<Statement> {
+// Some of the theorems that are enough to make the answers impossible, with none to spare.
+pub fn Answers.objections(self, theorems: [Statement]) -> List<Statement> {
   claim every theorem in result { theorems.has(theorem) }
   claim if @is_possible(theorems) { result.is_empty() } else { not @is_possible(result) }
   claim every theorem in result { @is_possible_without(theorem, result) }
