@@ -2,7 +2,6 @@
 // against each kind of news, and compare a tab that hears it in time with one that doesn't.
 import json
 import test_tabs { BrowserTab, css, open_blank_tab }
-import ./rules/cells { Example }
 import ./rules/samples { example, explore, statement }
 import ./saved_work { Project, Saved }
 import ./steps { conjecture, press_each }
@@ -40,7 +39,7 @@ fn work_after(news: News) -> Saved {
   match news {
     :nothing_here | :proved => it.accept(statement("a>b"))
     :added_example => it.add_example(example("b?a"))
-    :corrected_example => it.correct_example("a?b", Example { ..example("a?bc"), name: "a?b" })
+    :corrected_example => it.correct_example("a?b", example("a?bc", name: "a?b"))
     :removed_example => it.remove_example("a?b")
     :added_property => _ = it.add_property("d", Map())
     :renamed_property => it.rename_property(1, "d")

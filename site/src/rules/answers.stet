@@ -24,6 +24,11 @@ pub fn Answers.describing(object: PropertySet, known: PropertySet) -> Answers {
   Answers { has: known.within(object), lacks: known.within(object.complement()) }
 }
 
+// A yes for each of the object's properties, and a no for every other.
+pub fn Answers.complete(object: PropertySet) -> Answers {
+  Answers { has: object, lacks: object.complement() }
+}
+
 pub spec fn Answers.fits(self, object: PropertySet) -> Bool {
   object.includes(@has) and not object.overlaps(@lacks)
 }

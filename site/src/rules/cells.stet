@@ -5,17 +5,24 @@ import ./answers { Answers }
 import ./logic { Statement, breaks, obeys_all }
 import ./properties { Property, PropertySet, max_properties, no_properties }
 
-pub data Example {
-  key name: Text,
-  // This says nothing about a cell that isn't its own, where older work has what the theorems once
-  // filled in.
+// Other modules read and change its own cells as Answers. `properties` is only how they're saved.
+pub type Example {
+  pub key name: Text,
+  // Where a cell isn't its own, this may have an answer from before, which counts for nothing.
   properties: PropertySet,
-  note: Text = "",
+  pub note: Text = "",
   // Each of these cells is either filled in or unknown.
-  not_own: PropertySet = no_properties,
+  pub readonly not_own: PropertySet = no_properties,
 }
 
 pub Example is Json { not_own as "filled_in" }
+
+pub fn Example.new(name: Str, own: Answers, note: Str = "") -> Example {
+  claim result.name == name and result.note == note
+  claim every p in 0..max_properties { result.own_answers().choice(p) == own.choice(p) }
+
+  Example { name, properties: own.has, note, not_own: own.missing() }
+}
 
 pub spec fn Example.has_own_cells_in(self, object: PropertySet) -> Bool {
   every p in 0..max_properties { @not_own.has(p) or object.has(p) == @properties.has(p) }
@@ -44,6 +51,31 @@ pub fn Example.own_answers(self) -> Answers {
   claim every object: PropertySet { result.fits(object) == @has_own_cells_in(object) }
 
   Answers.describing(@properties, @not_own.complement())
+}
+
+// The same example, with these as its own answers in place of those that it had.
+pub fn Example.with_own_answers(self, own: Answers) -> Example {
+  claim result.name == @name and result.note == @note
+  claim every p in 0..max_properties { result.own_answers().choice(p) == own.choice(p) }
+
+  // With the same answers it's saved as it was, so Undo gets no step.
+  claim (result == self) == (own.has == @own_answers().has and own.missing() == @not_own)
+
+  not_own = own.missing()
+  Example { ..self, properties: own.has.union(@properties.within(not_own)), not_own }
+}
+
+// Whether it uses nothing but these properties. Where there's no column, its cell is a plain no.
+pub fn Example.is_about(self, known: PropertySet) -> Bool {
+  claim result == (every p in 0..max_properties {
+    known.has(p) or not (@properties.has(p) or @not_own.has(p))
+  })
+
+  known.includes(@properties) and known.includes(@not_own)
+}
+
+pub spec fn are_about(examples: [Example], known: PropertySet) -> Bool {
+  every example in examples { example.is_about(known) }
 }
 
 // The example whose own cells are just the answers that were chosen in these columns.

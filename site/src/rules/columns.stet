@@ -1,29 +1,15 @@
 // What adding or removing a property does to an example's cells.
 import ./answers { Answers }
-import ./cells { Example, answer_is_forced }
+import ./cells { Example, answer_is_forced, are_about }
 import ./logic { Statement, breaks, obeys_all }
 import ./properties { Property, PropertySet, max_properties }
 
 // The example with this answer of its own, or with none.
 pub fn with_cell(example: Example, property: Property, answer: Bool?) -> Example {
   claim result.name == example.name and result.note == example.note
-  claim result.properties.minus(property) == example.properties.minus(property)
-  claim result.not_own.minus(property) == example.not_own.minus(property)
-  claim result.own_answers().choice(property) == answer
+  claim result.own_answers() == example.own_answers().choosing(property, answer)
 
-  Example {
-    ..example,
-    properties: if answer == true {
-      example.properties.plus(property)
-    } else {
-      example.properties.minus(property)
-    },
-    not_own: if answer is none {
-      example.not_own.plus(property)
-    } else {
-      example.not_own.minus(property)
-    },
-  }
+  example.with_own_answers(example.own_answers().choosing(property, answer))
 }
 
 // A cell that no theorem mentions has no bearing on a statement that doesn't mention it either.
@@ -33,8 +19,7 @@ pub proof fn unmentioned_cell_is_idle(
   property: Property,
   theorems: [Statement],
 ) {
-  require one.properties.minus(property) == other.properties.minus(property)
-  require one.not_own.minus(property) == other.not_own.minus(property)
+  require one.own_answers().choosing(property, none) == other.own_answers().choosing(property, none)
   require every theorem in theorems { not theorem.mentions(property) }
   claim if one.can_obey(theorems) { other.can_obey(theorems) }
   claim every statement: Statement {
@@ -63,9 +48,11 @@ pub proof fn unmentioned_cell_is_idle(
   }
 }
 
+spec fn says_yes(example: Example, cell: Property) -> Bool { example.own_answers().has.has(cell) }
+
 // The object, but with the example's answer for one property.
 spec fn twin(object: PropertySet, example: Example, property: Property) -> PropertySet {
-  if example.properties.has(property) { object.plus(property) } else { object.minus(property) }
+  if says_yes(example, property) { object.plus(property) } else { object.minus(property) }
 }
 
 // Whether a theorem about the property gives this cell's answer in a single step.
@@ -77,11 +64,7 @@ fn hangs_on(cells: Answers, theorems: [Statement], cell: Property, property: Pro
 // Whether the cell would be unknown if it weren't the example's own, supposing that it is.
 spec fn is_needed_if_own(example: Example, theorems: [Statement], cell: Property) -> Bool {
   example.not_own.has(cell)
-    or not Example { ..example, not_own: example.not_own.plus(cell) }.is_forced(
-      theorems,
-      cell,
-      example.properties.has(cell),
-    )
+    or not with_cell(example, cell, none).is_forced(theorems, cell, says_yes(example, cell))
 }
 
 // Whether `rest` is the example less one cell, once the theorems have gone from `before` to
@@ -118,21 +101,21 @@ fn without_cell(
   }
 
   claim is_kept_as(example, result, property, before, after) and result.can_obey(after)
-  claim example.properties.union(example.not_own).minus(property).includes(result.properties)
+  claim every known: PropertySet {
+    if example.is_about(known) { result.is_about(known.minus(property)) }
+  }
 
   cells = example.row(before).cells
 
   // All that was known starts as its own, and each cell that the rest force is handed back. Those
   // that hang on the property go last, since others may have been filled in from them.
-  var rest = Example {
-    ..example,
-    properties: cells.has.minus(property),
-    not_own: cells.missing().minus(property),
-  }
-
+  var rest = Example(example.name, cells.choosing(property, false), note: example.note)
   spec start = rest
   prove example.not_own.includes(cells.missing())
-    and example.properties.union(example.not_own).includes(cells.has)
+  prove every known: PropertySet {
+    if example.is_about(known) { start.is_about(known.minus(property)) }
+  }
+
   proof known_cells_outlast(example, start, property, before, after)
   filled_in = example.not_own.within(cells.missing().complement()).minus(property)
   order = filled_in.members().sorted_by(each => hangs_on(cells, before, each, property))
@@ -141,17 +124,17 @@ fn without_cell(
     invariant example.not_own.minus(property).includes(rest.not_own)
       and rest.not_own.includes(start.not_own)
 
+    invariant every known: PropertySet { not start.is_about(known) or rest.is_about(known) }
+
     // Handing a cell back never changes what the example could turn out to be.
     invariant every object: PropertySet {
       rest.can_be(after, object) == start.can_be(after, object)
     }
 
     prove filled_in.has(cell)
-    handed_back = Example { ..rest, not_own: rest.not_own.plus(cell) }
+    handed_back = with_cell(rest, cell, none)
     proof handing_back(rest, handed_back, after, cell)
-    if handed_back.own_answers().answer(after, cell) == rest.properties.has(cell) {
-      rest = handed_back
-    }
+    if handed_back.own_answers().answer(after, cell) == cells.choice(cell) { rest = handed_back }
   }
 
   prove every cell in 0..max_properties { not filled_in.has(cell) or order.has(cell) }
@@ -180,9 +163,11 @@ pub fn without_column(
 
   claim result.size == examples.size
   claim every row, example in examples {
-    is_kept_as(example, result[row], property, before, after)
-      and result[row].can_obey(after)
-      and example.properties.union(example.not_own).minus(property).includes(result[row].properties)
+    is_kept_as(example, result[row], property, before, after) and result[row].can_obey(after)
+  }
+
+  claim every known: PropertySet {
+    if are_about(examples, known) { are_about(result, known.minus(property)) }
   }
 
   var rows = List<Example>()
@@ -213,9 +198,8 @@ proof fn handing_back(
   theorems: [Statement],
   cell: Property,
 ) {
-  require example.can_obey(theorems)
-    and handed_back == Example { ..example, not_own: example.not_own.plus(cell) }
-  claim if handed_back.own_answers().answer(theorems, cell) == example.properties.has(cell) {
+  require example.can_obey(theorems) and handed_back == with_cell(example, cell, none)
+  claim if handed_back.own_answers().answer(theorems, cell) == says_yes(example, cell) {
     every object: PropertySet {
       handed_back.can_be(theorems, object) == example.can_be(theorems, object)
     }
@@ -233,8 +217,8 @@ proof fn handing_back(
     not is_needed_if_own(example, theorems, other) or is_needed_if_own(handed_back, theorems, other)
   } by {
     prove every object: PropertySet {
-      if Example { ..example, not_own: example.not_own.plus(other) }.can_be(theorems, object) {
-        Example { ..handed_back, not_own: handed_back.not_own.plus(other) }.can_be(theorems, object)
+      if with_cell(example, other, none).can_be(theorems, object) {
+        with_cell(handed_back, other, none).can_be(theorems, object)
       }
     }
   }
@@ -277,8 +261,7 @@ proof fn known_cells_outlast(
     if obeys_all(object, before) { obeys_all(object.minus(property), after) }
   }
 
-  require rest.properties == example.row(before).cells.has.minus(property)
-  require rest.not_own == example.row(before).cells.missing().minus(property)
+  require rest.own_answers() == example.row(before).cells.choosing(property, false)
   claim rest.can_obey(after)
   claim rest.row(after).cells == example.row(before).cells.choosing(property, false)
 
@@ -292,7 +275,7 @@ proof fn known_cells_outlast(
     if example.can_be(before, object) { rest.can_be(after, object.minus(property)) }
   } by {
     prove every p in 0..max_properties {
-      rest.not_own.has(p) or object.minus(property).has(p) == rest.properties.has(p)
+      rest.not_own.has(p) or object.minus(property).has(p) == says_yes(rest, p)
     }
   }
 
@@ -306,8 +289,8 @@ proof fn known_cells_outlast(
       prove every object: PropertySet { object.minus(property).has(p) == object.has(p) }
       prove not rest.is_forced(after, p, true) and not rest.is_forced(after, p, false)
     } else {
-      prove rest.is_forced(after, p, rest.properties.has(p))
-      prove not rest.is_forced(after, p, not rest.properties.has(p))
+      prove rest.is_forced(after, p, says_yes(rest, p))
+      prove not rest.is_forced(after, p, not says_yes(rest, p))
     }
   }
 

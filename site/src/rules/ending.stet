@@ -92,20 +92,16 @@ proof fn picked_row_has_the_answers(
 ) {
   spec answers = original.answers_to_break(question)
 
-  require known.includes(original.properties) and known.includes(original.not_own)
-  require question.is_about(known) and not answers.has.overlaps(answers.lacks)
-  require example.properties == answers.has.within(known)
-    and example.not_own == answers.missing().within(known)
+  require original.is_about(known) and question.is_about(known)
+  require not answers.has.overlaps(answers.lacks)
+  require example == Example.answering(example.name, example.note, answers, known)
 
   claim example.own_answers() == answers and answers.includes(original.own_answers())
 
-  spec own = Answers.describing(original.properties, original.not_own.complement())
-  prove original.own_answers() == own
+  spec own = original.own_answers()
   prove known.includes(own.has) and own.lacks.includes(known.complement())
   prove answers == own.union(Answers.breaking(question))
   prove known.includes(answers.has) and answers.lacks.includes(known.complement())
-  prove example.own_answers()
-    == Answers.describing(example.properties, example.not_own.complement())
 }
 
 fn answer(edit exploration: Exploration, question: Statement, reply: Reply) {

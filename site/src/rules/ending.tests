@@ -1,5 +1,5 @@
 import ./queue { open_questions }
-import ./samples { example, explore, statement, statements, small_statements }
+import ./samples { example, explore, having, statement, statements, small_statements }
 
 type Object = u16 where it < 32
 
@@ -7,7 +7,7 @@ type Object = u16 where it < 32
 fn reply(world: [Object], doubted: PropertySet, question: Statement) -> Reply {
   if question.premises.overlaps(doubted) { return :left_open }
   bits = world.first_where(bits => breaks(PropertySet { bits }, question)) else return :proved
-  :counterexample(Example { name: "{bits}", properties: PropertySet { bits } })
+  :counterexample(having("{bits}", PropertySet { bits }))
 }
 
 test "a session with open questions ends, and gets nothing wrong" (

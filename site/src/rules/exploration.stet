@@ -2,15 +2,13 @@
 // one, so no part of the page can break the claims on its type.
 import json { Json }
 import ./answers { Answers }
-import ./cells { Example, Row, more_answers_refute_more }
+import ./cells { Example, Row, are_about, more_answers_refute_more }
 import ./columns {
   is_kept_as, kept_cells_refute_alike, unmentioned_cell_is_idle, with_cell, without_column,
 }
 import ./conjectures { is_refuted }
 import ./logic { Statement, breaks, follows, is_consequence, obeys_all, without_repeats }
-import ./paste {
-  Preview, are_about, compare, has_distinct_names, is_merge, merged, own_cell, repeated_name,
-}
+import ./paste { Preview, compare, has_distinct_names, is_merge, merged, own_cell, repeated_name }
 import ./properties { Property, PropertySet, max_properties }
 import ./replacement { Shortcut, replacements, theorems_without }
 import ./summary { is_within, stands_alone }
@@ -29,8 +27,7 @@ pub type Exploration {
   // Each example can always be completed so that it obeys every theorem.
   claim @examples.all(example => example.can_obey(@theorems))
   // Everything is about the named properties, and each example is known by its name.
-  claim @examples.all(example => @vocabulary.known().includes(example.properties))
-  claim @examples.all(example => @vocabulary.known().includes(example.not_own))
+  claim @examples.all(example => example.is_about(@vocabulary.known()))
   // allow(slow-guard): A table has a few hundred examples at most.
   claim every later in 0..@examples.size {
     every earlier in 0..later { @examples[earlier].name != @examples[later].name }
@@ -171,7 +168,7 @@ pub fn Exploration.leave_open(edit self, statement: Statement) {
 
 spec fn Exploration.admits(self, example: Example) -> Bool {
   example.can_obey(@theorems)
-    and @vocabulary.known().includes(example.properties.union(example.not_own))
+    and example.is_about(@vocabulary.known())
     and not example.name.is_blank()
     and not @examples.any(other => other.name == example.name)
 }
@@ -187,10 +184,7 @@ pub fn Exploration.add_example(edit self, example: Example) {
     fail Refusal.breaks_theorems(example.own_answers().objections(@theorems))
   }
 
-  if not @vocabulary.known().includes(example.properties.union(example.not_own)) {
-    fail Refusal.unknown_property
-  }
-
+  if not example.is_about(@vocabulary.known()) { fail Refusal.unknown_property }
   if example.name.is_blank() { fail Refusal.no_name }
   if @examples.any(other => other.name == example.name) { fail Refusal.name_taken }
   @examples.push(example)
@@ -271,7 +265,7 @@ pub fn Exploration.remove_example(edit self, name: Str) {
 
 spec fn Exploration.admits_for(self, name: Str, example: Example) -> Bool {
   example.can_obey(@theorems)
-    and @vocabulary.known().includes(example.properties.union(example.not_own))
+    and example.is_about(@vocabulary.known())
     and not example.name.is_blank()
     and (example.name == name or not @examples.any(other => other.name == example.name))
 }
@@ -344,7 +338,7 @@ pub fn Exploration.refute_by_row(
 spec fn Exploration.admits_paste(self, pasted: [Example]) -> Bool {
   has_distinct_names(pasted)
     and (every row in pasted {
-      not row.name.is_blank() and @vocabulary.known().includes(row.properties.union(row.not_own))
+      not row.name.is_blank() and row.is_about(@vocabulary.known())
     })
     and (every example in merged(@examples, pasted) { example.can_obey(@theorems) })
 }
@@ -359,7 +353,7 @@ fn Exploration.table_with(self, pasted: [Example]) -> List<Example> {
   known = @vocabulary.known()
   for row in pasted {
     if row.name.is_blank() { fail Refusal.no_name }
-    if not known.includes(row.properties.union(row.not_own)) { fail Refusal.unknown_property }
+    if not row.is_about(known) { fail Refusal.unknown_property }
   }
 
   if repeated_name(pasted) is some(name) { fail Refusal.pasted_twice(name) }
@@ -562,20 +556,6 @@ pub fn Exploration.remove_property(edit self, property: Property) {
   prove @vocabulary.known() == (old @vocabulary).known().minus(property)
   @examples = without_column(@examples, property, @theorems, theorems)
   @theorems = theorems
-  prove every row, before in old @examples {
-    @vocabulary.known().includes(@examples[row].properties)
-      and @vocabulary.known().includes(@examples[row].not_own)
-  } by {
-    prove (old @vocabulary).known().includes(before.properties)
-      and (old @vocabulary).known().includes(before.not_own)
-    prove @vocabulary.known().includes(before.properties.union(before.not_own).minus(property))
-    prove @vocabulary.known().includes(before.not_own.minus(property))
-    prove before.properties.union(before.not_own)
-      .minus(property)
-      .includes(@examples[row].properties)
-    prove before.not_own.minus(property).includes(@examples[row].not_own)
-  }
-
   @left_open.retain(statement => not statement.mentions(property))
 
   prove every row, before in old @examples {

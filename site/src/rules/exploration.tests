@@ -56,8 +56,8 @@ test "a counterexample may break an open question" {
 
 test "each example needs a name of its own" {
   var exploration = explore(2, "ab")
-  expect exploration.add_example(Example { ..example("a"), name: " " }) fails :no_name
-  expect exploration.add_example(Example { ..example("a"), name: "ab" }) fails :name_taken
+  expect exploration.add_example(example("a", name: " ")) fails :no_name
+  expect exploration.add_example(example("a", name: "ab")) fails :name_taken
 }
 
 test "withdrawing a theorem unsettles what followed from it" {
@@ -71,8 +71,8 @@ test "a corrected example keeps its place, and has to obey the theorems" {
   var exploration = explore(3, "ab c", theorems: "a>b")
   expect exploration.correct_example("ab", example("a")) fails :breaks_theorems(_)
   expect exploration.correct_example("ab", example("c")) fails :name_taken
-  exploration.correct_example("ab", Example { ..example("abc"), name: "ab" })
-  expect exploration.examples == [Example { ..example("abc"), name: "ab" }, example("c")]
+  exploration.correct_example("ab", example("abc", name: "ab"))
+  expect exploration.examples == [example("abc", name: "ab"), example("c")]
   exploration.remove_example("ab")
   expect exploration.examples == [example("c")]
 }

@@ -1,5 +1,5 @@
 // What pasted rows do to the table. A pasted row is an Example whose own cells are its answers.
-import ./cells { Example }
+import ./cells { Example, are_about }
 import ./properties { Property, PropertySet, max_properties }
 
 pub spec fn own_cell(example: Example, property: Property) -> Bool? {
@@ -10,14 +10,6 @@ pub spec fn has_distinct_names(rows: [Example]) -> Bool {
   every later in 0..rows.size {
     every earlier in 0..later { rows[earlier].name != rows[later].name }
   }
-}
-
-spec fn is_about(row: Example, known: PropertySet) -> Bool {
-  known.includes(row.properties) and known.includes(row.not_own)
-}
-
-pub spec fn are_about(rows: [Example], known: PropertySet) -> Bool {
-  every row in rows { is_about(row, known) }
 }
 
 spec fn is_updated_by(row: Example, before: Example, after: Example) -> Bool {
@@ -48,18 +40,14 @@ pub spec fn is_merge(before: [Example], pasted: [Example], after: [Example]) -> 
 pub fn updated(example: Example, row: Example) -> Example {
   claim is_updated_by(row, example, result)
   claim every known: PropertySet {
-    if is_about(example, known) and is_about(row, known) { is_about(result, known) }
+    if example.is_about(known) and row.is_about(known) { result.is_about(known) }
   }
 
   // With no new answer, not even what older work has in its other cells changes, so Undo gets no
   // step.
   claim (result == example) == example.own_answers().includes(row.own_answers())
 
-  Example {
-    ..example,
-    properties: example.properties.within(row.not_own).union(row.own_answers().has),
-    not_own: example.not_own.within(row.not_own),
-  }
+  example.with_own_answers(example.own_answers().updated(row.own_answers()))
 }
 
 // The table once the rows have been pasted into it.

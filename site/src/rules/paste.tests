@@ -1,7 +1,7 @@
 import ./samples { example, examples, explore, letters, statement, statements }
 
 // A pasted row, whose cells are written as a sample example's name is.
-fn row(name: Str, cells: Str) -> Example { Example { ..example(cells), name } }
+fn row(name: Str, cells: Str) -> Example { example(cells, name: name) }
 
 test "new names go at the end in the paste's order, and the others keep their places" {
   var exploration = explore(3, "abc a?b -")
@@ -18,9 +18,9 @@ test "new names go at the end in the paste's order, and the others keep their pl
 }
 
 test "an example keeps its description, and each cell that its row doesn't answer" {
-  before = Example { ..example("ab?de"), note: "An old friend" }
+  before = example("ab?de", note: "An old friend")
   expect updated(before, row(before.name, "c?ae"))
-    == Example { ..before, properties: letters("ac"), not_own: letters("e") }
+    == example("ac?e", name: before.name, note: before.note)
 }
 
 test "answering a filled-in cell updates its example, and reverses no own answer" {

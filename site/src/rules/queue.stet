@@ -4,7 +4,7 @@ import ./cells { Example, Row }
 import ./conjectures { conjectures, conjectures_cover, is_conjecture, is_refuted }
 import ./exploration { Exploration, verdict_by }
 import ./logic { Statement, breaks, follows, is_consequence, meets, obeys_all }
-import ./properties { PropertySet, max_properties, no_properties }
+import ./properties { PropertySet, max_properties }
 
 // Whether the cells are known to have both a statement's premises and its conclusion.
 pub fn is_evidence(cells: Answers, statement: Statement) -> Bool {
@@ -23,8 +23,7 @@ pub fn is_refuted_by_anything(theorems: [Statement], statement: Statement) -> Bo
     })
   }
 
-  unknown = Example { name: "", properties: no_properties, not_own: no_properties.complement() }
-  unknown.row(theorems).cells.refutes(statement)
+  Example("", Answers {}).row(theorems).cells.refutes(statement)
 }
 
 // How many rows are known to have each property.

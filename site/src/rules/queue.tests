@@ -1,4 +1,4 @@
-import ./samples { example, explore, statement, statements }
+import ./samples { example, explore, having, statement, statements }
 
 test "the most general question comes first, and then the one that concludes the most" {
   expect questions(explore(3, "abc bc c -")) == statements("b>c a>b a>c")
@@ -49,7 +49,7 @@ test "a researcher who knows the truth ends with all of it" (world: List<Object>
   var exploration = explore(5, "")
   while questions(exploration).first() is some(question) {
     if world.first_where(object => is_counterexample(object, question)) is some(bits) {
-      exploration.refute(question, Example { name: "{bits}", properties: PropertySet { bits } })
+      exploration.refute(question, having("{bits}", PropertySet { bits }))
     } else {
       exploration.accept(question)
     }

@@ -1,5 +1,4 @@
-import ./cells { Example }
-import ./samples { Move, after, explore, letters, read_formula, read_predicate, statement }
+import ./samples { Move, after, example, explore, letters, read_formula, read_predicate, statement }
 import ./vocabulary { Vocabulary }
 
 test "a report in Markdown has the three lists, with their notes" {
@@ -127,12 +126,7 @@ test "a title or a name shows as typed, wherever the export has it" (pieces: Lis
   exploration.accept(statement("a>b"))
   exploration.write_note(statement(">c"), "*Raw*")
   exploration.leave_open(statement(">c"))
-  exploration.add_example(Example {
-    name,
-    properties: letters("abc"),
-    not_own: letters("c"),
-    note: "_Raw_",
-  })
+  exploration.add_example(example("abc?c", name: name, note: "_Raw_"))
 
   found = report(exploration)
   lines = found.markdown(name, 0, conventions: name).lines().filter(line => not line.is_empty())

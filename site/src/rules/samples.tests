@@ -1,8 +1,9 @@
 // Short ways to write sets and statements in tests, with a letter for each property.
+import ./answers { Answers }
 import ./cells { Example, Row }
 import ./exploration { Exploration }
 import ./logic { Statement }
-import ./properties { Property, PropertySet, set_of }
+import ./properties { Property, PropertySet, no_properties, set_of }
 import ./vocabulary { Vocabulary }
 
 pub fn letter(name: Char) -> Property { Int(name) - Int('a') }
@@ -49,11 +50,19 @@ pub fn read_predicate(predicate: Str) -> Statement {
   statement("{named_in(has)}>{named_in(lacks else "")}")
 }
 
-// Each example is named by the properties that it has, and "-" has none. Any after a "?" aren't its
-// own.
-pub fn example(name: Str) -> Example {
-  (has, not_own) = name.replace("-", "").cut('?')
-  Example { name, properties: letters(has), not_own: letters(not_own else "") }
+// An example that has these properties. It keeps any that aren't its own, as older work does.
+pub fn having(name: Str, has: PropertySet, not_own: PropertySet = no_properties) -> Example {
+  Example(name, Answers.complete(has))
+    .with_own_answers(Answers.describing(has, not_own.complement()))
+}
+
+// The cells are the properties that it has, or "-" for none. Any after a "?" aren't its own. They
+// are also its name, unless it's given another.
+pub fn example(cells: Str, name: Str? = none, note: Str = "") -> Example {
+  (has, not_own) = cells.replace("-", "").cut('?')
+  var made = having(name else cells, letters(has), not_own: letters(not_own else ""))
+  made.note = note
+  made
 }
 
 pub fn examples(text: Str) -> List<Example> { text.words().list().map(word => example(word)) }
@@ -97,13 +106,10 @@ pub fn after(moves: [Move]) -> Exploration {
   for at, move in moves {
     {
       match move {
-        :add(bits) =>
-          exploration.add_example(Example { name: "{at}", properties: PropertySet { bits } })
-        :add_partly(bits, not_own) => exploration.add_example(Example {
-          name: "{at}",
-          properties: PropertySet { bits },
-          not_own: PropertySet { bits: not_own },
-        })
+        :add(bits) => exploration.add_example(having("{at}", PropertySet { bits }))
+        :add_partly(bits, not_own) => exploration.add_example(
+          having("{at}", PropertySet { bits }, not_own: PropertySet { bits: not_own })
+        )
         :accept(number) => exploration.accept(statements[number])
         :leave_open(number) => exploration.leave_open(statements[number])
       }

@@ -3,9 +3,10 @@
 // would refute true statements.
 import csv
 import unicode
+import ./answers { Answers }
 import ./cells { Example }
 import ./exploration { Exploration }
-import ./properties { Property, max_properties, no_properties, set_of }
+import ./properties { Property, max_properties, set_of }
 import ./vocabulary { Vocabulary, tidy_name }
 import ./wording { label }
 
@@ -69,7 +70,7 @@ fn read_example(
     }
   }
 
-  var properties = no_properties, not_own = vocabulary.known().within(set_of(columns).complement())
+  var own = Answers { lacks: set_of(columns).union(vocabulary.known().complement()) }
   for at, cell in row[1..] {
     property = columns.get(at) else {
       if cell.is_blank() { continue }
@@ -81,11 +82,11 @@ fn read_example(
       place: "It's under “{label(vocabulary, property)}”.",
     }
 
-    if mark is :yes | :cross { properties = properties.plus(property) }
-    if mark == :unknown { not_own = not_own.plus(property) }
+    if mark is :yes | :cross { own = own.choosing(property, true) }
+    if mark == :unknown { own = own.choosing(property, none) }
   }
 
-  Example { name, properties, not_own }
+  Example(name, own)
 }
 
 // How a table first writes a mark, and the name of the row in which it does.

@@ -1,5 +1,5 @@
 import ./properties { PropertySet }
-import ./samples { examples, explore }
+import ./samples { examples, explore, having }
 
 fn problem(text: Str) -> Text {
   _ = from_table("thing", text) catch bad { return bad.message }
@@ -44,7 +44,8 @@ test "a table that could be misread is refused" {
 
 test "a table can have sixteen properties, and no more" {
   header = List.filled_by(16, at => ",p{at}").join("")
-  expect from_table("thing", "{header}\nall{",x".repeat(16)}").examples[0].properties.size() == 16
+  expect from_table("thing", "{header}\nall{",x".repeat(16)}").examples[0].own_answers().has.size()
+    == 16
   expect problem("{header},p16") == "That is 17 properties, and there is room for 16."
 }
 
@@ -80,7 +81,7 @@ test "every cell of a table is read as it was written" (width: Width, rows: List
   for at, example in exploration.examples {
     expect example.name == "SL({at}, 5)"
     for column, property in exploration.vocabulary.names.keys() {
-      expect example.properties.has(property) == ((rows[at] >> column) & 1 == 1)
+      expect example.own_answers().choice(property) == ((rows[at] >> column) & 1 == 1)
     }
   }
 }
@@ -133,7 +134,7 @@ test "a heading is matched as the table shows it, or as New would read it" {
     ("field", 0), ("a field", 0), (" Is a field ", 0), ("has a unit", 1), ("Has a unit", 1),
     ("is odd", 2), ("odd", 3),
   ] {
-    expect read_rows(vocabulary, "name,{heading}\nS,1")[0].properties.members() == [property]
+    expect read_rows(vocabulary, "name,{heading}\nS,1")[0].own_answers().has.members() == [property]
   }
 
   expect read_rows(vocabulary, "name,field,a field") fails BadTable {
@@ -230,10 +231,7 @@ test "a sheet is read whole, and any part of it that lacks headings or names is 
   for at, bits in [first] + others {
     has = List.filled_by(width, column => (bits >> column) & 1 == 1)
     sheet.push(["row {at}"] + has.map(answer => if answer { yes } else { no }))
-    expected.push(Example {
-      name: "row {at}",
-      properties: PropertySet { bits: u16(Int(bits) % 2.pow(width)) },
-    })
+    expected.push(having("row {at}", PropertySet { bits: u16(Int(bits) % 2.pow(width)) }))
   }
 
   whole = sheet.map(row => row.join(separator))
@@ -266,7 +264,7 @@ test "only the first row's first separator splits cells, whatever is in the name
       count = style % (width + 1)
       cell = if is_quoted { "\"{name.replace("\"", "\"\"")}\"" } else { name }
       lines.push(cell + "{separator}x".repeat(count))
-      expected.push(Example { name, properties: set_of(List.filled_by(count, p => p)) })
+      expected.push(having(name, set_of(List.filled_by(count, p => p))))
     }
 
     for text in [lines.join("\n"), "\n \t\n" + lines.join("\r\n"), "\u{feff}" + lines.join("\r")] {

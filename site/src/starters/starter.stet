@@ -32,7 +32,7 @@ pub fn Entry.example(self) -> Example {
     if mark == 'x' { members.push(property) }
   }
 
-  Example { name: @name, properties: set_of(members), note: @note }
+  Example(@name, Answers.complete(set_of(members)), note: @note)
 }
 
 pub fn Starter.subject(self) -> Subject {

@@ -8,7 +8,7 @@ fn play(starter: Starter) -> List<Text> {
   shelf = starter.subject().on_shelf.map(entry => entry.example())
   var exploration = starter.exploration()
   while questions(exploration).first() is some(question) {
-    if shelf.first_where(example => breaks(example.properties, question)) is some(found) {
+    if shelf.first_where(example => breaks(example.own_answers().has, question)) is some(found) {
       exploration.refute(question, found)
     } else {
       exploration.accept(question)
