@@ -43,11 +43,13 @@ pub fn Answers.choice(self, property: Property) -> Bool? {
   if @lacks.has(property) { false } else { none }
 }
 
+pub fn Answers.given(self) -> PropertySet { @has.union(@lacks) }
+
 // The properties that have no answer here, whether or not the theorems would give them one.
 pub fn Answers.missing(self) -> PropertySet {
   claim every property in 0..max_properties { result.has(property) == (@choice(property) is none) }
 
-  @has.union(@lacks).complement()
+  @given().complement()
 }
 
 pub fn Answers.choosing(self, property: Property, choice: Bool?) -> Answers {
@@ -84,6 +86,11 @@ pub fn Answers.updated(self, newer: Answers) -> Answers {
   }
 
   newer.union(Answers { has: @has.within(newer.missing()), lacks: @lacks.within(newer.missing()) })
+}
+
+// Those of the newer answers that say the opposite of these.
+pub fn Answers.reversed_by(self, newer: Answers) -> Answers {
+  Answers { has: newer.has.within(@lacks), lacks: newer.lacks.within(@has) }
 }
 
 // Whether it has each of the other's answers.

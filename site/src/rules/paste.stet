@@ -1,4 +1,5 @@
 // What pasted rows do to the table. A pasted row is an Example whose own cells are its answers.
+import ./answers { Answers }
 import ./cells { Example, are_about }
 import ./properties { Property, PropertySet, max_properties }
 
@@ -76,8 +77,8 @@ pub fn repeated_name(pasted: [Example]) -> Text? {
   none
 }
 
-// The own answers of one example that a paste would reverse.
-pub data Reversal { key name: Text, to_yes: PropertySet, to_no: PropertySet }
+// The own answers of one example that a paste would reverse, as they would then be.
+pub data Reversal { key name: Text, to: Answers }
 
 // What a paste would do. `added` and `updated` have the examples' names.
 pub data Preview {
@@ -90,10 +91,10 @@ pub fn Preview.changes_nothing(self) -> Bool { @added.is_empty() and @updated.is
 
 spec fn Reversal.is_between(self, before: Example, after: Example) -> Bool {
   @name == before.name
-    and not @to_yes.union(@to_no).is_empty()
+    and not @to.given().is_empty()
     and (every p in 0..max_properties {
-      @to_yes.has(p) == (own_cell(before, p) == false and own_cell(after, p) == true)
-        and @to_no.has(p) == (own_cell(before, p) == true and own_cell(after, p) == false)
+      @to.has.has(p) == (own_cell(before, p) == false and own_cell(after, p) == true)
+        and @to.lacks.has(p) == (own_cell(before, p) == true and own_cell(after, p) == false)
     })
 }
 
@@ -124,10 +125,8 @@ fn reversal(before: Example, after: Example) -> Reversal? {
   claim (result is none) == reverses_nothing(before, after)
   claim if result is some(found) { found.is_between(before, after) }
 
-  (was, now) = (before.own_answers(), after.own_answers())
-  (to_yes, to_no) = (was.lacks.within(now.has), was.has.within(now.lacks))
-  if to_yes.is_empty() and to_no.is_empty() { return none }
-  Reversal { name: before.name, to_yes, to_no }
+  to = before.own_answers().reversed_by(after.own_answers())
+  if to.given().is_empty() { none } else { Reversal { name: before.name, to } }
 }
 
 // `after` has the rows of `before` in their places, and then any new ones.

@@ -9,7 +9,7 @@ test "new names go at the end in the paste's order, and the others keep their pl
   expect exploration.preview(pasted) == Preview {
     added: ["c?a", "b"],
     updated: ["a?b", "-"],
-    reversals: [Reversal { name: "-", to_yes: letters("a"), to_no: letters("") }],
+    reversals: [Reversal { name: "-", to: Answers { has: letters("a") } }],
   }
 
   exploration.paste(pasted)
@@ -27,7 +27,7 @@ test "answering a filled-in cell updates its example, and reverses no own answer
   exploration = explore(2, "a?b", theorems: "a>b")
   expect exploration.preview([row("a?b", "b?a")]) == Preview { updated: ["a?b"] }
   expect exploration.preview([row("a?b", "-")]).reversals
-    == [Reversal { name: "a?b", to_yes: letters(""), to_no: letters("a") }]
+    == [Reversal { name: "a?b", to: Answers { lacks: letters("a") } }]
 }
 
 test "a paste with no new answer changes nothing, whatever older work has in other cells" {

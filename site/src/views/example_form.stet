@@ -222,7 +222,7 @@ view Choice(answers: Answers, property: Property, is_fixed: Bool, on.choose: Boo
 
 // A hint may disagree with the row that it opens.
 view Reversals(before: Answers, after: Answers) {
-  reversed = before.has.within(after.lacks).union(before.lacks.within(after.has))
+  reversed = before.reversed_by(after).given()
 
   if not reversed.is_empty() {
     <small class="reversals warning">

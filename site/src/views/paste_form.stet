@@ -89,7 +89,7 @@ view Changes(preview: Preview) {
     </b>
   </p>
   if not preview.reversals.is_empty() {
-    count = preview.reversals.sum(reversal => reversal.to_yes.size() + reversal.to_no.size())
+    count = preview.reversals.sum(reversal => reversal.to.given().size())
     <p class="warning">"{count.with_noun("answer", "answers")} will be reversed:"</p>
     <ul class="reversals">
       for reversal in preview.reversals {
@@ -105,9 +105,9 @@ view Changes(preview: Preview) {
 
 // Such as "cyclic from yes to no, simple from no to yes".
 fn reversed_answers(reversal: Reversal) -> Text {
-  session.vocabulary.in_order(reversal.to_yes.union(reversal.to_no))
+  session.vocabulary.in_order(reversal.to.given())
     .map(property => {
-      turn = if reversal.to_yes.has(property) { "no to yes" } else { "yes to no" }
+      turn = if reversal.to.choice(property) == true { "no to yes" } else { "yes to no" }
       "{label(session.vocabulary, property)} from {turn}"
     })
     .join(", ")
