@@ -8,12 +8,12 @@ import ./columns {
 }
 import ./conjectures { is_refuted }
 import ./logic { Statement, breaks, follows, is_consequence, obeys_all, without_repeats }
+import ./notes { Notes, note_for, notes_without }
 import ./paste { Preview, compare, has_distinct_names, is_merge, merged, own_cell, repeated_name }
 import ./properties { Property, PropertySet, max_properties }
-import ./replacement { Shortcut, replacements, theorems_without }
+import ./replacement { replacements, theorems_without }
 import ./summary { is_within, stands_alone }
 import ./vocabulary { Vocabulary }
-import ./wording { formula }
 
 pub type Exploration {
   pub readonly vocabulary: Vocabulary,
@@ -22,7 +22,7 @@ pub type Exploration {
   // A statement stays here once it's settled, so that it's open again if that is taken back.
   pub readonly left_open: List<Statement> = [],
   // A proof, a reference or a thought about a statement, whether or not it has been answered.
-  notes: Map<Statement, Text> = Map(),
+  notes: Notes = Map(),
 }
   // Each example can always be completed so that it obeys every theorem.
   claim @examples.all(example => example.can_obey(@theorems))
@@ -488,33 +488,6 @@ pub fn Exploration.rename_property(edit self, property: Property, name: Str) {
   @vocabulary.names[property] = name
 }
 
-// A theorem is given by its formula, since its number changes.
-fn Exploration.quote(self, theorem: Statement) -> Text {
-  note = @note(theorem)
-  "“{formula(@vocabulary, theorem)}”{if note.is_blank() { "" } else { " ({note.trim()})" }}"
-}
-
-fn Exploration.note_for(self, shortcut: Shortcut) -> Text {
-  earlier = @note(shortcut.theorem)
-  origin = "From {@quote(shortcut.first)} and {@quote(shortcut.second)}."
-  if earlier.is_blank() { origin } else { "{earlier.trim()} · {origin}" }
-}
-
-fn Exploration.notes_without(self, property: Property) -> Map<Statement, Text> {
-  spec added = replacements(@theorems, property)
-  claim every each in added { result.get(each.theorem) == @note_for(each) }
-  claim every statement: Statement {
-    added.any(each => each.theorem == statement)
-      or result.get(statement)
-        == if statement.mentions(property) { none } else { @notes.get(statement) }
-  }
-
-  var notes = copy @notes
-  notes.retain((statement, _) => not statement.mentions(property))
-  for each in replacements(@theorems, property) { notes[each.theorem] = @note_for(each) }
-  notes
-}
-
 // Every statement that mentions the property goes with it, and new theorems keep what was proved
 // through it.
 pub fn Exploration.remove_property(edit self, property: Property) {
@@ -525,7 +498,10 @@ pub fn Exploration.remove_property(edit self, property: Property) {
     not kept.has(each.theorem) and stands_alone(@theorems, each.theorem)
   }
 
-  claim every each in added { @note(each.theorem) == old @note_for(each) }
+  claim every each in added {
+    @note(each.theorem) == note_for(each, old @notes, old @vocabulary)
+  }
+
   claim @left_open == (old @left_open).filter(statement => not statement.mentions(property))
   claim @vocabulary.is_relabeling(old @vocabulary, property, none)
   claim every statement: Statement {
@@ -551,7 +527,7 @@ pub fn Exploration.remove_property(edit self, property: Property) {
   }
 
   theorems = theorems_without(@theorems, property)
-  @notes = @notes_without(property)
+  @notes = notes_without(property, @notes, @theorems, @vocabulary)
   @vocabulary.names.retain((other, _) => other != property)
   prove @vocabulary.known() == (old @vocabulary).known().minus(property)
   @examples = without_column(@examples, property, @theorems, theorems)
