@@ -5,15 +5,81 @@ import ./logic { Statement, breaks, obeys_all }
 import ./properties { Property, PropertySet, max_properties }
 
 // The example with this answer of its own, or with none.
-pub fn with_cell(example: Example, property: Property, answer: Bool?) -> Example {
+fn with_cell(example: Example, property: Property, answer: Bool?) -> Example {
   claim result.name == example.name and result.note == example.note
   claim result.own_answers() == example.own_answers().choosing(property, answer)
 
   example.with_own_answers(example.own_answers().choosing(property, answer))
 }
 
+// Whether the tables have the same rows, with the same own cells outside one property's column.
+pub spec fn differ_only_in(property: Property, before: [Example], after: [Example]) -> Bool {
+  after.size == before.size
+    and (every row in 0..before.size {
+      after[row].name == before[row].name
+        and after[row].note == before[row].note
+        and (every other in 0..max_properties {
+          other == property
+            or after[row].own_answers().choice(other) == before[row].own_answers().choice(other)
+        })
+    })
+}
+
+// Whether the tables' rows refute the same statements, of those that don't mention the property.
+spec fn refute_alike(
+  property: Property,
+  examples: [Example],
+  theorems: [Statement],
+  others: [Example],
+  their_theorems: [Statement],
+) -> Bool {
+  others.size == examples.size
+    and (every row, example in examples {
+      every statement: Statement {
+        statement.mentions(property)
+          or others[row].must_break(their_theorems, statement)
+            == example.must_break(theorems, statement)
+      }
+    })
+}
+
+// `answers` has a yes or a no by an example's name, for a property that no theorem mentions.
+pub fn with_column(
+  examples: [Example],
+  property: Property,
+  answers: Map<Text, Bool>,
+  theorems: [Statement],
+) -> List<Example> {
+  proved require every example in examples { example.can_obey(theorems) }
+  proved require every theorem in theorems { not theorem.mentions(property) }
+  claim differ_only_in(property, examples, result)
+  claim refute_alike(property, examples, theorems, result, theorems)
+  claim every example in result {
+    example.can_obey(theorems)
+      and example.own_answers().choice(property) == answers.get(example.name)
+  }
+
+  claim every known: PropertySet {
+    if are_about(examples, known) { are_about(result, known.plus(property)) }
+  }
+
+  rows = examples.map(example => with_cell(example, property, answers.get(example.name)))
+  prove every row, example in examples {
+    rows[row].can_obey(theorems)
+      and (every statement: Statement {
+        statement.mentions(property)
+          or rows[row].must_break(theorems, statement) == example.must_break(theorems, statement)
+      })
+  } by {
+    unmentioned_cell_is_idle(example, rows[row], property, theorems)
+    unmentioned_cell_is_idle(rows[row], example, property, theorems)
+  }
+
+  rows
+}
+
 // A cell that no theorem mentions has no bearing on a statement that doesn't mention it either.
-pub proof fn unmentioned_cell_is_idle(
+proof fn unmentioned_cell_is_idle(
   one: Example,
   other: Example,
   property: Property,
@@ -162,6 +228,7 @@ pub fn without_column(
   }
 
   claim result.size == examples.size
+  claim refute_alike(property, examples, before, result, after)
   claim every row, example in examples {
     is_kept_as(example, result[row], property, before, after) and result[row].can_obey(after)
   }
@@ -173,11 +240,20 @@ pub fn without_column(
   var rows = List<Example>()
   for example in examples { rows.push(without_cell(example, property, before, after)) }
 
+  prove every row, example in examples {
+    every statement: Statement {
+      statement.mentions(property)
+        or rows[row].must_break(after, statement) == example.must_break(before, statement)
+    }
+  } by {
+    kept_cells_refute_alike(example, rows[row], property, before, after)
+  }
+
   rows
 }
 
 // So the table says just what it did about the other properties.
-pub proof fn kept_cells_refute_alike(
+proof fn kept_cells_refute_alike(
   example: Example,
   rest: Example,
   property: Property,

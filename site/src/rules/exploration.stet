@@ -3,9 +3,7 @@
 import json { Json }
 import ./answers { Answers }
 import ./cells { Example, Row, are_about, more_answers_refute_more }
-import ./columns {
-  is_kept_as, kept_cells_refute_alike, unmentioned_cell_is_idle, with_cell, without_column,
-}
+import ./columns { differ_only_in, is_kept_as, with_column, without_column }
 import ./conjectures { is_refuted }
 import ./logic { Statement, breaks, follows, is_consequence, obeys_all, without_repeats }
 import ./notes { Notes, note_for, notes_without }
@@ -407,27 +405,6 @@ fn check_name(vocabulary: Vocabulary, property: Property, name: Str) {
   if vocabulary.find(name) is some(other) and other != property { fail Refusal.name_taken }
 }
 
-fn unused_property(vocabulary: Vocabulary) -> Property? {
-  for property in 0..max_properties {
-    if not vocabulary.names.has(property) { return property }
-  }
-
-  none
-}
-
-// Whether the tables have the same rows, with the same own cells outside one property's column.
-spec fn differ_only_in(property: Property, before: [Example], after: [Example]) -> Bool {
-  after.size == before.size
-    and (every row in 0..before.size {
-      after[row].name == before[row].name
-        and after[row].note == before[row].note
-        and (every other in 0..max_properties {
-          other == property
-            or after[row].own_answers().choice(other) == before[row].own_answers().choice(other)
-        })
-    })
-}
-
 // `answers` has a yes or a no by an example's name. For any other, the new property is unknown.
 pub fn Exploration.add_property(edit self, name: Str, answers: Map<Text, Bool>) -> Property {
   claim succeeds
@@ -453,23 +430,11 @@ pub fn Exploration.add_property(edit self, name: Str, answers: Map<Text, Bool>) 
     }
   }
 
-  property = unused_property(@vocabulary) else fail Refusal.too_many_properties
+  property = @vocabulary.unused_property() else fail Refusal.too_many_properties
   check_name(@vocabulary, property, name)
   @vocabulary.names[property] = name
-  @examples = @examples.map(example => with_cell(example, property, answers.get(example.name)))
   prove every theorem in @theorems { not theorem.mentions(property) }
-  prove every row, before in old @examples {
-    @examples[row].can_obey(@theorems)
-      and (every statement: Statement {
-        statement.mentions(property)
-          or @examples[row].must_break(@theorems, statement)
-            == before.must_break(@theorems, statement)
-      })
-  } by {
-    unmentioned_cell_is_idle(before, @examples[row], property, @theorems)
-    unmentioned_cell_is_idle(@examples[row], before, property, @theorems)
-  }
-
+  @examples = with_column(@examples, property, answers, @theorems)
   property
 }
 
@@ -514,12 +479,6 @@ pub fn Exploration.remove_property(edit self, property: Property) {
     statement.mentions(property) or @verdict(statement) == old @verdict(statement)
   }
 
-  // The table says just what it did about the other properties.
-  claim every statement: Statement {
-    statement.mentions(property)
-      or is_refuted(@rows(), statement) == is_refuted(old @rows(), statement)
-  }
-
   // Every other cell reads as it did. Own cells stay so, and no others join them needlessly.
   claim @examples.size == (old @examples).size
   claim every row, example in old @examples {
@@ -533,16 +492,6 @@ pub fn Exploration.remove_property(edit self, property: Property) {
   @examples = without_column(@examples, property, @theorems, theorems)
   @theorems = theorems
   @left_open.retain(statement => not statement.mentions(property))
-
-  prove every row, before in old @examples {
-    every statement: Statement {
-      statement.mentions(property)
-        or @examples[row].must_break(@theorems, statement)
-          == before.must_break(old @theorems, statement)
-    }
-  } by {
-    kept_cells_refute_alike(before, @examples[row], property, old @theorems, @theorems)
-  }
 }
 
 pub fn Exploration.rename_objects(edit self, noun: Str) {

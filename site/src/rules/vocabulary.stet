@@ -24,6 +24,14 @@ pub fn Vocabulary.known(self) -> PropertySet {
   known
 }
 
+pub fn Vocabulary.unused_property(self) -> Property? {
+  for property in 0..max_properties {
+    if not @names.has(property) { return property }
+  }
+
+  none
+}
+
 pub fn Vocabulary.name(self, property: Property) -> Str {
   @names.get(property) else panic("the property has no name")
 }
