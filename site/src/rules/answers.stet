@@ -63,6 +63,10 @@ pub fn Answers.choosing(self, property: Property, choice: Bool?) -> Answers {
     }
   }
 
+  claim @has.overlaps(@lacks) or not result.has.overlaps(result.lacks)
+  claim result.missing()
+    == if choice is none { @missing().plus(property) } else { @missing().minus(property) }
+
   Answers {
     has: if choice == true { @has.plus(property) } else { @has.minus(property) },
     lacks: if choice == false { @lacks.plus(property) } else { @lacks.minus(property) },

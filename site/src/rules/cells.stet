@@ -18,8 +18,8 @@ pub type Example {
 pub Example is Json { not_own as "filled_in" }
 
 pub fn Example.new(name: Str, own: Answers, note: Str = "") -> Example {
-  claim result.name == name and result.note == note
-  claim every p in 0..max_properties { result.own_answers().choice(p) == own.choice(p) }
+  claim result.name == name and result.note == note and result.not_own == own.missing()
+  claim own.has.overlaps(own.lacks) or result.own_answers() == own
 
   Example { name, properties: own.has, note, not_own: own.missing() }
 }
@@ -49,20 +49,36 @@ pub fn Example.own_answers(self) -> Answers {
   }
 
   claim every object: PropertySet { result.fits(object) == @has_own_cells_in(object) }
+  claim result.missing() == @not_own and not result.has.overlaps(result.lacks)
 
   Answers.describing(@properties, @not_own.complement())
 }
 
 // The same example, with these as its own answers in place of those that it had.
 pub fn Example.with_own_answers(self, own: Answers) -> Example {
-  claim result.name == @name and result.note == @note
-  claim every p in 0..max_properties { result.own_answers().choice(p) == own.choice(p) }
+  claim result.name == @name and result.note == @note and result.not_own == own.missing()
+  claim own.has.overlaps(own.lacks) or result.own_answers() == own
 
   // With the same answers it's saved as it was, so Undo gets no step.
   claim (result == self) == (own.has == @own_answers().has and own.missing() == @not_own)
 
   not_own = own.missing()
   Example { ..self, properties: own.has.union(@properties.within(not_own)), not_own }
+}
+
+// The same example, with no answer of its own for this cell.
+pub fn Example.giving_up(self, cell: Property) -> Example {
+  claim result.name == @name and result.note == @note
+  claim every p in 0..max_properties {
+    result.own_answers().choice(p) == if p == cell { none } else { @own_answers().choice(p) }
+  }
+
+  claim result.not_own == @not_own.plus(cell)
+  claim every known: PropertySet {
+    if @is_about(known) and known.has(cell) { result.is_about(known) }
+  }
+
+  Example { ..self, not_own: @not_own.plus(cell) }
 }
 
 // Whether it uses nothing but these properties. Where there's no column, its cell is a plain no.

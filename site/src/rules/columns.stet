@@ -8,8 +8,16 @@ import ./properties { Property, PropertySet, max_properties }
 fn with_cell(example: Example, property: Property, answer: Bool?) -> Example {
   claim result.name == example.name and result.note == example.note
   claim result.own_answers() == example.own_answers().choosing(property, answer)
+  claim result.not_own
+    == if answer is none { example.not_own.plus(property) } else { example.not_own.minus(property) }
 
-  example.with_own_answers(example.own_answers().choosing(property, answer))
+  claim every known: PropertySet {
+    if example.is_about(known) { result.is_about(known.plus(property)) }
+  }
+
+  own = example.own_answers().choosing(property, answer)
+  prove not own.has.overlaps(own.lacks)
+  example.with_own_answers(own)
 }
 
 // Whether the tables have the same rows, with the same own cells outside one property's column.
@@ -130,7 +138,7 @@ fn hangs_on(cells: Answers, theorems: [Statement], cell: Property, property: Pro
 // Whether the cell would be unknown if it weren't the example's own, supposing that it is.
 spec fn is_needed_if_own(example: Example, theorems: [Statement], cell: Property) -> Bool {
   example.not_own.has(cell)
-    or not with_cell(example, cell, none).is_forced(theorems, cell, says_yes(example, cell))
+    or not example.giving_up(cell).is_forced(theorems, cell, says_yes(example, cell))
 }
 
 // Whether `rest` is the example less one cell, once the theorems have gone from `before` to
@@ -177,11 +185,15 @@ fn without_cell(
   // that hang on the property go last, since others may have been filled in from them.
   var rest = Example(example.name, cells.choosing(property, false), note: example.note)
   spec start = rest
+  prove not cells.choosing(property, false).has.overlaps(cells.choosing(property, false).lacks)
+  prove start.own_answers() == cells.choosing(property, false)
+  prove start.not_own == cells.missing().minus(property)
   prove example.not_own.includes(cells.missing())
   prove every known: PropertySet {
     if example.is_about(known) { start.is_about(known.minus(property)) }
   }
 
+  prove example.not_own.minus(property).includes(start.not_own)
   proof known_cells_outlast(example, start, property, before, after)
   filled_in = example.not_own.within(cells.missing().complement()).minus(property)
   order = filled_in.members().sorted_by(each => hangs_on(cells, before, each, property))
@@ -190,7 +202,9 @@ fn without_cell(
     invariant example.not_own.minus(property).includes(rest.not_own)
       and rest.not_own.includes(start.not_own)
 
-    invariant every known: PropertySet { not start.is_about(known) or rest.is_about(known) }
+    invariant every known: PropertySet {
+      if example.is_about(known) { rest.is_about(known.minus(property)) }
+    }
 
     // Handing a cell back never changes what the example could turn out to be.
     invariant every object: PropertySet {
@@ -198,9 +212,18 @@ fn without_cell(
     }
 
     prove filled_in.has(cell)
-    handed_back = with_cell(rest, cell, none)
+    prove example.not_own.minus(property).has(cell)
+    prove every known: PropertySet {
+      not example.is_about(known) or known.minus(property).has(cell)
+    }
+
+    handed_back = rest.giving_up(cell)
+    prove example.not_own.minus(property).includes(rest.not_own.plus(cell))
+    prove rest.not_own.plus(cell).includes(start.not_own)
     proof handing_back(rest, handed_back, after, cell)
-    if handed_back.own_answers().answer(after, cell) == cells.choice(cell) { rest = handed_back }
+    if handed_back.own_answers().answer(after, cell) == rest.own_answers().has.has(cell) {
+      rest = handed_back
+    }
   }
 
   prove every cell in 0..max_properties { not filled_in.has(cell) or order.has(cell) }
@@ -274,7 +297,7 @@ proof fn handing_back(
   theorems: [Statement],
   cell: Property,
 ) {
-  require example.can_obey(theorems) and handed_back == with_cell(example, cell, none)
+  require example.can_obey(theorems) and handed_back == example.giving_up(cell)
   claim if handed_back.own_answers().answer(theorems, cell) == says_yes(example, cell) {
     every object: PropertySet {
       handed_back.can_be(theorems, object) == example.can_be(theorems, object)
@@ -288,13 +311,20 @@ proof fn handing_back(
     not is_needed_if_own(example, theorems, other) or is_needed_if_own(handed_back, theorems, other)
   }
 
+  prove not example.not_own.has(cell) or handed_back == example
+  prove every object: PropertySet {
+    example.not_own.has(cell)
+      or example.has_own_cells_in(object)
+        == (handed_back.has_own_cells_in(object) and object.has(cell) == says_yes(example, cell))
+  }
+
   answer_is_forced(handed_back, theorems, cell)
   prove every other in 0..max_properties {
     not is_needed_if_own(example, theorems, other) or is_needed_if_own(handed_back, theorems, other)
   } by {
     prove every object: PropertySet {
-      if with_cell(example, other, none).can_be(theorems, object) {
-        with_cell(handed_back, other, none).can_be(theorems, object)
+      if example.giving_up(other).can_be(theorems, object) {
+        handed_back.giving_up(other).can_be(theorems, object)
       }
     }
   }

@@ -1,6 +1,7 @@
 // An exploration is the table of examples and the researcher's answers. Only this module can change
 // one, so no part of the page can break the claims on its type.
 import json { Json }
+import ./admission { admits, admits_paste, check_example, table_with }
 import ./answers { Answers }
 import ./cells { Example, Row, are_about, more_answers_refute_more }
 import ./columns { differ_only_in, is_kept_as, with_column, without_column }
@@ -164,33 +165,21 @@ pub fn Exploration.leave_open(edit self, statement: Statement) {
   if not @left_open.has(statement) { @left_open.push(statement) }
 }
 
-spec fn Exploration.admits(self, example: Example) -> Bool {
-  example.can_obey(@theorems)
-    and example.is_about(@vocabulary.known())
-    and not example.name.is_blank()
-    and not @examples.any(other => other.name == example.name)
-}
-
 pub fn Exploration.add_example(edit self, example: Example) {
-  claim succeeds == old @admits(example)
+  claim succeeds == admits(old self, example, none)
   claim if fails { identical(self, old self) }
   claim if succeeds {
     identical(self, Exploration { ..old self, examples: old @examples + [example] })
   }
 
-  if not example.can_obey(@theorems) {
-    fail Refusal.breaks_theorems(example.own_answers().objections(@theorems))
-  }
-
-  if not example.is_about(@vocabulary.known()) { fail Refusal.unknown_property }
-  if example.name.is_blank() { fail Refusal.no_name }
-  if @examples.any(other => other.name == example.name) { fail Refusal.name_taken }
+  check_example(self, example)
   @examples.push(example)
 }
 
 pub fn Exploration.refute(edit self, statement: Statement, counterexample: Example) {
   claim succeeds
-    == (counterexample.must_break(old @theorems, statement) and old @admits(counterexample))
+    == (counterexample.must_break(old @theorems, statement)
+      and admits(old self, counterexample, none))
   claim if fails { identical(self, old self) }
   claim if succeeds { @verdict(statement) == :refuted }
   claim if succeeds {
@@ -261,16 +250,9 @@ pub fn Exploration.remove_example(edit self, name: Str) {
   if @examples.find_where(example => example.name == name) is some(at) { @examples.remove(at) }
 }
 
-spec fn Exploration.admits_for(self, name: Str, example: Example) -> Bool {
-  example.can_obey(@theorems)
-    and example.is_about(@vocabulary.known())
-    and not example.name.is_blank()
-    and (example.name == name or not @examples.any(other => other.name == example.name))
-}
-
 // Puts `example` in the place of the one that's called `name`, or at the end if that has gone.
 pub fn Exploration.correct_example(edit self, name: Str, example: Example) {
-  claim succeeds == old @admits_for(name, example)
+  claim succeeds == admits(old self, example, name)
   claim if fails { identical(self, old self) }
   claim identical(self, Exploration { ..old self, examples: @examples })
   claim if succeeds {
@@ -282,9 +264,7 @@ pub fn Exploration.correct_example(edit self, name: Str, example: Example) {
   }
 
   at = @examples.find_where(other => other.name == name) else return @add_example(example)
-  var others = copy self
-  others.examples.remove(at)
-  others.add_example(example)
+  check_example(self, example, replacing: name)
   @examples[at] = example
 }
 
@@ -297,7 +277,7 @@ pub fn Exploration.refute_by_row(
 ) {
   claim succeeds
     == (counterexample.must_break(old @theorems, statement)
-      and old @admits_for(name, counterexample))
+      and admits(old self, counterexample, name))
   claim if fails { identical(self, old self) }
   claim identical(self, Exploration { ..old self, examples: @examples })
   claim if succeeds { @verdict(statement) == :refuted }
@@ -333,41 +313,9 @@ pub fn Exploration.refute_by_row(
   }
 }
 
-spec fn Exploration.admits_paste(self, pasted: [Example]) -> Bool {
-  has_distinct_names(pasted)
-    and (every row in pasted {
-      not row.name.is_blank() and row.is_about(@vocabulary.known())
-    })
-    and (every example in merged(@examples, pasted) { example.can_obey(@theorems) })
-}
-
-// The table as it would be with these rows pasted into it.
-fn Exploration.table_with(self, pasted: [Example]) -> List<Example> {
-  claim succeeds == @admits_paste(pasted)
-  claim if succeeds {
-    result == merged(@examples, pasted) and are_about(result, @vocabulary.known())
-  }
-
-  known = @vocabulary.known()
-  for row in pasted {
-    if row.name.is_blank() { fail Refusal.no_name }
-    if not row.is_about(known) { fail Refusal.unknown_property }
-  }
-
-  if repeated_name(pasted) is some(name) { fail Refusal.pasted_twice(name) }
-
-  // A row's answers may only break a theorem together with those that its example keeps.
-  table = merged(@examples, pasted)
-  if table.first_where(example => not example.can_obey(@theorems)) is some(example) {
-    fail Refusal.pasted_row_breaks(example.name, example.own_answers().objections(@theorems))
-  }
-
-  table
-}
-
 // Adds the rows that have new names, and updates the examples that the others name.
 pub fn Exploration.paste(edit self, pasted: [Example]) {
-  claim succeeds == old @admits_paste(pasted)
+  claim succeeds == admits_paste(old self, pasted)
   claim if fails { identical(self, old self) }
   claim identical(self, Exploration { ..old self, examples: @examples })
   claim if succeeds { @examples == merged(old @examples, pasted) }
@@ -387,17 +335,17 @@ pub fn Exploration.paste(edit self, pasted: [Example]) {
       })
   }
 
-  @examples = @table_with(pasted)
+  @examples = table_with(self, pasted)
 }
 
 pub fn Exploration.preview(self, pasted: [Example]) -> Preview {
-  claim succeeds == @admits_paste(pasted)
+  claim succeeds == admits_paste(self, pasted)
   claim if succeeds { result.describes(@examples, merged(@examples, pasted)) }
   claim if succeeds {
     result.changes_nothing() == (merged(@examples, pasted) == @examples)
   }
 
-  compare(@examples, @table_with(pasted))
+  compare(@examples, table_with(self, pasted))
 }
 
 fn check_name(vocabulary: Vocabulary, property: Property, name: Str) {
