@@ -11,8 +11,12 @@ import ./vocabulary { Vocabulary, tidy_name }
 import ./wording { label }
 
 // The message is a sentence for whoever pasted the table. If it doesn't say where the mistake is,
-// `place` is another that does.
+// `place` may be another that does. Paste rows shows both, but New shows only the message.
 pub data BadTable { message: Text, place: Text? = none }
+
+pub fn BadTable.with_place(self) -> Text {
+  if @place is some(place) { "{@message} {place}" } else { @message }
+}
 
 type Mark = yes | cross | ballot_cross | no | unknown
 
@@ -58,16 +62,13 @@ fn place_after(previous: Str?) -> Text {
 // for a property that isn't one of the columns.
 fn read_example(
   row: [Text],
-  previous: Example?,
+  previous: Str?,
   vocabulary: Vocabulary,
   columns: [Property],
 ) -> Example {
   name = unicode.trim(row[0])
   if name.is_empty() {
-    fail BadTable {
-      message: "One of the examples has no name.",
-      place: place_after(previous?.name),
-    }
+    fail BadTable { message: "One of the examples has no name.", place: place_after(previous) }
   }
 
   var own = Answers { lacks: set_of(columns).union(vocabulary.known().complement()) }
@@ -89,6 +90,21 @@ fn read_example(
   Example(name, own)
 }
 
+// Hands on each example before it reads the next, so that the earliest mistake is the one named.
+fn read_examples(
+  rows: [List<Text>],
+  vocabulary: Vocabulary,
+  columns: [Property],
+  add: fn(Example) fails BadTable,
+) {
+  var previous: Text? = none
+  for row in rows {
+    example = read_example(row, previous, vocabulary, columns)
+    add(example)
+    previous = example.name
+  }
+}
+
 // How a table first writes a mark, and the name of the row in which it does.
 data Spelling { text: Text, row: Text }
 
@@ -104,6 +120,9 @@ fn spelling(rows: [List<Text>], mark: Mark) -> Spelling? {
 
 // Any cross may mean either answer. An x is read as yes and a ✗ as no, unless the other marks
 // suggest the opposite.
+//
+// New checks this before it reads the cells, and Paste rows after. Either order refuses the same
+// tables, and only settles which of two mistakes is named. Each keeps the order that it came with.
 fn check_crosses(rows: [List<Text>], property_count: Size) {
   is_all_crossed = rows.all(
     row => row[1..].count(cell => read_mark(cell) is some(:ballot_cross | :unknown))
@@ -125,30 +144,43 @@ fn check_crosses(rows: [List<Text>], property_count: Size) {
 // The CSV reader needs a separator even for one column, so it's given one that nobody can type.
 const no_separator: csv.Separator = '\u{1f}'
 
-// Whichever separator comes first in the first row that isn't blank. The later rows have no say,
-// since a name such as SL(2, 5) may have any of them in it.
+// Whether the byte is a separator or a line break.
+fn ends_cell(byte: u8) -> Bool { byte is '\t' | ',' | ';' | '|' | '\r' | '\n' }
+
+// The first byte outside quotes that ends a cell. A doubled quote closes them and opens them again.
+fn end_of_quoted_cell(bytes: [u8]) -> u8? {
+  var is_in_quotes = false
+  for byte in bytes {
+    if byte == '"' { is_in_quotes = not is_in_quotes }
+    if not is_in_quotes and ends_cell(byte) { return byte }
+  }
+
+  none
+}
+
+// The separator is whatever ends the corner, which is the first cell of the first row that isn't
+// blank. The later rows have no say, since a name such as SL(2, 5) may have any separator in it.
 fn find_separator(text: Str) -> csv.Separator {
   (spaces, rest) = unicode.split_prefix_where(text, char => "{char}".is_blank())
   row_start = (spaces.bytes.find_last_where(byte => byte is '\r' | '\n') else -1) + 1
-  var is_in_quotes = false
-  for byte in text.bytes[row_start..] {
-    // Only a cell that begins with a quote is a quoted one.
-    if byte == '"' and rest.starts_with("\"") { is_in_quotes = not is_in_quotes }
-    if is_in_quotes { continue }
-    if byte is '\t' | ',' | ';' | '|' { return byte }
-    if byte is '\r' | '\n' { break }
-  }
+  row = text.bytes[row_start..]
 
-  no_separator
+  // A cell is only a quoted one if it begins with a quote, which 5" disk doesn't.
+  end = if rest.starts_with("\"") { end_of_quoted_cell(row) } else { row.first_where(ends_cell) }
+  if end is some(byte) and byte is not '\r' | '\n' { byte } else { no_separator }
+}
+
+// The rule for the corner, as a refusal and each dialog's hint give it.
+pub fn corner_rule(headings: Str, noun: Str, corner: Str = "the corner") -> Text {
+  "{headings} come first, along the top, and so do names, down the side. Leave {corner} blank, or write “name” or “{noun}” there."
 }
 
 // Any other first cell may be an example's name or a property's heading, which would be lost.
 fn check_corner(noun: Str, corner: Str) {
   key = unicode.name_key(corner)
   if corner.is_blank() or key == "name" or key == unicode.name_key(noun) { return }
-  fail BadTable {
-    message: "The table's first cell is “{unicode.trim(corner)}”. Headings come first, along the top, and so do names, down the side. Leave the corner between them blank, or write “name” or “{noun}” there.",
-  }
+  rule = corner_rule("Headings", noun, corner: "the corner between them")
+  fail BadTable { message: "The table's first cell is “{unicode.trim(corner)}”. {rule}" }
 }
 
 // Returns the properties' headings, and the rows under them.
@@ -180,13 +212,12 @@ pub fn from_table(noun: Str, text: Str) -> Exploration {
   check_crosses(rows, headings.size)
 
   var exploration = from_properties(noun, headings)
-  columns = exploration.vocabulary.names.keys()
-  for row in rows {
-    example = read_example(row, exploration.examples.last(), exploration.vocabulary, columns)
+  vocabulary = copy exploration.vocabulary
+  read_examples(rows, vocabulary, vocabulary.names.keys(), example => {
     exploration.add_example(example) catch _ {
       fail BadTable { message: "Two examples are called “{example.name}”." }
     }
-  }
+  })
 
   exploration
 }
@@ -226,10 +257,7 @@ pub fn read_rows(vocabulary: Vocabulary, text: Str) -> List<Example> {
   columns = read_columns(vocabulary, headings)
 
   var pasted = List<Example>()
-  for row in rows {
-    pasted.push(read_example(row, pasted.last(), vocabulary, columns))
-  }
-
+  read_examples(rows, vocabulary, columns, example => pasted.push(example))
   check_crosses(rows, columns.size)
   pasted
 }

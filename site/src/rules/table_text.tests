@@ -42,6 +42,11 @@ test "a table that could be misread is refused" {
   expect problem(",a\n\"S,x").starts_with("It can't be read as a table")
 }
 
+test "of a name that comes twice and a cell that can't be read, the earlier is named" {
+  expect problem(",a\nS,1\nS,1\nT,maybe") == "Two examples are called “S”."
+  expect problem(",a\nS,1\nT,maybe\nS,1") == "In the row of “T”, “maybe” is neither yes nor no."
+}
+
 test "a table can have sixteen properties, and no more" {
   header = List.filled_by(16, at => ",p{at}").join("")
   expect from_table("thing", "{header}\nall{",x".repeat(16)}").examples[0].own_answers().has.size()

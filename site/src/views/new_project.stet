@@ -5,7 +5,7 @@ import widgets/dialog
 import widgets/tabs
 import ../projects
 import ../rules/exploration { Exploration }
-import ../rules/table_text { from_properties, from_table }
+import ../rules/table_text { corner_rule, from_properties, from_table }
 import ../rules/vocabulary { tidy_noun }
 import ../session
 import ./naming { NameFields, tidy_title }
@@ -104,7 +104,7 @@ view NewProjectForm() {
         }
         :table => {
           <TableField text={edit @pasted} sample={sample_table} on.load={@problem = value}>
-            "Paste from a spreadsheet. The properties' headings come first, along the top, and so do names, down the side. Leave the corner blank, or write “name” or “{tidy_noun(@noun)}” there. Choose one of x, 1 and yes to write where an example has a property. A blank means that it doesn't, and ? that it's unknown."
+            "Paste from a spreadsheet. {corner_rule("The properties' headings", tidy_noun(@noun))} Choose one of x, 1 and yes to write where an example has a property. A blank means that it doesn't, and ? that it's unknown."
           </TableField>
         }
         :file => {

@@ -49,7 +49,7 @@ test "a table that lacks its headings or its names is refused, until it has a co
   press_each(tab, ["New", "From a table"])
   expect tab.has_text(
     css(".table-field"),
-    "Leave the corner blank, or write “name” or “object” there.",
+    "The properties' headings come first, along the top, and so do names, down the side. Leave the corner blank, or write “name” or “object” there.",
   )
   for (text, corner) in [
     ("P, 1, 0\nQ, 0, 1\nR, 1, 1", "P"),

@@ -1,7 +1,7 @@
 // The dialog in which more rows are pasted into the table. It says what saving would do.
 import ../basis { Basis }
 import ../rules/paste { Preview, Reversal }
-import ../rules/table_text { BadTable, read_rows }
+import ../rules/table_text { corner_rule, read_rows }
 import ../rules/wording { in_brief, label, labels }
 import ../session
 import ./project_dialog { ProjectDialog }
@@ -23,13 +23,9 @@ pub view PasteDialog() {
   }
 }
 
-fn describe(bad: BadTable) -> Text {
-  if bad.place is some(place) { "{bad.message} {place}" } else { bad.message }
-}
-
 fn forecast_for(text: Str) -> Forecast {
   if text.is_blank() { return :nothing_pasted }
-  pasted = read_rows(session.vocabulary, text) catch bad { return :refused(describe(bad)) }
+  pasted = read_rows(session.vocabulary, text) catch bad { return :refused(bad.with_place()) }
   :taken(session.facts.preview(pasted) catch refusal { return :refused(explain(refusal)) })
 }
 
@@ -60,7 +56,7 @@ view PasteForm() {
   <form on.submit={save()} on.input={@problem = none}>
     <h2 id="paste-title">"Paste rows"</h2>
     <TableField text={edit @text} sample={@sample} on.load={@problem = value}>
-      "Any of the table's headings come first, along the top, and so do names, down the side. Leave the corner blank, or write “name” or “{session.vocabulary.noun}” there. A new name adds an example, and one that's in the table updates it. Choose one of x, 1 and yes to write for yes. A blank is no, and ? gives no answer."
+      "{corner_rule("Any of the table's headings", session.vocabulary.noun)} A new name adds an example, and one that's in the table updates it. Choose one of x, 1 and yes to write for yes. A blank is no, and ? gives no answer."
     </TableField>
     if @problem is some(message) { <p class="alert danger" role="alert">{message}</p> }
     <div class="forecast" role="status" tabindex="0">

@@ -166,7 +166,7 @@ test "the corner may be the exploration's word for its objects" {
   paste(tab, "Group, metabelian, solvable, p-group / S₄, 0, 1, 0")
   expect tab.has_text(
     css(".table-field"),
-    "Leave the corner blank, or write “name” or “group” there.",
+    "Any of the table's headings come first, along the top, and so do names, down the side. Leave the corner blank, or write “name” or “group” there.",
   )
   press_each(tab, [save])
   expect refuted(tab) == "806"
