@@ -1,7 +1,7 @@
 import test_tabs { BrowserTab, css, open_blank_tab, open_tab, role, wait }
 import ./steps {
-  add_example, conjecture, enter_s4, filled_in, marks, open_copy, open_midway, open_pqr, press_each,
-  prove_each, start_from, table_names, unknown,
+  add_example, conjecture, enter_s4, filled_in, marks, miss, open_copy, open_midway, open_pqr,
+  press_each, prove_each, start_from, table_names, unknown, work_after,
 }
 
 with test_tabs
@@ -106,6 +106,13 @@ test "changing or deleting one exploration leaves the others as they were" {
   expect tab.texts(css("[role=menuitemradio]"))[3..] == ["First", "Third"]
 }
 
+test "a tab shows the first exploration if another tab deletes its own" {
+  one = open_tab("/")
+  start_from(one, "Mine", "name,cyclic\nC₃,x")
+  press_each(open_tab("/"), ["Mine", "Delete this one…", "Delete"])
+  expect one.is_visible("Finite groups") and one.count(css("th.property")) == 9
+}
+
 test "the page says so if an answer couldn't be saved" {
   tab = open_tab("/")
   tab.set_storage_full(true)
@@ -131,11 +138,10 @@ test "work on another exploration in another tab leaves Undo and the card alone"
 }
 
 test "Undo doesn't erase another tab's answers that this one heard of late" {
-  (tab, other) = (open_tab("/"), open_tab("/", browser: "other"))
+  tab = open_tab("/")
   press_each(tab, ["Leave open"])
-  press_each(other, ["Leave open", "Proved", "Proved"])
   tab.hide()
-  tab.store(:local, "explorations", other.stored(:local, "explorations"), is_heard: false)
+  miss(tab, work_after(tab, other => press_each(other, ["Proved", "Proved"])))
   tab.show()
   if tab.is_enabled("Undo") { press_each(tab, ["Undo"]) }
   expect tab.count(css(".ledger li")) == 3

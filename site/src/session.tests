@@ -2,7 +2,10 @@
 import random
 import test_tabs { BrowserTab, css, open_tab }
 import ./model { Assertion, Model, Pasted, Row, alphabet, has_all }
-import ./steps { alert, conjecture, press_each, start_from, suspects, table_names }
+import ./steps {
+  alert, conjecture, miss, press_each, rename_exploration, start_from, suspects, table_names,
+  work_after,
+}
 
 with test_tabs
 
@@ -300,17 +303,13 @@ fn Play.perform(edit self, step: Step, name: Str) {
     :add_property => @add_property()
     :remove_property => @remove_property()
     :rename => {
-      press_each(@tab, [@model.title, "Rename…"])
-      @tab.type("Title", name)
-      press_each(@tab, ["Rename"])
+      rename_exploration(@tab, title: name)
       @model.title = name
     }
     :answer_elsewhere => press_each(@other_tab, ["Leave open"])
     :undo_after_missed_save => {
       if @history.is_empty() { return }
-      saved = @tab.stored(:local, "explorations") else panic("the changes were saved")
-      renamed = saved.replace(`"title":"` + @model.title + `"`, `"title":"` + name + `"`)
-      @tab.store(:local, "explorations", renamed, is_heard: false)
+      miss(@tab, work_after(@tab, other => rename_exploration(other, title: name)))
       press_each(@tab, ["Undo"])
       @model.title = name
       @history.clear()

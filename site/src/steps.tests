@@ -1,5 +1,5 @@
 // What the page tests do and read again and again.
-import test_tabs { BrowserTab, css, open_tab, wait }
+import test_tabs { BrowserTab, css, open_blank_tab, open_tab, wait }
 
 pub fn conjecture(tab: BrowserTab) -> Text { tab.texts(css(".statement")).join(" | ") }
 pub fn table_names(tab: BrowserTab) -> List<Text> { tab.texts(css(".examples .name")) }
@@ -99,14 +99,25 @@ pub fn add_example(tab: BrowserTab, name: Str, answers: [Str]) {
   press_each(tab, ["Save to the table", "Explore"])
 }
 
-// Makes a change in another tab, and hides it from this one until it next saves.
-pub fn miss(tab: BrowserTab, make_change: fn(BrowserTab)) {
-  other = open_tab("/", browser: "other")
-  other.store(:local, "explorations", tab.stored(:local, "explorations"))
+pub fn stored_work(tab: BrowserTab) -> Text {
+  tab.stored(:local, "explorations") else panic("nothing has been saved")
+}
+
+// What another tab would save if it made this change. It's made in another browser.
+pub fn work_after(tab: BrowserTab, make_change: fn(BrowserTab)) -> Text {
+  other = open_blank_tab(browser: "other")
+  other.store(:local, "explorations", stored_work(tab))
   other.store(:local, "shown", tab.stored(:local, "shown"))
-  other.reload()
+  other.visit("/")
   make_change(other)
-  tab.store(:local, "explorations", other.stored(:local, "explorations"), is_heard: false)
+  work = stored_work(other)
+  other.close()
+  work
+}
+
+// Has another tab save this work, which this one doesn't hear of until it next saves.
+pub fn miss(tab: BrowserTab, work: Str) {
+  tab.store(:local, "explorations", work, is_heard: false)
 }
 
 // Adds a property that's unknown for every example.
@@ -114,6 +125,21 @@ pub fn add_property(tab: BrowserTab, name: Str) {
   press_each(tab, ["Add property"])
   tab.type("Name", name)
   press_each(tab, ["Add to the table"])
+}
+
+pub fn rename_property(tab: BrowserTab, heading: Str, name: Str) {
+  press_each(tab, ["Change {heading}"])
+  tab.type("Name", name)
+  press_each(tab, ["Rename"])
+}
+
+// Changes the exploration's title, its word for its objects, or both.
+pub fn rename_exploration(tab: BrowserTab, title: Str? = none, noun: Str? = none) {
+  press_each(tab, [css(".subject")])
+  press_each(tab, ["Rename…"])
+  if title is some(typed) { tab.type("Title", typed) }
+  if noun is some(typed) { tab.type("Each example is a…", typed) }
+  press_each(tab, ["Rename"])
 }
 
 // Opens what "Save to a file" gives, as a new exploration.

@@ -112,23 +112,6 @@ test "removing an example brings back what only it refuted" {
   expect table_names(tab).size == 6 and conjecture(tab) == "Every group is solvable."
 }
 
-test "the form goes if another tab deletes its exploration, even for one with the same columns" {
-  one = open_tab("/")
-  press_each(one, ["Finite groups", "Save to a file"])
-  one.add_file(
-    "copy.json",
-    "application/json",
-    one.downloads()[0].text().replace("Finite groups", "Copy").bytes,
-  )
-  press_each(one, ["New", "From a saved file"])
-  one.type(css("input[type=file]"), "copy.json")
-  other = open_tab("/")
-  press_each(one, ["Correct A₅"])
-  expect one.count(css("dialog")) == 1
-  press_each(other, ["Copy", "Delete this one…", "Delete"])
-  expect one.count(css("dialog")) == 0 and one.is_visible("Finite groups")
-}
-
 test "the form goes if another tab changes the columns" {
   (one, other) = (open_tab("/"), open_tab("/"))
   press_each(one, ["Counterexample"])

@@ -1,5 +1,5 @@
 import test_tabs { css, open_tab }
-import ../steps { conjecture, open_midway, press_each, start_from }
+import ../steps { conjecture, open_midway, press_each }
 
 with test_tabs
 
@@ -23,16 +23,6 @@ test "a blank title is Untitled, and a blank word for the objects is object" {
   press_each(tab, ["Rename"])
   expect tab.texts(css(".subject .math")) == ["Untitled"]
   expect conjecture(tab) == "Every object that is solvable is metabelian."
-}
-
-test "the dialog goes if another tab deletes its exploration" {
-  one = open_tab("/")
-  start_from(one, "Mine", "name,cyclic\nC₃,x")
-  other = open_tab("/")
-  press_each(one, ["Mine", "Rename…"])
-  expect one.count(css("dialog")) == 1
-  press_each(other, ["Mine", "Delete this one…", "Delete"])
-  expect one.count(css("dialog")) == 0
 }
 
 test "Undo takes back a new title, and not the answer before it" {

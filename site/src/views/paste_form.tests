@@ -1,7 +1,7 @@
 import test_tabs { BrowserTab, css, open_tab }
 import ../steps {
   alert, assume, conjecture, counts, filled_in, marks, miss, open_pqr, press_each, prove_each,
-  start_from, table_names, take_up,
+  rename_property, start_from, table_names, take_up, work_after,
 }
 
 with test_tabs
@@ -238,7 +238,7 @@ test "the dialog follows what another tab does to the table" {
 test "a paste doesn't reverse an answer from another tab without naming it first" {
   tab = open_pqr()
   paste(tab, "name, B / Q, 1")
-  miss(tab, other => press_each(other, ["Correct Q", "B: No", save]))
+  miss(tab, work_after(tab, other => press_each(other, ["Correct Q", "B: No", save])))
   expect reversals(tab).is_empty()
   press_each(tab, [save])
   expect alert(tab).starts_with("Another tab has just changed the table.")
@@ -250,12 +250,7 @@ test "a paste doesn't reverse an answer from another tab without naming it first
 test "a paste doesn't answer a column that another tab has renamed" {
   tab = open_pqr()
   paste(tab, "name, B / Q, 1")
-  miss(tab, other => {
-    press_each(other, ["Change B"])
-    other.type("Name", "D")
-    press_each(other, ["Rename"])
-  })
-
+  miss(tab, work_after(tab, other => rename_property(other, "B", "D")))
   press_each(tab, [save])
   expect alert(tab).ends_with("The heading “B” isn't one of the properties.") and table(tab) == pqr
 }

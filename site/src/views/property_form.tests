@@ -1,7 +1,7 @@
 import test_tabs { BrowserTab, css, open_tab }
 import ../steps {
   add_example, alert, conjecture, counts, marks, miss, open_abc, open_midway, open_pqr, play_out,
-  press_each, prove_each, start_from, suspects, table_names, take_up, unknown,
+  press_each, prove_each, start_from, suspects, table_names, take_up, unknown, work_after,
 }
 
 with test_tabs
@@ -63,7 +63,12 @@ test "a new property is unknown for an example that another tab renames meanwhil
   tab = open_pqr()
   press_each(tab, ["Add property", "P: Yes", "Q: Yes"])
   tab.type("Name", "D")
-  if each(true, false) { rename_q(open_tab("/")) } else { miss(tab, other => rename_q(other)) }
+  if each(true, false) {
+    rename_q(open_tab("/"))
+  } else {
+    miss(tab, work_after(tab, other => rename_q(other)))
+  }
+
   press_each(tab, ["Add to the table"])
   expect table_names(tab) == ["P", "S", "R"]
   expect ["P", "S", "R"].map(name => marks(tab, name)) == ["xxxx", "x?.?", "...?"]
@@ -94,20 +99,6 @@ test "a new property with no answers refutes nothing, and raises two conjectures
   expect suspects(tab) == names
   press_each(tab, ["Pick {names[10]}", "Save to the table"])
   expect table_names(tab) == names and marks(tab, names[10]).ends_with("x")
-}
-
-test "the dialog goes if another tab deletes its exploration" {
-  for button in ["Change cyclic", "Add property"] {
-    one = open_tab("/")
-    start_from(one, "Mine", "name,cyclic\nC₃,x")
-    other = open_tab("/")
-    press_each(one, [button])
-    expect one.count(css("dialog")) == 1
-    press_each(other, ["Mine", "Delete this one…", "Delete"])
-
-    // The groups are shown now, and the dialog would have changed their columns.
-    expect one.count(css("dialog")) == 0 and one.count(css("th.property")) == 9
-  }
 }
 
 test "the dialog goes if another tab replaces its property, but not for any other change" {
