@@ -1,11 +1,11 @@
 import test_tabs { css, open_tab }
-import ./steps { open_midway, press_each, start_from, suspects }
+import ./steps { conjecture, open_midway, press_each, start_from, suspects, table_names }
 
 with test_tabs
 
 test "the first conjecture comes with its evidence" {
   tab = open_tab("/")
-  expect tab.texts(css(".statement")) == ["Every group that is solvable is metabelian."]
+  expect conjecture(tab) == "Every group that is solvable is metabelian."
   expect tab.texts(css(".grounds"))
     == ["It holds for the 6 examples that put it to the test: C₂, C₆, C₂ × C₂, S₃, Q₈ and A₄."]
 }
@@ -18,7 +18,7 @@ test "the table shows each example's properties" {
   ]
   expect tab.texts(css("th.as-premise")) == ["solvable"]
   expect tab.texts(css("th.as-conclusion")) == ["metabelian"]
-  expect tab.texts(css(".examples .name")) == ["C₂", "C₆", "C₂ × C₂", "S₃", "Q₈", "A₄", "A₅"]
+  expect table_names(tab) == ["C₂", "C₆", "C₂ × C₂", "S₃", "Q₈", "A₄", "A₅"]
   expect tab.texts(css(".examples .mark"))[9..18].join(" ") == "yes yes no yes yes yes yes no no"
 
   // The conclusion is highlighted in the six solvable groups, which leaves out A₅.
@@ -28,15 +28,15 @@ test "the table shows each example's properties" {
 test "each answer brings the next conjecture" {
   tab = open_tab("/")
   tab.click("Leave open")
-  expect tab.texts(css(".statement")) == ["Every group that is metabelian is solvable."]
+  expect conjecture(tab) == "Every group that is metabelian is solvable."
   tab.click("Proved")
-  expect tab.texts(css(".statement")) == ["Every group that is supersolvable is solvable."]
+  expect conjecture(tab) == "Every group that is supersolvable is solvable."
 }
 
 test "a double click answers only one conjecture" {
   tab = open_tab("/")
   tab.double_click("Leave open")
-  expect tab.texts(css(".statement")) == ["Every group that is metabelian is solvable."]
+  expect conjecture(tab) == "Every group that is metabelian is solvable."
 }
 
 test "every screen fits a phone, even with the largest table and long names" {
@@ -77,9 +77,8 @@ test "the last of 200 examples that might break a statement can be picked, even 
 
 test "nothing breaks when every property and example has been removed" {
   tab = open_tab("/")
-  press_each(tab, ["New", "From a table"])
-  tab.type("Table", "name,red\nball,x")
-  press_each(tab, ["Start exploring", "Change red", "Remove", "Look up", "Results"])
+  start_from(tab, "Toys", "name,red\nball,x")
+  press_each(tab, ["Change red", "Remove", "Look up", "Results"])
   expect tab.texts(css(".witnesses .math")) == ["ball exists"]
   press_each(tab, ["Explore", "Correct ball", "Remove", "Proved"])
   expect tab.texts(css(".implications .math")) == ["any object ⇒ impossible"]

@@ -1,7 +1,7 @@
 import test_tabs { BrowserTab, css, open_blank_tab, open_tab, role, wait }
 import ./steps {
-  add_example, conjecture, enter_s4, filled_in, marks, miss, open_copy, open_midway, open_pqr,
-  press_each, prove_each, start_from, table_names, unknown, work_after,
+  add_example, conjecture, counts, enter_s4, filled_in, marks, miss, open_copy, open_midway,
+  open_pqr, press_each, prove_each, start_from, stored_work, table_names, unknown, work_after,
 }
 
 with test_tabs
@@ -59,7 +59,7 @@ test "two tabs work on one exploration, and neither can undo the other's answer"
   press_each(one, ["Leave open"])
   expect conjecture(other) == second
   press_each(other, ["Proved"])
-  expect one.texts(css(".progress b"))[0] == "128" and one.is_disabled("Undo")
+  expect counts(one)[0] == "128" and one.is_disabled("Undo")
 }
 
 test "a counterexample is refused if another tab has just proved the conjecture" {
@@ -70,13 +70,21 @@ test "a counterexample is refused if another tab has just proved the conjecture"
   expect one.is_disabled("Save to the table")
 }
 
+// Changes the saved text, reloads, and returns that text.
+fn damage(tab: BrowserTab, sound: Str, damaged: Str) -> Text {
+  saved = stored_work(tab)
+  text = saved.replace(sound, damaged)
+  expect text != saved
+  tab.store(:local, "explorations", text)
+  tab.reload()
+  text
+}
+
 test "saved work in which an example breaks a theorem isn't loaded" {
   tab = open_midway()
-  saved = tab.stored(:local, "explorations") else panic("the answers were saved")
 
   // This makes A₄ metabelian but not solvable.
-  tab.store(:local, "explorations", saved.replace(`"bits":96`, `"bits":64`))
-  tab.reload()
+  _ = damage(tab, `"bits":96`, `"bits":64`)
   expect conjecture(tab) == first
   expect tab.has_text(role(:alert), "can't be read")
 }
@@ -84,9 +92,7 @@ test "saved work in which an example breaks a theorem isn't loaded" {
 test "saved work with a name twice, or a property that has no column, isn't loaded" {
   (sound, damaged) = each((`"name":"C₆"`, `"name":"C₂"`), (`[8,"perfect"]`, `[9,"perfect"]`))
   tab = open_midway()
-  saved = tab.stored(:local, "explorations") else panic("the answers were saved")
-  tab.store(:local, "explorations", saved.replace(sound, damaged))
-  tab.reload()
+  _ = damage(tab, sound, damaged)
   expect conjecture(tab) == first and tab.has_text(role(:alert), "can't be read")
 }
 
@@ -160,16 +166,6 @@ fn open_with_mine() -> BrowserTab {
   start_from(tab, "Mine", "name,red,round\nball,x,x")
   press_each(tab, ["Proved"])
   tab
-}
-
-// Changes the saved text, reloads, and returns that text.
-fn damage(tab: BrowserTab, sound: Str, damaged: Str) -> Text {
-  saved = tab.stored(:local, "explorations") else panic("the answers were saved")
-  text = saved.replace(sound, damaged)
-  expect text != saved
-  tab.store(:local, "explorations", text)
-  tab.reload()
-  text
 }
 
 fn offered(tab: BrowserTab) -> Text {

@@ -3,8 +3,8 @@ import random
 import test_tabs { BrowserTab, css, open_tab }
 import ./model { Assertion, Model, Pasted, Row, alphabet, has_all }
 import ./steps {
-  alert, conjecture, miss, press_each, rename_exploration, start_from, suspects, table_names,
-  work_after,
+  alert, conjecture, counts, miss, press_each, rename_exploration, start_from, suspects,
+  table_names, work_after,
 }
 
 with test_tabs
@@ -341,7 +341,7 @@ fn expect_to_match(tab: BrowserTab, model: Model, taken_up: Assertion?) {
   expect tab.count(css(".ledger .tag.success")) == model.theorems.size
 
   statements = model.statements()
-  expect tab.texts(css(".progress b")) == [
+  expect counts(tab) == [
     "{statements.count(each => model.is_proved(each))}",
     "{statements.count(each => model.is_refuted(each))}",
     "{statements.count(each => model.is_unsettled(each))}",

@@ -116,14 +116,13 @@ pub fn work_after(tab: BrowserTab, make_change: fn(BrowserTab)) -> Text {
 }
 
 // Has another tab save this work, which this one doesn't hear of until it next saves.
-pub fn miss(tab: BrowserTab, work: Str) {
-  tab.store(:local, "explorations", work, is_heard: false)
-}
+pub fn miss(tab: BrowserTab, work: Str) { tab.store(:local, "explorations", work, is_heard: false) }
 
-// Adds a property that's unknown for every example.
-pub fn add_property(tab: BrowserTab, name: Str) {
+// Adds a property by pressing these buttons in its form. With none, it's unknown for every example.
+pub fn add_property(tab: BrowserTab, name: Str, answers: [Str] = []) {
   press_each(tab, ["Add property"])
   tab.type("Name", name)
+  press_each(tab, answers)
   press_each(tab, ["Add to the table"])
 }
 

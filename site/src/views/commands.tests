@@ -1,5 +1,5 @@
 import test_tabs { css, open_tab }
-import ../steps { press_each }
+import ../steps { counts, press_each }
 
 with test_tabs
 
@@ -39,7 +39,7 @@ test "a key doesn't answer from a field, a menu, a dialog or another screen" {
   tab.press("p")
   press_each(tab, ["Cancel", "Results"])
   tab.press("p")
-  expect tab.texts(css(".progress b"))[0] == "0"
+  expect counts(tab)[0] == "0"
 }
 
 test "a half-written note waits while you look at something else" {

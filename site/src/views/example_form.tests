@@ -1,7 +1,7 @@
 import test_tabs { css, open_tab }
 import ../steps {
-  alert, conjecture, counts, enter_s4, filled_in, marks, open_midway, press_each, prove_each,
-  table_names, unknown,
+  add_example, alert, conjecture, counts, enter_s4, filled_in, marks, open_midway, press_each,
+  prove_each, rename_exploration, table_names, unknown,
 }
 
 with test_tabs
@@ -82,9 +82,7 @@ test "a counterexample that breaks a theorem is refused until it's put right" {
 
 test "an example can be added at any time, and refutes what it can" {
   tab = open_tab("/")
-  press_each(tab, ["Add example", "solvable: Yes", "No to the rest"])
-  tab.type("Name", "S₄")
-  press_each(tab, ["Save to the table"])
+  add_example(tab, "S₄", ["solvable: Yes", "No to the rest"])
   expect conjecture(tab) == "Every group that is metabelian is solvable."
 }
 
@@ -93,7 +91,7 @@ test "a mistaken theorem can be withdrawn without leaving the form" {
   press_each(tab, ["Proved", "Add example", "solvable: Yes", "metabelian: No"])
   tab.type("Name", "S₄")
   press_each(tab, ["Theorem 1 is wrong", "No to the rest", "Save to the table"])
-  expect marks(tab, "S₄") == ".....x..." and tab.texts(css(".progress b"))[0] == "0"
+  expect marks(tab, "S₄") == ".....x..." and counts(tab)[0] == "0"
 }
 
 test "an example can be corrected, but not so that it breaks a theorem" {
@@ -133,8 +131,6 @@ test "the form keeps what was entered if another tab renames the objects" {
   (one, other) = (open_tab("/"), open_tab("/"))
   press_each(one, ["Counterexample"])
   one.type("Name", "S₄")
-  press_each(other, ["Finite groups", "Rename…"])
-  other.type("Each example is a…", "finite group")
-  press_each(other, ["Rename"])
+  rename_exploration(other, noun: "finite group")
   expect one.count(css("dialog")) == 1 and one.value("Name") == "S₄"
 }

@@ -34,13 +34,7 @@ test "each property gets a verdict and a reason, and an open question forces not
 
 test "any unsettled statement can be taken up, and a chain of theorems is cited" {
   tab = open_midway()
-  press_each(tab, [
-    "Look up",
-    "supersolvable",
-    "solvable",
-    "perfect",
-    "Take up solvable + perfect ⇒ impossible",
-  ])
+  take_up(tab, "solvable + perfect ⇒ impossible")
   expect conjecture(tab) == "No group is solvable and perfect."
   press_each(tab, ["Proved", "Look up", "perfect"])
   expect findings(tab).last() == "impossible by Theorems 2 and 3"
@@ -48,14 +42,7 @@ test "any unsettled statement can be taken up, and a chain of theorems is cited"
 
 test "a special case of an open question can be proved, and the question stays open" {
   tab = open_midway()
-  press_each(tab, [
-    "Look up",
-    "supersolvable",
-    "solvable",
-    "simple",
-    "Take up solvable + simple ⇒ metabelian",
-    "Proved",
-  ])
+  prove_each(tab, ["solvable + simple ⇒ metabelian"])
   expect tab.texts(css(".ledger .math"))[2..]
     == ["solvable + simple ⇒ metabelian", "solvable ⇒ metabelian"]
 }

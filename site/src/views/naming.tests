@@ -1,5 +1,5 @@
 import test_tabs { css, open_tab }
-import ../steps { conjecture, open_midway, press_each }
+import ../steps { conjecture, open_midway, press_each, rename_exploration }
 
 with test_tabs
 
@@ -17,18 +17,14 @@ test "an exploration and its objects can be renamed" {
 
 test "a blank title is Untitled, and a blank word for the objects is object" {
   tab = open_tab("/")
-  press_each(tab, ["Finite groups", "Rename…"])
-  tab.type("Title", " ")
-  tab.type("Each example is a…", " ")
-  press_each(tab, ["Rename"])
+  rename_exploration(tab, title: " ", noun: " ")
   expect tab.texts(css(".subject .math")) == ["Untitled"]
   expect conjecture(tab) == "Every object that is solvable is metabelian."
 }
 
 test "Undo takes back a new title, and not the answer before it" {
   tab = open_midway()
-  press_each(tab, ["Finite groups", "Rename…"])
-  tab.type("Title", "Seminar")
-  press_each(tab, ["Rename", "Undo"])
+  rename_exploration(tab, title: "Seminar")
+  press_each(tab, ["Undo"])
   expect tab.count(css(".ledger li")) == 3 and tab.is_visible("Finite groups")
 }

@@ -1,7 +1,7 @@
 import test_tabs { BrowserTab, css, open_tab }
 import ../steps {
-  alert, assume, conjecture, counts, filled_in, marks, miss, open_pqr, press_each, prove_each,
-  rename_property, start_from, table_names, take_up, work_after,
+  add_property, alert, assume, conjecture, counts, filled_in, marks, miss, open_pqr, press_each,
+  prove_each, rename_property, start_from, table_names, take_up, work_after,
 }
 
 with test_tabs
@@ -93,9 +93,8 @@ test "theorems fill in a pasted row, and open questions keep their notes" {
 test "a CSV file answers a new property for some examples, which keep all else" {
   tab = open_tab("/")
   (before, descriptions) = (table(tab), tab.texts(css(".example small")))
-  press_each(tab, ["Add property"])
-  tab.type("Name", "metacyclic")
-  press_each(tab, ["Add to the table", "Paste rows"])
+  add_property(tab, "metacyclic")
+  press_each(tab, ["Paste rows"])
   tab.add_file("more.csv", "text/csv", "name, metacyclic\r\nS₃, x\r\nA₄,\r\n".bytes)
   tab.type(css("input[type=file]"), "more.csv")
   press_each(tab, [save])

@@ -1,5 +1,5 @@
 import test_tabs { css, open_tab }
-import ../steps { enter_s4, open_midway, open_pqr, press_each, prove_each }
+import ../steps { add_example, counts, enter_s4, open_pqr, press_each, prove_each }
 
 with test_tabs
 
@@ -8,13 +8,13 @@ test "the counts and the bar follow the answers" {
   expect tab.texts(css(".progress li"))
     == ["Of 2,816 possible statements:", "0 proved", "805 refuted", "2,011 unsettled"]
   press_each(tab, ["Leave open"])
-  expect tab.texts(css(".progress b")) == ["0", "805", "2,011"]
+  expect counts(tab) == ["0", "805", "2,011"]
   expect tab.texts(css(".outcome p"))
     == ["Left open: solvable ⇒ metabelian. Nothing will be deduced from it."]
 
   // Each of the 2⁷ sets of other premises can be added to "metabelian ⇒ solvable".
   press_each(tab, ["Proved"])
-  expect tab.texts(css(".progress b")) == ["128", "805", "1,883"]
+  expect counts(tab) == ["128", "805", "1,883"]
   expect tab.attribute(css(".bar .proved"), "style") == "flex-grow: 128;"
   expect tab.texts(css(".outcome p")) == ["Theorem 1 settled 128 statements."]
 }
@@ -43,8 +43,6 @@ test "a counterexample says what it refuted" {
 
 test "an example that's like one in the table refutes nothing new" {
   tab = open_tab("/")
-  press_each(tab, ["Add example", "simple: Yes", "perfect: Yes", "No to the rest"])
-  tab.type("Name", "A₆")
-  press_each(tab, ["Save to the table"])
+  add_example(tab, "A₆", ["simple: Yes", "perfect: Yes", "No to the rest"])
   expect tab.texts(css(".outcome p")) == ["A₆ is in the table, but refutes nothing new."]
 }

@@ -1,7 +1,8 @@
 import test_tabs { BrowserTab, css, open_tab }
 import ../steps {
-  add_example, alert, conjecture, counts, marks, miss, open_abc, open_midway, open_pqr, play_out,
-  press_each, prove_each, start_from, suspects, table_names, take_up, unknown, work_after,
+  add_example, add_property, alert, conjecture, counts, marks, miss, open_abc, open_midway,
+  open_pqr, play_out, press_each, prove_each, rename_property, start_from, suspects, table_names,
+  take_up, unknown, work_after,
 }
 
 with test_tabs
@@ -19,9 +20,7 @@ test "a new property gets a column, and brings new conjectures" {
 
 test "a property can be renamed, but not to another's name" {
   tab = open_tab("/")
-  press_each(tab, ["Change solvable"])
-  tab.type("Name", "p-group")
-  press_each(tab, ["Rename"])
+  rename_property(tab, "solvable", "p-group")
   expect alert(tab) == "The table already has that name."
   tab.type("Name", "soluble")
   press_each(tab, ["Rename"])
@@ -85,9 +84,8 @@ test "a new property with no answers refutes nothing, and raises two conjectures
   tab = open_tab("/")
   play_out(tab)
   refuted = counts(tab)[1]
-  press_each(tab, ["Explore", "Add property"])
-  tab.type("Name", "metacyclic")
-  press_each(tab, ["Add to the table"])
+  press_each(tab, ["Explore"])
+  add_property(tab, "metacyclic")
   expect unknown(tab) == table_names(tab).map(name => "{name} metacyclic")
   expect counts(tab)[1] == refuted and conjecture(tab) == "Every group is metacyclic."
   expect tab.texts(css(".up-next li")) == ["metacyclic ⇒ impossible"]
@@ -106,9 +104,8 @@ test "the dialog goes if another tab replaces its property, but not for any othe
   press_each(one, ["Change cyclic"])
   press_each(other, ["Proved", "Change simple", "Remove"])
   expect one.count(css("dialog")) == 1
-  press_each(other, ["Change cyclic", "Remove", "Add property"])
-  other.type("Name", "finite")
-  press_each(other, ["Add to the table"])
+  press_each(other, ["Change cyclic", "Remove"])
+  add_property(other, "finite")
   expect one.count(css("dialog")) == 0 and one.texts(css("th.property")).last() == "finite"
 }
 
@@ -142,7 +139,7 @@ test "what was proved through a property stays proved when it's removed" {
   expect tab.texts(css("dialog li")) == heirs
   press_each(tab, ["Remove"])
   expect tab.texts(css(".ledger .math")) == before[..2] + before[5..] + heirs
-  expect tab.count(css(".ledger li")) == 9 and tab.texts(css(".progress b"))[2] == "0"
+  expect tab.count(css(".ledger li")) == 9 and counts(tab)[2] == "0"
   press_each(tab, ["Undo"])
   expect tab.texts(css(".ledger .math")) == before and before.size == 10
 }

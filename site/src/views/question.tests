@@ -1,8 +1,9 @@
 import random
 import test_tabs { BrowserTab, css, open_tab }
 import ../steps {
-  add_example, alert, assume, conjecture, counts, enter_s4, filled_in, marks, open_midway, open_pqr,
-  press_each, prove_each, start_from, suspects, table_names, take_up,
+  add_example, add_property, alert, assume, conjecture, counts, enter_s4, filled_in, marks,
+  open_midway, open_pqr, press_each, prove_each, rename_property, start_from, suspects, table_names,
+  take_up,
 }
 
 with test_tabs
@@ -34,9 +35,8 @@ test "a hint whose example is in the table fills in that row" {
 
 test "a hint says which of a row's answers it reverses, and keeps what it doesn't know" {
   tab = open_tab("/")
-  press_each(tab, ["Add property", "No to the rest"])
-  tab.type("Name", "mine")
-  press_each(tab, ["Add to the table", "Add example", "metabelian: Yes", "mine: Yes"])
+  add_property(tab, "mine", answers: ["No to the rest"])
+  press_each(tab, ["Add example", "metabelian: Yes", "mine: Yes"])
   tab.type("Name", "S₄")
   tab.type("Description (optional)", "Permutations")
   press_each(tab, ["Save to the table"])
@@ -62,9 +62,8 @@ test "a hint that reverses a yes and a no names both, and corrects the row" {
 
 test "a hint doesn't vouch for a property that the shelf doesn't know" {
   tab = open_tab("/")
-  press_each(tab, ["Change solvable"])
-  tab.type("Name", "soluble")
-  press_each(tab, ["Rename", "Give me a hint"])
+  rename_property(tab, "solvable", "soluble")
+  press_each(tab, ["Give me a hint"])
   expect tab.is_visible("The reference shelf knows nothing about the properties that you named.")
 }
 
@@ -78,10 +77,10 @@ test "what would follow from an open question is asked, and the card says why" {
 
 test "the card says when there's little evidence, or none" {
   tab = open_tab("/")
-  press_each(tab, ["Look up", "simple", "Take up solvable + simple ⇒ cyclic"])
+  take_up(tab, "solvable + simple ⇒ cyclic")
   expect tab.texts(css(".grounds"))
     == ["Only one example puts it to the test, and it holds there: C₂."]
-  press_each(tab, ["Look up", "perfect", "Take up solvable + simple + perfect ⇒ impossible"])
+  take_up(tab, "solvable + simple + perfect ⇒ impossible")
   expect tab.texts(css(".grounds")) == ["Nothing in the table fits that description."]
 }
 
@@ -186,9 +185,9 @@ test "a picked row isn't saved over what another tab has done meanwhile" {
 test "a note that was saved outlasts the renaming of a property" {
   tab = open_tab("/")
   tab.type("Note", "Ask Emmy.")
-  press_each(tab, ["Leave open", "Change solvable"])
-  tab.type("Name", "soluble")
-  press_each(tab, ["Rename", "Take up soluble ⇒ metabelian"])
+  press_each(tab, ["Leave open"])
+  rename_property(tab, "solvable", "soluble")
+  press_each(tab, ["Take up soluble ⇒ metabelian"])
   expect tab.value("Note") == "Ask Emmy."
 }
 
@@ -196,9 +195,8 @@ test "a note isn't offered for a new property that takes a removed one's place" 
   tab = open_tab("/")
   start_from(tab, "Toys", "name,red\nball,x")
   tab.type("Note", "See Lang.")
-  press_each(tab, ["Proved", "Explore", "Change red", "Remove", "Add property", "ball: Yes"])
-  tab.type("Name", "round")
-  press_each(tab, ["Add to the table"])
+  press_each(tab, ["Proved", "Explore", "Change red", "Remove"])
+  add_property(tab, "round", answers: ["ball: Yes"])
   expect conjecture(tab) == "Every object is round." and tab.value("Note") == ""
 }
 
@@ -223,9 +221,7 @@ test "a half-written note outlasts a reload" {
 test "a half-written note outlasts the renaming of a property" {
   tab = open_tab("/")
   tab.type("Note", "By induction on")
-  press_each(tab, ["Change solvable"])
-  tab.type("Name", "soluble")
-  press_each(tab, ["Rename"])
+  rename_property(tab, "solvable", "soluble")
   expect tab.value("Note") == "By induction on"
 }
 
@@ -258,11 +254,8 @@ fn take_detour(tab: BrowserTab, detour: Detour) {
       enter_s4(tab)
       press_each(tab, ["Correct S₄", "Remove"])
     }
-    :rename => {
-      press_each(tab, ["Change {premise}"])
-      tab.type("Name", if premise == "solvable" { "soluble" } else { "solvable" })
-      press_each(tab, ["Rename"])
-    }
+    :rename =>
+      rename_property(tab, premise, if premise == "solvable" { "soluble" } else { "solvable" })
     :remove_property => press_each(tab, ["Change {premise}", "Remove", "Undo"])
     :other_exploration =>
       press_each(tab, ["Finite groups", "Whole numbers", "Whole numbers", "Finite groups"])

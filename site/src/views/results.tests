@@ -1,8 +1,8 @@
 import test_tabs { css, open_tab }
 import ../starters/starter { Starter }
 import ../steps {
-  conjecture, exported, open_copy, open_midway, open_pqr, play_out, press_each, prove_each, take_up,
-  start_from,
+  conjecture, counts, exported, open_copy, open_midway, open_pqr, play_out, press_each, prove_each,
+  rename_exploration, start_from, take_up,
 }
 
 with test_tabs
@@ -38,7 +38,7 @@ test "a whole session ends with the implications and the examples that separate 
     "C₄ is cyclic and a p-group, but is not simple",
   ]
   expect tab.is_visible("No question is open.")
-  expect tab.texts(css(".progress b"))[2] == "0"
+  expect counts(tab)[2] == "0"
   press_each(tab, ["Explore"])
   expect conjecture(tab) == "Every conjecture has been answered."
 }
@@ -116,10 +116,7 @@ test "each starter's conventions follow it through renaming, reloads and copies 
   press_each(tab, ["Finite groups"])
   press_each(tab, [css("[role=menuitemradio]", text: subject.title)])
   for title in ["Renamed", "Copy", "Copy of copy"] {
-    press_each(tab, [css(".subject")])
-    press_each(tab, ["Rename…"])
-    tab.type("Title", title)
-    press_each(tab, ["Rename"])
+    rename_exploration(tab, title: title)
     tab.reload()
     expect exported(tab).starts_with("# {title}\n\n{subject.about}\n\nSo far")
     expect tab.texts(css(".results h2 + p")) == [subject.about]
