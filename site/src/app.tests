@@ -1,5 +1,5 @@
 import test_tabs { css, open_tab }
-import ./steps { conjecture, open_midway, press_each, start_from, suspects, table_names }
+import ./steps { conjecture, exported, open_midway, press_each, start_from, suspects, table_names }
 
 with test_tabs
 
@@ -31,6 +31,47 @@ test "each answer brings the next conjecture" {
   expect conjecture(tab) == "Every group that is metabelian is solvable."
   tab.click("Proved")
   expect conjecture(tab) == "Every group that is supersolvable is solvable."
+}
+
+test "the first session in README.md runs as it's shown there" {
+  tab = open_tab("/")
+  press_each(tab, ["New", "From a table"])
+  tab.type("Title", "Small groups")
+  tab.type("Each example is a…", "group")
+  tab.paste("Table", "name, cyclic, abelian, solvable\nC2, 1, 1, 1\nS3, 0, 0, 1\nA5, 0, 0, 0")
+  press_each(tab, ["Start exploring"])
+  expect conjecture(tab) == "Every group that is cyclic is abelian."
+  press_each(tab, ["Proved"])
+  expect conjecture(tab) == "Every group that is abelian is cyclic."
+  press_each(tab, ["Counterexample", "solvable: Yes"])
+  tab.type("Name", "V4")
+  press_each(tab, ["Save to the table"])
+  expect conjecture(tab) == "Every group that is abelian is solvable."
+  press_each(tab, ["Leave open"])
+  expect conjecture(tab) == "Every group that is cyclic is solvable."
+  press_each(tab, ["Proved"])
+  expect tab.is_visible("Exploration complete ∎")
+  expect exported(tab) == """
+    # Small groups
+
+    Every statement follows from these implications or is refuted by one of these examples, unless it is an open question or a special case of one.
+
+    ## Implications
+
+    - cyclic ⇒ abelian + solvable
+
+    ## Separating examples
+
+    - C2 is cyclic
+    - S3 is solvable, but is not abelian
+    - A5 is not solvable
+    - V4 is abelian, but is not cyclic
+
+    ## Open questions
+
+    - abelian ⇒ solvable?
+
+    """
 }
 
 test "a double click answers only one conjecture" {
