@@ -148,9 +148,6 @@ pub fn Answers.filled_in(self, theorems: [Statement]) -> Answers {
 
   var known = Answers {}
   for property in 0..max_properties {
-    invariant not known.has.overlaps(known.lacks)
-    invariant every earlier in 0..property { known.choice(earlier) == @answer(theorems, earlier) }
-
     known = known.choosing(property, @answer(theorems, property))
   }
 

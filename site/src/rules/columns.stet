@@ -15,9 +15,7 @@ fn with_cell(example: Example, property: Property, answer: Bool?) -> Example {
     if example.is_about(known) { result.is_about(known.plus(property)) }
   }
 
-  own = example.own_answers().choosing(property, answer)
-  prove not own.has.overlaps(own.lacks)
-  example.with_own_answers(own)
+  example.with_own_answers(example.own_answers().choosing(property, answer))
 }
 
 // Whether the tables have the same rows, with the same own cells outside one property's column.
@@ -185,7 +183,6 @@ fn without_cell(
   // that hang on the property go last, since others may have been filled in from them.
   var rest = Example(example.name, cells.choosing(property, false), note: example.note)
   spec start = rest
-  prove not cells.choosing(property, false).has.overlaps(cells.choosing(property, false).lacks)
   prove start.own_answers() == cells.choosing(property, false)
   prove start.not_own == cells.missing().minus(property)
   prove example.not_own.includes(cells.missing())
@@ -193,7 +190,6 @@ fn without_cell(
     if example.is_about(known) { start.is_about(known.minus(property)) }
   }
 
-  prove example.not_own.minus(property).includes(start.not_own)
   proof known_cells_outlast(example, start, property, before, after)
   filled_in = example.not_own.within(cells.missing().complement()).minus(property)
   order = filled_in.members().sorted_by(each => hangs_on(cells, before, each, property))
@@ -202,24 +198,18 @@ fn without_cell(
     invariant example.not_own.minus(property).includes(rest.not_own)
       and rest.not_own.includes(start.not_own)
 
-    invariant every known: PropertySet {
-      if example.is_about(known) { rest.is_about(known.minus(property)) }
-    }
-
     // Handing a cell back never changes what the example could turn out to be.
     invariant every object: PropertySet {
       rest.can_be(after, object) == start.can_be(after, object)
     }
 
     prove filled_in.has(cell)
-    prove example.not_own.minus(property).has(cell)
     prove every known: PropertySet {
       not example.is_about(known) or known.minus(property).has(cell)
     }
 
     handed_back = rest.giving_up(cell)
     prove example.not_own.minus(property).includes(rest.not_own.plus(cell))
-    prove rest.not_own.plus(cell).includes(start.not_own)
     proof handing_back(rest, handed_back, after, cell)
     if handed_back.own_answers().answer(after, cell) == rest.own_answers().has.has(cell) {
       rest = handed_back
@@ -311,7 +301,6 @@ proof fn handing_back(
     not is_needed_if_own(example, theorems, other) or is_needed_if_own(handed_back, theorems, other)
   }
 
-  prove not example.not_own.has(cell) or handed_back == example
   prove every object: PropertySet {
     example.not_own.has(cell)
       or example.has_own_cells_in(object)
@@ -346,9 +335,6 @@ proof fn forced_cells_are_the_row(example: Example, theorems: [Statement], cells
   claim example.row(theorems).cells == cells
 
   spec found = example.row(theorems).cells
-  prove every p in 0..max_properties {
-    found.has.has(p) == cells.has.has(p) and found.lacks.has(p) == cells.lacks.has(p)
-  }
 
   prove found.has.includes(cells.has) and cells.has.includes(found.has)
   prove found.lacks.includes(cells.lacks) and cells.lacks.includes(found.lacks)
@@ -395,6 +381,7 @@ proof fn known_cells_outlast(
       prove every object: PropertySet { object.minus(property).has(p) == object.has(p) }
       prove not rest.is_forced(after, p, true) and not rest.is_forced(after, p, false)
     } else {
+      // Any other cell is now its own, so just that answer is forced.
       prove rest.is_forced(after, p, says_yes(rest, p))
       prove not rest.is_forced(after, p, not says_yes(rest, p))
     }

@@ -79,8 +79,6 @@ fn pick(edit exploration: Exploration, question: Statement, name: Str) {
       == (original.can_be(exploration.theorems, object) and breaks(object, question))
   }
 
-  prove example.can_obey(exploration.theorems)
-    and example.must_break(exploration.theorems, question)
   exploration.refute_by_row(question, name, example)
 }
 

@@ -381,7 +381,6 @@ pub fn Exploration.add_property(edit self, name: Str, answers: Map<Text, Bool>) 
   property = @vocabulary.unused_property() else fail Refusal.too_many_properties
   check_name(@vocabulary, property, name)
   @vocabulary.names[property] = name
-  prove every theorem in @theorems { not theorem.mentions(property) }
   @examples = with_column(@examples, property, answers, @theorems)
   property
 }

@@ -197,12 +197,6 @@ pub fn theorems_without(theorems: [Statement], property: Property) -> List<State
     }
   }
 
-  prove every known: PropertySet {
-    every theorem in after {
-      not theorems.all(each => each.is_about(known)) or theorem.is_about(known)
-    }
-  }
-
   prove every theorem in after {
     kept.has(theorem) or added.any(each => each.theorem == theorem)
   }
