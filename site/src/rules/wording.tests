@@ -27,7 +27,7 @@ test "a counterexample is described by what it has and what it lacks" {
   expect counterexample_predicate(rings, statement(">")) == "exists"
 }
 
-test "theorems are cited by their place among the theorems" {
+test "theorems are cited by their place in the list" {
   theorems = [statement("a>b"), statement("b>c"), statement("c>d")]
   expect citation(theorems, [statement("b>c")]) == "Theorem 2"
   expect citation(theorems, [statement("a>b"), statement("c>d")]) == "Theorems 1 and 3"
